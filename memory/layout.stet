@@ -1,0 +1,37 @@
+// How an object lies in memory: a header word, a word for each link, and then its bytes, padded to
+// a whole word. An address is the offset of a header, and a link holds an address.
+
+pub const word_size = 8
+
+// No object starts at 0, so zeroed memory holds empty links.
+pub const null = 0
+
+// A header has 31 bits for each count, and two for the collector.
+const count_bits = 31
+const max_count = (1 << count_bits) - 1
+
+pub type Count = Int where 0 <= it <= max_count
+
+// How many links and bytes an object has.
+pub data Shape { links: Count = 0, bytes: Count = 0 }
+
+// The bytes that such an object takes up, with its header and padding.
+pub fn Shape.size(self) -> Size {
+  claim result % word_size == 0
+  claim 0 <= result - (word_size + @links * word_size + @bytes) < word_size
+
+  word_size + @links * word_size + (@bytes + word_size - 1) / word_size * word_size
+}
+
+pub fn Shape.header(self) -> u64 { (u64(@links) << 2) | (u64(@bytes) << (2 + count_bits)) }
+
+pub fn shape_of(header: u64) -> Shape {
+  Shape { links: Int((header >> 2) & max_count), bytes: Int(header >> (2 + count_bits)) }
+}
+
+pub proof fn header_keeps_the_shape(shape: Shape) {
+  claim shape_of(shape.header()) == shape by bits
+}
+
+// Where an object's link is stored. Its bytes start where the link after its last would be.
+pub fn link_at(object: Int, index: Int) -> Int { object + word_size + index * word_size }
