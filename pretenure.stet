@@ -6,11 +6,16 @@ pub module
 import ./memory/layout { null }
 import ./memory/roots { Roots }
 import ./memory/space { Space }
+import ./settings
+
+pub type Positive = settings.Positive
 
 pub type Count = layout.Count
 
 // How many links and bytes an object has, as in `Shape { links: 2, bytes: 16 }`.
 pub type Shape = layout.Shape
+
+pub type Settings = settings.Settings
 
 // Keeps an object alive, and follows it when it moves. A handle can't be copied or dropped, so one
 // that is forgotten, or used after its release, doesn't compile. Nothing ties it to one heap, so
@@ -19,10 +24,23 @@ pub unique type Handle { slot: Size } must finish
 
 pub unique type Heap { space: Space, roots: Roots }
 
-pub fn Heap.new() -> Heap { Heap { space: Space.new(), roots: Roots.new() } }
+pub fn Heap.new(settings: Settings = Settings {}) -> Heap {
+  Heap { space: Space.new(settings.young_bytes), roots: Roots.new() }
+}
 
-// Makes an object whose links are empty and whose bytes are zero.
-pub fn Heap.allocate(edit self, shape: Shape) -> Handle { @hold(@space.allocate(shape)) }
+// Makes an object whose links are empty and whose bytes are zero. It may collect first.
+pub fn Heap.allocate(edit self, shape: Shape) -> Handle {
+  if not @space.has_room(shape) { @collect_young() }
+  @hold(
+    if @space.is_large(shape) { @space.allocate_old(shape) } else { @space.allocate_young(shape) }
+  )
+}
+
+// Empties young memory, by copying its survivors to old memory.
+pub fn Heap.collect_young(edit self) { @space.collect_young(edit @roots) }
+
+// Whether an object is in old memory now. It makes no difference to what the object holds.
+pub fn Heap.is_old(self, object: Handle) -> Bool { not @space.is_young(@address(object)) }
 
 // Gives up a handle. Its object lives on while links lead to it from one that is still held.
 pub fn Heap.release(edit self, take handle: Handle) {

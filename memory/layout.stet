@@ -35,3 +35,18 @@ pub proof fn header_keeps_the_shape(shape: Shape) {
 
 // Where an object's link is stored. Its bytes start where the link after its last would be.
 pub fn link_at(object: Int, index: Int) -> Int { object + word_size + index * word_size }
+
+// Once an object has been copied, its header is replaced by its new address and this bit.
+const moved_bit: u64 = 1
+
+pub fn forwarding_header(new_address: Int) -> u64 { u64(new_address) | moved_bit }
+
+pub fn forwarded_to(header: u64) -> Int? {
+  if (header & moved_bit) != 0 { Int(header & ~moved_bit) } else { none }
+}
+
+// Addresses are whole words, which leaves a spare bit in a link or a root. It's set while that link
+// or root is on the list for the next young collection, so that it's only listed once.
+pub const listed_bit: u64 = 1
+
+pub fn target_of(link: u64) -> Int { Int(link & ~listed_bit) }

@@ -1,25 +1,34 @@
 // The objects that the program holds. It names each by a slot in this table, so that the collector
 // is free to move them.
-import ./layout { null }
+import ./layout { listed_bit, null, target_of }
 
-pub type Roots { addresses: List<Int> = [], vacant: List<Size> = [] }
+// Only a slot that was filled since the last young collection can hold a young object. Those are
+// listed in `recent`, so a million old roots cost a young collection nothing.
+pub type Roots { slots: List<u64> = [], vacant: List<Size> = [], recent: List<Size> = [] }
 
 pub fn Roots.new() -> Roots { Roots {} }
 
 pub fn Roots.add(edit self, object: Int) -> Size {
   slot = @vacant.pop() else { @add_slot() }
-  @addresses[slot] = object
+  if (@slots[slot] & listed_bit) == 0 { @recent.push(slot) }
+  @slots[slot] = u64(object) | listed_bit
   slot
 }
 
 fn Roots.add_slot(edit self) -> Size {
-  @addresses.push(null)
-  @addresses.size - 1
+  @slots.push(null)
+  @slots.size - 1
 }
 
-pub fn Roots.get(self, slot: Size) -> Int { @addresses[slot] }
+pub fn Roots.get(self, slot: Size) -> Int { target_of(@slots[slot]) }
 
 pub fn Roots.remove(edit self, slot: Size) {
-  @addresses[slot] = null
+  @slots[slot] &= listed_bit
   @vacant.push(slot)
+}
+
+// Gives each recent root its object's new address, after which it's no longer recent.
+pub fn Roots.move_recent(edit self, new_address: fn(Int) -> Int) {
+  for slot in @recent { @slots[slot] = u64(new_address(target_of(@slots[slot]))) }
+  @recent.clear()
 }

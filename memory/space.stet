@@ -1,16 +1,75 @@
-// The memory that objects live in.
-import ./layout { Shape, link_at, null, shape_of, word_size }
+// The memory that objects live in. It's one block, whose old end grows:
+//
+//     | null | young objects ... | old objects ... |
+//                                young_end         old_top
+//
+// Memory that holds no object is kept zeroed, so an allocation only has to write a header.
+part young
 
-pub type Space { memory: List<u8> }
+import ./layout {
+  Shape, forwarded_to, forwarding_header, link_at, listed_bit, null, shape_of, target_of, word_size,
+}
+import ./roots { Roots }
 
-pub fn Space.new() -> Space { Space { memory: List.filled(word_size, u8(0)) } }
+const young_start = word_size
 
-// Makes an object whose links are empty and whose bytes are zero.
-pub fn Space.allocate(edit self, shape: Shape) -> Int {
-  object = @memory.size
-  @memory.grow_by(shape.size(), 0)
+// Old memory is extended by at least this much at a time.
+const growth_step = 1 << 16
+
+pub type Space {
+  memory: List<u8>,
+  young_top: Int,
+  young_end: Int,
+  old_top: Int,
+  // The bytes that may be allocated before the next young collection.
+  allowance: Int,
+  // The links of old objects that may lead to young ones.
+  remembered: List<Int> = [],
+}
+
+pub fn Space.new(young_bytes: Size) -> Space {
+  young_end = young_start + young_bytes.round_up(word_size)
+  Space {
+    memory: List.filled(young_end, u8(0)),
+    young_top: young_start,
+    young_end,
+    old_top: young_end,
+    allowance: young_end - young_start,
+  }
+}
+
+pub fn Space.young_capacity(self) -> Int { @young_end - young_start }
+
+pub fn Space.is_young(self, address: Int) -> Bool { young_start <= address < @young_end }
+
+// Whether such an object can be allocated without a young collection first.
+pub fn Space.has_room(self, shape: Shape) -> Bool { shape.size() <= @allowance }
+
+// Whether such an object is too large for young memory, even when that's empty.
+pub fn Space.is_large(self, shape: Shape) -> Bool { shape.size() > @young_capacity() }
+
+pub fn Space.allocate_young(edit self, shape: Shape) -> Int {
+  require @has_room(shape)
+
+  object = @young_top
+  @young_top += shape.size()
+  @allowance -= shape.size()
   @memory.store_le64(object, shape.header())
   object
+}
+
+pub fn Space.allocate_old(edit self, shape: Shape) -> Int {
+  object = @extend_old(shape.size())
+  @allowance -= shape.size()
+  @memory.store_le64(object, shape.header())
+  object
+}
+
+fn Space.extend_old(edit self, size: Size) -> Int {
+  start = @old_top
+  @old_top += size
+  if @old_top > @memory.size { @memory.grow_to(@old_top + growth_step, 0) }
+  start
 }
 
 pub fn Space.shape(self, object: Int) -> Shape { shape_of(@memory.load_le64(object)) }
@@ -24,11 +83,19 @@ pub fn Space.bytes(self, object: Int) -> edit [u8] {
 pub fn Space.link(self, object: Int, index: Int) -> Int {
   require 0 <= index < @shape(object).links
 
-  Int(@memory.load_le64(link_at(object, index)))
+  target_of(@memory.load_le64(link_at(object, index)))
 }
 
+// Every change to a link comes through here, which is the write barrier.
 pub fn Space.set_link(edit self, object: Int, index: Int, target: Int) {
   require 0 <= index < @shape(object).links
 
-  @memory.store_le64(link_at(object, index), u64(target))
+  at = link_at(object, index)
+  var listed = @memory.load_le64(at) & listed_bit
+  if listed == 0 and not @is_young(object) and @is_young(target) {
+    @remembered.push(at)
+    listed = listed_bit
+  }
+
+  @memory.store_le64(at, u64(target) | listed)
 }

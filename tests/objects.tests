@@ -1,4 +1,4 @@
-import pretenure { Heap, Shape }
+import pretenure { Heap, Settings, Shape }
 
 test "a new object has empty links and zeroed bytes" {
   var heap = Heap.new()
@@ -28,4 +28,29 @@ test "a link leads to the object itself, until it is cleared" {
   var cursor = address
   expect not heap.follow(edit cursor, 0)
   heap.release(cursor)
+}
+
+test "a young object that only an old one links to survives" {
+  var heap = Heap.new()
+  var cursor = heap.allocate(Shape { links: 1 })
+  expect not heap.is_old(cursor)
+  heap.collect_young()
+  expect heap.is_old(cursor)
+
+  town = heap.allocate(Shape { bytes: 4 })
+  heap.bytes(town).copy_from("York")
+  heap.set_link(cursor, 0, town)
+  heap.release(town)
+  heap.collect_young()
+  expect heap.follow(edit cursor, 0)
+  expect heap.bytes(cursor) == "York".bytes
+  heap.release(cursor)
+}
+
+test "only an object that is too large for young memory starts old" {
+  var heap = Heap.new(Settings { young_bytes: 64 })
+  bytes = each(56, 57)
+  object = heap.allocate(Shape { bytes })
+  expect heap.is_old(object) == (bytes == 57)
+  heap.release(object)
 }

@@ -1,0 +1,175 @@
+// Runs a program on a heap and on a plain list of objects that never move or die, and compares all
+// that the program could read.
+import pretenure { Handle, Heap, Settings, Shape }
+import random
+
+const register_count = 6
+
+type Register = Int where 0 <= it < register_count
+type Links = Int where 0 <= it <= 3
+type Bytes = Int where 0 <= it <= 80
+
+type Step =
+  | allocate(Register, Links, Bytes)
+  | duplicate(Register, Register)
+  | load(Register, Register, u8)
+  | follow(Register, u8)
+  | store(Register, u8, Register)
+  | clear(Register, u8)
+  | write(Register, u8)
+  | collect_young
+
+data PlainObject { links: List<Int?>, bytes: List<u8> }
+
+// Each register has a handle in `held`, and the position of the same object in `plain_held`.
+unique type Run {
+  heap: Heap,
+  held: List<Handle>,
+  objects: List<PlainObject>,
+  plain_held: List<Int>,
+}
+
+fn Run.new(settings: Settings) -> Run {
+  var heap = Heap.new(settings), held = List<Handle>()
+  for _ in 0..register_count { held.push(heap.allocate(Shape {})) }
+  Run {
+    heap,
+    held,
+    objects: List.filled(register_count, PlainObject { links: [], bytes: [] }),
+    plain_held: List.filled_by(register_count, register => register),
+  }
+}
+
+fn Run.finish(take self) -> Heap {
+  Run { heap, held, .. } = take self
+  var finished = heap
+  for handle in take held { finished.release(handle) }
+  finished
+}
+
+fn Run.put(edit self, register: Register, take handle: Handle, plain: Int) {
+  @heap.release(replace(edit @held[register], handle))
+  @plain_held[register] = plain
+}
+
+fn Run.link_index(self, register: Register, pick: u8) -> Int? {
+  count = @objects[@plain_held[register]].links.size
+  if count == 0 { none } else { Int(pick) % count }
+}
+
+fn Run.step(edit self, step: Step) {
+  match step {
+    :allocate(to, links, bytes) => {
+      handle = @heap.allocate(Shape { links, bytes })
+      @objects.push(PlainObject { links: List.filled(links, none), bytes: List.filled(bytes, 0) })
+      @put(to, handle, @objects.size - 1)
+    }
+    :duplicate(to, from) => @put(to, @heap.duplicate(@held[from]), @plain_held[from])
+    :load(to, from, pick) => {
+      index = @link_index(from, pick) else return
+      plain = @objects[@plain_held[from]].links[index] else return
+      handle = @heap.link(@held[from], index) else panic("a link was lost")
+      @put(to, handle, plain)
+    }
+    :follow(register, pick) => {
+      index = @link_index(register, pick) else return
+      plain = @objects[@plain_held[register]].links[index]
+      expect @heap.follow(edit @held[register], index) == (plain is not none)
+      if plain is some(target) { @plain_held[register] = target }
+    }
+    :store(register, pick, target) => {
+      index = @link_index(register, pick) else return
+      @heap.set_link(@held[register], index, @held[target])
+      @objects[@plain_held[register]].links[index] = @plain_held[target]
+    }
+    :clear(register, pick) => {
+      index = @link_index(register, pick) else return
+      @heap.clear_link(@held[register], index)
+      @objects[@plain_held[register]].links[index] = none
+    }
+    :write(register, value) => {
+      @heap.bytes(@held[register]).fill(value)
+      @objects[@plain_held[register]].bytes.fill(value)
+    }
+    :collect_young => @heap.collect_young()
+  }
+}
+
+// Walks both from their registers, and expects the same objects, shared in the same way.
+fn Run.compare(edit self) {
+  var seen = Map<Int, Size>(), found = List<Handle>(), pending = List<(Handle, Int)>()
+  for register in 0..register_count {
+    pending.push((@heap.duplicate(@held[register]), @plain_held[register]))
+  }
+
+  while pending.pop() is some((handle, plain)) {
+    if seen.get(plain) is some(position) {
+      expect @heap.is_same(handle, found[position])
+      @heap.release(handle)
+      continue
+    }
+
+    object = @objects[plain]
+    expect not found.any(other => @heap.is_same(handle, other))
+    expect @heap.shape(handle) == Shape { links: object.links.size, bytes: object.bytes.size }
+    expect @heap.bytes(handle) == object.bytes
+    for index, plain_target in object.links {
+      match @heap.link(handle, index) {
+        some(target) => pending.push((target, plain_target else panic("a link appeared")))
+        none => expect plain_target is none
+      }
+    }
+
+    seen[plain] = found.size
+    found.push(handle)
+  }
+
+  pending.drop_empty()
+  for handle in take found { @heap.release(handle) }
+}
+
+// Long programs that are rich in links, which generated lists of steps seldom are.
+fn random_steps(seed: Int, count: Size) -> List<Step> {
+  var rng = random.new(seed)
+  List.filled_by(count, _ => {
+    a = rng.below(register_count)
+    b = rng.below(register_count)
+    pick = u8(rng.below(256))
+    match rng.below(100) {
+      0..=29 => Step.allocate(a, rng.below(4), rng.below(if pick < 16 { 81 } else { 12 }))
+      30..=64 => :store(a, pick, b)
+      65..=74 => :load(a, b, pick)
+      75..=79 => :follow(a, pick)
+      80..=82 => :duplicate(a, b)
+      83..=85 => :clear(a, pick)
+      86..=98 => :write(a, pick)
+      else => :collect_young
+    }
+  })
+}
+
+// Young memory is so small that it's often full, and that some objects don't fit in it at all.
+type YoungBytes = Int where 1 <= it <= 400
+
+test "a program reads the same as from objects that never move" (
+  steps: List<Step>,
+  young_bytes: YoungBytes,
+) {
+  var run = Run.new(Settings { young_bytes })
+  for step in steps {
+    run.step(step)
+    run.compare()
+  }
+
+  _ = run.finish()
+}
+
+test "so does a long program" (seed: Int, young_bytes: YoungBytes) {
+  var run = Run.new(Settings { young_bytes })
+  for at, step in random_steps(seed, 2000) {
+    run.step(step)
+    if at % 50 == 49 { run.compare() }
+  }
+
+  _ = run.finish()
+}
