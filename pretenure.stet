@@ -6,6 +6,8 @@ pub module
 import ./memory/layout { null }
 import ./memory/roots { Roots }
 import ./memory/space { Space }
+import ./memory/totals
+import ./report
 import ./settings
 
 pub type Positive = settings.Positive
@@ -16,6 +18,9 @@ pub type Count = layout.Count
 pub type Shape = layout.Shape
 
 pub type Settings = settings.Settings
+
+pub type Report = report.Report
+pub type Totals = totals.Totals
 
 // Keeps an object alive, and follows it when it moves. A handle can't be copied or dropped, so one
 // that is forgotten, or used after its release, doesn't compile. Nothing ties it to one heap, so
@@ -36,8 +41,24 @@ pub fn Heap.allocate(edit self, shape: Shape) -> Handle {
   )
 }
 
-// Empties young memory, by copying its survivors to old memory.
-pub fn Heap.collect_young(edit self) { @space.collect_young(edit @roots) }
+// Empties young memory, by copying its survivors to old memory. If that has doubled since it was
+// last collected, it's collected too. `allocate` calls this when it needs to.
+pub fn Heap.collect_young(edit self) {
+  @empty_young()
+  if @space.is_old_due() { @space.collect_old(edit @roots) }
+}
+
+// Frees every object that no handle leads to.
+pub fn Heap.collect_all(edit self) {
+  @empty_young()
+  @space.collect_old(edit @roots)
+}
+
+fn Heap.empty_young(edit self) { @space.collect_young(edit @roots) }
+
+pub fn Heap.report(self) -> Report {
+  Report { totals: @space.totals, old_bytes: @space.old_bytes() }
+}
 
 // Whether an object is in old memory now. It makes no difference to what the object holds.
 pub fn Heap.is_old(self, object: Handle) -> Bool { not @space.is_young(@address(object)) }

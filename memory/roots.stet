@@ -32,3 +32,16 @@ pub fn Roots.move_recent(edit self, new_address: fn(Int) -> Int) {
   for slot in @recent { @slots[slot] = u64(new_address(target_of(@slots[slot]))) }
   @recent.clear()
 }
+
+pub fn Roots.objects(self) -> List<Int> {
+  @slots.filter_map(slot => if target_of(slot) == null { none } else { target_of(slot) })
+}
+
+// Gives every root its object's new address.
+pub fn Roots.move_all(edit self, new_address: fn(Int) -> Int) {
+  require @recent.is_empty()
+
+  for edit slot in @slots {
+    if slot != null { slot = u64(new_address(target_of(slot))) }
+  }
+}

@@ -4,17 +4,23 @@
 //                                young_end         old_top
 //
 // Memory that holds no object is kept zeroed, so an allocation only has to write a header.
-part young
+part young, old
 
 import ./layout {
   Shape, forwarded_to, forwarding_header, link_at, listed_bit, null, shape_of, target_of, word_size,
 }
+import bitset { BitSet }
+import ./live_map { LiveMap }
 import ./roots { Roots }
+import ./totals { Totals }
 
 const young_start = word_size
 
 // Old memory is extended by at least this much at a time.
 const growth_step = 1 << 16
+
+// Old memory isn't worth collecting until it's this many times the size of young memory.
+const min_old_ratio = 8
 
 pub type Space {
   memory: List<u8>,
@@ -25,6 +31,9 @@ pub type Space {
   allowance: Int,
   // The links of old objects that may lead to young ones.
   remembered: List<Int> = [],
+  // What the last full collection left in old memory.
+  last_live_bytes: Int = 0,
+  pub readonly totals: Totals = Totals {},
 }
 
 pub fn Space.new(young_bytes: Size) -> Space {
@@ -39,6 +48,8 @@ pub fn Space.new(young_bytes: Size) -> Space {
 }
 
 pub fn Space.young_capacity(self) -> Int { @young_end - young_start }
+
+pub fn Space.old_bytes(self) -> Int { @old_top - @young_end }
 
 pub fn Space.is_young(self, address: Int) -> Bool { young_start <= address < @young_end }
 
@@ -83,8 +94,10 @@ pub fn Space.bytes(self, object: Int) -> edit [u8] {
 pub fn Space.link(self, object: Int, index: Int) -> Int {
   require 0 <= index < @shape(object).links
 
-  target_of(@memory.load_le64(link_at(object, index)))
+  @target_at(link_at(object, index))
 }
+
+fn Space.target_at(self, at: Int) -> Int { target_of(@memory.load_le64(at)) }
 
 // Every change to a link comes through here, which is the write barrier.
 pub fn Space.set_link(edit self, object: Int, index: Int, target: Int) {

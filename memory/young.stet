@@ -3,11 +3,14 @@
 part of space
 
 pub fn Space.collect_young(edit self, edit roots: Roots) {
-  var scanned = @old_top
+  first_copy = @old_top
+  var scanned = first_copy
   roots.move_recent(object => @keep(object))
   while @remembered.pop() is some(at) { @keep_target(at) }
   while scanned < @old_top { scanned += @keep_targets(scanned) }
 
+  @totals.young_collections += 1
+  @totals.copied_bytes += @old_top - first_copy
   @memory[young_start..@young_top].fill(0)
   @young_top = young_start
   @allowance = @young_capacity()
@@ -21,7 +24,7 @@ fn Space.keep_targets(edit self, object: Int) -> Size {
 }
 
 fn Space.keep_target(edit self, at: Int) {
-  target = @keep(target_of(@memory.load_le64(at)))
+  target = @keep(@target_at(at))
   @memory.store_le64(at, u64(target))
 }
 

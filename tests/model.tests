@@ -18,6 +18,7 @@ type Step =
   | clear(Register, u8)
   | write(Register, u8)
   | collect_young
+  | collect_all
 
 data PlainObject { links: List<Int?>, bytes: List<u8> }
 
@@ -92,7 +93,23 @@ fn Run.step(edit self, step: Step) {
       @objects[@plain_held[register]].bytes.fill(value)
     }
     :collect_young => @heap.collect_young()
+    :collect_all => {
+      @heap.collect_all()
+      expect @heap.report().old_bytes == @reachable_bytes()
+    }
   }
+}
+
+fn Run.reachable_bytes(self) -> Int {
+  var reached = Set<Int>(), pending = copy @plain_held, total = 0
+  while pending.pop() is some(position) {
+    if not reached.add(position) { continue }
+    object = @objects[position]
+    total += 8 + 8 * object.links.size + object.bytes.size.round_up(8)
+    pending.append(object.links.filter_map(link => link))
+  }
+
+  total
 }
 
 // Walks both from their registers, and expects the same objects, shared in the same way.
@@ -142,8 +159,9 @@ fn random_steps(seed: Int, count: Size) -> List<Step> {
       75..=79 => :follow(a, pick)
       80..=82 => :duplicate(a, b)
       83..=85 => :clear(a, pick)
-      86..=98 => :write(a, pick)
-      else => :collect_young
+      86..=97 => :write(a, pick)
+      98 => :collect_young
+      else => if pick < 100 { :collect_all } else { :collect_young }
     }
   })
 }

@@ -54,3 +54,25 @@ test "only an object that is too large for young memory starts old" {
   expect heap.is_old(object) == (bytes == 57)
   heap.release(object)
 }
+
+test "a dead cycle is freed" {
+  var heap = Heap.new()
+  ring = heap.allocate(Shape { links: 1 })
+  heap.set_link(ring, 0, ring)
+  heap.collect_all()
+  expect heap.report().old_bytes == 16
+  heap.release(ring)
+  heap.collect_all()
+  expect heap.report().old_bytes == 0
+}
+
+test "old memory stays bounded while old objects keep dying" {
+  var heap = Heap.new(Settings { young_bytes: 256 })
+  bytes = each(56, 504)
+  for _ in 0..1000 {
+    object = heap.allocate(Shape { bytes })
+    heap.collect_young()
+    heap.release(object)
+    expect heap.report().old_bytes <= 8 * 256
+  }
+}
