@@ -3,10 +3,13 @@
 
 pub module
 
+import ./learning/learner { Learner }
+import ./learning/tally
 import ./memory/layout { null }
 import ./memory/roots { Roots }
 import ./memory/space { Space }
 import ./memory/totals
+import ./origin { Origin }
 import ./report
 import ./settings
 
@@ -14,12 +17,18 @@ pub type Positive = settings.Positive
 
 pub type Count = layout.Count
 
+pub type Site = origin.Site
+pub type Caller = origin.Caller
+
 // How many links and bytes an object has, as in `Shape { links: 2, bytes: 16 }`.
 pub type Shape = layout.Shape
 
 pub type Settings = settings.Settings
 
 pub type Report = report.Report
+pub type SiteReport = report.SiteReport
+pub type CallerReport = report.CallerReport
+pub type Tally = tally.Tally
 pub type Totals = totals.Totals
 
 // Keeps an object alive, and follows it when it moves. A handle can't be copied or dropped, so one
@@ -27,18 +36,34 @@ pub type Totals = totals.Totals
 // use it only with the heap that it came from.
 pub unique type Handle { slot: Size } must finish
 
-pub unique type Heap { space: Space, roots: Roots }
+pub unique type Heap { space: Space, roots: Roots, learner: Learner }
 
 pub fn Heap.new(settings: Settings = Settings {}) -> Heap {
-  Heap { space: Space.new(settings.young_bytes), roots: Roots.new() }
+  Heap {
+    space: Space.new(settings.young_bytes),
+    roots: Roots.new(),
+    learner: Learner.new(settings),
+  }
 }
 
+// Each call adds a new site or caller, so add them once, at the start. Names are only for reports.
+pub fn Heap.add_site(edit self, name: Str) -> Site { @learner.add_site(name) }
+
+pub fn Heap.add_caller(edit self, name: Str) -> Caller { @learner.add_caller(name) }
+
 // Makes an object whose links are empty and whose bytes are zero. It may collect first.
-pub fn Heap.allocate(edit self, shape: Shape) -> Handle {
+pub fn Heap.allocate(edit self, site: Site, caller: Caller, shape: Shape) -> Handle {
   if not @space.has_room(shape) { @collect_young() }
-  @hold(
-    if @space.is_large(shape) { @space.allocate_old(shape) } else { @space.allocate_young(shape) }
-  )
+  @hold(@place(Origin { site, caller }, shape))
+}
+
+fn Heap.place(edit self, origin: Origin, shape: Shape) -> Int {
+  if @space.is_large(shape) { return @space.allocate_old(shape) }
+  if @learner.should_sample(origin) {
+    @space.allocate_sample(shape, origin)
+  } else {
+    @space.allocate_young(shape)
+  }
 }
 
 // Empties young memory, by copying its survivors to old memory. If that has doubled since it was
@@ -54,10 +79,12 @@ pub fn Heap.collect_all(edit self) {
   @space.collect_old(edit @roots)
 }
 
-fn Heap.empty_young(edit self) { @space.collect_young(edit @roots) }
+fn Heap.empty_young(edit self) {
+  @space.collect_young(edit @roots, (origin, survived) => @learner.count(origin, survived))
+}
 
 pub fn Heap.report(self) -> Report {
-  Report { totals: @space.totals, old_bytes: @space.old_bytes() }
+  Report { totals: @space.totals, old_bytes: @space.old_bytes(), sites: @learner.report() }
 }
 
 // Whether an object is in old memory now. It makes no difference to what the object holds.

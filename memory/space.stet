@@ -10,6 +10,7 @@ import ./layout {
   Shape, forwarded_to, forwarding_header, link_at, listed_bit, null, shape_of, target_of, word_size,
 }
 import bitset { BitSet }
+import /origin { Origin }
 import ./live_map { LiveMap }
 import ./roots { Roots }
 import ./totals { Totals }
@@ -22,6 +23,9 @@ const growth_step = 1 << 16
 // Old memory isn't worth collecting until it's this many times the size of young memory.
 const min_old_ratio = 8
 
+// Tags are kept beside young memory, so an object that has none pays nothing for them.
+data Tag { object: Int, origin: Origin }
+
 pub type Space {
   memory: List<u8>,
   young_top: Int,
@@ -31,6 +35,7 @@ pub type Space {
   allowance: Int,
   // The links of old objects that may lead to young ones.
   remembered: List<Int> = [],
+  tags: List<Tag> = [],
   // What the last full collection left in old memory.
   last_live_bytes: Int = 0,
   pub readonly totals: Totals = Totals {},
@@ -66,6 +71,13 @@ pub fn Space.allocate_young(edit self, shape: Shape) -> Int {
   @young_top += shape.size()
   @allowance -= shape.size()
   @memory.store_le64(object, shape.header())
+  object
+}
+
+// Makes a young object whose fate the next young collection will report.
+pub fn Space.allocate_sample(edit self, shape: Shape, origin: Origin) -> Int {
+  object = @allocate_young(shape)
+  @tags.push(Tag { object, origin })
   object
 }
 

@@ -2,12 +2,20 @@
 // queue of objects to scan (Cheney's algorithm).
 part of space
 
-pub fn Space.collect_young(edit self, edit roots: Roots) {
+// Calls `count` with each sample's origin and whether it survived. The sample loses its tag then,
+// so no later collection can count it again.
+pub fn Space.collect_young(edit self, edit roots: Roots, count: fn(Origin, Bool)) {
   first_copy = @old_top
   var scanned = first_copy
   roots.move_recent(object => @keep(object))
   while @remembered.pop() is some(at) { @keep_target(at) }
   while scanned < @old_top { scanned += @keep_targets(scanned) }
+
+  for tag in @tags {
+    count(tag.origin, forwarded_to(@memory.load_le64(tag.object)) is not none)
+  }
+
+  @tags.clear()
 
   @totals.young_collections += 1
   @totals.copied_bytes += @old_top - first_copy

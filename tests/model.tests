@@ -1,16 +1,17 @@
 // Runs a program on a heap and on a plain list of objects that never move or die, and compares all
 // that the program could read.
-import pretenure { Handle, Heap, Settings, Shape }
+import pretenure { Caller, Handle, Heap, Settings, Shape, Site }
 import random
 
 const register_count = 6
 
 type Register = Int where 0 <= it < register_count
+type Pick = Int where 0 <= it < 3
 type Links = Int where 0 <= it <= 3
 type Bytes = Int where 0 <= it <= 80
 
 type Step =
-  | allocate(Register, Links, Bytes)
+  | allocate(Register, Pick, Pick, Links, Bytes)
   | duplicate(Register, Register)
   | load(Register, Register, u8)
   | follow(Register, u8)
@@ -25,6 +26,8 @@ data PlainObject { links: List<Int?>, bytes: List<u8> }
 // Each register has a handle in `held`, and the position of the same object in `plain_held`.
 unique type Run {
   heap: Heap,
+  sites: List<Site>,
+  callers: List<Caller>,
   held: List<Handle>,
   objects: List<PlainObject>,
   plain_held: List<Int>,
@@ -32,9 +35,13 @@ unique type Run {
 
 fn Run.new(settings: Settings) -> Run {
   var heap = Heap.new(settings), held = List<Handle>()
-  for _ in 0..register_count { held.push(heap.allocate(Shape {})) }
+  sites = List.filled_by(3, n => heap.add_site("site {n}"))
+  callers = List.filled_by(3, n => heap.add_caller("caller {n}"))
+  for _ in 0..register_count { held.push(heap.allocate(sites[0], callers[0], Shape {})) }
   Run {
     heap,
+    sites,
+    callers,
     held,
     objects: List.filled(register_count, PlainObject { links: [], bytes: [] }),
     plain_held: List.filled_by(register_count, register => register),
@@ -60,8 +67,8 @@ fn Run.link_index(self, register: Register, pick: u8) -> Int? {
 
 fn Run.step(edit self, step: Step) {
   match step {
-    :allocate(to, links, bytes) => {
-      handle = @heap.allocate(Shape { links, bytes })
+    :allocate(to, site, caller, links, bytes) => {
+      handle = @heap.allocate(@sites[site], @callers[caller], Shape { links, bytes })
       @objects.push(PlainObject { links: List.filled(links, none), bytes: List.filled(bytes, 0) })
       @put(to, handle, @objects.size - 1)
     }
@@ -153,7 +160,10 @@ fn random_steps(seed: Int, count: Size) -> List<Step> {
     b = rng.below(register_count)
     pick = u8(rng.below(256))
     match rng.below(100) {
-      0..=29 => Step.allocate(a, rng.below(4), rng.below(if pick < 16 { 81 } else { 12 }))
+      0..=29 => {
+        bytes = rng.below(if pick < 16 { 81 } else { 12 })
+        Step.allocate(a, rng.below(3), rng.below(3), rng.below(4), bytes)
+      }
       30..=64 => :store(a, pick, b)
       65..=74 => :load(a, b, pick)
       75..=79 => :follow(a, pick)

@@ -1,8 +1,15 @@
-import pretenure { Heap, Settings, Shape }
+import pretenure { Handle, Heap, Settings, Shape }
+
+// Each object has a site of its own, so the heap learns nothing.
+fn allocate(edit heap: Heap, shape: Shape) -> Handle {
+  site = heap.add_site("site")
+  caller = heap.add_caller("caller")
+  heap.allocate(site, caller, shape)
+}
 
 test "a new object has empty links and zeroed bytes" {
   var heap = Heap.new()
-  object = heap.allocate(Shape { links: 2, bytes: 3 })
+  object = allocate(edit heap, Shape { links: 2, bytes: 3 })
   expect heap.shape(object) == Shape { links: 2, bytes: 3 }
   expect heap.bytes(object) == [0, 0, 0]
   var cursor = heap.duplicate(object)
@@ -14,8 +21,8 @@ test "a new object has empty links and zeroed bytes" {
 
 test "a link leads to the object itself, until it is cleared" {
   var heap = Heap.new()
-  address = heap.allocate(Shape { links: 1 })
-  town = heap.allocate(Shape { bytes: 5 })
+  address = allocate(edit heap, Shape { links: 1 })
+  town = allocate(edit heap, Shape { bytes: 5 })
   heap.set_link(address, 0, town)
   heap.bytes(town).copy_from("Leeds")
   heap.release(town)
@@ -32,12 +39,12 @@ test "a link leads to the object itself, until it is cleared" {
 
 test "a young object that only an old one links to survives" {
   var heap = Heap.new()
-  var cursor = heap.allocate(Shape { links: 1 })
+  var cursor = allocate(edit heap, Shape { links: 1 })
   expect not heap.is_old(cursor)
   heap.collect_young()
   expect heap.is_old(cursor)
 
-  town = heap.allocate(Shape { bytes: 4 })
+  town = allocate(edit heap, Shape { bytes: 4 })
   heap.bytes(town).copy_from("York")
   heap.set_link(cursor, 0, town)
   heap.release(town)
@@ -50,14 +57,14 @@ test "a young object that only an old one links to survives" {
 test "only an object that is too large for young memory starts old" {
   var heap = Heap.new(Settings { young_bytes: 64 })
   bytes = each(56, 57)
-  object = heap.allocate(Shape { bytes })
+  object = allocate(edit heap, Shape { bytes })
   expect heap.is_old(object) == (bytes == 57)
   heap.release(object)
 }
 
 test "a dead cycle is freed" {
   var heap = Heap.new()
-  ring = heap.allocate(Shape { links: 1 })
+  ring = allocate(edit heap, Shape { links: 1 })
   heap.set_link(ring, 0, ring)
   heap.collect_all()
   expect heap.report().old_bytes == 16
@@ -70,7 +77,7 @@ test "old memory stays bounded while old objects keep dying" {
   var heap = Heap.new(Settings { young_bytes: 256 })
   bytes = each(56, 504)
   for _ in 0..1000 {
-    object = heap.allocate(Shape { bytes })
+    object = allocate(edit heap, Shape { bytes })
     heap.collect_young()
     heap.release(object)
     expect heap.report().old_bytes <= 8 * 256
