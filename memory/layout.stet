@@ -31,6 +31,7 @@ pub fn shape_of(header: u64) -> Shape {
 
 pub proof fn header_keeps_the_shape(shape: Shape) {
   claim shape_of(shape.header()) == shape by bits
+  claim shape_of(shape.header() | reached_bit) == shape by bits
 }
 
 // Where an object's link is stored. Its bytes start where the link after its last would be.
@@ -44,6 +45,10 @@ pub fn forwarding_header(new_address: Int) -> u64 { u64(new_address) | moved_bit
 pub fn forwarded_to(header: u64) -> Int? {
   if (header & moved_bit) != 0 { Int(header & ~moved_bit) } else { none }
 }
+
+// Set on a fresh object once a young collection has reached it. It means nothing on a settled one,
+// so it's never cleared.
+pub const reached_bit: u64 = 2
 
 // Addresses are whole words, which leaves a spare bit in a link or a root. It's set while that link
 // or root is on the list for the next young collection, so that it's only listed once.

@@ -6,9 +6,9 @@ pub fn Space.is_old_due(self) -> Bool {
   @old_bytes() > max(2 * @last_live_bytes, min_old_ratio * @young_capacity())
 }
 
-// A young collection has to come just before this, so that every object is old.
+// A young collection has to come just before this, so that every object is settled.
 pub fn Space.collect_old(edit self, edit roots: Roots) {
-  require @young_top == young_start, @remembered.is_empty()
+  require @young_top == young_start, @fresh_start == @old_top, @remembered.is_empty()
 
   live = @mark(roots)
   @last_live_bytes = live.count() * word_size
@@ -57,5 +57,6 @@ fn Space.compact(edit self, map: LiveMap, edit roots: Roots) {
 
   // What's cut off here is zeroed when old memory grows into it again.
   @old_top = to
+  @fresh_start = to
   @memory.truncate(to)
 }

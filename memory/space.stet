@@ -1,13 +1,17 @@
 // The memory that objects live in. It's one block, whose old end grows:
 //
-//     | null | young objects ... | old objects ... |
-//                                young_end         old_top
+//     | null | young objects ... | settled objects ... | fresh objects ... |
+//                                young_end             fresh_start         old_top
+//
+// Old memory has the settled objects, which have met a collection, and the fresh ones, which were
+// placed there since the last. Young and fresh objects are both called new.
 //
 // Memory that holds no object is kept zeroed, so an allocation only has to write a header.
 part young, old
 
 import ./layout {
-  Shape, forwarded_to, forwarding_header, link_at, listed_bit, null, shape_of, target_of, word_size,
+  Shape, forwarded_to, forwarding_header, link_at, listed_bit, null, reached_bit, shape_of,
+  target_of, word_size,
 }
 import bitset { BitSet }
 import /origin { Origin }
@@ -30,12 +34,17 @@ pub type Space {
   memory: List<u8>,
   young_top: Int,
   young_end: Int,
+  fresh_start: Int,
   old_top: Int,
-  // The bytes that may be allocated before the next young collection.
+  // The bytes that may be allocated before the next young collection. Fresh objects use it up too.
+  // Otherwise, placing nearly everything in old memory would put off the collection that shows that
+  // the job has changed.
   allowance: Int,
-  // The links of old objects that may lead to young ones.
+  // The links of settled objects that may lead to new ones.
   remembered: List<Int> = [],
   tags: List<Tag> = [],
+  // The fresh objects that a young collection has reached and has yet to scan.
+  unscanned: List<Int> = [],
   // What the last full collection left in old memory.
   last_live_bytes: Int = 0,
   pub readonly totals: Totals = Totals {},
@@ -47,6 +56,7 @@ pub fn Space.new(young_bytes: Size) -> Space {
     memory: List.filled(young_end, u8(0)),
     young_top: young_start,
     young_end,
+    fresh_start: young_end,
     old_top: young_end,
     allowance: young_end - young_start,
   }
@@ -57,6 +67,8 @@ pub fn Space.young_capacity(self) -> Int { @young_end - young_start }
 pub fn Space.old_bytes(self) -> Int { @old_top - @young_end }
 
 pub fn Space.is_young(self, address: Int) -> Bool { young_start <= address < @young_end }
+
+fn Space.is_new(self, address: Int) -> Bool { @is_young(address) or address >= @fresh_start }
 
 // Whether such an object can be allocated without a young collection first.
 pub fn Space.has_room(self, shape: Shape) -> Bool { shape.size() <= @allowance }
@@ -83,6 +95,7 @@ pub fn Space.allocate_sample(edit self, shape: Shape, origin: Origin) -> Int {
 
 pub fn Space.allocate_old(edit self, shape: Shape) -> Int {
   object = @extend_old(shape.size())
+  if not @is_large(shape) { @totals.pretenured_bytes += shape.size() }
   @allowance -= shape.size()
   @memory.store_le64(object, shape.header())
   object
@@ -117,7 +130,7 @@ pub fn Space.set_link(edit self, object: Int, index: Int, target: Int) {
 
   at = link_at(object, index)
   var listed = @memory.load_le64(at) & listed_bit
-  if listed == 0 and not @is_young(object) and @is_young(target) {
+  if listed == 0 and not @is_new(object) and @is_new(target) {
     @remembered.push(at)
     listed = listed_bit
   }

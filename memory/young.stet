@@ -1,5 +1,9 @@
 // The young collection, which copies survivors to the end of old memory, and uses the copies as its
 // queue of objects to scan (Cheney's algorithm).
+//
+// It also traces through fresh objects, without moving them. If it took them all to be alive, a
+// dead letter in old memory would keep its sampled paragraph alive, and a site that had switched
+// would go on looking reliable. As it is, the same objects survive wherever they were placed.
 part of space
 
 // Calls `count` with each sample's origin and whether it survived. The sample loses its tag then,
@@ -9,7 +13,10 @@ pub fn Space.collect_young(edit self, edit roots: Roots, count: fn(Origin, Bool)
   var scanned = first_copy
   roots.move_recent(object => @keep(object))
   while @remembered.pop() is some(at) { @keep_target(at) }
-  while scanned < @old_top { scanned += @keep_targets(scanned) }
+  while scanned < @old_top or not @unscanned.is_empty() {
+    while scanned < @old_top { scanned += @keep_targets(scanned) }
+    while @unscanned.pop() is some(object) { _ = @keep_targets(object) }
+  }
 
   for tag in @tags {
     count(tag.origin, forwarded_to(@memory.load_le64(tag.object)) is not none)
@@ -19,6 +26,8 @@ pub fn Space.collect_young(edit self, edit roots: Roots, count: fn(Origin, Bool)
 
   @totals.young_collections += 1
   @totals.copied_bytes += @old_top - first_copy
+  @totals.wasted_bytes = @totals.pretenured_bytes - @totals.saved_bytes
+  @fresh_start = @old_top
   @memory[young_start..@young_top].fill(0)
   @young_top = young_start
   @allowance = @young_capacity()
@@ -38,7 +47,22 @@ fn Space.keep_target(edit self, at: Int) {
 
 // Makes an object survive, and returns its address from now on.
 fn Space.keep(edit self, object: Int) -> Int {
-  if not @is_young(object) { return object }
+  if @is_young(object) { return @promote(object) }
+  if object >= @fresh_start { @reach_fresh(object) }
+  object
+}
+
+fn Space.reach_fresh(edit self, object: Int) {
+  header = @memory.load_le64(object)
+  if (header & reached_bit) != 0 { return }
+  @memory.store_le64(object, header | reached_bit)
+
+  shape = shape_of(header)
+  if shape.links > 0 { @unscanned.push(object) }
+  if not @is_large(shape) { @totals.saved_bytes += shape.size() }
+}
+
+fn Space.promote(edit self, object: Int) -> Int {
   header = @memory.load_le64(object)
   if forwarded_to(header) is some(new_address) { return new_address }
 
