@@ -3,6 +3,7 @@
 
 pub module
 
+import ./learning/evidence
 import ./learning/learner { Learner }
 import ./learning/tally
 import ./memory/layout { null }
@@ -12,6 +13,8 @@ import ./memory/totals
 import ./origin { Origin }
 import ./report
 import ./settings
+
+pub type Percent = settings.Percent
 
 pub type Positive = settings.Positive
 
@@ -25,6 +28,7 @@ pub type Shape = layout.Shape
 
 pub type Settings = settings.Settings
 
+pub type Placement = evidence.Placement
 pub type Report = report.Report
 pub type SiteReport = report.SiteReport
 pub type CallerReport = report.CallerReport
@@ -59,11 +63,16 @@ pub fn Heap.allocate(edit self, site: Site, caller: Caller, shape: Shape) -> Han
 
 fn Heap.place(edit self, origin: Origin, shape: Shape) -> Int {
   if @space.is_large(shape) { return @space.allocate_old(shape) }
-  if @learner.should_sample(origin) {
-    @space.allocate_sample(shape, origin)
-  } else {
-    @space.allocate_young(shape)
+  match @learner.route(origin) {
+    :young => @space.allocate_young(shape)
+    :sample => @space.allocate_sample(shape, origin)
+    :old => @space.allocate_old(shape)
   }
+}
+
+// Where this site now puts this caller's objects, apart from its samples.
+pub fn Heap.placement(self, site: Site, caller: Caller) -> Placement {
+  @learner.placement(Origin { site, caller })
 }
 
 // Empties young memory, by copying its survivors to old memory. If that has doubled since it was
@@ -81,6 +90,7 @@ pub fn Heap.collect_all(edit self) {
 
 fn Heap.empty_young(edit self) {
   @space.collect_young(edit @roots, (origin, survived) => @learner.count(origin, survived))
+  @learner.judge()
 }
 
 pub fn Heap.report(self) -> Report {

@@ -1,3 +1,4 @@
+import ./learning/evidence { Placement }
 import ./learning/tally { Tally }
 import ./memory/totals { Totals }
 
@@ -10,6 +11,12 @@ pub data Report {
 }
 
 // `callers` has those that have had a sample counted at this site.
-pub data SiteReport { name: Text, tally: Tally, callers: List<CallerReport> }
+pub data SiteReport {
+  name: Text,
+  placement: Placement,
+  switches: Int,
+  tally: Tally,
+  callers: List<CallerReport>,
+}
 
 pub data CallerReport { name: Text, tally: Tally }

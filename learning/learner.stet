@@ -1,23 +1,20 @@
-// Decides which objects are sampled, and keeps what their fates show about each site and caller.
+// Keeps a policy for each site, and hands it the fates of its samples.
 import random { Rng }
-import ./countdown { Countdown }
-import ./tally { Tally }
+
+import ./evidence { Placement }
+import ./policy { Policy, Route }
 import /origin { Caller, Origin, Site }
 import /report { CallerReport, SiteReport }
 import /settings { Settings }
 
-type SiteRecord {
-  name: Text,
-  countdown: Countdown = Countdown.new(),
-  tally: Tally = Tally.new(),
-  callers: Map<Caller, Tally> = Map(),
-}
-
 pub type Learner {
   settings: Settings,
   rng: Rng,
-  sites: List<SiteRecord> = [],
+  policies: List<Policy> = [],
+  site_names: List<Text> = [],
   caller_names: List<Text> = [],
+  // Those with a sample in this collection, so that idle sites cost it nothing.
+  counted: Set<Site> = Set(),
 }
 
 pub fn Learner.new(settings: Settings) -> Learner {
@@ -25,8 +22,9 @@ pub fn Learner.new(settings: Settings) -> Learner {
 }
 
 pub fn Learner.add_site(edit self, name: Str) -> Site {
-  @sites.push(SiteRecord { name })
-  Site(u32(@sites.size - 1))
+  @policies.push(Policy.new(@settings.sample_interval))
+  @site_names.push(name)
+  Site(u32(@site_names.size - 1))
 }
 
 pub fn Learner.add_caller(edit self, name: Str) -> Caller {
@@ -34,24 +32,39 @@ pub fn Learner.add_caller(edit self, name: Str) -> Caller {
   Caller(u32(@caller_names.size - 1))
 }
 
-pub fn Learner.should_sample(edit self, origin: Origin) -> Bool {
-  @sites[Int(origin.site)].countdown.tick(edit @rng, @settings.sample_interval)
+pub fn Learner.route(edit self, origin: Origin) -> Route {
+  if @settings.learns { @policies[Int(origin.site)].route(edit @rng) } else { :young }
 }
 
-// Counts one sample, for its site and for its caller there.
+pub fn Learner.placement(self, origin: Origin) -> Placement {
+  @policies[Int(origin.site)].placement()
+}
+
 pub fn Learner.count(edit self, origin: Origin, survived: Bool) {
-  edit site = @sites[Int(origin.site)]
-  site.tally.count(survived)
-  site.callers.get_or_insert(origin.caller, Tally.new()).count(survived)
+  @policies[Int(origin.site)].count(origin.caller, survived)
+  @counted.add(origin.site)
+}
+
+// This waits until all of a collection's samples are counted. The last of them were made just
+// before it and are likelier to be alive, so a batch that ended partway would mislead.
+pub fn Learner.judge(edit self) {
+  for site in @counted { @policies[Int(site)].judge(@settings) }
+  @counted.clear()
 }
 
 pub fn Learner.report(self) -> List<SiteReport> {
-  @sites.map(site => SiteReport {
-    name: site.name,
-    tally: site.tally,
-    callers: site.callers.map((caller, tally) => CallerReport {
+  List.filled_by(@policies.size, site => @site_report(@site_names[site], @policies[site]))
+}
+
+fn Learner.site_report(self, name: Str, policy: Policy) -> SiteReport {
+  SiteReport {
+    name,
+    placement: policy.placement(),
+    switches: policy.switches,
+    tally: policy.evidence.total,
+    callers: policy.callers.map((caller, tally) => CallerReport {
       name: @caller_names[Int(caller)],
       tally,
     }),
-  })
+  }
 }

@@ -1,6 +1,6 @@
 // Runs a program on a heap and on a plain list of objects that never move or die, and compares all
 // that the program could read.
-import pretenure { Caller, Handle, Heap, Settings, Shape, Site }
+import pretenure { Caller, Handle, Heap, Percent, Settings, Shape, Site, Totals }
 import random
 
 const register_count = 6
@@ -177,13 +177,34 @@ fn random_steps(seed: Int, count: Size) -> List<Step> {
 }
 
 // Young memory is so small that it's often full, and that some objects don't fit in it at all.
+// Sites switch on very little evidence, so that objects are placed every which way.
+data Tuning {
+  young_bytes: YoungBytes,
+  sample_interval: Few,
+  min_samples: Few,
+  percent: Percent,
+  seed: Int,
+}
+
 type YoungBytes = Int where 1 <= it <= 400
+type Few = Int where 1 <= it <= 4
+
+fn Tuning.settings(self) -> Settings {
+  Settings {
+    young_bytes: @young_bytes,
+    sample_interval: @sample_interval,
+    min_samples: @min_samples,
+    old_percent: @percent,
+    young_percent: @percent,
+    seed: @seed,
+  }
+}
 
 test "a program reads the same as from objects that never move" (
   steps: List<Step>,
-  young_bytes: YoungBytes,
+  tuning: Tuning,
 ) {
-  var run = Run.new(Settings { young_bytes })
+  var run = Run.new(tuning.settings())
   for step in steps {
     run.step(step)
     run.compare()
@@ -192,12 +213,35 @@ test "a program reads the same as from objects that never move" (
   _ = run.finish()
 }
 
-test "so does a long program" (seed: Int, young_bytes: YoungBytes) {
-  var run = Run.new(Settings { young_bytes })
+test "so does a long program" (seed: Int, tuning: Tuning) {
+  var run = Run.new(tuning.settings())
   for at, step in random_steps(seed, 2000) {
     run.step(step)
     if at % 50 == 49 { run.compare() }
   }
 
   _ = run.finish()
+}
+
+fn totals_of(steps: [Step], settings: Settings) -> Totals {
+  var run = Run.new(settings)
+  for step in steps { run.step(step) }
+  run.step(:collect_young)
+  run.finish().report().totals
+}
+
+test "the report agrees with a heap that doesn't learn" (seed: Int, tuning: Tuning) {
+  steps = random_steps(seed, 2000)
+  learning = totals_of(steps, tuning.settings())
+  plain = totals_of(steps, Settings { ..tuning.settings(), learns: false })
+  expect learning.young_collections == plain.young_collections
+  expect learning.saved_bytes == plain.copied_bytes - learning.copied_bytes
+  expect learning.wasted_bytes
+    == learning.copied_bytes + learning.pretenured_bytes - plain.copied_bytes
+}
+
+test "the long programs do place objects in old memory, both rightly and wrongly" {
+  tuning = Tuning { young_bytes: 300, sample_interval: 3, min_samples: 1, percent: 50, seed: 0 }
+  totals = totals_of(random_steps(0, 2000), tuning.settings())
+  expect totals.saved_bytes > 1000 and totals.wasted_bytes > 1000 and totals.compacted_bytes > 1000
 }

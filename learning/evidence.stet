@@ -1,0 +1,61 @@
+// What the samples of one site, or of one caller at a site, say about where its objects belong.
+import ./tally { Tally }
+import /settings { Settings }
+
+pub type Placement = young | old
+
+pub type Evidence {
+  // All of its samples.
+  pub readonly total: Tally = Tally.new(),
+  // Those that haven't been judged yet. Only these decide, so that a million old survivors can't
+  // outvote a change of job.
+  pub readonly recent: Tally = Tally.new(),
+  // None until some samples have crossed a threshold.
+  pub readonly verdict: Placement? = none,
+}
+
+pub fn Evidence.new() -> Evidence {
+  claim result.total.samples == 0 and result.recent.samples == 0 and result.verdict is none
+
+  Evidence {}
+}
+
+pub fn Evidence.count(edit self, survived: Bool) {
+  claim @total.samples == old @total.samples + 1 and @recent.samples == old @recent.samples + 1
+  claim @total.survivors == old @total.survivors + Int(survived)
+  claim @recent.survivors == old @recent.survivors + Int(survived)
+  claim @verdict == old @verdict
+
+  @total.count(survived)
+  @recent.count(survived)
+}
+
+// If there are enough recent samples, judges them and starts a new batch.
+pub fn Evidence.judge(edit self, settings: Settings) {
+  spec batch = old @recent
+  spec is_enough = batch.samples >= settings.min_samples
+
+  claim @verdict
+    == if is_enough and 100 * batch.survivors >= settings.old_percent * batch.samples {
+      some(Placement.old)
+    } else if is_enough and 100 * batch.survivors < settings.young_percent * batch.samples {
+      some(Placement.young)
+    } else {
+      old @verdict
+    }
+
+  // No sample is judged twice, and none is dropped before it's judged.
+  claim if is_enough { @recent.samples == 0 } else { @recent == batch }
+  claim @total == old @total
+
+  // Whatever the settings, a batch that all died never leaves its site old, and one that all lived
+  // never leaves it young.
+  claim if is_enough and batch.survivors == 0 { @verdict == some(Placement.young) }
+  claim if is_enough and batch.survivors == batch.samples { @verdict == some(Placement.old) }
+
+  if @recent.samples < settings.min_samples { return }
+  percent = 100 * @recent.survivors / @recent.samples
+  if percent >= settings.old_percent { @verdict = :old }
+  if percent < settings.young_percent { @verdict = :young }
+  @recent = Tally.new()
+}
