@@ -2,16 +2,30 @@
 import random { Rng }
 
 import ./learning/policy { Policy }
+import ./origin { Caller }
+import ./settings { Settings }
 
-// However a site has been judged, a long enough run of its objects has a sample in it.
-pub fn keeps_sampling(edit policy: Policy, edit rng: Rng, objects: Size) -> Bool {
-  claim if objects >= 2 * (old policy).countdown.interval - 1 { result }
+pub type Event = allocate(Caller) | count(Caller, Bool) | judge(Settings)
 
-  for made in 0..objects {
-    invariant policy.countdown.left == (old policy).countdown.left - made
+// Returns how many objects a site places in old memory before one that's bound there is sampled.
+// That's limited whoever calls, and however the site is judged meanwhile.
+pub fn old_run(edit policy: Policy, edit rng: Rng, events: [Event]) -> Int {
+  claim result <= 2 * (old policy).old_countdown.interval - 2
 
-    if policy.route(edit rng) == :sample { return true }
+  var placed_old = 0
+  for event in events {
+    invariant placed_old + policy.old_countdown.left == (old policy).old_countdown.left
+
+    match event {
+      :allocate(caller) => match policy.route(caller, edit rng) {
+        :old => placed_old += 1
+        :sample if policy.placement_for(caller) == :old => return placed_old
+        :sample | :young => {}
+      }
+      :count(caller, survived) => policy.count(caller, survived)
+      :judge(settings) => policy.judge(settings)
+    }
   }
 
-  false
+  placed_old
 }

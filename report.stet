@@ -10,13 +10,17 @@ pub data Report {
   sites: List<SiteReport>,
 }
 
-// `callers` has those that have had a sample counted at this site.
 pub data SiteReport {
   name: Text,
+  // The placement for every caller that hasn't been separated.
   placement: Placement,
+  // Whether some caller has been separated, and has the other placement.
+  is_mixed: Bool,
+  // How many times `placement` has changed.
   switches: Int,
   tally: Tally,
+  // Those that have had a sample counted at this site.
   callers: List<CallerReport>,
 }
 
-pub data CallerReport { name: Text, tally: Tally }
+pub data CallerReport { name: Text, placement: Placement, tally: Tally }

@@ -4,6 +4,10 @@ import /settings { Settings }
 
 pub type Placement = young | old
 
+pub fn Placement.opposite(self) -> Placement {
+  if self == :young { :old } else { :young }
+}
+
 pub type Evidence {
   // All of its samples.
   pub readonly total: Tally = Tally.new(),
@@ -30,15 +34,23 @@ pub fn Evidence.count(edit self, survived: Bool) {
   @recent.count(survived)
 }
 
+// Whether there are enough recent samples, and they cross this placement's threshold.
+pub spec fn Evidence.calls_for(self, placement: Placement, settings: Settings) -> Bool {
+  @recent.samples >= settings.min_samples and match placement {
+    :old => 100 * @recent.survivors >= settings.old_percent * @recent.samples
+    :young => 100 * @recent.survivors < settings.young_percent * @recent.samples
+  }
+}
+
 // If there are enough recent samples, judges them and starts a new batch.
 pub fn Evidence.judge(edit self, settings: Settings) {
   spec batch = old @recent
   spec is_enough = batch.samples >= settings.min_samples
 
   claim @verdict
-    == if is_enough and 100 * batch.survivors >= settings.old_percent * batch.samples {
+    == if (old self).calls_for(:old, settings) {
       some(Placement.old)
-    } else if is_enough and 100 * batch.survivors < settings.young_percent * batch.samples {
+    } else if (old self).calls_for(:young, settings) {
       some(Placement.young)
     } else {
       old @verdict

@@ -33,11 +33,15 @@ pub fn Learner.add_caller(edit self, name: Str) -> Caller {
 }
 
 pub fn Learner.route(edit self, origin: Origin) -> Route {
-  if @settings.learns { @policies[Int(origin.site)].route(edit @rng) } else { :young }
+  if @settings.learns {
+    @policies[Int(origin.site)].route(origin.caller, edit @rng)
+  } else {
+    :young
+  }
 }
 
 pub fn Learner.placement(self, origin: Origin) -> Placement {
-  @policies[Int(origin.site)].placement()
+  @policies[Int(origin.site)].placement_for(origin.caller)
 }
 
 pub fn Learner.count(edit self, origin: Origin, survived: Bool) {
@@ -60,11 +64,13 @@ fn Learner.site_report(self, name: Str, policy: Policy) -> SiteReport {
   SiteReport {
     name,
     placement: policy.placement(),
+    is_mixed: policy.is_mixed(),
     switches: policy.switches,
     tally: policy.evidence.total,
-    callers: policy.callers.map((caller, tally) => CallerReport {
+    callers: policy.callers.map((caller, own) => CallerReport {
       name: @caller_names[Int(caller)],
-      tally,
+      placement: policy.placement_for(caller),
+      tally: own.total,
     }),
   }
 }

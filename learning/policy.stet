@@ -1,9 +1,11 @@
-// Where one site's objects go.
+// Where one site's objects go. The site is judged on all of its samples, and each caller on its
+// own. A caller follows the site unless its own verdict is the opposite, and then the site is
+// mixed.
+import bitset { BitSet }
 import random { Rng }
 
 import ./countdown { Countdown }
 import ./evidence { Evidence, Placement }
-import ./tally { Tally }
 import /origin { Caller }
 import /settings { Positive, Settings }
 
@@ -12,40 +14,99 @@ pub type Route = young | sample | old
 
 pub type Policy {
   pub readonly evidence: Evidence = Evidence.new(),
-  pub readonly callers: Map<Caller, Tally> = Map(),
+  pub readonly callers: Map<Caller, Evidence> = Map(),
+  // The callers whose verdict is the opposite of the site's. It spares an allocation a hash lookup.
+  separated: BitSet = BitSet.new(),
   pub readonly switches: Int = 0,
-  pub readonly countdown: Countdown,
+  // Objects that are bound for old memory have a countdown to themselves, so that those of other
+  // callers can't take all of their turns.
+  pub readonly old_countdown: Countdown,
+  young_countdown: Countdown,
 }
+  claim every caller: Caller {
+    @separated.has(Int(caller)) == (@own_verdict(caller) == some(@placement().opposite()))
+  }
 
 pub fn Policy.new(sample_interval: Positive) -> Policy {
-  claim result.placement() == :young
+  claim every caller: Caller { result.placement_for(caller) == :young }
+  claim result.old_countdown.interval == sample_interval
 
-  Policy { countdown: Countdown.new(sample_interval) }
+  countdown = Countdown.new(sample_interval)
+  Policy { old_countdown: countdown, young_countdown: countdown }
 }
 
 pub fn Policy.placement(self) -> Placement { @evidence.verdict else :young }
 
-pub fn Policy.route(edit self, edit rng: Rng) -> Route {
-  claim if result == :old { @placement() == :old }
-  claim @placement() == (old self).placement()
+pub fn Policy.placement_for(self, caller: Caller) -> Placement {
+  claim result == (@own_verdict(caller) else @placement())
 
-  if @countdown.tick(edit rng) { return :sample }
-  match @placement() {
-    :young => :young
-    :old => :old
+  if @separated.has(Int(caller)) { @placement().opposite() } else { @placement() }
+}
+
+pub spec fn Policy.own_verdict(self, caller: Caller) -> Placement? {
+  if @callers.get(caller) is some(evidence) { evidence.verdict } else { none }
+}
+
+pub fn Policy.is_mixed(self) -> Bool { not @separated.is_empty() }
+
+pub fn Policy.route(edit self, caller: Caller, edit rng: Rng) -> Route {
+  claim result == :sample or (result == :old) == (@placement_for(caller) == :old)
+  claim every other: Caller { @placement_for(other) == (old self).placement_for(other) }
+
+  match @placement_for(caller) {
+    :young => if @young_countdown.tick(edit rng) { :sample } else { :young }
+    :old => if @old_countdown.tick(edit rng) { :sample } else { :old }
   }
 }
 
 // Counts one sample, for the site and for its caller.
 pub fn Policy.count(edit self, caller: Caller, survived: Bool) {
-  claim @placement() == (old self).placement()
+  claim every other: Caller { @placement_for(other) == (old self).placement_for(other) }
+  claim identical(@old_countdown, old @old_countdown)
 
   @evidence.count(survived)
-  @callers.get_or_insert(caller, Tally.new()).count(survived)
+  @callers.get_or_insert(caller, Evidence.new()).count(survived)
 }
 
 pub fn Policy.judge(edit self, settings: Settings) {
+  // Nobody's objects switch unless the site's samples, or their caller's own, call for it.
+  claim every caller: Caller {
+    @placement_for(caller) == (old self).placement_for(caller)
+      or (old @evidence).calls_for(@placement_for(caller), settings)
+      or ((old @callers).get(caller) is some(own)
+        and own.calls_for(@placement_for(caller), settings))
+  }
+
+  // A caller gets what its own samples call for, whatever the site's other callers do.
+  claim every caller, own in old @callers {
+    every placement: Placement {
+      if own.calls_for(placement, settings) { @placement_for(caller) == placement }
+    }
+  }
+
+  claim every placement: Placement {
+    if (old @evidence).calls_for(placement, settings) { @placement() == placement }
+  }
+
+  claim identical(@old_countdown, old @old_countdown)
+
   before = @placement()
   @evidence.judge(settings)
-  @switches += Int(@placement() != before)
+  after = @evidence.verdict else :young
+  @switches += Int(after != before)
+  for _, edit own in @callers { own.judge(settings) }
+  @separated = callers_with(@callers, after.opposite())
+}
+
+fn callers_with(callers: Map<Caller, Evidence>, verdict: Placement) -> BitSet {
+  claim every caller: Caller {
+    result.has(Int(caller)) == (callers.get(caller) is some(own) and own.verdict == some(verdict))
+  }
+
+  var found = BitSet.new()
+  for caller, own in callers {
+    if own.verdict == some(verdict) { found.add(Int(caller)) }
+  }
+
+  found
 }
