@@ -57,6 +57,8 @@ pub fn Heap.add_caller(edit self, name: Str) -> Caller { @learner.add_caller(nam
 
 // Makes an object whose links are empty and whose bytes are zero. It may collect first.
 pub fn Heap.allocate(edit self, site: Site, caller: Caller, shape: Shape) -> Handle {
+  require @learner.knows(Origin { site, caller })
+
   if not @space.has_room(shape) { @collect_young() }
   @hold(@place(Origin { site, caller }, shape))
 }

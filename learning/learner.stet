@@ -32,6 +32,10 @@ pub fn Learner.add_caller(edit self, name: Str) -> Caller {
   Caller(u32(@caller_names.size - 1))
 }
 
+pub fn Learner.knows(self, origin: Origin) -> Bool {
+  Int(origin.site) < @policies.size and Int(origin.caller) < @caller_names.size
+}
+
 pub fn Learner.route(edit self, origin: Origin) -> Route {
   if @settings.learns {
     @policies[Int(origin.site)].route(origin.caller, edit @rng)

@@ -1,0 +1,73 @@
+// Runs the heap at the size that it's meant for, with its default settings.
+import pretenure { Handle, Heap, Settings, Shape, Totals }
+
+import crc
+import /demo/merge { Merge }
+
+const million = 1_000_000
+
+data Wrong { what: Text }
+
+fn confirm(holds: Bool, what: Str) {
+  if not holds { fail Wrong { what } }
+}
+
+// Returns the letters' checksum, and the heap's totals.
+fn merged(settings: Settings) -> (u32, Totals) {
+  var heap = Heap.new(settings), checksum: u32 = 0
+  merge = Merge.new(edit heap)
+  list = merge.load(edit heap, million)
+  merge.write_letters(edit heap, list, page => { checksum = crc.crc32(checksum, page) })
+  heap.collect_young()
+  heap.release(list)
+  (checksum, heap.report().totals)
+}
+
+fn check_merge() {
+  (plain_checksum, plain) = merged(Settings { learns: false })
+  (checksum, learning) = merged(Settings {})
+  confirm(checksum == plain_checksum, "the letters are the same")
+  confirm(learning.saved_bytes == plain.copied_bytes - learning.copied_bytes, "the saving is exact")
+  confirm(100 * learning.saved_bytes >= 95 * plain.copied_bytes, "95% of the copying is saved")
+  confirm(
+    learning.wasted_bytes <= 2 * Settings {}.young_bytes,
+    "two collections' worth is wasted at most",
+  )
+}
+
+// A million handles are held at once, and a table has a million links. Then half of the objects
+// die, so that the rest have to move.
+fn check_wide_roots() {
+  var heap = Heap.new(), held = List<Handle>(), misread = 0
+  site = heap.add_site("number")
+  callers = List.filled_by(1000, n => heap.add_caller("caller {n}"))
+  numbers = heap.allocate(site, callers[0], Shape { links: million })
+  for n in 0..million {
+    number = heap.allocate(site, callers[n % callers.size], Shape { bytes: 8 })
+    heap.bytes(number).store_le64(0, u64(n))
+    if n % 2 == 1 { heap.set_link(numbers, n, number) }
+    held.push(number)
+  }
+
+  heap.collect_all()
+  for n, number in take held {
+    misread += Int(heap.bytes(number).load_le64(0) != u64(n))
+    heap.release(number)
+  }
+
+  heap.collect_all()
+  for n in 1..million by 2 {
+    number = heap.link(numbers, n) else panic("a link was lost")
+    misread += Int(heap.bytes(number).load_le64(0) != u64(n))
+    heap.release(number)
+  }
+
+  heap.release(numbers)
+  confirm(misread == 0, "every number reads back")
+  confirm(heap.report().old_bytes == 8 + 8 * million + 16 * million / 2, "the dead half is freed")
+}
+
+fn main() {
+  check_merge()
+  check_wide_roots()
+}
