@@ -2,7 +2,7 @@
 // program, and see only one of two callers that take turns.
 import random { Rng }
 
-import /settings { Positive }
+import ../settings { Positive }
 
 // `left` is how many objects go by before the next sample.
 pub type Countdown { pub readonly interval: Positive, pub readonly left: Size = 0 }

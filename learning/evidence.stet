@@ -1,6 +1,6 @@
 // What the samples of one site, or of one caller at a site, say about where its objects belong.
 import ./tally { Tally }
-import /settings { Settings }
+import ../settings { Settings }
 
 pub type Placement = young | old
 

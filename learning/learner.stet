@@ -3,9 +3,9 @@ import random { Rng }
 
 import ./evidence { Placement }
 import ./policy { Policy, Route }
-import /origin { Caller, Origin, Site }
-import /report { CallerReport, SiteReport }
-import /settings { Settings }
+import ../origin { Caller, Origin, Site }
+import ../report { CallerReport, SiteReport }
+import ../settings { Settings }
 
 pub type Learner {
   settings: Settings,

@@ -6,8 +6,8 @@ import random { Rng }
 
 import ./countdown { Countdown }
 import ./evidence { Evidence, Placement }
-import /origin { Caller }
-import /settings { Positive, Settings }
+import ../origin { Caller }
+import ../settings { Positive, Settings }
 
 // A sample goes to young memory, with a tag.
 pub type Route = young | sample | old

@@ -14,7 +14,7 @@ import ./layout {
   target_of, word_size,
 }
 import bitset { BitSet }
-import /origin { Origin }
+import ../origin { Origin }
 import ./live_map { LiveMap }
 import ./roots { Roots }
 import ./totals { Totals }

@@ -1,4 +1,4 @@
-import /origin { Caller, Site }
+import ../origin { Caller, Site }
 
 test "a link that changes again and again is remembered once" {
   var space = Space.new(64)

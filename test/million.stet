@@ -2,7 +2,7 @@
 import pretenure { Handle, Heap, Settings, Shape, Totals }
 
 import crc
-import /demo/merge { Merge }
+import ../demo/merge { Merge }
 
 const million = 1_000_000
 
