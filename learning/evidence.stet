@@ -24,11 +24,17 @@ pub fn Evidence.new() -> Evidence {
   Evidence {}
 }
 
+// Whether this has just one sample more, with that fate, and the same verdict.
+pub spec fn Evidence.is_one_more_than(self, before: Evidence, survived: Bool) -> Bool {
+  @total.samples == before.total.samples + 1
+    and @total.survivors == before.total.survivors + Int(survived)
+    and @recent.samples == before.recent.samples + 1
+    and @recent.survivors == before.recent.survivors + Int(survived)
+    and @verdict == before.verdict
+}
+
 pub fn Evidence.count(edit self, survived: Bool) {
-  claim @total.samples == old @total.samples + 1 and @recent.samples == old @recent.samples + 1
-  claim @total.survivors == old @total.survivors + Int(survived)
-  claim @recent.survivors == old @recent.survivors + Int(survived)
-  claim @verdict == old @verdict
+  claim @is_one_more_than(old self, survived)
 
   @total.count(survived)
   @recent.count(survived)

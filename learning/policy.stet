@@ -21,7 +21,7 @@ pub type Policy {
   // Objects that are bound for old memory have a countdown to themselves, so that those of other
   // callers can't take all of their turns.
   pub readonly old_countdown: Countdown,
-  young_countdown: Countdown,
+  pub readonly young_countdown: Countdown,
 }
   claim every caller: Caller {
     @separated.has(Int(caller)) == (@own_verdict(caller) == some(@placement().opposite()))
@@ -50,7 +50,11 @@ pub spec fn Policy.own_verdict(self, caller: Caller) -> Placement? {
 pub fn Policy.is_mixed(self) -> Bool { not @separated.is_empty() }
 
 pub fn Policy.route(edit self, caller: Caller, edit rng: Rng) -> Route {
-  claim result == :sample or (result == :old) == (@placement_for(caller) == :old)
+  claim result == match @placement_for(caller) {
+    :young => if old @young_countdown.left == 0 { Route.sample } else { Route.young }
+    :old => if old @old_countdown.left == 0 { Route.sample } else { Route.old }
+  }
+
   claim every other: Caller { @placement_for(other) == (old self).placement_for(other) }
 
   match @placement_for(caller) {
@@ -61,6 +65,13 @@ pub fn Policy.route(edit self, caller: Caller, edit rng: Rng) -> Route {
 
 // Counts one sample, for the site and for its caller.
 pub fn Policy.count(edit self, caller: Caller, survived: Bool) {
+  claim @evidence.is_one_more_than(old @evidence, survived)
+  claim @callers.get(caller) is some(own)
+    and own.is_one_more_than((old @callers).get(caller) else Evidence.new(), survived)
+  claim every other: Caller {
+    other == caller or identical(@callers.get(other), (old @callers).get(other))
+  }
+
   claim every other: Caller { @placement_for(other) == (old self).placement_for(other) }
   claim identical(@old_countdown, old @old_countdown)
 
