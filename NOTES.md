@@ -17,3 +17,19 @@
 5. The report is honest. Copying saved is what a heap that doesn't learn would have copied besides,
    and old space wasted is what such a heap would never have put in old memory.
 6. A full collection gives back the space of every object that I can't reach.
+
+## Other rules
+- An object that's larger than young memory always starts in old memory. It's never sampled, and is
+  neither a saving nor a waste. It's the one exception to rule 3.
+- An object is moved to old memory by the first collection that it survives.
+- A dead object that has been through a collection keeps what it links to alive until a full
+  collection. A sample that's kept in that way counts as a survivor, since it was copied.
+- Sites start young. A caller follows its site until its own samples cross a threshold, and then
+  keeps its verdict, even while it's idle, until they cross the other.
+- Samples are judged at the end of a collection, all together, so a batch may exceed `min_samples`.
+- The bound on the gap between samples is for all of a site's old-bound objects together. Among its
+  callers, the samples fall at random.
+- An object placed in old memory is reported as saved or wasted once it has met a collection. It's
+  wasted only if it was dead by then. Sizes include an 8-byte header and padding to 8 bytes.
+- Old memory is collected when it has doubled since the last time, and is more than eight times the
+  size of young memory. The heap has no size limit, and keeps freed memory for its own reuse.

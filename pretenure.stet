@@ -14,19 +14,17 @@ import ./origin { Origin }
 import ./report
 import ./settings
 
-pub type Percent = settings.Percent
-
-pub type Positive = settings.Positive
-
-pub type Count = layout.Count
-
+// A place in the program that allocates, and a routine that it allocates for.
 pub type Site = origin.Site
 pub type Caller = origin.Caller
 
 // How many links and bytes an object has, as in `Shape { links: 2, bytes: 16 }`.
 pub type Shape = layout.Shape
+pub type Count = layout.Count
 
 pub type Settings = settings.Settings
+pub type Percent = settings.Percent
+pub type Positive = settings.Positive
 
 pub type Placement = evidence.Placement
 pub type Report = report.Report

@@ -1,3 +1,4 @@
+// The upper limit is the size of a 64-bit processor's address space.
 pub type Positive = Int where 1 <= it <= 1 << 48
 pub type Percent = Int where 1 <= it <= 100
 
