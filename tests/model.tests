@@ -3,15 +3,18 @@
 import pretenure { Caller, Handle, Heap, Percent, Settings, Shape, Site, Totals }
 import random
 
-const register_count = 6
+pub const register_count = 6
 
-type Register = Int where 0 <= it < register_count
-type Pick = Int where 0 <= it < 3
-type Links = Int where 0 <= it <= 3
-type Bytes = Int where 0 <= it <= 80
+pub type Register = Int where 0 <= it < register_count
+pub type Pick = Int where 0 <= it < 3
+pub type Links = Int where 0 <= it <= 3
+pub type Bytes = Int where 0 <= it <= 80
+pub type ManyLinks = Int where 0 <= it <= 70
+pub type ManyBytes = Int where 0 <= it <= 1200
 
-type Step =
+pub type Step =
   | allocate(Register, Pick, Pick, Links, Bytes)
+  | allocate_wide(Register, Pick, Pick, ManyLinks, ManyBytes)
   | duplicate(Register, Register)
   | load(Register, Register, u8)
   | follow(Register, u8)
@@ -24,16 +27,16 @@ type Step =
 data PlainObject { links: List<Int?>, bytes: List<u8> }
 
 // Each register has a handle in `held`, and the position of the same object in `plain_held`.
-unique type Run {
-  heap: Heap,
+pub unique type Run {
+  pub readonly heap: Heap,
   sites: List<Site>,
   callers: List<Caller>,
-  held: List<Handle>,
+  pub readonly held: List<Handle>,
   objects: List<PlainObject>,
   plain_held: List<Int>,
 }
 
-fn Run.new(settings: Settings) -> Run {
+pub fn Run.new(settings: Settings) -> Run {
   var heap = Heap.new(settings), held = List<Handle>()
   sites = List.filled_by(3, n => heap.add_site("site {n}"))
   callers = List.filled_by(3, n => heap.add_caller("caller {n}"))
@@ -48,7 +51,7 @@ fn Run.new(settings: Settings) -> Run {
   }
 }
 
-fn Run.finish(take self) -> Heap {
+pub fn Run.finish(take self) -> Heap {
   Run { heap, held, .. } = take self
   var finished = heap
   for handle in take held { finished.release(handle) }
@@ -60,18 +63,21 @@ fn Run.put(edit self, register: Register, take handle: Handle, plain: Int) {
   @plain_held[register] = plain
 }
 
+fn Run.allocate(edit self, to: Register, site: Pick, caller: Pick, links: Size, bytes: Size) {
+  handle = @heap.allocate(@sites[site], @callers[caller], Shape { links, bytes })
+  @objects.push(PlainObject { links: List.filled(links, none), bytes: List.filled(bytes, 0) })
+  @put(to, handle, @objects.size - 1)
+}
+
 fn Run.link_index(self, register: Register, pick: u8) -> Int? {
   count = @objects[@plain_held[register]].links.size
   if count == 0 { none } else { Int(pick) % count }
 }
 
-fn Run.step(edit self, step: Step) {
+pub fn Run.step(edit self, step: Step) {
   match step {
-    :allocate(to, site, caller, links, bytes) => {
-      handle = @heap.allocate(@sites[site], @callers[caller], Shape { links, bytes })
-      @objects.push(PlainObject { links: List.filled(links, none), bytes: List.filled(bytes, 0) })
-      @put(to, handle, @objects.size - 1)
-    }
+    :allocate(to, site, caller, links, bytes) => @allocate(to, site, caller, links, bytes)
+    :allocate_wide(to, site, caller, links, bytes) => @allocate(to, site, caller, links, bytes)
     :duplicate(to, from) => @put(to, @heap.duplicate(@held[from]), @plain_held[from])
     :load(to, from, pick) => {
       index = @link_index(from, pick) else return
@@ -120,7 +126,7 @@ fn Run.reachable_bytes(self) -> Int {
 }
 
 // Walks both from their registers, and expects the same objects, shared in the same way.
-fn Run.compare(edit self) {
+pub fn Run.compare(edit self) {
   var seen = Map<Int, Size>(), found = List<Handle>(), pending = List<(Handle, Int)>()
   for register in 0..register_count {
     pending.push((@heap.duplicate(@held[register]), @plain_held[register]))
@@ -153,7 +159,7 @@ fn Run.compare(edit self) {
 }
 
 // Long programs that are rich in links, which generated lists of steps seldom are.
-fn random_steps(seed: Int, count: Size) -> List<Step> {
+pub fn random_steps(seed: Int, count: Size) -> List<Step> {
   var rng = random.new(seed)
   List.filled_by(count, _ => {
     a = rng.below(register_count)
@@ -178,7 +184,7 @@ fn random_steps(seed: Int, count: Size) -> List<Step> {
 
 // Young memory is so small that it's often full, and that some objects don't fit in it at all.
 // Sites switch on very little evidence, so that objects are placed every which way.
-data Tuning {
+pub data Tuning {
   young_bytes: YoungBytes,
   sample_interval: Few,
   min_samples: Few,
@@ -186,10 +192,10 @@ data Tuning {
   seed: Int,
 }
 
-type YoungBytes = Int where 1 <= it <= 400
-type Few = Int where 1 <= it <= 4
+pub type YoungBytes = Int where 1 <= it <= 400
+pub type Few = Int where 1 <= it <= 4
 
-fn Tuning.settings(self) -> Settings {
+pub fn Tuning.settings(self) -> Settings {
   Settings {
     young_bytes: @young_bytes,
     sample_interval: @sample_interval,

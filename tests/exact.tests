@@ -1,0 +1,96 @@
+// Compares every figure that a heap gives with the plain collector's.
+import pretenure { Report, Settings }
+import random
+
+import ./model { Run, Step, Tuning, random_steps, register_count }
+import ./plain_heap { PlainHeap }
+
+fn expect_same_report(report: Report, plain: PlainHeap) {
+  expect report.totals == plain.totals
+  expect report.old_bytes == plain.old_bytes()
+  for number, site in report.sites {
+    expected = plain.sites[number]
+    expect site.tally.samples == expected.samples and site.tally.survivors == expected.survivors
+  }
+}
+
+fn expect_same_figures(steps: [Step], settings: Settings) {
+  var run = Run.new(settings), plain = PlainHeap.new(settings)
+  for step in steps {
+    run.step(step)
+    plain.step(step)
+    for register in 0..register_count {
+      expect run.heap.is_old(run.held[register]) == plain.is_old(register)
+    }
+
+    if step is :collect_young | :collect_all { expect_same_report(run.heap.report(), plain) }
+  }
+
+  expect_same_report(run.heap.report(), plain)
+  run.compare()
+  _ = run.finish()
+}
+
+// Builds lists of records with texts, so that long stretches of old memory live or die together.
+// Now and then it drops a text, changes an earlier record or starts a new list.
+fn list_steps(seed: Int, records: Size) -> List<Step> {
+  (first, last, record, text, cursor, earlier) = (0, 1, 2, 3, 4, 5)
+  var rng = random.new(seed), steps = List<Step>()
+  for number in 0..records {
+    texts = if rng.below(100) == 0 { 69 } else { rng.below(5) }
+    steps.push(:allocate_wide(record, 0, 0, 1 + texts, 0))
+    for index in 1..=texts {
+      steps.push(
+        :allocate_wide(text, 1, 0, 0, rng.below(if rng.below(10) == 0 { 1201 } else { 41 }))
+      )
+      if rng.below(30) > 0 { steps.push(:store(record, u8(index), text)) }
+    }
+
+    if number == 0 or rng.below(60) == 0 {
+      steps.extend([
+        :duplicate(earlier, first),
+        :duplicate(first, record),
+        :duplicate(cursor, record),
+      ])
+    } else {
+      steps.push(:store(last, 0, record))
+    }
+
+    steps.push(:duplicate(last, record))
+    match rng.below(100) {
+      0..=29 => steps.push(:follow(cursor, 0))
+      30..=33 => steps.push(:store(cursor, 1, text))
+      34..=35 => steps.push(:store(record, 1, rng.below(register_count)))
+      36..=37 => steps.push(:collect_all)
+      else => {}
+    }
+  }
+
+  steps.push(:collect_all)
+  steps
+}
+
+test "a program gets the plain collector's figures" (steps: List<Step>, tuning: Tuning) {
+  expect_same_figures(steps, tuning.settings())
+}
+
+test "so does a long program" (seed: Int, tuning: Tuning) {
+  expect_same_figures(random_steps(seed, 2000), tuning.settings())
+}
+
+test "so does one that builds long lists" (
+  seed: Int,
+  young_bytes: u16,
+  interval: u8,
+  learns: Bool,
+) {
+  settings = Settings {
+    young_bytes: 1 + Int(young_bytes),
+    sample_interval: 1 + Int(interval) / 8,
+    min_samples: 1,
+    learns,
+    seed,
+  }
+
+  expect_same_figures(list_steps(seed, 300), settings)
+}
