@@ -1,9 +1,10 @@
 // How an object lies in memory: a header word, a word for each link, and then its bytes, padded to
-// a whole word. An address is the offset of a header, and a link holds an address.
+// a whole word. An address is the offset of a header. A link holds the distance from itself to its
+// target, so objects that move together needn't have the links between them changed.
 
 pub const word_size = 8
 
-// No object starts at 0, so zeroed memory holds empty links.
+// No object starts at 0, and no link is at a distance of 0, so zeroed memory holds empty links.
 pub const null = 0
 
 // A header has 31 bits for each count, and two for the collector.
@@ -55,3 +56,7 @@ pub const reached_bit: u64 = 2
 pub const listed_bit: u64 = 1
 
 pub fn target_of(link: u64) -> Int { Int(link & ~listed_bit) }
+
+pub fn distance_of(link: u64) -> Int { Int.wrap(link & ~listed_bit) }
+
+pub fn link_over(distance: Int) -> u64 { u64.wrap(distance) }

@@ -1,34 +1,40 @@
-// Which words of old memory are live. An object's address after compaction is found by counting the
-// live words before it, so it needs no room in the object.
-import bitset { BitSet }
+// Finds a live word's address after compaction by counting the live words before it, so that needs
+// no room in the object.
 import ./layout { word_size }
+import ./word_set { WordSet, bit_of, block_span }
 
-const block_words = 64
+// A group of this many blocks has few enough words to count in a u16.
+const group_blocks = 1024
 
-// Word 0 is the one at `start`. `live_before` counts the live words before each block.
-pub type LiveMap { start: Int, live: BitSet, live_before: List<Int> }
+// The counts are of the live words before each group, and before each block within its group.
+pub type LiveMap {
+  start: Size,
+  blocks: [u64],
+  before_group: List<Size>,
+  before_block: List<u16>,
+  pub readonly live_bytes: Size,
+}
 
-pub fn LiveMap.new(start: Int, take live: BitSet) -> LiveMap {
-  var live_before = List<Int>(), total = 0
-  for block in live.key() {
-    live_before.push(total)
-    total += block.count_ones()
+pub fn LiveMap.new(start: Size, live: WordSet) -> LiveMap {
+  var before_group = List<Size>(), before_block = List.filled(live.blocks.size, u16(0)), total = 0
+  for first in 0..live.blocks.size by group_blocks {
+    before_group.push(total)
+    var count = 0
+    for block in first..min(first + group_blocks, live.blocks.size) {
+      before_block[block] = u16(count)
+      count += live.blocks[block].count_ones()
+    }
+
+    total += count
   }
 
-  LiveMap { start, live, live_before }
+  LiveMap { start, blocks: live.blocks, before_group, before_block, live_bytes: total * word_size }
 }
 
-// The address of the first live word from this one on.
-pub fn LiveMap.next_live(self, address: Int) -> Int? {
-  @start + (try @live.first_from((address - @start) / word_size)) * word_size
-}
-
-// Where a live object will be once all of them have slid down to `start`.
-pub fn LiveMap.new_address(self, object: Int) -> Int {
-  require object >= @start
-
-  word = (object - @start) / word_size
-  block = word / block_words
-  earlier = @live.key()[block] & ((u64(1) << (word % block_words)) - 1)
-  @start + (@live_before[block] + earlier.count_ones()) * word_size
+// Where a live word will be once all of them have slid down to `start`.
+pub inline fn LiveMap.new_address(self, address: Size) -> Size {
+  block = address / block_span
+  earlier = @blocks[block] & ((u64(1) << bit_of(address)) - 1)
+  words = @before_group[block / group_blocks] + @before_block[block] + earlier.count_ones()
+  @start + words * word_size
 }

@@ -10,49 +10,34 @@ pub fn Space.is_old_due(self) -> Bool {
 pub fn Space.collect_old(edit self, edit roots: Roots) {
   require @young_top == young_start, @fresh_start == @old_top, @remembered.is_empty()
 
-  live = @mark(roots)
-  @last_live_bytes = live.count() * word_size
-  if @last_live_bytes < @old_bytes() { @compact(LiveMap.new(@young_end, live), edit roots) }
+  marks = Marks.of(@memory[..@old_top], roots)
+  map = LiveMap.new(@young_end, marks.live)
+  @last_live_bytes = map.live_bytes
+  if @last_live_bytes < @old_bytes() {
+    roots.move_all(object => map.new_address(object))
+    mend_links(edit @memory, marks.far_links, map)
+    @compact(marks.live)
+  }
+
   @totals.full_collections += 1
 }
 
-// Returns the words that reachable objects take up, counted from the start of old memory.
-fn Space.mark(self, roots: Roots) -> BitSet {
-  var live = BitSet.new(), pending = roots.objects()
-  while pending.pop() is some(object) {
-    word = (object - @young_end) / word_size
-    if live.has(word) { continue }
-    shape = @shape(object)
-    _ = live.add_range(word, word + shape.size() / word_size)
-    for index in 0..shape.links {
-      target = @target_at(link_at(object, index))
-      if target != null { pending.push(target) }
-    }
-  }
-
-  live
+// Gives these links the distances that they'll span after compaction.
+fn mend_links(edit memory: [u8], links: WordSet, map: LiveMap) {
+  links.each(at => {
+    target = at + distance_of(memory.load_le64(at))
+    memory.store_le64(at, link_over(map.new_address(target) - map.new_address(at)))
+  })
 }
 
-fn Space.compact(edit self, map: LiveMap, edit roots: Roots) {
-  roots.move_all(object => map.new_address(object))
-
-  var from = @young_end, to = @young_end
-  while map.next_live(from) is some(object) {
-    shape = @shape(object)
-    for index in 0..shape.links {
-      at = link_at(object, index)
-      target = @target_at(at)
-      if target != null { @memory.store_le64(at, u64(map.new_address(target))) }
-    }
-
-    size = shape.size()
-    if to != object {
-      @memory.copy_items(object, to, size)
-      @totals.compacted_bytes += size
-    }
-
-    from = object + size
-    to += size
+// Moves each stretch of live objects as one block.
+fn Space.compact(edit self, live: WordSet) {
+  var to = live.next_absent(@young_end), end = to
+  while live.next(end) is some(start) {
+    end = live.next_absent(start)
+    @memory.copy_items(start, to, end - start)
+    @totals.compacted_bytes += end - start
+    to += end - start
   }
 
   // What's cut off here is zeroed when old memory grows into it again.

@@ -33,8 +33,10 @@ pub fn Roots.move_recent(edit self, new_address: fn(Int) -> Int) {
   @recent.clear()
 }
 
-pub fn Roots.objects(self) -> List<Int> {
-  @slots.filter_map(slot => if target_of(slot) == null { none } else { target_of(slot) })
+pub fn Roots.each(self, visit: fn(Int)) {
+  for slot in @slots {
+    if target_of(slot) != null { visit(target_of(slot)) }
+  }
 }
 
 // Gives every root its object's new address.

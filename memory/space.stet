@@ -11,13 +11,14 @@ part young, old
 
 import ./layout {
   Shape, forwarded_to, forwarding_header, link_at, listed_bit, null, reached_bit, shape_of,
-  target_of, word_size,
+  distance_of, link_over, word_size,
 }
-import bitset { BitSet }
 import ../origin { Origin }
 import ./live_map { LiveMap }
+import ./marking { Marks }
 import ./roots { Roots }
 import ./totals { Totals }
+import ./word_set { WordSet }
 
 const young_start = word_size
 
@@ -45,6 +46,8 @@ pub type Space {
   tags: List<Tag> = [],
   // The fresh objects that a young collection has reached and has yet to scan.
   unscanned: List<Int> = [],
+  // The young objects with links that it has copied, in that order.
+  copied: List<Int> = [],
   // What the last full collection left in old memory.
   last_live_bytes: Int = 0,
   pub readonly totals: Totals = Totals {},
@@ -122,7 +125,10 @@ pub fn Space.link(self, object: Int, index: Int) -> Int {
   @target_at(link_at(object, index))
 }
 
-fn Space.target_at(self, at: Int) -> Int { target_of(@memory.load_le64(at)) }
+fn Space.target_at(self, at: Int) -> Int {
+  distance = distance_of(@memory.load_le64(at))
+  if distance == 0 { null } else { at + distance }
+}
 
 // Every change to a link comes through here, which is the write barrier.
 pub fn Space.set_link(edit self, object: Int, index: Int, target: Int) {
@@ -135,5 +141,5 @@ pub fn Space.set_link(edit self, object: Int, index: Int, target: Int) {
     listed = listed_bit
   }
 
-  @memory.store_le64(at, u64(target) | listed)
+  @memory.store_le64(at, link_over(if target == null { 0 } else { target - at }) | listed)
 }

@@ -1,5 +1,4 @@
-// The young collection, which copies survivors to the end of old memory, and uses the copies as its
-// queue of objects to scan (Cheney's algorithm).
+// The young collection, which copies survivors to the end of old memory, breadth first.
 //
 // It also traces through fresh objects, without moving them. If it took them all to be alive, a
 // dead letter in old memory would keep its sampled paragraph alive, and a site that had switched
@@ -10,14 +9,21 @@ part of space
 // so no later collection can count it again.
 pub fn Space.collect_young(edit self, edit roots: Roots, count: fn(Origin, Bool)) {
   first_copy = @old_top
-  var scanned = first_copy
+  var scanned = 0
   roots.move_recent(object => @keep(object))
-  while @remembered.pop() is some(at) { @keep_target(at) }
-  while scanned < @old_top or not @unscanned.is_empty() {
-    while scanned < @old_top { scanned += @keep_targets(scanned) }
-    while @unscanned.pop() is some(object) { _ = @keep_targets(object) }
+  while @remembered.pop() is some(at) { @keep_target(at, at) }
+  loop {
+    while scanned < @copied.size {
+      object = @copied[scanned]
+      @keep_targets(object, @promote(object))
+      scanned += 1
+    }
+
+    if @unscanned.is_empty() { break }
+    while @unscanned.pop() is some(object) { @keep_targets(object, object) }
   }
 
+  @copied.clear()
   for tag in @tags {
     count(tag.origin, forwarded_to(@memory.load_le64(tag.object)) is not none)
   }
@@ -33,16 +39,16 @@ pub fn Space.collect_young(edit self, edit roots: Roots, count: fn(Origin, Bool)
   @allowance = @young_capacity()
 }
 
-// Keeps all that an object links to, and returns the object's size.
-fn Space.keep_targets(edit self, object: Int) -> Size {
-  shape = @shape(object)
-  for index in 0..shape.links { @keep_target(link_at(object, index)) }
-  shape.size()
+// Keeps all that an object links to. It was at `from` when its links were set.
+fn Space.keep_targets(edit self, from: Int, object: Int) {
+  for index in 0..@shape(object).links {
+    @keep_target(link_at(from, index), link_at(object, index))
+  }
 }
 
-fn Space.keep_target(edit self, at: Int) {
-  target = @keep(@target_at(at))
-  @memory.store_le64(at, u64(target))
+fn Space.keep_target(edit self, from: Int, at: Int) {
+  distance = distance_of(@memory.load_le64(at))
+  @memory.store_le64(at, link_over(if distance == 0 { 0 } else { @keep(from + distance) - at }))
 }
 
 // Makes an object survive, and returns its address from now on.
@@ -69,6 +75,7 @@ fn Space.promote(edit self, object: Int) -> Int {
   size = shape_of(header).size()
   new_address = @extend_old(size)
   @memory.copy_items(object, new_address, size)
+  if shape_of(header).links > 0 { @copied.push(object) }
   @memory.store_le64(object, forwarding_header(new_address))
   new_address
 }
