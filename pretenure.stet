@@ -3,10 +3,11 @@
 
 pub module
 
+import hint
 import ./learning/evidence
 import ./learning/learner { Learner }
 import ./learning/tally
-import ./memory/layout { null }
+import ./memory/layout { shape_of }
 import ./memory/roots { Roots }
 import ./memory/space { Space }
 import ./memory/totals
@@ -36,7 +37,11 @@ pub type Totals = totals.Totals
 // Keeps an object alive, and follows it when it moves. A handle can't be copied or dropped, so one
 // that is forgotten, or used after its release, doesn't compile. Nothing ties it to one heap, so
 // use it only with the heap that it came from.
-pub unique type Handle { slot: Size } must finish
+pub unique type Handle {
+  slot: Size,
+  // An object's shape never changes, so this copy spares most calls a read of memory.
+  header: u64,
+} must finish
 
 pub unique type Heap { space: Space, roots: Roots, learner: Learner }
 
@@ -54,14 +59,30 @@ pub fn Heap.add_site(edit self, name: Str) -> Site { @learner.add_site(name) }
 pub fn Heap.add_caller(edit self, name: Str) -> Caller { @learner.add_caller(name) }
 
 // Makes an object whose links are empty and whose bytes are zero. It may collect first.
-pub fn Heap.allocate(edit self, site: Site, caller: Caller, shape: Shape) -> Handle {
+pub inline fn Heap.allocate(edit self, site: Site, caller: Caller, shape: Shape) -> Handle {
   require @learner.knows(Origin { site, caller })
 
-  if not @space.has_room(shape) { @collect_young() }
-  @hold(@place(Origin { site, caller }, shape))
+  Handle { slot: @roots.add(@place(Origin { site, caller }, shape)), header: shape.header() }
 }
 
-fn Heap.place(edit self, origin: Origin, shape: Shape) -> Int {
+// Most objects fit and aren't samples, and only their case is compiled into the caller.
+inline fn Heap.place(edit self, origin: Origin, shape: Shape) -> Size {
+  match @learner.placement(origin) {
+    :young => if @space.has_room(shape) and @learner.skip(origin.site, :young) {
+      return @space.allocate_young(shape)
+    }
+    :old => if @space.has_room(shape) and @learner.skip(origin.site, :old) {
+      return @space.allocate_old(shape)
+    }
+  }
+
+  hint.cold_path()
+  @place_any(origin, shape)
+}
+
+fn Heap.place_any(edit self, origin: Origin, shape: Shape) -> Size {
+  hint.no_inline()
+  if not @space.has_room(shape) { @collect_young() }
   if @space.is_large(shape) { return @space.allocate_old(shape) }
   match @learner.route(origin) {
     :young => @space.allocate_young(shape)
@@ -101,8 +122,8 @@ pub fn Heap.report(self) -> Report {
 pub fn Heap.is_old(self, object: Handle) -> Bool { not @space.is_young(@address(object)) }
 
 // Gives up a handle. Its object lives on while links lead to it from one that is still held.
-pub fn Heap.release(edit self, take handle: Handle) {
-  Handle { slot } = take handle
+pub inline fn Heap.release(edit self, take handle: Handle) {
+  Handle { slot, .. } = take handle
   @roots.remove(slot)
 }
 
@@ -111,24 +132,25 @@ pub fn Heap.duplicate(edit self, handle: Handle) -> Handle { @hold(@address(hand
 
 pub fn Heap.is_same(self, a: Handle, b: Handle) -> Bool { @address(a) == @address(b) }
 
-pub fn Heap.shape(self, object: Handle) -> Shape { @space.shape(@address(object)) }
+pub fn Heap.shape(self, object: Handle) -> Shape { shape_of(object.header) }
 
 // Returns the object's own bytes, which can be read or changed in place.
-pub fn Heap.bytes(self, object: Handle) -> edit [u8] { @space.bytes(@address(object)) }
+pub inline fn Heap.bytes(self, object: Handle) -> edit [u8] {
+  @space.bytes(@address(object), @shape(object))
+}
 
 // Returns a handle for what a link leads to, or none if the link is empty. Here and below, an index
 // that the object doesn't have is a panic.
-pub fn Heap.link(edit self, object: Handle, index: Int) -> Handle? {
-  target = @space.link(@address(object), index)
-  if target == null { none } else { @hold(target) }
+pub inline fn Heap.link(edit self, object: Handle, index: Int) -> Handle? {
+  @hold(try @space.link(@address(object), object.link_index(index)))
 }
 
-pub fn Heap.set_link(edit self, object: Handle, index: Int, target: Handle) {
-  @space.set_link(@address(object), index, @address(target))
+pub inline fn Heap.set_link(edit self, object: Handle, index: Int, target: Handle) {
+  @space.set_link(@address(object), object.link_index(index), @address(target))
 }
 
 pub fn Heap.clear_link(edit self, object: Handle, index: Int) {
-  @space.set_link(@address(object), index, null)
+  @space.clear_link(@address(object), object.link_index(index))
 }
 
 // Moves a handle along a link. If the link is empty, it stays where it is and this returns false.
@@ -138,6 +160,14 @@ pub fn Heap.follow(edit self, edit handle: Handle, index: Int) -> Bool {
   true
 }
 
-fn Heap.hold(edit self, object: Int) -> Handle { Handle { slot: @roots.add(object) } }
+inline fn Heap.hold(edit self, object: Size) -> Handle {
+  Handle { header: @space.header(object), slot: @roots.add(object) }
+}
 
-fn Heap.address(self, handle: Handle) -> Int { @roots.get(handle.slot) }
+inline fn Heap.address(self, handle: Handle) -> Size { @roots.get(handle.slot) }
+
+inline fn Handle.link_index(self, index: Int) -> Count {
+  require 0 <= index < shape_of(@header).links
+
+  index
+}

@@ -14,17 +14,24 @@ pub fn Countdown.new(interval: Positive) -> Countdown {
   Countdown { interval }
 }
 
+// Lets the next object go by and returns true, unless it's the one to sample.
+pub inline fn Countdown.skip(edit self) -> Bool {
+  claim result == (old @left > 0)
+  claim @left == old @left - Int(result)
+  claim @interval == old @interval
+
+  if @left == 0 { return false }
+  @left -= 1
+  true
+}
+
 // Whether to sample the next object. On average, it's true once in each `interval` calls.
 pub fn Countdown.tick(edit self, edit rng: Rng) -> Bool {
   claim result == (old @left == 0)
   claim result or @left == old @left - 1
   claim @interval == old @interval
 
-  if @left > 0 {
-    @left -= 1
-    return false
-  }
-
+  if @skip() { return false }
   @left = rng.below(2 * @interval - 1)
   true
 }

@@ -36,6 +36,11 @@ pub fn Learner.knows(self, origin: Origin) -> Bool {
   Int(origin.site) < @policies.size and Int(origin.caller) < @caller_names.size
 }
 
+// A shortcut for `route`. If it returns true, the object keeps its placement and isn't a sample.
+pub inline fn Learner.skip(edit self, site: Site, placement: Placement) -> Bool {
+  @policies[Int(site)].skip(placement) or not @settings.learns
+}
+
 pub fn Learner.route(edit self, origin: Origin) -> Route {
   if @settings.learns {
     @policies[Int(origin.site)].route(origin.caller, edit @rng)
@@ -44,7 +49,7 @@ pub fn Learner.route(edit self, origin: Origin) -> Route {
   }
 }
 
-pub fn Learner.placement(self, origin: Origin) -> Placement {
+pub inline fn Learner.placement(self, origin: Origin) -> Placement {
   @policies[Int(origin.site)].placement_for(origin.caller)
 }
 

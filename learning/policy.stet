@@ -49,6 +49,14 @@ pub spec fn Policy.own_verdict(self, caller: Caller) -> Placement? {
 
 pub fn Policy.is_mixed(self) -> Bool { not @separated.is_empty() }
 
+// Lets an object with this placement go by and returns true, unless it's the one to sample.
+pub inline fn Policy.skip(edit self, placement: Placement) -> Bool {
+  match placement {
+    :young => @young_countdown.skip()
+    :old => @old_countdown.skip()
+  }
+}
+
 pub fn Policy.route(edit self, caller: Caller, edit rng: Rng) -> Route {
   claim result == match @placement_for(caller) {
     :young => if old @young_countdown.left == 0 { Route.sample } else { Route.young }

@@ -7,7 +7,8 @@ pub const word_size = 8
 // No object starts at 0, and no link is at a distance of 0, so zeroed memory holds empty links.
 pub const null = 0
 
-// A header has 31 bits for each count, and two for the collector.
+// Each half of a header has a count in its upper 31 bits. The header's lowest bit is the
+// collector's.
 const count_bits = 31
 const max_count = (1 << count_bits) - 1
 
@@ -24,10 +25,10 @@ pub fn Shape.size(self) -> Size {
   word_size + @links * word_size + (@bytes + word_size - 1) / word_size * word_size
 }
 
-pub fn Shape.header(self) -> u64 { (u64(@links) << 2) | (u64(@bytes) << (2 + count_bits)) }
+pub fn Shape.header(self) -> u64 { (u64(@links) << 1) | (u64(@bytes) << (64 - count_bits)) }
 
 pub fn shape_of(header: u64) -> Shape {
-  Shape { links: Int((header >> 2) & max_count), bytes: Int(header >> (2 + count_bits)) }
+  Shape { links: Int(u32.wrap(header) >> 1), bytes: Int(header >> (64 - count_bits)) }
 }
 
 pub proof fn header_keeps_the_shape(shape: Shape) {
@@ -36,7 +37,7 @@ pub proof fn header_keeps_the_shape(shape: Shape) {
 }
 
 // Where an object's link is stored. Its bytes start where the link after its last would be.
-pub fn link_at(object: Int, index: Int) -> Int { object + word_size + index * word_size }
+pub fn link_at(object: Size, index: Count) -> Int { object + word_size + index * word_size }
 
 // Once an object has been copied, its header is replaced by its new address and this bit.
 const moved_bit: u64 = 1
@@ -49,13 +50,11 @@ pub fn forwarded_to(header: u64) -> Int? {
 
 // Set on a fresh object once a young collection has reached it. It means nothing on a settled one,
 // so it's never cleared.
-pub const reached_bit: u64 = 2
+pub const reached_bit: u64 = 1
 
-// Addresses are whole words, which leaves a spare bit in a link or a root. It's set while that link
-// or root is on the list for the next young collection, so that it's only listed once.
+// Distances are whole words, which leaves a spare bit in a link. It's set while that link is on the
+// list for the next young collection, so that it's only listed once.
 pub const listed_bit: u64 = 1
-
-pub fn target_of(link: u64) -> Int { Int(link & ~listed_bit) }
 
 pub fn distance_of(link: u64) -> Int { Int.wrap(link & ~listed_bit) }
 

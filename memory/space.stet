@@ -9,8 +9,9 @@
 // Memory that holds no object is kept zeroed, so an allocation only has to write a header.
 part young, old
 
+import hint
 import ./layout {
-  Shape, forwarded_to, forwarding_header, link_at, listed_bit, null, reached_bit, shape_of,
+  Count, Shape, forwarded_to, forwarding_header, link_at, listed_bit, null, reached_bit, shape_of,
   distance_of, link_over, word_size,
 }
 import ../origin { Origin }
@@ -33,10 +34,10 @@ data Tag { object: Int, origin: Origin }
 
 pub type Space {
   memory: List<u8>,
-  young_top: Int,
-  young_end: Int,
-  fresh_start: Int,
-  old_top: Int,
+  young_top: Size,
+  young_end: Size,
+  fresh_start: Size,
+  old_top: Size,
   // The bytes that may be allocated before the next young collection. Fresh objects use it up too.
   // Otherwise, placing nearly everything in old memory would put off the collection that shows that
   // the job has changed.
@@ -71,7 +72,7 @@ pub fn Space.old_bytes(self) -> Int { @old_top - @young_end }
 
 pub fn Space.is_young(self, address: Int) -> Bool { young_start <= address < @young_end }
 
-fn Space.is_new(self, address: Int) -> Bool { @is_young(address) or address >= @fresh_start }
+fn Space.is_settled(self, address: Int) -> Bool { @young_end <= address < @fresh_start }
 
 // Whether such an object can be allocated without a young collection first.
 pub fn Space.has_room(self, shape: Shape) -> Bool { shape.size() <= @allowance }
@@ -79,7 +80,7 @@ pub fn Space.has_room(self, shape: Shape) -> Bool { shape.size() <= @allowance }
 // Whether such an object is too large for young memory, even when that's empty.
 pub fn Space.is_large(self, shape: Shape) -> Bool { shape.size() > @young_capacity() }
 
-pub fn Space.allocate_young(edit self, shape: Shape) -> Int {
+pub inline fn Space.allocate_young(edit self, shape: Shape) -> Size {
   require @has_room(shape)
 
   object = @young_top
@@ -90,13 +91,13 @@ pub fn Space.allocate_young(edit self, shape: Shape) -> Int {
 }
 
 // Makes a young object whose fate the next young collection will report.
-pub fn Space.allocate_sample(edit self, shape: Shape, origin: Origin) -> Int {
+pub fn Space.allocate_sample(edit self, shape: Shape, origin: Origin) -> Size {
   object = @allocate_young(shape)
   @tags.push(Tag { object, origin })
   object
 }
 
-pub fn Space.allocate_old(edit self, shape: Shape) -> Int {
+pub inline fn Space.allocate_old(edit self, shape: Shape) -> Size {
   object = @extend_old(shape.size())
   if not @is_large(shape) { @totals.pretenured_bytes += shape.size() }
   @allowance -= shape.size()
@@ -104,42 +105,51 @@ pub fn Space.allocate_old(edit self, shape: Shape) -> Int {
   object
 }
 
-fn Space.extend_old(edit self, size: Size) -> Int {
+inline fn Space.extend_old(edit self, size: Size) -> Size {
   start = @old_top
   @old_top += size
   if @old_top > @memory.size { @memory.grow_to(@old_top + growth_step, 0) }
   start
 }
 
-pub fn Space.shape(self, object: Int) -> Shape { shape_of(@memory.load_le64(object)) }
+pub inline fn Space.header(self, object: Size) -> u64 { @memory.load_le64(object) }
 
-pub fn Space.bytes(self, object: Int) -> edit [u8] {
-  shape = @shape(object)
+fn Space.shape(self, object: Size) -> Shape { shape_of(@header(object)) }
+
+pub inline fn Space.bytes(self, object: Size, shape: Shape) -> edit [u8] {
   start = link_at(object, shape.links)
   @memory[start..start + shape.bytes]
 }
 
-pub fn Space.link(self, object: Int, index: Int) -> Int {
-  require 0 <= index < @shape(object).links
-
-  @target_at(link_at(object, index))
-}
-
-fn Space.target_at(self, at: Int) -> Int {
-  distance = distance_of(@memory.load_le64(at))
-  if distance == 0 { null } else { at + distance }
-}
-
-// Every change to a link comes through here, which is the write barrier.
-pub fn Space.set_link(edit self, object: Int, index: Int, target: Int) {
-  require 0 <= index < @shape(object).links
-
+// Here and below, the caller has checked that the object has such a link.
+pub inline fn Space.link(self, object: Size, index: Count) -> Size? {
   at = link_at(object, index)
+  distance = distance_of(@memory.load_le64(at))
+  if distance == 0 { none } else { at + distance }
+}
+
+// Every link is set through here, which is the write barrier.
+pub inline fn Space.set_link(edit self, object: Size, index: Count, target: Size) {
+  at = link_at(object, index)
+  if @is_settled(object) {
+    @set_settled_link(at, target)
+  } else {
+    @memory.store_le64(at, link_over(target - at))
+  }
+}
+
+fn Space.set_settled_link(edit self, at: Int, target: Size) {
+  hint.no_inline()
   var listed = @memory.load_le64(at) & listed_bit
-  if listed == 0 and not @is_new(object) and @is_new(target) {
+  if listed == 0 and not @is_settled(target) {
     @remembered.push(at)
     listed = listed_bit
   }
 
-  @memory.store_le64(at, link_over(if target == null { 0 } else { target - at }) | listed)
+  @memory.store_le64(at, link_over(target - at) | listed)
+}
+
+pub fn Space.clear_link(edit self, object: Size, index: Count) {
+  at = link_at(object, index)
+  @memory.store_le64(at, @memory.load_le64(at) & listed_bit)
 }

@@ -9,7 +9,7 @@ test "a link that changes again and again is remembered once" {
   target = space.allocate_young(Shape {})
   for _ in 0..100 {
     space.set_link(holder, 0, target)
-    space.set_link(holder, 0, null)
+    space.clear_link(holder, 0)
   }
 
   expect space.remembered.size == 1
