@@ -72,7 +72,7 @@ pub fn Learner.report(self) -> List<SiteReport> {
 fn Learner.site_report(self, name: Str, policy: Policy) -> SiteReport {
   SiteReport {
     name,
-    placement: policy.placement(),
+    placement: policy.placement,
     is_mixed: policy.is_mixed(),
     switches: policy.switches,
     tally: policy.evidence.total,

@@ -1,7 +1,6 @@
 // Where one site's objects go. The site is judged on all of its samples, and each caller on its
 // own. A caller follows the site unless its own verdict is the opposite, and then the site is
 // mixed.
-import bitset { BitSet }
 import random { Rng }
 
 import ./countdown { Countdown }
@@ -15,16 +14,20 @@ pub type Route = young | sample | old
 pub type Policy {
   pub readonly evidence: Evidence = Evidence.new(),
   pub readonly callers: Map<Caller, Evidence> = Map(),
-  // The callers whose verdict is the opposite of the site's. It spares an allocation a hash lookup.
-  separated: BitSet = BitSet.new(),
+  // The site's verdict, or young if it has none.
+  pub readonly placement: Placement = :young,
+  // Each caller's placement by its number, up to the last whose verdict is the opposite of the
+  // site's. It spares an allocation a hash lookup.
+  by_caller: List<Placement> = [],
   pub readonly switches: Int = 0,
   // Objects that are bound for old memory have a countdown to themselves, so that those of other
   // callers can't take all of their turns.
   pub readonly old_countdown: Countdown,
   pub readonly young_countdown: Countdown,
 }
+  claim @placement == (@evidence.verdict else :young)
   claim every caller: Caller {
-    @separated.has(Int(caller)) == (@own_verdict(caller) == some(@placement().opposite()))
+    (@by_caller.get(Int(caller)) else @placement) == (@own_verdict(caller) else @placement)
   }
 
 pub fn Policy.new(sample_interval: Positive) -> Policy {
@@ -35,19 +38,17 @@ pub fn Policy.new(sample_interval: Positive) -> Policy {
   Policy { old_countdown: countdown, young_countdown: countdown }
 }
 
-pub fn Policy.placement(self) -> Placement { @evidence.verdict else :young }
+pub inline fn Policy.placement_for(self, caller: Caller) -> Placement {
+  claim result == (@own_verdict(caller) else @placement)
 
-pub fn Policy.placement_for(self, caller: Caller) -> Placement {
-  claim result == (@own_verdict(caller) else @placement())
-
-  if @separated.has(Int(caller)) { @placement().opposite() } else { @placement() }
+  @by_caller.get(Int(caller)) else @placement
 }
 
 pub spec fn Policy.own_verdict(self, caller: Caller) -> Placement? {
   if @callers.get(caller) is some(evidence) { evidence.verdict } else { none }
 }
 
-pub fn Policy.is_mixed(self) -> Bool { not @separated.is_empty() }
+pub fn Policy.is_mixed(self) -> Bool { not @by_caller.is_empty() }
 
 // Lets an object with this placement go by and returns true, unless it's the one to sample.
 pub inline fn Policy.skip(edit self, placement: Placement) -> Bool {
@@ -104,28 +105,31 @@ pub fn Policy.judge(edit self, settings: Settings) {
   }
 
   claim every placement: Placement {
-    if (old @evidence).calls_for(placement, settings) { @placement() == placement }
+    if (old @evidence).calls_for(placement, settings) { @placement == placement }
   }
 
   claim identical(@old_countdown, old @old_countdown)
 
-  before = @placement()
   @evidence.judge(settings)
-  after = @evidence.verdict else :young
-  @switches += Int(after != before)
+  placement = @evidence.verdict else :young
+  @switches += Int(placement != @placement)
+  @placement = placement
   for _, edit own in @callers { own.judge(settings) }
-  @separated = callers_with(@callers, after.opposite())
+  @by_caller = placements_by_caller(@callers, placement)
 }
 
-fn callers_with(callers: Map<Caller, Evidence>, verdict: Placement) -> BitSet {
+fn placements_by_caller(callers: Map<Caller, Evidence>, usual: Placement) -> List<Placement> {
   claim every caller: Caller {
-    result.has(Int(caller)) == (callers.get(caller) is some(own) and own.verdict == some(verdict))
+    (result.get(Int(caller)) else usual) == (callers.get(caller)?.verdict else usual)
   }
 
-  var found = BitSet.new()
+  var placements = List<Placement>()
   for caller, own in callers {
-    if own.verdict == some(verdict) { found.add(Int(caller)) }
+    if own.verdict == some(usual.opposite()) {
+      placements.grow_to(Int(caller) + 1, usual)
+      placements[Int(caller)] = usual.opposite()
+    }
   }
 
-  found
+  placements
 }
