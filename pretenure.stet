@@ -68,11 +68,11 @@ pub inline fn Heap.allocate(edit self, site: Site, caller: Caller, shape: Shape)
 // Most objects fit and aren't samples, and only their case is compiled into the caller.
 inline fn Heap.place(edit self, origin: Origin, shape: Shape) -> Size {
   match @learner.placement(origin) {
-    :young => if @space.has_room(shape) and @learner.skip(origin.site, :young) {
-      return @space.allocate_young(shape)
+    :young => if @space.fits_young(shape) and @learner.skip(origin.site, :young) {
+      return @space.bump_young(shape)
     }
-    :old => if @space.has_room(shape) and @learner.skip(origin.site, :old) {
-      return @space.allocate_old(shape)
+    :old => if @space.fits_old(shape) and @learner.skip(origin.site, :old) {
+      return @space.bump_old(shape)
     }
   }
 
@@ -115,7 +115,11 @@ fn Heap.empty_young(edit self) {
 }
 
 pub fn Heap.report(self) -> Report {
-  Report { totals: @space.totals, old_bytes: @space.old_bytes(), sites: @learner.report() }
+  Report {
+    totals: @space.current_totals(),
+    old_bytes: @space.old_bytes(),
+    sites: @learner.report(),
+  }
 }
 
 // Whether an object is in old memory now. It makes no difference to what the object holds.

@@ -8,9 +8,9 @@ pub fn Space.is_old_due(self) -> Bool {
 
 // A young collection has to come just before this, so that every object is settled.
 pub fn Space.collect_old(edit self, edit roots: Roots) {
-  require @young_top == young_start, @fresh_start == @old_top, @remembered.is_empty()
+  require @young_window.top == young_start, @fresh_start == @old_window.top, @remembered.is_empty()
 
-  marks = Marks.of(@memory[..@old_top], roots)
+  marks = Marks.of(@memory[..@old_window.top], roots)
   map = LiveMap.new(@young_end, marks.live)
   @last_live_bytes = map.live_bytes
   if @last_live_bytes < @old_bytes() {
@@ -41,7 +41,7 @@ fn Space.compact(edit self, live: WordSet) {
   }
 
   // What's cut off here is zeroed when old memory grows into it again.
-  @old_top = to
+  @old_window = Window.empty(to)
   @fresh_start = to
   @memory.truncate(to)
 }

@@ -1,12 +1,13 @@
 // The memory that objects live in. It's one block, whose old end grows:
 //
 //     | null | young objects ... | settled objects ... | fresh objects ... |
-//                                young_end             fresh_start         old_top
+//                                young_end             fresh_start         old_window.top
 //
 // Old memory has the settled objects, which have met a collection, and the fresh ones, which were
 // placed there since the last. Young and fresh objects are both called new.
 //
-// Memory that holds no object is kept zeroed, so an allocation only has to write a header.
+// Each of the two has a small window of zeroed memory after its last object, so most allocations
+// only have to write a header.
 part young, old
 
 import hint
@@ -23,8 +24,11 @@ import ./word_set { WordSet }
 
 const young_start = word_size
 
-// Old memory is extended by at least this much at a time.
-const growth_step = 1 << 16
+// Memory is zeroed this much at a time, so that it's still in the nearest cache when it's used.
+const window_size = 4096
+
+// How far beyond a new object to ask for memory, so that it has arrived before it's zeroed.
+const prefetch_distance = 2 * window_size
 
 // Old memory isn't worth collecting until it's this many times the size of young memory.
 const min_old_ratio = 8
@@ -32,16 +36,35 @@ const min_old_ratio = 8
 // Tags are kept beside young memory, so an object that has none pays nothing for them.
 data Tag { object: Int, origin: Origin }
 
+// The next object goes at `top`. Memory is zeroed from there to `limit`.
+data Window { top: Int, limit: Int }
+
+fn Window.empty(top: Int) -> Window { Window { top, limit: top } }
+
+fn Window.room(self) -> Int { @limit - @top }
+
+// Widens this window to at least `size`. The two windows together stay within the allowance.
+fn Window.widen(edit self, size: Size, edit other: Window, allowance: Int) {
+  room = max(size, min(window_size, allowance - other.room()))
+  @limit = @top + room
+  other.limit = other.top + min(other.room(), allowance - room)
+}
+
+inline fn Window.allocate(edit self, edit memory: [u8], shape: Shape) -> Size {
+  object = @top
+  memory.store_le64(object, shape.header())
+  memory.prefetch(object + prefetch_distance)
+  @top = object + shape.size()
+  object
+}
+
 pub type Space {
+  // Whatever it has beyond the last old object is zero.
   memory: List<u8>,
-  young_top: Size,
+  young_window: Window,
+  old_window: Window,
   young_end: Size,
   fresh_start: Size,
-  old_top: Size,
-  // The bytes that may be allocated before the next young collection. Fresh objects use it up too.
-  // Otherwise, placing nearly everything in old memory would put off the collection that shows that
-  // the job has changed.
-  allowance: Int,
   // The links of settled objects that may lead to new ones.
   remembered: List<Int> = [],
   tags: List<Tag> = [],
@@ -51,43 +74,80 @@ pub type Space {
   copied: List<Int> = [],
   // What the last full collection left in old memory.
   last_live_bytes: Int = 0,
-  pub readonly totals: Totals = Totals {},
+  // These leave out the objects that are still fresh.
+  totals: Totals = Totals {},
 }
 
 pub fn Space.new(young_bytes: Size) -> Space {
   young_end = young_start + young_bytes.round_up(word_size)
   Space {
     memory: List.filled(young_end, u8(0)),
-    young_top: young_start,
+    young_window: Window.empty(young_start),
+    old_window: Window.empty(young_end),
     young_end,
     fresh_start: young_end,
-    old_top: young_end,
-    allowance: young_end - young_start,
   }
 }
 
 pub fn Space.young_capacity(self) -> Int { @young_end - young_start }
 
-pub fn Space.old_bytes(self) -> Int { @old_top - @young_end }
+pub fn Space.old_bytes(self) -> Int { @old_window.top - @young_end }
 
 pub fn Space.is_young(self, address: Int) -> Bool { young_start <= address < @young_end }
 
 fn Space.is_settled(self, address: Int) -> Bool { @young_end <= address < @fresh_start }
 
+// The bytes that may be allocated before the next young collection. Fresh objects use it up too.
+// Otherwise, placing nearly everything in old memory would put off the collection that shows that
+// the job has changed.
+fn Space.allowance(self) -> Int { @young_end - @young_window.top - @fresh_bytes() }
+
+fn Space.fresh_bytes(self) -> Int { @old_window.top - @fresh_start }
+
+// A large object has a collection just before it and another before the next allocation, so it's
+// never fresh together with any other.
+fn Space.pretenured_fresh_bytes(self) -> Int {
+  if @fresh_bytes() > @young_capacity() { 0 } else { @fresh_bytes() }
+}
+
+pub fn Space.current_totals(self) -> Totals {
+  Totals { ..@totals, pretenured_bytes: @totals.pretenured_bytes + @pretenured_fresh_bytes() }
+}
+
 // Whether such an object can be allocated without a young collection first.
-pub fn Space.has_room(self, shape: Shape) -> Bool { shape.size() <= @allowance }
+pub fn Space.has_room(self, shape: Shape) -> Bool { shape.size() <= @allowance() }
 
 // Whether such an object is too large for young memory, even when that's empty.
 pub fn Space.is_large(self, shape: Shape) -> Bool { shape.size() > @young_capacity() }
 
-pub inline fn Space.allocate_young(edit self, shape: Shape) -> Size {
+pub inline fn Space.fits_young(self, shape: Shape) -> Bool {
+  @young_window.top + shape.size() <= @young_window.limit
+}
+
+pub inline fn Space.fits_old(self, shape: Shape) -> Bool {
+  @old_window.top + shape.size() <= @old_window.limit
+}
+
+// These two are for an object that fits its window.
+pub inline fn Space.bump_young(edit self, shape: Shape) -> Size {
+  @young_window.allocate(edit @memory, shape)
+}
+
+pub inline fn Space.bump_old(edit self, shape: Shape) -> Size {
+  @old_window.allocate(edit @memory, shape)
+}
+
+pub fn Space.allocate_young(edit self, shape: Shape) -> Size {
   require @has_room(shape)
 
-  object = @young_top
-  @young_top += shape.size()
-  @allowance -= shape.size()
-  @memory.store_le64(object, shape.header())
-  object
+  if not @fits_young(shape) {
+    zeroed = @young_window.limit
+    allowance = @allowance()
+    @young_window.widen(shape.size(), edit @old_window, allowance)
+    @memory[zeroed..@young_window.limit].fill(0)
+  }
+
+  @bump_young(shape)
 }
 
 // Makes a young object whose fate the next young collection will report.
@@ -97,19 +157,14 @@ pub fn Space.allocate_sample(edit self, shape: Shape, origin: Origin) -> Size {
   object
 }
 
-pub inline fn Space.allocate_old(edit self, shape: Shape) -> Size {
-  object = @extend_old(shape.size())
-  if not @is_large(shape) { @totals.pretenured_bytes += shape.size() }
-  @allowance -= shape.size()
-  @memory.store_le64(object, shape.header())
-  object
-}
+pub fn Space.allocate_old(edit self, shape: Shape) -> Size {
+  if not @fits_old(shape) {
+    allowance = max(@allowance(), shape.size())
+    @old_window.widen(shape.size(), edit @young_window, allowance)
+    @memory.grow_to(@old_window.limit, 0)
+  }
 
-inline fn Space.extend_old(edit self, size: Size) -> Size {
-  start = @old_top
-  @old_top += size
-  if @old_top > @memory.size { @memory.grow_to(@old_top + growth_step, 0) }
-  start
+  @bump_old(shape)
 }
 
 pub inline fn Space.header(self, object: Size) -> u64 { @memory.load_le64(object) }

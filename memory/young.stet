@@ -8,7 +8,8 @@ part of space
 // Calls `count` with each sample's origin and whether it survived. The sample loses its tag then,
 // so no later collection can count it again.
 pub fn Space.collect_young(edit self, edit roots: Roots, count: fn(Origin, Bool)) {
-  first_copy = @old_top
+  @totals.pretenured_bytes += @pretenured_fresh_bytes()
+  first_copy = @old_window.top
   var scanned = 0
   roots.move_recent(object => @keep(object))
   while @remembered.pop() is some(at) { @keep_target(at, at) }
@@ -31,12 +32,11 @@ pub fn Space.collect_young(edit self, edit roots: Roots, count: fn(Origin, Bool)
   @tags.clear()
 
   @totals.young_collections += 1
-  @totals.copied_bytes += @old_top - first_copy
+  @totals.copied_bytes += @old_window.top - first_copy
   @totals.wasted_bytes = @totals.pretenured_bytes - @totals.saved_bytes
-  @fresh_start = @old_top
-  @memory[young_start..@young_top].fill(0)
-  @young_top = young_start
-  @allowance = @young_capacity()
+  @fresh_start = @old_window.top
+  @old_window = Window.empty(@fresh_start)
+  @young_window = Window.empty(young_start)
 }
 
 // Keeps all that an object links to. It was at `from` when its links were set.
@@ -73,7 +73,9 @@ fn Space.promote(edit self, object: Int) -> Int {
   if forwarded_to(header) is some(new_address) { return new_address }
 
   size = shape_of(header).size()
-  new_address = @extend_old(size)
+  new_address = @old_window.top
+  @old_window.top += size
+  if @old_window.top > @memory.size { @memory.grow_to(@old_window.top + window_size, 0) }
   @memory.copy_items(object, new_address, size)
   if shape_of(header).links > 0 { @copied.push(object) }
   @memory.store_le64(object, forwarding_header(new_address))
