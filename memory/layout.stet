@@ -4,6 +4,10 @@
 
 pub const word_size = 8
 
+// Objects tend to be read in the order that they lie in, so on reaching one, it pays to ask for the
+// memory this far beyond it.
+pub const read_ahead = 2048
+
 // No object starts at 0, and no link is at a distance of 0, so zeroed memory holds empty links.
 pub const null = 0
 

@@ -13,7 +13,7 @@ part young, old
 import hint
 import ./layout {
   Count, Shape, forwarded_to, forwarding_header, link_at, listed_bit, null, reached_bit, shape_of,
-  distance_of, link_over, word_size,
+  distance_of, link_over, read_ahead, word_size,
 }
 import ../origin { Origin }
 import ./live_map { LiveMap }
@@ -28,13 +28,18 @@ const young_start = word_size
 const window_size = 4096
 
 // How far beyond a new object to ask for memory, so that it has arrived before it's zeroed.
-const prefetch_distance = 2 * window_size
+const write_ahead = 2 * window_size
 
 // Old memory isn't worth collecting until it's this many times the size of young memory.
 const min_old_ratio = 8
 
 // Tags are kept beside young memory, so an object that has none pays nothing for them.
 data Tag { object: Int, origin: Origin }
+
+// Where an object's links lie.
+data Links { start: Int, end: Int }
+
+data Move { from: Size, to: Size }
 
 // The next object goes at `top`. Memory is zeroed from there to `limit`.
 data Window { top: Int, limit: Int }
@@ -53,7 +58,7 @@ fn Window.widen(edit self, size: Size, edit other: Window, allowance: Int) {
 inline fn Window.allocate(edit self, edit memory: [u8], shape: Shape) -> Size {
   object = @top
   memory.store_le64(object, shape.header())
-  memory.prefetch(object + prefetch_distance)
+  memory.prefetch(object + write_ahead)
   @top = object + shape.size()
   object
 }
@@ -69,9 +74,11 @@ pub type Space {
   remembered: List<Int> = [],
   tags: List<Tag> = [],
   // The fresh objects that a young collection has reached and has yet to scan.
-  unscanned: List<Int> = [],
+  unscanned: List<Links> = [],
   // The young objects with links that it has copied, in that order.
-  copied: List<Int> = [],
+  copied: List<Move> = [],
+  // The size of the fresh objects that it has reached.
+  reached_bytes: Int = 0,
   // What the last full collection left in old memory.
   last_live_bytes: Int = 0,
   // These leave out the objects that are still fresh.
@@ -180,7 +187,10 @@ pub inline fn Space.bytes(self, object: Size, shape: Shape) -> edit [u8] {
 pub inline fn Space.link(self, object: Size, index: Count) -> Size? {
   at = link_at(object, index)
   distance = distance_of(@memory.load_le64(at))
-  if distance == 0 { none } else { at + distance }
+  if distance == 0 { return none }
+  target: Size = at + distance
+  @memory.prefetch(target + read_ahead)
+  target
 }
 
 // Every link is set through here, which is the write barrier.

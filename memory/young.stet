@@ -8,23 +8,15 @@ part of space
 // Calls `count` with each sample's origin and whether it survived. The sample loses its tag then,
 // so no later collection can count it again.
 pub fn Space.collect_young(edit self, edit roots: Roots, count: fn(Origin, Bool)) {
-  @totals.pretenured_bytes += @pretenured_fresh_bytes()
+  pretenured = @pretenured_fresh_bytes()
   first_copy = @old_window.top
-  var scanned = 0
   roots.move_recent(object => @keep(object))
   while @remembered.pop() is some(at) { @keep_target(at, at) }
-  loop {
-    while scanned < @copied.size {
-      object = @copied[scanned]
-      @keep_targets(object, @promote(object))
-      scanned += 1
-    }
-
-    if @unscanned.is_empty() { break }
-    while @unscanned.pop() is some(object) { @keep_targets(object, object) }
+  while not (@copied.is_empty() and @unscanned.is_empty()) {
+    @scan_copies()
+    @scan_fresh()
   }
 
-  @copied.clear()
   for tag in @tags {
     count(tag.origin, forwarded_to(@memory.load_le64(tag.object)) is not none)
   }
@@ -33,51 +25,106 @@ pub fn Space.collect_young(edit self, edit roots: Roots, count: fn(Origin, Bool)
 
   @totals.young_collections += 1
   @totals.copied_bytes += @old_window.top - first_copy
+  @totals.pretenured_bytes += pretenured
+  if pretenured > 0 { @totals.saved_bytes += @reached_bytes }
+  @reached_bytes = 0
   @totals.wasted_bytes = @totals.pretenured_bytes - @totals.saved_bytes
   @fresh_start = @old_window.top
   @old_window = Window.empty(@fresh_start)
   @young_window = Window.empty(young_start)
 }
 
-// Keeps all that an object links to. It was at `from` when its links were set.
-fn Space.keep_targets(edit self, from: Int, object: Int) {
-  for index in 0..@shape(object).links {
-    @keep_target(link_at(from, index), link_at(object, index))
+fn Space.scan_copies(edit self) {
+  hint.no_inline()
+  var scanned = 0
+  while scanned < @copied.size {
+    Move { from, to } = @copied[scanned]
+    for index in 0..@shape(to).links { @keep_target(link_at(from, index), link_at(to, index)) }
+    scanned += 1
+  }
+
+  @copied.clear()
+}
+
+// A fresh object doesn't move, so only its links to young objects change, and those are few.
+fn Space.scan_fresh(edit self) {
+  var rest = Links { start: 0, end: 0 }
+  while @scan_to_young(rest) is some(Links { start, end }) {
+    @keep_target(start, start)
+    rest = Links { start: start + word_size, end }
   }
 }
 
-fn Space.keep_target(edit self, from: Int, at: Int) {
+// Scans these links and then the unscanned objects', until a link leads to a young object. Returns
+// that link and those after it. Memory can't grow here, which lets the loop stay in registers.
+fn Space.scan_to_young(edit self, first: Links) -> Links? {
+  hint.no_inline()
+  edit memory = @memory[..]
+  var at = first.start, end = first.end, reached = @reached_bytes
+  loop {
+    while at < end {
+      // Only a settled object's links are ever listed.
+      target = at + Int.wrap(memory.load_le64(at))
+      if target >= @fresh_start {
+        if target != at { reached += reach(edit memory, target, edit @unscanned) }
+      } else if target < @young_end {
+        @reached_bytes = reached
+        return Links { start: at, end }
+      }
+
+      at += word_size
+    }
+
+    next = @unscanned.pop() else break
+    (at, end) = (next.start, next.end)
+  }
+
+  @reached_bytes = reached
+  none
+}
+
+// Keeps the target of a link that was at `from` when it was set.
+inline fn Space.keep_target(edit self, from: Int, at: Int) {
   distance = distance_of(@memory.load_le64(at))
   @memory.store_le64(at, link_over(if distance == 0 { 0 } else { @keep(from + distance) - at }))
 }
 
 // Makes an object survive, and returns its address from now on.
-fn Space.keep(edit self, object: Int) -> Int {
-  if @is_young(object) { return @promote(object) }
-  if object >= @fresh_start { @reach_fresh(object) }
+inline fn Space.keep(edit self, object: Int) -> Int {
+  if object < @young_end { return @promote(object) }
+  if object >= @fresh_start {
+    @reached_bytes += reach(edit @memory, object, edit @unscanned)
+  }
+
   object
 }
 
-fn Space.reach_fresh(edit self, object: Int) {
-  header = @memory.load_le64(object)
-  if (header & reached_bit) != 0 { return }
-  @memory.store_le64(object, header | reached_bit)
+// Marks a fresh object as reached. Returns its size the first time, and 0 after that.
+inline fn reach(edit memory: [u8], object: Int, edit unscanned: List<Links>) -> Size {
+  header = memory.load_le64(object)
+  if (header & reached_bit) != 0 { return 0 }
+  memory.store_le64(object, header | reached_bit)
+  memory.prefetch(object + read_ahead)
 
   shape = shape_of(header)
-  if shape.links > 0 { @unscanned.push(object) }
-  if not @is_large(shape) { @totals.saved_bytes += shape.size() }
+  if shape.links > 0 {
+    unscanned.push(Links { start: link_at(object, 0), end: link_at(object, shape.links) })
+  }
+
+  shape.size()
 }
 
-fn Space.promote(edit self, object: Int) -> Int {
+inline fn Space.promote(edit self, object: Int) -> Int {
   header = @memory.load_le64(object)
   if forwarded_to(header) is some(new_address) { return new_address }
 
-  size = shape_of(header).size()
+  shape = shape_of(header)
   new_address = @old_window.top
-  @old_window.top += size
+  @old_window.top += shape.size()
   if @old_window.top > @memory.size { @memory.grow_to(@old_window.top + window_size, 0) }
-  @memory.copy_items(object, new_address, size)
-  if shape_of(header).links > 0 { @copied.push(object) }
+  @memory.copy_items(object, new_address, shape.size())
+  @memory.prefetch(new_address + write_ahead)
   @memory.store_le64(object, forwarding_header(new_address))
+  if shape.links > 0 { @copied.push(Move { from: object, to: new_address }) }
   new_address
 }
