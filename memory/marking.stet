@@ -4,12 +4,11 @@
 // run of adjacent live objects for as long as it can, and only then records it. A run is moved as a
 // whole, so the links inside it stay right, and compaction only has to mend the others.
 import hint
-import ./layout { distance_of, link_at, shape_of }
+import ./layout { distance_of, link_at, read_ahead, shape_of }
 import ./roots { Roots }
 import ./word_set { WordSet }
 
-// How far beyond a run to ask for memory.
-const prefetch_distance = 4096
+const cache_line = 64
 
 // `far_links` has the links of live objects that may have dead ones between them and their targets.
 pub type Marks { pub readonly live: WordSet, pub readonly far_links: WordSet }
@@ -36,7 +35,7 @@ fn Marks.trace(edit self, memory: [u8], root: Size, edit pending: List<Link>) {
       target_end = target + shape.size()
       if target == end {
         end = target_end
-        for line in 0..4 { memory.prefetch(end + prefetch_distance + 64 * line) }
+        for line in 0..4 { memory.prefetch(end + 2 * read_ahead + line * cache_line) }
       } else if target_end == start {
         start = target
       } else if shape.links == 0 {

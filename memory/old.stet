@@ -1,6 +1,10 @@
 // The collection of old memory, which marks what's reachable and slides it down over the gaps.
 part of space
 
+// Live objects are moved this much at a time, so that they're in the cache when their links are
+// mended.
+const move_step = 1 << 15
+
 // Whether old memory has doubled since it was last collected.
 pub fn Space.is_old_due(self) -> Bool {
   @old_bytes() > max(2 * @last_live_bytes, min_old_ratio * @young_capacity())
@@ -15,29 +19,31 @@ pub fn Space.collect_old(edit self, edit roots: Roots) {
   @last_live_bytes = map.live_bytes
   if @last_live_bytes < @old_bytes() {
     roots.move_all(object => map.new_address(object))
-    mend_links(edit @memory, marks.far_links, map)
-    @compact(marks.live)
+    @compact(marks, map)
   }
 
   @totals.full_collections += 1
 }
 
-// Gives these links the distances that they'll span after compaction.
-fn mend_links(edit memory: [u8], links: WordSet, map: LiveMap) {
-  links.each(at => {
-    target = at + distance_of(memory.load_le64(at))
-    memory.store_le64(at, link_over(map.new_address(target) - map.new_address(at)))
-  })
-}
+fn Space.compact(edit self, marks: Marks, map: LiveMap) {
+  var to = @young_end, end = @young_end
+  while marks.live.next(end) is some(start) {
+    end = marks.live.next_absent(start)
+    for from in start..end by move_step {
+      size = min(move_step, end - from)
+      if to != from {
+        @memory.copy_items(from, to, size)
+        @totals.compacted_bytes += size
+      }
 
-// Moves each stretch of live objects as one block.
-fn Space.compact(edit self, live: WordSet) {
-  var to = live.next_absent(@young_end), end = to
-  while live.next(end) is some(start) {
-    end = live.next_absent(start)
-    @memory.copy_items(start, to, end - start)
-    @totals.compacted_bytes += end - start
-    to += end - start
+      marks.far_links.each_in(from, from + size, old_at => {
+        at = old_at - (from - to)
+        target = old_at + distance_of(@memory.load_le64(at))
+        @memory.store_le64(at, link_over(map.new_address(target) - at))
+      })
+
+      to += size
+    }
   }
 
   // What's cut off here is zeroed when old memory grows into it again.

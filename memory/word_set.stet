@@ -56,12 +56,17 @@ inline fn WordSet.next_unlike(self, skipped: u64, address: Size) -> Size? {
   block * block_span + bits.trailing_zeros() * word_size
 }
 
-pub inline fn WordSet.each(self, visit: fn(Size)) {
-  for block, members in @blocks {
-    var bits = members
+pub inline fn WordSet.each_in(self, start: Size, end: Size, visit: fn(Size)) {
+  last = end / block_span
+  var wanted = full_block <<% bit_of(start)
+  for block in start / block_span..=last {
+    if block == last { wanted &= ~(full_block <<% bit_of(end)) }
+    var bits = @blocks[block] & wanted
     while bits != 0 {
       visit(block * block_span + bits.trailing_zeros() * word_size)
       bits &= bits - 1
     }
+
+    wanted = full_block
   }
 }
