@@ -57,7 +57,7 @@ pub fn run(edit heap: Heap, plan: Plan) -> u64 {
   for mailing in 0..plan.mailings {
     client = clients[mailing % clients.size]
     list = day.load(edit heap, client.loader)
-    day.write_letters(edit heap, client.writer, list, if mailing % 4 == 3 { plan.batch } else { 1 })
+    day.write_letters(edit heap, client.writer, list, is_batched: mailing % 4 == 3)
     heap.release(list)
   }
 
@@ -96,12 +96,13 @@ fn Day.load(edit self, edit heap: Heap, caller: Caller) -> Handle {
   list
 }
 
-fn Day.write_letters(edit self, edit heap: Heap, writer: Caller, list: Handle, batch: Size) {
+fn Day.write_letters(edit self, edit heap: Heap, writer: Caller, list: Handle, is_batched: Bool) {
   var address = heap.duplicate(list), letters = List<Handle>(), count = 0
   while heap.follow(edit address, next_link) {
     @read(edit heap, address, first_text)
-    letters.push(@new_letter(edit heap, writer))
-    if letters.size >= batch { @print(edit heap, edit letters) }
+    letter = @new_letter(edit heap, writer)
+    if is_batched { letters.push(letter) } else { @print(edit heap, letter) }
+    if letters.size == @plan.batch { @print_all(edit heap, letters.take()) }
 
     count += 1
     if count % 100 == 0 {
@@ -109,16 +110,17 @@ fn Day.write_letters(edit self, edit heap: Heap, writer: Caller, list: Handle, b
     }
   }
 
-  @print(edit heap, edit letters)
-  letters.drop_empty()
+  @print_all(edit heap, letters)
   heap.release(address)
 }
 
-fn Day.print(edit self, edit heap: Heap, edit letters: List<Handle>) {
-  while letters.pop() is some(letter) {
-    @read(edit heap, letter, 0)
-    heap.release(letter)
-  }
+fn Day.print_all(edit self, edit heap: Heap, take letters: List<Handle>) {
+  for letter in take letters { @print(edit heap, letter) }
+}
+
+fn Day.print(edit self, edit heap: Heap, take letter: Handle) {
+  @read(edit heap, letter, 0)
+  heap.release(letter)
 }
 
 fn Day.new_address(edit self, edit heap: Heap, caller: Caller) -> Handle {

@@ -4,7 +4,7 @@ import pretenure { Heap, Totals }
 
 import ../bench/day as mail_house { Plan }
 
-const expected_checksum: u64 = 10854074620878266329
+const expected_checksum: u64 = 10202006468792735707
 
 const expected_totals = Totals {
   young_collections: 4687,
