@@ -7,7 +7,7 @@ import hint
 import ./learning/evidence
 import ./learning/learner { Learner }
 import ./learning/tally
-import ./memory/layout { shape_of }
+import ./memory/layout { max_count }
 import ./memory/roots { Roots }
 import ./memory/space { Space }
 import ./memory/totals
@@ -39,9 +39,12 @@ pub type Totals = totals.Totals
 // use it only with the heap that it came from.
 pub unique type Handle {
   slot: Size,
-  // An object's shape never changes, so this copy spares most calls a read of memory.
-  header: u64,
+  // An object's shape never changes, so these spare most calls a read of memory.
+  links: PackedCount,
+  bytes: PackedCount,
 } must finish
+
+type PackedCount = u32 where it <= max_count
 
 pub unique type Heap { space: Space, roots: Roots, learner: Learner }
 
@@ -62,7 +65,7 @@ pub fn Heap.add_caller(edit self, name: Str) -> Caller { @learner.add_caller(nam
 pub inline fn Heap.allocate(edit self, site: Site, caller: Caller, shape: Shape) -> Handle {
   require @learner.knows(Origin { site, caller })
 
-  Handle { slot: @roots.add(@place(Origin { site, caller }, shape)), header: shape.header() }
+  Handle.new(@roots.add(@place(Origin { site, caller }, shape)), shape)
 }
 
 // Most objects fit and aren't samples, and only their case is compiled into the caller.
@@ -136,7 +139,9 @@ pub fn Heap.duplicate(edit self, handle: Handle) -> Handle { @hold(@address(hand
 
 pub fn Heap.is_same(self, a: Handle, b: Handle) -> Bool { @address(a) == @address(b) }
 
-pub fn Heap.shape(self, object: Handle) -> Shape { shape_of(object.header) }
+pub fn Heap.shape(self, object: Handle) -> Shape {
+  Shape { links: object.links, bytes: object.bytes }
+}
 
 // Returns the object's own bytes, which can be read or changed in place.
 pub inline fn Heap.bytes(self, object: Handle) -> edit [u8] {
@@ -165,13 +170,18 @@ pub fn Heap.follow(edit self, edit handle: Handle, index: Int) -> Bool {
 }
 
 inline fn Heap.hold(edit self, object: Size) -> Handle {
-  Handle { header: @space.header(object), slot: @roots.add(object) }
+  shape = @space.shape(object)
+  Handle.new(@roots.add(object), shape)
 }
 
 inline fn Heap.address(self, handle: Handle) -> Size { @roots.get(handle.slot) }
 
+inline fn Handle.new(slot: Size, shape: Shape) -> Handle {
+  Handle { slot, links: u32(shape.links), bytes: u32(shape.bytes) }
+}
+
 inline fn Handle.link_index(self, index: Int) -> Count {
-  require 0 <= index < shape_of(@header).links
+  require 0 <= index < @links
 
   index
 }

@@ -23,6 +23,23 @@ fn tangle(edit heap: Heap) {
   for node in take held { heap.release(node) }
 }
 
+// Follows links that lead anywhere, where reading ahead is no help.
+fn wander(edit heap: Heap) {
+  site = heap.add_site("room")
+  caller = heap.add_caller("build")
+  var rng = random.new(1), rooms = List<Handle>()
+  for _ in 0..1_000_000 {
+    rooms.push(heap.allocate(site, caller, Shape { links: 2, bytes: 100 }))
+  }
+
+  for room in rooms {
+    for door in 0..2 { heap.set_link(room, door, rooms[rng.below(rooms.size)]) }
+  }
+
+  for step in 0..10_000_000 { _ = heap.follow(edit rooms[step % 4], rng.below(2)) }
+  for room in take rooms { heap.release(room) }
+}
+
 // Lists whose cells link to the ones before them, and have garbage in between.
 fn stacks(edit heap: Heap) {
   site = heap.add_site("cell")
@@ -59,6 +76,7 @@ fn short_day(edit heap: Heap) {
 
 fn main() {
   time("tangle", Settings {}, tangle)
+  time("wander", Settings {}, wander)
   time("stacks", Settings {}, stacks)
   time("small garbage", Settings {}, (edit heap) => short_lived(edit heap, 50_000_000, Shape {
     bytes: 8,

@@ -4,17 +4,13 @@
 
 pub const word_size = 8
 
-// Objects tend to be read in the order that they lie in, so on reaching one, it pays to ask for the
-// memory this far beyond it.
-pub const read_ahead = 2048
-
 // No object starts at 0, and no link is at a distance of 0, so zeroed memory holds empty links.
 pub const null = 0
 
 // Each half of a header has a count in its upper 31 bits. The header's lowest bit is the
 // collector's.
 const count_bits = 31
-const max_count = (1 << count_bits) - 1
+pub const max_count = (1 << count_bits) - 1
 
 pub type Count = Int where 0 <= it <= max_count
 
@@ -63,3 +59,12 @@ pub const listed_bit: u64 = 1
 pub fn distance_of(link: u64) -> Int { Int.wrap(link & ~listed_bit) }
 
 pub fn link_over(distance: Int) -> u64 { u64.wrap(distance) }
+
+const cache_line = 64
+const read_distance = 4096
+
+// Objects tend to be read in the order that they lie in, so on reaching one, it pays to ask for
+// some memory beyond it.
+pub inline fn read_ahead(memory: [u8], object: Size) {
+  for line in 0..4 { memory.prefetch(object + read_distance + line * cache_line) }
+}

@@ -8,8 +8,6 @@ import ./layout { distance_of, link_at, read_ahead, shape_of }
 import ./roots { Roots }
 import ./word_set { WordSet }
 
-const cache_line = 64
-
 // `far_links` has the links of live objects that may have dead ones between them and their targets.
 pub type Marks { pub readonly live: WordSet, pub readonly far_links: WordSet }
 
@@ -35,7 +33,7 @@ fn Marks.trace(edit self, memory: [u8], root: Size, edit pending: List<Link>) {
       target_end = target + shape.size()
       if target == end {
         end = target_end
-        for line in 0..4 { memory.prefetch(end + 2 * read_ahead + line * cache_line) }
+        read_ahead(memory, target)
       } else if target_end == start {
         start = target
       } else if shape.links == 0 {

@@ -30,6 +30,9 @@ const window_size = 4096
 // How far beyond a new object to ask for memory, so that it has arrived before it's zeroed.
 const write_ahead = 2 * window_size
 
+// A program that follows a link as short as this is probably reading objects in order.
+const near_distance = 4096
+
 // Old memory isn't worth collecting until it's this many times the size of young memory.
 const min_old_ratio = 8
 
@@ -174,9 +177,7 @@ pub fn Space.allocate_old(edit self, shape: Shape) -> Size {
   @bump_old(shape)
 }
 
-pub inline fn Space.header(self, object: Size) -> u64 { @memory.load_le64(object) }
-
-fn Space.shape(self, object: Size) -> Shape { shape_of(@header(object)) }
+pub inline fn Space.shape(self, object: Size) -> Shape { shape_of(@memory.load_le64(object)) }
 
 pub inline fn Space.bytes(self, object: Size, shape: Shape) -> edit [u8] {
   start = link_at(object, shape.links)
@@ -189,7 +190,7 @@ pub inline fn Space.link(self, object: Size, index: Count) -> Size? {
   distance = distance_of(@memory.load_le64(at))
   if distance == 0 { return none }
   target: Size = at + distance
-  @memory.prefetch(target + read_ahead)
+  if 0 < distance < near_distance { read_ahead(@memory, target) }
   target
 }
 

@@ -104,10 +104,10 @@ inline fn reach(edit memory: [u8], object: Int, edit unscanned: List<Links>) -> 
   header = memory.load_le64(object)
   if (header & reached_bit) != 0 { return 0 }
   memory.store_le64(object, header | reached_bit)
-  memory.prefetch(object + read_ahead)
 
   shape = shape_of(header)
   if shape.links > 0 {
+    read_ahead(memory, object)
     unscanned.push(Links { start: link_at(object, 0), end: link_at(object, shape.links) })
   }
 
