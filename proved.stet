@@ -5,7 +5,8 @@ import ./learning/policy { Policy }
 import ./origin { Caller }
 import ./settings { Settings }
 
-pub type Event = allocate(Caller) | count(Caller, Bool) | judge(Settings)
+// The heap offers most objects to `skip` first, and routes those that it refuses.
+pub type Event = skip(Caller) | allocate(Caller) | count(Caller, Bool) | judge(Settings)
 
 // Returns how many objects a site places in old memory before one that's bound there is sampled.
 // That's limited whoever calls, and however the site is judged meanwhile.
@@ -17,6 +18,10 @@ pub fn old_run(edit policy: Policy, edit rng: Rng, events: [Event]) -> Int {
     invariant placed_old + policy.old_countdown.left == (old policy).old_countdown.left
 
     match event {
+      :skip(caller) => {
+        placement = policy.placement_for(caller)
+        if policy.skip(placement) and placement == :old { placed_old += 1 }
+      }
       :allocate(caller) => match policy.route(caller, edit rng) {
         :old => placed_old += 1
         :sample if policy.placement_for(caller) == :old => return placed_old

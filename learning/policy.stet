@@ -26,6 +26,7 @@ pub type Policy {
   pub readonly young_countdown: Countdown,
 }
   claim @placement == (@evidence.verdict else :young)
+  claim @by_caller.is_empty() or @by_caller[@by_caller.size - 1] != @placement
   claim every caller: Caller {
     (@by_caller.get(Int(caller)) else @placement) == (@own_verdict(caller) else @placement)
   }
@@ -52,6 +53,15 @@ pub fn Policy.is_mixed(self) -> Bool { not @by_caller.is_empty() }
 
 // Lets an object with this placement go by and returns true, unless it's the one to sample.
 pub inline fn Policy.skip(edit self, placement: Placement) -> Bool {
+  claim result == match placement {
+    :young => old @young_countdown.left > 0
+    :old => old @old_countdown.left > 0
+  }
+
+  claim @old_countdown.left == old @old_countdown.left - Int(result and placement == :old)
+  claim @young_countdown.left == old @young_countdown.left - Int(result and placement == :young)
+  claim every caller: Caller { @placement_for(caller) == (old self).placement_for(caller) }
+
   match placement {
     :young => @young_countdown.skip()
     :old => @old_countdown.skip()
@@ -119,12 +129,18 @@ pub fn Policy.judge(edit self, settings: Settings) {
 }
 
 fn placements_by_caller(callers: Map<Caller, Evidence>, usual: Placement) -> List<Placement> {
+  claim result.is_empty() or result[result.size - 1] != usual
   claim every caller: Caller {
     (result.get(Int(caller)) else usual) == (callers.get(caller)?.verdict else usual)
   }
 
   var placements = List<Placement>()
   for caller, own in callers {
+    invariant every other: Caller {
+      (placements.get(Int(other)) else usual)
+        == if _rest.has(other) { usual } else { callers.get(other)?.verdict else usual }
+    }
+
     if own.verdict == some(usual.opposite()) {
       placements.grow_to(Int(caller) + 1, usual)
       placements[Int(caller)] = usual.opposite()
