@@ -1,11 +1,9 @@
 // How an object lies in memory: a header word, a word for each link, and then its bytes, padded to
 // a whole word. An address is the offset of a header. A link holds the distance from itself to its
 // target, so objects that move together needn't have the links between them changed.
+// A target is a header, and so never at a distance of 0, which means that the link is empty.
 
 pub const word_size = 8
-
-// No object starts at 0, and no link is at a distance of 0, so zeroed memory holds empty links.
-pub const null = 0
 
 // Each half of a header has a count in its upper 31 bits. The header's lowest bit is the
 // collector's.

@@ -12,7 +12,7 @@ pub fn Space.is_old_due(self) -> Bool {
 
 // A young collection has to come just before this, so that every object is settled.
 pub fn Space.collect_old(edit self, edit roots: Roots) {
-  require @young_window.top == young_start, @fresh_start == @old_window.top, @remembered.is_empty()
+  require @young_window.top == 0, @fresh_start == @old_window.top, @remembered.is_empty()
 
   marks = Marks.of(@memory[..@old_window.top], roots)
   map = LiveMap.new(@young_end, marks.live)

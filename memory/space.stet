@@ -1,28 +1,25 @@
 // The memory that objects live in. It's one block, whose old end grows:
 //
-//     | null | young objects ... | settled objects ... | fresh objects ... |
-//                                young_end             fresh_start         old_window.top
+//     | young objects ... | settled objects ... | fresh objects ... |
+//                         young_end             fresh_start         old_window.top
 //
 // Old memory has the settled objects, which have met a collection, and the fresh ones, which were
 // placed there since the last. Young and fresh objects are both called new.
 //
-// Each of the two has a small window of zeroed memory after its last object, so most allocations
+// Young and old memory each have a small zeroed window after their last object, so most allocations
 // only have to write a header.
 part young, old
 
 import hint
 import ./layout {
-  Count, Shape, forwarded_to, forwarding_header, link_at, listed_bit, null, reached_bit, shape_of,
-  distance_of, link_over, read_ahead, word_size,
+  Count, Shape, distance_of, forwarded_to, forwarding_header, link_at, link_over, listed_bit,
+  reached_bit, read_ahead, shape_of, word_size,
 }
 import ../origin { Origin }
 import ./live_map { LiveMap }
 import ./marking { Marks }
 import ./roots { Roots }
 import ./totals { Totals }
-import ./word_set { WordSet }
-
-const young_start = word_size
 
 // Memory is zeroed this much at a time, so that it's still in the nearest cache when it's used.
 const window_size = 4096
@@ -89,21 +86,21 @@ pub type Space {
 }
 
 pub fn Space.new(young_bytes: Size) -> Space {
-  young_end = young_start + young_bytes.round_up(word_size)
+  young_end = young_bytes.round_up(word_size)
   Space {
     memory: List.filled(young_end, u8(0)),
-    young_window: Window.empty(young_start),
+    young_window: Window.empty(0),
     old_window: Window.empty(young_end),
     young_end,
     fresh_start: young_end,
   }
 }
 
-pub fn Space.young_capacity(self) -> Int { @young_end - young_start }
+pub fn Space.young_capacity(self) -> Int { @young_end }
 
 pub fn Space.old_bytes(self) -> Int { @old_window.top - @young_end }
 
-pub fn Space.is_young(self, address: Int) -> Bool { young_start <= address < @young_end }
+pub fn Space.is_young(self, address: Int) -> Bool { address < @young_end }
 
 fn Space.is_settled(self, address: Int) -> Bool { @young_end <= address < @fresh_start }
 

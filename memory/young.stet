@@ -26,12 +26,14 @@ pub fn Space.collect_young(edit self, edit roots: Roots, count: fn(Origin, Bool)
   @totals.young_collections += 1
   @totals.copied_bytes += @old_window.top - first_copy
   @totals.pretenured_bytes += pretenured
+
+  // If nothing was pretenured, only a large object can have been reached, and that is no saving.
   if pretenured > 0 { @totals.saved_bytes += @reached_bytes }
   @reached_bytes = 0
   @totals.wasted_bytes = @totals.pretenured_bytes - @totals.saved_bytes
   @fresh_start = @old_window.top
   @old_window = Window.empty(@fresh_start)
-  @young_window = Window.empty(young_start)
+  @young_window = Window.empty(0)
 }
 
 fn Space.scan_copies(edit self) {

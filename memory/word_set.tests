@@ -1,0 +1,23 @@
+test "a set has just the words of the ranges that were added" (
+  ranges: [(u8, u8)],
+  from: u8,
+  count: u8,
+) {
+  end = 512 * word_size
+  var set = WordSet.new(end), plain = Set<Int>()
+  for (first, words) in ranges.first_items(4) {
+    (low, high) = (Int(first) * word_size, (Int(first) + words) * word_size)
+    set.add_range(low, high)
+    for address in low..high by word_size { plain.add(address) }
+  }
+
+  (start, stop) = (Int(from) * word_size, (Int(from) + count) * word_size)
+  later = List.filled_by(512 - Int(from), word => start + word * word_size)
+  expect later.all(address => set.has(address) == plain.has(address))
+  expect set.next(start) == later.first_where(address => plain.has(address))
+  expect set.next_absent(start) == later.first_where(address => not plain.has(address))
+
+  var visited = List<Int>()
+  set.each_in(start, stop, address => visited.push(address))
+  expect visited == later.filter(address => address < stop and plain.has(address))
+}
