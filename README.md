@@ -70,7 +70,20 @@ same two helpers, once without learning and once with.
 
 Learning saves 104.5 MB of its 107.3 MB of copying, and wastes 0.7 MB of old memory before it notices
 that the letters die. Its objects are small, so the time hardly differs: either run takes about a
-quarter of a second. Making and releasing a short-lived object takes about 4 ns.
+fifth of a second.
+
+## Speed
+bench/main.stet runs a mail house's day: twenty mailings of a million addresses and letters, which
+make 210 million objects. bench/unusual.stet times programs of other kinds.
+
+    stet build bench/main.stet -o tmp/bench && time tmp/bench
+
+The day takes about 10 s, and over half of that is the program's own work on its texts. Making and
+releasing a short-lived object takes about 4 ns. Collections are quickest when objects that link to
+each other were made together, since those are marked and moved as one block.
+
+The day's peak is 470 MB. All but 20 MB of that is old memory, which grows to twice what's alive
+before it's collected. A handle takes 16 bytes, and 8 more in the heap.
 
 ## What's proved, and what's tested
 These are proved of the code that decides for one site (learning/ and proved.stet):
@@ -90,5 +103,7 @@ to those decisions, are only tested:
   learn.
 - A change of job is noticed, and a mixed site's callers are separated. test/million.stet runs the
   merge at full size.
+- Placements, sample counts and the report's totals match a plain collector's on random programs.
+  test/mailings.stet checks the totals for the day's first four mailings at full size.
 
 Addresses, link indexes and sums are checked at run time.
