@@ -3,7 +3,6 @@
 
 pub module
 
-import hint
 import ./learning/evidence
 import ./learning/learner { Learner }
 import ./learning/tally
@@ -79,12 +78,10 @@ inline fn Heap.place(edit self, origin: Origin, shape: Shape) -> Size {
     }
   }
 
-  hint.cold_path()
   @place_any(origin, shape)
 }
 
 fn Heap.place_any(edit self, origin: Origin, shape: Shape) -> Size {
-  hint.no_inline()
   if not @space.has_room(shape) { @collect_young() }
   if @space.is_large(shape) { return @space.allocate_old(shape) }
   match @learner.route(origin) {

@@ -3,7 +3,6 @@
 // Objects that were made together tend to lie together and link to each other. So marking grows a
 // run of adjacent live objects for as long as it can, and only then records it. A run is moved as a
 // whole, so the links inside it stay right, and compaction only has to mend the others.
-import hint
 import ./layout { distance_of, link_at, read_ahead, shape_of }
 import ./roots { Roots }
 import ./word_set { WordSet }
@@ -24,7 +23,6 @@ pub fn Marks.of(memory: [u8], roots: Roots) -> Marks {
 }
 
 fn Marks.trace(edit self, memory: [u8], root: Size, edit pending: List<Link>) {
-  hint.no_inline()
   var start = root
   var end = scan(memory, root, root + shape_of(memory.load_le64(root)).size(), edit pending)
   while pending.pop() is some(Link { at, target }) {

@@ -1,6 +1,5 @@
 // The objects that the program holds. It names each by a slot in this table, so that the collector
 // is free to move them.
-import hint
 
 // A slot has its flags in its low byte. Above them is its object's address, or if it's vacant, the
 // next vacant slot.
@@ -20,7 +19,6 @@ pub inline fn Roots.add(edit self, object: Size) -> Size {
   if slot < @slots.size and (@slots[slot] & recent_flag) != 0 {
     @fill(slot, object)
   } else {
-    hint.cold_path()
     @list_and_fill(slot, object)
   }
 
@@ -28,7 +26,6 @@ pub inline fn Roots.add(edit self, object: Size) -> Size {
 }
 
 fn Roots.list_and_fill(edit self, slot: Size, object: Size) {
-  hint.no_inline()
   if slot == @slots.size { @slots.push(packed(slot + 1, 0)) }
   @recent.push(slot)
   @fill(slot, object)

@@ -10,7 +10,6 @@
 // only have to write a header.
 part young, old
 
-import hint
 import ./layout {
   Count, Shape, distance_of, forwarded_to, forwarding_header, link_at, link_over, listed_bit,
   reached_bit, read_ahead, shape_of, word_size,
@@ -202,7 +201,6 @@ pub inline fn Space.set_link(edit self, object: Size, index: Count, target: Size
 }
 
 fn Space.set_settled_link(edit self, at: Int, target: Size) {
-  hint.no_inline()
   var listed = @memory.load_le64(at) & listed_bit
   if listed == 0 and not @is_settled(target) {
     @remembered.push(at)

@@ -37,7 +37,6 @@ pub fn Space.collect_young(edit self, edit roots: Roots, count: fn(Origin, Bool)
 }
 
 fn Space.scan_copies(edit self) {
-  hint.no_inline()
   var scanned = 0
   while scanned < @copied.size {
     Move { from, to } = @copied[scanned]
@@ -60,7 +59,6 @@ fn Space.scan_fresh(edit self) {
 // Scans these links and then the unscanned objects', until a link leads to a young object. Returns
 // that link and those after it. Memory can't grow here, which lets the loop stay in registers.
 fn Space.scan_to_young(edit self, first: Links) -> Links? {
-  hint.no_inline()
   edit memory = @memory[..]
   var at = first.start, end = first.end, reached = @reached_bytes
   loop {
