@@ -93,6 +93,8 @@ fn Heap.place_any(edit self, origin: Origin, shape: Shape) -> Size {
 
 // Where this site now puts this caller's objects, apart from its samples.
 pub fn Heap.placement(self, site: Site, caller: Caller) -> Placement {
+  require @learner.knows(Origin { site, caller })
+
   @learner.placement(Origin { site, caller })
 }
 
