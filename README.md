@@ -30,7 +30,12 @@ fn main() {
 
 An object has a fixed number of links and of bytes, each below 2^31. You hold it by a `Handle`, and
 it lives while a handle leads to it. A handle that you forget to release, or use after its release,
-doesn't compile. Use handles, sites and callers only with the heap that they came from.
+doesn't compile.
+
+Use handles, sites and callers only with the heap that they came from, since that's only partly
+checked. Each is a number, and another heap takes it for its own of that number. It panics if it has
+none, or on a use of links or bytes if its object has another shape. Otherwise the call acts on the
+wrong object, site or caller, though it never reaches outside that object.
 
 | Call | What it does |
 |-|-|

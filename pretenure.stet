@@ -38,7 +38,7 @@ pub type Totals = totals.Totals
 // use it only with the heap that it came from.
 pub unique type Handle {
   slot: Size,
-  // An object's shape never changes, so these spare most calls a read of memory.
+  // An object's shape never changes, so these spare most calls the wait for its header.
   links: PackedCount,
   bytes: PackedCount,
 } must finish
@@ -144,21 +144,21 @@ pub fn Heap.shape(self, object: Handle) -> Shape {
 
 // Returns the object's own bytes, which can be read or changed in place.
 pub inline fn Heap.bytes(self, object: Handle) -> edit [u8] {
-  @space.bytes(@address(object), @shape(object))
+  @space.bytes(@checked_address(object), @shape(object))
 }
 
 // Returns a handle for what a link leads to, or none if the link is empty. Here and below, an index
 // that the object doesn't have is a panic.
 pub inline fn Heap.link(edit self, object: Handle, index: Int) -> Handle? {
-  @hold(try @space.link(@address(object), object.link_index(index)))
+  @hold(try @space.link(@checked_address(object), object.link_index(index)))
 }
 
 pub inline fn Heap.set_link(edit self, object: Handle, index: Int, target: Handle) {
-  @space.set_link(@address(object), object.link_index(index), @address(target))
+  @space.set_link(@checked_address(object), object.link_index(index), @address(target))
 }
 
 pub fn Heap.clear_link(edit self, object: Handle, index: Int) {
-  @space.clear_link(@address(object), object.link_index(index))
+  @space.clear_link(@checked_address(object), object.link_index(index))
 }
 
 // Moves a handle along a link. If the link is empty, it stays where it is and this returns false.
@@ -174,6 +174,14 @@ inline fn Heap.hold(edit self, object: Size) -> Handle {
 }
 
 inline fn Heap.address(self, handle: Handle) -> Size { @roots.get(handle.slot) }
+
+// For a call that goes by the handle's copy of the shape. Another heap's handle may have a larger
+// one than the object that it finds here, and would then reach into the objects after it.
+inline fn Heap.checked_address(self, handle: Handle) -> Size {
+  object = @address(handle)
+  if not @space.has_shape(object, @shape(handle)) { panic("this handle is from another heap") }
+  object
+}
 
 inline fn Handle.new(slot: Size, shape: Shape) -> Handle {
   Handle { slot, links: u32(shape.links), bytes: u32(shape.bytes) }

@@ -32,13 +32,19 @@ fn Roots.list_and_fill(edit self, slot: Size, object: Size) {
 }
 
 inline fn Roots.fill(edit self, slot: Size, object: Size) {
-  @first_vacant = @get(slot)
+  @first_vacant = @number(slot)
   @slots[slot] = packed(object, held_flag | recent_flag)
 }
 
-pub inline fn Roots.get(self, slot: Size) -> Size { Int(@slots[slot] >> flag_bits) }
+pub inline fn Roots.get(self, slot: Size) -> Size {
+  require @is_held(slot)
+
+  @number(slot)
+}
 
 pub inline fn Roots.remove(edit self, slot: Size) {
+  require @is_held(slot)
+
   @slots[slot] = packed(@first_vacant, @slots[slot] & recent_flag)
   @first_vacant = slot
 }
@@ -49,7 +55,7 @@ pub fn Roots.move_recent(edit self, new_address: fn(Size) -> Size) {
     @slots[slot] = if @is_held(slot) {
       packed(new_address(@get(slot)), held_flag)
     } else {
-      packed(@get(slot), 0)
+      packed(@number(slot), 0)
     }
   }
 
@@ -71,6 +77,10 @@ pub fn Roots.move_all(edit self, new_address: fn(Size) -> Size) {
   }
 }
 
-fn Roots.is_held(self, slot: Size) -> Bool { (@slots[slot] & held_flag) != 0 }
+pub inline fn Roots.is_held(self, slot: Size) -> Bool {
+  slot < @slots.size and (@slots[slot] & held_flag) != 0
+}
+
+inline fn Roots.number(self, slot: Size) -> Size { Int(@slots[slot] >> flag_bits) }
 
 inline fn packed(number: Size, flags: u64) -> u64 { (u64(number) << flag_bits) | flags }

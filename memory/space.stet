@@ -175,6 +175,11 @@ pub fn Space.allocate_old(edit self, shape: Shape) -> Size {
 
 pub inline fn Space.shape(self, object: Size) -> Shape { shape_of(@memory.load_le64(object)) }
 
+// This is quicker than comparing with `shape`, since it doesn't take the header apart.
+pub inline fn Space.has_shape(self, object: Size, shape: Shape) -> Bool {
+  (@memory.load_le64(object) & ~reached_bit) == shape.header()
+}
+
 pub inline fn Space.bytes(self, object: Size, shape: Shape) -> edit [u8] {
   start = link_at(object, shape.links)
   @memory[start..start + shape.bytes]

@@ -1,5 +1,5 @@
 // A caller's mistake has to be a panic, since carrying on would damage other objects.
-import pretenure { Caller, Heap, Settings, Shape, Site }
+import pretenure { Caller, Handle, Heap, Settings, Shape, Site }
 import sim
 import tasks
 
@@ -60,4 +60,56 @@ test "a site or a caller is refused unless the heap has it" {
   })
 
   expect is_unknown == panics(() => { _ = busy_heap(learns).placement(site, caller) })
+}
+
+type HandleCall = fill | link | set_link | clear_link | link_to | duplicate | release
+
+// Gives one heap the other's handle. Each heap's handles are numbered from 0, so this one has the
+// number of the first of two objects here, which may have been released.
+fn use_other_heaps_handle(call: HandleCall, own: Shape, foreign: Shape, is_released: Bool) {
+  var heap = Heap.new(Settings { young_bytes: 256 })
+  var other = Heap.new(Settings { young_bytes: 256 })
+  (site, caller) = (heap.add_site("site"), heap.add_caller("caller"))
+  var held = List<Handle>()
+  held.push(heap.allocate(site, caller, own))
+  second = heap.allocate(site, caller, Shape { links: 1, bytes: 8 })
+  if is_released {
+    for first in take held.take() { heap.release(first) }
+  }
+
+  (other_site, other_caller) = (other.add_site("site"), other.add_caller("caller"))
+  var stray = other.allocate(other_site, other_caller, foreign)
+  match call {
+    :fill => heap.bytes(stray).fill(0xff)
+    :link => match heap.link(stray, foreign.links - 1) {
+      some(target) => heap.release(target)
+      none => {}
+    }
+    :set_link => heap.set_link(stray, foreign.links - 1, second)
+    :clear_link => heap.clear_link(stray, foreign.links - 1)
+    :link_to => heap.set_link(second, 0, stray)
+    :duplicate => heap.release(heap.duplicate(stray))
+    :release => heap.release(replace(edit stray, other.duplicate(stray)))
+  }
+
+  other.release(stray)
+  heap.release(second)
+  for first in take held { heap.release(first) }
+}
+
+test "another heap's handle can't write past the object that it's taken for" {
+  expect panics(() => use_other_heaps_handle(:fill, Shape { bytes: 8 }, Shape { bytes: 24 }, false))
+}
+
+test "its links and bytes are refused unless that object has the same shape" {
+  call = each(HandleCall.fill, :link, :set_link, :clear_link)
+  own = Shape { links: 1, bytes: 8 }
+  foreign = Shape { links: each(1, 2, 4), bytes: each(0, 8, 9) }
+  expect panics(() => use_other_heaps_handle(call, own, foreign, false)) == (foreign != own)
+}
+
+test "it's refused if it's taken for a handle that has been released" {
+  call = each(HandleCall.all)
+  shape = Shape { links: 1, bytes: 8 }
+  expect panics(() => use_other_heaps_handle(call, shape, shape, is_released: true))
 }
