@@ -1,0 +1,35 @@
+#!/bin/sh
+# Adds this package to a new project, as README.md says to, and runs the README's example there.
+# Then tries the two mistakes that the README says don't compile.
+set -eu
+
+package=$PWD
+project=$(mktemp -d)
+trap 'rm -rf "$project"' EXIT
+cd "$project"
+
+wrong() {
+  echo "$1"
+  cat output
+  exit 1
+}
+
+cp "$package/package.stet" .
+stet add "$package" local/pretenure > output 2>&1 || wrong "The package couldn't be added."
+
+sed -n '/^```stet$/,/^```$/p' "$package/README.md" | grep -v '^```' > example
+cp example main.stet
+stet build main.stet -o tmp/example > output 2>&1 || wrong "The README's example doesn't build."
+tmp/example > output 2>&1 || wrong "The README's example failed."
+[ "$(head -n 1 output)" = old ] || wrong "The example's site didn't switch to old memory."
+grep -q '^ *old space wasted  *0$' output || wrong "The example's report is wrong."
+
+# Takes the error's code, and what to write in place of the example's last release.
+expect_refused() {
+  sed "s/^  heap.release(list)\$/  $2/" example > main.stet
+  if stet check main.stet > output 2>&1; then wrong "This compiled: $2"; fi
+  grep -q "error: $1:" output || wrong "This was refused for another reason: $2"
+}
+
+expect_refused not-finished '_ = heap.is_old(list)'
+expect_refused use-after-move 'heap.release(list); _ = heap.is_old(list)'
