@@ -7,3 +7,6 @@ pub type Site = distinct u32
 pub type Caller = distinct u32
 
 pub data Origin { site: Site, caller: Caller }
+
+// Whether a sample lived through the first collection that it met.
+pub data Fate { origin: Origin, survived: Bool }

@@ -111,10 +111,7 @@ pub fn Heap.collect_all(edit self) {
   @space.collect_old(edit @roots)
 }
 
-fn Heap.empty_young(edit self) {
-  @space.collect_young(edit @roots, (origin, survived) => @learner.count(origin, survived))
-  @learner.judge()
-}
+fn Heap.empty_young(edit self) { @learner.learn(@space.collect_young(edit @roots)) }
 
 pub fn Heap.report(self) -> Report {
   Report {

@@ -1,5 +1,6 @@
 // What the samples of one site, or of one caller at a site, say about where its objects belong.
 import ./tally { Tally }
+import ../origin { Fate }
 import ../settings { Settings }
 
 pub type Placement = young | old
@@ -76,4 +77,37 @@ pub fn Evidence.judge(edit self, settings: Settings) {
   if percent >= settings.old_percent { @verdict = :old }
   if percent < settings.young_percent { @verdict = :young }
   @recent = Tally.new()
+}
+
+// Whether this is what `before` should become, given the samples that its total has gained. They
+// join those that were waiting, and if that makes enough, they're all judged together.
+pub spec fn Evidence.follows_from(self, before: Evidence, settings: Settings) -> Bool {
+  samples = before.recent.samples + @total.samples - before.total.samples
+  survivors = before.recent.survivors + @total.survivors - before.total.survivors
+  if samples < settings.min_samples {
+    @recent.samples == samples and @recent.survivors == survivors and @verdict == before.verdict
+  } else {
+    @recent.samples == 0
+      and @verdict
+        == if 100 * survivors >= settings.old_percent * samples {
+          some(Placement.old)
+        } else if 100 * survivors < settings.young_percent * samples {
+          some(Placement.young)
+        } else {
+          before.verdict
+        }
+  }
+}
+
+// Whether this is `before` with some more samples, which are all waiting to be judged.
+pub spec fn Evidence.adds_to(self, before: Evidence) -> Bool {
+  @recent.samples - before.recent.samples == @total.samples - before.total.samples
+    and @recent.survivors - before.recent.survivors == @total.survivors - before.total.survivors
+    and @verdict == before.verdict
+}
+
+// Whether the total has gained just these samples.
+pub spec fn Evidence.has_gained(self, before: Evidence, fates: [Fate]) -> Bool {
+  @total.samples == before.total.samples + fates.size
+    and @total.survivors == before.total.survivors + fates.count(fate => fate.survived)
 }

@@ -2,20 +2,21 @@
 import random { Rng }
 
 import ./evidence { Placement }
-import ./policy { Policy, Route }
-import ../origin { Caller, Origin, Site }
+import ./policy { Policy, Route, judging_follows }
+import ../origin { Caller, Fate, Origin, Site }
 import ../report { CallerReport, SiteReport }
 import ../settings { Settings }
 
 pub type Learner {
-  settings: Settings,
+  pub readonly settings: Settings,
   rng: Rng,
-  policies: List<Policy> = [],
+  pub readonly policies: List<Policy> = [],
   site_names: List<Text> = [],
   caller_names: List<Text> = [],
-  // Those with a sample in this collection, so that idle sites cost it nothing.
-  counted: Set<Site> = Set(),
 }
+  claim @site_names.size == @policies.size
+  claim every policy in @policies { policy.is_judged(@settings) }
+  claim every policy in @policies { policy.old_countdown.interval == @settings.sample_interval }
 
 pub fn Learner.new(settings: Settings) -> Learner {
   Learner { settings, rng: random.new(settings.seed) }
@@ -53,16 +54,99 @@ pub inline fn Learner.placement(self, origin: Origin) -> Placement {
   @policies[Int(origin.site)].placement_for(origin.caller)
 }
 
-pub fn Learner.count(edit self, origin: Origin, survived: Bool) {
-  @policies[Int(origin.site)].count(origin.caller, survived)
-  @counted.add(origin.site)
+// Counts one collection's samples, and only then judges them. The last were made just before it and
+// are likelier to be alive, so a batch that ended partway would mislead.
+pub fn Learner.learn(edit self, fates: [Fate]) {
+  claim @follows_from(old self)
+  claim every site, policy in @policies {
+    policy.has_counted((old @policies)[site], site, fates)
+      and identical(policy.old_countdown, (old @policies)[site].old_countdown)
+  }
+
+  counted = count_fates(edit @policies, fates)
+  spec unjudged = @policies
+  for site in counted {
+    invariant @policies.size == unjudged.size
+    invariant every number, policy in @policies {
+      if counted.has(number) and not _rest.has(number) {
+        policy.is_judgment_of(unjudged[number], @settings)
+      } else {
+        identical(policy, unjudged[number])
+      }
+    }
+
+    @policies[site].judge(@settings)
+  }
+
+  prove every site, policy in @policies {
+    policy.follows_from((old @policies)[site], @settings)
+  } by {
+    if counted.has(site) {
+      judging_follows((old @policies)[site], unjudged[site], policy, @settings)
+    }
+  }
 }
 
-// This waits until all of a collection's samples are counted. The last of them were made just
-// before it and are likelier to be alive, so a batch that ended partway would mislead.
-pub fn Learner.judge(edit self) {
-  for site in @counted { @policies[Int(site)].judge(@settings) }
-  @counted.clear()
+// Returns the sites that had a sample, so that idle ones cost a collection nothing.
+fn count_fates(edit policies: List<Policy>, fates: [Fate]) -> Set<Int> {
+  claim policies.size == old policies.size
+  claim every site, policy in policies { has_added(policy, (old policies)[site], site, fates) }
+  claim every site, policy in policies {
+    result.has(site) or identical(policy, (old policies)[site])
+  }
+
+  var counted = Set<Int>()
+  for done, Fate { origin, survived } in fates {
+    invariant policies.size == old policies.size
+    invariant every site, policy in policies {
+      has_added(policy, (old policies)[site], site, fates[..done])
+    }
+
+    invariant every site, policy in policies {
+      counted.has(site) or identical(policy, (old policies)[site])
+    }
+
+    spec before = policies
+    policies[Int(origin.site)].count(origin.caller, survived)
+    counted.add(Int(origin.site))
+    prove every site, policy in policies {
+      has_added(policy, (old policies)[site], site, fates[..done + 1])
+    } by {
+      one_more_fate((old policies)[site], before[site], policy, site, fates[..done], fates[done])
+      prove fates[..done + 1] == fates[..done] + [fates[done]]
+    }
+  }
+
+  counted
+}
+
+spec fn has_added(policy: Policy, before: Policy, site: Int, fates: [Fate]) -> Bool {
+  policy.has_counted(before, site, fates)
+    and policy.adds_to(before)
+    and identical(policy.old_countdown, before.old_countdown)
+}
+
+proof fn one_more_fate(
+  first: Policy,
+  before: Policy,
+  after: Policy,
+  site: Int,
+  fates: [Fate],
+  fate: Fate,
+) {
+  require has_added(before, first, site, fates)
+  require if Int(fate.origin.site) == site {
+    after.is_one_more_than(before, fate.origin.caller, fate.survived)
+  } else {
+    identical(after, before)
+  }
+
+  claim has_added(after, first, site, fates + [fate])
+}
+
+pub spec fn Learner.follows_from(self, before: Learner) -> Bool {
+  @policies.size >= before.policies.size
+    and every site, policy in before.policies { @policies[site].follows_from(policy, @settings) }
 }
 
 pub fn Learner.report(self) -> List<SiteReport> {

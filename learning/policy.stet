@@ -5,7 +5,7 @@ import random { Rng }
 
 import ./countdown { Countdown }
 import ./evidence { Evidence, Placement }
-import ../origin { Caller }
+import ../origin { Caller, Fate }
 import ../settings { Positive, Settings }
 
 // A sample goes to young memory, with a tag.
@@ -49,6 +49,28 @@ pub spec fn Policy.own_verdict(self, caller: Caller) -> Placement? {
   if @callers.get(caller) is some(evidence) { evidence.verdict } else { none }
 }
 
+pub spec fn Policy.evidence_of(self, caller: Caller) -> Evidence {
+  @callers.get(caller) else Evidence.new()
+}
+
+// Whether the evidence of the site, and of each caller, follows from what it was.
+pub spec fn Policy.follows_from(self, before: Policy, settings: Settings) -> Bool {
+  @evidence.follows_from(before.evidence, settings) and every caller: Caller {
+    @evidence_of(caller).follows_from(before.evidence_of(caller), settings)
+  }
+}
+
+pub spec fn Policy.adds_to(self, before: Policy) -> Bool {
+  @evidence.adds_to(before.evidence)
+    and every caller: Caller { @evidence_of(caller).adds_to(before.evidence_of(caller)) }
+}
+
+// Whether too few samples are waiting for the site, or any caller, to be judged.
+pub spec fn Policy.is_judged(self, settings: Settings) -> Bool {
+  @evidence.recent.samples < settings.min_samples
+    and every caller: Caller { @evidence_of(caller).recent.samples < settings.min_samples }
+}
+
 pub fn Policy.is_mixed(self) -> Bool { not @by_caller.is_empty() }
 
 // Lets an object with this placement go by and returns true, unless it's the one to sample.
@@ -84,15 +106,8 @@ pub fn Policy.route(edit self, caller: Caller, edit rng: Rng) -> Route {
 
 // Counts one sample, for the site and for its caller.
 pub fn Policy.count(edit self, caller: Caller, survived: Bool) {
-  claim @evidence.is_one_more_than(old @evidence, survived)
-  claim @callers.get(caller) is some(own)
-    and own.is_one_more_than((old @callers).get(caller) else Evidence.new(), survived)
-  claim every other: Caller {
-    other == caller or identical(@callers.get(other), (old @callers).get(other))
-  }
-
+  claim @is_one_more_than(old self, caller, survived)
   claim every other: Caller { @placement_for(other) == (old self).placement_for(other) }
-  claim identical(@old_countdown, old @old_countdown)
 
   @evidence.count(survived)
   @callers.get_or_insert(caller, Evidence.new()).count(survived)
@@ -118,7 +133,7 @@ pub fn Policy.judge(edit self, settings: Settings) {
     if (old @evidence).calls_for(placement, settings) { @placement == placement }
   }
 
-  claim identical(@old_countdown, old @old_countdown)
+  claim @is_judgment_of(old self, settings)
 
   @evidence.judge(settings)
   placement = @evidence.verdict else :young
@@ -148,4 +163,38 @@ fn placements_by_caller(callers: Map<Caller, Evidence>, usual: Placement) -> Lis
   }
 
   placements
+}
+
+// Whether the site and this caller have just one sample more, and no other caller has changed.
+pub spec fn Policy.is_one_more_than(self, before: Policy, caller: Caller, survived: Bool) -> Bool {
+  @evidence.is_one_more_than(before.evidence, survived)
+    and @callers.has(caller)
+    and @evidence_of(caller).is_one_more_than(before.evidence_of(caller), survived)
+    and (every other: Caller {
+      other == caller or identical(@callers.get(other), before.callers.get(other))
+    })
+    and identical(@old_countdown, before.old_countdown)
+}
+
+// Whether the site's totals, and each caller's there, have gained just their own share of these.
+pub spec fn Policy.has_counted(self, before: Policy, site: Int, fates: [Fate]) -> Bool {
+  own = fates.filter(fate => Int(fate.origin.site) == site)
+  @evidence.has_gained(before.evidence, own) and every caller: Caller {
+    @evidence_of(caller)
+      .has_gained(before.evidence_of(caller), own.filter(fate => fate.origin.caller == caller))
+  }
+}
+
+pub spec fn Policy.is_judgment_of(self, before: Policy, settings: Settings) -> Bool {
+  @follows_from(before, settings)
+    and @evidence.total == before.evidence.total
+    and (every caller: Caller {
+      @evidence_of(caller).total == before.evidence_of(caller).total
+    })
+    and identical(@old_countdown, before.old_countdown)
+}
+
+pub proof fn judging_follows(first: Policy, counted: Policy, judged: Policy, settings: Settings) {
+  require counted.adds_to(first), judged.is_judgment_of(counted, settings)
+  claim judged.follows_from(first, settings)
 }

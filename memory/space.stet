@@ -14,7 +14,7 @@ import ./layout {
   Count, Shape, distance_of, forwarded_to, forwarding_header, link_at, link_over, listed_bit,
   reached_bit, read_ahead, shape_of, word_size,
 }
-import ../origin { Origin }
+import ../origin { Fate, Origin }
 import ./live_map { LiveMap }
 import ./marking { Marks }
 import ./roots { Roots }

@@ -5,9 +5,9 @@
 // would go on looking reliable. As it is, the same objects survive wherever they were placed.
 part of space
 
-// Calls `count` with each sample's origin and whether it survived. The sample loses its tag then,
-// so no later collection can count it again.
-pub fn Space.collect_young(edit self, edit roots: Roots, count: fn(Origin, Bool)) {
+// Returns each sample's fate. The sample loses its tag then, so no later collection can count it
+// again.
+pub fn Space.collect_young(edit self, edit roots: Roots) -> List<Fate> {
   pretenured = @pretenured_fresh_bytes()
   first_copy = @old_window.top
   roots.move_recent(object => @keep(object))
@@ -17,9 +17,10 @@ pub fn Space.collect_young(edit self, edit roots: Roots, count: fn(Origin, Bool)
     @scan_fresh()
   }
 
-  for tag in @tags {
-    count(tag.origin, forwarded_to(@memory.load_le64(tag.object)) is not none)
-  }
+  fates = @tags.map(tag => Fate {
+    origin: tag.origin,
+    survived: forwarded_to(@memory.load_le64(tag.object)) is not none,
+  })
 
   @tags.clear()
 
@@ -34,6 +35,7 @@ pub fn Space.collect_young(edit self, edit roots: Roots, count: fn(Origin, Bool)
   @fresh_start = @old_window.top
   @old_window = Window.empty(@fresh_start)
   @young_window = Window.empty(0)
+  fates
 }
 
 fn Space.scan_copies(edit self) {
