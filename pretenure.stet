@@ -3,12 +3,14 @@
 
 pub module
 
+part rules
+
 import ./learning/evidence
 import ./learning/learner { Learner }
 import ./learning/tally
 import ./memory/layout { max_count }
 import ./memory/roots { Roots }
-import ./memory/space { Space }
+import ./memory/space { Space, Tag }
 import ./memory/totals
 import ./origin { Origin }
 import ./report
@@ -45,7 +47,21 @@ pub unique type Handle {
 
 type PackedCount = u32 where it <= max_count
 
-pub unique type Heap { space: Space, roots: Roots, learner: Learner }
+pub unique type Heap {
+  internal readonly space: Space,
+  roots: Roots,
+  internal readonly learner: Learner,
+}
+  // Whatever is called, a verdict changes only when enough new samples cross a threshold, and then
+  // it always does. No sample is judged twice.
+  claim every pub method except [bytes] { @learner.follows_from(old @learner) }
+  claim every pub method except [bytes] { @learner.switched_only_on_evidence(old @learner) }
+  // Only `allocate` takes a sample or brings the next one closer. So a collection counts each
+  // tagged object once, for its own site and caller, and counts nothing else.
+  claim every pub method except [allocate, bytes] { @has_sampled(old self, none) }
+  claim every pub method except [allocate, bytes] { @learner.has_countdowns_of(old @learner) }
+  claim every tag in @space.tags { @learner.knows(tag.origin) }
+  claim @learner.settings.learns or (@space.tags.is_empty() and @learner.is_blank())
 
 pub fn Heap.new(settings: Settings = Settings {}) -> Heap {
   Heap {
@@ -63,12 +79,18 @@ pub fn Heap.add_caller(edit self, name: Str) -> Caller { @learner.add_caller(nam
 // Makes an object whose links are empty and whose bytes are zero. It may collect first.
 pub inline fn Heap.allocate(edit self, site: Site, caller: Caller, shape: Shape) -> Handle {
   require @learner.knows(Origin { site, caller })
+  claim @roots.object(result.slot) is some(object)
+    and @has_placed(old self, Origin { site, caller }, shape, object)
 
   Handle.new(@roots.add(@place(Origin { site, caller }, shape)), shape)
 }
 
 // Most objects fit and aren't samples, and only their case is compiled into the caller.
 inline fn Heap.place(edit self, origin: Origin, shape: Shape) -> Size {
+  proved require @learner.knows(origin)
+  claim @has_placed(old self, origin, shape, result)
+  claim @learner.follows_from(old @learner)
+
   match @learner.placement(origin) {
     :young => if @space.fits_young(shape) and @learner.skip(origin.site, :young) {
       return @space.bump_young(shape)
@@ -82,6 +104,10 @@ inline fn Heap.place(edit self, origin: Origin, shape: Shape) -> Size {
 }
 
 fn Heap.place_any(edit self, origin: Origin, shape: Shape) -> Size {
+  proved require @learner.knows(origin)
+  claim @has_placed(old self, origin, shape, result)
+  claim @learner.follows_from(old @learner)
+
   if not @space.has_room(shape) { @collect_young() }
   if @space.is_large(shape) { return @space.allocate_old(shape) }
   match @learner.route(origin) {
@@ -111,7 +137,12 @@ pub fn Heap.collect_all(edit self) {
   @space.collect_old(edit @roots)
 }
 
-fn Heap.empty_young(edit self) { @learner.learn(@space.collect_young(edit @roots)) }
+fn Heap.empty_young(edit self) {
+  claim @learner.follows_from(old @learner) and @learner.has_countdowns_of(old @learner)
+  claim @space.tags.is_empty() and @has_sampled(old self, none)
+
+  @learner.learn(@space.collect_young(edit @roots))
+}
 
 pub fn Heap.report(self) -> Report {
   Report {

@@ -1,34 +1,36 @@
 // Laws about several calls. This file is only here for its proofs.
-import random { Rng }
+import ./pretenure { Caller, Handle, Heap, Shape, Site }
 
-import ./learning/policy { Policy }
-import ./origin { Caller }
-import ./settings { Settings }
+// The heap's other calls are proved to leave its countdowns alone.
+pub type Call = allocate(Site, Caller, Shape) | release | collect_young | collect_all
 
-// The heap offers most objects to `skip` first, and routes those that it refuses.
-pub type Event = skip(Caller) | allocate(Caller) | count(Caller, Bool) | judge(Settings)
-
-// Returns how many objects a site places in old memory before one that's bound there is sampled.
-// That's limited whoever calls, and however the site is judged meanwhile.
-pub fn old_run(edit policy: Policy, edit rng: Rng, events: [Event]) -> Int {
-  claim result <= 2 * (old policy).old_countdown.interval - 2
+// Returns how many objects a site places in old memory before one that's bound there goes to young
+// memory. That's limited whoever calls, and however the site is judged meanwhile.
+pub fn old_run(edit heap: Heap, edit held: List<Handle>, watched: Site, calls: [Call]) -> Int {
+  claim result <= 2 * (old heap).learner.settings.sample_interval - 2
 
   var placed_old = 0
-  for event in events {
-    invariant placed_old + policy.old_countdown.left == (old policy).old_countdown.left
+  for call in calls {
+    invariant placed_old + heap.learner.gap(watched, :old) == (old heap).learner.gap(watched, :old)
 
-    match event {
-      :skip(caller) => {
-        placement = policy.placement_for(caller)
-        if policy.skip(placement) and placement == :old { placed_old += 1 }
+    match call {
+      :allocate(site, caller, shape) => {
+        object = heap.allocate(site, caller, shape)
+        is_old = heap.is_old(object)
+        held.push(object)
+        if site != watched or heap.space.is_large(shape) { continue }
+        if is_old {
+          placed_old += 1
+        } else if heap.placement(site, caller) == :old {
+          return placed_old
+        }
       }
-      :allocate(caller) => match policy.route(caller, edit rng) {
-        :old => placed_old += 1
-        :sample if policy.placement_for(caller) == :old => return placed_old
-        :sample | :young => {}
+      :release => match held.pop() {
+        some(object) => heap.release(object)
+        none => {}
       }
-      :count(caller, survived) => policy.count(caller, survived)
-      :judge(settings) => policy.judge(settings)
+      :collect_young => heap.collect_young()
+      :collect_all => heap.collect_all()
     }
   }
 

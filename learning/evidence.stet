@@ -82,21 +82,37 @@ pub fn Evidence.judge(edit self, settings: Settings) {
 // Whether this is what `before` should become, given the samples that its total has gained. They
 // join those that were waiting, and if that makes enough, they're all judged together.
 pub spec fn Evidence.follows_from(self, before: Evidence, settings: Settings) -> Bool {
-  samples = before.recent.samples + @total.samples - before.total.samples
-  survivors = before.recent.survivors + @total.survivors - before.total.survivors
+  (samples, survivors) = @batch_since(before)
   if samples < settings.min_samples {
     @recent.samples == samples and @recent.survivors == survivors and @verdict == before.verdict
+  } else if @has_crossed(before, :old, settings) {
+    @recent.samples == 0 and @verdict == some(Placement.old)
+  } else if @has_crossed(before, :young, settings) {
+    @recent.samples == 0 and @verdict == some(Placement.young)
   } else {
-    @recent.samples == 0
-      and @verdict
-        == if 100 * survivors >= settings.old_percent * samples {
-          some(Placement.old)
-        } else if 100 * survivors < settings.young_percent * samples {
-          some(Placement.young)
-        } else {
-          before.verdict
-        }
+    @recent.samples == 0 and @verdict == before.verdict
   }
+}
+
+// Whether those samples are enough, and cross this placement's threshold.
+pub spec fn Evidence.has_crossed(
+  self,
+  before: Evidence,
+  placement: Placement,
+  settings: Settings,
+) -> Bool {
+  (samples, survivors) = @batch_since(before)
+  samples >= settings.min_samples and match placement {
+    :old => 100 * survivors >= settings.old_percent * samples
+    :young => 100 * survivors < settings.young_percent * samples
+  }
+}
+
+spec fn Evidence.batch_since(self, before: Evidence) -> (Int, Int) {
+  (
+    before.recent.samples + @total.samples - before.total.samples,
+    before.recent.survivors + @total.survivors - before.total.survivors,
+  )
 }
 
 // Whether this is `before` with some more samples, which are all waiting to be judged.

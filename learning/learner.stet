@@ -14,6 +14,9 @@ pub type Learner {
   site_names: List<Text> = [],
   caller_names: List<Text> = [],
 }
+  claim @settings.learns or every policy in @policies {
+    policy.old_countdown.left == 0 and policy.young_countdown.left == 0
+  }
   claim @site_names.size == @policies.size
   claim every policy in @policies { policy.is_judged(@settings) }
   claim every policy in @policies { policy.old_countdown.interval == @settings.sample_interval }
@@ -39,6 +42,15 @@ pub fn Learner.knows(self, origin: Origin) -> Bool {
 
 // A shortcut for `route`. If it returns true, the object keeps its placement and isn't a sample.
 pub inline fn Learner.skip(edit self, site: Site, placement: Placement) -> Bool {
+  spec has_gap = (old self).gap(site, placement) > 0
+
+  claim result == (has_gap or not @settings.learns)
+  claim if has_gap {
+    @has_counted_down(old self, site, placement)
+  } else {
+    identical(self, old self)
+  }
+
   @policies[Int(site)].skip(placement) or not @settings.learns
 }
 
@@ -51,16 +63,35 @@ pub fn Learner.route(edit self, origin: Origin) -> Route {
 }
 
 pub inline fn Learner.placement(self, origin: Origin) -> Placement {
+  claim if @is_blank() { result == :young }
+
+  prove if @is_blank() and @policies.get(Int(origin.site)) is some(policy) {
+    policy.evidence_of(origin.caller).verdict is none
+  }
+
   @policies[Int(origin.site)].placement_for(origin.caller)
 }
 
 // Counts one collection's samples, and only then judges them. The last were made just before it and
 // are likelier to be alive, so a batch that ended partway would mislead.
 pub fn Learner.learn(edit self, fates: [Fate]) {
-  claim @follows_from(old self)
+  claim @follows_from(old self) and @policies.size == old @policies.size
+  claim every origin: Origin {
+    if @knows(origin) {
+      @samples(origin) == (old self).samples(origin) + fates.count(fate => fate.origin == origin)
+    }
+  }
+
+  claim every site: Site {
+    if Int(site) < @policies.size {
+      @site_samples(site)
+        == (old self).site_samples(site) + fates.count(fate => fate.origin.site == site)
+    }
+  }
+
   claim every site, policy in @policies {
     policy.has_counted((old @policies)[site], site, fates)
-      and identical(policy.old_countdown, (old @policies)[site].old_countdown)
+      and policy.has_countdowns_of((old @policies)[site])
   }
 
   counted = count_fates(edit @policies, fates)
@@ -123,7 +154,7 @@ fn count_fates(edit policies: List<Policy>, fates: [Fate]) -> Set<Int> {
 spec fn has_added(policy: Policy, before: Policy, site: Int, fates: [Fate]) -> Bool {
   policy.has_counted(before, site, fates)
     and policy.adds_to(before)
-    and identical(policy.old_countdown, before.old_countdown)
+    and policy.has_countdowns_of(before)
 }
 
 proof fn one_more_fate(
@@ -166,4 +197,67 @@ fn Learner.site_report(self, name: Str, policy: Policy) -> SiteReport {
       tally: own.total,
     }),
   }
+}
+
+pub spec fn Learner.has_countdowns_of(self, before: Learner) -> Bool {
+  @policies.size >= before.policies.size
+    and every site, policy in before.policies { @policies[site].has_countdowns_of(policy) }
+}
+
+// Whether no site or caller has a verdict.
+pub spec fn Learner.is_blank(self) -> Bool {
+  every policy in @policies {
+    policy.evidence.verdict is none
+      and every caller: Caller { policy.evidence_of(caller).verdict is none }
+  }
+}
+
+// How many samples have been counted for a caller at a site.
+pub spec fn Learner.samples(self, origin: Origin) -> Int {
+  if @policies.get(Int(origin.site)) is some(policy) {
+    policy.evidence_of(origin.caller).total.samples
+  } else {
+    0
+  }
+}
+
+pub spec fn Learner.site_samples(self, site: Site) -> Int {
+  if @policies.get(Int(site)) is some(policy) { policy.evidence.total.samples } else { 0 }
+}
+
+// Whether nobody's placement has changed, unless the site's samples or the caller's own call for
+// it.
+pub spec fn Learner.switched_only_on_evidence(self, before: Learner) -> Bool {
+  @policies.size >= before.policies.size and every site, earlier in before.policies {
+    policy = @policies[site]
+    every caller: Caller {
+      placement = policy.placement_for(caller)
+      placement == earlier.placement_for(caller)
+        or policy.evidence.has_crossed(earlier.evidence, placement, @settings)
+        or policy.evidence_of(caller).has_crossed(earlier.evidence_of(caller), placement, @settings)
+    }
+  }
+}
+
+// How many more of a site's objects with this placement go by before one is sampled.
+pub spec fn Learner.gap(self, site: Site, placement: Placement) -> Int {
+  policy = @policies.get(Int(site)) else return 0
+  if placement == :old { policy.old_countdown.left } else { policy.young_countdown.left }
+}
+
+// Whether just this countdown has changed, and is one nearer to its sample unless it had run out.
+pub spec fn Learner.has_counted_down(
+  self,
+  before: Learner,
+  site: Site,
+  placement: Placement,
+) -> Bool {
+  gap = before.gap(site, placement)
+  (gap == 0 or @gap(site, placement) == gap - 1)
+    and @gap(site, placement.opposite()) == before.gap(site, placement.opposite())
+    and every other: Site {
+      other == site
+        or (@gap(other, :old) == before.gap(other, :old)
+          and @gap(other, :young) == before.gap(other, :young))
+    }
 }

@@ -173,7 +173,7 @@ pub spec fn Policy.is_one_more_than(self, before: Policy, caller: Caller, surviv
     and (every other: Caller {
       other == caller or identical(@callers.get(other), before.callers.get(other))
     })
-    and identical(@old_countdown, before.old_countdown)
+    and @has_countdowns_of(before)
 }
 
 // Whether the site's totals, and each caller's there, have gained just their own share of these.
@@ -191,10 +191,15 @@ pub spec fn Policy.is_judgment_of(self, before: Policy, settings: Settings) -> B
     and (every caller: Caller {
       @evidence_of(caller).total == before.evidence_of(caller).total
     })
-    and identical(@old_countdown, before.old_countdown)
+    and @has_countdowns_of(before)
 }
 
 pub proof fn judging_follows(first: Policy, counted: Policy, judged: Policy, settings: Settings) {
   require counted.adds_to(first), judged.is_judgment_of(counted, settings)
   claim judged.follows_from(first, settings)
+}
+
+pub spec fn Policy.has_countdowns_of(self, before: Policy) -> Bool {
+  identical(@old_countdown, before.old_countdown)
+    and identical(@young_countdown, before.young_countdown)
 }

@@ -49,5 +49,5 @@ fn Space.compact(edit self, marks: Marks, map: LiveMap) {
   // What's cut off here is zeroed when old memory grows into it again.
   @old_window = Window.empty(to)
   @fresh_start = to
-  @memory.truncate(to)
+  @memory.remove_range(to, @memory.size)
 }

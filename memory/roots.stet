@@ -10,7 +10,11 @@ const held_flag: u64 = 2
 // Only a slot that was filled since the last young collection can hold a young object. Those are
 // listed in `recent`, so a million old roots cost a young collection nothing. The chain of vacant
 // slots ends at the one that would be added next.
-pub type Roots { slots: List<u64> = [], first_vacant: Size = 0, recent: List<Size> = [] }
+pub type Roots {
+  slots: List<u64> = [],
+  first_vacant: Size = 0,
+  pub readonly recent: List<Size> = [],
+}
   // A slot is listed once if it has the flag, and otherwise not at all.
   claim every slot in @recent { slot < @slots.size }
   claim every slot, word in @slots { @recent.has(slot) == is_recent(word) }
@@ -109,7 +113,6 @@ pub fn Roots.move_recent(edit self, new_address: fn(Size) -> Size) {
     (old self).is_listed(slot) or @object(slot) == (old self).object(slot)
   }
 
-  // This leaves out a `new_address` that edits something, as the collector's does.
   claim every slot: Size {
     if (old self).is_listed(slot) and (old self).object(slot) is some(object) {
       @object(slot) == new_address(object)

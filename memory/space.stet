@@ -33,7 +33,7 @@ const near_distance = 4096
 const min_old_ratio = 8
 
 // Tags are kept beside young memory, so an object that has none pays nothing for them.
-data Tag { object: Int, origin: Origin }
+pub data Tag { object: Int, origin: Origin }
 
 // Where an object's links lie.
 data Links { start: Int, end: Int }
@@ -71,7 +71,7 @@ pub type Space {
   fresh_start: Size,
   // The links of settled objects that may lead to new ones.
   remembered: List<Int> = [],
-  tags: List<Tag> = [],
+  pub readonly tags: List<Tag> = [],
   // The fresh objects that a young collection has reached and has yet to scan.
   unscanned: List<Links> = [],
   // The young objects with links that it has copied, in that order.
@@ -83,6 +83,9 @@ pub type Space {
   // These leave out the objects that are still fresh.
   totals: Totals = Totals {},
 }
+  claim 0 <= @young_window.top <= @young_window.limit <= @young_end <= @fresh_start
+  claim @fresh_start <= @old_window.top <= @old_window.limit <= @memory.size
+  claim @old_window.room() <= @young_end
 
 pub fn Space.new(young_bytes: Size) -> Space {
   young_end = young_bytes.round_up(word_size)
@@ -136,15 +139,20 @@ pub inline fn Space.fits_old(self, shape: Shape) -> Bool {
 
 // These two are for an object that fits its window.
 pub inline fn Space.bump_young(edit self, shape: Shape) -> Size {
+  proved require @fits_young(shape)
+
   @young_window.allocate(edit @memory, shape)
 }
 
 pub inline fn Space.bump_old(edit self, shape: Shape) -> Size {
+  proved require @fits_old(shape)
+
   @old_window.allocate(edit @memory, shape)
 }
 
 pub fn Space.allocate_young(edit self, shape: Shape) -> Size {
   require @has_room(shape)
+  claim @is_young(result)
 
   if not @fits_young(shape) {
     zeroed = @young_window.limit
@@ -164,13 +172,15 @@ pub fn Space.allocate_sample(edit self, shape: Shape, origin: Origin) -> Size {
 }
 
 pub fn Space.allocate_old(edit self, shape: Shape) -> Size {
+  claim not @is_young(result)
+
   if not @fits_old(shape) {
     allowance = max(@allowance(), shape.size())
     @old_window.widen(shape.size(), edit @young_window, allowance)
     @memory.grow_to(@old_window.limit, 0)
   }
 
-  @bump_old(shape)
+  @old_window.allocate(edit @memory, shape)
 }
 
 pub inline fn Space.shape(self, object: Size) -> Shape { shape_of(@memory.load_le64(object)) }

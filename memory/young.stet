@@ -8,10 +8,15 @@ part of space
 // Returns each sample's fate. The sample loses its tag then, so no later collection can count it
 // again.
 pub fn Space.collect_young(edit self, edit roots: Roots) -> List<Fate> {
+  claim result.map(fate => fate.origin) == (old @tags).map(tag => tag.origin)
+  claim @tags.is_empty()
+
   pretenured = @pretenured_fresh_bytes()
   first_copy = @old_window.top
-  roots.move_recent(object => @keep(object))
-  while @remembered.pop() is some(at) { @keep_target(at, at) }
+  @young_window = Window.empty(0)
+  @old_window = Window.empty(first_copy)
+  @keep_roots(edit roots)
+  @scan_remembered()
   while not (@copied.is_empty() and @unscanned.is_empty()) {
     @scan_copies()
     @scan_fresh()
@@ -33,9 +38,28 @@ pub fn Space.collect_young(edit self, edit roots: Roots) -> List<Fate> {
   @reached_bytes = 0
   @totals.wasted_bytes = @totals.pretenured_bytes - @totals.saved_bytes
   @fresh_start = @old_window.top
-  @old_window = Window.empty(@fresh_start)
-  @young_window = Window.empty(0)
   fates
+}
+
+fn Space.keep_roots(edit self, edit roots: Roots) {
+  for slot in roots.recent {
+    if roots.has(slot) { _ = @keep(roots.get(slot)) }
+  }
+
+  roots.move_recent(object => @new_address(object))
+}
+
+// Where an object that has been kept is from now on.
+inline fn Space.new_address(self, object: Size) -> Size {
+  if @is_young(object) {
+    forwarded_to(@memory.load_le64(object)) else panic("it was copied")
+  } else {
+    object
+  }
+}
+
+fn Space.scan_remembered(edit self) {
+  while @remembered.pop() is some(at) { @keep_target(at, at) }
 }
 
 fn Space.scan_copies(edit self) {
@@ -43,6 +67,7 @@ fn Space.scan_copies(edit self) {
   while scanned < @copied.size {
     Move { from, to } = @copied[scanned]
     for index in 0..@shape(to).links { @keep_target(link_at(from, index), link_at(to, index)) }
+
     scanned += 1
   }
 
@@ -122,7 +147,7 @@ inline fn Space.promote(edit self, object: Int) -> Int {
 
   shape = shape_of(header)
   new_address = @old_window.top
-  @old_window.top += shape.size()
+  @old_window = Window.empty(new_address + shape.size())
   if @old_window.top > @memory.size { @memory.grow_to(@old_window.top + window_size, 0) }
   @memory.copy_items(object, new_address, shape.size())
   @memory.prefetch(new_address + write_ahead)
