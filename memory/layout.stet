@@ -23,40 +23,95 @@ pub fn Shape.size(self) -> Size {
   word_size + @links * word_size + (@bytes + word_size - 1) / word_size * word_size
 }
 
-pub fn Shape.header(self) -> u64 { (u64(@links) << 1) | (u64(@bytes) << (64 - count_bits)) }
+pub fn Shape.header(self) -> u64 {
+  claim shape_in(result) == self and not is_flagged(result)
+
+  (u64(@links) << 1) | (u64(@bytes) << (64 - count_bits))
+}
 
 pub fn shape_of(header: u64) -> Shape {
+  claim result == shape_in(header)
+
   Shape { links: Int(u32.wrap(header) >> 1), bytes: Int(header >> (64 - count_bits)) }
 }
 
 pub proof fn header_keeps_the_shape(shape: Shape) {
   claim shape_of(shape.header()) == shape by bits
-  claim shape_of(shape.header() | reached_bit) == shape by bits
+  claim shape_of(shape.header() | flag_bit) == shape by bits
 }
 
 // Where an object's link is stored. Its bytes start where the link after its last would be.
 pub fn link_at(object: Size, index: Count) -> Int { object + word_size + index * word_size }
 
-// Once an object has been copied, its header is replaced by its new address and this bit.
-const moved_bit: u64 = 1
+// Addresses and distances are whole words, which leaves the lowest bit of each word for a flag.
+// - A young object's header has it once the object has been copied, and then holds its new address.
+// - A fresh object's has it once a young collection has reached the object. It means nothing on a
+//   settled one, so it's never cleared.
+// - A link has it while it's on the list for the next young collection, so that it's listed once.
+pub const flag_bit: u64 = 1
 
-pub fn forwarding_header(new_address: Int) -> u64 { u64(new_address) | moved_bit }
+pub inline fn has_flag(word: u64) -> Bool {
+  claim result == is_flagged(word)
 
-pub fn forwarded_to(header: u64) -> Int? {
-  if (header & moved_bit) != 0 { Int(header & ~moved_bit) } else { none }
+  (word & flag_bit) != 0
 }
 
-// Set on a fresh object once a young collection has reached it. It means nothing on a settled one,
-// so it's never cleared.
-pub const reached_bit: u64 = 1
+pub inline fn with_flag(word: u64, flag: Bool) -> u64 {
+  claim is_flagged(result) == (flag or is_flagged(word))
+  claim shape_in(result) == shape_in(word) and number_in(result) == number_in(word)
 
-// Distances are whole words, which leaves a spare bit in a link. It's set while that link is on the
-// list for the next young collection, so that it's only listed once.
-pub const listed_bit: u64 = 1
+  word | u64(flag)
+}
 
-pub fn distance_of(link: u64) -> Int { Int.wrap(link & ~listed_bit) }
+pub fn forwarding_header(new_address: Int) -> u64 {
+  claim is_flagged(result) and (new_address % 2 != 0 or number_in(result) == new_address)
 
-pub fn link_over(distance: Int) -> u64 { u64.wrap(distance) }
+  u64(new_address) | flag_bit
+}
+
+pub fn forwarded_to(header: u64) -> Int? {
+  claim result == if is_flagged(header) { some(number_in(header)) } else { none }
+
+  if has_flag(header) { Int(header & ~flag_bit) } else { none }
+}
+
+pub fn distance_of(link: u64) -> Int {
+  claim result == number_in(link)
+
+  Int.wrap(link & ~flag_bit)
+}
+
+// This is a little quicker, for a link that's known not to be listed.
+pub fn unlisted_distance_of(link: u64) -> Int {
+  claim is_flagged(link) or result == number_in(link)
+
+  Int.wrap(link)
+}
+
+pub fn link_over(distance: Int) -> u64 {
+  claim if distance % 2 == 0 { number_in(result) == distance and not is_flagged(result) }
+
+  u64.wrap(distance)
+}
+
+// What a word holds, for the proofs.
+pub spec fn is_flagged(word: u64) -> Bool {
+  opaque
+
+  word % 2 == 1
+}
+
+pub spec fn shape_in(header: u64) -> Shape {
+  opaque
+
+  Shape { links: Int(header) % (1 << 32) / 2, bytes: Int(header) / (1 << 33) }
+}
+
+pub spec fn number_in(word: u64) -> Int {
+  opaque
+
+  Int(word) - Int(word) % 2 - if word < 1 << 63 { 0 } else { 1 << 64 }
+}
 
 const cache_line = 64
 const read_distance = 4096

@@ -8,17 +8,20 @@
 //
 // Young and old memory each have a small zeroed window after their last object, so most allocations
 // only have to write a header.
-part young, old
+part young, old, sound, proofs/changes
 
 import ./layout {
-  Count, Shape, distance_of, forwarded_to, forwarding_header, link_at, link_over, listed_bit,
-  reached_bit, read_ahead, shape_of, word_size,
+  Count, Shape, distance_of, flag_bit, forwarded_to, forwarding_header, has_flag, is_flagged,
+  link_at, link_over, number_in, read_ahead, shape_in, shape_of, unlisted_distance_of, with_flag,
+  word_size,
 }
 import ../origin { Fate, Origin }
 import ./live_map { LiveMap }
 import ./marking { Marks }
+import ./objects { Object, distance_to, id_at, is_graph, is_laid_out, with_link }
 import ./roots { Roots }
 import ./totals { Totals }
+import ./words { is_copy, is_same_outside, is_zero, load, store, word, zero_word, zeros }
 
 // Memory is zeroed this much at a time, so that it's still in the nearest cache when it's used.
 const window_size = 4096
@@ -56,7 +59,7 @@ fn Window.widen(edit self, size: Size, edit other: Window, allowance: Int) {
 
 inline fn Window.allocate(edit self, edit memory: [u8], shape: Shape) -> Size {
   object = @top
-  memory.store_le64(object, shape.header())
+  store(edit memory, object, shape.header())
   memory.prefetch(object + write_ahead)
   @top = object + shape.size()
   object
@@ -82,12 +85,15 @@ pub type Space {
   last_live_bytes: Int = 0,
   // These leave out the objects that are still fresh.
   totals: Totals = Totals {},
+  pub readonly objects: ProofOnly<List<Object>> = proof_only([]),
 }
   claim 0 <= @young_window.top <= @young_window.limit <= @young_end <= @fresh_start
   claim @fresh_start <= @old_window.top <= @old_window.limit <= @memory.size
   claim @old_window.room() <= @young_end
 
 pub fn Space.new(young_bytes: Size) -> Space {
+  claim result.is_sound() and result.objects.is_empty()
+
   young_end = young_bytes.round_up(word_size)
   Space {
     memory: List.filled(young_end, u8(0)),
@@ -140,54 +146,83 @@ pub inline fn Space.fits_old(self, shape: Shape) -> Bool {
 // These two are for an object that fits its window.
 pub inline fn Space.bump_young(edit self, shape: Shape) -> Size {
   proved require @fits_young(shape)
+  claim @has_allocated(old self, result, shape)
 
-  @young_window.allocate(edit @memory, shape)
+  spec before = self
+  object = @young_window.allocate(edit @memory, shape)
+  @objects = proof_only(@objects + [Object.new(object, shape)])
+  proof if before.is_sound() { allocating_is_sound(before, self, object, shape) }
+  object
 }
 
 pub inline fn Space.bump_old(edit self, shape: Shape) -> Size {
   proved require @fits_old(shape)
+  claim @has_allocated(old self, result, shape)
 
-  @old_window.allocate(edit @memory, shape)
+  spec before = self
+  object = @old_window.allocate(edit @memory, shape)
+  @objects = proof_only(@objects + [Object.new(object, shape)])
+  proof if before.is_sound() { allocating_is_sound(before, self, object, shape) }
+  object
 }
 
 pub fn Space.allocate_young(edit self, shape: Shape) -> Size {
   require @has_room(shape)
-  claim @is_young(result)
+  claim result == old @young_window.top and result < @young_window.top
+  claim @is_young(result) and @has_allocated(old self, result, shape)
 
+  spec before = self
   if not @fits_young(shape) {
     zeroed = @young_window.limit
     allowance = @allowance()
     @young_window.widen(shape.size(), edit @old_window, allowance)
-    @memory[zeroed..@young_window.limit].fill(0)
+    words.zero(edit @memory, zeroed, @young_window.limit)
+    proof if before.is_sound() {
+      words.zeros_join(@memory, @young_window.top, zeroed, @young_window.limit)
+    }
   }
 
-  @bump_young(shape)
+  object = @young_window.allocate(edit @memory, shape)
+  @objects = proof_only(@objects + [Object.new(object, shape)])
+  proof if before.is_sound() { allocating_is_sound(before, self, object, shape) }
+  object
 }
 
 // Makes a young object whose fate the next young collection will report.
 pub fn Space.allocate_sample(edit self, shape: Shape, origin: Origin) -> Size {
+  claim @has_allocated(old self, result, shape)
+
   object = @allocate_young(shape)
   @tags.push(Tag { object, origin })
   object
 }
 
 pub fn Space.allocate_old(edit self, shape: Shape) -> Size {
-  claim not @is_young(result)
+  claim not @is_young(result) and @has_allocated(old self, result, shape)
 
+  spec before = self
   if not @fits_old(shape) {
     allowance = max(@allowance(), shape.size())
     @old_window.widen(shape.size(), edit @young_window, allowance)
-    @memory.grow_to(@old_window.limit, 0)
+    words.grow(edit @memory, @old_window.limit)
   }
 
-  @old_window.allocate(edit @memory, shape)
+  object = @old_window.allocate(edit @memory, shape)
+  @objects = proof_only(@objects + [Object.new(object, shape)])
+  proof if before.is_sound() { allocating_is_sound(before, self, object, shape) }
+  object
 }
 
-pub inline fn Space.shape(self, object: Size) -> Shape { shape_of(@memory.load_le64(object)) }
+pub inline fn Space.shape(self, object: Size) -> Shape { shape_of(load(@memory, object)) }
 
 // This is quicker than comparing with `shape`, since it doesn't take the header apart.
 pub inline fn Space.has_shape(self, object: Size, shape: Shape) -> Bool {
-  (@memory.load_le64(object) & ~reached_bit) == shape.header()
+  claim if result and @is_sound() and @id_at(object) >= 0 {
+    @objects[@id_at(object)].shape == shape and @objects[@id_at(object)].links.size == shape.links
+  }
+
+  proof if @is_sound() and @id_at(object) >= 0 { object_is_sound(self, object) }
+  with_flag(load(@memory, object), true) == with_flag(shape.header(), true)
 }
 
 pub inline fn Space.bytes(self, object: Size, shape: Shape) -> edit [u8] {
@@ -197,8 +232,16 @@ pub inline fn Space.bytes(self, object: Size, shape: Shape) -> edit [u8] {
 
 // Here and below, the caller has checked that the object has such a link.
 pub inline fn Space.link(self, object: Size, index: Count) -> Size? {
+  claim if @is_sound() and @has_link(object, index) {
+    match @objects[@id_at(object)].links[index] {
+      some(id) => result is some(target) and id >= 0 and @id_at(target) == id
+      none => result is none
+    }
+  }
+
+  proof if @is_sound() and @has_link(object, index) { link_is_sound(self, object, index) }
   at = link_at(object, index)
-  distance = distance_of(@memory.load_le64(at))
+  distance = distance_of(load(@memory, at))
   if distance == 0 { return none }
   target: Size = at + distance
   if 0 < distance < near_distance { read_ahead(@memory, target) }
@@ -207,25 +250,49 @@ pub inline fn Space.link(self, object: Size, index: Count) -> Size? {
 
 // Every link is set through here, which is the write barrier.
 pub inline fn Space.set_link(edit self, object: Size, index: Count, target: Size) {
+  spec before = old self
+  spec is_valid = before.is_sound() and before.has_link(object, index) and before.id_at(target) >= 0
+
+  claim if is_valid { @has_linked(before, object, index, before.id_at(target)) }
+
+  proof if is_valid {
+    link_is_sound(self, object, index)
+    object_is_sound(self, target)
+  }
+
   at = link_at(object, index)
   if @is_settled(object) {
     @set_settled_link(at, target)
   } else {
-    @memory.store_le64(at, link_over(target - at))
+    store(edit @memory, at, link_over(target - at))
+  }
+
+  @objects = proof_only(with_link(@objects, @id_at(object), index, @id_at(target)))
+  proof if is_valid {
+    linking_is_sound(before, self, object, index, before.id_at(target))
   }
 }
 
 fn Space.set_settled_link(edit self, at: Int, target: Size) {
-  var listed = @memory.load_le64(at) & listed_bit
-  if listed == 0 and not @is_settled(target) {
+  var is_listed = has_flag(load(@memory, at))
+  if not is_listed and not @is_settled(target) {
     @remembered.push(at)
-    listed = listed_bit
+    is_listed = true
   }
 
-  @memory.store_le64(at, link_over(target - at) | listed)
+  store(edit @memory, at, with_flag(link_over(target - at), is_listed))
 }
 
 pub fn Space.clear_link(edit self, object: Size, index: Count) {
+  spec before = old self
+  spec is_valid = before.is_sound() and before.has_link(object, index)
+
+  claim if is_valid { @has_linked(before, object, index, none) }
+
+  proof if is_valid { link_is_sound(self, object, index) }
   at = link_at(object, index)
-  @memory.store_le64(at, @memory.load_le64(at) & listed_bit)
+  is_listed = has_flag(load(@memory, at))
+  store(edit @memory, at, with_flag(link_over(0), is_listed))
+  @objects = proof_only(with_link(@objects, @id_at(object), index, none))
+  proof if is_valid { linking_is_sound(before, self, object, index, none) }
 }

@@ -91,7 +91,7 @@ fn Space.scan_to_young(edit self, first: Links) -> Links? {
   loop {
     while at < end {
       // Only a settled object's links are ever listed.
-      target = at + Int.wrap(memory.load_le64(at))
+      target = at + unlisted_distance_of(memory.load_le64(at))
       if target >= @fresh_start {
         if target != at { reached += reach(edit memory, target, edit @unscanned) }
       } else if target < @young_end {
@@ -129,8 +129,8 @@ inline fn Space.keep(edit self, object: Int) -> Int {
 // Marks a fresh object as reached. Returns its size the first time, and 0 after that.
 inline fn reach(edit memory: [u8], object: Int, edit unscanned: List<Links>) -> Size {
   header = memory.load_le64(object)
-  if (header & reached_bit) != 0 { return 0 }
-  memory.store_le64(object, header | reached_bit)
+  if has_flag(header) { return 0 }
+  memory.store_le64(object, with_flag(header, true))
 
   shape = shape_of(header)
   if shape.links > 0 {
