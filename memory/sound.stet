@@ -104,3 +104,33 @@ pub spec fn Space.has_linked(self, before: Space, object: Int, index: Int, link:
     and @objects == with_link(before.objects, before.id_at(object), index, link)
     and @has_bytes_of(before)
 }
+
+// Whether each root is an object, and a new object's root is listed for the next young collection.
+pub spec fn Space.has_roots(self, roots: Roots) -> Bool {
+  every slot: Size {
+    if roots.object(slot) is some(object) {
+      @id_at(object) >= 0 and (@is_settled(object) or roots.is_listed(slot))
+    }
+  }
+}
+
+// Whether each object has the shape and links that it had, and if it's still kept, its bytes too.
+pub spec fn Space.has_objects_of(self, before: Space) -> Bool {
+  @objects.size == before.objects.size and @has_bytes_of(before) and every id, object in @objects {
+    earlier = before.objects[id]
+    object.shape == earlier.shape
+      and object.links == earlier.links
+      and (earlier.is_kept or not object.is_kept)
+  }
+}
+
+// Whether this is `before` after a collection, with each slot holding the same object as it did.
+pub spec fn Space.has_collected(self, roots: Roots, before: Space, roots_before: Roots) -> Bool {
+  @is_sound() and @has_roots(roots) and @has_objects_of(before) and every slot: Size {
+    match roots_before.object(slot) {
+      some(earlier) =>
+        roots.object(slot) is some(object) and @id_at(object) == before.id_at(earlier)
+      none => roots.object(slot) is none
+    }
+  }
+}

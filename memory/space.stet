@@ -8,7 +8,7 @@
 //
 // Young and old memory each have a small zeroed window after their last object, so most allocations
 // only have to write a header.
-part young, old, sound, proofs/changes
+part young, old, sound, proofs/changes, proofs/tracing
 
 import ./layout {
   Count, Shape, distance_of, flag_bit, forwarded_to, forwarding_header, has_flag, is_flagged,
@@ -21,7 +21,7 @@ import ./marking { Marks }
 import ./objects { Object, distance_to, id_at, is_graph, is_laid_out, with_link }
 import ./roots { Roots }
 import ./totals { Totals }
-import ./words { is_copy, is_same_outside, is_zero, load, store, word, zero_word, zeros }
+import ./words { is_copy, is_same_outside, is_zero, load, span, store, word, zero_word, zeros }
 
 // Memory is zeroed this much at a time, so that it's still in the nearest cache when it's used.
 const window_size = 4096
@@ -86,6 +86,9 @@ pub type Space {
   // These leave out the objects that are still fresh.
   totals: Totals = Totals {},
   pub readonly objects: ProofOnly<List<Object>> = proof_only([]),
+  // These two are for the proof of a young collection.
+  snapshot: ProofOnly<List<u8>> = proof_only([]),
+  scan: ProofOnly<Scan> = proof_only(Scan {}),
 }
   claim 0 <= @young_window.top <= @young_window.limit <= @young_end <= @fresh_start
   claim @fresh_start <= @old_window.top <= @old_window.limit <= @memory.size
