@@ -26,21 +26,22 @@ pub fn Space.collect_old(edit self, edit roots: Roots) {
 }
 
 fn Space.compact(edit self, marks: Marks, map: LiveMap) {
-  var to = @young_end, end = @young_end
+  var to = @young_end, end = @young_end, far_link = marks.far_links.next(0)
   while marks.live.next(end) is some(start) {
     end = marks.live.next_absent(start)
     for from in start..end by move_step {
       size = min(move_step, end - from)
       if to != from {
-        @memory.copy_items(from, to, size)
+        words.move(edit @memory, from, to, size)
         @totals.compacted_bytes += size
       }
 
-      marks.far_links.each_in(from, from + size, old_at => {
+      while far_link is some(old_at) and old_at < from + size {
         at = old_at - (from - to)
-        target = old_at + distance_of(@memory.load_le64(at))
-        @memory.store_le64(at, link_over(map.new_address(target) - at))
-      })
+        target = old_at + distance_of(load(@memory, at))
+        store(edit @memory, at, link_over(map.new_address(target) - at))
+        far_link = marks.far_links.next(old_at + word_size)
+      }
 
       to += size
     }
@@ -49,5 +50,5 @@ fn Space.compact(edit self, marks: Marks, map: LiveMap) {
   // What's cut off here is zeroed when old memory grows into it again.
   @old_window = Window.empty(to)
   @fresh_start = to
-  @memory.remove_range(to, @memory.size)
+  words.cut(edit @memory, to)
 }

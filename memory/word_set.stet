@@ -8,22 +8,53 @@ const full_block = u64.max_value()
 
 pub type WordSet { pub readonly blocks: List<u64> }
 
+pub spec fn WordSet.contains(self, address: Int) -> Bool { has_word(@blocks, address) }
+
+pub spec fn has_word(blocks: [u64], address: Int) -> Bool {
+  opaque
+
+  claim if result {
+    0 <= address < blocks.size * block_span and address % word_size == 0
+  }
+
+  0 <= address < blocks.size * block_span
+    and address % word_size == 0
+    and has_bit(blocks[address / block_span], address / word_size % 64)
+}
+
 // It can hold the addresses below `end`.
 pub fn WordSet.new(end: Size) -> WordSet {
+  claim every address: Int { not result.contains(address) }
+
   WordSet { blocks: List.filled(end / block_span + 1, 0) }
 }
 
 pub fn bit_of(address: Size) -> Int { address / word_size % 64 }
 
 pub inline fn WordSet.has(self, address: Size) -> Bool {
+  claim address % word_size != 0 or result == @contains(address)
+
   ((@blocks[address / block_span] >> bit_of(address)) & 1) != 0
 }
 
 pub inline fn WordSet.add(edit self, address: Size) {
+  claim if address % word_size == 0 {
+    every other: Int {
+      @contains(other) == (other == address or (old self).contains(other))
+    }
+  }
+
   @blocks[address / block_span] |= u64(1) << bit_of(address)
 }
 
 pub inline fn WordSet.add_range(edit self, start: Size, end: Size) {
+  claim if start % word_size == 0 and end % word_size == 0 and start <= end {
+    every address: Int {
+      @contains(address)
+        == ((start <= address < end and address % word_size == 0) or (old self).contains(address))
+    }
+  }
+
   first = start / block_span
   last = end / block_span
   from_start = full_block <<% bit_of(start)
@@ -32,41 +63,74 @@ pub inline fn WordSet.add_range(edit self, start: Size, end: Size) {
     @blocks[first] |= from_start & below_end
   } else {
     @blocks[first] |= from_start
-    for block in first + 1..last { @blocks[block] = full_block }
+    spec before = @blocks
+    for block in first + 1..last {
+      invariant @blocks.size == before.size
+      invariant every at, bits in @blocks {
+        bits == if first < at < block { full_block } else { before[at] }
+      }
+
+      @blocks[block] = full_block
+    }
+
     @blocks[last] |= below_end
   }
 }
 
 // The first address from this one on that's in the set.
-pub fn WordSet.next(self, address: Size) -> Size? { @next_unlike(0, address) }
+pub fn WordSet.next(self, address: Size) -> Size? {
+  claim if address % word_size == 0 {
+    (result is none or (result is some(found) and found >= address and @contains(found)))
+      and every other: Int {
+        if other >= address and @contains(other) { result is some(found) and found <= other }
+      }
+  }
+
+  @next_unlike(0, address)
+}
 
 // The first that isn't.
 pub fn WordSet.next_absent(self, address: Size) -> Size {
+  claim if address % word_size == 0 {
+    result >= address
+      and result % word_size == 0
+      and not @contains(result)
+      and every other in address..result { other % word_size != 0 or @contains(other) }
+  }
+
   @next_unlike(full_block, address) else panic("the word at the end is never added")
 }
 
 inline fn WordSet.next_unlike(self, skipped: u64, address: Size) -> Size? {
+  spec skips_members = skipped != 0
+
+  proved require skipped == 0 or skipped == full_block
+  claim if address % word_size == 0 {
+    end = result else @blocks.size * block_span
+    end >= address
+      and end % word_size == 0
+      and (result is none or @contains(end) != skips_members)
+      and every other in address..end {
+        other % word_size != 0 or @contains(other) == skips_members
+      }
+  }
+
   var block = address / block_span
   var bits = (@blocks[block] ^ skipped) & (full_block <<% bit_of(address))
   while bits == 0 {
+    invariant address / block_span <= block < @blocks.size
+    invariant every at in 0..64 {
+      has_bit(bits, at)
+        == (has_bit(@blocks[block], at) != skips_members and block * 64 + at >= address / word_size)
+    }
+
+    invariant every other in address..block * block_span {
+      other % word_size != 0 or @contains(other) == skips_members
+    }
+
     block += 1
     bits = (try @blocks.get(block)) ^ skipped
   }
 
   block * block_span + bits.trailing_zeros() * word_size
-}
-
-pub inline fn WordSet.each_in(self, start: Size, end: Size, visit: fn(Size)) {
-  last = end / block_span
-  var wanted = full_block <<% bit_of(start)
-  for block in start / block_span..=last {
-    if block == last { wanted &= ~(full_block <<% bit_of(end)) }
-    var bits = @blocks[block] & wanted
-    while bits != 0 {
-      visit(block * block_span + bits.trailing_zeros() * word_size)
-      bits &= bits - 1
-    }
-
-    wanted = full_block
-  }
 }

@@ -18,6 +18,10 @@ test "a set has just the words of the ranges that were added" (
   expect set.next_absent(start) == later.first_where(address => not plain.has(address))
 
   var visited = List<Int>()
-  set.each_in(start, stop, address => visited.push(address))
+  while set.next((visited.last() else (start - word_size)) + word_size) is some(address)
+      and address < stop {
+    visited.push(address)
+  }
+
   expect visited == later.filter(address => address < stop and plain.has(address))
 }
