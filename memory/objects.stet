@@ -3,6 +3,7 @@
 // Objects are numbered in the order that they were made, and a link is the number of its target.
 // A collection may change where an object is, and whether it's kept, and nothing else.
 import ./layout { Shape, number_in, shape_in }
+import ./roots { Roots }
 import ./words { span, word }
 
 pub spec data Object { is_kept: Bool, address: Int, shape: Shape, links: List<Int?> }
@@ -81,4 +82,35 @@ pub spec fn with_link(objects: [Object], id: Int, index: Int, link: Int?) -> [Ob
   } else {
     objects
   }
+}
+
+pub spec fn is_link(objects: [Object], at: Int) -> Bool {
+  any object in objects {
+    object.is_kept and any index, _ in object.links { object.link_at(index) == at }
+  }
+}
+
+pub spec fn is_in_object(objects: [Object], address: Int) -> Bool {
+  any object in objects { object.is_kept and object.address <= address < object.end() }
+}
+
+// An object can be reached if it's in every set that has the roots, and whatever its members link
+// to.
+pub spec fn is_reachable(objects: [Object], roots: Roots, id: Int) -> Bool {
+  opaque
+
+  every set: SpecSet<Int> {
+    if is_closed(objects, roots, set) { set.has(id) }
+  }
+}
+
+pub spec fn is_closed(objects: [Object], roots: Roots, set: SpecSet<Int>) -> Bool {
+  (every slot: Size {
+    if roots.object(slot) is some(root) { set.has(id_at(objects, root)) }
+  })
+    and every id, object in objects {
+      every link in object.links {
+        if set.has(id) and link is some(target) { set.has(target) }
+      }
+    }
 }

@@ -14,7 +14,7 @@ pub fn Space.is_old_due(self) -> Bool {
 pub fn Space.collect_old(edit self, edit roots: Roots) {
   require @young_window.top == 0, @fresh_start == @old_window.top, @remembered.is_empty()
 
-  marks = Marks.of(@memory[..@old_window.top], roots)
+  marks = Marks.of(@memory, @old_window.top, roots, @objects)
   map = LiveMap.new(@young_end, marks.live)
   @last_live_bytes = map.live_bytes
   if @last_live_bytes < @old_bytes() {

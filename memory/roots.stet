@@ -141,10 +141,10 @@ pub fn Roots.move_recent(edit self, new_address: fn(Size) -> Size) {
   @recent.clear()
 }
 
-pub fn Roots.each(self, visit: fn(Size)) {
-  for word in @slots {
-    if is_held(word) { visit(number_in(word)) }
-  }
+pub fn Roots.slot_count(self) -> Size {
+  claim every slot: Size { slot < result or @object(slot) is none }
+
+  @slots.size
 }
 
 // Gives every root its object's new address.

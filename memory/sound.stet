@@ -65,12 +65,6 @@ spec fn Space.has_listed(self, object: Object) -> Bool {
   }
 }
 
-spec fn is_link(objects: [Object], at: Int) -> Bool {
-  any object in objects {
-    object.is_kept and any index, _ in object.links { object.link_at(index) == at }
-  }
-}
-
 pub spec fn Space.id_at(self, address: Int) -> Int { id_at(@objects, address) }
 
 pub spec fn Space.has_link(self, object: Int, index: Int) -> Bool {

@@ -18,7 +18,7 @@ import ./layout {
 import ../origin { Fate, Origin }
 import ./live_map { LiveMap }
 import ./marking { Marks }
-import ./objects { Object, distance_to, id_at, is_graph, is_laid_out, with_link }
+import ./objects { Object, distance_to, id_at, is_graph, is_laid_out, is_link, with_link }
 import ./roots { Roots }
 import ./totals { Totals }
 import ./words { is_copy, is_same_outside, is_zero, load, span, store, word, zero_word, zeros }

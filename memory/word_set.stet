@@ -10,6 +10,10 @@ pub type WordSet { pub readonly blocks: List<u64> }
 
 pub spec fn WordSet.contains(self, address: Int) -> Bool { has_word(@blocks, address) }
 
+pub spec fn WordSet.contains_all(self, start: Int, end: Int) -> Bool {
+  every address in start..end { address % word_size != 0 or @contains(address) }
+}
+
 pub spec fn has_word(blocks: [u64], address: Int) -> Bool {
   opaque
 
