@@ -36,6 +36,10 @@ pub spec fn LiveMap.is_of(self, start: Int, live: WordSet) -> Bool {
   @start == start and @blocks == live.blocks
 }
 
+pub spec fn LiveMap.sends(self, address: Int, to: Int) -> Bool {
+  address % word_size != 0 or to == @start + words_below(@blocks, address) * word_size
+}
+
 pub fn LiveMap.new(start: Size, live: WordSet) -> LiveMap {
   claim result.is_of(start, live)
   claim result.live_bytes == words_below(live.blocks, live.blocks.size * block_span) * word_size
@@ -77,7 +81,7 @@ spec fn has_counts(blocks: [u64], before_group: [Size], before_block: [u16], end
 
 // Where a live word will be once all of them have slid down to `start`.
 pub inline fn LiveMap.new_address(self, address: Size) -> Size {
-  claim address % word_size != 0 or result == @start + words_below(@blocks, address) * word_size
+  claim @sends(address, result)
 
   block = address / block_span
   earlier = @blocks[block] & ((u64(1) << bit_of(address)) - 1)
@@ -117,4 +121,43 @@ proof fn counts_one_more_bit(word: u64, bit: Int) {
   require 0 <= bit < 63
   claim (word & ((u64(1) << (bit + 1)) - 1)).count_ones()
     == (word & ((u64(1) << bit) - 1)).count_ones() + Int(has_bit(word, bit))
+}
+
+// A stretch has from none to all of its words in the set.
+pub proof fn counts_a_stretch(live: WordSet, start: Int, end: Int) {
+  spec bytes = (words_below(live.blocks, end) - words_below(live.blocks, start)) * word_size
+
+  require 0 <= start <= end, start % word_size == 0, end % word_size == 0
+  decreases end - start
+
+  claim 0 <= bytes <= end - start
+  claim (bytes == end - start) == live.contains_all(start, end)
+  claim (bytes == 0) == every address in start..end { not live.contains(address) }
+
+  if start < end {
+    counts_a_stretch(live, start, end - word_size)
+    unfold words_below(live.blocks, end)
+  }
+}
+
+pub proof fn counts_none_below_zero(live: WordSet) {
+  claim words_below(live.blocks, 0) == 0
+
+  unfold words_below(live.blocks, 0)
+}
+
+// Returns the word of the set that has this many below it.
+pub spec fn nth_word(live: WordSet, count: Int, end: Int) -> Int {
+  opaque
+
+  decreases end
+  claim if end % word_size == 0 and 0 <= count < words_below(live.blocks, end) {
+    live.contains(result) and words_below(live.blocks, result) == count
+  } by {
+    unfold words_below(live.blocks, end)
+  }
+
+  if end <= 0 { return 0 }
+  last = end - word_size
+  if words_below(live.blocks, last) <= count { last } else { nth_word(live, count, last) }
 }

@@ -1,5 +1,6 @@
 // The objects that the program holds. It names each by a slot in this table, so that the collector
 // is free to move them.
+import ./live_map { LiveMap }
 
 // A slot has its flags in its low byte. Above them is its object's address, or if it's vacant, the
 // next vacant slot.
@@ -148,18 +149,17 @@ pub fn Roots.slot_count(self) -> Size {
 }
 
 // Gives every root its object's new address.
-pub fn Roots.move_all(edit self, new_address: fn(Size) -> Size) {
+pub fn Roots.move_all(edit self, map: LiveMap) {
   require @recent.is_empty()
   claim every slot: Size {
-    if (old self).object(slot) is some(object) {
-      @object(slot) == new_address(object)
-    } else {
-      not @has(slot)
+    match (old self).object(slot) {
+      some(object) => @object(slot) is some(moved) and map.sends(object, moved)
+      none => @object(slot) is none
     }
   }
 
   for edit word in @slots {
-    if is_held(word) { word = packed(new_address(number_in(word)), true, false) }
+    if is_held(word) { word = packed(map.new_address(number_in(word)), true, false) }
   }
 }
 

@@ -128,3 +128,13 @@ pub spec fn Space.has_collected(self, roots: Roots, before: Space, roots_before:
     }
   }
 }
+
+// Whether old memory has nothing in it but objects that can be reached.
+pub spec fn Space.has_no_garbage(self, roots: Roots) -> Bool {
+  (every id, object in @objects {
+    if object.is_kept { is_reachable(@objects, roots, id) }
+  })
+    and every address in @young_end..@old_window.top {
+      address % 8 != 0 or is_in_object(@objects, address)
+    }
+}

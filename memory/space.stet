@@ -8,7 +8,7 @@
 //
 // Young and old memory each have a small zeroed window after their last object, so most allocations
 // only have to write a header.
-part young, old, sound, proofs/changes, proofs/tracing
+part young, old, sound, proofs/changes, proofs/tracing, proofs/sliding
 
 import ./layout {
   Count, Shape, distance_of, flag_bit, forwarded_to, forwarding_header, has_flag, is_flagged,
@@ -16,9 +16,12 @@ import ./layout {
   word_size,
 }
 import ../origin { Fate, Origin }
-import ./live_map { LiveMap }
-import ./marking { Marks }
-import ./objects { Object, distance_to, id_at, is_graph, is_laid_out, is_link, with_link }
+import ./live_map { LiveMap, counts_a_stretch, words_below }
+import ./marking { Graph, Marks }
+import ./objects {
+  Object, distance_to, id_at, is_closed, is_graph, is_in_object, is_laid_out, is_link, is_reachable,
+  with_link,
+}
 import ./roots { Roots }
 import ./totals { Totals }
 import ./words { is_copy, is_same_outside, is_zero, load, span, store, word, zero_word, zeros }

@@ -126,3 +126,17 @@ pub proof fn zeros_join(memory: [u8], low: Int, middle: Int, high: Int) {
     prove span(memory, at, 1)[0] == 0
   }
 }
+
+pub proof fn same_words_are_same_bytes(memory: [u8], before: [u8], from: Int, to: Int, size: Int) {
+  require every at in from..from + size {
+    (at - from) % 8 != 0 or span(memory, at - from + to, 8) == span(before, at, 8)
+  }
+
+  claim span(memory, to, size) == span(before, from, size)
+
+  prove every at in 0..size { span(memory, to, size)[at] == span(before, from, size)[at] } by {
+    spec start = at - at % 8
+    prove span(memory, to + start, 8) == span(before, from + start, 8)
+    prove span(memory, to + start, 8)[at % 8] == span(before, from + start, 8)[at % 8]
+  }
+}
