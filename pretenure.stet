@@ -9,10 +9,12 @@ import ./learning/evidence
 import ./learning/learner { Learner }
 import ./learning/tally
 import ./memory/layout { max_count }
+import ./memory/objects { Object, with_link }
 import ./memory/roots { Roots }
 import ./memory/space { Space, Tag }
 import ./memory/totals
-import ./origin { Origin }
+import ./memory/words { zeros }
+import ./origin { Fate, Origin }
 import ./report
 import ./settings
 
@@ -49,9 +51,13 @@ type PackedCount = u32 where it <= max_count
 
 pub unique type Heap {
   internal readonly space: Space,
-  roots: Roots,
+  internal readonly roots: Roots,
   internal readonly learner: Learner,
 }
+  // Memory always matches the plain list of objects. proved.stet covers writes through `bytes`.
+  claim every pub method except [bytes] {
+    if (old self).is_sound() { @is_sound() }
+  }
   // Whatever is called, a verdict changes only when enough new samples cross a threshold, and then
   // it always does. No sample is judged twice.
   claim every pub method except [bytes] { @learner.follows_from(old @learner) }
@@ -64,6 +70,8 @@ pub unique type Heap {
   claim @learner.settings.learns or (@space.tags.is_empty() and @learner.is_blank())
 
 pub fn Heap.new(settings: Settings = Settings {}) -> Heap {
+  claim result.is_sound() and result.learner.is_blank() and result.learner.settings == settings
+
   Heap {
     space: Space.new(settings.young_bytes),
     roots: Roots.new(),
@@ -72,15 +80,26 @@ pub fn Heap.new(settings: Settings = Settings {}) -> Heap {
 }
 
 // Each call adds a new site or caller, so add them once, at the start. Names are only for reports.
-pub fn Heap.add_site(edit self, name: Str) -> Site { @learner.add_site(name) }
+pub fn Heap.add_site(edit self, name: Str) -> Site {
+  claim @keeps(old self)
 
-pub fn Heap.add_caller(edit self, name: Str) -> Caller { @learner.add_caller(name) }
+  @learner.add_site(name)
+}
+
+pub fn Heap.add_caller(edit self, name: Str) -> Caller {
+  claim @keeps(old self)
+
+  @learner.add_caller(name)
+}
 
 // Makes an object whose links are empty and whose bytes are zero. It may collect first.
 pub inline fn Heap.allocate(edit self, site: Site, caller: Caller, shape: Shape) -> Handle {
   require @learner.knows(Origin { site, caller })
   claim @roots.object(result.slot) is some(object)
     and @has_placed(old self, Origin { site, caller }, shape, object)
+  claim if (old self).is_sound() {
+    @has_made(old self, shape) and @has_given(old self, result, (old self).space.objects.size)
+  }
 
   Handle.new(@roots.add(@place(Origin { site, caller }, shape)), shape)
 }
@@ -90,6 +109,7 @@ inline fn Heap.place(edit self, origin: Origin, shape: Shape) -> Size {
   proved require @learner.knows(origin)
   claim @has_placed(old self, origin, shape, result)
   claim @learner.follows_from(old @learner)
+  claim if (old self).is_sound() { @has_made_at(old self, shape, result) }
 
   match @learner.placement(origin) {
     :young => if @space.fits_young(shape) and @learner.skip(origin.site, :young) {
@@ -107,6 +127,7 @@ fn Heap.place_any(edit self, origin: Origin, shape: Shape) -> Size {
   proved require @learner.knows(origin)
   claim @has_placed(old self, origin, shape, result)
   claim @learner.follows_from(old @learner)
+  claim if (old self).is_sound() { @has_made_at(old self, shape, result) }
 
   if not @space.has_room(shape) { @collect_young() }
   if @space.is_large(shape) { return @space.allocate_old(shape) }
@@ -127,12 +148,17 @@ pub fn Heap.placement(self, site: Site, caller: Caller) -> Placement {
 // Empties young memory, by copying its survivors to old memory. If that has doubled since it was
 // last collected, it's collected too. `allocate` calls this when it needs to.
 pub fn Heap.collect_young(edit self) {
+  claim @keeps(old self)
+
   @empty_young()
   if @space.is_old_due() { @space.collect_old(edit @roots) }
 }
 
 // Frees every object that no handle leads to.
 pub fn Heap.collect_all(edit self) {
+  claim @keeps(old self)
+  claim if (old self).is_sound() { @space.has_no_garbage(@roots) }
+
   @empty_young()
   @space.collect_old(edit @roots)
 }
@@ -140,6 +166,8 @@ pub fn Heap.collect_all(edit self) {
 fn Heap.empty_young(edit self) {
   claim @learner.follows_from(old @learner) and @learner.has_countdowns_of(old @learner)
   claim @space.tags.is_empty() and @has_sampled(old self, none)
+  claim @keeps(old self)
+  claim if (old self).is_sound() { @has_counted_survivors(old self) }
 
   @learner.learn(@space.collect_young(edit @roots))
 }
@@ -157,14 +185,25 @@ pub fn Heap.is_old(self, object: Handle) -> Bool { not @space.is_young(@address(
 
 // Gives up a handle. Its object lives on while links lead to it from one that is still held.
 pub inline fn Heap.release(edit self, take handle: Handle) {
+  claim identical(@space, old @space) and @has_released(old self, (old handle).slot)
+
   Handle { slot, .. } = take handle
   @roots.remove(slot)
 }
 
 // Returns a second handle for the same object.
-pub fn Heap.duplicate(edit self, handle: Handle) -> Handle { @hold(@address(handle)) }
+pub fn Heap.duplicate(edit self, handle: Handle) -> Handle {
+  claim identical(@space, old @space)
+  claim if (old self).is_sound() { @has_given(old self, result, (old self).id_of(handle)) }
 
-pub fn Heap.is_same(self, a: Handle, b: Handle) -> Bool { @address(a) == @address(b) }
+  @hold(@address(handle))
+}
+
+pub fn Heap.is_same(self, a: Handle, b: Handle) -> Bool {
+  claim if @is_sound() { result == (@id_of(a) == @id_of(b)) }
+
+  @address(a) == @address(b)
+}
 
 pub fn Heap.shape(self, object: Handle) -> Shape {
   Shape { links: object.links, bytes: object.bytes }
@@ -178,25 +217,48 @@ pub inline fn Heap.bytes(self, object: Handle) -> edit [u8] {
 // Returns a handle for what a link leads to, or none if the link is empty. Here and below, an index
 // that the object doesn't have is a panic.
 pub inline fn Heap.link(edit self, object: Handle, index: Int) -> Handle? {
+  claim identical(@space, old @space)
+  claim if (old self).is_sound() {
+    (old self).has_link(object, index) and match (old self).link_of(object, index) {
+      some(target) => result is some(handle) and @has_given(old self, handle, target)
+      none => result is none and identical(@roots, old @roots)
+    }
+  }
+
   @hold(try @space.link(@checked_address(object), object.link_index(index)))
 }
 
 pub inline fn Heap.set_link(edit self, object: Handle, index: Int, target: Handle) {
+  claim if (old self).is_sound() {
+    @has_linked(old self, object, index, (old self).id_of(target))
+  }
+
   @space.set_link(@checked_address(object), object.link_index(index), @address(target))
 }
 
 pub fn Heap.clear_link(edit self, object: Handle, index: Int) {
+  claim if (old self).is_sound() { @has_linked(old self, object, index, none) }
+
   @space.clear_link(@checked_address(object), object.link_index(index))
 }
 
 // Moves a handle along a link. If the link is empty, it stays where it is and this returns false.
 pub fn Heap.follow(edit self, edit handle: Handle, index: Int) -> Bool {
+  claim identical(@space, old @space)
+  claim if (old self).is_sound() {
+    (old self).has_link(old handle, index) and match (old self).link_of(old handle, index) {
+      some(target) => result and @has_moved(old self, (old handle).slot, handle, target)
+      none => not result and identical(handle, old handle) and identical(@roots, old @roots)
+    }
+  }
+
   target = @link(handle, index) else return false
   @release(replace(edit handle, target))
   true
 }
 
 inline fn Heap.hold(edit self, object: Size) -> Handle {
+  proof if @space.is_sound() and @space.id_at(object) >= 0 { space.object_is_sound(@space, object) }
   shape = @space.shape(object)
   Handle.new(@roots.add(object), shape)
 }

@@ -1,4 +1,5 @@
 // Laws about several calls. This file is only here for its proofs.
+import ./memory/space { writing_is_sound }
 import ./pretenure { Caller, Handle, Heap, Shape, Site }
 
 // The heap's other calls are proved to leave its countdowns alone.
@@ -35,4 +36,32 @@ pub fn old_run(edit heap: Heap, edit held: List<Handle>, watched: Site, calls: [
   }
 
   placed_old
+}
+
+// The bytes that a program reads are the ones that the heap's claims are about.
+pub fn read(heap: Heap, object: Handle) -> List<u8> {
+  claim if heap.is_sound() { result == heap.space.bytes_of(heap.id_of(object)) }
+
+  copy heap.bytes(object)
+}
+
+// Whatever a program writes there, it changes those bytes and nothing else.
+pub fn write(edit heap: Heap, object: Handle, contents: [u8]) {
+  spec before = old heap
+  spec id = before.id_of(object)
+
+  claim if before.is_sound() {
+    heap.is_sound()
+      and heap.space.bytes_of(id) == contents
+      and heap.space.objects == before.space.objects
+      and identical(heap.roots, before.roots)
+      and every other, each in heap.space.objects {
+        if each.is_kept and other != id {
+          heap.space.bytes_of(other) == before.space.bytes_of(other)
+        }
+      }
+  }
+
+  heap.bytes(object).copy_from(contents)
+  proof if before.is_sound() { writing_is_sound(before.space, heap.space, id) }
 }

@@ -1,6 +1,84 @@
 // The terms that the heap's claims are written in.
 part of pretenure
 
+// Whether memory matches the plain list of objects in `space.objects`, and each handle has one.
+internal spec fn Heap.is_sound(self) -> Bool { @space.is_sound() and @space.has_roots(@roots) }
+
+// The number of the object that's held in a slot. It doesn't change when the object moves.
+spec fn Heap.held_in(self, slot: Int) -> Int? {
+  if @roots.object(slot) is some(object) { @space.id_at(object) } else { none }
+}
+
+internal spec fn Heap.id_of(self, handle: Handle) -> Int { @held_in(handle.slot) else -1 }
+
+spec fn Heap.holds(self, handle: Handle, id: Int) -> Bool {
+  @id_of(handle) == id
+    and 0 <= id < @space.objects.size
+    and @space.objects[id].shape == @shape(handle)
+}
+
+spec fn Heap.has_link(self, object: Handle, index: Int) -> Bool {
+  @holds(object, @id_of(object)) and 0 <= index < @space.objects[@id_of(object)].links.size
+}
+
+spec fn Heap.link_of(self, object: Handle, index: Int) -> Int? {
+  if @has_link(object, index) { @space.objects[@id_of(object)].links[index] } else { none }
+}
+
+// Whether a handle that was in that slot now has that object, and no other has changed.
+spec fn Heap.has_moved(self, before: Heap, from: Int, handle: Handle, id: Int) -> Bool {
+  @holds(handle, id) and before.held_in(handle.slot) is none and every slot: Size {
+    slot == handle.slot or @held_in(slot) == if slot == from { none } else { before.held_in(slot) }
+  }
+}
+
+// Whether nothing has changed that a program could read, if the heap was sound.
+spec fn Heap.keeps(self, before: Heap) -> Bool {
+  not before.is_sound()
+    or (@is_sound()
+      and @space.objects.size == before.space.objects.size
+      and @space.has_objects_of(before.space)
+      and every slot: Size { @held_in(slot) == before.held_in(slot) })
+}
+
+// Whether there's one more object, with empty links and zeroed bytes, and the others are as they
+// were.
+spec fn Heap.has_made(self, before: Heap, shape: Shape) -> Bool {
+  id = before.space.objects.size
+  @space.objects.size == id + 1
+    and @space.has_objects_of(before.space)
+    and @space.objects[id] == Object.new(@space.objects[id].address, shape)
+    and @space.bytes_of(id) == zeros(shape.bytes)
+}
+
+spec fn Heap.has_made_at(self, before: Heap, shape: Shape, object: Size) -> Bool {
+  @is_sound()
+    and @has_made(before, shape)
+    and @space.id_at(object) == before.space.objects.size
+    and every slot: Size { @held_in(slot) == before.held_in(slot) }
+}
+
+// Whether this is a new handle for that object, and no other has changed.
+spec fn Heap.has_given(self, before: Heap, handle: Handle, id: Int) -> Bool {
+  @holds(handle, id) and before.held_in(handle.slot) is none and every slot: Size {
+    slot == handle.slot or @held_in(slot) == before.held_in(slot)
+  }
+}
+
+spec fn Heap.has_released(self, before: Heap, released: Int) -> Bool {
+  every slot: Size {
+    @held_in(slot) == if slot == released { none } else { before.held_in(slot) }
+  }
+}
+
+// Whether just that link has changed, and the object has such a link.
+spec fn Heap.has_linked(self, before: Heap, object: Handle, index: Int, link: Int?) -> Bool {
+  before.has_link(object, index)
+    and @space.objects == with_link(before.space.objects, before.id_of(object), index, link)
+    and @space.has_bytes_of(before.space)
+    and every slot: Size { @held_in(slot) == before.held_in(slot) }
+}
+
 // Whether just this sample has been taken since, or none. A sample that has been taken is either
 // tagged or counted, for its site and for its caller there.
 spec fn Heap.has_sampled(self, before: Heap, sample: Origin?) -> Bool {
@@ -18,6 +96,19 @@ spec fn Heap.samples_taken(self, origin: Origin) -> Int {
 
 spec fn Heap.site_samples_taken(self, site: Site) -> Int {
   @learner.site_samples(site) + @space.tags.count(tag => tag.origin.site == site)
+}
+
+// Whether the tagged objects that were kept, and no others, have been counted as survivors.
+spec fn Heap.has_counted_survivors(self, before: Heap) -> Bool {
+  fates = before.space.tags.map(tag => Fate {
+    origin: tag.origin,
+    survived: @space.objects.get(before.space.id_at(tag.object))?.is_kept else false,
+  })
+
+  @learner.policies.size == before.learner.policies.size
+    and every site, policy in @learner.policies {
+      policy.has_counted(before.learner.policies[site], site, fates)
+    }
 }
 
 // Whether a new object went where it should have. It's a sample when its countdown has run out, and

@@ -24,6 +24,8 @@ spec fn Space.has_tags(self) -> Bool {
 spec fn Space.has_objects(self) -> Bool {
   opaque
 
+  claim if result { @has_ids() }
+
   is_graph(@objects)
     and is_laid_out(@objects, @memory)
     and @young_window.top % 8 == 0
@@ -83,6 +85,13 @@ pub spec fn Space.has_bytes_of(self, before: Space) -> Bool {
   }
 }
 
+// Whether each object is found where it is.
+pub spec fn Space.has_ids(self) -> Bool {
+  every id, object in @objects {
+    if object.is_kept { @id_at(object.address) == id }
+  }
+}
+
 // Whether this is `before` with one more object, whose links are empty and whose bytes are zero.
 pub spec fn Space.has_allocated(self, before: Space, object: Int, shape: Shape) -> Bool {
   if not before.is_sound() { return true }
@@ -110,23 +119,29 @@ pub spec fn Space.has_roots(self, roots: Roots) -> Bool {
 
 // Whether each object has the shape and links that it had, and if it's still kept, its bytes too.
 pub spec fn Space.has_objects_of(self, before: Space) -> Bool {
-  @objects.size == before.objects.size and @has_bytes_of(before) and every id, object in @objects {
-    earlier = before.objects[id]
-    object.shape == earlier.shape
-      and object.links == earlier.links
-      and (earlier.is_kept or not object.is_kept)
-  }
+  @objects.size >= before.objects.size
+    and @has_bytes_of(before)
+    and every id, earlier in before.objects {
+      object = @objects[id]
+      object.shape == earlier.shape
+        and object.links == earlier.links
+        and (earlier.is_kept or not object.is_kept)
+    }
 }
 
 // Whether this is `before` after a collection, with each slot holding the same object as it did.
 pub spec fn Space.has_collected(self, roots: Roots, before: Space, roots_before: Roots) -> Bool {
-  @is_sound() and @has_roots(roots) and @has_objects_of(before) and every slot: Size {
-    match roots_before.object(slot) {
-      some(earlier) =>
-        roots.object(slot) is some(object) and @id_at(object) == before.id_at(earlier)
-      none => roots.object(slot) is none
+  @is_sound()
+    and @has_roots(roots)
+    and @objects.size == before.objects.size
+    and @has_objects_of(before)
+    and every slot: Size {
+      match roots_before.object(slot) {
+        some(earlier) =>
+          roots.object(slot) is some(object) and @id_at(object) == before.id_at(earlier)
+        none => roots.object(slot) is none
+      }
     }
-  }
 }
 
 // Whether old memory has nothing in it but objects that can be reached.

@@ -95,7 +95,7 @@ pub type Space {
 }
   claim 0 <= @young_window.top <= @young_window.limit <= @young_end <= @fresh_start
   claim @fresh_start <= @old_window.top <= @old_window.limit <= @memory.size
-  claim @old_window.room() <= @young_end
+  claim @old_window.limit - @old_window.top <= @young_end
 
 pub fn Space.new(young_bytes: Size) -> Space {
   claim result.is_sound() and result.objects.is_empty()

@@ -106,11 +106,38 @@ proof fn link_is_sound(space: Space, object: Int, index: Int) {
   unfold space.has_objects()
 }
 
-proof fn object_is_sound(space: Space, object: Int) {
+pub proof fn object_is_sound(space: Space, object: Int) {
   require space.is_sound(), space.id_at(object) >= 0
   claim object % 8 == 0
     and shape_in(word(space.memory, object)) == space.objects[space.id_at(object)].shape
   claim space.objects[space.id_at(object)].links.size == shape_in(word(space.memory, object)).links
 
   unfold space.has_objects()
+}
+
+// A write to an object's bytes can't reach its links, another object or a window.
+pub proof fn writing_is_sound(before: Space, after: Space, id: Int) {
+  spec object = before.objects[id]
+  spec start = object.link_at(object.shape.links)
+
+  require before.is_sound(), 0 <= id < before.objects.size, object.is_kept
+  require identical(after, Space { ..before, memory: after.memory })
+  require is_same_outside(after.memory, before.memory, start, start + object.shape.bytes)
+
+  claim after.is_sound()
+  claim every other, each in after.objects {
+    if each.is_kept and other != id { after.bytes_of(other) == before.bytes_of(other) }
+  }
+
+  unfold before.has_objects()
+  prove is_laid_out(after.objects, after.memory)
+  prove every each in after.objects {
+    if each.is_kept { after.is_in_place(each) }
+  }
+
+  prove every each in after.objects {
+    if each.is_kept { after.has_listed(each) }
+  }
+
+  unfold after.has_objects()
 }
