@@ -34,8 +34,8 @@ doesn't compile.
 
 Use handles, sites and callers only with the heap that they came from, since that's only partly
 checked. Each is a number, and another heap takes it for its own of that number. It panics if it has
-none, or on a use of links or bytes if its object has another shape. Otherwise the call acts on the
-wrong object, site or caller, though it never reaches outside that object.
+none. Otherwise the call acts on the wrong object, site or caller, though it never reaches outside
+that object.
 
 | Call | What it does |
 |-|-|
@@ -88,7 +88,7 @@ releasing a short-lived object takes about 4 ns. Collections are quickest when o
 each other were made together, since those are marked and moved as one block.
 
 The day's peak is 470 MB. All but 20 MB of that is old memory, which grows to twice what's alive
-before it's collected. A handle takes 16 bytes, and 8 more in the heap.
+before it's collected. A handle takes 8 bytes, and 16 more in the heap.
 
 ## What's proved, and what's tested
 These are proved of the code that decides for one site (learning/ and proved.stet):

@@ -8,7 +8,7 @@ part rules
 import ./learning/evidence
 import ./learning/learner { Learner }
 import ./learning/tally
-import ./memory/layout { max_count }
+import ./memory/layout
 import ./memory/objects { Object, with_link }
 import ./memory/roots { Roots }
 import ./memory/space { Space, Tag }
@@ -40,14 +40,7 @@ pub type Totals = totals.Totals
 // Keeps an object alive, and follows it when it moves. A handle can't be copied or dropped, so one
 // that is forgotten, or used after its release, doesn't compile. Nothing ties it to one heap, so
 // use it only with the heap that it came from.
-pub unique type Handle {
-  slot: Size,
-  // An object's shape never changes, so these spare most calls the wait for its header.
-  links: PackedCount,
-  bytes: PackedCount,
-} must finish
-
-type PackedCount = u32 where it <= max_count
+pub unique type Handle { slot: Size } must finish
 
 pub unique type Heap {
   internal readonly space: Space,
@@ -101,7 +94,7 @@ pub inline fn Heap.allocate(edit self, site: Site, caller: Caller, shape: Shape)
     @has_made(old self, shape) and @has_given(old self, result, (old self).space.objects.size)
   }
 
-  Handle.new(@roots.add(@place(Origin { site, caller }, shape)), shape)
+  Handle { slot: @roots.add(@place(Origin { site, caller }, shape), shape) }
 }
 
 // Most objects fit and aren't samples, and only their case is compiled into the caller.
@@ -187,7 +180,7 @@ pub fn Heap.is_old(self, object: Handle) -> Bool { not @space.is_young(@address(
 pub inline fn Heap.release(edit self, take handle: Handle) {
   claim identical(@space, old @space) and @has_released(old self, (old handle).slot)
 
-  Handle { slot, .. } = take handle
+  Handle { slot } = take handle
   @roots.remove(slot)
 }
 
@@ -205,13 +198,17 @@ pub fn Heap.is_same(self, a: Handle, b: Handle) -> Bool {
   @address(a) == @address(b)
 }
 
-pub fn Heap.shape(self, object: Handle) -> Shape {
-  Shape { links: object.links, bytes: object.bytes }
+pub inline fn Heap.shape(self, object: Handle) -> Shape {
+  claim if @is_sound() {
+    @has(object) and result == @space.objects[@id_of(object)].shape
+  }
+
+  @roots.shape(object.slot)
 }
 
 // Returns the object's own bytes, which can be read or changed in place.
 pub inline fn Heap.bytes(self, object: Handle) -> edit [u8] {
-  @space.bytes(@checked_address(object), @shape(object))
+  @space.bytes(@address(object), @shape(object))
 }
 
 // Returns a handle for what a link leads to, or none if the link is empty. Here and below, an index
@@ -225,7 +222,7 @@ pub inline fn Heap.link(edit self, object: Handle, index: Int) -> Handle? {
     }
   }
 
-  @hold(try @space.link(@checked_address(object), object.link_index(index)))
+  @hold(try @space.link(@address(object), @link_index(object, index)))
 }
 
 pub inline fn Heap.set_link(edit self, object: Handle, index: Int, target: Handle) {
@@ -233,13 +230,13 @@ pub inline fn Heap.set_link(edit self, object: Handle, index: Int, target: Handl
     @has_linked(old self, object, index, (old self).id_of(target))
   }
 
-  @space.set_link(@checked_address(object), object.link_index(index), @address(target))
+  @space.set_link(@address(object), @link_index(object, index), @address(target))
 }
 
 pub fn Heap.clear_link(edit self, object: Handle, index: Int) {
   claim if (old self).is_sound() { @has_linked(old self, object, index, none) }
 
-  @space.clear_link(@checked_address(object), object.link_index(index))
+  @space.clear_link(@address(object), @link_index(object, index))
 }
 
 // Moves a handle along a link. If the link is empty, it stays where it is and this returns false.
@@ -260,25 +257,13 @@ pub fn Heap.follow(edit self, edit handle: Handle, index: Int) -> Bool {
 inline fn Heap.hold(edit self, object: Size) -> Handle {
   proof if @space.is_sound() and @space.id_at(object) >= 0 { space.object_is_sound(@space, object) }
   shape = @space.shape(object)
-  Handle.new(@roots.add(object), shape)
+  Handle { slot: @roots.add(object, shape) }
 }
 
 inline fn Heap.address(self, handle: Handle) -> Size { @roots.get(handle.slot) }
 
-// For a call that goes by the handle's copy of the shape. Another heap's handle may have a larger
-// one than the object that it finds here, and would then reach into the objects after it.
-inline fn Heap.checked_address(self, handle: Handle) -> Size {
-  object = @address(handle)
-  if not @space.has_shape(object, @shape(handle)) { panic("this handle is from another heap") }
-  object
-}
-
-inline fn Handle.new(slot: Size, shape: Shape) -> Handle {
-  Handle { slot, links: u32(shape.links), bytes: u32(shape.bytes) }
-}
-
-inline fn Handle.link_index(self, index: Int) -> Count {
-  require 0 <= index < @links
+inline fn Heap.link_index(self, object: Handle, index: Int) -> Count {
+  require 0 <= index < @shape(object).links
 
   index
 }

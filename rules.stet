@@ -11,14 +11,12 @@ spec fn Heap.held_in(self, slot: Int) -> Int? {
 
 internal spec fn Heap.id_of(self, handle: Handle) -> Int { @held_in(handle.slot) else -1 }
 
-spec fn Heap.holds(self, handle: Handle, id: Int) -> Bool {
-  @id_of(handle) == id
-    and 0 <= id < @space.objects.size
-    and @space.objects[id].shape == @shape(handle)
-}
+spec fn Heap.has(self, handle: Handle) -> Bool { 0 <= @id_of(handle) < @space.objects.size }
+
+spec fn Heap.holds(self, handle: Handle, id: Int) -> Bool { @has(handle) and @id_of(handle) == id }
 
 spec fn Heap.has_link(self, object: Handle, index: Int) -> Bool {
-  @holds(object, @id_of(object)) and 0 <= index < @space.objects[@id_of(object)].links.size
+  @has(object) and 0 <= index < @space.objects[@id_of(object)].links.size
 }
 
 spec fn Heap.link_of(self, object: Handle, index: Int) -> Int? {

@@ -24,7 +24,7 @@ spec fn Space.has_tags(self) -> Bool {
 spec fn Space.has_objects(self) -> Bool {
   opaque
 
-  claim if result { @has_ids() }
+  claim if result { @has_ids() and is_graph(@objects) }
 
   is_graph(@objects)
     and is_laid_out(@objects, @memory)
@@ -108,11 +108,14 @@ pub spec fn Space.has_linked(self, before: Space, object: Int, index: Int, link:
     and @has_bytes_of(before)
 }
 
-// Whether each root is an object, and a new object's root is listed for the next young collection.
+// Whether each root is an object of its shape, and a new object's root is listed for the next young
+// collection.
 pub spec fn Space.has_roots(self, roots: Roots) -> Bool {
   every slot: Size {
     if roots.object(slot) is some(object) {
-      @id_at(object) >= 0 and (@is_settled(object) or roots.is_listed(slot))
+      @id_at(object) >= 0
+        and @objects[@id_at(object)].shape == roots.shape_in(slot)
+        and (@is_settled(object) or roots.is_listed(slot))
     }
   }
 }

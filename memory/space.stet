@@ -47,9 +47,9 @@ data Links { start: Int, end: Int }
 data Move { from: Size, to: Size }
 
 // The next object goes at `top`. Memory is zeroed from there to `limit`.
-data Window { top: Int, limit: Int }
+data Window { top: Size, limit: Size }
 
-fn Window.empty(top: Int) -> Window { Window { top, limit: top } }
+fn Window.empty(top: Size) -> Window { Window { top, limit: top } }
 
 fn Window.room(self) -> Int { @limit - @top }
 
@@ -221,16 +221,6 @@ pub fn Space.allocate_old(edit self, shape: Shape) -> Size {
 
 pub inline fn Space.shape(self, object: Size) -> Shape { shape_of(load(@memory, object)) }
 
-// This is quicker than comparing with `shape`, since it doesn't take the header apart.
-pub inline fn Space.has_shape(self, object: Size, shape: Shape) -> Bool {
-  claim if result and @is_sound() and @id_at(object) >= 0 {
-    @objects[@id_at(object)].shape == shape and @objects[@id_at(object)].links.size == shape.links
-  }
-
-  proof if @is_sound() and @id_at(object) >= 0 { object_is_sound(self, object) }
-  with_flag(load(@memory, object), true) == with_flag(shape.header(), true)
-}
-
 pub inline fn Space.bytes(self, object: Size, shape: Shape) -> edit [u8] {
   start = link_at(object, shape.links)
   @memory[start..start + shape.bytes]
@@ -249,7 +239,7 @@ pub inline fn Space.link(self, object: Size, index: Count) -> Size? {
   at = link_at(object, index)
   distance = distance_of(load(@memory, at))
   if distance == 0 { return none }
-  target: Size = at + distance
+  target: Size = at +% distance
   if 0 < distance < near_distance { read_ahead(@memory, target) }
   target
 }

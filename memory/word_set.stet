@@ -82,7 +82,7 @@ pub inline fn WordSet.add_range(edit self, start: Size, end: Size) {
 }
 
 // The first address from this one on that's in the set.
-pub fn WordSet.next(self, address: Size) -> Size? {
+pub inline fn WordSet.next(self, address: Size) -> Size? {
   claim if address % word_size == 0 {
     (result is none or (result is some(found) and found >= address and @contains(found)))
       and every other: Int {

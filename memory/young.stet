@@ -70,6 +70,7 @@ fn Space.keep_roots(edit self, edit roots: Roots) {
   spec before = (old self).trace()
   spec is_valid = before.is_valid() and (old self).has_roots(old roots)
 
+  claim roots.has_shapes_of(old roots)
   claim if is_valid { @trace().follows(before) }
   claim if is_valid {
     every slot: Size {

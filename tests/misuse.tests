@@ -3,9 +3,9 @@ import pretenure { Caller, Handle, Heap, Settings, Shape, Site }
 import sim
 import tasks
 
-fn panics(call: concurrent fn()) -> Bool {
+fn panics<R>(call: concurrent fn() -> R) -> Bool {
   sim.allow_panics(1)
-  tasks.isolated(() => call()) catch _ { return true }
+  tasks.isolated(() => { _ = call() }) catch _ { return true }
   false
 }
 
@@ -65,8 +65,14 @@ test "a site or a caller is refused unless the heap has it" {
 type HandleCall = fill | link | set_link | clear_link | link_to | duplicate | release
 
 // Gives one heap the other's handle. Each heap's handles are numbered from 0, so this one has the
-// number of the first of two objects here, which may have been released.
-fn use_other_heaps_handle(call: HandleCall, own: Shape, foreign: Shape, is_released: Bool) {
+// number of the first of two objects here, which may have been released. Returns the bytes of
+// those that are held.
+fn use_other_heaps_handle(
+  call: HandleCall,
+  own: Shape,
+  foreign: Shape,
+  is_released: Bool,
+) -> List<u8> {
   var heap = Heap.new(Settings { young_bytes: 256 })
   var other = Heap.new(Settings { young_bytes: 256 })
   (site, caller) = (heap.add_site("site"), heap.add_caller("caller"))
@@ -93,19 +99,22 @@ fn use_other_heaps_handle(call: HandleCall, own: Shape, foreign: Shape, is_relea
   }
 
   other.release(stray)
-  heap.release(second)
-  for first in take held { heap.release(first) }
+  held.push(second)
+  bytes = held.flat_map(object => copy heap.bytes(object))
+  for object in take held { heap.release(object) }
+  bytes
 }
 
 test "another heap's handle can't write past the object that it's taken for" {
-  expect panics(() => use_other_heaps_handle(:fill, Shape { bytes: 8 }, Shape { bytes: 24 }, false))
+  bytes = use_other_heaps_handle(:fill, Shape { bytes: 8 }, Shape { bytes: each(0, 8, 24) }, false)
+  expect bytes == List.filled(8, u8(0xff)) + List.filled(8, u8(0))
 }
 
-test "its links and bytes are refused unless that object has the same shape" {
-  call = each(HandleCall.fill, :link, :set_link, :clear_link)
+test "it can only reach the links that that object has" {
+  call = each(HandleCall.link, :set_link, :clear_link)
   own = Shape { links: 1, bytes: 8 }
-  foreign = Shape { links: each(1, 2, 4), bytes: each(0, 8, 9) }
-  expect panics(() => use_other_heaps_handle(call, own, foreign, false)) == (foreign != own)
+  foreign = Shape { links: each(1, 2, 4) }
+  expect panics(() => use_other_heaps_handle(call, own, foreign, false)) == (foreign.links > 1)
 }
 
 test "it's refused if it's taken for a handle that has been released" {

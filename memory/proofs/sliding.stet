@@ -463,6 +463,7 @@ proof fn sliding_is_sound(slide: Slide, after: Space, roots: Roots) {
     after.remembered.is_empty(),
     after.young_window.top == 0
   require after.young_end == slide.before.young_end, after.fresh_start == after.old_window.top
+  require roots.has_shapes_of(slide.roots)
   require after.has_windows(),
     after.tags == slide.before.tags,
     after.copied.is_empty(),
