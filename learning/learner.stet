@@ -65,10 +65,6 @@ pub fn Learner.route(edit self, origin: Origin) -> Route {
 pub inline fn Learner.placement(self, origin: Origin) -> Placement {
   claim if @is_blank() { result == :young }
 
-  prove if @is_blank() and @policies.get(Int(origin.site)) is some(policy) {
-    policy.evidence_of(origin.caller).verdict is none
-  }
-
   @policies[Int(origin.site)].placement_for(origin.caller)
 }
 
@@ -128,13 +124,8 @@ fn count_fates(edit policies: List<Policy>, fates: [Fate]) -> Set<Int> {
 
   var counted = Set<Int>()
   for done, Fate { origin, survived } in fates {
-    invariant policies.size == old policies.size
     invariant every site, policy in policies {
       has_added(policy, (old policies)[site], site, fates[..done])
-    }
-
-    invariant every site, policy in policies {
-      counted.has(site) or identical(policy, (old policies)[site])
     }
 
     spec before = policies
@@ -144,7 +135,6 @@ fn count_fates(edit policies: List<Policy>, fates: [Fate]) -> Set<Int> {
       has_added(policy, (old policies)[site], site, fates[..done + 1])
     } by {
       one_more_fate((old policies)[site], before[site], policy, site, fates[..done], fates[done])
-      prove fates[..done + 1] == fates[..done] + [fates[done]]
     }
   }
 

@@ -69,7 +69,6 @@ pub fn Marks.of(memory: [u8], end: Size, roots: Roots, objects: ProofOnly<List<O
 
   var marks = Marks { live: WordSet.new(end), far_links: WordSet.new(end) }
   var pending = List<Link>()
-  proof if graph.is_sound() { starting_is_valid(marks.marking(graph, 0, 0, [])) }
   for slot in 0..roots.slot_count() {
     invariant if graph.is_sound() {
       marks.is_whole(graph) and pending.is_empty() and every done in 0..slot {
@@ -79,7 +78,6 @@ pub fn Marks.of(memory: [u8], end: Size, roots: Roots, objects: ProofOnly<List<O
 
     if not roots.has(slot) { continue }
     root = roots.get(slot)
-    proof if graph.is_sound() { root_is_needed(graph, slot) }
     if not marks.live.has(root) { marks.trace(memory, root, edit pending, proof_only(graph)) }
   }
 

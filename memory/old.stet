@@ -20,7 +20,6 @@ pub fn Space.collect_old(edit self, edit roots: Roots) {
     @has_collected(roots, before, old roots) and @has_no_garbage(roots)
   }
 
-  proof if is_valid { settled_space_is_sound(before, roots) }
   marks = Marks.of(@memory, @old_window.top, roots, @objects)
   map = LiveMap.new(@young_end, marks.live)
   spec slide = Slide { before, roots, marks }

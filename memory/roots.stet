@@ -142,7 +142,6 @@ pub fn Roots.move_recent(edit self, new_address: fn(Size) -> Size) {
   }
 
   for done, slot in @recent {
-    invariant @slots.size == old @slots.size
     invariant every other, entry in @slots {
       before = (old @slots)[other]
       if @recent[..done].has(other) {
@@ -155,7 +154,6 @@ pub fn Roots.move_recent(edit self, new_address: fn(Size) -> Size) {
       }
     }
 
-    prove not @recent[..done].has(slot)
     edit entry = @slots[slot]
     number = if entry.is_held() { new_address(entry.number()) } else { entry.number() }
     entry.set(number, entry.is_held(), is_recent: false)

@@ -251,11 +251,6 @@ pub inline fn Space.set_link(edit self, object: Size, index: Count, target: Size
 
   claim if is_valid { @has_linked(before, object, index, before.id_at(target)) }
 
-  proof if is_valid {
-    link_is_sound(self, object, index)
-    object_is_sound(self, target)
-  }
-
   at = link_at(object, index)
   if @is_settled(object) {
     @set_settled_link(at, target)

@@ -69,7 +69,6 @@ pub inline fn WordSet.add_range(edit self, start: Size, end: Size) {
     @blocks[first] |= from_start
     spec before = @blocks
     for block in first + 1..last {
-      invariant @blocks.size == before.size
       invariant every at, bits in @blocks {
         bits == if first < at < block { full_block } else { before[at] }
       }

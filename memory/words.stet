@@ -28,11 +28,7 @@ pub spec fn zeros(size: Int) -> [u8] {
   range_list(0, size).map(_ => u8(0))
 }
 
-pub proof fn zero_word() {
-  claim number_of(zeros(8)) == 0
-
-  unfold number_of(zeros(8))
-}
+pub proof fn zero_word() { claim number_of(zeros(8)) == 0 }
 
 pub spec fn is_zero(memory: [u8], low: Int, high: Int) -> Bool {
   every start: Int {
@@ -73,9 +69,7 @@ pub spec fn is_copy(memory: [u8], before: [u8], from: Int, to: Int, size: Int) -
 pub inline fn load(memory: [u8], at: Int) -> u64 {
   claim result == word(memory, at) and 0 <= at <= memory.size - 8
 
-  value = memory.load_le64(at)
-  proof unfold number_of(span(memory, at, 8))
-  value
+  memory.load_le64(at)
 }
 
 pub inline fn store(edit memory: [u8], at: Int, value: u64) {
@@ -83,7 +77,6 @@ pub inline fn store(edit memory: [u8], at: Int, value: u64) {
   claim 0 <= at <= memory.size - 8
 
   memory.store_le64(at, value)
-  proof unfold number_of(span(memory, at, 8))
 }
 
 pub inline fn move(edit memory: [u8], from: Int, to: Int, size: Int) {
@@ -121,10 +114,6 @@ pub proof fn zeros_join(memory: [u8], low: Int, middle: Int, high: Int) {
 
   prove span(memory, low, middle - low) == zeros(middle - low)
     and span(memory, middle, high - middle) == zeros(high - middle)
-  prove every at in low..high { (memory.get(at) else 0) == 0 } by {
-    prove span(memory, at, 1) == zeros(1)
-    prove span(memory, at, 1)[0] == 0
-  }
 }
 
 pub proof fn same_words_are_same_bytes(memory: [u8], before: [u8], from: Int, to: Int, size: Int) {
@@ -137,6 +126,5 @@ pub proof fn same_words_are_same_bytes(memory: [u8], before: [u8], from: Int, to
   prove every at in 0..size { span(memory, to, size)[at] == span(before, from, size)[at] } by {
     spec start = at - at % 8
     prove span(memory, to + start, 8) == span(before, from + start, 8)
-    prove span(memory, to + start, 8)[at % 8] == span(before, from + start, 8)[at % 8]
   }
 }

@@ -81,7 +81,6 @@ proof fn linking_is_sound(before: Space, after: Space, object: Int, index: Int, 
   }
 
   prove every listed in after.remembered { is_link(after.objects, listed) }
-  unfold after.has_objects()
   prove after.has_objects()
   prove after.has_windows()
 }
@@ -102,8 +101,6 @@ proof fn link_is_sound(space: Space, object: Int, index: Int) {
   }
 
   claim space.young_end <= object < space.fresh_start or not is_flagged(word(space.memory, at))
-
-  unfold space.has_objects()
 }
 
 pub proof fn object_is_sound(space: Space, object: Int) {
@@ -111,8 +108,6 @@ pub proof fn object_is_sound(space: Space, object: Int) {
   claim object % 8 == 0
     and shape_in(word(space.memory, object)) == space.objects[space.id_at(object)].shape
   claim space.objects[space.id_at(object)].links.size == shape_in(word(space.memory, object)).links
-
-  unfold space.has_objects()
 }
 
 // A write to an object's bytes can't reach its links, another object or a window.
@@ -129,15 +124,9 @@ pub proof fn writing_is_sound(before: Space, after: Space, id: Int) {
     if each.is_kept and other != id { after.bytes_of(other) == before.bytes_of(other) }
   }
 
-  unfold before.has_objects()
   prove is_laid_out(after.objects, after.memory)
-  prove every each in after.objects {
-    if each.is_kept { after.is_in_place(each) }
-  }
 
   prove every each in after.objects {
     if each.is_kept { after.has_listed(each) }
   }
-
-  unfold after.has_objects()
 }

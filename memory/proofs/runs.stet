@@ -128,25 +128,11 @@ spec fn Marking.scanned_to(self, index: Int, end: Int, pending: [Link]) -> Marki
   Marking { ..self, end, pending, unscanned: @unscanned + 8 * index }
 }
 
-proof fn root_is_needed(graph: Graph, slot: Size) {
-  require graph.is_sound()
-  claim if graph.roots.object(slot) is some(root) { graph.is_needed(root) }
-
-  if graph.roots.object(slot) is some(root) {
-    unfold is_reachable(graph.objects, graph.roots, id_at(graph.objects, root))
-  }
-}
-
 proof fn link_is_reachable(graph: Graph, id: Int, index: Int) {
   require 0 <= id < graph.objects.size, 0 <= index < graph.objects[id].links.size
   require is_reachable(graph.objects, graph.roots, id)
   claim if graph.objects[id].links[index] is some(target) {
     is_reachable(graph.objects, graph.roots, target)
-  }
-
-  unfold is_reachable(graph.objects, graph.roots, id)
-  if graph.objects[id].links[index] is some(target) {
-    unfold is_reachable(graph.objects, graph.roots, target)
   }
 }
 
@@ -166,17 +152,6 @@ proof fn target_is_needed(marking: Marking, at: Int) {
   } by {
     link_is_reachable(graph, id, index)
   }
-}
-
-proof fn starting_is_valid(marking: Marking) {
-  require marking.graph.is_sound(), marking.start == 0, marking.end == 0, marking.pending.is_empty()
-  require every address: Int {
-    not has_word(marking.live, address) and not has_word(marking.far_links, address)
-  }
-
-  claim marking.is_valid()
-
-  unfold marking.is_valid()
 }
 
 // Whether `after` has the words of `before`, and those from `low` to `high` too.
@@ -218,7 +193,6 @@ proof fn adding_is_valid(before: Marking, after: Marking, address: Int) {
   claim after.follows(before) and after.has(address)
 
   unfold before.is_valid()
-  prove before.graph.objects[id_at(before.graph.objects, address)].end() == end
   prove every other: Int {
     after.has(other) == (before.has(other) or (address <= other < end and other % 8 == 0))
   }
@@ -226,12 +200,9 @@ proof fn adding_is_valid(before: Marking, after: Marking, address: Int) {
   prove after.has_objects()
   prove every at in address..end {
     if before.graph.has_link(at) { address + 8 <= at < address + 8 + 8 * shape.links }
-  } by {
-    unfold before.graph.has_link(at)
   }
 
   prove after.has_links()
-  unfold after.is_valid()
 }
 
 proof fn taking_is_valid(before: Marking, after: Marking, at: Int, target: Int) {
@@ -243,7 +214,6 @@ proof fn taking_is_valid(before: Marking, after: Marking, at: Int, target: Int) 
   claim after.is_valid() and after.graph.is_needed(target)
   claim after.graph.has_link(at) and after.has(at) and after.graph.target(at) == target
 
-  unfold before.is_valid()
   target_is_needed(before, at)
   unfold after.is_valid()
 }
@@ -263,7 +233,6 @@ proof fn finishing_a_link_is_valid(before: Marking, after: Marking, at: Int, tar
   unfold before.is_valid()
   prove after.has_objects()
   prove after.has_links()
-  unfold after.is_valid()
 }
 
 proof fn finishing_a_run_is_valid(before: Marking, after: Marking) {
@@ -271,11 +240,9 @@ proof fn finishing_a_run_is_valid(before: Marking, after: Marking) {
   require identical(after, Marking { ..before, live: after.live, start: 0, end: 0 })
   claim after.follows(before)
 
-  unfold before.is_valid()
   prove every address: Int { after.has(address) == before.has(address) }
   prove after.has_objects()
   prove after.has_links()
-  unfold after.is_valid()
 }
 
 proof fn next_link_is_valid(marking: Marking, object: Int, index: Int) {
@@ -290,12 +257,10 @@ proof fn next_link_is_valid(marking: Marking, object: Int, index: Int) {
   claim marking.graph.target(at) == at or marking.graph.is_needed(marking.graph.target(at))
 
   unfold marking.is_valid()
-  unfold marking.graph.has_link(at)
   spec owner = marking.graph.objects[id_at(marking.graph.objects, object)]
   prove index < owner.links.size
     and number_in(word(marking.graph.memory, at))
       == distance_to(marking.graph.objects, owner.links[index], at)
-  if marking.graph.target(at) != at { target_is_needed(marking, at) }
 }
 
 // The next unscanned link is queued, unless it's empty or stays inside the run.
@@ -317,9 +282,7 @@ proof fn scanning_is_valid(before: Marking, after: Marking) {
   claim after.is_valid()
 
   unfold before.is_valid()
-  prove after.has_objects()
   prove after.has_links()
-  unfold after.is_valid()
 }
 
 proof fn finishing_a_scan_is_valid(before: Marking) {
@@ -330,7 +293,6 @@ proof fn finishing_a_scan_is_valid(before: Marking) {
   claim after.is_valid()
 
   unfold before.is_valid()
-  unfold after.is_valid()
 }
 
 proof fn finishing_is_right(marks: Marks, graph: Graph) {
@@ -354,7 +316,5 @@ proof fn finishing_is_right(marks: Marks, graph: Graph) {
     every index, _ in object.links {
       if object.is_kept { graph.has_link(object.link_at(index)) }
     }
-  } by {
-    unfold graph.has_link(object.link_at(index))
   }
 }

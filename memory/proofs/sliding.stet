@@ -109,7 +109,6 @@ proof fn settled_space_is_sound(space: Space, roots: Roots) {
   }
 
   unfold space.has_objects()
-  prove if space.tags.size > 0 { space.id_at(space.tags[0].object) >= 0 }
 }
 
 spec fn Slide.is_marked(self) -> Bool {
@@ -132,8 +131,6 @@ proof fn words_keep_their_order(slide: Slide, end: Int) {
     if slide.is_live(address) and address < end {
       slide.new_address(address) + 8 <= slide.new_address(end)
     }
-  } by {
-    if slide.is_live(address) and address < end { counts_a_stretch(slide.marks.live, address, end) }
   }
 
   claim every address: Int {
@@ -144,9 +141,7 @@ proof fn words_keep_their_order(slide: Slide, end: Int) {
     if slide.is_live(address) and address > end { counts_a_stretch(slide.marks.live, end, address) }
   }
 
-  live_map.counts_none_below_zero(slide.marks.live)
   counts_a_stretch(slide.marks.live, 0, slide.before.young_end)
-  counts_a_stretch(slide.marks.live, slide.before.young_end, end)
 }
 
 // A run moves whole, so the distances inside it don't change.
@@ -169,7 +164,6 @@ proof fn nothing_has_slid(slide: Slide) {
   claim slide.has_slid(slide.before.memory, start, start) and slide.new_address(start) == start
 
   words_keep_their_order(slide, start)
-  unfold slide.has_slid(slide.before.memory, start, start)
 }
 
 proof fn passing_a_gap(slide: Slide, memory: [u8], end: Int, start: Int) {
@@ -180,10 +174,6 @@ proof fn passing_a_gap(slide: Slide, memory: [u8], end: Int, start: Int) {
     slide.has_slid(memory, end, end)
   require every address in end..start { not slide.is_live(address) }
   claim slide.has_slid(memory, start, start) and slide.new_address(start) == slide.new_address(end)
-
-  counts_a_stretch(slide.marks.live, end, start)
-  unfold slide.has_slid(memory, end, end)
-  unfold slide.has_slid(memory, start, start)
 }
 
 proof fn moving_a_stretch(slide: Slide, before: [u8], after: [u8], from: Int, size: Int) {
@@ -202,8 +192,6 @@ proof fn moving_a_stretch(slide: Slide, before: [u8], after: [u8], from: Int, si
 
   words_keep_their_order(slide, from)
   run_moves_whole(slide, from, from + size)
-  unfold slide.has_slid(before, from, from)
-  unfold slide.has_slid(after, from + size, from)
 }
 
 proof fn far_link_has_moved(
@@ -221,7 +209,6 @@ proof fn far_link_has_moved(
   claim word(memory, slide.new_address(at)) == word(slide.before.memory, at)
 
   run_moves_whole(slide, from, from + size)
-  unfold slide.has_slid(memory, from + size, mended)
 }
 
 proof fn mending_a_far_link(
@@ -247,7 +234,6 @@ proof fn mending_a_far_link(
 
   words_keep_their_order(slide, link)
   unfold slide.has_slid(before, moved, mended)
-  unfold slide.has_slid(after, moved, link + 8)
 }
 
 proof fn finishing_a_stretch(slide: Slide, memory: [u8], moved: Int, mended: Int) {
@@ -255,9 +241,6 @@ proof fn finishing_a_stretch(slide: Slide, memory: [u8], moved: Int, mended: Int
     slide.has_slid(memory, moved, mended),
     every address in mended..moved { not slide.is_far(address) }
   claim slide.has_slid(memory, moved, moved)
-
-  unfold slide.has_slid(memory, moved, mended)
-  unfold slide.has_slid(memory, moved, moved)
 }
 
 proof fn cutting_finishes(slide: Slide, before: [u8], after: [u8], end: Int) {
@@ -377,7 +360,6 @@ proof fn word_is_in_a_survivor(slide: Slide, address: Int) {
     (address - slide.before.young_end) / 8,
     slide.before.old_window.top,
   )
-  prove slide.is_live(source) and slide.new_address(source) == address
   prove every id, object in slide.before.objects {
     if object.is_kept and object.address <= source < object.end() {
       slide.survivors()[id].is_kept
@@ -405,13 +387,6 @@ proof fn reachable_stays(
 
   require is_reachable(before, roots_before, id)
   claim is_reachable(after, roots, id)
-
-  prove every set: SpecSet<Int> {
-    if is_closed(after, roots, set) { is_closed(before, roots_before, set) }
-  }
-
-  unfold is_reachable(before, roots_before, id)
-  unfold is_reachable(after, roots, id)
 }
 
 proof fn survivors_are_sound(slide: Slide, after: Space) {
@@ -444,7 +419,6 @@ proof fn survivors_are_sound(slide: Slide, after: Space) {
     objects_stay_apart(slide, a, b)
   }
 
-  prove is_graph(after.objects)
   prove is_laid_out(after.objects, after.memory)
   prove every object in after.objects {
     if object.is_kept { after.is_in_place(object) }
@@ -453,8 +427,6 @@ proof fn survivors_are_sound(slide: Slide, after: Space) {
   prove every object in after.objects {
     if object.is_kept { after.has_listed(object) }
   }
-
-  unfold after.has_objects()
 }
 
 proof fn sliding_is_sound(slide: Slide, after: Space, roots: Roots) {
@@ -479,7 +451,6 @@ proof fn sliding_is_sound(slide: Slide, after: Space, roots: Roots) {
 
   settled_space_is_sound(slide.before, slide.roots)
   survivors_are_sound(slide, after)
-  prove after.has_collected(roots, slide.before, slide.roots)
   prove every id, object in after.objects {
     if object.is_kept { is_reachable(after.objects, roots, id) }
   } by {

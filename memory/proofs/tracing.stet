@@ -214,8 +214,6 @@ proof fn header_is_valid(trace: Trace, address: Int) {
   claim shape_in(word(trace.memory, trace.home(object))) == object.shape
     and object.links.size == object.shape.links
   claim trace.top % 8 == 0 and object.end() <= trace.top
-
-  unfold trace.is_valid()
 }
 
 // What a valid trace has in the next link in hand.
@@ -238,8 +236,6 @@ proof fn next_link_is_valid(trace: Trace, from: Int, at: Int) {
 proof fn home_is_aligned(trace: Trace, address: Int) {
   require trace.is_valid(), id_at(trace.objects, address) >= 0
   claim trace.home(trace.objects[id_at(trace.objects, address)]) % 8 == 0
-
-  unfold trace.is_valid()
 }
 
 proof fn promoting_is_valid(before: Trace, after: Trace, address: Int, copy_made: [u8]) {
@@ -292,7 +288,6 @@ proof fn promoting_is_valid(before: Trace, after: Trace, address: Int, copy_made
   prove object.shape.links == 0 or after.is_queued(object)
   prove after.has_links()
   prove after.has_lists()
-  unfold after.is_valid()
 }
 
 proof fn reaching_is_valid(before: Trace, after: Trace, address: Int) {
@@ -325,7 +320,6 @@ proof fn reaching_is_valid(before: Trace, after: Trace, address: Int) {
     prove object.shape.links == 0 or after.is_queued(object)
     prove after.has_links()
     prove after.has_lists()
-    unfold after.is_valid()
   }
 }
 
@@ -416,8 +410,6 @@ proof fn taking_a_link_is_valid(before: Trace, after: Trace, at: Int) {
   prove after.is_next(at, at)
   prove after.has_homes()
   prove after.has_links()
-  prove after.has_lists()
-  unfold after.is_valid()
 }
 
 proof fn taking_a_copy_is_valid(before: Trace, after: Trace) {
@@ -435,8 +427,6 @@ proof fn taking_a_copy_is_valid(before: Trace, after: Trace) {
   unfold before.is_valid()
   prove after.has_homes()
   prove after.has_links()
-  prove after.has_lists()
-  unfold after.is_valid()
 }
 
 proof fn taking_a_fresh_object_is_valid(before: Trace, after: Trace, links: Links) {
@@ -454,7 +444,6 @@ proof fn taking_a_fresh_object_is_valid(before: Trace, after: Trace, links: Link
   prove after.has_homes()
   prove after.has_links()
   prove after.has_lists()
-  unfold after.is_valid()
 }
 
 proof fn clearing_copies_is_valid(before: Trace, after: Trace) {
@@ -463,23 +452,12 @@ proof fn clearing_copies_is_valid(before: Trace, after: Trace) {
   claim after.is_valid()
 
   unfold before.is_valid()
-  unfold after.is_valid()
 }
 
 proof fn starting_is_valid(before: Space, trace: Trace) {
   require before.is_sound()
   require identical(trace, Trace { ..before.trace(), snapshot: before.memory, scan: Scan {} })
   claim trace.is_valid()
-
-  unfold before.has_objects()
-  prove every object in trace.objects {
-    if object.is_kept { trace.is_at_home(object) }
-  }
-
-  prove trace.has_homes()
-  prove trace.has_links()
-  prove trace.has_lists()
-  unfold trace.is_valid()
 }
 
 // The objects once the collection is over. Those that it didn't reach are dropped.
@@ -514,10 +492,4 @@ proof fn finishing_is_sound(trace: Trace, after: Space) {
   prove every object in after.objects {
     if object.is_kept { after.is_in_place(object) }
   }
-
-  prove every object in after.objects {
-    if object.is_kept { after.has_listed(object) }
-  }
-
-  unfold after.has_objects()
 }
