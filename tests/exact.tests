@@ -1,16 +1,32 @@
 // Compares every figure that a heap gives with the plain collector's.
-import pretenure { Report, Settings }
+import pretenure { Report, Settings, SiteReport }
 import random
 
 import ./model { Run, Step, Tuning, random_steps, register_count }
 import ./plain_heap { PlainHeap }
+import ./plain_site { PlainSite }
 
 fn expect_same_report(report: Report, plain: PlainHeap) {
   expect report.totals == plain.totals
   expect report.old_bytes == plain.old_bytes()
+  expect report.sites.size == plain.sites.size
   for number, site in report.sites {
-    expected = plain.sites[number]
-    expect site.tally.samples == expected.samples and site.tally.survivors == expected.survivors
+    expect site.name == "site {number}"
+    expect_same_site(site, plain.sites[number])
+  }
+}
+
+fn expect_same_site(site: SiteReport, plain: PlainSite) {
+  expect site.placement == plain.usual_placement() and site.switches == plain.switches
+  expect site.is_mixed
+    == plain.callers.any((caller, _) => plain.placement(caller) != site.placement)
+  expect site.tally.samples == plain.batch.samples and site.tally.survivors == plain.batch.survivors
+  expect site.callers.size == plain.callers.size
+  for number, batch in plain.callers {
+    caller = site.callers.first_where(each => each.name == "caller {number}")
+      else panic("a caller is missing")
+    expect caller.placement == plain.placement(number)
+    expect caller.tally.samples == batch.samples and caller.tally.survivors == batch.survivors
   }
 }
 

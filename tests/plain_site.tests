@@ -4,18 +4,25 @@ import random { Rng }
 
 pub type Route = young | sample | old
 
-data Batch { fates: List<Bool> = [], verdict: Placement? = none }
+// The counts are of all of its samples, and `fates` has those that haven't been judged.
+pub data Batch {
+  samples: Int = 0,
+  survivors: Int = 0,
+  fates: List<Bool> = [],
+  verdict: Placement? = none,
+}
 
 pub type PlainSite {
-  pub readonly samples: Int = 0,
-  pub readonly survivors: Int = 0,
-  batch: Batch = Batch {},
-  callers: Map<Int, Batch> = Map(),
+  pub readonly switches: Int = 0,
+  pub readonly batch: Batch = Batch {},
+  pub readonly callers: Map<Int, Batch> = Map(),
   // How many objects with each placement go by before the next sample.
   gaps: [Int; 2] = [0, 0],
 }
 
 pub fn PlainSite.new() -> PlainSite { PlainSite {} }
+
+pub fn PlainSite.usual_placement(self) -> Placement { @batch.verdict else :young }
 
 pub fn PlainSite.placement(self, caller: Int) -> Placement {
   @callers.get(caller)?.verdict else @batch.verdict else :young
@@ -35,14 +42,20 @@ pub fn PlainSite.route(edit self, caller: Int, settings: Settings, edit rng: Rng
 }
 
 pub fn PlainSite.count(edit self, caller: Int, survived: Bool) {
+  @batch.count(survived)
+  @callers.get_or_insert(caller, Batch {}).count(survived)
+}
+
+fn Batch.count(edit self, survived: Bool) {
   @samples += 1
   @survivors += Int(survived)
-  @batch.fates.push(survived)
-  @callers.get_or_insert(caller, Batch {}).fates.push(survived)
+  @fates.push(survived)
 }
 
 pub fn PlainSite.judge(edit self, settings: Settings) {
+  before = @usual_placement()
   @batch.judge(settings)
+  @switches += Int(@usual_placement() != before)
   for _, edit batch in @callers { batch.judge(settings) }
 }
 
