@@ -26,12 +26,18 @@ pub fn Learner.new(settings: Settings) -> Learner {
 }
 
 pub fn Learner.add_site(edit self, name: Str) -> Site {
+  claim Int(result) == old @policies.size and @policies.size == Int(result) + 1
+  claim @site_names == old @site_names + [name]
+  claim every caller: Caller { @policies[Int(result)].placement_for(caller) == :young }
+
   @policies.push(Policy.new(@settings.sample_interval))
   @site_names.push(name)
   Site(u32(@site_names.size - 1))
 }
 
 pub fn Learner.add_caller(edit self, name: Str) -> Caller {
+  claim Int(result) == old @caller_names.size and @caller_names == old @caller_names + [name]
+
   @caller_names.push(name)
   Caller(u32(@caller_names.size - 1))
 }
@@ -165,8 +171,10 @@ proof fn one_more_fate(
   claim has_added(after, first, site, fates + [fate])
 }
 
+// Whether each site's evidence follows from what it was, by the same settings.
 pub spec fn Learner.follows_from(self, before: Learner) -> Bool {
-  @policies.size >= before.policies.size
+  @settings == before.settings
+    and @policies.size >= before.policies.size
     and every site, policy in before.policies { @policies[site].follows_from(policy, @settings) }
 }
 

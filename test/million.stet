@@ -5,6 +5,7 @@ import crc
 import ../demo/merge { Merge }
 
 const million = 1_000_000
+const most_bytes = (1 << 31) - 1
 
 data Wrong { what: Text }
 
@@ -67,7 +68,31 @@ fn check_wide_roots() {
   confirm(heap.report().old_bytes == 8 + 8 * million + 16 * million / 2, "the dead half is freed")
 }
 
+// The proofs are about calls that return, so this shows that they still do with as many bytes as an
+// object can have, and with a link across them.
+fn check_largest_object() {
+  var heap = Heap.new()
+  (site, caller) = (heap.add_site("site"), heap.add_caller("caller"))
+  dead = heap.allocate(site, caller, Shape {})
+  first = heap.allocate(site, caller, Shape { links: 1 })
+  largest = heap.allocate(site, caller, Shape { links: 1, bytes: most_bytes })
+  last = heap.allocate(site, caller, Shape { links: 1 })
+  heap.bytes(largest)[most_bytes - 1] = 7
+  heap.set_link(first, 0, last)
+  heap.set_link(last, 0, largest)
+  for handle in take [dead, largest, last] { heap.release(handle) }
+
+  heap.collect_all()
+  var cursor = first
+  is_linked = heap.follow(edit cursor, 0) and heap.follow(edit cursor, 0)
+  is_intact = heap.bytes(cursor).size == most_bytes and heap.bytes(cursor).last() == 7
+  heap.release(cursor)
+  confirm(is_linked and is_intact, "the largest object reads back")
+  confirm(heap.report().totals.compacted_bytes > most_bytes, "it has moved")
+}
+
 fn main() {
   check_merge()
   check_wide_roots()
+  check_largest_object()
 }

@@ -122,3 +122,8 @@ test "it's refused if it's taken for a handle that has been released" {
   shape = Shape { links: 1, bytes: 8 }
   expect panics(() => use_other_heaps_handle(call, shape, shape, is_released: true))
 }
+
+test "a site can't be set to switch back above the share that makes it switch" {
+  young_percent = each(49, 50, 51)
+  expect panics(() => Settings { old_percent: 50, young_percent }) == (young_percent > 50)
+}
