@@ -99,7 +99,7 @@ pub inline fn Heap.allocate(edit self, site: Site, caller: Caller, shape: Shape)
 
 // Most objects fit and aren't samples, and only their case is compiled into the caller.
 inline fn Heap.place(edit self, origin: Origin, shape: Shape) -> Size {
-  proved require @learner.knows(origin)
+  require @learner.knows(origin)
   claim @has_placed(old self, origin, shape, result)
   claim @learner.follows_from(old @learner)
   claim if (old self).is_sound() { @has_made_at(old self, shape, result) }
@@ -117,7 +117,7 @@ inline fn Heap.place(edit self, origin: Origin, shape: Shape) -> Size {
 }
 
 fn Heap.place_any(edit self, origin: Origin, shape: Shape) -> Size {
-  proved require @learner.knows(origin)
+  require @learner.knows(origin)
   claim @has_placed(old self, origin, shape, result)
   claim @learner.follows_from(old @learner)
   claim if (old self).is_sound() { @has_made_at(old self, shape, result) }

@@ -90,7 +90,7 @@ pub inline fn Roots.add(edit self, object: Size, shape: Shape) -> Size {
 }
 
 fn Roots.list_and_fill(edit self, object: Size, shape: Shape) {
-  proved require not @is_listed(@first_vacant)
+  require @first_vacant >= @slots.size or not @slots[@first_vacant].is_recent()
 
   slot = @first_vacant
   if slot == @slots.size { @slots.push(Slot { word: u64(slot + 1) << flag_bits }) }

@@ -151,7 +151,7 @@ pub inline fn Space.fits_old(self, shape: Shape) -> Bool {
 
 // These two are for an object that fits its window.
 pub inline fn Space.bump_young(edit self, shape: Shape) -> Size {
-  proved require @fits_young(shape)
+  require @fits_young(shape)
   claim @has_allocated(old self, result, shape)
 
   spec before = self
@@ -162,7 +162,7 @@ pub inline fn Space.bump_young(edit self, shape: Shape) -> Size {
 }
 
 pub inline fn Space.bump_old(edit self, shape: Shape) -> Size {
-  proved require @fits_old(shape)
+  require @fits_old(shape)
   claim @has_allocated(old self, result, shape)
 
   spec before = self

@@ -107,7 +107,7 @@ pub fn WordSet.next_absent(self, address: Size) -> Size {
 inline fn WordSet.next_unlike(self, skipped: u64, address: Size) -> Size? {
   spec skips_members = skipped != 0
 
-  proved require skipped == 0 or skipped == full_block
+  require skipped == 0 or skipped == full_block
   claim if address % word_size == 0 {
     end = result else @blocks.size * block_span
     end >= address

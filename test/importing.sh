@@ -24,6 +24,10 @@ tmp/example > output 2>&1 || wrong "The README's example failed."
 [ "$(head -n 1 output)" = old ] || wrong "The example's site didn't switch to old memory."
 grep -q '^ *old space wasted  *0$' output || wrong "The example's report is wrong."
 
+# A `proved require` in the package would have each user's release prove the collector again.
+stet prove > output 2>&1 || wrong "The README's example doesn't pass stet prove."
+if grep -q '^Proved' output; then wrong "The package leaves its users claims to prove."; fi
+
 # Takes the error's code, and what to write in place of the example's last release.
 expect_refused() {
   sed "s/^  heap.release(list)\$/  $2/" example > main.stet
