@@ -141,7 +141,7 @@ pub fn Heap.placement(self, site: Site, caller: Caller) -> Placement {
 // Empties young memory, by copying its survivors to old memory. If that has doubled since it was
 // last collected, it's collected too. `allocate` calls this when it needs to.
 pub fn Heap.collect_young(edit self) {
-  claim @keeps(old self)
+  claim @keeps(old self) and @space.tags.is_empty()
 
   @empty_young()
   if @space.is_old_due() { @space.collect_old(edit @roots) }
@@ -149,7 +149,7 @@ pub fn Heap.collect_young(edit self) {
 
 // Frees every object that no handle leads to.
 pub fn Heap.collect_all(edit self) {
-  claim @keeps(old self)
+  claim @keeps(old self) and @space.tags.is_empty()
   claim if (old self).is_sound() { @space.has_no_garbage(@roots) }
 
   @empty_young()
