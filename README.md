@@ -91,24 +91,38 @@ The day's peak is 470 MB. All but 20 MB of that is old memory, which grows to tw
 before it's collected. A handle takes 8 bytes, and 16 more in the heap.
 
 ## What's proved, and what's tested
-These are proved of the code that decides for one site (learning/ and proved.stet):
-- A site's objects, or one caller's there, switch only when the site or that caller has at least
-  `min_samples` new samples and they cross the threshold. When a site's or a caller's own samples do
-  cross it, it gets that placement. No sample is judged twice.
-- Counting a sample adds exactly one to its site and to its own caller, and none to another caller.
-- A site never sends more than `2 * sample_interval - 2` objects to old memory without sampling one
-  that was bound there, whoever calls and however it's judged meanwhile.
+These are proved of the heap's public calls, with any settings, for every call that returns. The
+claims are in pretenure.stet and proved.stet, and rules.stet defines their terms.
+- **Placement never changes what a program reads.** An object that a handle leads to has the shape,
+  links and bytes that it was last given, wherever it was placed and however often it has moved. A
+  new object has empty links and zeroed bytes. Changing a link or writing an object's bytes changes
+  nothing else. This covers both collectors, against a plain list of objects (memory/objects.stet).
+- **A full collection frees all that can't be reached.** After `collect_all`, old memory has only
+  objects that a handle leads to, with no gaps between them.
+- **A site switches only on enough samples.** A site's objects, or one caller's there, switch only
+  when the site or that caller has at least `min_samples` new samples and they cross the threshold.
+  When a site's or a caller's own samples do cross it, it gets that placement. No sample is judged
+  twice.
+- **A switched site keeps sampling.** It never sends more than `2 * sample_interval - 2` objects to
+  old memory without sending one that was bound there to young memory as a sample, whoever calls and
+  however it's judged meanwhile. Objects that are too large for young memory are left out.
+- **Each sample counts once,** for its own site and caller, and as a survivor exactly when its first
+  collection keeps it. Nothing else is counted.
 
-It's also proved that an object's header keeps its shape. The collector, and the code that joins it
-to those decisions, are only tested:
-- Placement never changes what a program reads, and a full collection frees exactly what can't be
-  reached. Random programs are compared with a plain list of objects that never move.
-- Each sample is counted once, with its true fate, however many collections it survives.
-- Copying saved and old space wasted match, to the byte, the same program on a heap that doesn't
-  learn.
-- A change of job is noticed, and a mixed site's callers are separated. test/million.stet runs the
-  merge at full size.
-- Placements, sample counts and the report's totals match a plain collector's on random programs.
+The proofs stop short of the following, which are only tested:
+- A call with valid arguments returns, and doesn't panic or loop forever. Random programs are
+  compared with a plain list of objects, and test/million.stet runs the merge at full size, a
+  million handles and an object of 2 GiB.
+- A young collection keeps no more than it has to, so a dead sample isn't counted as a survivor.
+- The report. Copying saved and old space wasted match, to the byte, the same program on a heap that
+  doesn't learn. Every figure, `placement` and `is_old` match a plain collector's on random programs,
+  and so does when collections run and which objects are too large for young memory.
   test/mailings.stet checks the totals for the day's first four mailings at full size.
+- About one object in `sample_interval` is sampled, a change of job is noticed, and a mixed site's
+  callers are separated.
+- The example above runs in another project, where a forgotten or released handle doesn't compile
+  (test/importing.sh).
 
-Addresses, link indexes and sums are checked at run time.
+Link indexes, sites, callers, whether a handle's slot is in use, addresses and sums are checked at
+run time, and a bad one is a panic. Nothing checks that a handle, site or caller came from this
+heap. The proofs hold for another heap's too, but of the object, site or caller that it's taken for.
