@@ -115,8 +115,8 @@ The proofs stop short of the following, which are only tested:
   million handles and an object of 2 GiB.
 - A young collection keeps no more than it has to, so a dead sample isn't counted as a survivor.
 - The report. Copying saved and old space wasted match, to the byte, the same program on a heap that
-  doesn't learn. Every figure, `placement` and `is_old` match a plain collector's on random programs,
-  and so does when collections run and which objects are too large for young memory.
+  doesn't learn. On random programs, all of the report matches a plain collector's, and so does
+  which objects are old. That covers when collections run, and what's too large for young memory.
   test/mailings.stet checks the totals for the day's first four mailings at full size.
 - About one object in `sample_interval` is sampled, a change of job is noticed, and a mixed site's
   callers are separated.
