@@ -36,8 +36,10 @@ pub unique type Run {
   plain_held: List<Int>,
 }
 
-pub fn Run.new(settings: Settings) -> Run {
-  var heap = Heap.new(settings), held = List<Handle>()
+pub fn Run.new(settings: Settings) -> Run { Run.on(Heap.new(settings)) }
+
+pub fn Run.on(take heap: Heap) -> Run {
+  var held = List<Handle>()
   sites = List.filled_by(3, n => heap.add_site("site {n}"))
   callers = List.filled_by(3, n => heap.add_caller("caller {n}"))
   for _ in 0..register_count { held.push(heap.allocate(sites[0], callers[0], Shape {})) }

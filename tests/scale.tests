@@ -1,8 +1,9 @@
 // A large program mustn't pay, in memory or in time, for the parts of it that are idle.
-import pretenure { Settings }
+import pretenure { Heap, Settings }
 import sim
 
 import ./jobs { Job }
+import ./model { Run, Step, Tuning, random_steps }
 
 test "separating a caller takes little memory, however many callers came before it" {
   var job = Job.new(Settings { sample_interval: 1, min_samples: 1 })
@@ -12,4 +13,30 @@ test "separating a caller takes little memory, however many callers came before 
   _ = job.make(last, 1, lives: true)
   expect sim.bytes_allocated(() => job.heap.collect_young()) < 4096
   expect job.finish().sites[0].is_mixed
+}
+
+// The memory that a program asks for, on a heap that already has some other sites and callers.
+fn memory_for(steps: [Step], settings: Settings, sites: Size = 0, callers: Size = 0) -> Int {
+  var heap = Heap.new(settings)
+  for _ in 0..sites { _ = heap.add_site("elsewhere") }
+  for _ in 0..callers { _ = heap.add_caller("elsewhere") }
+  var run = Run.on(heap)
+  bytes = sim.bytes_allocated(() => {
+    for step in steps { run.step(step) }
+  })
+
+  _ = run.finish()
+  bytes
+}
+
+test "a program needs no more memory for the sites and callers that it doesn't use" (
+  seed: Int,
+  tuning: Tuning,
+  sites: u8,
+  callers: u16,
+) {
+  // That step also asks for a report, which rightly has a row for every site.
+  steps = random_steps(seed, 500).filter(step => step is not :collect_all)
+  alone = memory_for(steps, tuning.settings())
+  expect memory_for(steps, tuning.settings(), sites, callers) <= alone + 2048
 }
