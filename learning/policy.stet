@@ -3,6 +3,7 @@
 // mixed.
 import random { Rng }
 
+import ./caller_set { CallerSet }
 import ./countdown { Countdown }
 import ./evidence { Evidence, Placement }
 import ../origin { Caller, Fate }
@@ -16,9 +17,8 @@ pub type Policy {
   pub readonly callers: Map<Caller, Evidence> = Map(),
   // The site's verdict, or young if it has none.
   pub readonly placement: Placement = :young,
-  // Each caller's placement by its number, up to the last whose verdict is the opposite of the
-  // site's. It spares an allocation a hash lookup.
-  by_caller: List<Placement> = [],
+  // The callers whose verdict is the opposite.
+  separated: CallerSet = CallerSet.new(),
   pub readonly switches: Int = 0,
   // Objects that are bound for old memory have a countdown to themselves, so that those of other
   // callers can't take all of their turns.
@@ -26,9 +26,8 @@ pub type Policy {
   pub readonly young_countdown: Countdown,
 }
   claim @placement == (@evidence.verdict else :young)
-  claim @by_caller.is_empty() or @by_caller[@by_caller.size - 1] != @placement
   claim every caller: Caller {
-    (@by_caller.get(Int(caller)) else @placement) == (@own_verdict(caller) else @placement)
+    @separated.contains(caller) == (@own_verdict(caller) == some(@placement.opposite()))
   }
 
 pub fn Policy.new(sample_interval: Positive) -> Policy {
@@ -42,7 +41,7 @@ pub fn Policy.new(sample_interval: Positive) -> Policy {
 pub inline fn Policy.placement_for(self, caller: Caller) -> Placement {
   claim result == (@own_verdict(caller) else @placement)
 
-  @by_caller.get(Int(caller)) else @placement
+  if @separated.has(caller) { @placement.opposite() } else { @placement }
 }
 
 pub spec fn Policy.own_verdict(self, caller: Caller) -> Placement? {
@@ -71,7 +70,7 @@ pub spec fn Policy.is_judged(self, settings: Settings) -> Bool {
     and every caller: Caller { @evidence_of(caller).recent.samples < settings.min_samples }
 }
 
-pub fn Policy.is_mixed(self) -> Bool { not @by_caller.is_empty() }
+pub fn Policy.is_mixed(self) -> Bool { @callers.any((caller, _) => @separated.has(caller)) }
 
 // Lets an object with this placement go by and returns true, unless it's the one to sample.
 pub inline fn Policy.skip(edit self, placement: Placement) -> Bool {
@@ -140,29 +139,29 @@ pub fn Policy.judge(edit self, settings: Settings) {
   @switches += Int(placement != @placement)
   @placement = placement
   for _, edit own in @callers { own.judge(settings) }
-  @by_caller = placements_by_caller(@callers, placement)
+  separate(edit @separated, @callers, placement.opposite())
 }
 
-fn placements_by_caller(callers: Map<Caller, Evidence>, usual: Placement) -> List<Placement> {
-  claim result.is_empty() or result[result.size - 1] != usual
+fn separate(edit separated: CallerSet, callers: Map<Caller, Evidence>, verdict: Placement) {
   claim every caller: Caller {
-    (result.get(Int(caller)) else usual) == (callers.get(caller)?.verdict else usual)
+    separated.contains(caller) == match callers.get(caller) {
+      some(own) => own.verdict == some(verdict)
+      none => (old separated).contains(caller)
+    }
   }
 
-  var placements = List<Placement>()
   for caller, own in callers {
     invariant every other: Caller {
-      (placements.get(Int(other)) else usual)
-        == if _rest.has(other) { usual } else { callers.get(other)?.verdict else usual }
+      separated.contains(other)
+        == if callers.get(other) is some(done) and not _rest.has(other) {
+          done.verdict == some(verdict)
+        } else {
+          (old separated).contains(other)
+        }
     }
 
-    if own.verdict == some(usual.opposite()) {
-      placements.grow_to(Int(caller) + 1, usual)
-      placements[Int(caller)] = usual.opposite()
-    }
+    separated.set(caller, own.verdict == some(verdict))
   }
-
-  placements
 }
 
 // Whether the site and this caller have just one sample more, and no other caller has changed.
