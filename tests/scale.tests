@@ -1,6 +1,7 @@
 // A large program mustn't pay, in memory or in time, for the parts of it that are idle.
 import pretenure { Heap, Settings }
 import sim
+import tasks
 
 import ./jobs { Job }
 import ./model { Run, Step, Tuning, random_steps }
@@ -39,4 +40,18 @@ test "a program needs no more memory for the sites and callers that it doesn't u
   steps = random_steps(seed, 500).filter(step => step is not :collect_all)
   alone = memory_for(steps, tuning.settings())
   expect memory_for(steps, tuning.settings(), sites, callers) <= alone + 2048
+}
+
+// A test's CPU time is a count of calls and loop passes, so it's the same on any machine.
+fn expect_within(limit: Duration, program: concurrent fn()) {
+  expect tasks.isolated(limits: tasks.Limits { cpu: :total(limit) }, program) succeeds
+}
+
+test "callers that have gone idle don't slow a site's collections" {
+  expect_within(200ms, () => {
+    var job = Job.new(Settings { young_bytes: 1024, sample_interval: 1 })
+    for _ in 0..20_000 { _ = job.make(job.heap.add_caller("early"), 1, lives: false) }
+    _ = job.make(job.letters, 50_000, lives: false)
+    _ = job.finish()
+  })
 }
