@@ -1,4 +1,5 @@
 // Keeps a policy for each site, and hands it the fates of its samples.
+import cost
 import random { Rng }
 
 import ./evidence { Placement }
@@ -77,6 +78,8 @@ pub inline fn Learner.placement(self, origin: Origin) -> Placement {
 // Counts one collection's samples, and only then judges them. The last were made just before it and
 // are likelier to be alive, so a batch that ended partway would mislead.
 pub fn Learner.learn(edit self, fates: [Fate]) {
+  // Sites and callers that had no sample cost nothing.
+  claim cost.steps() <= 100 * (fates.size + 1)
   claim @follows_from(old self) and @policies.size == old @policies.size
   claim every origin: Origin {
     if @knows(origin) {
