@@ -99,39 +99,22 @@ pub fn Learner.learn(edit self, fates: [Fate]) {
       and policy.has_countdowns_of((old @policies)[site])
   }
 
-  counted = count_fates(edit @policies, fates)
+  count_fates(edit @policies, fates)
   spec unjudged = @policies
-  for site in counted {
-    invariant @policies.size == unjudged.size
-    invariant every number, policy in @policies {
-      if counted.has(number) and not _rest.has(number) {
-        policy.is_judgment_of(unjudged[number], @settings)
-      } else {
-        identical(policy, unjudged[number])
-      }
-    }
-
-    @policies[site].judge(@settings)
-  }
-
+  judge_origins(edit @policies, fates, @settings)
   prove every site, policy in @policies {
     policy.follows_from((old @policies)[site], @settings)
+      and policy.has_counted((old @policies)[site], site, fates)
+      and policy.is_judged(@settings)
   } by {
-    if counted.has(site) {
-      judging_follows((old @policies)[site], unjudged[site], policy, @settings)
-    }
+    judging_follows((old @policies)[site], unjudged[site], policy, site, fates, @settings)
   }
 }
 
-// Returns the sites that had a sample, so that idle ones cost a collection nothing.
-fn count_fates(edit policies: List<Policy>, fates: [Fate]) -> Set<Int> {
+fn count_fates(edit policies: List<Policy>, fates: [Fate]) {
   claim policies.size == old policies.size
   claim every site, policy in policies { has_added(policy, (old policies)[site], site, fates) }
-  claim every site, policy in policies {
-    result.has(site) or identical(policy, (old policies)[site])
-  }
 
-  var counted = Set<Int>()
   for done, Fate { origin, survived } in fates {
     invariant every site, policy in policies {
       has_added(policy, (old policies)[site], site, fates[..done])
@@ -139,15 +122,43 @@ fn count_fates(edit policies: List<Policy>, fates: [Fate]) -> Set<Int> {
 
     spec before = policies
     policies[Int(origin.site)].count(origin.caller, survived)
-    counted.add(Int(origin.site))
     prove every site, policy in policies {
       has_added(policy, (old policies)[site], site, fates[..done + 1])
     } by {
       one_more_fate((old policies)[site], before[site], policy, site, fates[..done], fates[done])
     }
   }
+}
 
-  counted
+// Judges each sample's site and caller. Judging one again changes nothing, since too few of its
+// samples are then waiting.
+fn judge_origins(edit policies: List<Policy>, fates: [Fate], settings: Settings) {
+  claim policies.size == old policies.size
+  claim every site, policy in policies {
+    policy.has_judged((old policies)[site], site, fates, settings)
+  }
+
+  for done, Fate { origin, .. } in fates {
+    invariant every site, policy in policies {
+      policy.has_judged((old policies)[site], site, fates[..done], settings)
+    }
+
+    spec before = policies
+    policies[Int(origin.site)].judge(origin.caller, settings)
+    prove every site, policy in policies {
+      policy.has_judged((old policies)[site], site, fates[..done + 1], settings)
+    } by {
+      one_more_judgment(
+        (old policies)[site],
+        before[site],
+        policy,
+        site,
+        fates[..done],
+        fates[done],
+        settings,
+      )
+    }
+  }
 }
 
 spec fn has_added(policy: Policy, before: Policy, site: Int, fates: [Fate]) -> Bool {
@@ -172,6 +183,25 @@ proof fn one_more_fate(
   }
 
   claim has_added(after, first, site, fates + [fate])
+}
+
+proof fn one_more_judgment(
+  first: Policy,
+  before: Policy,
+  after: Policy,
+  site: Int,
+  fates: [Fate],
+  fate: Fate,
+  settings: Settings,
+) {
+  require before.has_judged(first, site, fates, settings)
+  require if Int(fate.origin.site) == site {
+    after.is_judgment_of(before, fate.origin.caller, settings)
+  } else {
+    identical(after, before)
+  }
+
+  claim after.has_judged(first, site, fates + [fate], settings)
 }
 
 // Whether each site's evidence follows from what it was, by the same settings.

@@ -17,8 +17,10 @@ pub type Policy {
   pub readonly callers: Map<Caller, Evidence> = Map(),
   // The site's verdict, or young if it has none.
   pub readonly placement: Placement = :young,
-  // The callers whose verdict is the opposite.
+  // The callers whose verdict is the opposite, and those whose verdict is the same. The two change
+  // places when the site switches, so that needn't visit every caller.
   separated: CallerSet = CallerSet.new(),
+  agreeing: CallerSet = CallerSet.new(),
   pub readonly switches: Int = 0,
   // Objects that are bound for old memory have a countdown to themselves, so that those of other
   // callers can't take all of their turns.
@@ -28,6 +30,7 @@ pub type Policy {
   claim @placement == (@evidence.verdict else :young)
   claim every caller: Caller {
     @separated.contains(caller) == (@own_verdict(caller) == some(@placement.opposite()))
+      and @agreeing.contains(caller) == (@own_verdict(caller) == some(@placement))
   }
 
 pub fn Policy.new(sample_interval: Positive) -> Policy {
@@ -112,19 +115,21 @@ pub fn Policy.count(edit self, caller: Caller, survived: Bool) {
   @callers.get_or_insert(caller, Evidence.new()).count(survived)
 }
 
-pub fn Policy.judge(edit self, settings: Settings) {
+// Judges the site, and this one of its callers.
+pub fn Policy.judge(edit self, caller: Caller, settings: Settings) {
+  require @callers.has(caller)
+
   // Nobody's objects switch unless the site's samples, or their caller's own, call for it.
-  claim every caller: Caller {
-    @placement_for(caller) == (old self).placement_for(caller)
-      or (old @evidence).calls_for(@placement_for(caller), settings)
-      or ((old @callers).get(caller) is some(own)
-        and own.calls_for(@placement_for(caller), settings))
+  claim every other: Caller {
+    @placement_for(other) == (old self).placement_for(other)
+      or (old @evidence).calls_for(@placement_for(other), settings)
+      or (old self).evidence_of(other).calls_for(@placement_for(other), settings)
   }
 
-  // A caller gets what its own samples call for, whatever the site's other callers do.
-  claim every caller, own in old @callers {
-    every placement: Placement {
-      if own.calls_for(placement, settings) { @placement_for(caller) == placement }
+  // The caller gets what its own samples call for, whatever the site's other callers do.
+  claim every placement: Placement {
+    if (old self).evidence_of(caller).calls_for(placement, settings) {
+      @placement_for(caller) == placement
     }
   }
 
@@ -132,36 +137,19 @@ pub fn Policy.judge(edit self, settings: Settings) {
     if (old @evidence).calls_for(placement, settings) { @placement == placement }
   }
 
-  claim @is_judgment_of(old self, settings)
+  claim @is_judgment_of(old self, caller, settings)
 
   @evidence.judge(settings)
-  placement = @evidence.verdict else :young
-  @switches += Int(placement != @placement)
-  @placement = placement
-  for _, edit own in @callers { own.judge(settings) }
-  separate(edit @separated, @callers, placement.opposite())
-}
-
-fn separate(edit separated: CallerSet, callers: Map<Caller, Evidence>, verdict: Placement) {
-  claim every caller: Caller {
-    separated.contains(caller) == match callers.get(caller) {
-      some(own) => own.verdict == some(verdict)
-      none => (old separated).contains(caller)
-    }
+  if @evidence.verdict == some(@placement.opposite()) {
+    @placement = @placement.opposite()
+    @switches += 1
+    swap(edit @separated, edit @agreeing)
   }
 
-  for caller, own in callers {
-    invariant every other: Caller {
-      separated.contains(other)
-        == if callers.get(other) is some(done) and not _rest.has(other) {
-          done.verdict == some(verdict)
-        } else {
-          (old separated).contains(other)
-        }
-    }
-
-    separated.set(caller, own.verdict == some(verdict))
-  }
+  edit own = @callers[caller]
+  own.judge(settings)
+  @separated.set(caller, own.verdict == some(@placement.opposite()))
+  @agreeing.set(caller, own.verdict == some(@placement))
 }
 
 // Whether the site and this caller have just one sample more, and no other caller has changed.
@@ -184,18 +172,54 @@ pub spec fn Policy.has_counted(self, before: Policy, site: Int, fates: [Fate]) -
   }
 }
 
-pub spec fn Policy.is_judgment_of(self, before: Policy, settings: Settings) -> Bool {
-  @follows_from(before, settings)
-    and @evidence.total == before.evidence.total
-    and (every caller: Caller {
-      @evidence_of(caller).total == before.evidence_of(caller).total
+// Whether the site and this caller have been judged, and no other caller has changed.
+pub spec fn Policy.is_judgment_of(
+  self,
+  before: Policy,
+  caller: Caller,
+  settings: Settings,
+) -> Bool {
+  @evidence.is_judgment_of(before.evidence, settings)
+    and @evidence_of(caller).is_judgment_of(before.evidence_of(caller), settings)
+    and (every other: Caller {
+      other == caller or identical(@evidence_of(other), before.evidence_of(other))
     })
     and @has_countdowns_of(before)
 }
 
-pub proof fn judging_follows(first: Policy, counted: Policy, judged: Policy, settings: Settings) {
-  require counted.adds_to(first), judged.is_judgment_of(counted, settings)
-  claim judged.follows_from(first, settings)
+// Whether the site, and each caller there, has been judged if it has a share of these, and is
+// otherwise unchanged.
+pub spec fn Policy.has_judged(
+  self,
+  before: Policy,
+  site: Int,
+  fates: [Fate],
+  settings: Settings,
+) -> Bool {
+  own = fates.filter(fate => Int(fate.origin.site) == site)
+  @evidence.has_judged(before.evidence, own, settings)
+    and @has_countdowns_of(before)
+    and every caller: Caller {
+      @evidence_of(caller).has_judged(
+        before.evidence_of(caller),
+        own.filter(fate => fate.origin.caller == caller),
+        settings,
+      )
+    }
+}
+
+pub proof fn judging_follows(
+  first: Policy,
+  counted: Policy,
+  judged: Policy,
+  site: Int,
+  fates: [Fate],
+  settings: Settings,
+) {
+  require first.is_judged(settings), counted.adds_to(first), counted.has_counted(first, site, fates)
+  require judged.has_judged(counted, site, fates, settings)
+  claim judged.follows_from(first, settings) and judged.has_counted(first, site, fates)
+  claim judged.is_judged(settings)
 }
 
 pub spec fn Policy.has_countdowns_of(self, before: Policy) -> Bool {
