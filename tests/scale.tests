@@ -1,5 +1,5 @@
 // A large program mustn't pay, in memory or in time, for the parts of it that are idle.
-import pretenure { Heap, Settings }
+import pretenure { Handle, Heap, Settings, Shape }
 import sim
 import tasks
 
@@ -53,5 +53,27 @@ test "callers that have gone idle don't slow a site's collections" {
     for _ in 0..20_000 { _ = job.make(job.heap.add_caller("early"), 1, lives: false) }
     _ = job.make(job.letters, 50_000, lives: false)
     _ = job.finish()
+  })
+}
+
+// Makes objects that each outlive a collection and then die, so that old memory keeps filling.
+fn churn(edit heap: Heap, count: Size, shape: Shape) {
+  (site, caller) = (heap.add_site("churn"), heap.add_caller("churn"))
+  var last = heap.allocate(site, caller, shape)
+  for _ in 0..count {
+    next = heap.allocate(site, caller, shape)
+    heap.release(replace(edit last, next))
+  }
+
+  heap.release(last)
+}
+
+test "handles that were released long ago don't slow a program down" {
+  expect_within(200ms, () => {
+    var heap = Heap.new(Settings { young_bytes: 1024 }), held = List<Handle>()
+    (site, caller) = (heap.add_site("address"), heap.add_caller("load"))
+    for _ in 0..50_000 { held.push(heap.allocate(site, caller, Shape {})) }
+    for address in take held { heap.release(address) }
+    churn(edit heap, 10_000, Shape { bytes: 1000 })
   })
 }
