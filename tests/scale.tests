@@ -1,5 +1,5 @@
 // A large program mustn't pay, in memory or in time, for the parts of it that are idle.
-import pretenure { Handle, Heap, Settings, Shape }
+import pretenure { Caller, Handle, Heap, Settings, Shape, Site }
 import sim
 import tasks
 
@@ -57,8 +57,7 @@ test "callers that have gone idle don't slow a site's collections" {
 }
 
 // Makes objects that each outlive a collection and then die, so that old memory keeps filling.
-fn churn(edit heap: Heap, count: Size, shape: Shape) {
-  (site, caller) = (heap.add_site("churn"), heap.add_caller("churn"))
+fn churn(edit heap: Heap, site: Site, caller: Caller, count: Size, shape: Shape) {
   var last = heap.allocate(site, caller, shape)
   for _ in 0..count {
     next = heap.allocate(site, caller, shape)
@@ -74,6 +73,67 @@ test "handles that were released long ago don't slow a program down" {
     (site, caller) = (heap.add_site("address"), heap.add_caller("load"))
     for _ in 0..50_000 { held.push(heap.allocate(site, caller, Shape {})) }
     for address in take held { heap.release(address) }
-    churn(edit heap, 10_000, Shape { bytes: 1000 })
+    churn(edit heap, site, caller, 10_000, Shape { bytes: 1000 })
+  })
+}
+
+type Past =
+  | held_handles
+  | released_handles
+  | all_but_last_released
+  | duplicates
+  | kept_list
+  | dropped_list
+  | wide_table
+  | idle_sites
+  | idle_callers
+
+const past_size = 20_000
+
+// Gives a heap a great many of something, and adds the handles that stay in use to `held`.
+fn live_through(edit heap: Heap, site: Site, caller: Caller, past: Past, edit held: List<Handle>) {
+  var made = List<Handle>()
+  for _ in 0..past_size {
+    own_site = if past == :idle_sites { heap.add_site("idle") } else { site }
+    own_caller = if past == :idle_callers { heap.add_caller("idle") } else { caller }
+    made.push(
+      if past == :duplicates and not made.is_empty() {
+        heap.duplicate(made[0])
+      } else {
+        heap.allocate(own_site, own_caller, Shape { links: 1 })
+      }
+    )
+  }
+
+  match past {
+    :held_handles | :duplicates => held.append(made.take())
+    :all_but_last_released => held.push(made.remove(past_size - 1))
+    :kept_list | :dropped_list => {
+      for at in 1..past_size { heap.set_link(made[at - 1], 0, made[at]) }
+      if past == :kept_list { held.push(heap.duplicate(made[0])) }
+    }
+    :wide_table => {
+      wide = heap.allocate(site, caller, Shape { links: past_size })
+      for at, object in made { heap.set_link(wide, at, object) }
+      held.push(wide)
+    }
+    :released_handles | :idle_sites | :idle_callers => {}
+  }
+
+  for object in take made { heap.release(object) }
+}
+
+// Going over the past again at each young collection, or at each eighth, would exceed the limit.
+test "whatever a heap has been through, it isn't paid for again and again" {
+  past = each(Past.all)
+
+  // The second size is too large for young memory.
+  shape = Shape { bytes: each(100, 200) }
+  expect_within(200ms, () => {
+    var heap = Heap.new(Settings { young_bytes: 128, sample_interval: 2 }), held = List<Handle>()
+    (site, caller) = (heap.add_site("text"), heap.add_caller("letters"))
+    live_through(edit heap, site, caller, past, edit held)
+    churn(edit heap, site, caller, 20_000, shape)
+    for object in take held { heap.release(object) }
   })
 }
