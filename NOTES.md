@@ -31,5 +31,6 @@
   callers, the samples fall at random.
 - An object placed in old memory is reported as saved or wasted once it has met a collection. It's
   wasted only if it was dead by then. Sizes include an 8-byte header and padding to 8 bytes.
-- Old memory is collected when it has doubled since the last time, and is more than eight times the
-  size of young memory. The heap has no size limit, and keeps freed memory for its own reuse.
+- Old memory is collected when it has doubled since the last time, is more than eight times the size
+  of young memory, and has more than 16 bytes for each of the most handles ever held at once. The
+  heap has no size limit, and keeps freed memory for its own reuse.

@@ -144,7 +144,7 @@ pub fn Heap.collect_young(edit self) {
   claim @keeps(old self) and @space.tags.is_empty()
 
   @empty_young()
-  if @space.is_old_due() { @space.collect_old(edit @roots) }
+  if @space.is_old_due(@roots) { @space.collect_old(edit @roots) }
 }
 
 // Frees every object that no handle leads to.

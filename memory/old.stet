@@ -5,9 +5,11 @@ part of space
 // mended.
 const move_step = 1 << 15
 
-// Whether old memory has doubled since it was last collected.
-pub fn Space.is_old_due(self) -> Bool {
+// Whether old memory has doubled since it was last collected. A collection also reads the whole
+// table of roots, vacant slots and all, so it waits until old memory is larger than that.
+pub fn Space.is_old_due(self, roots: Roots) -> Bool {
   @old_bytes() > max(2 * @last_live_bytes, min_old_ratio * @young_capacity())
+    and @old_bytes() > roots.table_bytes()
 }
 
 // A young collection has to come just before this, so that every object is settled.

@@ -8,6 +8,7 @@ import ./live_map { LiveMap }
 // read of its header. It isn't kept in the handle, which may have come from another heap.
 data Slot { word: u64, links: PackedCount = 0, bytes: PackedCount = 0 }
 
+const slot_bytes = 16
 const flag_bits = 8
 const recent_flag: u64 = 1
 const held_flag: u64 = 2
@@ -167,6 +168,8 @@ pub fn Roots.slot_count(self) -> Size {
 
   @slots.size
 }
+
+pub fn Roots.table_bytes(self) -> Int { slot_bytes * @slots.size }
 
 // Gives every root its object's new address.
 pub fn Roots.move_all(edit self, map: LiveMap) {

@@ -124,7 +124,8 @@ fn PlainHeap.allocate(edit self, site: Int, caller: Int, links: Size, bytes: Siz
 
 fn PlainHeap.collect(edit self, is_full: Bool) {
   @collect_young()
-  if is_full or @old_bytes() > max(2 * @last_live_bytes, 8 * @capacity) { @collect_old() }
+  limits = [2 * @last_live_bytes, 8 * @capacity, 16 * @slots.size]
+  if is_full or limits.all(limit => @old_bytes() > limit) { @collect_old() }
 }
 
 // Copies are scanned in the order that they were made, and fresh objects latest first.
