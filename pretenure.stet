@@ -59,6 +59,10 @@ pub unique type Heap {
   // tagged object once, for its own site and caller, and counts nothing else.
   claim every pub method except [allocate, bytes] { @has_sampled(old self, none) }
   claim every pub method except [allocate, bytes] { @learner.has_countdowns_of(old @learner) }
+  // An object is only too large to be sampled if it's larger than `young_bytes`.
+  claim every shape: Shape {
+    if @space.is_large(shape) { shape.size() > @learner.settings.young_bytes }
+  }
   claim every tag in @space.tags { @learner.knows(tag.origin) }
   claim @learner.settings.learns or (@space.tags.is_empty() and @learner.is_blank())
 
@@ -76,11 +80,18 @@ pub fn Heap.new(settings: Settings = Settings {}) -> Heap {
 pub fn Heap.add_site(edit self, name: Str) -> Site {
   claim @keeps(old self)
 
+  // A new site shares no other's samples, and starts young.
+  claim every caller: Caller {
+    not (old @learner).knows(Origin { site: result, caller })
+      and @learner.placement(Origin { site: result, caller }) == :young
+  }
+
   @learner.add_site(name)
 }
 
 pub fn Heap.add_caller(edit self, name: Str) -> Caller {
   claim @keeps(old self)
+  claim every site: Site { not (old @learner).knows(Origin { site, caller: result }) }
 
   @learner.add_caller(name)
 }
@@ -88,6 +99,7 @@ pub fn Heap.add_caller(edit self, name: Str) -> Caller {
 // Makes an object whose links are empty and whose bytes are zero. It may collect first.
 pub inline fn Heap.allocate(edit self, site: Site, caller: Caller, shape: Shape) -> Handle {
   require @learner.knows(Origin { site, caller })
+  claim never uses Learner.learn except [Heap.empty_young]
   claim @roots.object(result.slot) is some(object)
     and @has_placed(old self, Origin { site, caller }, shape, object)
   claim if (old self).is_sound() {
@@ -134,6 +146,8 @@ fn Heap.place_any(edit self, origin: Origin, shape: Shape) -> Size {
 // Where this site now puts this caller's objects, apart from its samples.
 pub fn Heap.placement(self, site: Site, caller: Caller) -> Placement {
   require @learner.knows(Origin { site, caller })
+  claim @learner.policies.get(Int(site)) is some(policy)
+    and result == (policy.own_verdict(caller) else policy.evidence.verdict else :young)
 
   @learner.placement(Origin { site, caller })
 }
@@ -142,6 +156,7 @@ pub fn Heap.placement(self, site: Site, caller: Caller) -> Placement {
 // last collected, it's collected too. `allocate` calls this when it needs to.
 pub fn Heap.collect_young(edit self) {
   claim @keeps(old self) and @space.tags.is_empty()
+  claim never uses Learner.learn except [Heap.empty_young]
 
   @empty_young()
   if @space.is_old_due(@roots) { @space.collect_old(edit @roots) }
@@ -150,19 +165,24 @@ pub fn Heap.collect_young(edit self) {
 // Frees every object that no handle leads to.
 pub fn Heap.collect_all(edit self) {
   claim @keeps(old self) and @space.tags.is_empty()
+  claim never uses Learner.learn except [Heap.empty_young]
   claim if (old self).is_sound() { @space.has_no_garbage(@roots) }
 
   @empty_young()
   @space.collect_old(edit @roots)
 }
 
+// Every sample is counted here, so the claim about survivors covers each call that collects.
 fn Heap.empty_young(edit self) {
   claim @learner.follows_from(old @learner) and @learner.has_countdowns_of(old @learner)
   claim @space.tags.is_empty() and @has_sampled(old self, none)
   claim @keeps(old self)
   claim if (old self).is_sound() { @has_counted_survivors(old self) }
 
-  @learner.learn(@space.collect_young(edit @roots))
+  spec tags = @space.tags
+  fates = @space.collect_young(edit @roots)
+  proof same_origins_count_alike(fates, tags)
+  @learner.learn(fates)
 }
 
 pub fn Heap.report(self) -> Report {

@@ -124,3 +124,14 @@ spec fn Heap.has_placed(self, before: Heap, origin: Origin, shape: Shape, object
       @learner.has_countdowns_of(before.learner)
     }
 }
+
+proof fn same_origins_count_alike(fates: [Fate], tags: [Tag]) {
+  require fates.map(fate => fate.origin) == tags.map(tag => tag.origin)
+  claim every origin: Origin {
+    fates.count(fate => fate.origin == origin) == tags.count(tag => tag.origin == origin)
+  }
+
+  claim every site: Site {
+    fates.count(fate => fate.origin.site == site) == tags.count(tag => tag.origin.site == site)
+  }
+}
