@@ -5,6 +5,19 @@
   and README.md gives their defaults.
 - "Lives through collection" is taken to mean the first collection that an object meets, since that
   is when it would be copied to old memory.
+- Should a sample count as a survivor if only a dead old object links to it? It does, since it was
+  copied, even if the same `collect_all` then frees it. So letters that pass through a linked queue
+  stay in old memory and are reported as saved, though they all die. Telling them apart would take a
+  trace of old memory, and placing them young would bring back the copying.
+- Should a heap refuse another heap's handles, sites and callers? It takes them for its own of the
+  same number, so one wrong `release` can leave a good handle reading another object. Refusing them
+  needs a random identity for each heap, and every importer would have to grant `may use Random`.
+- Is "always keeps sending some objects through young memory" meant to cover objects that don't fit
+  there? They aren't sampled, so a site that makes only those keeps its verdict. They could be tagged
+  in old memory, but that would sway where its small objects go.
+- When a site switches, should its callers' earlier verdicts be dropped? They're kept, so that a
+  loader stays old through a run of letters. But then each caller has to notice a change of job for
+  itself, which wasted 166 MB with 1,000 callers, and 1 MB with one.
 
 ## Rules that must always hold
 1. Placement never changes what my program reads. An object that I can still reach has the bytes and
@@ -23,7 +36,7 @@
   neither a saving nor a waste. It's the one exception to rule 3.
 - An object is moved to old memory by the first collection that it survives.
 - A dead object that has been through a collection keeps what it links to alive until a full
-  collection. A sample that's kept in that way counts as a survivor, since it was copied.
+  collection.
 - Sites start young. A caller follows its site until its own samples cross a threshold, and then
   keeps its verdict, even while it's idle, until they cross the other.
 - Samples are judged at the end of a collection, all together, so a batch may exceed `min_samples`.

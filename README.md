@@ -65,7 +65,11 @@ separated from it. Pass a `Settings` to `Heap.new` to change any of these:
 | `seed` | 0 | Seeds the choice of samples. |
 
 Objects that were placed in old memory are still traced by their first collection, but not copied.
-That keeps the dead ones from holding samples alive, and makes the report exact.
+That keeps those that are already dead from holding samples alive, and makes the report exact.
+
+An object that dies after its first collection still keeps what it links to, until a full one. So in
+a linked queue, clear each item's link as it leaves. Otherwise every later item counts as a survivor,
+the site stays in old memory, and the report calls that a saving, since they'd all have been copied.
 
 ## The demo
 demo/ is a mail merge. It loads a million addresses and then writes a letter to each, through the
@@ -105,15 +109,21 @@ claims are in pretenure.stet and proved.stet, and rules.stet defines their terms
   twice.
 - **A switched site keeps sampling.** It never sends more than `2 * sample_interval - 2` objects to
   old memory without sending one that was bound there to young memory as a sample, whoever calls and
-  however it's judged meanwhile. Objects that are too large for young memory are left out.
+  however it's judged meanwhile. Objects larger than `young_bytes` are left out.
 - **Each sample counts once,** for its own site and caller, and as a survivor exactly when its first
-  collection keeps it. Nothing else is counted.
+  young collection keeps it. `collect_all` begins with one of those, and may then free a sample that
+  it has just counted as a survivor. Nothing else is counted.
+
+It's also proved that counting and judging a collection's samples takes steps in proportion to their
+number, however many sites and callers there are. That takes a hash lookup to cost a fixed amount.
 
 The proofs stop short of the following, which are only tested:
 - A call with valid arguments returns, and doesn't panic or loop forever. Random programs are
   compared with a plain list of objects, and test/million.stet runs the merge at full size, a
   million handles and an object of 2 GiB.
-- A young collection keeps no more than it has to, so a dead sample isn't counted as a survivor.
+- A young collection keeps only what a handle or an older object leads to. That object may be dead.
+- Unused sites and callers cost the others no memory, and neither they nor old objects and released
+  handles are gone over at each collection (tests/scale.tests).
 - The report. Copying saved and old space wasted match, to the byte, the same program on a heap that
   doesn't learn. On random programs, all of the report matches a plain collector's, and so does
   which objects are old. That covers when collections run, and what's too large for young memory.

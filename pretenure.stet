@@ -143,7 +143,8 @@ fn Heap.place_any(edit self, origin: Origin, shape: Shape) -> Size {
   }
 }
 
-// Where this site now puts this caller's objects, apart from its samples.
+// Where this site now puts this caller's objects, apart from samples and those that are too large
+// for young memory.
 pub fn Heap.placement(self, site: Site, caller: Caller) -> Placement {
   require @learner.knows(Origin { site, caller })
   claim @learner.policies.get(Int(site)) is some(policy)
@@ -152,8 +153,8 @@ pub fn Heap.placement(self, site: Site, caller: Caller) -> Placement {
   @learner.placement(Origin { site, caller })
 }
 
-// Empties young memory, by copying its survivors to old memory. If that has doubled since it was
-// last collected, it's collected too. `allocate` calls this when it needs to.
+// Empties young memory, by copying its survivors to old memory. If that has grown enough since it
+// was last collected, it's collected too. `allocate` calls this when it needs to.
 pub fn Heap.collect_young(edit self) {
   claim @keeps(old self) and @space.tags.is_empty()
   claim never uses Learner.learn except [Heap.empty_young]

@@ -1,4 +1,4 @@
-import pretenure { Settings }
+import pretenure { Heap, Placement, Settings, Shape }
 import ./jobs { Job }
 
 test "a sample counts once, however many collections it survives" (living: u8, dying: u8) {
@@ -35,4 +35,35 @@ test "callers that take turns are both sampled at about the rate that was asked 
 
   callers = job.finish().sites[0].callers
   expect callers.size == 2 and callers.all(caller => 900 <= caller.tally.samples <= 1100)
+}
+
+// These two show what NOTES.md asks the owner about dead objects in old memory.
+test "a sample that only a dead old object links to counts as a survivor, though it's then freed" {
+  var heap = Heap.new(Settings { sample_interval: 1 })
+  (trays, letters, caller) =
+    (heap.add_site("tray"), heap.add_site("letter"), heap.add_caller("write"))
+  tray = heap.allocate(trays, caller, Shape { links: 1 })
+  heap.collect_all()
+  letter = heap.allocate(letters, caller, Shape {})
+  heap.set_link(tray, 0, letter)
+  for object in take [tray, letter] { heap.release(object) }
+  heap.collect_all()
+  expect heap.report().sites[1].tally.survivors == 1 and heap.report().old_bytes == 0
+}
+
+test "letters that pass through a linked queue look long-lived, unless each one's link is cleared" {
+  is_cleared = each(true, false)
+  var heap = Heap.new(Settings { young_bytes: 4096, sample_interval: 4 })
+  (site, caller) = (heap.add_site("letter"), heap.add_caller("write"))
+  var last = heap.allocate(site, caller, Shape { links: 1 })
+  for _ in 0..5000 {
+    letter = heap.allocate(site, caller, Shape { links: 1 })
+    heap.set_link(last, 0, letter)
+    if is_cleared { heap.clear_link(last, 0) }
+    heap.release(replace(edit last, letter))
+  }
+
+  heap.release(last)
+  expect heap.placement(site, caller) == if is_cleared { Placement.young } else { :old }
+  expect heap.report().totals.wasted_bytes == 0
 }
