@@ -122,8 +122,8 @@ The proofs stop short of the following, which are only tested:
   compared with a plain list of objects, and test/million.stet runs the merge at full size, a
   million handles and an object of 2 GiB.
 - A young collection keeps only what a handle or an older object leads to. That object may be dead.
-- Unused sites and callers cost the others no memory, and neither they nor old objects and released
-  handles are gone over at each collection (tests/scale.tests).
+- Unused sites and callers cost the others no memory, and the time that `allocate` spends collecting
+  stays in proportion to what's allocated, whatever the heap has been through (tests/scale.tests).
 - The report. Copying saved and old space wasted match, to the byte, the same program on a heap that
   doesn't learn. On random programs, all of the report matches a plain collector's, and so does
   which objects are old. That covers when collections run, and what's too large for young memory.
