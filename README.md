@@ -114,9 +114,6 @@ claims are in pretenure.stet and proved.stet, and rules.stet defines their terms
   young collection keeps it. `collect_all` begins with one of those, and may then free a sample that
   it has just counted as a survivor. Nothing else is counted.
 
-It's also proved that counting and judging a collection's samples takes steps in proportion to their
-number, however many sites and callers there are. That takes a hash lookup to cost a fixed amount.
-
 The proofs stop short of the following, which are only tested:
 - A call with valid arguments returns, and doesn't panic or loop forever. Random programs are
   compared with a plain list of objects, and test/million.stet runs the merge at full size, a

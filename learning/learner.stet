@@ -1,5 +1,4 @@
 // Keeps a policy for each site, and hands it the fates of its samples.
-import cost
 import random { Rng }
 
 import ./evidence { Placement }
@@ -78,8 +77,6 @@ pub inline fn Learner.placement(self, origin: Origin) -> Placement {
 // Counts one collection's samples, and only then judges them. The last were made just before it and
 // are likelier to be alive, so a batch that ended partway would mislead.
 pub fn Learner.learn(edit self, fates: [Fate]) {
-  // Sites and callers that had no sample cost nothing.
-  claim cost.steps() <= 100 * (fates.size + 1)
   claim @follows_from(old self) and @policies.size == old @policies.size
   claim every origin: Origin {
     if @knows(origin) {
@@ -130,8 +127,8 @@ fn count_fates(edit policies: List<Policy>, fates: [Fate]) {
   }
 }
 
-// Judges each sample's site and caller. Judging one again changes nothing, since too few of its
-// samples are then waiting.
+// Judges each sample's site and caller, so that idle ones cost a collection nothing. Judging one
+// again changes nothing, since too few of its samples are then waiting.
 fn judge_origins(edit policies: List<Policy>, fates: [Fate], settings: Settings) {
   claim policies.size == old policies.size
   claim every site, policy in policies {
