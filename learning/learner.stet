@@ -61,6 +61,8 @@ pub inline fn Learner.skip(edit self, site: Site, placement: Placement) -> Bool 
 }
 
 pub fn Learner.route(edit self, origin: Origin) -> Route {
+  claim if @settings.learns { @has_counted_down(old self, origin.site, @placement(origin)) }
+
   if @settings.learns {
     @policies[Int(origin.site)].route(origin.caller, edit @rng)
   } else {
