@@ -16,6 +16,8 @@ pub type PlainSite {
   pub readonly switches: Int = 0,
   pub readonly batch: Batch = Batch {},
   pub readonly callers: Map<Int, Batch> = Map(),
+  // For each verdict, the callers and fates of the samples that wait in its group's batch.
+  groups: [List<(Int, Bool)>; 2] = [[], []],
   // How many objects with each placement go by before the next sample.
   gaps: [Int; 2] = [0, 0],
 }
@@ -44,6 +46,7 @@ pub fn PlainSite.route(edit self, caller: Int, settings: Settings, edit rng: Rng
 pub fn PlainSite.count(edit self, caller: Int, survived: Bool) {
   @batch.count(survived)
   @callers.get_or_insert(caller, Batch {}).count(survived)
+  if @callers[caller].verdict is some(group) { @groups[Int(group)].push((caller, survived)) }
 }
 
 fn Batch.count(edit self, survived: Bool) {
@@ -56,13 +59,36 @@ pub fn PlainSite.judge(edit self, settings: Settings) {
   before = @usual_placement()
   @batch.judge(settings)
   @switches += Int(@usual_placement() != before)
-  for _, edit batch in @callers { batch.judge(settings) }
+
+  old_group = @groups[Int(Placement.old)]
+  young_group = @groups[Int(Placement.young)]
+  turns_young = called_for(old_group.map(sample => sample.1), settings) == some(Placement.young)
+  turns_old = called_for(young_group.map(sample => sample.1), settings) == some(Placement.old)
+  for caller, edit own in @callers {
+    if own.fates.size >= settings.min_samples {
+      own.judge(settings)
+    } else if own.verdict == some(Placement.old) {
+      if turns_young and old_group.has((caller, false)) { own.verdict = :young }
+    } else if own.verdict == some(Placement.young) {
+      if turns_old and young_group.has((caller, true)) { own.verdict = :old }
+    }
+  }
+
+  for edit group in @groups {
+    if group.size >= settings.min_samples { group.clear() }
+  }
 }
 
 fn Batch.judge(edit self, settings: Settings) {
   if @fates.size < settings.min_samples { return }
-  survivors = @fates.count(survived => survived)
-  if 100 * survivors >= settings.old_percent * @fates.size { @verdict = :old }
-  if 100 * survivors < settings.young_percent * @fates.size { @verdict = :young }
+  @verdict = called_for(@fates, settings) else @verdict
   @fates.clear()
+}
+
+fn called_for(fates: [Bool], settings: Settings) -> Placement? {
+  if fates.size < settings.min_samples { return none }
+  survivors = fates.count(survived => survived)
+  if 100 * survivors >= settings.old_percent * fates.size { return :old }
+  if 100 * survivors < settings.young_percent * fates.size { return :young }
+  none
 }
