@@ -15,21 +15,20 @@
 - Is "always keeps sending some objects through young memory" meant to cover objects that don't fit
   there? They aren't sampled, so a site that makes only those keeps its verdict. They could be tagged
   in old memory, but that would sway where its small objects go.
-- When a site switches, should its callers' earlier verdicts be dropped? They're kept, so that a
-  loader stays old through a run of letters. But then each caller has to notice a change of job for
-  itself, which wasted 166 MB with 1,000 callers, and 1 MB with one.
 
 ## Rules that must always hold
 1. Placement never changes what my program reads. An object that I can still reach has the bytes and
    links that I last gave it, wherever it was placed and however often it has moved.
-2. A site switches only after enough of its samples cross the threshold. So does a caller that is
-   treated separately.
+2. A site switches only after enough of its samples cross the threshold, and a caller only after
+   enough of the site's, its own or its group's do.
 3. A switched site always keeps sending some objects through young memory, so that it switches back
    when my job changes.
 4. Each sampled object counts once, however many collections it survives.
 5. The report is honest. Copying saved is what a heap that doesn't learn would have copied besides,
    and old space wasted is what such a heap would never have put in old memory.
 6. A full collection gives back the space of every object that I can't reach.
+7. A caller whose samples have all survived never loses its own verdict of old because other
+   callers' objects die.
 
 ## Other rules
 - An object that's larger than young memory always starts in old memory. It's never sampled, and is
@@ -38,7 +37,9 @@
 - A dead object that has been through a collection keeps what it links to alive until a full
   collection.
 - Sites start young. A caller follows its site until its own samples cross a threshold, and then
-  keeps its verdict, even while it's idle, until they cross the other.
+  keeps its verdict, even while it's idle, until its own samples or its group's change it.
+- A sample stays in its group's batch until that's spent. So it can move a caller that has since gone
+  idle, or that has left the group and come back.
 - Samples are judged at the end of a collection, all together, so a batch may exceed `min_samples`.
 - The bound on the gap between samples is for all of a site's old-bound objects together. Among its
   callers, the samples fall at random.

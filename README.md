@@ -52,13 +52,31 @@ that object.
 Some of each site's objects are sampled: they go to young memory, tagged with their site and caller.
 The next collection counts whether each survived. A site that has enough new samples is then judged
 on them, and so is each of its callers. A caller whose verdict is the opposite of the site's is
-separated from it. Pass a `Settings` to `Heap.new` to change any of these:
+separated from it.
+
+With many callers, each has few samples, so they also pool them. At each site, the callers whose own
+verdict is old form one group, and those whose own verdict is young form another. A caller with no
+verdict is in neither.
+- A sample also joins the batch of the group that its caller was in as that collection began.
+- When a collection ends with at least `min_samples` in a batch, it's judged by the same thresholds,
+  and is then spent whatever it showed.
+- If the old group's batch calls for young, each caller that had a sample die in it gets the verdict
+  young. If the young group's calls for old, each that had a sample survive in it gets old.
+- That leaves out a caller that wasn't in the group as the collection began, and one that has enough
+  samples of its own to be judged then. A caller that's moved keeps its own waiting samples.
+
+So a caller with no sample in a batch keeps its verdict, and a loader stays old through other
+callers' letters. When 1,000 callers turn from addresses to letters together, 10 MB is wasted before
+they've all switched. If too few of a group change job for its batch to cross, each of those has to
+notice by its own samples.
+
+Pass a `Settings` to `Heap.new` to change any of these:
 
 | Setting | Default | Meaning |
 |-|-|-|
 | `young_bytes` | 1 MiB | A young collection runs each time this much is allocated, wherever it was placed. |
 | `sample_interval` | 64 | About one object in this many is sampled. |
-| `min_samples` | 100 | How many new samples are enough. |
+| `min_samples` | 100 | How many new samples are enough, for a site, a caller or a group. |
 | `old_percent` | 90 | Switch to old memory if at least this share survived. |
 | `young_percent` | 60 | Switch back if less than this share did. It can't be above `old_percent`. |
 | `learns` | true | False makes an ordinary generational heap, for comparison. |

@@ -1,4 +1,4 @@
-// What the samples of one site, or of one caller at a site, say about where its objects belong.
+// What the samples of a site, or of a caller or a group there, say about where its objects belong.
 import ./tally { Tally }
 import ../origin { Fate }
 import ../settings { Settings }
@@ -49,8 +49,13 @@ pub spec fn Evidence.calls_for(self, placement: Placement, settings: Settings) -
   }
 }
 
-// If there are enough recent samples, judges them and starts a new batch.
-pub fn Evidence.judge(edit self, settings: Settings) {
+pub fn Evidence.has_enough(self, settings: Settings) -> Bool {
+  @recent.samples >= settings.min_samples
+}
+
+// If there are enough recent samples, judges them and starts a new batch. Returns the placement
+// whose threshold they crossed, if any.
+pub fn Evidence.judge(edit self, settings: Settings) -> ignorable Placement? {
   spec batch = old @recent
   spec is_enough = batch.samples >= settings.min_samples
 
@@ -72,12 +77,16 @@ pub fn Evidence.judge(edit self, settings: Settings) {
   claim if is_enough and batch.survivors == 0 { @verdict == some(Placement.young) }
   claim if is_enough and batch.survivors == batch.samples { @verdict == some(Placement.old) }
 
-  if @recent.samples < settings.min_samples { return }
+  if not @has_enough(settings) { return none }
   percent = 100 * @recent.survivors / @recent.samples
-  if percent >= settings.old_percent { @verdict = :old }
-  if percent < settings.young_percent { @verdict = :young }
   @recent = Tally.new()
+  if settings.young_percent <= percent < settings.old_percent { return none }
+  @verdict = if percent >= settings.old_percent { Placement.old } else { :young }
+  @verdict
 }
+
+// Takes a verdict that a group's samples called for. Its own samples go on waiting.
+pub fn Evidence.adopt(edit self, verdict: Placement) { @verdict = verdict }
 
 // Whether this is what `before` should become, given the samples that its total has gained. They
 // join those that were waiting, and if that makes enough, they're all judged together.

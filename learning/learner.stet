@@ -100,6 +100,7 @@ pub fn Learner.learn(edit self, fates: [Fate]) {
 
   count_fates(edit @policies, fates)
   spec unjudged = @policies
+  judge_groups(edit @policies, fates, @settings)
   judge_origins(edit @policies, fates, @settings)
   prove every site, policy in @policies {
     policy.follows_from((old @policies)[site], @settings)
@@ -127,6 +128,11 @@ fn count_fates(edit policies: List<Policy>, fates: [Fate]) {
       one_more_fate((old policies)[site], before[site], policy, site, fates[..done], fates[done])
     }
   }
+}
+
+// Only a site that has had a sample can have a group with enough waiting.
+fn judge_groups(edit policies: List<Policy>, fates: [Fate], settings: Settings) {
+  for Fate { origin, .. } in fates { policies[Int(origin.site)].judge_groups(settings) }
 }
 
 // Judges each sample's site and caller, so that idle ones cost a collection nothing. Judging one

@@ -1,11 +1,12 @@
 // Where one site's objects go. The site is judged on all of its samples, and each caller on its
-// own. A caller follows the site unless its own verdict is the opposite, and then the site is
-// mixed.
+// own and its group's. A caller follows the site unless its own verdict is the opposite, and then
+// the site is mixed.
 import random { Rng }
 
 import ./caller_set { CallerSet }
 import ./countdown { Countdown }
 import ./evidence { Evidence, Placement }
+import ./group { Group }
 import ../origin { Caller, Fate }
 import ../settings { Positive, Settings }
 
@@ -15,6 +16,8 @@ pub type Route = young | sample | old
 pub type Policy {
   pub readonly evidence: Evidence = Evidence.new(),
   pub readonly callers: Map<Caller, Evidence> = Map(),
+  pub readonly old_group: Group = Group.new(:old),
+  pub readonly young_group: Group = Group.new(:young),
   // The site's verdict, or young if it has none.
   pub readonly placement: Placement = :young,
   // The callers whose verdict is the opposite, and those whose verdict is the same. The two change
@@ -106,13 +109,54 @@ pub fn Policy.route(edit self, caller: Caller, edit rng: Rng) -> Route {
   }
 }
 
-// Counts one sample, for the site and for its caller.
+// Counts one sample, for the site, for its caller and for that caller's group.
 pub fn Policy.count(edit self, caller: Caller, survived: Bool) {
   claim @is_one_more_than(old self, caller, survived)
   claim every other: Caller { @placement_for(other) == (old self).placement_for(other) }
 
   @evidence.count(survived)
-  @callers.get_or_insert(caller, Evidence.new()).count(survived)
+  edit own = @callers.get_or_insert(caller, Evidence.new())
+  own.count(survived)
+  match own.verdict {
+    some(:old) => @old_group.count(caller, survived)
+    some(:young) => @young_group.count(caller, survived)
+    none => {}
+  }
+}
+
+// Judges both groups. This comes before `judge`, while the callers have the verdicts that they had
+// as the collection began, and their own samples are still waiting.
+pub fn Policy.judge_groups(edit self, settings: Settings) {
+  if not (@old_group.evidence.has_enough(settings) or @young_group.evidence.has_enough(settings)) {
+    return
+  }
+
+  // Both are chosen before anyone moves, so that one group can't send back whom the other has sent.
+  to_young = @movable(@old_group.judge(settings), :old, settings)
+  to_old = @movable(@young_group.judge(settings), :young, settings)
+  @move(to_young, :young)
+  @move(to_old, :old)
+}
+
+// Those of these callers that are still in that group, and aren't about to go by their own samples.
+fn Policy.movable(
+  self,
+  dissenters: Set<Caller>,
+  group: Placement,
+  settings: Settings,
+) -> List<Caller> {
+  dissenters.keys().filter(caller => {
+    own = @callers[caller]
+    own.verdict == some(group) and not own.has_enough(settings)
+  })
+}
+
+fn Policy.move(edit self, callers: [Caller], verdict: Placement) {
+  for caller in callers {
+    @callers[caller].adopt(verdict)
+    @separated.set(caller, verdict != @placement)
+    @agreeing.set(caller, verdict == @placement)
+  }
 }
 
 // Judges the site, and this one of its callers.

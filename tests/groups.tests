@@ -1,10 +1,129 @@
 // Callers with the same verdict pool their evidence, so that they notice a change of job together.
-import pretenure { Caller, Settings }
+import pretenure { Caller, Handle, Heap, Settings, Shape, Site, Tally }
 import random
 
 import ./jobs { Job, object_size }
 import ./model { Few }
 import ./plain_site { PlainSite }
+
+type Name = a | b | c | d | e
+
+// One site and five callers, where every object is a sample and four samples are enough.
+unique type Office { heap: Heap, site: Site, callers: List<Caller>, held: List<Handle> }
+
+fn Office.new() -> Office {
+  var heap = Heap.new(Settings { sample_interval: 1, min_samples: 4 })
+  site = heap.add_site("site")
+  callers = Name.all.map(name => heap.add_caller(name.name))
+  Office { heap, site, callers, held: [] }
+}
+
+// The site and all but E have the verdict old.
+fn Office.loaded() -> Office {
+  var office = Office.new()
+  office.round(living: "aaaa bbbb cccc dddd")
+  expect office.old_ones() == "site a b c d e"
+  office
+}
+
+// Each letter is one object that's made by that caller.
+fn Office.round(edit self, living: Str = "", dying: Str = "") {
+  for name in Name.all {
+    caller = @callers[Int(name)]
+    for _ in 0..living.count(name.name) {
+      @held.push(@heap.allocate(@site, caller, Shape { bytes: 8 }))
+    }
+
+    for _ in 0..dying.count(name.name) {
+      @heap.release(@heap.allocate(@site, caller, Shape { bytes: 8 }))
+    }
+  }
+
+  @heap.collect_young()
+}
+
+// Those whose placement is old. A caller with no verdict follows the site.
+fn Office.old_ones(self) -> Text {
+  var names = List<Text>()
+  if @heap.report().sites[0].placement == :old { names.push("site") }
+  for name in Name.all {
+    if @heap.placement(@site, @callers[Int(name)]) == :old { names.push(name.name) }
+  }
+
+  names.join(" ")
+}
+
+fn Office.finish(take self) -> Tally {
+  Office { heap, held, .. } = take self
+  var finished = heap
+  for object in take held { finished.release(object) }
+  finished.report().sites[0].tally
+}
+
+test "a group's samples wait until there are enough, and then move those who had one die" {
+  var office = Office.loaded()
+  office.round(dying: "a b c")
+  expect office.old_ones() == "site a b c d e"
+  office.round(dying: "a")
+  expect office.old_ones() == "d"
+  tally = office.finish()
+  expect tally.samples == 20 and tally.survivors == 16
+}
+
+test "a batch that doesn't cross is spent, and one that does spares those whose samples lived" {
+  var office = Office.loaded()
+  office.round(living: "ccc", dying: "a b")
+  expect office.old_ones() == "site a b c d e"
+  office.round(living: "cc", dying: "a b")
+  expect office.old_ones() == "c d"
+  _ = office.finish()
+}
+
+test "a caller that has enough samples of its own goes by those alone" {
+  var office = Office.loaded()
+  office.round(living: "aaa", dying: "a bb cc")
+  expect office.old_ones() == "a d"
+  _ = office.finish()
+}
+
+test "a sample joins only the group that its caller was in as the collection began" {
+  var office = Office.loaded()
+  office.round(dying: "a eee")
+  expect office.old_ones() == "a b c d"
+  office.round(living: "e".repeat(96), dying: "bb c")
+  expect office.old_ones() == "site d e"
+  _ = office.finish()
+}
+
+test "the young group's batch moves those who had a sample survive" {
+  var office = Office.new()
+  office.round(dying: "aaaa bbbb cccc dddd")
+  office.round(living: "aaa bbb ccc", dying: "d")
+  expect office.old_ones() == "site a b c e"
+  _ = office.finish()
+}
+
+test "a caller's own samples go on waiting when its group moves it" {
+  var office = Office.loaded()
+  office.round(dying: "aa bb")
+  expect office.old_ones() == "c d"
+  office.round(living: "aaaa")
+  expect office.old_ones() == "site c d e"
+  _ = office.finish()
+}
+
+test "a caller that one group moves isn't moved back by the other in the same collection" {
+  var office = Office.new()
+  office.round(living: "cccc", dying: "aaaa bbbb dddd")
+  office.round(living: "aaa", dying: "b")
+
+  // A goes old by its own samples, and leaves the last of them waiting in the young group's batch.
+  office.round(living: "a")
+  expect office.old_ones() == "a c"
+  office.round(living: "ddd", dying: "a ccc")
+  expect office.old_ones() == "d"
+  _ = office.finish()
+}
 
 type CrowdSize = Int where 1 <= it <= 100
 
