@@ -122,15 +122,17 @@ claims are in pretenure.stet and proved.stet, and rules.stet defines their terms
 - **A full collection frees all that can't be reached.** After `collect_all`, old memory has only
   objects that a handle leads to, with no gaps between them.
 - **A site switches only on enough samples.** A site's objects, or one caller's there, switch only
-  when the site or that caller has at least `min_samples` new samples and they cross the threshold.
-  When a site's or a caller's own samples do cross it, it gets that placement. No sample is judged
-  twice.
+  when the site, that caller or its group has at least `min_samples` new samples and they cross the
+  threshold. When a site's or a caller's own samples do cross it, it gets that placement. A group's
+  batch moves just the callers that "How it learns" says. No site, caller or group is judged on a
+  sample twice.
 - **A switched site keeps sampling.** It never sends more than `2 * sample_interval - 2` objects to
   old memory without sending one that was bound there to young memory as a sample, whoever calls and
   however it's judged meanwhile. Objects larger than `young_bytes` are left out.
-- **Each sample counts once,** for its own site and caller, and as a survivor exactly when its first
-  young collection keeps it. `collect_all` begins with one of those, and may then free a sample that
-  it has just counted as a survivor. Nothing else is counted.
+- **Each sample counts once,** for its own site, its caller and any group that the caller was in,
+  and as a survivor exactly when its first young collection keeps it. `collect_all` begins with one
+  of those, and may then free a sample that it has just counted as a survivor. Nothing else is
+  counted.
 
 The proofs stop short of the following, which are only tested:
 - A call with valid arguments returns, and doesn't panic or loop forever. Random programs are
@@ -144,7 +146,8 @@ The proofs stop short of the following, which are only tested:
   which objects are old. That covers when collections run, and what's too large for young memory.
   test/mailings.stet checks the totals for the day's first four mailings at full size.
 - About one object in `sample_interval` is sampled, a change of job is noticed, and a mixed site's
-  callers are separated.
+  callers are separated. Many callers notice a change together, at the cost of a few samples each
+  (tests/groups.tests, and test/crowd.stet at full size).
 - The example above runs in another project, where a forgotten or released handle doesn't compile
   (test/importing.sh).
 

@@ -52,7 +52,7 @@ pub unique type Heap {
     if (old self).is_sound() { @is_sound() }
   }
   // Whatever is called, a verdict changes only when enough new samples cross a threshold, and then
-  // it always does. No sample is judged twice.
+  // it always does. No site, caller or group is judged on a sample twice.
   claim every pub method except [bytes] { @learner.follows_from(old @learner) }
   claim every pub method except [bytes] { @learner.switched_only_on_evidence(old @learner) }
   // Only `allocate` takes a sample or brings the next one closer. So a collection counts each

@@ -68,6 +68,10 @@ pub fn Evidence.judge(edit self, settings: Settings) -> ignorable Placement? {
       old @verdict
     }
 
+  claim every placement: Placement {
+    (result == some(placement)) == (old self).calls_for(placement, settings)
+  }
+
   // No sample is judged twice, and none is dropped before it's judged.
   claim if is_enough { @recent.samples == 0 } else { @recent == batch }
   claim @total == old @total
@@ -86,14 +90,35 @@ pub fn Evidence.judge(edit self, settings: Settings) -> ignorable Placement? {
 }
 
 // Takes a verdict that a group's samples called for. Its own samples go on waiting.
-pub fn Evidence.adopt(edit self, verdict: Placement) { @verdict = verdict }
+pub fn Evidence.adopt(edit self, verdict: Placement) {
+  claim @verdict == some(verdict) and @has_samples_of(old self)
+
+  @verdict = verdict
+}
+
+pub spec fn Evidence.has_samples_of(self, before: Evidence) -> Bool {
+  @total == before.total and @recent == before.recent
+}
+
+// How many of its samples spoke for this placement, by living or by dying.
+pub spec fn Evidence.votes_for(self, placement: Placement) -> Int {
+  if placement == :old { @total.survivors } else { @total.samples - @total.survivors }
+}
 
 // Whether this is what `before` should become, given the samples that its total has gained. They
-// join those that were waiting, and if that makes enough, they're all judged together.
-pub spec fn Evidence.follows_from(self, before: Evidence, settings: Settings) -> Bool {
+// join those that were waiting, and if that makes enough, they're all judged together. If it
+// doesn't, a caller takes any verdict that its group has `offered`.
+pub spec fn Evidence.follows_from(
+  self,
+  before: Evidence,
+  settings: Settings,
+  offered: Placement?,
+) -> Bool {
   (samples, survivors) = @batch_since(before)
   if samples < settings.min_samples {
-    @recent.samples == samples and @recent.survivors == survivors and @verdict == before.verdict
+    @recent.samples == samples
+      and @recent.survivors == survivors
+      and @verdict == (offered else before.verdict)
   } else if @has_crossed(before, :old, settings) {
     @recent.samples == 0 and @verdict == some(Placement.old)
   } else if @has_crossed(before, :young, settings) {
@@ -117,6 +142,14 @@ pub spec fn Evidence.has_crossed(
   }
 }
 
+pub spec fn Evidence.samples_since(self, before: Evidence) -> Int {
+  @total.samples - before.total.samples
+}
+
+pub spec fn Evidence.has_filled_batch(self, before: Evidence, settings: Settings) -> Bool {
+  @batch_since(before).0 >= settings.min_samples
+}
+
 spec fn Evidence.batch_since(self, before: Evidence) -> (Int, Int) {
   (
     before.recent.samples + @total.samples - before.total.samples,
@@ -128,6 +161,8 @@ spec fn Evidence.batch_since(self, before: Evidence) -> (Int, Int) {
 pub spec fn Evidence.adds_to(self, before: Evidence) -> Bool {
   @recent.samples - before.recent.samples == @total.samples - before.total.samples
     and @recent.survivors - before.recent.survivors == @total.survivors - before.total.survivors
+    and @votes_for(:old) >= before.votes_for(:old)
+    and @votes_for(:young) >= before.votes_for(:young)
     and @verdict == before.verdict
 }
 
@@ -138,7 +173,7 @@ pub spec fn Evidence.has_gained(self, before: Evidence, fates: [Fate]) -> Bool {
 }
 
 pub spec fn Evidence.is_judgment_of(self, before: Evidence, settings: Settings) -> Bool {
-  @total == before.total and @follows_from(before, settings)
+  @total == before.total and @follows_from(before, settings, none)
 }
 
 // Whether this is `before` once it has been judged, or if it had no new samples, left alone.

@@ -2,7 +2,7 @@
 import random { Rng }
 
 import ./evidence { Placement }
-import ./policy { Policy, Route, judging_follows }
+import ./policy { Policy, Route, judging_follows, one_more_is_added, one_more_is_counted }
 import ../origin { Caller, Fate, Origin, Site }
 import ../report { CallerReport, SiteReport }
 import ../settings { Settings }
@@ -99,16 +99,27 @@ pub fn Learner.learn(edit self, fates: [Fate]) {
   }
 
   count_fates(edit @policies, fates)
-  spec unjudged = @policies
+  spec counted = @policies
   judge_groups(edit @policies, fates, @settings)
+  spec pooled = @policies
   judge_origins(edit @policies, fates, @settings)
   prove every site, policy in @policies {
     policy.follows_from((old @policies)[site], @settings)
       and policy.has_counted((old @policies)[site], site, fates)
       and policy.is_judged(@settings)
   } by {
-    judging_follows((old @policies)[site], unjudged[site], policy, site, fates, @settings)
+    judging_follows(
+      (old @policies)[site],
+      counted[site],
+      pooled[site],
+      policy,
+      site,
+      fates,
+      @settings,
+    )
   }
+
+  proof shares_are_counts(old @policies, @policies, fates)
 }
 
 fn count_fates(edit policies: List<Policy>, fates: [Fate]) {
@@ -132,7 +143,32 @@ fn count_fates(edit policies: List<Policy>, fates: [Fate]) {
 
 // Only a site that has had a sample can have a group with enough waiting.
 fn judge_groups(edit policies: List<Policy>, fates: [Fate], settings: Settings) {
-  for Fate { origin, .. } in fates { policies[Int(origin.site)].judge_groups(settings) }
+  claim policies.size == old policies.size
+  claim every site, policy in policies {
+    policy.has_judged_groups((old policies)[site], site, fates, settings)
+  }
+
+  for done, Fate { origin, .. } in fates {
+    invariant every site, policy in policies {
+      policy.has_judged_groups((old policies)[site], site, fates[..done], settings)
+    }
+
+    spec before = policies
+    policies[Int(origin.site)].judge_groups(settings)
+    prove every site, policy in policies {
+      policy.has_judged_groups((old policies)[site], site, fates[..done + 1], settings)
+    } by {
+      one_more_group_judgment(
+        (old policies)[site],
+        before[site],
+        policy,
+        site,
+        fates[..done],
+        fates[done],
+        settings,
+      )
+    }
+  }
 }
 
 // Judges each sample's site and caller, so that idle ones cost a collection nothing. Judging one
@@ -188,6 +224,49 @@ proof fn one_more_fate(
   }
 
   claim has_added(after, first, site, fates + [fate])
+
+  if Int(fate.origin.site) == site {
+    one_more_is_added(first, before, after, fate)
+    one_more_is_counted(first, before, after, site, fates, fate)
+  }
+}
+
+proof fn shares_are_counts(before: [Policy], after: [Policy], fates: [Fate]) {
+  require after.size == before.size
+  require every site, policy in after { policy.has_counted(before[site], site, fates) }
+  claim every site: Site {
+    if Int(site) < after.size {
+      after[Int(site)].evidence.samples_since(before[Int(site)].evidence)
+        == fates.count(fate => fate.origin.site == site)
+    }
+  }
+
+  claim every origin: Origin {
+    if Int(origin.site) < after.size {
+      after[Int(origin.site)].evidence_of(origin.caller)
+          .samples_since(before[Int(origin.site)].evidence_of(origin.caller))
+        == fates.count(fate => fate.origin == origin)
+    }
+  }
+}
+
+proof fn one_more_group_judgment(
+  first: Policy,
+  before: Policy,
+  after: Policy,
+  site: Int,
+  fates: [Fate],
+  fate: Fate,
+  settings: Settings,
+) {
+  require before.has_judged_groups(first, site, fates, settings)
+  require if Int(fate.origin.site) == site {
+    after.is_group_judgment_of(before, settings)
+  } else {
+    identical(after, before)
+  }
+
+  claim after.has_judged_groups(first, site, fates + [fate], settings)
 }
 
 proof fn one_more_judgment(
@@ -261,8 +340,8 @@ pub spec fn Learner.site_samples(self, site: Site) -> Int {
   if @policies.get(Int(site)) is some(policy) { policy.evidence.total.samples } else { 0 }
 }
 
-// Whether nobody's placement has changed, unless the site's samples or the caller's own call for
-// it.
+// Whether nobody's placement has changed, unless the site's samples, the caller's own or its
+// group's call for it.
 pub spec fn Learner.switched_only_on_evidence(self, before: Learner) -> Bool {
   @policies.size >= before.policies.size and every site, earlier in before.policies {
     policy = @policies[site]
@@ -271,6 +350,7 @@ pub spec fn Learner.switched_only_on_evidence(self, before: Learner) -> Bool {
       placement == earlier.placement_for(caller)
         or policy.evidence.has_crossed(earlier.evidence, placement, @settings)
         or policy.evidence_of(caller).has_crossed(earlier.evidence_of(caller), placement, @settings)
+        or policy.group_offer(earlier, caller, @settings) == some(placement)
     }
   }
 }

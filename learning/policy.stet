@@ -35,6 +35,7 @@ pub type Policy {
     @separated.contains(caller) == (@own_verdict(caller) == some(@placement.opposite()))
       and @agreeing.contains(caller) == (@own_verdict(caller) == some(@placement))
   }
+  claim @old_group.placement == :old and @young_group.placement == :young
 
 pub fn Policy.new(sample_interval: Positive) -> Policy {
   claim every caller: Caller { result.placement_for(caller) == :young }
@@ -58,21 +59,82 @@ pub spec fn Policy.evidence_of(self, caller: Caller) -> Evidence {
   @callers.get(caller) else Evidence.new()
 }
 
-// Whether the evidence of the site, and of each caller, follows from what it was.
+pub spec fn Policy.group(self, verdict: Placement) -> Group {
+  if verdict == :old { @old_group } else { @young_group }
+}
+
+// Whether a sample of this caller's went against a group's verdict, and was either waiting in that
+// group's batch or has joined it since.
+spec fn Policy.has_dissented(self, before: Policy, caller: Caller, verdict: Placement) -> Bool {
+  other = verdict.opposite()
+  before.group(verdict).dissenters.has(caller)
+    or (before.own_verdict(caller) == some(verdict)
+      and @evidence_of(caller).votes_for(other) > before.evidence_of(caller).votes_for(other))
+}
+
+// The other verdict, if the group that this caller was in has had enough samples cross its
+// threshold, and one of those that did so was the caller's.
+pub spec fn Policy.group_offer(
+  self,
+  before: Policy,
+  caller: Caller,
+  settings: Settings,
+) -> Placement? {
+  verdict = try before.own_verdict(caller)
+  has_crossed = @group(verdict).evidence
+    .has_crossed(before.group(verdict).evidence, verdict.opposite(), settings)
+  if has_crossed and @has_dissented(before, caller, verdict) { verdict.opposite() } else { none }
+}
+
+// Whether the evidence of the site, and of each caller and group, follows from what it was.
 pub spec fn Policy.follows_from(self, before: Policy, settings: Settings) -> Bool {
-  @evidence.follows_from(before.evidence, settings) and every caller: Caller {
-    @evidence_of(caller).follows_from(before.evidence_of(caller), settings)
-  }
+  @evidence.follows_from(before.evidence, settings, none)
+    and @group_follows_from(before, :old, settings)
+    and @group_follows_from(before, :young, settings)
+    and every caller: Caller {
+      @evidence_of(caller)
+        .follows_from(before.evidence_of(caller), settings, @group_offer(before, caller, settings))
+    }
+}
+
+// A group gains no more samples than its site, and forgets its dissenters when its batch is spent.
+spec fn Policy.group_follows_from(
+  self,
+  before: Policy,
+  verdict: Placement,
+  settings: Settings,
+) -> Bool {
+  (pooled, earlier) = (@group(verdict).evidence, before.group(verdict).evidence)
+  pooled.follows_from(earlier, settings, none)
+    and pooled.samples_since(earlier) <= @evidence.samples_since(before.evidence)
+    and every caller: Caller {
+      @group(verdict).dissenters.has(caller)
+        == (@has_dissented(before, caller, verdict)
+          and not pooled.has_filled_batch(earlier, settings))
+    }
 }
 
 pub spec fn Policy.adds_to(self, before: Policy) -> Bool {
   @evidence.adds_to(before.evidence)
+    and @group_adds_to(before, :old)
+    and @group_adds_to(before, :young)
     and every caller: Caller { @evidence_of(caller).adds_to(before.evidence_of(caller)) }
 }
 
-// Whether too few samples are waiting for the site, or any caller, to be judged.
+spec fn Policy.group_adds_to(self, before: Policy, verdict: Placement) -> Bool {
+  (pooled, earlier) = (@group(verdict).evidence, before.group(verdict).evidence)
+  pooled.adds_to(earlier)
+    and pooled.samples_since(earlier) <= @evidence.samples_since(before.evidence)
+    and every caller: Caller {
+      @group(verdict).dissenters.has(caller) == @has_dissented(before, caller, verdict)
+    }
+}
+
+// Whether too few samples are waiting for the site, or any caller or group, to be judged.
 pub spec fn Policy.is_judged(self, settings: Settings) -> Bool {
   @evidence.recent.samples < settings.min_samples
+    and @old_group.evidence.recent.samples < settings.min_samples
+    and @young_group.evidence.recent.samples < settings.min_samples
     and every caller: Caller { @evidence_of(caller).recent.samples < settings.min_samples }
 }
 
@@ -127,6 +189,8 @@ pub fn Policy.count(edit self, caller: Caller, survived: Bool) {
 // Judges both groups. This comes before `judge`, while the callers have the verdicts that they had
 // as the collection began, and their own samples are still waiting.
 pub fn Policy.judge_groups(edit self, settings: Settings) {
+  claim @is_group_judgment_of(old self, settings)
+
   if not (@old_group.evidence.has_enough(settings) or @young_group.evidence.has_enough(settings)) {
     return
   }
@@ -145,6 +209,13 @@ fn Policy.movable(
   group: Placement,
   settings: Settings,
 ) -> List<Caller> {
+  claim every caller: Caller {
+    result.has(caller)
+      == (dissenters.has(caller)
+        and @own_verdict(caller) == some(group)
+        and @evidence_of(caller).recent.samples < settings.min_samples)
+  }
+
   dissenters.keys().filter(caller => {
     own = @callers[caller]
     own.verdict == some(group) and not own.has_enough(settings)
@@ -152,7 +223,11 @@ fn Policy.movable(
 }
 
 fn Policy.move(edit self, callers: [Caller], verdict: Placement) {
-  for caller in callers {
+  claim @has_moved(old self, callers, verdict)
+
+  for done, caller in callers {
+    invariant @has_moved(old self, callers[..done], verdict)
+
     @callers[caller].adopt(verdict)
     @separated.set(caller, verdict != @placement)
     @agreeing.set(caller, verdict == @placement)
@@ -196,7 +271,51 @@ pub fn Policy.judge(edit self, caller: Caller, settings: Settings) {
   @agreeing.set(caller, own.verdict == some(@placement))
 }
 
-// Whether the site and this caller have just one sample more, and no other caller has changed.
+// Whether these callers have that verdict, and every other caller has the one that it had.
+spec fn Policy.has_moved(self, before: Policy, callers: [Caller], verdict: Placement) -> Bool {
+  every caller: Caller {
+    @evidence_of(caller).has_samples_of(before.evidence_of(caller))
+      and @own_verdict(caller)
+        == if callers.has(caller) { some(verdict) } else { before.own_verdict(caller) }
+  }
+}
+
+// Whether both groups have been judged, and no more has changed than the verdicts that they move.
+pub spec fn Policy.is_group_judgment_of(self, before: Policy, settings: Settings) -> Bool {
+  identical(@evidence, before.evidence)
+    and @old_group.is_judgment_of(before.old_group, settings)
+    and @young_group.is_judgment_of(before.young_group, settings)
+    and @has_countdowns_of(before)
+    and every caller: Caller {
+      @evidence_of(caller).has_samples_of(before.evidence_of(caller))
+        and @own_verdict(caller) == before.verdict_by_group(caller, settings)
+    }
+}
+
+spec fn Policy.verdict_by_group(self, caller: Caller, settings: Settings) -> Placement? {
+  verdict = try @own_verdict(caller)
+  is_moved = @group(verdict).calls_to_move(caller, settings)
+    and @evidence_of(caller).recent.samples < settings.min_samples
+  if is_moved { verdict.opposite() } else { verdict }
+}
+
+// Whether the groups have been judged if the site has a share of these, and otherwise nothing has.
+pub spec fn Policy.has_judged_groups(
+  self,
+  before: Policy,
+  site: Int,
+  fates: [Fate],
+  settings: Settings,
+) -> Bool {
+  own = fates.filter(fate => Int(fate.origin.site) == site)
+  if own.is_empty() { identical(self, before) } else { @is_group_judgment_of(before, settings) }
+}
+
+spec fn Policy.has_groups_of(self, before: Policy) -> Bool {
+  identical(@old_group, before.old_group) and identical(@young_group, before.young_group)
+}
+
+// Whether the site, this caller and its group have just one sample more, and no other has changed.
 pub spec fn Policy.is_one_more_than(self, before: Policy, caller: Caller, survived: Bool) -> Bool {
   @evidence.is_one_more_than(before.evidence, survived)
     and @callers.has(caller)
@@ -204,16 +323,35 @@ pub spec fn Policy.is_one_more_than(self, before: Policy, caller: Caller, surviv
     and (every other: Caller {
       other == caller or identical(@callers.get(other), before.callers.get(other))
     })
+    and (every verdict: Placement {
+      if before.own_verdict(caller) == some(verdict) {
+        @group(verdict).is_one_more_than(before.group(verdict), caller, survived)
+      } else {
+        identical(@group(verdict), before.group(verdict))
+      }
+    })
     and @has_countdowns_of(before)
 }
 
-// Whether the site's totals, and each caller's there, have gained just their own share of these.
+// Whether the site's totals, and each caller's and group's there, have gained just their own share
+// of these.
 pub spec fn Policy.has_counted(self, before: Policy, site: Int, fates: [Fate]) -> Bool {
   own = fates.filter(fate => Int(fate.origin.site) == site)
-  @evidence.has_gained(before.evidence, own) and every caller: Caller {
-    @evidence_of(caller)
-      .has_gained(before.evidence_of(caller), own.filter(fate => fate.origin.caller == caller))
-  }
+  @evidence.has_gained(before.evidence, own)
+    and @has_pooled(before, :old, own)
+    and @has_pooled(before, :young, own)
+    and every caller: Caller {
+      @evidence_of(caller)
+        .has_gained(before.evidence_of(caller), own.filter(fate => fate.origin.caller == caller))
+    }
+}
+
+// A group's share is that of the callers who were in it before.
+spec fn Policy.has_pooled(self, before: Policy, verdict: Placement, fates: [Fate]) -> Bool {
+  opaque
+
+  share = fates.filter(fate => before.own_verdict(fate.origin.caller) == some(verdict))
+  @group(verdict).evidence.has_gained(before.group(verdict).evidence, share)
 }
 
 // Whether the site and this caller have been judged, and no other caller has changed.
@@ -228,6 +366,7 @@ pub spec fn Policy.is_judgment_of(
     and (every other: Caller {
       other == caller or identical(@evidence_of(other), before.evidence_of(other))
     })
+    and @has_groups_of(before)
     and @has_countdowns_of(before)
 }
 
@@ -242,6 +381,7 @@ pub spec fn Policy.has_judged(
 ) -> Bool {
   own = fates.filter(fate => Int(fate.origin.site) == site)
   @evidence.has_judged(before.evidence, own, settings)
+    and @has_groups_of(before)
     and @has_countdowns_of(before)
     and every caller: Caller {
       @evidence_of(caller).has_judged(
@@ -252,16 +392,60 @@ pub spec fn Policy.has_judged(
     }
 }
 
+pub proof fn one_more_is_added(first: Policy, before: Policy, after: Policy, fate: Fate) {
+  require before.adds_to(first), after.is_one_more_than(before, fate.origin.caller, fate.survived)
+  claim after.adds_to(first)
+}
+
+pub proof fn one_more_is_counted(
+  first: Policy,
+  before: Policy,
+  after: Policy,
+  site: Int,
+  fates: [Fate],
+  fate: Fate,
+) {
+  require before.has_counted(first, site, fates), Int(fate.origin.site) == site
+  require before.own_verdict(fate.origin.caller) == first.own_verdict(fate.origin.caller)
+  require after.is_one_more_than(before, fate.origin.caller, fate.survived)
+  claim after.has_counted(first, site, fates + [fate])
+
+  own = fates.filter(each => Int(each.origin.site) == site)
+  prove (fates + [fate]).filter(each => Int(each.origin.site) == site) == own + [fate]
+  one_more_is_pooled(first, before, after, :old, own, fate)
+  one_more_is_pooled(first, before, after, :young, own, fate)
+}
+
+proof fn one_more_is_pooled(
+  first: Policy,
+  before: Policy,
+  after: Policy,
+  verdict: Placement,
+  fates: [Fate],
+  fate: Fate,
+) {
+  require before.has_pooled(first, verdict, fates)
+  require if first.own_verdict(fate.origin.caller) == some(verdict) {
+    after.group(verdict).evidence.is_one_more_than(before.group(verdict).evidence, fate.survived)
+  } else {
+    identical(after.group(verdict), before.group(verdict))
+  }
+
+  claim after.has_pooled(first, verdict, fates + [fate])
+}
+
 pub proof fn judging_follows(
   first: Policy,
   counted: Policy,
+  pooled: Policy,
   judged: Policy,
   site: Int,
   fates: [Fate],
   settings: Settings,
 ) {
   require first.is_judged(settings), counted.adds_to(first), counted.has_counted(first, site, fates)
-  require judged.has_judged(counted, site, fates, settings)
+  require pooled.has_judged_groups(counted, site, fates, settings)
+  require judged.has_judged(pooled, site, fates, settings)
   claim judged.follows_from(first, settings) and judged.has_counted(first, site, fates)
   claim judged.is_judged(settings)
 }
