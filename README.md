@@ -126,6 +126,8 @@ claims are in pretenure.stet and proved.stet, and rules.stet defines their terms
   threshold. When a site's or a caller's own samples do cross it, it gets that placement. A group's
   batch moves just the callers that "How it learns" says. No site, caller or group is judged on a
   sample twice.
+- **A loader stays old.** A caller whose samples at a site have all survived never loses its own
+  verdict of old there, whatever becomes of other callers' objects.
 - **A switched site keeps sampling.** It never sends more than `2 * sample_interval - 2` objects to
   old memory without sending one that was bound there to young memory as a sample, whoever calls and
   however it's judged meanwhile. Objects larger than `young_bytes` are left out.

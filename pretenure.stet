@@ -55,6 +55,9 @@ pub unique type Heap {
   // it always does. No site, caller or group is judged on a sample twice.
   claim every pub method except [bytes] { @learner.follows_from(old @learner) }
   claim every pub method except [bytes] { @learner.switched_only_on_evidence(old @learner) }
+  // Other callers' deaths never cost a caller its verdict of old, while all of its own samples
+  // live.
+  claim every pub method except [bytes] { @learner.has_kept_loaders_old(old @learner) }
   // Only `allocate` takes a sample or brings the next one closer. So a collection counts each
   // tagged object once, for its own site and caller, and counts nothing else.
   claim every pub method except [allocate, bytes] { @has_sampled(old self, none) }

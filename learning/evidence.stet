@@ -18,6 +18,9 @@ pub type Evidence {
   // None until some samples have crossed a threshold.
   pub readonly verdict: Placement? = none,
 }
+  claim @recent.samples - @recent.survivors <= @votes_for(:young)
+  // Only one that has had a sample die can have the verdict young.
+  claim if @verdict == some(Placement.young) { @votes_for(:young) > 0 }
 
 pub fn Evidence.new() -> Evidence {
   claim result.total.samples == 0 and result.recent.samples == 0 and result.verdict is none
@@ -91,6 +94,7 @@ pub fn Evidence.judge(edit self, settings: Settings) -> ignorable Placement? {
 
 // Takes a verdict that a group's samples called for. Its own samples go on waiting.
 pub fn Evidence.adopt(edit self, verdict: Placement) {
+  proved require verdict == :old or @votes_for(:young) > 0
   claim @verdict == some(verdict) and @has_samples_of(old self)
 
   @verdict = verdict

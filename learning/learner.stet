@@ -355,6 +355,19 @@ pub spec fn Learner.switched_only_on_evidence(self, before: Learner) -> Bool {
   }
 }
 
+// Whether each caller that had the verdict old still has it, if all of its samples have survived.
+pub spec fn Learner.has_kept_loaders_old(self, before: Learner) -> Bool {
+  @policies.size >= before.policies.size and every site, earlier in before.policies {
+    every caller: Caller {
+      own = @policies[site].evidence_of(caller)
+      if earlier.own_verdict(caller) == some(Placement.old)
+          and own.total.survivors == own.total.samples {
+        own.verdict == some(Placement.old)
+      }
+    }
+  }
+}
+
 // How many more of a site's objects with this placement go by before one is sampled.
 pub spec fn Learner.gap(self, site: Site, placement: Placement) -> Int {
   policy = @policies.get(Int(site)) else return 0

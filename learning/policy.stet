@@ -36,6 +36,9 @@ pub type Policy {
       and @agreeing.contains(caller) == (@own_verdict(caller) == some(@placement))
   }
   claim @old_group.placement == :old and @young_group.placement == :young
+  claim every caller: Caller {
+    if @old_group.dissenters.has(caller) { @evidence_of(caller).votes_for(:young) > 0 }
+  }
 
 pub fn Policy.new(sample_interval: Positive) -> Policy {
   claim every caller: Caller { result.placement_for(caller) == :young }
@@ -223,6 +226,8 @@ fn Policy.movable(
 }
 
 fn Policy.move(edit self, callers: [Caller], verdict: Placement) {
+  proved require verdict == :old
+    or every caller in callers { @evidence_of(caller).votes_for(:young) > 0 }
   claim @has_moved(old self, callers, verdict)
 
   for done, caller in callers {
