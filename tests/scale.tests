@@ -56,6 +56,26 @@ test "callers that have gone idle don't slow a site's collections" {
   })
 }
 
+test "nor do the idle members of a group, though they once changed job all at once" {
+  expect_within(200ms, () => {
+    var job = Job.new(Settings { sample_interval: 1, min_samples: 2 })
+    callers = List.filled_by(10_000, _ => job.heap.add_caller("early"))
+    for caller in callers { _ = job.make(caller, 2, lives: true) }
+    job.heap.collect_young()
+    for caller in callers { _ = job.make(caller, 1, lives: false) }
+    job.heap.collect_young()
+    expect callers.all(caller => job.heap.placement(job.site, caller) == :young)
+
+    // Each group in turn has a batch that crosses.
+    for round in 0..10_000 {
+      _ = job.make(job.letters, 2, lives: round % 2 == 0)
+      job.heap.collect_young()
+    }
+
+    _ = job.finish()
+  })
+}
+
 // Makes objects that each outlive a collection and then die, so that old memory keeps filling.
 fn churn(edit heap: Heap, site: Site, caller: Caller, count: Size, shape: Shape) {
   var last = heap.allocate(site, caller, shape)
