@@ -1,20 +1,8 @@
 # Notes
 
 ## Open questions
-- The spec doesn't say how many samples are enough, or where the thresholds lie. They are settings,
-  and README.md gives their defaults.
-- "Lives through collection" is taken to mean the first collection that an object meets, since that
-  is when it would be copied to old memory.
-- Should a sample count as a survivor if only a dead old object links to it? It does, since it was
-  copied, even if the same `collect_all` then frees it. So letters that pass through a linked queue
-  stay in old memory and are reported as saved, though they all die. Telling them apart would take a
-  trace of old memory, and placing them young would bring back the copying.
-- Should a heap refuse another heap's handles, sites and callers? It takes them for its own of the
-  same number, so one wrong `release` can leave a good handle reading another object. Refusing them
-  needs a random identity for each heap, and every importer would have to grant `may use Random`.
-- Is "always keeps sending some objects through young memory" meant to cover objects that don't fit
-  there? They aren't sampled, so a site that makes only those keeps its verdict. They could be tagged
-  in old memory, but that would sway where its small objects go.
+- Is a caller "still in the group" if it left and came back while its sample waited in that group's
+  batch? It is, since only its verdict as the collection began is looked at, so the batch can move it.
 
 ## Rules that must always hold
 1. Placement never changes what my program reads. An object that I can still reach has the bytes and
@@ -34,12 +22,10 @@
 - An object that's larger than young memory always starts in old memory. It's never sampled, and is
   neither a saving nor a waste. It's the one exception to rule 3.
 - An object is moved to old memory by the first collection that it survives.
-- A dead object that has been through a collection keeps what it links to alive until a full
-  collection.
 - Sites start young. A caller follows its site until its own samples cross a threshold, and then
   keeps its verdict, even while it's idle, until its own samples or its group's change it.
 - A sample stays in its group's batch until that's spent. So it can move a caller that has since gone
-  idle, or that has left the group and come back.
+  idle.
 - Samples are judged at the end of a collection, all together, so a batch may exceed `min_samples`.
 - The bound on the gap between samples is for all of a site's old-bound objects together. Among its
   callers, the samples fall at random.

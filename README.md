@@ -35,7 +35,8 @@ doesn't compile.
 Use handles, sites and callers only with the heap that they came from, since that's only partly
 checked. Each is a number, and another heap takes it for its own of that number. It panics if it has
 none. Otherwise the call acts on the wrong object, site or caller, though it never reaches outside
-that object.
+that object. Refusing them would take a random identity for each heap, which importers would have to
+grant.
 
 | Call | What it does |
 |-|-|
@@ -50,9 +51,9 @@ that object.
 
 ## How it learns
 Some of each site's objects are sampled: they go to young memory, tagged with their site and caller.
-The next collection counts whether each survived. A site that has enough new samples is then judged
-on them, and so is each of its callers. A caller whose verdict is the opposite of the site's is
-separated from it.
+The next collection counts whether each survived, so surviving means living through that first one.
+A site that has enough new samples is then judged on them, and so is each of its callers. A caller
+whose verdict is the opposite of the site's is separated from it.
 
 With many callers, each has few samples, so they also pool them. At each site, the callers whose own
 verdict is old form one group, and those whose own verdict is young form another. A caller with no
@@ -88,6 +89,13 @@ That keeps those that are already dead from holding samples alive, and makes the
 An object that dies after its first collection still keeps what it links to, until a full one. So in
 a linked queue, clear each item's link as it leaves. Otherwise every later item counts as a survivor,
 the site stays in old memory, and the report calls that a saving, since they'd all have been copied.
+
+An object that's too large for young memory starts in old memory and isn't sampled, so a site that
+makes only those keeps its verdict.
+
+Old memory is collected once it has doubled, is more than eight times the size of young memory, and
+is larger than the table of handles. That table has 16 bytes for each of the most handles ever held
+at once, so garbage can reach that size before it's freed.
 
 ## The demo
 demo/ is a mail merge. It loads a million addresses and then writes a letter to each, through the

@@ -37,7 +37,7 @@ test "callers that take turns are both sampled at about the rate that was asked 
   expect callers.size == 2 and callers.all(caller => 900 <= caller.tally.samples <= 1100)
 }
 
-// These two show what NOTES.md asks the owner about dead objects in old memory.
+// These two show what README.md says about dead objects in old memory.
 test "a sample that only a dead old object links to counts as a survivor, though it's then freed" {
   var heap = Heap.new(Settings { sample_interval: 1 })
   (trays, letters, caller) =
