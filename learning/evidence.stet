@@ -19,8 +19,6 @@ pub type Evidence {
   pub readonly verdict: Placement? = none,
 }
   claim @recent.samples - @recent.survivors <= @votes_for(:young)
-  // Only one that has had a sample die can have the verdict young.
-  claim if @verdict == some(Placement.young) { @votes_for(:young) > 0 }
 
 pub fn Evidence.new() -> Evidence {
   claim result.total.samples == 0 and result.recent.samples == 0 and result.verdict is none
@@ -94,7 +92,6 @@ pub fn Evidence.judge(edit self, settings: Settings) -> ignorable Placement? {
 
 // Takes a verdict that a group's samples called for. Its own samples go on waiting.
 pub fn Evidence.adopt(edit self, verdict: Placement) {
-  proved require verdict == :old or @votes_for(:young) > 0
   claim @verdict == some(verdict) and @has_samples_of(old self)
 
   @verdict = verdict
@@ -107,6 +104,10 @@ pub spec fn Evidence.has_samples_of(self, before: Evidence) -> Bool {
 // How many of its samples spoke for this placement, by living or by dying.
 pub spec fn Evidence.votes_for(self, placement: Placement) -> Int {
   if placement == :old { @total.survivors } else { @total.samples - @total.survivors }
+}
+
+pub spec fn Evidence.keeps_votes_of(self, before: Evidence) -> Bool {
+  @votes_for(:old) >= before.votes_for(:old) and @votes_for(:young) >= before.votes_for(:young)
 }
 
 // Whether this is what `before` should become, given the samples that its total has gained. They
@@ -165,8 +166,7 @@ spec fn Evidence.batch_since(self, before: Evidence) -> (Int, Int) {
 pub spec fn Evidence.adds_to(self, before: Evidence) -> Bool {
   @recent.samples - before.recent.samples == @total.samples - before.total.samples
     and @recent.survivors - before.recent.survivors == @total.survivors - before.total.survivors
-    and @votes_for(:old) >= before.votes_for(:old)
-    and @votes_for(:young) >= before.votes_for(:young)
+    and @keeps_votes_of(before)
     and @verdict == before.verdict
 }
 

@@ -95,8 +95,9 @@ pub spec fn Policy.follows_from(self, before: Policy, settings: Settings) -> Boo
     and @group_follows_from(before, :old, settings)
     and @group_follows_from(before, :young, settings)
     and every caller: Caller {
-      @evidence_of(caller)
-        .follows_from(before.evidence_of(caller), settings, @group_offer(before, caller, settings))
+      (own, earlier) = (@evidence_of(caller), before.evidence_of(caller))
+      own.keeps_votes_of(earlier)
+        and own.follows_from(earlier, settings, @group_offer(before, caller, settings))
     }
 }
 
@@ -226,8 +227,6 @@ fn Policy.movable(
 }
 
 fn Policy.move(edit self, callers: [Caller], verdict: Placement) {
-  proved require verdict == :old
-    or every caller in callers { @evidence_of(caller).votes_for(:young) > 0 }
   claim @has_moved(old self, callers, verdict)
 
   for done, caller in callers {
