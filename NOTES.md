@@ -2,7 +2,8 @@
 
 ## Open questions
 - Is a caller "still in the group" if it left and came back while its sample waited in that group's
-  batch? It is, since only its verdict as the collection began is looked at, so the batch can move it.
+  batch? It's taken to be, so the batch can move it. Only its verdict as the judging collection
+  began is looked at.
 
 ## Rules that must always hold
 1. Placement never changes what my program reads. An object that I can still reach has the bytes and
@@ -24,8 +25,8 @@
 - An object is moved to old memory by the first collection that it survives.
 - Sites start young. A caller follows its site until its own samples cross a threshold, and then
   keeps its verdict, even while it's idle, until its own samples or its group's change it.
-- A sample stays in its group's batch until that's spent. So it can move a caller that has since gone
-  idle.
+- A sample stays in its group's batch until that's spent. So it can move a caller that has since
+  gone idle.
 - Samples are judged at the end of a collection, all together, so a batch may exceed `min_samples`.
 - The bound on the gap between samples is for all of a site's old-bound objects together. Among its
   callers, the samples fall at random.

@@ -35,8 +35,8 @@ doesn't compile.
 Use handles, sites and callers only with the heap that they came from, since that's only partly
 checked. Each is a number, and another heap takes it for its own of that number. It panics if it has
 none. Otherwise the call acts on the wrong object, site or caller, though it never reaches outside
-that object. Refusing them would take a random identity for each heap, which importers would have to
-grant.
+that object. Refusing them would take a random identity for each heap, which importers would have
+to grant.
 
 | Call | What it does |
 |-|-|
@@ -135,7 +135,8 @@ claims are in pretenure.stet and proved.stet, and rules.stet defines their terms
   batch moves just the callers that "How it learns" says. No site, caller or group is judged on a
   sample twice.
 - **A loader stays old.** A caller whose samples at a site have all survived never loses its own
-  verdict of old there, whatever becomes of other callers' objects.
+  verdict of old there, whatever becomes of other callers' objects. Once one of its samples has
+  died, its group's batch can move it.
 - **A switched site keeps sampling.** It never sends more than `2 * sample_interval - 2` objects to
   old memory without sending one that was bound there to young memory as a sample, whoever calls and
   however it's judged meanwhile. Objects larger than `young_bytes` are left out.
