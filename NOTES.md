@@ -1,11 +1,11 @@
 # Notes
 
 ## Open questions
-- Is a caller "still in the group" if it left and came back while its sample waited in that group's
-  batch? It's taken to be, so the batch can move it. Only its verdict as the judging collection
-  began is looked at.
+None.
 
 ## Rules that must always hold
+Each band of a site's sizes learns by itself, so what's said here of a site holds for each band.
+
 1. Placement never changes what my program reads. An object that I can still reach has the bytes and
    links that I last gave it, wherever it was placed and however often it has moved.
 2. A site switches only after enough of its samples cross the threshold, and a caller only after
@@ -18,18 +18,24 @@
 6. A full collection gives back the space of every object that I can't reach.
 7. A caller whose samples have all survived never loses its own verdict of old because other
    callers' objects die.
+8. A band is judged only on samples of its own sizes.
+9. A larger band never places more than `gap_bytes` in old memory between samples of the objects
+   that are bound there.
 
 ## Other rules
 - An object that's larger than young memory always starts in old memory. It's never sampled, and is
-  neither a saving nor a waste. It's the one exception to rule 3.
+  neither a saving nor a waste. It's the one exception to rules 3 and 9.
 - An object is moved to old memory by the first collection that it survives.
-- Sites start young. A caller follows its site until its own samples cross a threshold, and then
+- Bands start young. A caller follows its band until its own samples cross a threshold, and then
   keeps its verdict, even while it's idle, until its own samples or its group's change it.
 - A sample stays in its group's batch until that's spent. So it can move a caller that has since
-  gone idle.
+  gone idle, or that left the group and came back.
 - Samples are judged at the end of a collection, all together, so a batch may exceed `min_samples`.
-- The bound on the gap between samples is for all of a site's old-bound objects together. Among its
+- The bounds on the gap between samples are for all of a band's old-bound objects together. Among its
   callers, the samples fall at random.
+- A sample was bound for old memory if that was its caller's placement when it was made. So a band
+  that's young can be wary, for the sake of a caller that's old.
+- A band's greatest size is reported in full, even if young memory is too small for such an object.
 - An object placed in old memory is reported as saved or wasted once it has met a collection. It's
   wasted only if it was dead by then. Sizes include an 8-byte header and padding to 8 bytes.
 - Old memory is collected when it has doubled since the last time, is more than eight times the size
