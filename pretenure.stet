@@ -5,6 +5,7 @@ pub module
 
 part rules
 
+import ./band { Band, scale_for }
 import ./learning/evidence
 import ./learning/learner { Learner }
 import ./learning/tally
@@ -52,21 +53,21 @@ pub unique type Heap {
     if (old self).is_sound() { @is_sound() }
   }
   // Whatever is called, a verdict changes only when enough new samples cross a threshold, and then
-  // it always does. No site, caller or group is judged on a sample twice.
+  // it always does. No band, caller or group is judged on a sample twice.
   claim every pub method except [bytes] { @learner.follows_from(old @learner) }
   claim every pub method except [bytes] { @learner.switched_only_on_evidence(old @learner) }
   // Other callers' deaths never cost a caller its verdict of old, while all of its own samples
   // live.
   claim every pub method except [bytes] { @learner.has_kept_loaders_old(old @learner) }
   // Only `allocate` takes a sample or brings the next one closer. So a collection counts each
-  // tagged object once, for its own site and caller, and counts nothing else.
+  // tagged object once, for its own band and caller, and counts nothing else.
   claim every pub method except [allocate, bytes] { @has_sampled(old self, none) }
   claim every pub method except [allocate, bytes] { @learner.has_countdowns_of(old @learner) }
   // An object is only too large to be sampled if it's larger than `young_bytes`.
   claim every shape: Shape {
     if @space.is_large(shape) { shape.size() > @learner.settings.young_bytes }
   }
-  claim every tag in @space.tags { @learner.knows(tag.origin) }
+  claim every tag in @space.tags { @learner.knows(tag.origin.band.site, tag.origin.caller) }
   claim @learner.settings.learns or (@space.tags.is_empty() and @learner.is_blank())
 
 pub fn Heap.new(settings: Settings = Settings {}) -> Heap {
@@ -83,10 +84,10 @@ pub fn Heap.new(settings: Settings = Settings {}) -> Heap {
 pub fn Heap.add_site(edit self, name: Str) -> Site {
   claim @keeps(old self)
 
-  // A new site shares no other's samples, and starts young.
-  claim every caller: Caller {
-    not (old @learner).knows(Origin { site: result, caller })
-      and @learner.placement(Origin { site: result, caller }) == :young
+  // A new site shares no other's samples, and each of its bands starts young.
+  claim every caller: Caller { not (old @learner).knows(result, caller) }
+  claim every origin: Origin {
+    if origin.band.site == result { @learner.placement(origin) == :young }
   }
 
   @learner.add_site(name)
@@ -94,51 +95,54 @@ pub fn Heap.add_site(edit self, name: Str) -> Site {
 
 pub fn Heap.add_caller(edit self, name: Str) -> Caller {
   claim @keeps(old self)
-  claim every site: Site { not (old @learner).knows(Origin { site, caller: result }) }
+  claim every site: Site { not (old @learner).knows(site, result) }
 
   @learner.add_caller(name)
 }
 
 // Makes an object whose links are empty and whose bytes are zero. It may collect first.
 pub inline fn Heap.allocate(edit self, site: Site, caller: Caller, shape: Shape) -> Handle {
-  require @learner.knows(Origin { site, caller })
+  require @learner.knows(site, caller)
   claim never uses Learner.learn except [Heap.empty_young]
   claim @roots.object(result.slot) is some(object)
-    and @has_placed(old self, Origin { site, caller }, shape, object)
+    and @has_placed(old self, site, caller, shape, object)
   claim if (old self).is_sound() {
     @has_made(old self, shape) and @has_given(old self, result, (old self).space.objects.size)
   }
 
-  Handle { slot: @roots.add(@place(Origin { site, caller }, shape), shape) }
+  Handle { slot: @roots.add(@place(site, caller, shape), shape) }
 }
 
-// Most objects fit and aren't samples, and only their case is compiled into the caller.
-inline fn Heap.place(edit self, origin: Origin, shape: Shape) -> Size {
-  require @learner.knows(origin)
-  claim @has_placed(old self, origin, shape, result)
+// Most objects are small, fit and aren't samples, and only their case is compiled into the caller.
+inline fn Heap.place(edit self, site: Site, caller: Caller, shape: Shape) -> Size {
+  require @learner.knows(site, caller)
+  claim @has_placed(old self, site, caller, shape, result)
   claim @learner.follows_from(old @learner)
   claim if (old self).is_sound() { @has_made_at(old self, shape, result) }
 
-  match @learner.placement(origin) {
-    :young => if @space.fits_young(shape) and @learner.skip(origin.site, :young) {
-      return @space.bump_young(shape)
-    }
-    :old => if @space.fits_old(shape) and @learner.skip(origin.site, :old) {
-      return @space.bump_old(shape)
+  if shape.size() <= @learner.settings.small_bytes {
+    match @learner.placement(Origin { band: Band.small(site), caller }) {
+      :young => if @space.fits_young(shape) and @learner.skip(site, :young) {
+        return @space.bump_young(shape)
+      }
+      :old => if @space.fits_old(shape) and @learner.skip(site, :old) {
+        return @space.bump_old(shape)
+      }
     }
   }
 
-  @place_any(origin, shape)
+  @place_any(site, caller, shape)
 }
 
-fn Heap.place_any(edit self, origin: Origin, shape: Shape) -> Size {
-  require @learner.knows(origin)
-  claim @has_placed(old self, origin, shape, result)
+fn Heap.place_any(edit self, site: Site, caller: Caller, shape: Shape) -> Size {
+  require @learner.knows(site, caller)
+  claim @has_placed(old self, site, caller, shape, result)
   claim @learner.follows_from(old @learner)
   claim if (old self).is_sound() { @has_made_at(old self, shape, result) }
 
   if not @space.has_room(shape) { @collect_young() }
   if @space.is_large(shape) { return @space.allocate_old(shape) }
+  origin = Origin { band: Band.of(site, shape.size(), @learner.settings), caller }
   match @learner.route(origin) {
     :young => @space.allocate_young(shape)
     :sample => @space.allocate_sample(shape, origin)
@@ -146,14 +150,20 @@ fn Heap.place_any(edit self, origin: Origin, shape: Shape) -> Size {
   }
 }
 
-// Where this site now puts this caller's objects, apart from samples and those that are too large
-// for young memory.
-pub fn Heap.placement(self, site: Site, caller: Caller) -> Placement {
-  require @learner.knows(Origin { site, caller })
-  claim @learner.policies.get(Int(site)) is some(policy)
-    and result == (policy.own_verdict(caller) else policy.evidence.verdict else :young)
+// Where this site now puts this caller's objects of this shape, apart from samples. Without a
+// shape, it answers for the small band.
+pub fn Heap.placement(self, site: Site, caller: Caller, shape: Shape? = none) -> Placement {
+  require @learner.knows(site, caller)
+  claim if shape is some(given) and @space.is_large(given) {
+    result == :old
+  } else {
+    policy = @learner.policies.of(@band_of(site, shape))
+    result == (policy.own_verdict(caller) else policy.evidence.verdict else :young)
+  }
 
-  @learner.placement(Origin { site, caller })
+  given = shape else return @learner.placement(Origin { band: Band.small(site), caller })
+  if @space.is_large(given) { return :old }
+  @learner.placement(Origin { band: Band.of(site, given.size(), @learner.settings), caller })
 }
 
 // Empties young memory, by copying its survivors to old memory. If that has grown enough since it

@@ -1,13 +1,14 @@
 // Laws about several calls. This file is only here for its proofs.
+import ./band { Band }
 import ./memory/space { writing_is_sound }
 import ./pretenure { Caller, Handle, Heap, Shape, Site }
 
 // The heap's other calls are proved to leave its countdowns alone.
 pub type Call = allocate(Site, Caller, Shape) | release | collect_young | collect_all
 
-// Returns how many objects a site places in old memory before one that's bound there goes to young
-// memory. That's limited whoever calls, and however the site is judged meanwhile.
-pub fn old_run(edit heap: Heap, edit held: List<Handle>, watched: Site, calls: [Call]) -> Int {
+// Returns how many objects a band places in old memory before one that's bound there goes to young
+// memory. That's limited whoever calls, and however the band is judged meanwhile.
+pub fn old_run(edit heap: Heap, edit held: List<Handle>, watched: Band, calls: [Call]) -> Int {
   claim result <= 2 * (old heap).learner.settings.sample_interval - 2
 
   var placed_old = 0
@@ -19,10 +20,11 @@ pub fn old_run(edit heap: Heap, edit held: List<Handle>, watched: Site, calls: [
         object = heap.allocate(site, caller, shape)
         is_old = heap.is_old(object)
         held.push(object)
-        if site != watched or heap.space.is_large(shape) { continue }
+        if heap.space.is_large(shape) { continue }
+        if Band.of(site, shape.size(), heap.learner.settings) != watched { continue }
         if is_old {
           placed_old += 1
-        } else if heap.placement(site, caller) == :old {
+        } else if heap.placement(site, caller, shape) == :old {
           return placed_old
         }
       }

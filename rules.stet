@@ -78,13 +78,13 @@ spec fn Heap.has_linked(self, before: Heap, object: Handle, index: Int, link: In
 }
 
 // Whether just this sample has been taken since, or none. A sample that has been taken is either
-// tagged or counted, for its site and for its caller there.
+// tagged or counted, for its band and for its caller there.
 spec fn Heap.has_sampled(self, before: Heap, sample: Origin?) -> Bool {
   (every origin: Origin {
     @samples_taken(origin) == before.samples_taken(origin) + Int(sample == origin)
   })
-    and every site: Site {
-      @site_samples_taken(site) == before.site_samples_taken(site) + Int(sample?.site == site)
+    and every band: Band {
+      @band_samples_taken(band) == before.band_samples_taken(band) + Int(sample?.band == band)
     }
 }
 
@@ -92,8 +92,8 @@ spec fn Heap.samples_taken(self, origin: Origin) -> Int {
   @learner.samples(origin) + @space.tags.count(tag => tag.origin == origin)
 }
 
-spec fn Heap.site_samples_taken(self, site: Site) -> Int {
-  @learner.site_samples(site) + @space.tags.count(tag => tag.origin.site == site)
+spec fn Heap.band_samples_taken(self, band: Band) -> Int {
+  @learner.band_samples(band) + @space.tags.count(tag => tag.origin.band == band)
 }
 
 // Whether the tagged objects that were kept, and no others, have been counted as survivors.
@@ -103,23 +103,35 @@ spec fn Heap.has_counted_survivors(self, before: Heap) -> Bool {
     survived: @space.objects.get(before.space.id_at(tag.object))?.is_kept else false,
   })
 
-  @learner.policies.size == before.learner.policies.size
-    and every site, policy in @learner.policies {
-      policy.has_counted(before.learner.policies[site], site, fates)
-    }
+  every band: Band {
+    @learner.policies.of(band).has_counted(before.learner.policies.of(band), band, fates)
+  }
+}
+
+// The band that has a site's objects of this shape, or else its small band.
+internal spec fn Heap.band_of(self, site: Site, shape: Shape?) -> Band {
+  Band { site, scale: scale_for(shape?.size() else 0, @learner.settings.small_bytes) }
 }
 
 // Whether a new object went where it should have. It's a sample when its countdown has run out, and
-// a sample is young and tagged. Any other goes where its site puts its caller's.
-spec fn Heap.has_placed(self, before: Heap, origin: Origin, shape: Shape, object: Size) -> Bool {
+// a sample is young and tagged. Any other goes where its band puts its caller's.
+spec fn Heap.has_placed(
+  self,
+  before: Heap,
+  site: Site,
+  caller: Caller,
+  shape: Shape,
+  object: Size,
+) -> Bool {
+  origin = Origin { band: @band_of(site, shape), caller }
   placement = @learner.placement(origin)
   is_routed = @learner.settings.learns and not @space.is_large(shape)
-  is_sample = is_routed and before.learner.gap(origin.site, placement) == 0
+  is_sample = is_routed and before.learner.gap(origin.band, placement) == 0
   @space.is_young(object) == (not @space.is_large(shape) and (is_sample or placement == :young))
     and (not is_sample or @space.tags.has(Tag { object, origin }))
     and @has_sampled(before, if is_sample { origin } else { none })
     and if is_routed {
-      @learner.has_counted_down(before.learner, origin.site, placement)
+      @learner.has_counted_down(before.learner, origin.band, placement)
     } else {
       @learner.has_countdowns_of(before.learner)
     }
@@ -131,7 +143,7 @@ proof fn same_origins_count_alike(fates: [Fate], tags: [Tag]) {
     fates.count(fate => fate.origin == origin) == tags.count(tag => tag.origin == origin)
   }
 
-  claim every site: Site {
-    fates.count(fate => fate.origin.site == site) == tags.count(tag => tag.origin.site == site)
+  claim every band: Band {
+    fates.count(fate => fate.origin.band == band) == tags.count(tag => tag.origin.band == band)
   }
 }

@@ -7,7 +7,7 @@ pub data Settings {
   young_bytes: Positive = 1 << 20,
   // About one in this many of a site's objects is sampled.
   sample_interval: Positive = 64,
-  // A site is judged once it has this many samples that haven't been judged before.
+  // A band is judged once it has this many samples that haven't been judged before.
   min_samples: Positive = 100,
   // It switches to old memory if at least this share of them survived,
   old_percent: Percent = 90,
@@ -17,4 +17,6 @@ pub data Settings {
   learns: Bool = true,
   // The same seed and the same calls give the same samples.
   seed: Int = 0,
+  // Objects up to this size form a site's small band. Each larger band reaches eight times as far.
+  small_bytes: Positive = 512,
 } where young_percent <= old_percent

@@ -7,5 +7,6 @@ test "the defaults are those that README.md gives" {
     young_percent: 60,
     learns: true,
     seed: 0,
+    small_bytes: 512,
   }
 }

@@ -5,20 +5,14 @@ import random { Rng }
 import ../settings { Positive }
 
 // `left` is how many objects go by before the next sample.
-pub type Countdown { pub readonly interval: Positive, pub readonly left: Size = 0 }
-  claim @left <= 2 * @interval - 2
+pub type Countdown { pub readonly left: Size = 0 }
 
-pub fn Countdown.new(interval: Positive) -> Countdown {
-  claim result.interval == interval
-
-  Countdown { interval }
-}
+pub fn Countdown.new() -> Countdown { Countdown {} }
 
 // Lets the next object go by and returns true, unless it's the one to sample.
 pub inline fn Countdown.skip(edit self) -> Bool {
   claim result == (old @left > 0)
   claim @left == old @left - Int(result)
-  claim @interval == old @interval
 
   if @left == 0 { return false }
   @left -= 1
@@ -26,12 +20,11 @@ pub inline fn Countdown.skip(edit self) -> Bool {
 }
 
 // Whether to sample the next object. On average, it's true once in each `interval` calls.
-pub fn Countdown.tick(edit self, edit rng: Rng) -> Bool {
+pub fn Countdown.tick(edit self, interval: Positive, edit rng: Rng) -> Bool {
   claim result == (old @left == 0)
-  claim result or @left == old @left - 1
-  claim @interval == old @interval
+  claim if result { @left <= 2 * interval - 2 } else { @left == old @left - 1 }
 
   if @skip() { return false }
-  @left = rng.below(2 * @interval - 1)
+  @left = rng.below(2 * interval - 1)
   true
 }

@@ -1,4 +1,4 @@
-// What the samples of a site, or of a caller or a group there, say about where its objects belong.
+// What the samples of a band, or of a caller or a group there, say about where its objects belong.
 import ./tally { Tally }
 import ../origin { Fate }
 import ../settings { Settings }
@@ -77,7 +77,7 @@ pub fn Evidence.judge(edit self, settings: Settings) -> ignorable Placement? {
   claim if is_enough { @recent.samples == 0 } else { @recent == batch }
   claim @total == old @total
 
-  // Whatever the settings, a batch that all died never leaves its site old, and one that all lived
+  // Whatever the settings, a batch that all died never leaves its band old, and one that all lived
   // never leaves it young.
   claim if is_enough and batch.survivors == 0 { @verdict == some(Placement.young) }
   claim if is_enough and batch.survivors == batch.samples { @verdict == some(Placement.old) }

@@ -1,4 +1,4 @@
-// The pooled samples of a site's callers that have the same verdict. With many callers, each has
+// The pooled samples of a band's callers that have the same verdict. With many callers, each has
 // few samples of its own, and would be slow to notice a change of job alone.
 import ./evidence { Evidence, Placement }
 import ../origin { Caller }

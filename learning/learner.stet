@@ -1,8 +1,10 @@
-// Keeps a policy for each site, and hands it the fates of its samples.
+// Keeps a policy for each band of each site, and hands it the fates of its samples.
 import random { Rng }
 
 import ./evidence { Placement }
+import ./policies { Policies }
 import ./policy { Policy, Route, judging_follows, one_more_is_added, one_more_is_counted }
+import ../band { Band }
 import ../origin { Caller, Fate, Origin, Site }
 import ../report { CallerReport, SiteReport }
 import ../settings { Settings }
@@ -10,27 +12,29 @@ import ../settings { Settings }
 pub type Learner {
   pub readonly settings: Settings,
   rng: Rng,
-  pub readonly policies: List<Policy> = [],
+  pub readonly policies: Policies = Policies {},
   site_names: List<Text> = [],
   caller_names: List<Text> = [],
 }
-  claim @settings.learns or every policy in @policies {
-    policy.old_countdown.left == 0 and policy.young_countdown.left == 0
-  }
-  claim @site_names.size == @policies.size
-  claim every policy in @policies { policy.is_judged(@settings) }
-  claim every policy in @policies { policy.old_countdown.interval == @settings.sample_interval }
+  claim @settings.learns or every band: Band { @gap(band, :old) == 0 and @gap(band, :young) == 0 }
+  claim @site_names.size == @policies.small.size
+  claim every band, _ in @policies.larger { Int(band.site) < @policies.small.size }
+  claim every band: Band { @policies.of(band).is_judged(@settings) }
+  claim every band: Band { @gap(band, :old) <= 2 * @settings.sample_interval - 2 }
 
 pub fn Learner.new(settings: Settings) -> Learner {
   Learner { settings, rng: random.new(settings.seed) }
 }
 
 pub fn Learner.add_site(edit self, name: Str) -> Site {
-  claim Int(result) == old @policies.size and @policies.size == Int(result) + 1
+  claim Int(result) == old @policies.small.size and @policies.small.size == Int(result) + 1
   claim @site_names == old @site_names + [name]
-  claim every caller: Caller { @policies[Int(result)].placement_for(caller) == :young }
+  claim every band: Band {
+    identical(@policies.of(band), (old @policies).of(band))
+      and (band.site != result or identical(@policies.of(band), Policy.new()))
+  }
 
-  @policies.push(Policy.new(@settings.sample_interval))
+  @policies.small.push(Policy.new())
   @site_names.push(name)
   Site(u32(@site_names.size - 1))
 }
@@ -42,29 +46,31 @@ pub fn Learner.add_caller(edit self, name: Str) -> Caller {
   Caller(u32(@caller_names.size - 1))
 }
 
-pub fn Learner.knows(self, origin: Origin) -> Bool {
-  Int(origin.site) < @policies.size and Int(origin.caller) < @caller_names.size
+pub fn Learner.knows(self, site: Site, caller: Caller) -> Bool {
+  Int(site) < @policies.small.size and Int(caller) < @caller_names.size
 }
 
-// A shortcut for `route`. If it returns true, the object keeps its placement and isn't a sample.
+// A shortcut for `route`, in a small band. If it returns true, the object keeps its placement and
+// isn't a sample.
 pub inline fn Learner.skip(edit self, site: Site, placement: Placement) -> Bool {
-  spec has_gap = (old self).gap(site, placement) > 0
+  spec has_gap = (old self).gap(Band.small(site), placement) > 0
 
   claim result == (has_gap or not @settings.learns)
   claim if has_gap {
-    @has_counted_down(old self, site, placement)
+    @has_counted_down(old self, Band.small(site), placement)
   } else {
     identical(self, old self)
   }
 
-  @policies[Int(site)].skip(placement) or not @settings.learns
+  @policies.small[Int(site)].skip(placement) or not @settings.learns
 }
 
 pub fn Learner.route(edit self, origin: Origin) -> Route {
-  claim if @settings.learns { @has_counted_down(old self, origin.site, @placement(origin)) }
+  require @knows(origin.band.site, origin.caller)
+  claim if @settings.learns { @has_counted_down(old self, origin.band, @placement(origin)) }
 
   if @settings.learns {
-    @policies[Int(origin.site)].route(origin.caller, edit @rng)
+    @policies.open(origin.band).route(origin.caller, @settings, edit @rng)
   } else {
     :young
   }
@@ -73,29 +79,25 @@ pub fn Learner.route(edit self, origin: Origin) -> Route {
 pub inline fn Learner.placement(self, origin: Origin) -> Placement {
   claim if @is_blank() { result == :young }
 
-  @policies[Int(origin.site)].placement_for(origin.caller)
+  @policies.placement(origin)
 }
 
 // Counts one collection's samples, and only then judges them. The last were made just before it and
 // are likelier to be alive, so a batch that ended partway would mislead.
 pub fn Learner.learn(edit self, fates: [Fate]) {
-  claim @follows_from(old self) and @policies.size == old @policies.size
+  claim @follows_from(old self) and @policies.small.size == old @policies.small.size
   claim every origin: Origin {
-    if @knows(origin) {
-      @samples(origin) == (old self).samples(origin) + fates.count(fate => fate.origin == origin)
-    }
+    @samples(origin) == (old self).samples(origin) + fates.count(fate => fate.origin == origin)
   }
 
-  claim every site: Site {
-    if Int(site) < @policies.size {
-      @site_samples(site)
-        == (old self).site_samples(site) + fates.count(fate => fate.origin.site == site)
-    }
+  claim every band: Band {
+    @band_samples(band)
+      == (old self).band_samples(band) + fates.count(fate => fate.origin.band == band)
   }
 
-  claim every site, policy in @policies {
-    policy.has_counted((old @policies)[site], site, fates)
-      and policy.has_countdowns_of((old @policies)[site])
+  claim every band: Band {
+    @policies.of(band).has_counted((old @policies).of(band), band, fates)
+      and @policies.of(band).has_countdowns_of((old @policies).of(band))
   }
 
   count_fates(edit @policies, fates)
@@ -103,17 +105,17 @@ pub fn Learner.learn(edit self, fates: [Fate]) {
   judge_groups(edit @policies, fates, @settings)
   spec pooled = @policies
   judge_origins(edit @policies, fates, @settings)
-  prove every site, policy in @policies {
-    policy.follows_from((old @policies)[site], @settings)
-      and policy.has_counted((old @policies)[site], site, fates)
-      and policy.is_judged(@settings)
+  prove every band: Band {
+    @policies.of(band).follows_from((old @policies).of(band), @settings)
+      and @policies.of(band).has_counted((old @policies).of(band), band, fates)
+      and @policies.of(band).is_judged(@settings)
   } by {
     judging_follows(
-      (old @policies)[site],
-      counted[site],
-      pooled[site],
-      policy,
-      site,
+      (old @policies).of(band),
+      counted.of(band),
+      pooled.of(band),
+      @policies.of(band),
+      band,
       fates,
       @settings,
     )
@@ -122,47 +124,57 @@ pub fn Learner.learn(edit self, fates: [Fate]) {
   proof shares_are_counts(old @policies, @policies, fates)
 }
 
-fn count_fates(edit policies: List<Policy>, fates: [Fate]) {
-  claim policies.size == old policies.size
-  claim every site, policy in policies { has_added(policy, (old policies)[site], site, fates) }
+fn count_fates(edit policies: Policies, fates: [Fate]) {
+  claim policies.small.size == old policies.small.size
+  claim every band: Band {
+    has_added(policies.of(band), (old policies).of(band), band, fates)
+  }
 
   for done, Fate { origin, survived } in fates {
-    invariant every site, policy in policies {
-      has_added(policy, (old policies)[site], site, fates[..done])
+    invariant every band: Band {
+      has_added(policies.of(band), (old policies).of(band), band, fates[..done])
     }
 
     spec before = policies
-    policies[Int(origin.site)].count(origin.caller, survived)
-    prove every site, policy in policies {
-      has_added(policy, (old policies)[site], site, fates[..done + 1])
+    policies.open(origin.band).count(origin.caller, survived)
+    prove every band: Band {
+      has_added(policies.of(band), (old policies).of(band), band, fates[..done + 1])
     } by {
-      one_more_fate((old policies)[site], before[site], policy, site, fates[..done], fates[done])
+      one_more_fate(
+        (old policies).of(band),
+        before.of(band),
+        policies.of(band),
+        band,
+        fates[..done],
+        fates[done],
+      )
     }
   }
 }
 
-// Only a site that has had a sample can have a group with enough waiting.
-fn judge_groups(edit policies: List<Policy>, fates: [Fate], settings: Settings) {
-  claim policies.size == old policies.size
-  claim every site, policy in policies {
-    policy.has_judged_groups((old policies)[site], site, fates, settings)
+// Only a band that has had a sample can have a group with enough waiting.
+fn judge_groups(edit policies: Policies, fates: [Fate], settings: Settings) {
+  claim policies.small.size == old policies.small.size
+  claim every band: Band {
+    policies.of(band).has_judged_groups((old policies).of(band), band, fates, settings)
   }
 
   for done, Fate { origin, .. } in fates {
-    invariant every site, policy in policies {
-      policy.has_judged_groups((old policies)[site], site, fates[..done], settings)
+    invariant every band: Band {
+      policies.of(band).has_judged_groups((old policies).of(band), band, fates[..done], settings)
     }
 
     spec before = policies
-    policies[Int(origin.site)].judge_groups(settings)
-    prove every site, policy in policies {
-      policy.has_judged_groups((old policies)[site], site, fates[..done + 1], settings)
+    policies.open(origin.band).judge_groups(settings)
+    prove every band: Band {
+      policies.of(band)
+        .has_judged_groups((old policies).of(band), band, fates[..done + 1], settings)
     } by {
       one_more_group_judgment(
-        (old policies)[site],
-        before[site],
-        policy,
-        site,
+        (old policies).of(band),
+        before.of(band),
+        policies.of(band),
+        band,
         fates[..done],
         fates[done],
         settings,
@@ -171,29 +183,29 @@ fn judge_groups(edit policies: List<Policy>, fates: [Fate], settings: Settings) 
   }
 }
 
-// Judges each sample's site and caller, so that idle ones cost a collection nothing. Judging one
+// Judges each sample's band and caller, so that idle ones cost a collection nothing. Judging one
 // again changes nothing, since too few of its samples are then waiting.
-fn judge_origins(edit policies: List<Policy>, fates: [Fate], settings: Settings) {
-  claim policies.size == old policies.size
-  claim every site, policy in policies {
-    policy.has_judged((old policies)[site], site, fates, settings)
+fn judge_origins(edit policies: Policies, fates: [Fate], settings: Settings) {
+  claim policies.small.size == old policies.small.size
+  claim every band: Band {
+    policies.of(band).has_judged((old policies).of(band), band, fates, settings)
   }
 
   for done, Fate { origin, .. } in fates {
-    invariant every site, policy in policies {
-      policy.has_judged((old policies)[site], site, fates[..done], settings)
+    invariant every band: Band {
+      policies.of(band).has_judged((old policies).of(band), band, fates[..done], settings)
     }
 
     spec before = policies
-    policies[Int(origin.site)].judge(origin.caller, settings)
-    prove every site, policy in policies {
-      policy.has_judged((old policies)[site], site, fates[..done + 1], settings)
+    policies.open(origin.band).judge(origin.caller, settings)
+    prove every band: Band {
+      policies.of(band).has_judged((old policies).of(band), band, fates[..done + 1], settings)
     } by {
       one_more_judgment(
-        (old policies)[site],
-        before[site],
-        policy,
-        site,
+        (old policies).of(band),
+        before.of(band),
+        policies.of(band),
+        band,
         fates[..done],
         fates[done],
         settings,
@@ -202,8 +214,8 @@ fn judge_origins(edit policies: List<Policy>, fates: [Fate], settings: Settings)
   }
 }
 
-spec fn has_added(policy: Policy, before: Policy, site: Int, fates: [Fate]) -> Bool {
-  policy.has_counted(before, site, fates)
+spec fn has_added(policy: Policy, before: Policy, band: Band, fates: [Fate]) -> Bool {
+  policy.has_counted(before, band, fates)
     and policy.adds_to(before)
     and policy.has_countdowns_of(before)
 }
@@ -212,41 +224,37 @@ proof fn one_more_fate(
   first: Policy,
   before: Policy,
   after: Policy,
-  site: Int,
+  band: Band,
   fates: [Fate],
   fate: Fate,
 ) {
-  require has_added(before, first, site, fates)
-  require if Int(fate.origin.site) == site {
+  require has_added(before, first, band, fates)
+  require if fate.origin.band == band {
     after.is_one_more_than(before, fate.origin.caller, fate.survived)
   } else {
     identical(after, before)
   }
 
-  claim has_added(after, first, site, fates + [fate])
+  claim has_added(after, first, band, fates + [fate])
 
-  if Int(fate.origin.site) == site {
+  if fate.origin.band == band {
     one_more_is_added(first, before, after, fate)
-    one_more_is_counted(first, before, after, site, fates, fate)
+    one_more_is_counted(first, before, after, band, fates, fate)
   }
 }
 
-proof fn shares_are_counts(before: [Policy], after: [Policy], fates: [Fate]) {
-  require after.size == before.size
-  require every site, policy in after { policy.has_counted(before[site], site, fates) }
-  claim every site: Site {
-    if Int(site) < after.size {
-      after[Int(site)].evidence.samples_since(before[Int(site)].evidence)
-        == fates.count(fate => fate.origin.site == site)
-    }
+proof fn shares_are_counts(before: Policies, after: Policies, fates: [Fate]) {
+  require every band: Band { after.of(band).has_counted(before.of(band), band, fates) }
+  claim every band: Band {
+    after.of(band).evidence.samples_since(before.of(band).evidence)
+      == fates.count(fate => fate.origin.band == band)
   }
 
   claim every origin: Origin {
-    if Int(origin.site) < after.size {
-      after[Int(origin.site)].evidence_of(origin.caller)
-          .samples_since(before[Int(origin.site)].evidence_of(origin.caller))
-        == fates.count(fate => fate.origin == origin)
-    }
+    after.of(origin.band)
+        .evidence_of(origin.caller)
+        .samples_since(before.of(origin.band).evidence_of(origin.caller))
+      == fates.count(fate => fate.origin == origin)
   }
 }
 
@@ -254,49 +262,51 @@ proof fn one_more_group_judgment(
   first: Policy,
   before: Policy,
   after: Policy,
-  site: Int,
+  band: Band,
   fates: [Fate],
   fate: Fate,
   settings: Settings,
 ) {
-  require before.has_judged_groups(first, site, fates, settings)
-  require if Int(fate.origin.site) == site {
+  require before.has_judged_groups(first, band, fates, settings)
+  require if fate.origin.band == band {
     after.is_group_judgment_of(before, settings)
   } else {
     identical(after, before)
   }
 
-  claim after.has_judged_groups(first, site, fates + [fate], settings)
+  claim after.has_judged_groups(first, band, fates + [fate], settings)
 }
 
 proof fn one_more_judgment(
   first: Policy,
   before: Policy,
   after: Policy,
-  site: Int,
+  band: Band,
   fates: [Fate],
   fate: Fate,
   settings: Settings,
 ) {
-  require before.has_judged(first, site, fates, settings)
-  require if Int(fate.origin.site) == site {
+  require before.has_judged(first, band, fates, settings)
+  require if fate.origin.band == band {
     after.is_judgment_of(before, fate.origin.caller, settings)
   } else {
     identical(after, before)
   }
 
-  claim after.has_judged(first, site, fates + [fate], settings)
+  claim after.has_judged(first, band, fates + [fate], settings)
 }
 
-// Whether each site's evidence follows from what it was, by the same settings.
+// Whether each band's evidence follows from what it was, by the same settings.
 pub spec fn Learner.follows_from(self, before: Learner) -> Bool {
   @settings == before.settings
-    and @policies.size >= before.policies.size
-    and every site, policy in before.policies { @policies[site].follows_from(policy, @settings) }
+    and @policies.small.size >= before.policies.small.size
+    and every band: Band {
+      @policies.of(band).follows_from(before.policies.of(band), @settings)
+    }
 }
 
 pub fn Learner.report(self) -> List<SiteReport> {
-  List.filled_by(@policies.size, site => @site_report(@site_names[site], @policies[site]))
+  List.filled_by(@site_names.size, site => @site_report(@site_names[site], @policies.small[site]))
 }
 
 fn Learner.site_report(self, name: Str, policy: Policy) -> SiteReport {
@@ -315,36 +325,34 @@ fn Learner.site_report(self, name: Str, policy: Policy) -> SiteReport {
 }
 
 pub spec fn Learner.has_countdowns_of(self, before: Learner) -> Bool {
-  @policies.size >= before.policies.size
-    and every site, policy in before.policies { @policies[site].has_countdowns_of(policy) }
+  every band: Band {
+    @policies.of(band).has_countdowns_of(before.policies.of(band))
+  }
 }
 
-// Whether no site or caller has a verdict.
+// Whether no band or caller has a verdict.
 pub spec fn Learner.is_blank(self) -> Bool {
-  every policy in @policies {
+  every band: Band {
+    policy = @policies.of(band)
     policy.evidence.verdict is none
       and every caller: Caller { policy.evidence_of(caller).verdict is none }
   }
 }
 
-// How many samples have been counted for a caller at a site.
+// How many samples have been counted for a caller in a band.
 pub spec fn Learner.samples(self, origin: Origin) -> Int {
-  if @policies.get(Int(origin.site)) is some(policy) {
-    policy.evidence_of(origin.caller).total.samples
-  } else {
-    0
-  }
+  @policies.of(origin.band).evidence_of(origin.caller).total.samples
 }
 
-pub spec fn Learner.site_samples(self, site: Site) -> Int {
-  if @policies.get(Int(site)) is some(policy) { policy.evidence.total.samples } else { 0 }
+pub spec fn Learner.band_samples(self, band: Band) -> Int {
+  @policies.of(band).evidence.total.samples
 }
 
-// Whether nobody's placement has changed, unless the site's samples, the caller's own or its
-// group's call for it.
+// Whether nobody's placement has changed in any band, unless that band's samples, or the caller's
+// own or its group's there, call for it.
 pub spec fn Learner.switched_only_on_evidence(self, before: Learner) -> Bool {
-  @policies.size >= before.policies.size and every site, earlier in before.policies {
-    policy = @policies[site]
+  every band: Band {
+    (policy, earlier) = (@policies.of(band), before.policies.of(band))
     every caller: Caller {
       placement = policy.placement_for(caller)
       placement == earlier.placement_for(caller)
@@ -355,12 +363,13 @@ pub spec fn Learner.switched_only_on_evidence(self, before: Learner) -> Bool {
   }
 }
 
-// Whether each caller that had the verdict old still has it, if all of its samples have survived.
+// Whether each caller that had the verdict old in a band still has it, if all of its samples there
+// have survived.
 pub spec fn Learner.has_kept_loaders_old(self, before: Learner) -> Bool {
-  @policies.size >= before.policies.size and every site, earlier in before.policies {
+  every band: Band {
     every caller: Caller {
-      own = @policies[site].evidence_of(caller)
-      if earlier.own_verdict(caller) == some(Placement.old)
+      own = @policies.of(band).evidence_of(caller)
+      if before.policies.of(band).own_verdict(caller) == some(Placement.old)
           and own.total.survivors == own.total.samples {
         own.verdict == some(Placement.old)
       }
@@ -368,9 +377,9 @@ pub spec fn Learner.has_kept_loaders_old(self, before: Learner) -> Bool {
   }
 }
 
-// How many more of a site's objects with this placement go by before one is sampled.
-pub spec fn Learner.gap(self, site: Site, placement: Placement) -> Int {
-  policy = @policies.get(Int(site)) else return 0
+// How many more of a band's objects with this placement go by before one is sampled.
+pub spec fn Learner.gap(self, band: Band, placement: Placement) -> Int {
+  policy = @policies.of(band)
   if placement == :old { policy.old_countdown.left } else { policy.young_countdown.left }
 }
 
@@ -378,14 +387,14 @@ pub spec fn Learner.gap(self, site: Site, placement: Placement) -> Int {
 pub spec fn Learner.has_counted_down(
   self,
   before: Learner,
-  site: Site,
+  band: Band,
   placement: Placement,
 ) -> Bool {
-  gap = before.gap(site, placement)
-  (gap == 0 or @gap(site, placement) == gap - 1)
-    and @gap(site, placement.opposite()) == before.gap(site, placement.opposite())
-    and every other: Site {
-      other == site
+  gap = before.gap(band, placement)
+  (gap == 0 or @gap(band, placement) == gap - 1)
+    and @gap(band, placement.opposite()) == before.gap(band, placement.opposite())
+    and every other: Band {
+      other == band
         or (@gap(other, :old) == before.gap(other, :old)
           and @gap(other, :young) == before.gap(other, :young))
     }

@@ -1,14 +1,15 @@
-// Where one site's objects go. The site is judged on all of its samples, and each caller on its
-// own and its group's. A caller follows the site unless its own verdict is the opposite, and then
-// the site is mixed.
+// Where the objects of one band of a site go. The band is judged on all of its samples, and each
+// caller on its own and its group's. A caller follows the band unless its own verdict is the
+// opposite, and then the band is mixed.
 import random { Rng }
 
 import ./caller_set { CallerSet }
 import ./countdown { Countdown }
 import ./evidence { Evidence, Placement }
 import ./group { Group }
+import ../band { Band }
 import ../origin { Caller, Fate }
-import ../settings { Positive, Settings }
+import ../settings { Settings }
 
 // A sample goes to young memory, with a tag.
 pub type Route = young | sample | old
@@ -18,17 +19,17 @@ pub type Policy {
   pub readonly callers: Map<Caller, Evidence> = Map(),
   pub readonly old_group: Group = Group.new(:old),
   pub readonly young_group: Group = Group.new(:young),
-  // The site's verdict, or young if it has none.
+  // The band's verdict, or young if it has none.
   pub readonly placement: Placement = :young,
   // The callers whose verdict is the opposite, and those whose verdict is the same. The two change
-  // places when the site switches, so that needn't visit every caller.
+  // places when the band switches, so that needn't visit every caller.
   separated: CallerSet = CallerSet.new(),
   agreeing: CallerSet = CallerSet.new(),
   pub readonly switches: Int = 0,
   // Objects that are bound for old memory have a countdown to themselves, so that those of other
   // callers can't take all of their turns.
-  pub readonly old_countdown: Countdown,
-  pub readonly young_countdown: Countdown,
+  pub readonly old_countdown: Countdown = Countdown.new(),
+  pub readonly young_countdown: Countdown = Countdown.new(),
 }
   claim @placement == (@evidence.verdict else :young)
   claim every caller: Caller {
@@ -40,12 +41,10 @@ pub type Policy {
     if @old_group.dissenters.has(caller) { @evidence_of(caller).votes_for(:young) > 0 }
   }
 
-pub fn Policy.new(sample_interval: Positive) -> Policy {
+pub fn Policy.new() -> Policy {
   claim every caller: Caller { result.placement_for(caller) == :young }
-  claim result.old_countdown.interval == sample_interval
 
-  countdown = Countdown.new(sample_interval)
-  Policy { old_countdown: countdown, young_countdown: countdown }
+  Policy {}
 }
 
 pub inline fn Policy.placement_for(self, caller: Caller) -> Placement {
@@ -89,7 +88,7 @@ pub spec fn Policy.group_offer(
   if has_crossed and @has_dissented(before, caller, verdict) { verdict.opposite() } else { none }
 }
 
-// Whether the evidence of the site, and of each caller and group, follows from what it was.
+// Whether the evidence of the band, and of each caller and group, follows from what it was.
 pub spec fn Policy.follows_from(self, before: Policy, settings: Settings) -> Bool {
   @evidence.follows_from(before.evidence, settings, none)
     and @group_follows_from(before, :old, settings)
@@ -101,7 +100,7 @@ pub spec fn Policy.follows_from(self, before: Policy, settings: Settings) -> Boo
     }
 }
 
-// A group gains no more samples than its site, and forgets its dissenters when its batch is spent.
+// A group gains no more samples than its band, and forgets its dissenters when its batch is spent.
 spec fn Policy.group_follows_from(
   self,
   before: Policy,
@@ -134,7 +133,7 @@ spec fn Policy.group_adds_to(self, before: Policy, verdict: Placement) -> Bool {
     }
 }
 
-// Whether too few samples are waiting for the site, or any caller or group, to be judged.
+// Whether too few samples are waiting for the band, or any caller or group, to be judged.
 pub spec fn Policy.is_judged(self, settings: Settings) -> Bool {
   @evidence.recent.samples < settings.min_samples
     and @old_group.evidence.recent.samples < settings.min_samples
@@ -161,7 +160,7 @@ pub inline fn Policy.skip(edit self, placement: Placement) -> Bool {
   }
 }
 
-pub fn Policy.route(edit self, caller: Caller, edit rng: Rng) -> Route {
+pub fn Policy.route(edit self, caller: Caller, settings: Settings, edit rng: Rng) -> Route {
   claim result == match @placement_for(caller) {
     :young => if old @young_countdown.left == 0 { Route.sample } else { Route.young }
     :old => if old @old_countdown.left == 0 { Route.sample } else { Route.old }
@@ -170,12 +169,16 @@ pub fn Policy.route(edit self, caller: Caller, edit rng: Rng) -> Route {
   claim every other: Caller { @placement_for(other) == (old self).placement_for(other) }
 
   match @placement_for(caller) {
-    :young => if @young_countdown.tick(edit rng) { :sample } else { :young }
-    :old => if @old_countdown.tick(edit rng) { :sample } else { :old }
+    :young => if @young_countdown.tick(settings.sample_interval, edit rng) {
+      :sample
+    } else {
+      :young
+    }
+    :old => if @old_countdown.tick(settings.sample_interval, edit rng) { :sample } else { :old }
   }
 }
 
-// Counts one sample, for the site, for its caller and for that caller's group.
+// Counts one sample, for the band, for its caller and for that caller's group.
 pub fn Policy.count(edit self, caller: Caller, survived: Bool) {
   claim @is_one_more_than(old self, caller, survived)
   claim every other: Caller { @placement_for(other) == (old self).placement_for(other) }
@@ -238,18 +241,18 @@ fn Policy.move(edit self, callers: [Caller], verdict: Placement) {
   }
 }
 
-// Judges the site, and this one of its callers.
+// Judges the band, and this one of its callers.
 pub fn Policy.judge(edit self, caller: Caller, settings: Settings) {
   require @callers.has(caller)
 
-  // Nobody's objects switch unless the site's samples, or their caller's own, call for it.
+  // Nobody's objects switch unless the band's samples, or their caller's own, call for it.
   claim every other: Caller {
     @placement_for(other) == (old self).placement_for(other)
       or (old @evidence).calls_for(@placement_for(other), settings)
       or (old self).evidence_of(other).calls_for(@placement_for(other), settings)
   }
 
-  // The caller gets what its own samples call for, whatever the site's other callers do.
+  // The caller gets what its own samples call for, whatever the band's other callers do.
   claim every placement: Placement {
     if (old self).evidence_of(caller).calls_for(placement, settings) {
       @placement_for(caller) == placement
@@ -303,15 +306,15 @@ spec fn Policy.verdict_by_group(self, caller: Caller, settings: Settings) -> Pla
   if is_moved { verdict.opposite() } else { verdict }
 }
 
-// Whether the groups have been judged if the site has a share of these, and otherwise nothing has.
+// Whether the groups have been judged if the band has a share of these, and otherwise nothing has.
 pub spec fn Policy.has_judged_groups(
   self,
   before: Policy,
-  site: Int,
+  band: Band,
   fates: [Fate],
   settings: Settings,
 ) -> Bool {
-  own = fates.filter(fate => Int(fate.origin.site) == site)
+  own = fates.filter(fate => fate.origin.band == band)
   if own.is_empty() { identical(self, before) } else { @is_group_judgment_of(before, settings) }
 }
 
@@ -319,7 +322,7 @@ spec fn Policy.has_groups_of(self, before: Policy) -> Bool {
   identical(@old_group, before.old_group) and identical(@young_group, before.young_group)
 }
 
-// Whether the site, this caller and its group have just one sample more, and no other has changed.
+// Whether the band, this caller and its group have just one sample more, and no other has changed.
 pub spec fn Policy.is_one_more_than(self, before: Policy, caller: Caller, survived: Bool) -> Bool {
   @evidence.is_one_more_than(before.evidence, survived)
     and @callers.has(caller)
@@ -337,10 +340,10 @@ pub spec fn Policy.is_one_more_than(self, before: Policy, caller: Caller, surviv
     and @has_countdowns_of(before)
 }
 
-// Whether the site's totals, and each caller's and group's there, have gained just their own share
+// Whether the band's totals, and each caller's and group's there, have gained just their own share
 // of these.
-pub spec fn Policy.has_counted(self, before: Policy, site: Int, fates: [Fate]) -> Bool {
-  own = fates.filter(fate => Int(fate.origin.site) == site)
+pub spec fn Policy.has_counted(self, before: Policy, band: Band, fates: [Fate]) -> Bool {
+  own = fates.filter(fate => fate.origin.band == band)
   @evidence.has_gained(before.evidence, own)
     and @has_pooled(before, :old, own)
     and @has_pooled(before, :young, own)
@@ -358,7 +361,7 @@ spec fn Policy.has_pooled(self, before: Policy, verdict: Placement, fates: [Fate
   @group(verdict).evidence.has_gained(before.group(verdict).evidence, share)
 }
 
-// Whether the site and this caller have been judged, and no other caller has changed.
+// Whether the band and this caller have been judged, and no other caller has changed.
 pub spec fn Policy.is_judgment_of(
   self,
   before: Policy,
@@ -374,16 +377,16 @@ pub spec fn Policy.is_judgment_of(
     and @has_countdowns_of(before)
 }
 
-// Whether the site, and each caller there, has been judged if it has a share of these, and is
+// Whether the band, and each caller there, has been judged if it has a share of these, and is
 // otherwise unchanged.
 pub spec fn Policy.has_judged(
   self,
   before: Policy,
-  site: Int,
+  band: Band,
   fates: [Fate],
   settings: Settings,
 ) -> Bool {
-  own = fates.filter(fate => Int(fate.origin.site) == site)
+  own = fates.filter(fate => fate.origin.band == band)
   @evidence.has_judged(before.evidence, own, settings)
     and @has_groups_of(before)
     and @has_countdowns_of(before)
@@ -405,17 +408,17 @@ pub proof fn one_more_is_counted(
   first: Policy,
   before: Policy,
   after: Policy,
-  site: Int,
+  band: Band,
   fates: [Fate],
   fate: Fate,
 ) {
-  require before.has_counted(first, site, fates), Int(fate.origin.site) == site
+  require before.has_counted(first, band, fates), fate.origin.band == band
   require before.own_verdict(fate.origin.caller) == first.own_verdict(fate.origin.caller)
   require after.is_one_more_than(before, fate.origin.caller, fate.survived)
-  claim after.has_counted(first, site, fates + [fate])
+  claim after.has_counted(first, band, fates + [fate])
 
-  own = fates.filter(each => Int(each.origin.site) == site)
-  prove (fates + [fate]).filter(each => Int(each.origin.site) == site) == own + [fate]
+  own = fates.filter(each => each.origin.band == band)
+  prove (fates + [fate]).filter(each => each.origin.band == band) == own + [fate]
   one_more_is_pooled(first, before, after, :old, own, fate)
   one_more_is_pooled(first, before, after, :young, own, fate)
 }
@@ -443,14 +446,14 @@ pub proof fn judging_follows(
   counted: Policy,
   pooled: Policy,
   judged: Policy,
-  site: Int,
+  band: Band,
   fates: [Fate],
   settings: Settings,
 ) {
-  require first.is_judged(settings), counted.adds_to(first), counted.has_counted(first, site, fates)
-  require pooled.has_judged_groups(counted, site, fates, settings)
-  require judged.has_judged(pooled, site, fates, settings)
-  claim judged.follows_from(first, settings) and judged.has_counted(first, site, fates)
+  require first.is_judged(settings), counted.adds_to(first), counted.has_counted(first, band, fates)
+  require pooled.has_judged_groups(counted, band, fates, settings)
+  require judged.has_judged(pooled, band, fates, settings)
+  claim judged.follows_from(first, settings) and judged.has_counted(first, band, fates)
   claim judged.is_judged(settings)
 }
 

@@ -1,3 +1,4 @@
+import ../band { Band }
 import ../origin { Caller, Site }
 
 test "a link that changes again and again is remembered once" {
@@ -19,8 +20,8 @@ test "a sample that only a fresh object links to shares that object's fate" {
   is_held = each(true, false)
   var space = Space.new(256), roots = Roots.new()
   letter = space.allocate_old(Shape { links: 1 })
-  paragraph =
-    space.allocate_sample(Shape { bytes: 16 }, Origin { site: Site(0), caller: Caller(0) })
+  origin = Origin { band: Band.small(Site(0)), caller: Caller(0) }
+  paragraph = space.allocate_sample(Shape { bytes: 16 }, origin)
   space.set_link(letter, 0, paragraph)
   if is_held { _ = roots.add(letter, Shape { links: 1 }) }
 

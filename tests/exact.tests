@@ -4,7 +4,7 @@ import random
 
 import ./model { Run, Step, Tuning, random_steps, register_count }
 import ./plain_heap { PlainHeap }
-import ./plain_site { PlainSite }
+import ./plain_band { PlainBand }
 
 fn expect_same_report(report: Report, plain: PlainHeap) {
   expect report.totals == plain.totals
@@ -12,11 +12,11 @@ fn expect_same_report(report: Report, plain: PlainHeap) {
   expect report.sites.size == plain.sites.size
   for number, site in report.sites {
     expect site.name == "site {number}"
-    expect_same_site(site, plain.sites[number])
+    expect_same_site(site, plain.sites[number][0])
   }
 }
 
-fn expect_same_site(site: SiteReport, plain: PlainSite) {
+fn expect_same_site(site: SiteReport, plain: PlainBand) {
   expect site.placement == plain.usual_placement() and site.switches == plain.switches
   expect site.is_mixed
     == plain.callers.any((caller, _) => plain.placement(caller) != site.placement)

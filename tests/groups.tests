@@ -4,7 +4,7 @@ import random
 
 import ./jobs { Job, object_size }
 import ./model { Few }
-import ./plain_site { PlainSite }
+import ./plain_band { PlainBand }
 
 type Name = a | b | c | d | e
 
@@ -160,7 +160,7 @@ test "a change of job costs each caller a few samples, and not a batch of its ow
 
 // Each caller's objects live or die for a while, with exceptions, so that callers keep changing
 // groups while their samples wait.
-test "after every collection, each caller is placed as the plain site says" (
+test "after every collection, each caller is placed as the plain band says" (
   seed: Int,
   few: Few,
   is_lenient: Bool,
@@ -172,7 +172,7 @@ test "after every collection, each caller is placed as the plain site says" (
     strict
   }
 
-  var job = Job.new(settings), plain = PlainSite.new(), rng = random.new(seed)
+  var job = Job.new(settings), plain = PlainBand.new(), rng = random.new(seed)
   callers = List.filled_by(6, n => job.heap.add_caller("caller {n}"))
   var is_loading = List.filled(callers.size, true)
   for _ in 0..300 {

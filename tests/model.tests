@@ -185,9 +185,11 @@ pub fn random_steps(seed: Int, count: Size) -> List<Step> {
 }
 
 // Young memory is so small that it's often full, and that some objects don't fit in it at all.
-// Sites switch on very little evidence, so that objects are placed every which way.
+// Sites switch on very little evidence, so that objects are placed every which way. They may all
+// be small, or be spread over several bands.
 pub data Tuning {
   young_bytes: YoungBytes,
+  small_bytes: SmallBytes = 128,
   sample_interval: Few,
   min_samples: Few,
   percent: Percent,
@@ -195,11 +197,13 @@ pub data Tuning {
 }
 
 pub type YoungBytes = Int where 1 <= it <= 400
+pub type SmallBytes = Int where 1 <= it <= 128
 pub type Few = Int where 1 <= it <= 4
 
 pub fn Tuning.settings(self) -> Settings {
   Settings {
     young_bytes: @young_bytes,
+    small_bytes: @small_bytes,
     sample_interval: @sample_interval,
     min_samples: @min_samples,
     old_percent: @percent,

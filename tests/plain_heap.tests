@@ -4,20 +4,21 @@ import pretenure { Settings, Totals }
 import random { Rng }
 
 import ./model { Register, Step, register_count }
-import ./plain_site { PlainSite }
+import ./plain_band { PlainBand }
 
 // A fresh object was placed in old memory, and a settled one has met a collection.
 type Age = young | fresh | settled
 
 data Object { size: Int, links: List<Int?>, age: Age }
-data Sample { object: Int, site: Int, caller: Int }
+data Sample { object: Int, site: Int, band: Int, caller: Int }
 
 pub type PlainHeap {
   capacity: Int,
   allowance: Int,
   settings: Settings,
   rng: Rng,
-  pub readonly sites: List<PlainSite>,
+  // Each site's bands, from the small one up to the largest that it has used.
+  pub readonly sites: List<List<PlainBand>>,
   objects: List<Object> = [],
   old_memory: List<Int> = [],
   samples: List<Sample> = [],
@@ -34,7 +35,7 @@ pub type PlainHeap {
 }
 
 pub fn PlainHeap.new(settings: Settings) -> PlainHeap {
-  sites = List.filled(3, PlainSite.new())
+  sites = List.filled(3, List.filled(1, PlainBand.new()))
   rng = random.new(settings.seed)
   capacity = settings.young_bytes.round_up(8)
   var heap = PlainHeap { capacity, allowance: capacity, settings, rng, sites }
@@ -67,6 +68,15 @@ pub fn PlainHeap.is_old(self, register: Register) -> Bool {
 }
 
 pub fn PlainHeap.old_bytes(self) -> Int { @old_memory.sum(object => @objects[object].size) }
+
+// Bands are numbered from 0, which is the small one.
+pub fn PlainHeap.greatest_size(self, band: Int) -> Int { @settings.small_bytes * 8.pow(band) }
+
+fn PlainHeap.band_of(self, size: Int) -> Int {
+  var band = 0
+  while size > @greatest_size(band) { band += 1 }
+  band
+}
 
 fn PlainHeap.held(self, register: Register) -> Int {
   @slots[@registers[register]] else panic("a register's slot is never vacant")
@@ -112,9 +122,11 @@ fn PlainHeap.allocate(edit self, site: Int, caller: Int, links: Size, bytes: Siz
   object = @objects.size
   var age = Age.fresh
   if size <= @capacity {
-    route = @sites[site].route(caller, @settings, edit @rng)
+    band = @band_of(size)
+    @sites[site].grow_to(band + 1, PlainBand.new())
+    route = @sites[site][band].route(caller, @settings, edit @rng)
     if route == :old { @totals.pretenured_bytes += size } else { age = :young }
-    if route == :sample { @samples.push(Sample { object, site, caller }) }
+    if route == :sample { @samples.push(Sample { object, site, band, caller }) }
   }
 
   @objects.push(Object { size, links: List.filled(links, none), age })
@@ -144,10 +156,13 @@ fn PlainHeap.collect_young(edit self) {
   }
 
   for sample in @samples.take() {
-    @sites[sample.site].count(sample.caller, @objects[sample.object].age == :settled)
+    @sites[sample.site][sample.band].count(sample.caller, @objects[sample.object].age == :settled)
   }
 
-  for edit site in @sites { site.judge(@settings) }
+  for edit site in @sites {
+    for edit band in site { band.judge(@settings) }
+  }
+
   for object in @old_memory { @objects[object].age = :settled }
   @totals.young_collections += 1
   @totals.wasted_bytes = @totals.pretenured_bytes - @totals.saved_bytes

@@ -1,4 +1,4 @@
-// What one site learns, written plainly for the plain heap.
+// What one band of a site learns, written plainly for the plain heap.
 import pretenure { Placement, Settings }
 import random { Rng }
 
@@ -12,7 +12,7 @@ pub data Batch {
   verdict: Placement? = none,
 }
 
-pub type PlainSite {
+pub type PlainBand {
   pub readonly switches: Int = 0,
   pub readonly batch: Batch = Batch {},
   pub readonly callers: Map<Int, Batch> = Map(),
@@ -22,15 +22,15 @@ pub type PlainSite {
   gaps: [Int; 2] = [0, 0],
 }
 
-pub fn PlainSite.new() -> PlainSite { PlainSite {} }
+pub fn PlainBand.new() -> PlainBand { PlainBand {} }
 
-pub fn PlainSite.usual_placement(self) -> Placement { @batch.verdict else :young }
+pub fn PlainBand.usual_placement(self) -> Placement { @batch.verdict else :young }
 
-pub fn PlainSite.placement(self, caller: Int) -> Placement {
+pub fn PlainBand.placement(self, caller: Int) -> Placement {
   @callers.get(caller)?.verdict else @batch.verdict else :young
 }
 
-pub fn PlainSite.route(edit self, caller: Int, settings: Settings, edit rng: Rng) -> Route {
+pub fn PlainBand.route(edit self, caller: Int, settings: Settings, edit rng: Rng) -> Route {
   if not settings.learns { return :young }
   placement = @placement(caller)
   edit gap = @gaps[Int(placement)]
@@ -43,7 +43,7 @@ pub fn PlainSite.route(edit self, caller: Int, settings: Settings, edit rng: Rng
   if placement == :old { :old } else { :young }
 }
 
-pub fn PlainSite.count(edit self, caller: Int, survived: Bool) {
+pub fn PlainBand.count(edit self, caller: Int, survived: Bool) {
   @batch.count(survived)
   @callers.get_or_insert(caller, Batch {}).count(survived)
   if @callers[caller].verdict is some(group) { @groups[Int(group)].push((caller, survived)) }
@@ -55,7 +55,7 @@ fn Batch.count(edit self, survived: Bool) {
   @fates.push(survived)
 }
 
-pub fn PlainSite.judge(edit self, settings: Settings) {
+pub fn PlainBand.judge(edit self, settings: Settings) {
   before = @usual_placement()
   @batch.judge(settings)
   @switches += Int(@usual_placement() != before)

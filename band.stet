@@ -1,0 +1,35 @@
+// A site learns about each band of sizes separately. The small band has the objects up to
+// `small_bytes`, and each larger one reaches eight times as far as the one before.
+import ./origin { Site }
+import ./settings { Settings }
+
+const ratio = 8
+
+// How many times as far a band reaches as the small one: 1, 8, 64 and so on.
+pub type Scale = Int where it >= 1
+
+pub data Band { site: Site, scale: Scale }
+
+pub fn Band.small(site: Site) -> Band { Band { site, scale: 1 } }
+
+pub fn Band.is_small(self) -> Bool { @scale == 1 }
+
+// The band that has this site's objects of this size.
+pub fn Band.of(site: Site, size: Size, settings: Settings) -> Band {
+  claim result.is_for(site, size, settings)
+
+  var scale = 1
+  while size > scale * settings.small_bytes { scale *= ratio }
+  Band { site, scale }
+}
+
+pub spec fn Band.is_for(self, site: Site, size: Int, settings: Settings) -> Bool {
+  @site == site and @scale == scale_for(size, settings.small_bytes)
+}
+
+pub spec fn scale_for(size: Int, reach: Int) -> Int {
+  decreases size - reach
+  claim result >= 1
+
+  if reach < 1 or size <= reach { 1 } else { 8 * scale_for(size, 8 * reach) }
+}
