@@ -23,6 +23,12 @@ pub fn Band.of(site: Site, size: Size, settings: Settings) -> Band {
   Band { site, scale }
 }
 
+pub fn Band.least_size(self, settings: Settings) -> Int {
+  if @is_small() { 0 } else { @greatest_size(settings) / ratio + 1 }
+}
+
+pub fn Band.greatest_size(self, settings: Settings) -> Int { @scale * settings.small_bytes }
+
 pub spec fn Band.is_for(self, site: Site, size: Int, settings: Settings) -> Bool {
   @site == site and @scale == scale_for(size, settings.small_bytes)
 }

@@ -34,6 +34,7 @@ pub type Positive = settings.Positive
 pub type Placement = evidence.Placement
 pub type Report = report.Report
 pub type SiteReport = report.SiteReport
+pub type BandReport = report.BandReport
 pub type CallerReport = report.CallerReport
 pub type Tally = tally.Tally
 pub type Totals = totals.Totals

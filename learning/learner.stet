@@ -6,7 +6,7 @@ import ./policies { Policies }
 import ./policy { Policy, Route, judging_follows, one_more_is_added, one_more_is_counted }
 import ../band { Band }
 import ../origin { Caller, Fate, Origin, Site }
-import ../report { CallerReport, SiteReport }
+import ../report { BandReport, CallerReport, SiteReport }
 import ../settings { Settings }
 
 pub type Learner {
@@ -306,22 +306,51 @@ pub spec fn Learner.follows_from(self, before: Learner) -> Bool {
 }
 
 pub fn Learner.report(self) -> List<SiteReport> {
-  List.filled_by(@site_names.size, site => @site_report(@site_names[site], @policies.small[site]))
+  var sites = List.filled_by(@site_names.size, site => {
+    @site_report(@site_names[site], @policies.small[site])
+  })
+
+  for band in @policies.larger.keys().sorted_by(each => each.scale) {
+    policy = @policies.larger[band]
+    if policy.evidence.total.samples > 0 {
+      sites[Int(band.site)].larger_bands.push(@band_report(band, policy))
+    }
+  }
+
+  sites
 }
 
 fn Learner.site_report(self, name: Str, policy: Policy) -> SiteReport {
   SiteReport {
     name,
+    small_bytes: @settings.small_bytes,
     placement: policy.placement,
     is_mixed: policy.is_mixed(),
     switches: policy.switches,
     tally: policy.evidence.total,
-    callers: policy.callers.map((caller, own) => CallerReport {
-      name: @caller_names[Int(caller)],
-      placement: policy.placement_for(caller),
-      tally: own.total,
-    }),
+    callers: @caller_reports(policy),
+    larger_bands: [],
   }
+}
+
+fn Learner.band_report(self, band: Band, policy: Policy) -> BandReport {
+  BandReport {
+    least_size: band.least_size(@settings),
+    greatest_size: band.greatest_size(@settings),
+    placement: policy.placement,
+    is_mixed: policy.is_mixed(),
+    switches: policy.switches,
+    tally: policy.evidence.total,
+    callers: @caller_reports(policy),
+  }
+}
+
+fn Learner.caller_reports(self, policy: Policy) -> List<CallerReport> {
+  policy.callers.map((caller, own) => CallerReport {
+    name: @caller_names[Int(caller)],
+    placement: policy.placement_for(caller),
+    tally: own.total,
+  })
 }
 
 pub spec fn Learner.has_countdowns_of(self, before: Learner) -> Bool {

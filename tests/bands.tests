@@ -1,9 +1,19 @@
 // A site learns about each band of sizes separately.
-import pretenure { Placement, Settings, Shape }
+import pretenure { Placement, Report, Settings, Shape }
 
 import ./shop { Shop }
 
 const eager = Settings { sample_interval: 1, min_samples: 4 }
+
+// The printed report's second table.
+fn sites_table(report: Report) -> Text { "{report}".cut_text("\n\n").1 else panic("no table") }
+
+// Each larger band's sizes, placement, samples and survivors.
+fn larger_bands(report: Report) -> List<(Int, Int, Placement, Int, Int)> {
+  report.sites[0].larger_bands.map(band => {
+    (band.least_size, band.greatest_size, band.placement, band.tally.samples, band.tally.survivors)
+  })
+}
 
 test "the small band ends at 512 bytes, with the header, links and padding" {
   var shop = Shop.new(eager)
@@ -16,8 +26,18 @@ test "the small band ends at 512 bytes, with the header, links and padding" {
   expect shop.heap.placement(shop.site, shop.a, Shape { links: 64 }) == :young
   expect shop.placement(shop.a, 5000) == :young
   expect shop.placement(shop.a, 2_000_000) == :old
-  site = shop.finish().sites[0]
+
+  report = shop.finish()
+  site = report.sites[0]
   expect site.placement == :old and site.tally.samples == 4 and site.tally.survivors == 4
+  expect larger_bands(report) == [(513, 4096, :young, 4, 0)]
+  expect sites_table(report) == """
+    site                  placed  samples  survivors
+    helper
+      up to 512 bytes     old           4          4
+      513 to 4,096 bytes  young         4          0
+
+    """
 }
 
 test "each larger band waits for enough samples of its own" {
@@ -26,11 +46,19 @@ test "each larger band waits for enough samples of its own" {
   shop.make(shop.a, 3, 4089, lives: true)
   shop.heap.collect_young()
   expect shop.placement(shop.a, 4088) == :young and shop.placement(shop.a, 4089) == :young
+  expect larger_bands(shop.heap.report())
+    == [(513, 4096, :young, 3, 3), (4097, 32_768, :young, 3, 3)]
 
   shop.make(shop.a, 1, 505, lives: true)
   shop.heap.collect_young()
   expect shop.placement(shop.a, 4088) == :old and shop.placement(shop.a, 4089) == :young
-  shop.finish()
+  expect sites_table(shop.finish()) == """
+    site                     placed  samples  survivors
+    helper
+      513 to 4,096 bytes     old           4          4
+      4,097 to 32,768 bytes  young         3          3
+
+    """
 }
 
 test "callers pool their samples only within a band" {
@@ -54,8 +82,10 @@ test "callers pool their samples only within a band" {
     expect shop.placement(caller, 8) == :young and shop.placement(caller, 1000) == :old
   }
 
-  site = shop.finish().sites[0]
+  report = shop.finish()
+  site = report.sites[0]
   expect site.placement == :young and site.tally.samples == 12 and site.tally.survivors == 8
+  expect larger_bands(report) == [(513, 4096, :old, 10, 8)]
 }
 
 test "without a shape the answer is the small band's, even if no object is that small" {
@@ -73,4 +103,35 @@ test "a shape is old if it's too large for young memory, whatever its band says"
   expect shop.placement(shop.a, bytes) == if bytes > 1000 { Placement.old } else { :young }
   expect shop.make(shop.a, 1, bytes, lives: true) == [bytes > 1000]
   shop.finish()
+}
+
+test "bands are printed smallest first, and each mixed one is followed by its callers" {
+  var shop = Shop.new(Settings { ..eager, small_bytes: 1000 })
+  for bytes in [70_000, 8, 2000] { shop.make(shop.a, 4, bytes, lives: true) }
+  for bytes in [70_000, 8] { shop.make(shop.b, 5, bytes, lives: false) }
+  _ = shop.heap.add_site("idle")
+  shop.heap.collect_young()
+  expect sites_table(shop.finish()) == """
+    site                       placed  samples  survivors
+    helper
+      up to 1,000 bytes        young         9          4
+        for A                  old           4          4
+        for B                  young         5          0
+      1,001 to 8,000 bytes     old           4          4
+      64,001 to 512,000 bytes  young         9          4
+        for A                  old           4          4
+        for B                  young         5          0
+    idle                       young         0          0
+
+    """
+}
+
+test "a band isn't listed until one of its samples has been counted" {
+  learns = each(true, false)
+  var shop = Shop.new(Settings { ..eager, learns })
+  shop.make(shop.a, 1, 2_000_000, lives: true)
+  shop.make(shop.a, 1, 1000, lives: true)
+  expect larger_bands(shop.heap.report()).is_empty()
+  shop.heap.collect_young()
+  expect larger_bands(shop.finish()) == if learns { [(513, 4096, :young, 1, 1)] } else { [] }
 }

@@ -1,5 +1,5 @@
 // Compares every figure that a heap gives with the plain collector's.
-import pretenure { Report, Settings, SiteReport }
+import pretenure { BandReport, Report, Settings, SiteReport }
 import random
 
 import ./model { Run, Step, Tuning, random_steps, register_count }
@@ -12,18 +12,41 @@ fn expect_same_report(report: Report, plain: PlainHeap) {
   expect report.sites.size == plain.sites.size
   for number, site in report.sites {
     expect site.name == "site {number}"
-    expect_same_site(site, plain.sites[number][0])
+    bands = plain.sites[number]
+    expect_same_band(small_band(site), bands[0])
+    expect site.small_bytes == plain.greatest_size(0)
+
+    listed = List.filled_by(bands.size - 1, n => n + 1).filter(n => bands[n].batch.samples > 0)
+    expect site.larger_bands.size == listed.size
+    for at, band in site.larger_bands {
+      expect band.least_size == plain.greatest_size(listed[at] - 1) + 1
+      expect band.greatest_size == plain.greatest_size(listed[at])
+      expect_same_band(band, bands[listed[at]])
+    }
   }
 }
 
-fn expect_same_site(site: SiteReport, plain: PlainBand) {
-  expect site.placement == plain.usual_placement() and site.switches == plain.switches
-  expect site.is_mixed
-    == plain.callers.any((caller, _) => plain.placement(caller) != site.placement)
-  expect site.tally.samples == plain.batch.samples and site.tally.survivors == plain.batch.survivors
-  expect site.callers.size == plain.callers.size
+fn small_band(site: SiteReport) -> BandReport {
+  SiteReport { small_bytes, placement, is_mixed, switches, tally, callers, .. } = site
+  BandReport {
+    least_size: 0,
+    greatest_size: small_bytes,
+    placement,
+    is_mixed,
+    switches,
+    tally,
+    callers,
+  }
+}
+
+fn expect_same_band(band: BandReport, plain: PlainBand) {
+  expect band.placement == plain.usual_placement() and band.switches == plain.switches
+  expect band.is_mixed
+    == plain.callers.any((caller, _) => plain.placement(caller) != band.placement)
+  expect band.tally.samples == plain.batch.samples and band.tally.survivors == plain.batch.survivors
+  expect band.callers.size == plain.callers.size
   for number, batch in plain.callers {
-    caller = site.callers.first_where(each => each.name == "caller {number}")
+    caller = band.callers.first_where(each => each.name == "caller {number}")
       else panic("a caller is missing")
     expect caller.placement == plain.placement(number)
     expect caller.tally.samples == batch.samples and caller.tally.survivors == batch.survivors
