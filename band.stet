@@ -1,7 +1,7 @@
 // A site learns about each band of sizes separately. The small band has the objects up to
 // `small_bytes`, and each larger one reaches eight times as far as the one before.
 import ./origin { Site }
-import ./settings { Settings }
+import ./settings { Positive, Settings }
 
 const ratio = 8
 
@@ -28,6 +28,12 @@ pub fn Band.least_size(self, settings: Settings) -> Int {
 }
 
 pub fn Band.greatest_size(self, settings: Settings) -> Int { @scale * settings.small_bytes }
+
+// Larger objects are fewer, so they have to be sampled more often for a batch to fill as soon. For
+// the small band, this is `sample_interval` itself.
+pub fn Band.close_interval(self, settings: Settings) -> Positive {
+  settings.sample_interval.ceil_div(@scale)
+}
 
 pub spec fn Band.is_for(self, site: Site, size: Int, settings: Settings) -> Bool {
   @site == site and @scale == scale_for(size, settings.small_bytes)

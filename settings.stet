@@ -5,7 +5,7 @@ pub type Percent = Int where 1 <= it <= 100
 pub data Settings {
   // The size of young memory. A young collection runs each time this much has been allocated.
   young_bytes: Positive = 1 << 20,
-  // About one in this many of a site's objects is sampled.
+  // About one in this many of a site's small objects is sampled. Larger ones may be more often.
   sample_interval: Positive = 64,
   // A band is judged once it has this many samples that haven't been judged before.
   min_samples: Positive = 100,

@@ -70,7 +70,7 @@ pub fn Learner.route(edit self, origin: Origin) -> Route {
   claim if @settings.learns { @has_counted_down(old self, origin.band, @placement(origin)) }
 
   if @settings.learns {
-    @policies.open(origin.band).route(origin.caller, @settings, edit @rng)
+    @policies.open(origin.band).route(origin, @settings, edit @rng)
   } else {
     :young
   }

@@ -8,7 +8,7 @@ import ./countdown { Countdown }
 import ./evidence { Evidence, Placement }
 import ./group { Group }
 import ../band { Band }
-import ../origin { Caller, Fate }
+import ../origin { Caller, Fate, Origin }
 import ../settings { Settings }
 
 // A sample goes to young memory, with a tag.
@@ -160,19 +160,18 @@ pub inline fn Policy.skip(edit self, placement: Placement) -> Bool {
   }
 }
 
-pub fn Policy.route(edit self, caller: Caller, settings: Settings, edit rng: Rng) -> Route {
-  claim result == match @placement_for(caller) {
+pub fn Policy.route(edit self, origin: Origin, settings: Settings, edit rng: Rng) -> Route {
+  claim result == match @placement_for(origin.caller) {
     :young => if old @young_countdown.left == 0 { Route.sample } else { Route.young }
     :old => if old @old_countdown.left == 0 { Route.sample } else { Route.old }
   }
 
   claim every other: Caller { @placement_for(other) == (old self).placement_for(other) }
 
-  match @placement_for(caller) {
-    :young => if @young_countdown.tick(settings.sample_interval, edit rng) {
-      :sample
-    } else {
-      :young
+  match @placement_for(origin.caller) {
+    :young => {
+      interval = origin.band.close_interval(settings)
+      if @young_countdown.tick(interval, edit rng) { :sample } else { :young }
     }
     :old => if @old_countdown.tick(settings.sample_interval, edit rng) { :sample } else { :old }
   }

@@ -13,6 +13,8 @@ pub data Batch {
 }
 
 pub type PlainBand {
+  // The small band is number 0.
+  number: Size,
   pub readonly switches: Int = 0,
   pub readonly batch: Batch = Batch {},
   pub readonly callers: Map<Int, Batch> = Map(),
@@ -22,7 +24,7 @@ pub type PlainBand {
   gaps: [Int; 2] = [0, 0],
 }
 
-pub fn PlainBand.new() -> PlainBand { PlainBand {} }
+pub fn PlainBand.new(number: Size = 0) -> PlainBand { PlainBand { number } }
 
 pub fn PlainBand.usual_placement(self) -> Placement { @batch.verdict else :young }
 
@@ -33,9 +35,11 @@ pub fn PlainBand.placement(self, caller: Int) -> Placement {
 pub fn PlainBand.route(edit self, caller: Int, settings: Settings, edit rng: Rng) -> Route {
   if not settings.learns { return :young }
   placement = @placement(caller)
+  close_interval = settings.sample_interval.ceil_div(8.pow(@number))
+  interval = if placement == :young { close_interval } else { settings.sample_interval }
   edit gap = @gaps[Int(placement)]
   if gap == 0 {
-    gap = rng.below(2 * settings.sample_interval - 1)
+    gap = rng.below(2 * interval - 1)
     return :sample
   }
 

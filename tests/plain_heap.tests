@@ -123,7 +123,7 @@ fn PlainHeap.allocate(edit self, site: Int, caller: Int, links: Size, bytes: Siz
   var age = Age.fresh
   if size <= @capacity {
     band = @band_of(size)
-    @sites[site].grow_to(band + 1, PlainBand.new())
+    for number in @sites[site].size..=band { @sites[site].push(PlainBand.new(number)) }
     route = @sites[site][band].route(caller, @settings, edit @rng)
     if route == :old { @totals.pretenured_bytes += size } else { age = :young }
     if route == :sample { @samples.push(Sample { object, site, band, caller }) }
