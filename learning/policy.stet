@@ -7,6 +7,7 @@ import ./caller_set { CallerSet }
 import ./countdown { Countdown }
 import ./evidence { Evidence, Placement }
 import ./group { Group }
+import ./watch { Watch }
 import ../band { Band }
 import ../origin { Caller, Fate, Origin }
 import ../settings { Settings }
@@ -30,6 +31,8 @@ pub type Policy {
   // callers can't take all of their turns.
   pub readonly old_countdown: Countdown = Countdown.new(),
   pub readonly young_countdown: Countdown = Countdown.new(),
+  // Only a larger band heeds this.
+  pub readonly watch: Watch = Watch.new(),
 }
   claim @placement == (@evidence.verdict else :young)
   claim every caller: Caller {
@@ -173,7 +176,15 @@ pub fn Policy.route(edit self, origin: Origin, settings: Settings, edit rng: Rng
       interval = origin.band.close_interval(settings)
       if @young_countdown.tick(interval, edit rng) { :sample } else { :young }
     }
-    :old => if @old_countdown.tick(settings.sample_interval, edit rng) { :sample } else { :old }
+    :old => {
+      is_sample = if origin.band.is_small() {
+        @old_countdown.tick(settings.sample_interval, edit rng)
+      } else {
+        @watch.tick(edit @old_countdown, origin.band, settings, edit rng)
+      }
+
+      if is_sample { :sample } else { :old }
+    }
   }
 }
 
@@ -185,6 +196,9 @@ pub fn Policy.count(edit self, caller: Caller, survived: Bool) {
   @evidence.count(survived)
   edit own = @callers.get_or_insert(caller, Evidence.new())
   own.count(survived)
+
+  // Placements only change as a collection ends, so this is where the sample was bound.
+  if (own.verdict else @placement) == :old { @watch.count(survived) }
   match own.verdict {
     some(:old) => @old_group.count(caller, survived)
     some(:young) => @young_group.count(caller, survived)
@@ -264,6 +278,7 @@ pub fn Policy.judge(edit self, caller: Caller, settings: Settings) {
 
   claim @is_judgment_of(old self, caller, settings)
 
+  @watch.judge(settings)
   @evidence.judge(settings)
   if @evidence.verdict == some(@placement.opposite()) {
     @placement = @placement.opposite()

@@ -1,7 +1,22 @@
 // How often the larger bands are sampled.
-import pretenure { Settings }
+import pretenure { Settings, Tally }
 
 import ./shop { Shop }
+
+// Makes objects of 8,000 bytes, whose close interval is 1 by default, and then collects. Returns
+// whether each started in old memory.
+fn Shop.round(edit self, count: Size, lives: Bool) -> ignorable List<Bool> {
+  were_old = @make(@a, count, 8000, lives)
+  @heap.collect_young()
+  were_old
+}
+
+// That of the site's first larger band.
+fn Shop.tally(self) -> Tally { @heap.report().sites[0].larger_bands[0].tally }
+
+fn Shop.lose_a_sample(edit self) {
+  while @tally().survivors == @tally().samples { @round(10, lives: false) }
+}
 
 test "objects that are bound for young memory are sampled at their band's close interval" {
   (bytes, interval) = each((504, 65), (505, 9), (4089, 2), (32_761, 1))
@@ -18,5 +33,64 @@ test "those that are bound for old memory are sampled at the usual interval" {
   shop.make(shop.a, 1, 600, lives: true)
   shop.heap.collect_young()
   expect 940 <= shop.make(shop.a, 16_000, 600, lives: true).count(is_old => not is_old) <= 1060
+  shop.finish()
+}
+
+test "a dead sample makes a band wary, until a collection's samples live again" {
+  var shop = Shop.new(Settings {})
+  shop.round(99, lives: true)
+  expect shop.tally().samples == 99 and shop.placement(shop.a, 8000) == :young
+  shop.round(1, lives: true)
+  expect shop.placement(shop.a, 8000) == :old
+
+  shop.lose_a_sample()
+  expect shop.placement(shop.a, 8000) == :old
+  expect not shop.round(10, lives: true).has(true)
+  expect shop.round(100, lives: true).count(is_old => is_old) > 80
+  shop.finish()
+}
+
+test "a band stays wary while fewer than old_percent of a collection's samples survive" {
+  survivors = each(89, 90)
+  var shop = Shop.new(Settings { min_samples: 300 })
+  shop.round(400, lives: true)
+  shop.lose_a_sample()
+  shop.make(shop.a, 100 - survivors, 8000, lives: false)
+  shop.round(survivors, lives: true)
+  expect shop.round(100, lives: true).has(true) == (survivors == 90)
+  shop.finish()
+}
+
+test "a collection that counts none of a band's samples leaves it wary" {
+  var shop = Shop.new(Settings {})
+  shop.round(100, lives: true)
+  shop.lose_a_sample()
+  shop.make(shop.a, 1000, 8, lives: true)
+  shop.heap.collect_all()
+  expect not shop.round(10, lives: true).has(true)
+  shop.finish()
+}
+
+test "the deaths of samples that were bound for young memory don't make a band wary" {
+  var shop = Shop.new(Settings { young_bytes: 1 << 22 })
+  shop.make(shop.b, 100, 8000, lives: false)
+  shop.round(100, lives: true)
+  for _ in 0..3 {
+    shop.make(shop.b, 50, 8000, lives: false)
+    expect shop.round(100, lives: true).count(is_old => is_old) > 80
+  }
+
+  shop.finish()
+}
+
+test "a wary band is sampled at its close interval, and the small band is never wary" {
+  (bytes, interval) = each((8, 32), (600, 4))
+  var shop = Shop.new(Settings { young_bytes: 1 << 23, sample_interval: 32, min_samples: 50 })
+  shop.make(shop.a, 4000, bytes, lives: true)
+  shop.heap.collect_young()
+  shop.make(shop.a, 100, bytes, lives: false)
+  shop.heap.collect_young()
+  samples = shop.make(shop.a, 1000 * interval, bytes, lives: true).count(is_old => not is_old)
+  expect 940 <= samples <= 1060
   shop.finish()
 }

@@ -181,7 +181,7 @@ test "after every collection, each caller is placed as the plain band says" (
       number = rng.below(callers.size)
       lives = is_loading[number] != (rng.below(10) == 0)
       _ = job.make(callers[number], 1, lives)
-      plain.count(number, lives)
+      plain.count(number, lives, plain.placement(number))
     }
 
     job.heap.collect_young()

@@ -22,6 +22,9 @@ pub type PlainBand {
   groups: [List<(Int, Bool)>; 2] = [[], []],
   // How many objects with each placement go by before the next sample.
   gaps: [Int; 2] = [0, 0],
+  // The fates of this collection's samples that were bound for old memory.
+  old_bound: List<Bool> = [],
+  is_wary: Bool = false,
 }
 
 pub fn PlainBand.new(number: Size = 0) -> PlainBand { PlainBand { number } }
@@ -36,9 +39,9 @@ pub fn PlainBand.route(edit self, caller: Int, settings: Settings, edit rng: Rng
   if not settings.learns { return :young }
   placement = @placement(caller)
   close_interval = settings.sample_interval.ceil_div(8.pow(@number))
-  interval = if placement == :young { close_interval } else { settings.sample_interval }
+  interval = if placement == :young or @is_wary { close_interval } else { settings.sample_interval }
   edit gap = @gaps[Int(placement)]
-  if gap == 0 {
+  if gap == 0 or gap >= 2 * interval - 1 {
     gap = rng.below(2 * interval - 1)
     return :sample
   }
@@ -47,7 +50,8 @@ pub fn PlainBand.route(edit self, caller: Int, settings: Settings, edit rng: Rng
   if placement == :old { :old } else { :young }
 }
 
-pub fn PlainBand.count(edit self, caller: Int, survived: Bool) {
+pub fn PlainBand.count(edit self, caller: Int, survived: Bool, bound: Placement) {
+  if bound == :old { @old_bound.push(survived) }
   @batch.count(survived)
   @callers.get_or_insert(caller, Batch {}).count(survived)
   if @callers[caller].verdict is some(group) { @groups[Int(group)].push((caller, survived)) }
@@ -60,6 +64,11 @@ fn Batch.count(edit self, survived: Bool) {
 }
 
 pub fn PlainBand.judge(edit self, settings: Settings) {
+  if not @old_bound.is_empty() {
+    @is_wary = 100 * @old_bound.count(survived => survived) < settings.old_percent * @old_bound.size
+    @old_bound.clear()
+  }
+
   before = @usual_placement()
   @batch.judge(settings)
   @switches += Int(@usual_placement() != before)

@@ -1,6 +1,6 @@
 // The collector at its plainest, to check the real one's report against. Its objects are numbered
 // and hold no bytes, and old memory is a list of those numbers in the order that they lie in.
-import pretenure { Settings, Totals }
+import pretenure { Placement, Settings, Totals }
 import random { Rng }
 
 import ./model { Register, Step, register_count }
@@ -10,7 +10,7 @@ import ./plain_band { PlainBand }
 type Age = young | fresh | settled
 
 data Object { size: Int, links: List<Int?>, age: Age }
-data Sample { object: Int, site: Int, band: Int, caller: Int }
+data Sample { object: Int, site: Int, band: Int, caller: Int, bound: Placement }
 
 pub type PlainHeap {
   capacity: Int,
@@ -124,9 +124,10 @@ fn PlainHeap.allocate(edit self, site: Int, caller: Int, links: Size, bytes: Siz
   if size <= @capacity {
     band = @band_of(size)
     for number in @sites[site].size..=band { @sites[site].push(PlainBand.new(number)) }
+    bound = @sites[site][band].placement(caller)
     route = @sites[site][band].route(caller, @settings, edit @rng)
     if route == :old { @totals.pretenured_bytes += size } else { age = :young }
-    if route == :sample { @samples.push(Sample { object, site, band, caller }) }
+    if route == :sample { @samples.push(Sample { object, site, band, caller, bound }) }
   }
 
   @objects.push(Object { size, links: List.filled(links, none), age })
@@ -156,7 +157,8 @@ fn PlainHeap.collect_young(edit self) {
   }
 
   for sample in @samples.take() {
-    @sites[sample.site][sample.band].count(sample.caller, @objects[sample.object].age == :settled)
+    survived = @objects[sample.object].age == :settled
+    @sites[sample.site][sample.band].count(sample.caller, survived, sample.bound)
   }
 
   for edit site in @sites {
