@@ -144,7 +144,7 @@ fn Heap.place_any(edit self, site: Site, caller: Caller, shape: Shape) -> Size {
   if not @space.has_room(shape) { @collect_young() }
   if @space.is_large(shape) { return @space.allocate_old(shape) }
   origin = Origin { band: Band.of(site, shape.size(), @learner.settings), caller }
-  match @learner.route(origin) {
+  match @learner.route(origin, shape.size()) {
     :young => @space.allocate_young(shape)
     :sample => @space.allocate_sample(shape, origin)
     :old => @space.allocate_old(shape)

@@ -19,4 +19,6 @@ pub data Settings {
   seed: Int = 0,
   // Objects up to this size form a site's small band. Each larger band reaches eight times as far.
   small_bytes: Positive = 512,
+  // A larger band places at most this much in old memory between samples of what's bound there.
+  gap_bytes: Positive = 4 << 20,
 } where young_percent <= old_percent

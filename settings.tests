@@ -8,5 +8,6 @@ test "the defaults are those that README.md gives" {
     learns: true,
     seed: 0,
     small_bytes: 512,
+    gap_bytes: 4 * 1024 * 1024,
   }
 }

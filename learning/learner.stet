@@ -65,12 +65,12 @@ pub inline fn Learner.skip(edit self, site: Site, placement: Placement) -> Bool 
   @policies.small[Int(site)].skip(placement) or not @settings.learns
 }
 
-pub fn Learner.route(edit self, origin: Origin) -> Route {
+pub fn Learner.route(edit self, origin: Origin, size: Size) -> Route {
   require @knows(origin.band.site, origin.caller)
   claim if @settings.learns { @has_counted_down(old self, origin.band, @placement(origin)) }
 
   if @settings.learns {
-    @policies.open(origin.band).route(origin, @settings, edit @rng)
+    @policies.open(origin.band).route(origin, size, @settings, edit @rng)
   } else {
     :young
   }

@@ -163,7 +163,13 @@ pub inline fn Policy.skip(edit self, placement: Placement) -> Bool {
   }
 }
 
-pub fn Policy.route(edit self, origin: Origin, settings: Settings, edit rng: Rng) -> Route {
+pub fn Policy.route(
+  edit self,
+  origin: Origin,
+  size: Size,
+  settings: Settings,
+  edit rng: Rng,
+) -> Route {
   claim result == match @placement_for(origin.caller) {
     :young => if old @young_countdown.left == 0 { Route.sample } else { Route.young }
     :old => if old @old_countdown.left == 0 { Route.sample } else { Route.old }
@@ -180,7 +186,7 @@ pub fn Policy.route(edit self, origin: Origin, settings: Settings, edit rng: Rng
       is_sample = if origin.band.is_small() {
         @old_countdown.tick(settings.sample_interval, edit rng)
       } else {
-        @watch.tick(edit @old_countdown, origin.band, settings, edit rng)
+        @watch.tick(edit @old_countdown, origin.band, size, settings, edit rng)
       }
 
       if is_sample { :sample } else { :old }

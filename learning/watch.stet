@@ -11,6 +11,8 @@ pub type Watch {
   // The samples that were bound for old memory, of the collection that's being counted.
   latest: Tally = Tally.new(),
   pub readonly is_wary: Bool = false,
+  // How much more may be placed in old memory before the next sample.
+  pub readonly bytes_left: Size = 0,
 }
 
 pub fn Watch.new() -> Watch { Watch {} }
@@ -29,6 +31,7 @@ pub fn Watch.tick(
   edit self,
   edit countdown: Countdown,
   band: Band,
+  size: Size,
   settings: Settings,
   edit rng: Rng,
 ) -> Bool {
@@ -36,5 +39,13 @@ pub fn Watch.tick(
 
   // A gap that was chosen before the band became wary may be too long now.
   if countdown.left > 2 * interval - 2 { countdown = Countdown.new() }
-  countdown.tick(interval, edit rng)
+  if countdown.tick(interval, edit rng) or size > @bytes_left {
+    // Any narrower range would give some size of object a fixed gap, which could fall in step with
+    // callers that take turns.
+    @bytes_left = rng.below(settings.gap_bytes + 1)
+    return true
+  }
+
+  @bytes_left -= size
+  false
 }

@@ -1,5 +1,6 @@
 // How often the larger bands are sampled.
 import pretenure { Settings, Tally }
+import random
 
 import ./shop { Shop }
 
@@ -92,5 +93,69 @@ test "a wary band is sampled at its close interval, and the small band is never 
   shop.heap.collect_young()
   samples = shop.make(shop.a, 1000 * interval, bytes, lives: true).count(is_old => not is_old)
   expect 940 <= samples <= 1060
+  shop.finish()
+}
+
+test "an object that would exceed gap_bytes is a sample" {
+  gap_bytes = each(16_016, 8007)
+  var shop = Shop.new(Settings { gap_bytes })
+  shop.round(100, lives: true)
+  were_old = shop.round(300, lives: true)
+  expect shop.placement(shop.a, 8000) == :old
+  if gap_bytes == 8007 {
+    expect not were_old.has(true)
+  } else {
+    expect were_old.count(is_old => is_old) >= 50
+    expect not any at in 2..300 { were_old[at - 2] and were_old[at - 1] and were_old[at] }
+  }
+
+  shop.finish()
+}
+
+test "the small band pays no heed to gap_bytes" {
+  var shop = Shop.new(Settings { min_samples: 1, gap_bytes: 1 })
+  shop.make(shop.a, 1, 504, lives: true)
+  shop.heap.collect_young()
+  expect shop.make(shop.a, 1000, 504, lives: true).count(is_old => is_old) > 950
+  shop.finish()
+}
+
+test "gap_bytes doesn't fall in step with callers that take turns" {
+  turns = each(2, 3, 4)
+  gap_bytes = 1008 * each(1, 2, 3, 4) + each(0, 500)
+  var shop = Shop.new(Settings { sample_interval: 1 << 48, min_samples: 1, gap_bytes })
+  callers = List.filled_by(turns, n => shop.heap.add_caller("caller {n}"))
+  shop.make(shop.a, 1, 1000, lives: true)
+  shop.heap.collect_young()
+
+  var samples = List.filled(turns, 0)
+  for _ in 0..1000 {
+    for at, caller in callers {
+      samples[at] += Int(shop.make(caller, 1, 1000, lives: true) == [false])
+    }
+  }
+
+  expect samples.all(count => 0.8 < F64(count * turns) / F64(samples.sum()) < 1.2)
+  shop.finish()
+}
+
+test "whatever their sizes and fates, no more than gap_bytes go to old memory between samples" (
+  seed: Int,
+  gap: u16,
+) {
+  gap_bytes = 1 + Int(gap)
+  var shop = Shop.new(Settings { young_bytes: 16_384, min_samples: 3, gap_bytes, seed })
+  var rng = random.new(seed), placed = 0
+  for _ in 0..1000 {
+    caller = if rng.below(2) == 0 { shop.a } else { shop.b }
+    size = 520 + 8 * rng.below(448)
+    if shop.make(caller, 1, size - 8, lives: caller == shop.a or rng.below(4) > 0) == [true] {
+      placed += size
+      expect placed <= gap_bytes
+    } else if shop.placement(caller, size - 8) == :old {
+      placed = 0
+    }
+  }
+
   shop.finish()
 }

@@ -120,14 +120,31 @@ test "so does a long program" (seed: Int, tuning: Tuning) {
 test "so does one that builds long lists" (
   seed: Int,
   young_bytes: u16,
+  small_bytes: u16,
+  gap_bytes: u16,
   interval: u8,
   learns: Bool,
 ) {
   settings = Settings {
     young_bytes: 1 + Int(young_bytes),
+    small_bytes: 1 + Int(small_bytes),
+    gap_bytes: 1 + Int(gap_bytes),
     sample_interval: 1 + Int(interval) / 8,
     min_samples: 1,
     learns,
+    seed,
+  }
+
+  expect_same_figures(list_steps(seed, 300), settings)
+}
+
+test "and one whose objects are spread over many bands" (seed: Int, interval: u8, gap_bytes: u16) {
+  settings = Settings {
+    young_bytes: 2048,
+    sample_interval: 1 + Int(interval),
+    min_samples: 2,
+    small_bytes: 5,
+    gap_bytes: 1 + Int(gap_bytes),
     seed,
   }
 

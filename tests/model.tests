@@ -190,6 +190,7 @@ pub fn random_steps(seed: Int, count: Size) -> List<Step> {
 pub data Tuning {
   young_bytes: YoungBytes,
   small_bytes: SmallBytes = 128,
+  gap_bytes: YoungBytes = 400,
   sample_interval: Few,
   min_samples: Few,
   percent: Percent,
@@ -204,6 +205,7 @@ pub fn Tuning.settings(self) -> Settings {
   Settings {
     young_bytes: @young_bytes,
     small_bytes: @small_bytes,
+    gap_bytes: @gap_bytes,
     sample_interval: @sample_interval,
     min_samples: @min_samples,
     old_percent: @percent,

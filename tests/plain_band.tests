@@ -25,6 +25,9 @@ pub type PlainBand {
   // The fates of this collection's samples that were bound for old memory.
   old_bound: List<Bool> = [],
   is_wary: Bool = false,
+  // The bytes placed in old memory since the last such sample, and the most that there may be.
+  placed_bytes: Int = 0,
+  byte_limit: Int = 0,
 }
 
 pub fn PlainBand.new(number: Size = 0) -> PlainBand { PlainBand { number } }
@@ -35,19 +38,31 @@ pub fn PlainBand.placement(self, caller: Int) -> Placement {
   @callers.get(caller)?.verdict else @batch.verdict else :young
 }
 
-pub fn PlainBand.route(edit self, caller: Int, settings: Settings, edit rng: Rng) -> Route {
+pub fn PlainBand.route(
+  edit self,
+  caller: Int,
+  size: Int,
+  settings: Settings,
+  edit rng: Rng,
+) -> Route {
   if not settings.learns { return :young }
   placement = @placement(caller)
   close_interval = settings.sample_interval.ceil_div(8.pow(@number))
   interval = if placement == :young or @is_wary { close_interval } else { settings.sample_interval }
   edit gap = @gaps[Int(placement)]
-  if gap == 0 or gap >= 2 * interval - 1 {
-    gap = rng.below(2 * interval - 1)
-    return :sample
+  var is_sample = gap == 0 or gap >= 2 * interval - 1
+  gap = if is_sample { rng.below(2 * interval - 1) } else { gap - 1 }
+
+  if placement == :old and @number > 0 {
+    @placed_bytes += size
+    if @placed_bytes > @byte_limit { is_sample = true }
+    if is_sample {
+      @placed_bytes = 0
+      @byte_limit = rng.below(settings.gap_bytes + 1)
+    }
   }
 
-  gap -= 1
-  if placement == :old { :old } else { :young }
+  if is_sample { :sample } else if placement == :old { :old } else { :young }
 }
 
 pub fn PlainBand.count(edit self, caller: Int, survived: Bool, bound: Placement) {

@@ -125,7 +125,7 @@ fn PlainHeap.allocate(edit self, site: Int, caller: Int, links: Size, bytes: Siz
     band = @band_of(size)
     for number in @sites[site].size..=band { @sites[site].push(PlainBand.new(number)) }
     bound = @sites[site][band].placement(caller)
-    route = @sites[site][band].route(caller, @settings, edit @rng)
+    route = @sites[site][band].route(caller, size, @settings, edit @rng)
     if route == :old { @totals.pretenured_bytes += size } else { age = :young }
     if route == :sample { @samples.push(Sample { object, site, band, caller, bound }) }
   }
