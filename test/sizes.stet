@@ -1,0 +1,122 @@
+// One site makes objects of many sizes, at full size. Each has one link, by which those that live
+// are chained, and the others die at once.
+import pretenure { Caller, Handle, Heap, Settings, Shape, Site, Totals }
+
+const million = 1_000_000
+
+unique type Shop { heap: Heap, site: Site, a: Caller, b: Caller, kept: List<Handle> = [] }
+
+fn Shop.new(settings: Settings) -> Shop {
+  var heap = Heap.new(settings)
+  site = heap.add_site("helper")
+  (a, b) = (heap.add_caller("A"), heap.add_caller("B"))
+  Shop { heap, site, a, b }
+}
+
+fn Shop.make(edit self, caller: Caller, bytes: Size, lives: Bool) {
+  object = @heap.allocate(@site, caller, Shape { links: 1, bytes })
+  if not lives {
+    @heap.release(object)
+    return
+  }
+
+  while @kept.pop() is some(previous) {
+    @heap.set_link(object, 0, previous)
+    @heap.release(previous)
+  }
+
+  @kept.push(object)
+}
+
+fn Shop.finish(take self) -> Totals {
+  Shop { heap, kept, .. } = take self
+  var finished = heap
+  finished.collect_young()
+  for object in take kept { finished.release(object) }
+  finished.report().totals
+}
+
+fn addresses_then_letters(settings: Settings) -> Totals {
+  var shop = Shop.new(settings)
+  for _ in 0..million { shop.make(shop.a, 32, lives: true) }
+  for _ in 0..100_000 { shop.make(shop.b, 20_000, lives: false) }
+  shop.finish()
+}
+
+fn addresses_among_buffers(settings: Settings) -> Totals {
+  var shop = Shop.new(settings)
+  for n in 1..=million {
+    is_buffer = n % 20 == 0
+    shop.make(shop.a, if is_buffer { 4096 } else { 32 }, lives: not is_buffer)
+  }
+
+  shop.finish()
+}
+
+fn change_of_job(seed: Int, bytes: Size, living: Size, dying: Size) -> Totals {
+  var shop = Shop.new(Settings { seed })
+  for n in 0..living + dying { shop.make(shop.a, bytes, lives: n < living) }
+  shop.finish()
+}
+
+fn few_deaths(seed: Int) -> Totals {
+  var shop = Shop.new(Settings { seed })
+  for n in 1..=50_000 { shop.make(shop.a, 8000, lives: n % 20 != 0) }
+  shop.finish()
+}
+
+// Also returns whether the callers ended up separated.
+fn taking_turns(seed: Int) -> (Totals, Bool) {
+  var shop = Shop.new(Settings { seed })
+  for n in 0..1500 {
+    shop.make(shop.a, 300_000, lives: true)
+    shop.make(shop.b, 300_000, lives: n < 500)
+  }
+
+  shape = Shape { links: 1, bytes: 300_000 }
+  are_separated = shop.heap.placement(shop.site, shop.a, shape) == :old
+    and shop.heap.placement(shop.site, shop.b, shape) == :young
+  (shop.finish(), are_separated)
+}
+
+fn check(title: Str, totals: Totals, is_right: Bool) {
+  Console.print("{title}: {totals}")
+  if not is_right { panic("these figures are wrong") }
+}
+
+fn check_mixed_sizes() {
+  letters = addresses_then_letters(Settings {})
+  check("letters", letters, letters.wasted_bytes == 0 and letters.saved_bytes > 46 * million)
+  buffers = addresses_among_buffers(Settings {})
+  check("buffers", buffers, buffers.wasted_bytes == 0 and buffers.saved_bytes > 44 * million)
+}
+
+// The figures are those that the heap gave before it had bands.
+fn check_one_band() {
+  letters = addresses_then_letters(Settings { small_bytes: 1 << 20 })
+  check("letters in one band", letters, letters.wasted_bytes == 122_077_584)
+  buffers = addresses_among_buffers(Settings { small_bytes: 1 << 20 })
+  check("buffers in one band", buffers, buffers.wasted_bytes == 200_566_912)
+}
+
+fn check_large_objects(seed: Int) {
+  pages = change_of_job(seed, 8000, 20_000, 80_000)
+  is_quick = pages.copied_bytes < 6 * million and pages.wasted_bytes < 3 * million
+  check("pages, seed {seed}", pages, is_quick)
+
+  few = few_deaths(seed)
+  check("few deaths, seed {seed}", few, few.saved_bytes > 300 * million)
+
+  images = change_of_job(seed, 200_000, 2000, 2000)
+  is_learned = images.saved_bytes > 320 * million and images.wasted_bytes < 6 * million
+  check("images, seed {seed}", images, is_learned)
+
+  (turns, are_separated) = taking_turns(seed)
+  check("turns, seed {seed}", turns, turns.wasted_bytes < 30 * million and are_separated)
+}
+
+fn main() {
+  check_mixed_sizes()
+  check_one_band()
+  for seed in 0..20 { check_large_objects(seed) }
+}
