@@ -1,10 +1,11 @@
 // A large program mustn't pay, in memory or in time, for the parts of it that are idle.
-import pretenure { Caller, Handle, Heap, Settings, Shape, Site }
+import pretenure { Caller, Handle, Heap, Positive, Settings, Shape, Site }
 import sim
 import tasks
 
 import ./jobs { Job }
 import ./model { Run, Step, Tuning, random_steps }
+import ./shop { Shop }
 
 test "separating a caller takes little memory, however many callers came before it" {
   var job = Job.new(Settings { sample_interval: 1, min_samples: 1 })
@@ -40,6 +41,22 @@ test "a program needs no more memory for the sites and callers that it doesn't u
   steps = random_steps(seed, 500).filter(step => step is not :collect_all)
   alone = memory_for(steps, tuning.settings())
   expect memory_for(steps, tuning.settings(), sites, callers) <= alone + 2048
+}
+
+// The memory that a site's first object asks for, with the collection that counts it.
+fn memory_for_band(small_bytes: Positive) -> Int {
+  var shop = Shop.new(Settings { small_bytes })
+  bytes = sim.bytes_allocated(() => {
+    shop.make(shop.a, 1, 500_000, lives: false)
+    shop.heap.collect_young()
+  })
+
+  shop.finish()
+  bytes
+}
+
+test "a band needs no more memory for the unused bands below it" {
+  expect memory_for_band(1) == memory_for_band(100_000)
 }
 
 // A test's CPU time is a count of calls and loop passes, so it's the same on any machine.
@@ -107,6 +124,7 @@ type Past =
   | wide_table
   | idle_sites
   | idle_callers
+  | idle_bands
 
 const past_size = 20_000
 
@@ -114,7 +132,7 @@ const past_size = 20_000
 fn live_through(edit heap: Heap, site: Site, caller: Caller, past: Past, edit held: List<Handle>) {
   var made = List<Handle>()
   for _ in 0..past_size {
-    own_site = if past == :idle_sites { heap.add_site("idle") } else { site }
+    own_site = if past is :idle_sites | :idle_bands { heap.add_site("idle") } else { site }
     own_caller = if past == :idle_callers { heap.add_caller("idle") } else { caller }
     made.push(
       if past == :duplicates and not made.is_empty() {
@@ -137,7 +155,7 @@ fn live_through(edit heap: Heap, site: Site, caller: Caller, past: Past, edit he
       for at, object in made { heap.set_link(wide, at, object) }
       held.push(wide)
     }
-    :released_handles | :idle_sites | :idle_callers => {}
+    :released_handles | :idle_sites | :idle_callers | :idle_bands => {}
   }
 
   for object in take made { heap.release(object) }
@@ -146,11 +164,13 @@ fn live_through(edit heap: Heap, site: Site, caller: Caller, past: Past, edit he
 // Going over the past again at each young collection, or at each eighth, would exceed the limit.
 test "whatever a heap has been through, it isn't paid for again and again" {
   past = each(Past.all)
+  small_bytes = if past == :idle_bands { 8 } else { 512 }
 
   // The second size is too large for young memory.
   shape = Shape { bytes: each(100, 200) }
   expect_within(200ms, () => {
-    var heap = Heap.new(Settings { young_bytes: 128, sample_interval: 2 }), held = List<Handle>()
+    var heap = Heap.new(Settings { young_bytes: 128, sample_interval: 2, small_bytes })
+    var held = List<Handle>()
     (site, caller) = (heap.add_site("text"), heap.add_caller("letters"))
     live_through(edit heap, site, caller, past, edit held)
     churn(edit heap, site, caller, 20_000, shape)
