@@ -121,7 +121,7 @@ inline fn Heap.place(edit self, site: Site, caller: Caller, shape: Shape) -> Siz
   claim @learner.follows_from(old @learner)
   claim if (old self).is_sound() { @has_made_at(old self, shape, result) }
 
-  if shape.size() <= @learner.settings.small_bytes {
+  if shape.size() <= @learner.shortcut_bytes {
     match @learner.placement(Origin { band: Band.small(site), caller }) {
       :young => if @space.fits_young(shape) and @learner.skip(site, :young) {
         return @space.bump_young(shape)

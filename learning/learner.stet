@@ -11,19 +11,24 @@ import ../settings { Settings }
 
 pub type Learner {
   pub readonly settings: Settings,
+  // Objects up to this size can go by their site's small band, and use `skip`. Without learning,
+  // every band is alike.
+  pub readonly shortcut_bytes: Int,
   rng: Rng,
   pub readonly policies: Policies = Policies {},
   site_names: List<Text> = [],
   caller_names: List<Text> = [],
 }
   claim @settings.learns or every band: Band { @gap(band, :old) == 0 and @gap(band, :young) == 0 }
+  claim not @settings.learns or @shortcut_bytes == @settings.small_bytes
   claim @site_names.size == @policies.small.size
   claim every band, _ in @policies.larger { Int(band.site) < @policies.small.size }
   claim every band: Band { @policies.of(band).is_judged(@settings) }
   claim every band: Band { @gap(band, :old) <= 2 * @settings.sample_interval - 2 }
 
 pub fn Learner.new(settings: Settings) -> Learner {
-  Learner { settings, rng: random.new(settings.seed) }
+  shortcut_bytes = if settings.learns { settings.small_bytes } else { Int.max_value() }
+  Learner { settings, shortcut_bytes, rng: random.new(settings.seed) }
 }
 
 pub fn Learner.add_site(edit self, name: Str) -> Site {

@@ -179,6 +179,8 @@ pub fn Policy.route(
 
   match @placement_for(origin.caller) {
     :young => {
+      // Finding the interval takes a division, which most objects can be spared.
+      if @young_countdown.skip() { return :young }
       interval = origin.band.close_interval(settings)
       if @young_countdown.tick(interval, edit rng) { :sample } else { :young }
     }
