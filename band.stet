@@ -16,10 +16,18 @@ pub fn Band.is_small(self) -> Bool { @scale == 1 }
 
 // The band that has this site's objects of this size.
 pub fn Band.of(site: Site, size: Size, settings: Settings) -> Band {
-  claim result.is_for(site, size, settings)
+  claim result.site == site and result.scale == scale_for(size, settings.small_bytes)
+  claim result.least_size(settings) <= size <= result.greatest_size(settings)
 
   var scale = 1
-  while size > scale * settings.small_bytes { scale *= ratio }
+  while size > scale * settings.small_bytes {
+    invariant scale >= 1 and (scale == 1 or size > scale * settings.small_bytes / ratio)
+    invariant scale_for(size, settings.small_bytes)
+      == scale * scale_for(size, scale * settings.small_bytes)
+
+    scale *= ratio
+  }
+
   Band { site, scale }
 }
 
@@ -35,13 +43,10 @@ pub fn Band.close_interval(self, settings: Settings) -> Positive {
   settings.sample_interval.ceil_div(@scale)
 }
 
-pub spec fn Band.is_for(self, site: Site, size: Int, settings: Settings) -> Bool {
-  @site == site and @scale == scale_for(size, settings.small_bytes)
-}
-
+// The scale of the first band that reaches this size, if the small one has this reach.
 pub spec fn scale_for(size: Int, reach: Int) -> Int {
   decreases size - reach
-  claim result >= 1
+  claim result >= 1 and (reach < 1 or (result == 1) == (size <= reach))
 
   if reach < 1 or size <= reach { 1 } else { 8 * scale_for(size, 8 * reach) }
 }

@@ -7,7 +7,7 @@ part rules
 
 import ./band { Band, scale_for }
 import ./learning/evidence
-import ./learning/learner { Learner }
+import ./learning/learner { Learner, following_is_safe }
 import ./learning/tally
 import ./memory/layout
 import ./memory/objects { Object, with_link }
@@ -111,7 +111,10 @@ pub inline fn Heap.allocate(edit self, site: Site, caller: Caller, shape: Shape)
     @has_made(old self, shape) and @has_given(old self, result, (old self).space.objects.size)
   }
 
-  Handle { slot: @roots.add(@place(site, caller, shape), shape) }
+  spec before = @learner
+  placed = @place(site, caller, shape)
+  proof following_is_safe(before, @learner)
+  Handle { slot: @roots.add(placed, shape) }
 }
 
 // Most objects are small, fit and aren't samples, and only their case is compiled into the caller.
@@ -142,6 +145,16 @@ fn Heap.place_any(edit self, site: Site, caller: Caller, shape: Shape) -> Size {
   claim if (old self).is_sound() { @has_made_at(old self, shape, result) }
 
   if not @space.has_room(shape) { @collect_young() }
+  @place_now(site, caller, shape)
+}
+
+// The collection has been run, if one was needed.
+inline fn Heap.place_now(edit self, site: Site, caller: Caller, shape: Shape) -> Size {
+  require @learner.knows(site, caller)
+  claim @has_placed(old self, site, caller, shape, result)
+  claim @learner.has_evidence_of(old @learner)
+  claim if (old self).is_sound() { @has_made_at(old self, shape, result) }
+
   if @space.is_large(shape) { return @space.allocate_old(shape) }
   origin = Origin { band: Band.of(site, shape.size(), @learner.settings), caller }
   match @learner.route(origin, shape.size()) {

@@ -6,14 +6,26 @@ import ./pretenure { Caller, Handle, Heap, Shape, Site }
 // The heap's other calls are proved to leave its countdowns alone.
 pub type Call = allocate(Site, Caller, Shape) | release | collect_young | collect_all
 
-// Returns how many objects a band places in old memory before one that's bound there goes to young
-// memory. That's limited whoever calls, and however the band is judged meanwhile.
-pub fn old_run(edit heap: Heap, edit held: List<Handle>, watched: Band, calls: [Call]) -> Int {
-  claim result <= 2 * (old heap).learner.settings.sample_interval - 2
+// Returns how many objects, and how many bytes, a band places in old memory before one that's bound
+// there goes to young memory. Those are limited whoever calls, and however it's judged meanwhile.
+pub fn old_run(
+  edit heap: Heap,
+  edit held: List<Handle>,
+  watched: Band,
+  calls: [Call],
+) -> (Int, Int) {
+  spec settings = (old heap).learner.settings
+  spec first = (old heap).learner.policies.of(watched)
 
-  var placed_old = 0
+  claim result.0 <= 2 * settings.sample_interval - 2
+  claim watched.is_small() or result.1 <= settings.gap_bytes
+
+  var objects = 0, bytes = 0
   for call in calls {
-    invariant placed_old + heap.learner.gap(watched, :old) == (old heap).learner.gap(watched, :old)
+    invariant heap.learner.settings == settings
+    invariant objects + heap.learner.gap(watched, :old) == first.gap(:old)
+    invariant watched.is_small()
+      or bytes + heap.learner.policies.of(watched).watch.bytes_left == first.watch.bytes_left
 
     match call {
       :allocate(site, caller, shape) => {
@@ -23,9 +35,10 @@ pub fn old_run(edit heap: Heap, edit held: List<Handle>, watched: Band, calls: [
         if heap.space.is_large(shape) { continue }
         if Band.of(site, shape.size(), heap.learner.settings) != watched { continue }
         if is_old {
-          placed_old += 1
+          objects += 1
+          bytes += shape.size()
         } else if heap.placement(site, caller, shape) == :old {
-          return placed_old
+          return (objects, bytes)
         }
       }
       :release => match held.pop() {
@@ -37,7 +50,7 @@ pub fn old_run(edit heap: Heap, edit held: List<Handle>, watched: Band, calls: [
     }
   }
 
-  placed_old
+  (objects, bytes)
 }
 
 // The bytes that a program reads are the ones that the heap's claims are about.

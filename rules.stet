@@ -113,7 +113,7 @@ internal spec fn Heap.band_of(self, site: Site, shape: Shape?) -> Band {
   Band { site, scale: scale_for(shape?.size() else 0, @learner.settings.small_bytes) }
 }
 
-// Whether a new object went where it should have. It's a sample when its countdown has run out, and
+// Whether a new object went where it should have. It's a sample when its band is due for one, and
 // a sample is young and tagged. Any other goes where its band puts its caller's.
 spec fn Heap.has_placed(
   self,
@@ -126,12 +126,14 @@ spec fn Heap.has_placed(
   origin = Origin { band: @band_of(site, shape), caller }
   placement = @learner.placement(origin)
   is_routed = @learner.settings.learns and not @space.is_large(shape)
-  is_sample = is_routed and before.learner.gap(origin.band, placement) == 0
+  (policy, earlier) = (@learner.policies.of(origin.band), before.learner.policies.of(origin.band))
+  is_sample =
+    is_routed and policy.is_due(earlier, origin.band, placement, shape.size(), @learner.settings)
   @space.is_young(object) == (not @space.is_large(shape) and (is_sample or placement == :young))
     and (not is_sample or @space.tags.has(Tag { object, origin }))
     and @has_sampled(before, if is_sample { origin } else { none })
     and if is_routed {
-      @learner.has_counted_down(before.learner, origin.band, placement)
+      @learner.has_counted_down(before.learner, origin.band, placement, shape.size())
     } else {
       @learner.has_countdowns_of(before.learner)
     }

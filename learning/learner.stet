@@ -15,16 +15,15 @@ pub type Learner {
   // every band is alike.
   pub readonly shortcut_bytes: Int,
   rng: Rng,
-  pub readonly policies: Policies = Policies {},
+  pub readonly policies: Policies = Policies.new(),
   site_names: List<Text> = [],
   caller_names: List<Text> = [],
 }
   claim @settings.learns or every band: Band { @gap(band, :old) == 0 and @gap(band, :young) == 0 }
   claim not @settings.learns or @shortcut_bytes == @settings.small_bytes
   claim @site_names.size == @policies.small.size
-  claim every band, _ in @policies.larger { Int(band.site) < @policies.small.size }
   claim every band: Band { @policies.of(band).is_judged(@settings) }
-  claim every band: Band { @gap(band, :old) <= 2 * @settings.sample_interval - 2 }
+  claim every band: Band { @policies.of(band).has_short_gap(@settings) }
 
 pub fn Learner.new(settings: Settings) -> Learner {
   shortcut_bytes = if settings.learns { settings.small_bytes } else { Int.max_value() }
@@ -39,7 +38,7 @@ pub fn Learner.add_site(edit self, name: Str) -> Site {
       and (band.site != result or identical(@policies.of(band), Policy.new()))
   }
 
-  @policies.small.push(Policy.new())
+  @policies.add_site()
   @site_names.push(name)
   Site(u32(@site_names.size - 1))
 }
@@ -62,17 +61,19 @@ pub inline fn Learner.skip(edit self, site: Site, placement: Placement) -> Bool 
 
   claim result == (has_gap or not @settings.learns)
   claim if has_gap {
-    @has_counted_down(old self, Band.small(site), placement)
+    @has_counted_down(old self, Band.small(site), placement, 0)
   } else {
     identical(self, old self)
   }
 
-  @policies.small[Int(site)].skip(placement) or not @settings.learns
+  @policies.open(Band.small(site)).skip(placement) or not @settings.learns
 }
 
 pub fn Learner.route(edit self, origin: Origin, size: Size) -> Route {
-  require @knows(origin.band.site, origin.caller)
-  claim if @settings.learns { @has_counted_down(old self, origin.band, @placement(origin)) }
+  claim @has_evidence_of(old self)
+  claim if @settings.learns {
+    @has_counted_down(old self, origin.band, @placement(origin), size)
+  }
 
   if @settings.learns {
     @policies.open(origin.band).route(origin, size, @settings, edit @rng)
@@ -358,6 +359,12 @@ fn Learner.caller_reports(self, policy: Policy) -> List<CallerReport> {
   })
 }
 
+pub spec fn Learner.has_evidence_of(self, before: Learner) -> Bool {
+  @settings == before.settings
+    and @policies.small.size == before.policies.small.size
+    and every band: Band { @policies.of(band).has_evidence_of(before.policies.of(band)) }
+}
+
 pub spec fn Learner.has_countdowns_of(self, before: Learner) -> Bool {
   every band: Band {
     @policies.of(band).has_countdowns_of(before.policies.of(band))
@@ -411,25 +418,25 @@ pub spec fn Learner.has_kept_loaders_old(self, before: Learner) -> Bool {
   }
 }
 
-// How many more of a band's objects with this placement go by before one is sampled.
-pub spec fn Learner.gap(self, band: Band, placement: Placement) -> Int {
-  policy = @policies.of(band)
-  if placement == :old { policy.old_countdown.left } else { policy.young_countdown.left }
+pub proof fn following_is_safe(before: Learner, after: Learner) {
+  require after.follows_from(before)
+  claim after.has_kept_loaders_old(before) and after.switched_only_on_evidence(before)
 }
 
-// Whether just this countdown has changed, and is one nearer to its sample unless it had run out.
+pub spec fn Learner.gap(self, band: Band, placement: Placement) -> Int {
+  @policies.of(band).gap(placement)
+}
+
+// Whether an object of this band has been counted down there, and in no other.
 pub spec fn Learner.has_counted_down(
   self,
   before: Learner,
   band: Band,
   placement: Placement,
+  size: Int,
 ) -> Bool {
-  gap = before.gap(band, placement)
-  (gap == 0 or @gap(band, placement) == gap - 1)
-    and @gap(band, placement.opposite()) == before.gap(band, placement.opposite())
+  @policies.of(band).has_counted_down(before.policies.of(band), band, placement, size, @settings)
     and every other: Band {
-      other == band
-        or (@gap(other, :old) == before.gap(other, :old)
-          and @gap(other, :young) == before.gap(other, :young))
+      other == band or @policies.of(other).has_countdowns_of(before.policies.of(other))
     }
 }

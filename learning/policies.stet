@@ -4,11 +4,16 @@ import ./policy { Policy }
 import ../band { Band }
 import ../origin { Origin }
 
-pub data Policies {
+pub type Policies {
   // Most objects are small, so theirs are found by the site's number, with no hashing.
-  small: List<Policy> = [],
-  larger: Map<Band, Policy> = Map(),
+  pub readonly small: List<Policy> = [],
+  pub readonly larger: Map<Band, Policy> = Map(),
 }
+  claim every band, _ in @larger { Int(band.site) < @small.size }
+
+pub fn Policies.new() -> Policies { Policies {} }
+
+pub fn Policies.add_site(edit self) { @small.push(Policy.new()) }
 
 // A band that has never been used is like a new one.
 pub spec fn Policies.of(self, band: Band) -> Policy {
@@ -16,6 +21,8 @@ pub spec fn Policies.of(self, band: Band) -> Policy {
 }
 
 pub inline fn Policies.open(edit self, band: Band) -> edit Policy {
+  require Int(band.site) < @small.size
+
   if band.is_small() { @small[Int(band.site)] } else { @larger.get_or_insert_by(band, Policy.new) }
 }
 

@@ -7,7 +7,7 @@ import ./caller_set { CallerSet }
 import ./countdown { Countdown }
 import ./evidence { Evidence, Placement }
 import ./group { Group }
-import ./watch { Watch }
+import ./watch { Watch, is_due }
 import ../band { Band }
 import ../origin { Caller, Fate, Origin }
 import ../settings { Settings }
@@ -170,11 +170,19 @@ pub fn Policy.route(
   settings: Settings,
   edit rng: Rng,
 ) -> Route {
-  claim result == match @placement_for(origin.caller) {
-    :young => if old @young_countdown.left == 0 { Route.sample } else { Route.young }
-    :old => if old @old_countdown.left == 0 { Route.sample } else { Route.old }
-  }
+  spec placement = (old self).placement_for(origin.caller)
 
+  claim result
+    == if @is_due(old self, origin.band, placement, size, settings) {
+      Route.sample
+    } else if placement == :old {
+      Route.old
+    } else {
+      Route.young
+    }
+
+  claim @has_counted_down(old self, origin.band, placement, size, settings)
+  claim if (old self).has_short_gap(settings) { @has_short_gap(settings) }
   claim every other: Caller { @placement_for(other) == (old self).placement_for(other) }
 
   match @placement_for(origin.caller) {
@@ -479,7 +487,58 @@ pub proof fn judging_follows(
   claim judged.is_judged(settings)
 }
 
+pub spec fn Policy.has_evidence_of(self, before: Policy) -> Bool {
+  identical(@evidence, before.evidence)
+    and identical(@callers, before.callers)
+    and @has_groups_of(before)
+}
+
 pub spec fn Policy.has_countdowns_of(self, before: Policy) -> Bool {
   identical(@old_countdown, before.old_countdown)
     and identical(@young_countdown, before.young_countdown)
+    and @watch.bytes_left == before.watch.bytes_left
+}
+
+// How many more objects with this placement may go by before one is sampled.
+pub spec fn Policy.gap(self, placement: Placement) -> Int {
+  if placement == :old { @old_countdown.left } else { @young_countdown.left }
+}
+
+// Whether the next sample of what's bound for old memory is as near as the settings ask.
+pub spec fn Policy.has_short_gap(self, settings: Settings) -> Bool {
+  @gap(:old) <= 2 * settings.sample_interval - 2 and @watch.bytes_left <= settings.gap_bytes
+}
+
+// Whether an object has to be a sample, by the countdowns of `before`. A collection may have come
+// since, so it's the present wariness that counts.
+pub spec fn Policy.is_due(
+  self,
+  before: Policy,
+  band: Band,
+  placement: Placement,
+  size: Int,
+  settings: Settings,
+) -> Bool {
+  if placement == :young or band.is_small() { return before.gap(placement) == 0 }
+  is_due(before.gap(:old), before.watch.bytes_left, @watch.is_wary, band, size, settings)
+}
+
+// Whether just this placement's countdowns have changed, and are one object nearer to their sample,
+// unless that object was it.
+pub spec fn Policy.has_counted_down(
+  self,
+  before: Policy,
+  band: Band,
+  placement: Placement,
+  size: Int,
+  settings: Settings,
+) -> Bool {
+  is_sample = @is_due(before, band, placement, size, settings)
+  (is_sample or @gap(placement) == before.gap(placement) - 1)
+    and @gap(placement.opposite()) == before.gap(placement.opposite())
+    and if placement == :young or band.is_small() {
+      @watch.bytes_left == before.watch.bytes_left
+    } else {
+      is_sample or @watch.bytes_left == before.watch.bytes_left - size
+    }
 }

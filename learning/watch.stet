@@ -21,6 +21,8 @@ pub fn Watch.count(edit self, survived: Bool) { @latest.count(survived) }
 
 // A collection that counted none of them leaves the band as wary as it was.
 pub fn Watch.judge(edit self, settings: Settings) {
+  claim @bytes_left == old @bytes_left
+
   if @latest.samples == 0 { return }
   @is_wary = 100 * @latest.survivors < settings.old_percent * @latest.samples
   @latest = Tally.new()
@@ -35,6 +37,16 @@ pub fn Watch.tick(
   settings: Settings,
   edit rng: Rng,
 ) -> Bool {
+  claim result == is_due(old countdown.left, old @bytes_left, @is_wary, band, size, settings)
+  claim if result {
+    @bytes_left <= settings.gap_bytes
+      and countdown.left <= max(old countdown.left, 2 * settings.sample_interval - 2)
+  } else {
+    @bytes_left == old @bytes_left - size and countdown.left == old countdown.left - 1
+  }
+
+  claim @is_wary == old @is_wary
+
   interval = if @is_wary { band.close_interval(settings) } else { settings.sample_interval }
 
   // A gap that was chosen before the band became wary may be too long now.
@@ -48,4 +60,17 @@ pub fn Watch.tick(
 
   @bytes_left -= size
   false
+}
+
+// Whether an object is a sample, given how many objects and bytes were left of the gap.
+pub spec fn is_due(
+  left: Int,
+  bytes_left: Int,
+  is_wary: Bool,
+  band: Band,
+  size: Int,
+  settings: Settings,
+) -> Bool {
+  interval = if is_wary { band.close_interval(settings) } else { settings.sample_interval }
+  left == 0 or left > 2 * interval - 2 or size > bytes_left
 }
