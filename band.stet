@@ -21,7 +21,6 @@ pub fn Band.of(site: Site, size: Size, settings: Settings) -> Band {
 
   var scale = 1
   while size > scale * settings.small_bytes {
-    invariant scale >= 1 and (scale == 1 or size > scale * settings.small_bytes / ratio)
     invariant scale_for(size, settings.small_bytes)
       == scale * scale_for(size, scale * settings.small_bytes)
 

@@ -22,7 +22,6 @@ pub fn old_run(
 
   var objects = 0, bytes = 0
   for call in calls {
-    invariant heap.learner.settings == settings
     invariant objects + heap.learner.gap(watched, :old) == first.gap(:old)
     invariant watched.is_small()
       or bytes + heap.learner.policies.of(watched).watch.bytes_left == first.watch.bytes_left

@@ -198,6 +198,7 @@ fn judge_origins(edit policies: Policies, fates: [Fate], settings: Settings) {
   }
 
   for done, Fate { origin, .. } in fates {
+    // Just the bands and callers of the samples so far have been judged.
     invariant every band: Band {
       policies.of(band).has_judged((old policies).of(band), band, fates[..done], settings)
     }
