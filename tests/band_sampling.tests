@@ -159,3 +159,14 @@ test "whatever their sizes and fates, no more than gap_bytes go to old memory be
 
   shop.finish()
 }
+
+test "the settings work at each end of their range" {
+  most = 1 << 48
+  (small_bytes, gap_bytes, sample_interval) = (each(1, most), each(1, most), each(1, most))
+  var shop = Shop.new(Settings { small_bytes, gap_bytes, sample_interval, min_samples: 1 })
+  shop.make(shop.a, 3, (1 << 20) - 8, lives: true)
+  shop.heap.collect_young()
+  expect shop.placement(shop.a, (1 << 20) - 8) == :old
+  bands = shop.finish().sites[0].larger_bands.map(band => (band.least_size, band.greatest_size))
+  expect bands == if small_bytes == 1 { [(262_145, 2_097_152)] } else { [] }
+}
