@@ -47,9 +47,12 @@ to grant.
 | `set_link(object, index, target)`, `clear_link(object, index)` | Change a link. An index that the object doesn't have is a panic. |
 | `duplicate(handle)`, `is_same(a, b)`, `release(handle)` | Copy, compare and give up handles. |
 | `collect_young()`, `collect_all()` | Collect now. |
-| `placement(site, caller)`, `is_old(object)`, `report()` | Show what the heap has learned, and the copying saved and old space wasted. |
+| `placement(site, caller, shape)` | Where that caller's objects of that shape go. Without a shape, it answers for the small band. |
+| `is_old(object)`, `report()` | Show what the heap has learned, and the copying saved and old space wasted. |
 
 ## How it learns
+Each band of a site's sizes does all of this by itself, as "Bands" explains below.
+
 Some of each site's objects are sampled: they go to young memory, tagged with their site and caller.
 The next collection counts whether each survived, so surviving means living through that first one.
 A site that has enough new samples is then judged on them, and so is each of its callers. A caller
@@ -76,12 +79,14 @@ Pass a `Settings` to `Heap.new` to change any of these:
 | Setting | Default | Meaning |
 |-|-|-|
 | `young_bytes` | 1 MiB | A young collection runs each time this much is allocated, wherever it was placed. |
-| `sample_interval` | 64 | About one object in this many is sampled. |
-| `min_samples` | 100 | How many new samples are enough, for a site, a caller or a group. |
+| `sample_interval` | 64 | About one small object in this many is sampled. |
+| `min_samples` | 100 | How many new samples are enough, for a band, a caller or a group. |
 | `old_percent` | 90 | Switch to old memory if at least this share survived. |
 | `young_percent` | 60 | Switch back if less than this share did. It can't be above `old_percent`. |
 | `learns` | true | False makes an ordinary generational heap, for comparison. |
 | `seed` | 0 | Seeds the choice of samples. |
+| `small_bytes` | 512 | The greatest size in the small band. |
+| `gap_bytes` | 4 MiB | The most that a larger band places in old memory between samples. |
 
 Objects that were placed in old memory are still traced by their first collection, but not copied.
 That keeps those that are already dead from holding samples alive, and makes the report exact.
@@ -96,6 +101,38 @@ makes only those keeps its verdict.
 Old memory is collected once it has doubled, is more than eight times the size of young memory, and
 is larger than the table of handles. That table has 16 bytes for each of the most handles ever held
 at once, so garbage can reach that size before it's freed.
+
+## Bands
+One helper may make small addresses that live and large letters that die, so a site learns about
+each band of sizes separately. Objects up to `small_bytes` form the small band, and each larger band
+reaches eight times as far as the one before. A size includes the header, links and padding. Each
+band starts young, and has its own samples, verdict, callers' verdicts and groups.
+
+Large objects are fewer, and each mistake costs more, so a larger band also has a close interval.
+It's `sample_interval` divided by 8 for the first, by 64 for the next and so on, rounded up. These
+are the defaults:
+
+| Band | Sampled when bound for young memory | When bound for old memory | And while wary |
+|-|-|-|-|
+| Up to 512 bytes | 1 in 64 | 1 in 64 | It's never wary. |
+| 513 to 4,096 | 1 in 8 | 1 in 64 | 1 in 8 |
+| 4,097 to 32,768, and each after it | All | 1 in 64 | All |
+
+- A larger band is wary if, at the last collection that counted any of its samples that were bound
+  for old memory, fewer than `old_percent` of those survived. That changes no verdict, but brings
+  the next one sooner.
+- It also places at most `gap_bytes` in old memory between samples of the objects bound there. Each
+  sample draws the next limit at random from 0 to `gap_bytes`, so that it can't fall in step with
+  callers that take turns. So objects that are nearly that large are nearly all samples.
+
+In a report, a site's own fields describe its small band. `larger_bands` lists each other one that
+has had a sample counted, with its `least_size` and `greatest_size`. Such a site is printed like
+this:
+
+    site                  placed  samples  survivors
+    helper
+      up to 512 bytes     old           4          4
+      513 to 4,096 bytes  young         4          0
 
 ## The demo
 demo/ is a mail merge. It loads a million addresses and then writes a letter to each, through the
@@ -114,8 +151,9 @@ make 210 million objects. bench/unusual.stet times programs of other kinds.
     stet build bench/main.stet -o tmp/bench && time tmp/bench
 
 The day takes about 10 s, and over half of that is the program's own work on its texts. Making and
-releasing a short-lived object takes about 4 ns. Collections are quickest when objects that link to
-each other were made together, since those are marked and moved as one block.
+releasing a short-lived object takes about 4 ns, and in a larger band, finding the band and sampling
+it add about 10 ns. Collections are quickest when objects that link to each other were made
+together, since those are marked and moved as one block.
 
 The day's peak is 470 MB. All but 20 MB of that is old memory, which grows to twice what's alive
 before it's collected. A handle takes 8 bytes, and 16 more in the heap.
@@ -129,29 +167,31 @@ claims are in pretenure.stet and proved.stet, and rules.stet defines their terms
   nothing else. This covers both collectors, against a plain list of objects (memory/objects.stet).
 - **A full collection frees all that can't be reached.** After `collect_all`, old memory has only
   objects that a handle leads to, with no gaps between them.
-- **A site switches only on enough samples.** A site's objects, or one caller's there, switch only
-  when the site, that caller or its group has at least `min_samples` new samples and they cross the
-  threshold. When a site's or a caller's own samples do cross it, it gets that placement. A group's
-  batch moves just the callers that "How it learns" says. No site, caller or group is judged on a
-  sample twice.
-- **A loader stays old.** A caller whose samples at a site have all survived never loses its own
-  verdict of old there, whatever becomes of other callers' objects. Once one of its samples has
+- **A band switches only on enough samples.** A band's objects, or one caller's there, switch only
+  when the band, that caller or its group has at least `min_samples` new samples there and they
+  cross the threshold. When a band's or a caller's own samples do cross it, it gets that placement.
+  A group's batch moves just the callers that "How it learns" says. No band, caller or group is
+  judged on a sample twice.
+- **A loader stays old.** A caller whose samples in a band have all survived never loses its own
+  verdict of old there, whatever becomes of other callers' objects. Once one of those samples has
   died, its group's batch can move it.
-- **A switched site keeps sampling.** It never sends more than `2 * sample_interval - 2` objects to
+- **A switched band keeps sampling.** It never sends more than `2 * sample_interval - 2` objects to
   old memory without sending one that was bound there to young memory as a sample, whoever calls and
-  however it's judged meanwhile. Objects larger than `young_bytes` are left out.
-- **Each sample counts once,** for its own site, its caller and any group that the caller was in,
-  and as a survivor exactly when its first young collection keeps it. `collect_all` begins with one
-  of those, and may then free a sample that it has just counted as a survivor. Nothing else is
-  counted.
+  however it's judged meanwhile. Nor does a larger band send more than `gap_bytes`. Objects that are
+  too large for young memory are left out.
+- **Each sample counts once, and only in the band that its size is in.** It counts for that band of
+  its site, its caller there and any group that the caller was in there, and as a survivor exactly
+  when its first young collection keeps it. `collect_all` begins with one of those, and may then
+  free a sample that it has just counted as a survivor. Nothing else is counted.
 
 The proofs stop short of the following, which are only tested:
 - A call with valid arguments returns, and doesn't panic or loop forever. Random programs are
   compared with a plain list of objects, and test/million.stet runs the merge at full size, a
   million handles and an object of 2 GiB.
 - A young collection keeps only what a handle or an older object leads to. That object may be dead.
-- Unused sites and callers cost the others no memory, and the time that `allocate` spends collecting
-  stays in proportion to what's allocated, whatever the heap has been through (tests/scale.tests).
+- Unused sites, bands and callers cost the others no memory, and the time that `allocate` spends
+  collecting stays in proportion to what's allocated, whatever the heap has been through
+  (tests/scale.tests).
 - The report. Copying saved and old space wasted match, to the byte, the same program on a heap that
   doesn't learn. On random programs, all of the report matches a plain collector's, and so does
   which objects are old. That covers when collections run, and what's too large for young memory.
@@ -159,6 +199,9 @@ The proofs stop short of the following, which are only tested:
 - About one object in `sample_interval` is sampled, a change of job is noticed, and a mixed site's
   callers are separated. Many callers notice a change together, at the cost of a few samples each
   (tests/groups.tests, and test/crowd.stet at full size).
+- When a band is wary, how often a larger band is sampled, and that `gap_bytes` doesn't fall in step
+  with callers (tests/band_sampling.tests). test/sizes.stet checks what's saved and wasted on large
+  objects at full size, and test/programs.sh checks the demo's report and the day's checksum.
 - The example above runs in another project, where a forgotten or released handle doesn't compile
   (test/importing.sh).
 
