@@ -23,7 +23,7 @@ pub type Learner {
   claim not @settings.learns or @shortcut_bytes == @settings.small_bytes
   claim @site_names.size == @policies.small.size
   claim every band: Band { @policies.of(band).is_judged(@settings) }
-  claim every band: Band { @policies.of(band).has_short_gap(@settings) }
+  claim every band: Band { @policies.of(band).has_short_gaps(@settings) }
 
 pub fn Learner.new(settings: Settings) -> Learner {
   shortcut_bytes = if settings.learns { settings.small_bytes } else { Int.max_value() }

@@ -182,7 +182,7 @@ pub fn Policy.route(
     }
 
   claim @has_counted_down(old self, origin.band, placement, size, settings)
-  claim if (old self).has_short_gap(settings) { @has_short_gap(settings) }
+  claim if (old self).has_short_gaps(settings) { @has_short_gaps(settings) }
   claim every other: Caller { @placement_for(other) == (old self).placement_for(other) }
 
   match @placement_for(origin.caller) {
@@ -504,9 +504,10 @@ pub spec fn Policy.gap(self, placement: Placement) -> Int {
   if placement == :old { @old_countdown.left } else { @young_countdown.left }
 }
 
-// Whether the next sample of what's bound for old memory is as near as the settings ask.
-pub spec fn Policy.has_short_gap(self, settings: Settings) -> Bool {
-  @gap(:old) <= 2 * settings.sample_interval - 2 and @watch.bytes_left <= settings.gap_bytes
+// Whether each placement's next sample is as near as the settings ask.
+pub spec fn Policy.has_short_gaps(self, settings: Settings) -> Bool {
+  max(@gap(:old), @gap(:young)) <= 2 * settings.sample_interval - 2
+    and @watch.bytes_left <= settings.gap_bytes
 }
 
 // Whether an object has to be a sample, by the countdowns of `before`. A collection may have come
