@@ -152,7 +152,7 @@ make 210 million objects. bench/unusual.stet times programs of other kinds.
 
 The day takes about 10 s, and over half of that is the program's own work on its texts. Making and
 releasing a short-lived object takes about 4 ns, and in a larger band, finding the band and sampling
-it add about 10 ns. Collections are quickest when objects that link to each other were made
+it add about 15 ns. Collections are quickest when objects that link to each other were made
 together, since those are marked and moved as one block.
 
 The day's peak is 470 MB. All but 20 MB of that is old memory, which grows to twice what's alive

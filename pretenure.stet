@@ -5,6 +5,8 @@ pub module
 
 part rules
 
+import hint
+
 import ./band { Band, scale_for }
 import ./learning/evidence
 import ./learning/learner { Learner, following_is_safe }
@@ -135,6 +137,8 @@ inline fn Heap.place(edit self, site: Site, caller: Caller, shape: Shape) -> Siz
     }
   }
 
+  // Without this, each small object pays for saving registers around the call.
+  hint.cold_path()
   @place_any(site, caller, shape)
 }
 
