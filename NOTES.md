@@ -31,8 +31,8 @@ Each band of a site's sizes learns by itself, so what's said here of a site hold
 - A sample stays in its group's batch until that's spent. So it can move a caller that has since
   gone idle, or that left the group and came back.
 - Samples are judged at the end of a collection, all together, so a batch may exceed `min_samples`.
-- The bounds on the gap between samples are for all of a band's old-bound objects together. Among its
-  callers, the samples fall at random.
+- The bounds on the gap between samples are for all of a band's old-bound objects together. Among
+  its callers, the samples fall at random.
 - A sample was bound for old memory if that was its caller's placement when it was made. So a band
   that's young can be wary, for the sake of a caller that's old.
 - A band's greatest size is reported in full, even if young memory is too small for such an object.

@@ -5,8 +5,6 @@ pub module
 
 part rules
 
-import hint
-
 import ./band { Band, scale_for }
 import ./learning/evidence
 import ./learning/learner { Learner, following_is_safe }
@@ -126,19 +124,19 @@ inline fn Heap.place(edit self, site: Site, caller: Caller, shape: Shape) -> Siz
   claim @learner.follows_from(old @learner)
   claim if (old self).is_sound() { @has_made_at(old self, shape, result) }
 
-  if shape.size() <= @learner.shortcut_bytes {
-    match @learner.placement(Origin { band: Band.small(site), caller }) {
-      :young => if @space.fits_young(shape) and @learner.skip(site, :young) {
-        return @space.bump_young(shape)
-      }
-      :old => if @space.fits_old(shape) and @learner.skip(site, :old) {
-        return @space.bump_old(shape)
-      }
+  match @learner.placement(Origin { band: Band.small(site), caller }) {
+    :young => if @space.fits_young(shape)
+        and shape.size() <= @learner.shortcut_bytes
+        and @learner.skip(site, :young) {
+      return @space.bump_young(shape)
+    }
+    :old => if @space.fits_old(shape)
+        and shape.size() <= @learner.shortcut_bytes
+        and @learner.skip(site, :old) {
+      return @space.bump_old(shape)
     }
   }
 
-  // Without this, each small object pays for saving registers around the call.
-  hint.cold_path()
   @place_any(site, caller, shape)
 }
 
@@ -153,7 +151,7 @@ fn Heap.place_any(edit self, site: Site, caller: Caller, shape: Shape) -> Size {
 }
 
 // The collection has been run, if one was needed.
-inline fn Heap.place_now(edit self, site: Site, caller: Caller, shape: Shape) -> Size {
+fn Heap.place_now(edit self, site: Site, caller: Caller, shape: Shape) -> Size {
   require @learner.knows(site, caller)
   claim @has_placed(old self, site, caller, shape, result)
   claim @learner.has_evidence_of(old @learner)
