@@ -101,8 +101,15 @@ pub fn Heap.add_caller(edit self, name: Str) -> Caller {
   @learner.add_caller(name)
 }
 
-// Makes an object whose links are empty and whose bytes are zero. It may collect first.
-pub inline fn Heap.allocate(edit self, site: Site, caller: Caller, shape: Shape) -> Handle {
+// Makes an object whose links are empty and whose bytes are zero. It may collect first. One that's
+// marked as `lasting` goes to old memory without waiting for a verdict, if the heap learns.
+pub inline fn Heap.allocate(
+  edit self,
+  site: Site,
+  caller: Caller,
+  shape: Shape,
+  lasting: Bool = false,
+) -> Handle {
   require @learner.knows(site, caller)
   claim never uses Learner.learn except [Heap.empty_young]
   claim @roots.object(result.slot) is some(object)
@@ -112,7 +119,12 @@ pub inline fn Heap.allocate(edit self, site: Site, caller: Caller, shape: Shape)
   }
 
   spec before = @learner
-  placed = @place(site, caller, shape)
+  placed = if lasting and @learner.settings.learns and not @space.is_large(shape) {
+    @place_lasting(site, caller, shape)
+  } else {
+    @place(site, caller, shape)
+  }
+
   proof following_is_safe(before, @learner)
   Handle { slot: @roots.add(placed, shape) }
 }
@@ -164,6 +176,16 @@ fn Heap.place_now(edit self, site: Site, caller: Caller, shape: Shape) -> Size {
     :sample => @space.allocate_sample(shape, origin)
     :old => @space.allocate_old(shape)
   }
+}
+
+// This is apart from `place`, so that unmarked objects pay nothing for it.
+fn Heap.place_lasting(edit self, site: Site, caller: Caller, shape: Shape) -> Size {
+  if not @space.has_room(shape) { @collect_young() }
+  origin = Origin { band: Band.of(site, shape.size(), @learner.settings), caller }
+
+  // A switched band has to keep sampling.
+  if @learner.placement(origin) == :old { return @place_now(site, caller, shape) }
+  @space.allocate_old(shape)
 }
 
 // Where this site now puts this caller's objects of this shape, apart from samples. Without a

@@ -54,9 +54,10 @@ test "a site or a caller is refused unless the heap has it" {
 
   // The second size is too large for young memory, and so is never routed.
   bytes = each(8, 1000)
+  lasting = each(false, true)
   expect is_unknown == panics(() => {
     var heap = busy_heap(learns)
-    heap.release(heap.allocate(site, caller, Shape { bytes }))
+    heap.release(heap.allocate(site, caller, Shape { bytes }, lasting))
   })
 
   expect is_unknown == panics(() => { _ = busy_heap(learns).placement(site, caller) })

@@ -23,10 +23,11 @@ pub fn Shop.make(
   count: Size,
   bytes: Size,
   lives: Bool,
+  lasting: Bool = false,
 ) -> ignorable List<Bool> {
   var were_old = List<Bool>()
   for _ in 0..count {
-    object = @heap.allocate(@site, caller, Shape { bytes })
+    object = @heap.allocate(@site, caller, Shape { bytes }, lasting)
     were_old.push(@heap.is_old(object))
     if lives { @held.push(object) } else { @heap.release(object) }
   }
