@@ -24,7 +24,7 @@ pub fn old_run(
   for call in calls {
     invariant objects + heap.learner.gap(watched, :old) == first.gap(:old)
     invariant watched.is_small()
-      or bytes + heap.learner.policies.of(watched).watch.bytes_left == first.watch.bytes_left
+      or bytes + heap.learner.policies.of(watched).watch.bytes.left == first.watch.bytes.left
 
     match call {
       :allocate(site, caller, shape) => {

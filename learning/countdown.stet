@@ -4,18 +4,20 @@ import random { Rng }
 
 import ../settings { Positive }
 
-// `left` is how many objects go by before the next sample.
-pub type Countdown { pub readonly left: Size = 0 }
+// A gap between two samples, in objects or in bytes. `left` is how much of it has yet to go by.
+pub type Countdown { pub readonly length: Size, pub readonly left: Size }
+  claim @left <= @length
 
-pub fn Countdown.new() -> Countdown { Countdown {} }
+pub fn Countdown.new(length: Size = 0) -> Countdown { Countdown { length, left: length } }
 
-// Lets the next object go by and returns true, unless it's the one to sample.
-pub inline fn Countdown.skip(edit self) -> Bool {
-  claim result == (old @left > 0)
-  claim @left == old @left - Int(result)
+// Lets the next object go by and returns true, unless it's the one to sample. It takes up
+// `amount` of the gap.
+pub inline fn Countdown.skip(edit self, amount: Size = 1) -> Bool {
+  claim result == (old @left >= amount)
+  claim @left == old @left - if result { amount } else { 0 }
 
-  if @left == 0 { return false }
-  @left -= 1
+  if @left < amount { return false }
+  @left -= amount
   true
 }
 
@@ -25,6 +27,6 @@ pub fn Countdown.tick(edit self, interval: Positive, edit rng: Rng) -> Bool {
   claim if result { @left <= 2 * interval - 2 } else { @left == old @left - 1 }
 
   if @skip() { return false }
-  @left = rng.below(2 * interval - 1)
+  self = Countdown.new(rng.below(2 * interval - 1))
   true
 }

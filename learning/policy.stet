@@ -496,7 +496,7 @@ pub spec fn Policy.has_evidence_of(self, before: Policy) -> Bool {
 pub spec fn Policy.has_countdowns_of(self, before: Policy) -> Bool {
   identical(@old_countdown, before.old_countdown)
     and identical(@young_countdown, before.young_countdown)
-    and @watch.bytes_left == before.watch.bytes_left
+    and @watch.bytes.left == before.watch.bytes.left
 }
 
 // How many more objects with this placement may go by before one is sampled.
@@ -507,7 +507,7 @@ pub spec fn Policy.gap(self, placement: Placement) -> Int {
 // Whether each placement's next sample is as near as the settings ask.
 pub spec fn Policy.has_short_gaps(self, settings: Settings) -> Bool {
   max(@gap(:old), @gap(:young)) <= 2 * settings.sample_interval - 2
-    and @watch.bytes_left <= settings.gap_bytes
+    and @watch.bytes.left <= settings.gap_bytes
 }
 
 // Whether an object has to be a sample, by the countdowns of `before`. A collection may have come
@@ -521,7 +521,7 @@ pub spec fn Policy.is_due(
   settings: Settings,
 ) -> Bool {
   if placement == :young or band.is_small() { return before.gap(placement) == 0 }
-  is_due(before.gap(:old), before.watch.bytes_left, @watch.is_wary, band, size, settings)
+  is_due(before.gap(:old), before.watch.bytes.left, @watch.is_wary, band, size, settings)
 }
 
 // Whether just this placement's countdowns have changed, and are one object nearer to their sample,
@@ -538,8 +538,8 @@ pub spec fn Policy.has_counted_down(
   (is_sample or @gap(placement) == before.gap(placement) - 1)
     and @gap(placement.opposite()) == before.gap(placement.opposite())
     and if placement == :young or band.is_small() {
-      @watch.bytes_left == before.watch.bytes_left
+      @watch.bytes.left == before.watch.bytes.left
     } else {
-      is_sample or @watch.bytes_left == before.watch.bytes_left - size
+      is_sample or @watch.bytes.left == before.watch.bytes.left - size
     }
 }

@@ -12,7 +12,7 @@ pub type Watch {
   latest: Tally = Tally.new(),
   pub readonly is_wary: Bool = false,
   // How much more may be placed in old memory before the next sample.
-  pub readonly bytes_left: Size = 0,
+  pub readonly bytes: Countdown = Countdown.new(),
 }
 
 pub fn Watch.new() -> Watch { Watch {} }
@@ -21,7 +21,7 @@ pub fn Watch.count(edit self, survived: Bool) { @latest.count(survived) }
 
 // A collection that counted none of them leaves the band as wary as it was.
 pub fn Watch.judge(edit self, settings: Settings) {
-  claim @bytes_left == old @bytes_left
+  claim @bytes.left == old @bytes.left
 
   if @latest.samples == 0 { return }
   @is_wary = 100 * @latest.survivors < settings.old_percent * @latest.samples
@@ -37,12 +37,12 @@ pub fn Watch.tick(
   settings: Settings,
   edit rng: Rng,
 ) -> Bool {
-  claim result == is_due(old countdown.left, old @bytes_left, @is_wary, band, size, settings)
+  claim result == is_due(old countdown.left, old @bytes.left, @is_wary, band, size, settings)
   claim if result {
-    @bytes_left <= settings.gap_bytes
+    @bytes.left <= settings.gap_bytes
       and countdown.left <= max(old countdown.left, 2 * settings.sample_interval - 2)
   } else {
-    @bytes_left == old @bytes_left - size and countdown.left == old countdown.left - 1
+    @bytes.left == old @bytes.left - size and countdown.left == old countdown.left - 1
   }
 
   claim @is_wary == old @is_wary
@@ -51,14 +51,13 @@ pub fn Watch.tick(
 
   // A gap that was chosen before the band became wary may be too long now.
   if countdown.left > 2 * interval - 2 { countdown = Countdown.new() }
-  if countdown.tick(interval, edit rng) or size > @bytes_left {
+  if countdown.tick(interval, edit rng) or not @bytes.skip(size) {
     // Any narrower range would give some size of object a fixed gap, which could fall in step with
     // callers that take turns.
-    @bytes_left = rng.below(settings.gap_bytes + 1)
+    @bytes = Countdown.new(rng.below(settings.gap_bytes + 1))
     return true
   }
 
-  @bytes_left -= size
   false
 }
 
