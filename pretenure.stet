@@ -182,9 +182,7 @@ fn Heap.place_now(edit self, site: Site, caller: Caller, shape: Shape) -> Size {
 fn Heap.place_lasting(edit self, site: Site, caller: Caller, shape: Shape) -> Size {
   if not @space.has_room(shape) { @collect_young() }
   origin = Origin { band: Band.of(site, shape.size(), @learner.settings), caller }
-
-  // A switched band has to keep sampling.
-  if @learner.placement(origin) == :old { return @place_now(site, caller, shape) }
+  if @learner.tick_lasting(origin, shape.size()) { return @space.allocate_sample(shape, origin) }
   @space.allocate_old(shape)
 }
 

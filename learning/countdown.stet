@@ -30,3 +30,22 @@ pub fn Countdown.tick(edit self, interval: Positive, edit rng: Rng) -> Bool {
   self = Countdown.new(rng.below(2 * interval - 1))
   true
 }
+
+// How much of the gap has gone by.
+pub fn Countdown.passed(self) -> Size { @length - @left }
+
+// Lets a lasting object go by. That lengthens the gap and leaves the others' turns as they were,
+// until the gap is `longest`. From then on, it brings their next sample nearer.
+pub fn Countdown.stretch(edit self, amount: Size, longest: Size) {
+  require @passed() + amount <= longest
+
+  passed = @passed() + amount
+  @left = min(@left, longest - passed)
+  @length = passed + @left
+}
+
+// The gap that follows a lasting sample. The next unmarked object still has its turn. Some of the
+// gap counts as gone, since lasting objects alone would otherwise make every gap `longest`.
+pub fn Countdown.after_lasting(longest: Size, edit rng: Rng) -> Countdown {
+  Countdown { length: rng.below(longest + 1), left: 0 }
+}

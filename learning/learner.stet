@@ -82,6 +82,12 @@ pub fn Learner.route(edit self, origin: Origin, size: Size) -> Route {
   }
 }
 
+// Whether to sample a lasting object. Where its caller's placement is young, it leaves no trace.
+pub fn Learner.tick_lasting(edit self, origin: Origin, size: Size) -> Bool {
+  @placement(origin) == :old
+    and @policies.open(origin.band).tick_lasting(origin.band, size, @settings, edit @rng)
+}
+
 pub inline fn Learner.placement(self, origin: Origin) -> Placement {
   claim if @is_blank() { result == :young }
 

@@ -204,6 +204,26 @@ pub fn Policy.route(
   }
 }
 
+// Whether to sample a lasting object whose caller's placement is old. A switched band has to keep
+// sampling even if every object is marked, so it's a sample if the longest gap has no room for it.
+pub fn Policy.tick_lasting(
+  edit self,
+  band: Band,
+  size: Size,
+  settings: Settings,
+  edit rng: Rng,
+) -> Bool {
+  longest = 2 * settings.sample_interval - 2
+  if @old_countdown.passed() < longest and (band.is_small() or @watch.stretch(size, settings)) {
+    @old_countdown.stretch(1, longest)
+    return false
+  }
+
+  @old_countdown = Countdown.after_lasting(longest, edit rng)
+  if not band.is_small() { @watch.restart_after_lasting(settings, edit rng) }
+  true
+}
+
 // Counts one sample, for the band, for its caller and for that caller's group.
 pub fn Policy.count(edit self, caller: Caller, survived: Bool) {
   claim @is_one_more_than(old self, caller, survived)

@@ -55,10 +55,24 @@ pub fn Watch.tick(
     // Any narrower range would give some size of object a fixed gap, which could fall in step with
     // callers that take turns.
     @bytes = Countdown.new(rng.below(settings.gap_bytes + 1))
+
+    // Whichever limit ended this gap, no object has gone by in the next.
+    countdown = Countdown.new(countdown.left)
     return true
   }
 
   false
+}
+
+// Lets a lasting object go by and returns true, unless it would exceed `gap_bytes`.
+pub fn Watch.stretch(edit self, size: Size, settings: Settings) -> Bool {
+  if @bytes.passed() + size > settings.gap_bytes { return false }
+  @bytes.stretch(size, settings.gap_bytes)
+  true
+}
+
+pub fn Watch.restart_after_lasting(edit self, settings: Settings, edit rng: Rng) {
+  @bytes = Countdown.after_lasting(settings.gap_bytes, edit rng)
 }
 
 // Whether an object is a sample, given how many objects and bytes were left of the gap.

@@ -1,0 +1,116 @@
+// Lasting objects in a band that has switched, and so has to keep sampling.
+import pretenure { Settings }
+import random
+
+import ./model { Few }
+import ./shop { Shop }
+
+// A shop whose first caller's objects of this size go to old memory.
+fn switched_shop(settings: Settings, bytes: Size) -> Shop {
+  var shop = Shop.new(Settings { ..settings, min_samples: 1 })
+  shop.make(shop.a, 1, bytes, lives: true)
+  shop.heap.collect_young()
+  expect shop.placement(shop.a, bytes) == :old
+  shop
+}
+
+test "a lasting object is only a sample once the longest gap is full" {
+  (sample_interval, longest) = each((1, 0), (2, 2), (64, 126))
+  bytes = each(40, 1000)
+  var shop = switched_shop(Settings { sample_interval }, bytes)
+  expect shop.make(shop.a, 200, bytes, lives: true, lasting: true).find(false) == longest
+  shop.finish()
+}
+
+test "or if it would exceed gap_bytes, in a larger band" {
+  (bytes, gap_bytes, longest) =
+    each((1000, 1007, 0), (1000, 3023, 2), (1000, 3024, 3), (40, 1, 126))
+  var shop = switched_shop(Settings { gap_bytes }, bytes)
+  expect shop.make(shop.a, 200, bytes, lives: true, lasting: true).find(false) == longest
+  shop.finish()
+}
+
+test "each unmarked sample begins a new gap, even one that gap_bytes called for" (seed: Int) {
+  var shop = switched_shop(Settings { sample_interval: 2, gap_bytes: 2016, seed }, 1000)
+  for _ in 0..100 {
+    if shop.make(shop.a, 2, 1000, lives: true)[1] { continue }
+    expect shop.make(shop.a, 2, 1000, lives: true, lasting: true) == [true, true]
+  }
+
+  shop.finish()
+}
+
+test "a switched band switches back when its objects die, though they're all marked" {
+  bytes = each(40, 1000)
+  var shop = switched_shop(Settings {}, bytes)
+  shop.make(shop.a, 200, bytes, lives: false, lasting: true)
+  shop.heap.collect_young()
+  expect shop.placement(shop.a, bytes) == :young
+  expect not shop.make(shop.a, 1000, bytes, lives: false, lasting: true).has(false)
+  shop.finish()
+}
+
+test "an unmarked object keeps its turn, however many lasting ones come first" {
+  bytes = each(40, 1000)
+  var shop = switched_shop(Settings {}, bytes)
+  shop.make(shop.a, each(0, 1, 126, 127, 1000), bytes, lives: true, lasting: true)
+  expect shop.make(shop.a, 1, bytes, lives: true) == [false]
+  shop.finish()
+}
+
+test "its turn only comes sooner if the gap would otherwise be too long" (seed: Int) {
+  var turns = List<Int>()
+  for marked in [0, 50] {
+    var shop = switched_shop(Settings { seed }, 40)
+    expect shop.make(shop.a, 1, 40, lives: true) == [false]
+    expect not shop.make(shop.a, marked, 40, lives: true, lasting: true).has(false)
+    turns.push(shop.make(shop.a, 127, 40, lives: true).find(false) else panic("no sample"))
+    shop.finish()
+  }
+
+  expect turns[1] == min(turns[0], 126 - 50)
+}
+
+test "a young caller's lasting objects are never samples, though its band is old" {
+  var shop = switched_shop(Settings { sample_interval: 1 }, 40)
+  shop.make(shop.a, 20, 40, lives: true)
+  shop.make(shop.b, 1, 40, lives: false)
+  shop.heap.collect_young()
+  expect shop.placement(shop.b, 40) == :young
+  expect not shop.make(shop.b, 100, 40, lives: true, lasting: true).has(false)
+  expect shop.finish().sites[0].placement == :old
+}
+
+test "lasting samples don't fall in step with callers that take turns" {
+  // With either limit, a gap that was always the longest would sample every third object.
+  settings =
+    each(Settings { sample_interval: 2 }, Settings { sample_interval: 1 << 48, gap_bytes: 2500 })
+  var shop = switched_shop(settings, 1000), samples = [0, 0, 0]
+  callers = [shop.a, shop.b, shop.heap.add_caller("C")]
+  for _ in 0..1000 {
+    for at, caller in callers {
+      samples[at] += Int(shop.make(caller, 1, 1000, lives: true, lasting: true) == [false])
+    }
+  }
+
+  expect samples.all(count => 0.8 < F64(3 * count) / F64(samples.sum()) < 1.2)
+  shop.finish()
+}
+
+test "marked and unmarked objects together keep to the limits on a gap" (
+  seed: Int,
+  sample_interval: Few,
+  gap: u16,
+) {
+  gap_bytes = 1 + Int(gap)
+  var shop = switched_shop(Settings { sample_interval, gap_bytes, seed }, 1000)
+  var rng = random.new(seed), objects = 0, placed = 0
+  for _ in 0..500 {
+    size = 520 + 8 * rng.below(448)
+    is_old = shop.make(shop.a, 1, size - 8, lives: true, lasting: rng.below(4) > 0) == [true]
+    (objects, placed) = if is_old { (objects + 1, placed + size) } else { (0, 0) }
+    expect objects <= 2 * sample_interval - 2 and placed <= gap_bytes
+  }
+
+  shop.finish()
+}
