@@ -1,8 +1,8 @@
 // Compares every figure that a heap gives with the plain collector's.
-import pretenure { BandReport, Report, Settings, SiteReport }
+import pretenure { BandReport, Percent, Report, Settings, SiteReport }
 import random
 
-import ./model { Run, Step, Tuning, random_steps, register_count }
+import ./model { Run, Step, Tuning, marked_steps, random_steps, register_count }
 import ./plain_heap { PlainHeap }
 import ./plain_band { PlainBand }
 
@@ -115,6 +115,10 @@ test "a program gets the plain collector's figures" (steps: List<Step>, tuning: 
 
 test "so does a long program" (seed: Int, tuning: Tuning) {
   expect_same_figures(random_steps(seed, 2000), tuning.settings())
+}
+
+test "so does one that marks objects as lasting" (seed: Int, tuning: Tuning, percent: Percent) {
+  expect_same_figures(marked_steps(seed, 2000, percent), tuning.settings())
 }
 
 test "so does one that builds long lists" (

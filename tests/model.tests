@@ -15,6 +15,7 @@ pub type ManyBytes = Int where 0 <= it <= 1200
 pub type Step =
   | allocate(Register, Pick, Pick, Links, Bytes)
   | allocate_wide(Register, Pick, Pick, ManyLinks, ManyBytes)
+  | allocate_lasting(Register, Pick, Pick, Links, Bytes)
   | duplicate(Register, Register)
   | load(Register, Register, u8)
   | follow(Register, u8)
@@ -65,8 +66,16 @@ fn Run.put(edit self, register: Register, take handle: Handle, plain: Int) {
   @plain_held[register] = plain
 }
 
-fn Run.allocate(edit self, to: Register, site: Pick, caller: Pick, links: Size, bytes: Size) {
-  handle = @heap.allocate(@sites[site], @callers[caller], Shape { links, bytes })
+fn Run.allocate(
+  edit self,
+  to: Register,
+  site: Pick,
+  caller: Pick,
+  links: Size,
+  bytes: Size,
+  lasting: Bool = false,
+) {
+  handle = @heap.allocate(@sites[site], @callers[caller], Shape { links, bytes }, lasting)
   @objects.push(PlainObject { links: List.filled(links, none), bytes: List.filled(bytes, 0) })
   @put(to, handle, @objects.size - 1)
 }
@@ -80,6 +89,8 @@ pub fn Run.step(edit self, step: Step) {
   match step {
     :allocate(to, site, caller, links, bytes) => @allocate(to, site, caller, links, bytes)
     :allocate_wide(to, site, caller, links, bytes) => @allocate(to, site, caller, links, bytes)
+    :allocate_lasting(to, site, caller, links, bytes) =>
+      @allocate(to, site, caller, links, bytes, lasting: true)
     :duplicate(to, from) => @put(to, @heap.duplicate(@held[from]), @plain_held[from])
     :load(to, from, pick) => {
       index = @link_index(from, pick) else return
@@ -184,6 +195,16 @@ pub fn random_steps(seed: Int, count: Size) -> List<Step> {
   })
 }
 
+// The same, with about this share of the objects marked as lasting, rightly or not.
+pub fn marked_steps(seed: Int, count: Size, percent: Percent) -> List<Step> {
+  var rng = random.new(~seed)
+  random_steps(seed, count).map(step => match step {
+    :allocate(to, site, caller, links, bytes) if rng.below(100) < percent =>
+      Step.allocate_lasting(to, site, caller, links, bytes)
+    else => step
+  })
+}
+
 // Young memory is so small that it's often full, and that some objects don't fit in it at all.
 // Sites switch on very little evidence, so that objects are placed every which way. They may all
 // be small, or be spread over several bands.
@@ -227,14 +248,22 @@ test "a program reads the same as from objects that never move" (
   _ = run.finish()
 }
 
-test "so does a long program" (seed: Int, tuning: Tuning) {
+fn expect_same_reads(steps: [Step], tuning: Tuning) {
   var run = Run.new(tuning.settings())
-  for at, step in random_steps(seed, 2000) {
+  for at, step in steps {
     run.step(step)
     if at % 50 == 49 { run.compare() }
   }
 
   _ = run.finish()
+}
+
+test "so does a long program" (seed: Int, tuning: Tuning) {
+  expect_same_reads(random_steps(seed, 2000), tuning)
+}
+
+test "and one that marks objects as lasting" (seed: Int, tuning: Tuning, percent: Percent) {
+  expect_same_reads(marked_steps(seed, 2000, percent), tuning)
 }
 
 fn totals_of(steps: [Step], settings: Settings) -> Totals {
@@ -244,14 +273,25 @@ fn totals_of(steps: [Step], settings: Settings) -> Totals {
   run.finish().report().totals
 }
 
-test "the report agrees with a heap that doesn't learn" (seed: Int, tuning: Tuning) {
-  steps = random_steps(seed, 2000)
+fn expect_honest_report(steps: [Step], tuning: Tuning) {
   learning = totals_of(steps, tuning.settings())
   plain = totals_of(steps, Settings { ..tuning.settings(), learns: false })
   expect learning.young_collections == plain.young_collections
   expect learning.saved_bytes == plain.copied_bytes - learning.copied_bytes
   expect learning.wasted_bytes
     == learning.copied_bytes + learning.pretenured_bytes - plain.copied_bytes
+}
+
+test "the report agrees with a heap that doesn't learn" (seed: Int, tuning: Tuning) {
+  expect_honest_report(random_steps(seed, 2000), tuning)
+}
+
+test "it still does when objects are marked as lasting" (
+  seed: Int,
+  tuning: Tuning,
+  percent: Percent,
+) {
+  expect_honest_report(marked_steps(seed, 2000, percent), tuning)
 }
 
 test "the long programs do place objects in old memory, both rightly and wrongly" {

@@ -52,6 +52,8 @@ pub fn PlainHeap.step(edit self, step: Step) {
     :allocate(to, site, caller, links, bytes) => @put(to, @allocate(site, caller, links, bytes))
     :allocate_wide(to, site, caller, links, bytes) =>
       @put(to, @allocate(site, caller, links, bytes))
+    :allocate_lasting(to, site, caller, links, bytes) =>
+      @put(to, @allocate(site, caller, links, bytes, lasting: true))
     :duplicate(to, from) => @put(to, @held(from))
     :load(to, from, pick) => @load(to, from, pick)
     :follow(register, pick) => @load(register, register, pick)
@@ -114,7 +116,14 @@ fn PlainHeap.store(edit self, register: Register, pick: u8, target: Int?) {
   }
 }
 
-fn PlainHeap.allocate(edit self, site: Int, caller: Int, links: Size, bytes: Size) -> Int {
+fn PlainHeap.allocate(
+  edit self,
+  site: Int,
+  caller: Int,
+  links: Size,
+  bytes: Size,
+  lasting: Bool = false,
+) -> Int {
   size = 8 + 8 * links + bytes.round_up(8)
   if size > @allowance { @collect(is_full: false) }
   @allowance -= size
@@ -125,7 +134,7 @@ fn PlainHeap.allocate(edit self, site: Int, caller: Int, links: Size, bytes: Siz
     band = @band_of(size)
     for number in @sites[site].size..=band { @sites[site].push(PlainBand.new(number)) }
     bound = @sites[site][band].placement(caller)
-    route = @sites[site][band].route(caller, size, @settings, edit @rng)
+    route = @sites[site][band].route(caller, size, lasting, @settings, edit @rng)
     if route == :old { @totals.pretenured_bytes += size } else { age = :young }
     if route == :sample { @samples.push(Sample { object, site, band, caller, bound }) }
   }
