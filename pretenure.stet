@@ -113,7 +113,12 @@ pub inline fn Heap.allocate(
   require @learner.knows(site, caller)
   claim never uses Learner.learn except [Heap.empty_young]
   claim @roots.object(result.slot) is some(object)
-    and @has_placed(old self, site, caller, shape, object)
+    and if lasting and @learner.settings.learns and not @space.is_large(shape) {
+      @has_placed_lasting(old self, site, caller, shape, object)
+    } else {
+      @has_placed(old self, site, caller, shape, object)
+    }
+
   claim if (old self).is_sound() {
     @has_made(old self, shape) and @has_given(old self, result, (old self).space.objects.size)
   }
@@ -180,7 +185,22 @@ fn Heap.place_now(edit self, site: Site, caller: Caller, shape: Shape) -> Size {
 
 // This is apart from `place`, so that unmarked objects pay nothing for it.
 fn Heap.place_lasting(edit self, site: Site, caller: Caller, shape: Shape) -> Size {
+  require @learner.knows(site, caller), @learner.settings.learns
+  claim @has_placed_lasting(old self, site, caller, shape, result)
+  claim @learner.follows_from(old @learner)
+  claim if (old self).is_sound() { @has_made_at(old self, shape, result) }
+
   if not @space.has_room(shape) { @collect_young() }
+  @place_lasting_now(site, caller, shape)
+}
+
+// The collection has been run, if one was needed.
+fn Heap.place_lasting_now(edit self, site: Site, caller: Caller, shape: Shape) -> Size {
+  require @learner.knows(site, caller), @learner.settings.learns
+  claim @has_placed_lasting(old self, site, caller, shape, result)
+  claim @learner.has_evidence_of(old @learner)
+  claim if (old self).is_sound() { @has_made_at(old self, shape, result) }
+
   origin = Origin { band: Band.of(site, shape.size(), @learner.settings), caller }
   if @learner.tick_lasting(origin, shape.size()) { return @space.allocate_sample(shape, origin) }
   @space.allocate_old(shape)

@@ -4,10 +4,11 @@ import ./memory/space { writing_is_sound }
 import ./pretenure { Caller, Handle, Heap, Shape, Site }
 
 // The heap's other calls are proved to leave its countdowns alone.
-pub type Call = allocate(Site, Caller, Shape) | release | collect_young | collect_all
+pub type Call = allocate(Site, Caller, Shape, Bool) | release | collect_young | collect_all
 
 // Returns how many objects, and how many bytes, a band places in old memory before one that's bound
 // there goes to young memory. Those are limited whoever calls, and however it's judged meanwhile.
+// Lasting objects count too, unless their caller's placement is young.
 pub fn old_run(
   edit heap: Heap,
   edit held: List<Handle>,
@@ -22,17 +23,20 @@ pub fn old_run(
 
   var objects = 0, bytes = 0
   for call in calls {
-    invariant objects + heap.learner.gap(watched, :old) == first.gap(:old)
+    invariant heap.learner.policies.of(watched).old_countdown.passed()
+      == first.old_countdown.passed() + objects
     invariant watched.is_small()
-      or bytes + heap.learner.policies.of(watched).watch.bytes.left == first.watch.bytes.left
+      or heap.learner.policies.of(watched).watch.bytes.passed()
+        == first.watch.bytes.passed() + bytes
 
     match call {
-      :allocate(site, caller, shape) => {
-        object = heap.allocate(site, caller, shape)
+      :allocate(site, caller, shape, lasting) => {
+        object = heap.allocate(site, caller, shape, lasting)
         is_old = heap.is_old(object)
         held.push(object)
         if heap.space.is_large(shape) { continue }
         if Band.of(site, shape.size(), heap.learner.settings) != watched { continue }
+        if lasting and heap.placement(site, caller, shape) == :young { continue }
         if is_old {
           objects += 1
           bytes += shape.size()

@@ -139,6 +139,26 @@ spec fn Heap.has_placed(
     }
 }
 
+// Whether a lasting object went to old memory, and isn't a sample. The one exception keeps a
+// switched band sampling.
+spec fn Heap.has_placed_lasting(
+  self,
+  before: Heap,
+  site: Site,
+  caller: Caller,
+  shape: Shape,
+  object: Size,
+) -> Bool {
+  origin = Origin { band: @band_of(site, shape), caller }
+  earlier = before.learner.policies.of(origin.band)
+  is_sample = @learner.placement(origin) == :old
+    and earlier.is_gap_full(origin.band, shape.size(), @learner.settings)
+  @space.is_young(object) == is_sample
+    and (not is_sample or @space.tags.has(Tag { object, origin }))
+    and @has_sampled(before, if is_sample { origin } else { none })
+    and @learner.has_passed_lasting(before.learner, origin, shape.size())
+}
+
 proof fn same_origins_count_alike(fates: [Fate], tags: [Tag]) {
   require fates.map(fate => fate.origin) == tags.map(tag => tag.origin)
   claim every origin: Origin {

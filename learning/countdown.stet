@@ -14,7 +14,7 @@ pub fn Countdown.new(length: Size = 0) -> Countdown { Countdown { length, left: 
 // `amount` of the gap.
 pub inline fn Countdown.skip(edit self, amount: Size = 1) -> Bool {
   claim result == (old @left >= amount)
-  claim @left == old @left - if result { amount } else { 0 }
+  claim @has_skipped(old self, if result { amount } else { 0 })
 
   if @left < amount { return false }
   @left -= amount
@@ -24,7 +24,7 @@ pub inline fn Countdown.skip(edit self, amount: Size = 1) -> Bool {
 // Whether to sample the next object. On average, it's true once in each `interval` calls.
 pub fn Countdown.tick(edit self, interval: Positive, edit rng: Rng) -> Bool {
   claim result == (old @left == 0)
-  claim if result { @left <= 2 * interval - 2 } else { @left == old @left - 1 }
+  claim if result { @length <= 2 * interval - 2 } else { @has_skipped(old self, 1) }
 
   if @skip() { return false }
   self = Countdown.new(rng.below(2 * interval - 1))
@@ -38,6 +38,7 @@ pub fn Countdown.passed(self) -> Size { @length - @left }
 // until the gap is `longest`. From then on, it brings their next sample nearer.
 pub fn Countdown.stretch(edit self, amount: Size, longest: Size) {
   require @passed() + amount <= longest
+  claim @has_stretched(old self, amount, longest)
 
   passed = @passed() + amount
   @left = min(@left, longest - passed)
@@ -48,4 +49,12 @@ pub fn Countdown.stretch(edit self, amount: Size, longest: Size) {
 // gap counts as gone, since lasting objects alone would otherwise make every gap `longest`.
 pub fn Countdown.after_lasting(longest: Size, edit rng: Rng) -> Countdown {
   Countdown { length: rng.below(longest + 1), left: 0 }
+}
+
+pub spec fn Countdown.has_skipped(self, before: Countdown, amount: Int) -> Bool {
+  @left == before.left - amount and @length == before.length
+}
+
+pub spec fn Countdown.has_stretched(self, before: Countdown, amount: Int, longest: Int) -> Bool {
+  @passed() == before.passed() + amount and @length == min(before.length + amount, longest)
 }

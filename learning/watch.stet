@@ -21,7 +21,7 @@ pub fn Watch.count(edit self, survived: Bool) { @latest.count(survived) }
 
 // A collection that counted none of them leaves the band as wary as it was.
 pub fn Watch.judge(edit self, settings: Settings) {
-  claim @bytes.left == old @bytes.left
+  claim identical(@bytes, old @bytes)
 
   if @latest.samples == 0 { return }
   @is_wary = 100 * @latest.survivors < settings.old_percent * @latest.samples
@@ -39,10 +39,10 @@ pub fn Watch.tick(
 ) -> Bool {
   claim result == is_due(old countdown.left, old @bytes.left, @is_wary, band, size, settings)
   claim if result {
-    @bytes.left <= settings.gap_bytes
-      and countdown.left <= max(old countdown.left, 2 * settings.sample_interval - 2)
+    @bytes.length <= settings.gap_bytes
+      and countdown.length <= max(old countdown.left, 2 * settings.sample_interval - 2)
   } else {
-    @bytes.left == old @bytes.left - size and countdown.left == old countdown.left - 1
+    @bytes.has_skipped(old @bytes, size) and countdown.has_skipped(old countdown, 1)
   }
 
   claim @is_wary == old @is_wary
