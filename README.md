@@ -42,6 +42,7 @@ to grant.
 |-|-|
 | `add_site(name)`, `add_caller(name)` | Name a place that allocates, and a routine that it allocates for. A helper takes a `Caller` and passes it on. |
 | `allocate(site, caller, shape)` | Makes an object with empty links and zeroed bytes. It collects when it needs to. |
+| `allocate(site, caller, shape, lasting: true)` | The same, for an object that you know will last. See "Lasting objects". |
 | `bytes(object)`, `shape(object)` | Its bytes, to read or change in place, and its size. |
 | `link(object, index)`, `follow(edit handle, index)` | Read a link into a new handle, or move a handle along it. |
 | `set_link(object, index, target)`, `clear_link(object, index)` | Change a link. An index that the object doesn't have is a panic. |
@@ -134,6 +135,28 @@ this:
       up to 512 bytes     old           4          4
       513 to 4,096 bytes  young         4          0
 
+## Lasting objects
+If you know that an object will last, mark it as you allocate it:
+
+    address = heap.allocate(record, load, Shape { links: 1, bytes: 8 }, lasting: true)
+
+That one object goes straight to old memory, without waiting for a verdict. When 300 sites share two
+million addresses, marking them saves all 96 MB of copying, where learning alone saves 5 MB.
+- An object that the mark sends there isn't a sample, and doesn't take another's turn to be one. The
+  mark gives no verdict, so `placement` still says what the heap has learned.
+- The report counts it as placed straight in old memory, and then as saved or wasted like any other.
+- The mark doesn't keep it alive.
+- A heap that doesn't learn ignores the mark. Nor does it affect an object that's too large for
+  young memory.
+
+There's one exception, because a switched band has to keep sampling even if you mark everything.
+Where `placement` is already old, lasting objects count toward the limits on the gap between samples:
+`2 * sample_interval - 2` objects, and in a larger band `gap_bytes`. They lengthen the gap up to
+those limits, and then bring the next unmarked sample nearer. One that finds no room left goes to
+young memory as an ordinary sample. The gap after it is random, and ends at the first unmarked
+object that's bound for old memory. So about one in `sample_interval` is still sampled if you mark
+all of a switched site's small objects. Where `placement` is young, a lasting object never is.
+
 ## The demo
 demo/ is a mail merge. It loads a million addresses and then writes a letter to each, through the
 same two helpers, once without learning and once with.
@@ -162,9 +185,10 @@ before it's collected. A handle takes 8 bytes, and 16 more in the heap.
 These are proved of the heap's public calls, with any settings, for every call that returns. The
 claims are in pretenure.stet and proved.stet, and rules.stet defines their terms.
 - **Placement never changes what a program reads.** An object that a handle leads to has the shape,
-  links and bytes that it was last given, wherever it was placed and however often it has moved. A
-  new object has empty links and zeroed bytes. Changing a link or writing an object's bytes changes
-  nothing else. This covers both collectors, against a plain list of objects (memory/objects.stet).
+  links and bytes that it was last given, marked or not, wherever it was placed and however often it
+  has moved. A new object has empty links and zeroed bytes. Changing a link or writing an object's
+  bytes changes nothing else. This covers both collectors, against a plain list of objects
+  (memory/objects.stet).
 - **A full collection frees all that can't be reached.** After `collect_all`, old memory has only
   objects that a handle leads to, with no gaps between them.
 - **A band switches only on enough samples.** A band's objects, or one caller's there, switch only
@@ -178,7 +202,11 @@ claims are in pretenure.stet and proved.stet, and rules.stet defines their terms
 - **A switched band keeps sampling.** It never sends more than `2 * sample_interval - 2` objects to
   old memory without sending one that was bound there to young memory as a sample, whoever calls and
   however it's judged meanwhile. Nor does a larger band send more than `gap_bytes`. Objects that are
-  too large for young memory are left out.
+  too large for young memory are left out, and so are lasting ones whose caller's placement is young.
+- **A lasting object starts in old memory, and isn't a sample,** unless its caller's placement is old
+  and the gap there has no room for it. Short of that, it only moves another object's turn to be a
+  sample if that gap would otherwise be too long. On a heap that doesn't learn, or if it's too large
+  for young memory, it's placed as an unmarked one is.
 - **Each sample counts once, and only in the band that its size is in.** It counts for that band of
   its site, its caller there and any group that the caller was in there, and as a survivor exactly
   when its first young collection keeps it. `collect_all` begins with one of those, and may then
@@ -195,13 +223,16 @@ The proofs stop short of the following, which are only tested:
 - The report. Copying saved and old space wasted match, to the byte, the same program on a heap that
   doesn't learn. On random programs, all of the report matches a plain collector's, and so does
   which objects are old. That covers when collections run, and what's too large for young memory.
-  test/mailings.stet checks the totals for the day's first four mailings at full size.
+  Some of those programs mark objects as lasting. test/mailings.stet checks the totals for the day's
+  first four mailings at full size, and test/lasting.stet those for two million lasting objects.
 - About one object in `sample_interval` is sampled, a change of job is noticed, and a mixed site's
   callers are separated. Many callers notice a change together, at the cost of a few samples each
   (tests/groups.tests, and test/crowd.stet at full size).
 - When a band is wary, how often a larger band is sampled, and that `gap_bytes` doesn't fall in step
   with callers (tests/band_sampling.tests). test/sizes.stet checks what's saved and wasted on large
   objects at full size, and test/programs.sh checks the demo's report and the day's checksum.
+- How much room a new gap has for lasting objects, and that their samples don't fall in step with
+  callers (tests/lasting_switched.tests).
 - The example above runs in another project, where a forgotten or released handle doesn't compile
   (test/importing.sh).
 

@@ -102,7 +102,8 @@ pub fn Heap.add_caller(edit self, name: Str) -> Caller {
 }
 
 // Makes an object whose links are empty and whose bytes are zero. It may collect first. One that's
-// marked as `lasting` goes to old memory without waiting for a verdict, if the heap learns.
+// marked as `lasting` goes to old memory without waiting for a verdict, if the heap learns. A
+// band that has switched may still need it as a sample.
 pub inline fn Heap.allocate(
   edit self,
   site: Site,
