@@ -150,10 +150,10 @@ million addresses, marking them saves all 96 MB of copying, where learning alone
   young memory.
 
 There's one exception, because a switched band has to keep sampling even if you mark everything.
-Where `placement` is already old, lasting objects count toward the limits on the gap between samples:
-`2 * sample_interval - 2` objects, and in a larger band `gap_bytes`. They lengthen the gap up to
-those limits, and then bring the next unmarked sample nearer. One that finds no room left goes to
-young memory as an ordinary sample. The gap after it is random, and ends at the first unmarked
+Where `placement` is already old, lasting objects count toward the limits on the gap between
+samples: `2 * sample_interval - 2` objects, and in a larger band `gap_bytes`. They lengthen the gap
+up to those limits, and then bring the next unmarked sample nearer. One that finds no room left goes
+to young memory as an ordinary sample. The gap after it is random, and ends at the first unmarked
 object that's bound for old memory. So about one in `sample_interval` is still sampled if you mark
 all of a switched site's small objects. Where `placement` is young, a lasting object never is.
 
@@ -202,11 +202,12 @@ claims are in pretenure.stet and proved.stet, and rules.stet defines their terms
 - **A switched band keeps sampling.** It never sends more than `2 * sample_interval - 2` objects to
   old memory without sending one that was bound there to young memory as a sample, whoever calls and
   however it's judged meanwhile. Nor does a larger band send more than `gap_bytes`. Objects that are
-  too large for young memory are left out, and so are lasting ones whose caller's placement is young.
-- **A lasting object starts in old memory, and isn't a sample,** unless its caller's placement is old
-  and the gap there has no room for it. Short of that, it only moves another object's turn to be a
-  sample if that gap would otherwise be too long. On a heap that doesn't learn, or if it's too large
-  for young memory, it's placed as an unmarked one is.
+  too large for young memory are left out, and so are lasting ones whose caller's placement is
+  young.
+- **A lasting object starts in old memory, and isn't a sample,** unless its caller's placement is
+  old and the gap there has no room for it. Short of that, it only moves another object's turn to be
+  a sample if that gap would otherwise be too long. On a heap that doesn't learn, or if it's too
+  large for young memory, it's placed as an unmarked one is.
 - **Each sample counts once, and only in the band that its size is in.** It counts for that band of
   its site, its caller there and any group that the caller was in there, and as a survivor exactly
   when its first young collection keeps it. `collect_all` begins with one of those, and may then
