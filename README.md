@@ -196,24 +196,28 @@ claims are in pretenure.stet and proved.stet, and rules.stet defines their terms
   cross the threshold. When a band's or a caller's own samples do cross it, it gets that placement.
   A group's batch moves just the callers that "How it learns" says. No band, caller or group is
   judged on a sample twice.
-- **A loader stays old.** A caller whose samples in a band have all survived never loses its own
-  verdict of old there, whatever becomes of other callers' objects. Once one of those samples has
-  died, its group's batch can move it.
-- **A switched band keeps sampling.** It never sends more than `2 * sample_interval - 2` objects to
-  old memory without sending one that was bound there to young memory as a sample, whoever calls and
-  however it's judged meanwhile. Nor does a larger band send more than `gap_bytes`. Objects that are
-  too large for young memory are left out, and so are lasting ones whose caller's placement is
-  young.
-- **A lasting object starts in old memory, and isn't a sample,** unless its caller's placement is
-  old and the gap there has no room for it. Short of that, it only moves another object's turn to be
-  a sample if that gap would otherwise be too long. On a heap that doesn't learn, or if it's too
-  large for young memory, it's placed as an unmarked one is.
+- **A loader that has its own verdict of old keeps it.** While its samples in a band have all
+  survived, other callers' dying objects can't take that verdict away. Once one has died, its
+  group's batch can. A loader with too few samples for a verdict of its own follows its band, even
+  back to young.
+- **A switched band keeps sampling.** It sends at most `2 * sample_interval - 2` objects to old
+  memory between samples of those bound there, and a larger band at most `gap_bytes`. The limits are
+  for all of its callers together, so no one caller is promised a sample. They don't count objects
+  that are too large for young memory, or lasting ones whose caller's placement is young.
+- **Where its caller's placement is young, a lasting object starts in old memory.** It isn't a
+  sample, and changes no other object's turn to be one. Where the placement is old, it's a sample
+  just when the gap between samples has no room for it. There it can also bring an unmarked object's
+  turn sooner, but never put it off. The mark is ignored on a heap that doesn't learn, and on an
+  object that's too large for young memory.
 - **Each sample counts once, and only in the band that its size is in.** It counts for that band of
   its site, its caller there and any group that the caller was in there, and as a survivor exactly
   when its first young collection keeps it. `collect_all` begins with one of those, and may then
   free a sample that it has just counted as a survivor. Nothing else is counted.
 
 The proofs stop short of the following, which are only tested:
+- With the default settings, most small objects whose placement is old do start in old memory,
+  marked or not. The proofs limit how long a gap between samples is, but not how short, so they'd
+  allow every one to be a sample.
 - A call with valid arguments returns, and doesn't panic or loop forever. Random programs are
   compared with a plain list of objects, and test/million.stet runs the merge at full size, a
   million handles and an object of 2 GiB.
@@ -232,8 +236,9 @@ The proofs stop short of the following, which are only tested:
 - When a band is wary, how often a larger band is sampled, and that `gap_bytes` doesn't fall in step
   with callers (tests/band_sampling.tests). test/sizes.stet checks what's saved and wasted on large
   objects at full size, and test/programs.sh checks the demo's report and the day's checksum.
-- How much room a new gap has for lasting objects, and that their samples don't fall in step with
-  callers (tests/lasting_switched.tests).
+- Lasting samples don't fall in step with callers (tests/lasting_switched.tests). Unmarked samples
+  can: the first unmarked object after a long run of lasting ones is always sampled, which can give
+  a switched band the wrong verdict (REVIEWS.md).
 - The example above runs in another project, where a forgotten or released handle doesn't compile
   (test/importing.sh).
 
