@@ -1,46 +1,13 @@
-// One site makes objects of many sizes, at full size. Each has one link, by which those that live
-// are chained, and the others die at once.
-import pretenure { Caller, Handle, Heap, Settings, Shape, Site, Totals }
+// One site makes objects of many sizes, at full size.
+import pretenure { Settings, Shape, Totals }
 
-const million = 1_000_000
-
-unique type Shop { heap: Heap, site: Site, a: Caller, b: Caller, kept: List<Handle> = [] }
-
-fn Shop.new(settings: Settings) -> Shop {
-  var heap = Heap.new(settings)
-  site = heap.add_site("helper")
-  (a, b) = (heap.add_caller("A"), heap.add_caller("B"))
-  Shop { heap, site, a, b }
-}
-
-fn Shop.make(edit self, caller: Caller, bytes: Size, lives: Bool) {
-  object = @heap.allocate(@site, caller, Shape { links: 1, bytes })
-  if not lives {
-    @heap.release(object)
-    return
-  }
-
-  while @kept.pop() is some(previous) {
-    @heap.set_link(object, 0, previous)
-    @heap.release(previous)
-  }
-
-  @kept.push(object)
-}
-
-fn Shop.finish(take self) -> Totals {
-  Shop { heap, kept, .. } = take self
-  var finished = heap
-  finished.collect_young()
-  for object in take kept { finished.release(object) }
-  finished.report().totals
-}
+import ./shop { Shop, check, million }
 
 fn addresses_then_letters(settings: Settings) -> Totals {
   var shop = Shop.new(settings)
   for _ in 0..million { shop.make(shop.a, 32, lives: true) }
   for _ in 0..100_000 { shop.make(shop.b, 20_000, lives: false) }
-  shop.finish()
+  shop.finish().totals
 }
 
 fn addresses_among_buffers(settings: Settings) -> Totals {
@@ -50,19 +17,19 @@ fn addresses_among_buffers(settings: Settings) -> Totals {
     shop.make(shop.a, if is_buffer { 4096 } else { 32 }, lives: not is_buffer)
   }
 
-  shop.finish()
+  shop.finish().totals
 }
 
 fn change_of_job(seed: Int, bytes: Size, living: Size, dying: Size) -> Totals {
   var shop = Shop.new(Settings { seed })
   for n in 0..living + dying { shop.make(shop.a, bytes, lives: n < living) }
-  shop.finish()
+  shop.finish().totals
 }
 
 fn few_deaths(seed: Int) -> Totals {
   var shop = Shop.new(Settings { seed })
   for n in 1..=50_000 { shop.make(shop.a, 8000, lives: n % 20 != 0) }
-  shop.finish()
+  shop.finish().totals
 }
 
 // Also returns whether the callers ended up separated.
@@ -76,12 +43,7 @@ fn taking_turns(seed: Int) -> (Totals, Bool) {
   shape = Shape { links: 1, bytes: 300_000 }
   are_separated = shop.heap.placement(shop.site, shop.a, shape) == :old
     and shop.heap.placement(shop.site, shop.b, shape) == :young
-  (shop.finish(), are_separated)
-}
-
-fn check(title: Str, totals: Totals, is_right: Bool) {
-  Console.print("{title}: {totals}")
-  if not is_right { panic("these figures are wrong") }
+  (shop.finish().totals, are_separated)
 }
 
 fn check_mixed_sizes() {
