@@ -1,5 +1,5 @@
 // One site makes objects of many sizes, at full size.
-import pretenure { Settings, Shape, Totals }
+import pretenure { Report, Settings, Shape, Totals }
 
 import ./shop { Shop, check, million }
 
@@ -46,6 +46,25 @@ fn taking_turns(seed: Int) -> (Totals, Bool) {
   (shop.finish().totals, are_separated)
 }
 
+fn rounds_in_turn(seed: Int, living_rounds: Size, living: Size) -> Report {
+  var shop = Shop.new(Settings { seed })
+  shop.round(200, 8000, lives: true)
+  for _ in 0..1000 {
+    shop.round(120, 8000, lives: false)
+    for _ in 0..living_rounds { shop.round(living, 8000, lives: true) }
+  }
+
+  shop.finish()
+}
+
+// Five of these fill young memory, so the heap's own collections make the rounds.
+fn images_in_turn(seed: Int) -> Report {
+  var shop = Shop.new(Settings { seed })
+  shop.round(100, 200_000, lives: true)
+  for n in 0..10_000 { shop.make(shop.a, 200_000, lives: n % 10 >= 5) }
+  shop.finish()
+}
+
 fn check_mixed_sizes() {
   letters = addresses_then_letters(Settings {})
   check("letters", letters, letters.wasted_bytes == 0 and letters.saved_bytes > 46 * million)
@@ -77,8 +96,24 @@ fn check_large_objects(seed: Int) {
   check("turns, seed {seed}", turns, turns.wasted_bytes < 30 * million and are_separated)
 }
 
+fn check_switching_back(seed: Int) {
+  for (title, report) in [
+    ("120 die and 10 live", rounds_in_turn(seed, 1, 10)),
+    ("120 die and 40 live", rounds_in_turn(seed, 1, 40)),
+    ("120 die and three rounds of 10 live", rounds_in_turn(seed, 3, 10)),
+    ("five die and five live", images_in_turn(seed)),
+  ] {
+    is_noticed = report.sites[0].larger_bands[0].placement == :young
+      and report.totals.wasted_bytes < 30 * million
+    check("{title}, seed {seed}", report.totals, is_noticed)
+  }
+}
+
 fn main() {
   check_mixed_sizes()
   check_one_band()
-  for seed in 0..20 { check_large_objects(seed) }
+  for seed in 0..20 {
+    check_large_objects(seed)
+    check_switching_back(seed)
+  }
 }
