@@ -2,12 +2,13 @@
 import pretenure { Settings, Tally }
 import random
 
+import ./model { Few }
 import ./shop { Shop }
 
-// Makes objects of 8,000 bytes, whose close interval is 1 by default, and then collects. Returns
-// whether each started in old memory.
-fn Shop.round(edit self, count: Size, lives: Bool) -> ignorable List<Bool> {
-  were_old = @make(@a, count, 8000, lives)
+// Makes objects and then collects. Returns whether each started in old memory. By default, the
+// close interval for 8,000 bytes is 1.
+fn Shop.round(edit self, count: Size, lives: Bool, bytes: Size = 8000) -> ignorable List<Bool> {
+  were_old = @make(@a, count, bytes, lives)
   @heap.collect_young()
   were_old
 }
@@ -93,6 +94,33 @@ test "a wary band is sampled at its close interval, and the small band is never 
   shop.heap.collect_young()
   samples = shop.make(shop.a, 1000 * interval, bytes, lives: true).count(is_old => not is_old)
   expect 940 <= samples <= 1060
+  shop.finish()
+}
+
+// Larger bands of small objects, which are quick to make. Those of 8 bytes have a close interval of
+// 8, and those of 100 bytes have one of 1.
+const narrow = Settings { small_bytes: 8 }
+
+type RoundSize = Int where 1 <= it <= 20
+
+test "a band soon goes young when most objects die, however the survivors are bunched" (
+  seed: Int,
+  living_rounds: Few,
+  living: RoundSize,
+  more_dying: u8,
+) {
+  (bytes, close_interval) = each((8, 8), (100, 1))
+  batch = narrow.min_samples * close_interval
+  var shop = Shop.new(Settings { ..narrow, seed }), made = 0
+  while shop.placement(shop.a, bytes) == :young { shop.round(batch, lives: true, bytes) }
+
+  dying = 2 * living_rounds * living + more_dying
+  while made < 4 * batch + 20 * narrow.sample_interval {
+    made += shop.round(dying, lives: false, bytes).size
+    for _ in 0..living_rounds { made += shop.round(living, lives: true, bytes).size }
+  }
+
+  expect shop.placement(shop.a, bytes) == :young
   shop.finish()
 }
 
