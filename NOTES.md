@@ -43,6 +43,7 @@ Each band of a site's sizes learns by itself, so what's said here of a site hold
   its callers, the samples fall at random.
 - A sample was bound for old memory if that was its caller's placement when it was made. So a band
   that's young can be wary, for the sake of a caller that's old.
+- A switch doesn't end wariness, so a band that comes back to old memory may still owe a batch.
 - A band's greatest size is reported in full, even if young memory is too small for such an object.
 - An object placed in old memory is reported as saved or wasted once it has met a collection. It's
   wasted only if it was dead by then. Sizes include an 8-byte header and padding to 8 bytes.

@@ -119,12 +119,20 @@ are the defaults:
 | 513 to 4,096 | 1 in 8 | 1 in 64 | 1 in 8 |
 | 4,097 to 32,768, and each after it | All | 1 in 64 | All |
 
-- A larger band is wary if, at the last collection that counted any of its samples that were bound
-  for old memory, fewer than `old_percent` of those survived. That changes no verdict, but brings
-  the next one sooner.
+- A larger band becomes wary when a collection counts some of its samples that were bound for old
+  memory, and fewer than `old_percent` of those survived. That changes no verdict, but brings the
+  next one sooner.
+- It stays wary until at least `old_percent` survive of a whole batch of later such samples. As with
+  any batch, that's judged and spent once a collection ends with at least `min_samples` in it.
 - It also places at most `gap_bytes` in old memory between samples of the objects bound there. Each
   sample draws the next limit at random from 0 to `gap_bytes`, so that it can't fall in step with
   callers that take turns. So objects that are nearly that large are nearly all samples.
+
+One kind of job still misleads that rule: bursts of deaths that are over within about one
+collection, with enough survivors between them to fill a batch. The band is then wary for the
+survivors and not for the dead, so it can stay old though most objects die. With objects of 8,000
+bytes, rounds of 120 that die and 100 that live do that. The rule also has a price, since one stray
+dead sample can have a whole batch of survivors copied.
 
 In a report, a site's own fields describe its small band. `larger_bands` lists each other one that
 has had a sample counted, with its `least_size` and `greatest_size`. Such a site is printed like

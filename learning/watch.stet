@@ -8,7 +8,7 @@ import ../band { Band }
 import ../settings { Settings }
 
 pub type Watch {
-  // The samples that were bound for old memory, of the collection that's being counted.
+  // The samples that were bound for old memory, since `is_wary` was last decided.
   latest: Tally = Tally.new(),
   pub readonly is_wary: Bool = false,
   // How much more may be placed in old memory before the next sample.
@@ -19,11 +19,13 @@ pub fn Watch.new() -> Watch { Watch {} }
 
 pub fn Watch.count(edit self, survived: Bool) { @latest.count(survived) }
 
-// A collection that counted none of them leaves the band as wary as it was.
+// One sample can make a band wary, but it takes a whole batch to calm it. Otherwise a few survivors
+// would all be sampled, and would then hide the deaths that came after them.
 pub fn Watch.judge(edit self, settings: Settings) {
   claim identical(@bytes, old @bytes)
 
-  if @latest.samples == 0 { return }
+  enough = if @is_wary { settings.min_samples } else { 1 }
+  if @latest.samples < enough { return }
   @is_wary = 100 * @latest.survivors < settings.old_percent * @latest.samples
   @latest = Tally.new()
 }

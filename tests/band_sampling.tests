@@ -38,7 +38,7 @@ test "those that are bound for old memory are sampled at the usual interval" {
   shop.finish()
 }
 
-test "a dead sample makes a band wary, until a collection's samples live again" {
+test "a dead sample makes a band wary, until a whole batch of samples has lived" {
   var shop = Shop.new(Settings {})
   shop.round(99, lives: true)
   expect shop.tally().samples == 99 and shop.placement(shop.a, 8000) == :young
@@ -47,17 +47,18 @@ test "a dead sample makes a band wary, until a collection's samples live again" 
 
   shop.lose_a_sample()
   expect shop.placement(shop.a, 8000) == :old
-  expect not shop.round(10, lives: true).has(true)
+  for count in [10, 89, 1] { expect not shop.round(count, lives: true).has(true) }
   expect shop.round(100, lives: true).count(is_old => is_old) > 80
   shop.finish()
 }
 
-test "a band stays wary while fewer than old_percent of a collection's samples survive" {
+test "a band stays wary while fewer than old_percent of a batch's samples survive" {
   survivors = each(89, 90)
-  var shop = Shop.new(Settings { min_samples: 300 })
+  var shop = Shop.new(Settings {})
   shop.round(400, lives: true)
   shop.lose_a_sample()
   shop.make(shop.a, 100 - survivors, 8000, lives: false)
+  if each(false, true) { shop.heap.collect_young() }
   shop.round(survivors, lives: true)
   expect shop.round(100, lives: true).has(true) == (survivors == 90)
   shop.finish()

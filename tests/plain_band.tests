@@ -22,7 +22,8 @@ pub type PlainBand {
   groups: [List<(Int, Bool)>; 2] = [[], []],
   // How many objects with each placement go by before the next sample.
   gaps: [Int; 2] = [0, 0],
-  // The fates of this collection's samples that were bound for old memory.
+  // The fates of the samples that were bound for old memory: this collection's, and while the band
+  // is wary, those that are waiting to make a batch.
   old_bound: List<Bool> = [],
   is_wary: Bool = false,
   // The bytes placed in old memory since the last such sample, and the most that there may be.
@@ -111,7 +112,7 @@ fn Batch.count(edit self, survived: Bool) {
 }
 
 pub fn PlainBand.judge(edit self, settings: Settings) {
-  if not @old_bound.is_empty() {
+  if @old_bound.size >= settings.min_samples or not (@is_wary or @old_bound.is_empty()) {
     @is_wary = 100 * @old_bound.count(survived => survived) < settings.old_percent * @old_bound.size
     @old_bound.clear()
   }
