@@ -114,7 +114,7 @@ pub inline fn Heap.allocate(
   require @learner.knows(site, caller)
   claim never uses Learner.learn except [Heap.empty_young]
   claim @roots.object(result.slot) is some(object)
-    and if lasting and @learner.settings.learns and not @space.is_large(shape) {
+    and if lasting and @heeds_mark(site, caller, shape) {
       @has_placed_lasting(old self, site, caller, shape, object)
     } else {
       @has_placed(old self, site, caller, shape, object)

@@ -139,6 +139,13 @@ spec fn Heap.has_placed(
     }
 }
 
+// Whether it makes any difference to mark such an object as lasting.
+spec fn Heap.heeds_mark(self, site: Site, caller: Caller, shape: Shape) -> Bool {
+  @learner.settings.learns
+    and not @space.is_large(shape)
+    and @learner.placement(Origin { band: @band_of(site, shape), caller }) == :young
+}
+
 // Whether a lasting object went to old memory, and isn't a sample. The one exception keeps a
 // switched band sampling.
 spec fn Heap.has_placed_lasting(

@@ -2,7 +2,7 @@
 import pretenure { Settings }
 import random
 
-import ./model { Few }
+import ./model { Few, Tuning }
 import ./shop { Shop }
 
 // A shop whose first caller's objects of this size go to old memory.
@@ -12,6 +12,29 @@ fn switched_shop(settings: Settings, bytes: Size) -> Shop {
   shop.heap.collect_young()
   expect shop.placement(shop.a, bytes) == :old
   shop
+}
+
+// The callers keep changing job, so their bands switch both ways, even during an allocation.
+test "leaving out the marks where the placement is old changes no placement and no figure" (
+  seed: Int,
+  tuning: Tuning,
+) {
+  var marked = Shop.new(tuning.settings()), twin = Shop.new(tuning.settings())
+  var rng = random.new(seed)
+  for _ in 0..60 {
+    caller = if rng.below(2) == 0 { marked.a } else { marked.b }
+    (bytes, lives, lasting) = (rng.below(100), rng.below(3) > 0, rng.below(2) == 0)
+    for _ in 0..rng.below(20) {
+      were_old = marked.make(caller, 1, bytes, lives, lasting)
+      is_young = marked.placement(caller, bytes) == :young
+      expect twin.make(caller, 1, bytes, lives, lasting: lasting and is_young) == were_old
+    }
+
+    expect marked.heap.report() == twin.heap.report()
+  }
+
+  marked.finish()
+  twin.finish()
 }
 
 test "a lasting object is only a sample once the longest gap is full" {
