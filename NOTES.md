@@ -1,10 +1,7 @@
 # Notes
 
 ## Open questions
-- May a switched site stop sampling while all of its objects are marked as lasting? The ticket sends
-  a lasting object to old memory unsampled, but doesn't lift rules 3 and 9. They're kept, so where
-  its caller's placement is already old, a lasting object is a sample if the gap between samples has
-  no room left for it. With a `sample_interval` of 1, it never has.
+None.
 
 ## Rules that must always hold
 Each band of a site's sizes learns by itself, so what's said here of a site holds for each band.
@@ -30,9 +27,8 @@ Each band of a site's sizes learns by itself, so what's said here of a site hold
   neither a saving nor a waste. It's the one exception to rules 3 and 9.
 - Rules 3 and 9 are about the objects whose caller's placement is old, marked or not. Where it's
   young, even in a band that's old, any number of lasting objects go to old memory unsampled.
-- Where it's old, lasting objects lengthen the gap between samples. Once that's as long as it may
-  be, they bring the next unmarked sample nearer. After a lasting sample, the next unmarked object
-  that's bound for old memory is a sample too, and lasting ones get a gap of random length.
+- If `allocate` has to collect first, it's the placement after that collection that decides where the
+  object goes, and whether its mark counts.
 - An object is moved to old memory by the first collection that it survives.
 - Bands start young. A caller follows its band until its own samples cross a threshold, and then
   keeps its verdict, even while it's idle, until its own samples or its group's change it.

@@ -157,13 +157,11 @@ million addresses, marking them saves all 96 MB of copying, where learning alone
 - A heap that doesn't learn ignores the mark. Nor does it affect an object that's too large for
   young memory.
 
-There's one exception, because a switched band has to keep sampling even if you mark everything.
-Where `placement` is already old, lasting objects count toward the limits on the gap between
-samples: `2 * sample_interval - 2` objects, and in a larger band `gap_bytes`. They lengthen the gap
-up to those limits, and then bring the next unmarked sample nearer. One that finds no room left goes
-to young memory as an ordinary sample. The gap after it is random, and ends at the first unmarked
-object that's bound for old memory. So about one in `sample_interval` is still sampled if you mark
-all of a switched site's small objects. Where `placement` is young, a lasting object never is.
+All of that is where the caller's `placement` is young. Where it's already old, a lasting object is
+treated exactly like an unmarked one, and marking it changes no placement and no figure. It may be a
+sample, so a switched band keeps sampling even if you mark everything. That also means that an old
+caller's lasting survivors can hold it there while its unmarked objects die. To avoid that, make the
+two kinds at different sites.
 
 ## The demo
 demo/ is a mail merge. It loads a million addresses and then writes a letter to each, through the
@@ -213,10 +211,9 @@ claims are in pretenure.stet and proved.stet, and rules.stet defines their terms
   for all of its callers together, so no one caller is promised a sample. They don't count objects
   that are too large for young memory, or lasting ones whose caller's placement is young.
 - **Where its caller's placement is young, a lasting object starts in old memory.** It isn't a
-  sample, and changes no other object's turn to be one. Where the placement is old, it's a sample
-  just when the gap between samples has no room for it. There it can also bring an unmarked object's
-  turn sooner, but never put it off. The mark is ignored on a heap that doesn't learn, and on an
-  object that's too large for young memory.
+  sample, and changes no other object's turn to be one. Where the placement is old, it's placed,
+  sampled and counted toward the gap by the same rule as an unmarked object. The mark is also
+  ignored on a heap that doesn't learn, and on an object that's too large for young memory.
 - **Each sample counts once, and only in the band that its size is in.** It counts for that band of
   its site, its caller there and any group that the caller was in there, and as a survivor exactly
   when its first young collection keeps it. `collect_all` begins with one of those, and may then
@@ -244,9 +241,8 @@ The proofs stop short of the following, which are only tested:
 - When a band is wary, how often a larger band is sampled, and that `gap_bytes` doesn't fall in step
   with callers (tests/band_sampling.tests). test/sizes.stet checks what's saved and wasted on large
   objects at full size, and test/programs.sh checks the demo's report and the day's checksum.
-- Lasting samples don't fall in step with callers (tests/lasting_switched.tests). Unmarked samples
-  can: the first unmarked object after a long run of lasting ones is always sampled, which can give
-  a switched band the wrong verdict (REVIEWS.md).
+- Where the placement is old, a program gets the same random gaps and the same report with marks as
+  without them (tests/lasting_switched.tests, and test/lasting.stet at full size).
 - The example above runs in another project, where a forgotten or released handle doesn't compile
   (test/importing.sh).
 

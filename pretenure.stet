@@ -102,8 +102,8 @@ pub fn Heap.add_caller(edit self, name: Str) -> Caller {
 }
 
 // Makes an object whose links are empty and whose bytes are zero. It may collect first. One that's
-// marked as `lasting` goes to old memory without waiting for a verdict, if the heap learns. A
-// band that has switched may still need it as a sample.
+// marked as `lasting` goes to old memory without waiting for a verdict, if the heap learns. Where
+// its caller's placement is old already, the mark changes nothing, so it may still be a sample.
 pub inline fn Heap.allocate(
   edit self,
   site: Site,
@@ -114,7 +114,7 @@ pub inline fn Heap.allocate(
   require @learner.knows(site, caller)
   claim never uses Learner.learn except [Heap.empty_young]
   claim @roots.object(result.slot) is some(object)
-    and if lasting and @heeds_mark(site, caller, shape) {
+    and if lasting {
       @has_placed_lasting(old self, site, caller, shape, object)
     } else {
       @has_placed(old self, site, caller, shape, object)
@@ -125,7 +125,7 @@ pub inline fn Heap.allocate(
   }
 
   spec before = @learner
-  placed = if lasting and @learner.settings.learns and not @space.is_large(shape) {
+  placed = if lasting and @learner.settings.learns {
     @place_lasting(site, caller, shape)
   } else {
     @place(site, caller, shape)
@@ -202,8 +202,7 @@ fn Heap.place_lasting_now(edit self, site: Site, caller: Caller, shape: Shape) -
   claim @learner.has_evidence_of(old @learner)
   claim if (old self).is_sound() { @has_made_at(old self, shape, result) }
 
-  origin = Origin { band: Band.of(site, shape.size(), @learner.settings), caller }
-  if @learner.tick_lasting(origin, shape.size()) { return @space.allocate_sample(shape, origin) }
+  if @placement(site, caller, shape) == :old { return @place_now(site, caller, shape) }
   @space.allocate_old(shape)
 }
 

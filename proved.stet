@@ -23,11 +23,9 @@ pub fn old_run(
 
   var objects = 0, bytes = 0
   for call in calls {
-    invariant heap.learner.policies.of(watched).old_countdown.passed()
-      == first.old_countdown.passed() + objects
+    invariant objects + heap.learner.gap(watched, :old) == first.gap(:old)
     invariant watched.is_small()
-      or heap.learner.policies.of(watched).watch.bytes.passed()
-        == first.watch.bytes.passed() + bytes
+      or bytes + heap.learner.policies.of(watched).watch.bytes_left == first.watch.bytes_left
 
     match call {
       :allocate(site, caller, shape, lasting) => {

@@ -146,8 +146,8 @@ spec fn Heap.heeds_mark(self, site: Site, caller: Caller, shape: Shape) -> Bool 
     and @learner.placement(Origin { band: @band_of(site, shape), caller }) == :young
 }
 
-// Whether a lasting object went to old memory, and isn't a sample. The one exception keeps a
-// switched band sampling.
+// Whether a lasting object went to old memory, without being a sample or taking another's turn.
+// Where the mark isn't heeded, it has to have been placed like any other.
 spec fn Heap.has_placed_lasting(
   self,
   before: Heap,
@@ -156,14 +156,13 @@ spec fn Heap.has_placed_lasting(
   shape: Shape,
   object: Size,
 ) -> Bool {
-  origin = Origin { band: @band_of(site, shape), caller }
-  earlier = before.learner.policies.of(origin.band)
-  is_sample = @learner.placement(origin) == :old
-    and earlier.is_gap_full(origin.band, shape.size(), @learner.settings)
-  @space.is_young(object) == is_sample
-    and (not is_sample or @space.tags.has(Tag { object, origin }))
-    and @has_sampled(before, if is_sample { origin } else { none })
-    and @learner.has_passed_lasting(before.learner, origin, shape.size())
+  if not @heeds_mark(site, caller, shape) {
+    return @has_placed(before, site, caller, shape, object)
+  }
+
+  not @space.is_young(object)
+    and @has_sampled(before, none)
+    and @learner.has_countdowns_of(before.learner)
 }
 
 proof fn same_origins_count_alike(fates: [Fate], tags: [Tag]) {

@@ -82,18 +82,6 @@ pub fn Learner.route(edit self, origin: Origin, size: Size) -> Route {
   }
 }
 
-// Whether to sample a lasting object. Where its caller's placement is young, it leaves no trace.
-pub fn Learner.tick_lasting(edit self, origin: Origin, size: Size) -> Bool {
-  require @settings.learns
-  claim @has_evidence_of(old self) and @has_passed_lasting(old self, origin, size)
-  claim result
-    == (@placement(origin) == :old
-      and (old @policies).of(origin.band).is_gap_full(origin.band, size, @settings))
-
-  @placement(origin) == :old
-    and @policies.open(origin.band).tick_lasting(origin.band, size, @settings, edit @rng)
-}
-
 pub inline fn Learner.placement(self, origin: Origin) -> Placement {
   claim if @is_blank() { result == :young }
 
@@ -452,17 +440,4 @@ pub spec fn Learner.has_counted_down(
     and every other: Band {
       other == band or @policies.of(other).has_countdowns_of(before.policies.of(other))
     }
-}
-
-// Whether a lasting object has left every countdown alone, except its own band's if its caller's
-// placement there is old.
-pub spec fn Learner.has_passed_lasting(self, before: Learner, origin: Origin, size: Int) -> Bool {
-  every band: Band {
-    (policy, earlier) = (@policies.of(band), before.policies.of(band))
-    if band == origin.band and @placement(origin) == :old {
-      policy.has_stretched(earlier, band, size, @settings)
-    } else {
-      policy.has_countdowns_of(earlier)
-    }
-  }
 }

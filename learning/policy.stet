@@ -204,30 +204,6 @@ pub fn Policy.route(
   }
 }
 
-// Whether to sample a lasting object whose caller's placement is old. A switched band has to keep
-// sampling even if every object is marked, so it's a sample if the longest gap has no room for it.
-pub fn Policy.tick_lasting(
-  edit self,
-  band: Band,
-  size: Size,
-  settings: Settings,
-  edit rng: Rng,
-) -> Bool {
-  claim result == (old self).is_gap_full(band, size, settings)
-  claim @has_stretched(old self, band, size, settings)
-  claim if (old self).has_short_gaps(settings) { @has_short_gaps(settings) }
-
-  longest = 2 * settings.sample_interval - 2
-  if @old_countdown.passed() < longest and (band.is_small() or @watch.stretch(size, settings)) {
-    @old_countdown.stretch(1, longest)
-    return false
-  }
-
-  @old_countdown = Countdown.after_lasting(longest, edit rng)
-  if not band.is_small() { @watch.restart_after_lasting(settings, edit rng) }
-  true
-}
-
 // Counts one sample, for the band, for its caller and for that caller's group.
 pub fn Policy.count(edit self, caller: Caller, survived: Bool) {
   claim @is_one_more_than(old self, caller, survived)
@@ -520,7 +496,7 @@ pub spec fn Policy.has_evidence_of(self, before: Policy) -> Bool {
 pub spec fn Policy.has_countdowns_of(self, before: Policy) -> Bool {
   identical(@old_countdown, before.old_countdown)
     and identical(@young_countdown, before.young_countdown)
-    and identical(@watch.bytes, before.watch.bytes)
+    and @watch.bytes_left == before.watch.bytes_left
 }
 
 // How many more objects with this placement may go by before one is sampled.
@@ -528,10 +504,10 @@ pub spec fn Policy.gap(self, placement: Placement) -> Int {
   if placement == :old { @old_countdown.left } else { @young_countdown.left }
 }
 
-// Whether each placement's gap between samples is as short as the settings ask.
+// Whether each placement's next sample is as near as the settings ask.
 pub spec fn Policy.has_short_gaps(self, settings: Settings) -> Bool {
-  max(@old_countdown.length, @young_countdown.length) <= 2 * settings.sample_interval - 2
-    and @watch.bytes.length <= settings.gap_bytes
+  max(@gap(:old), @gap(:young)) <= 2 * settings.sample_interval - 2
+    and @watch.bytes_left <= settings.gap_bytes
 }
 
 // Whether an object has to be a sample, by the countdowns of `before`. A collection may have come
@@ -545,7 +521,7 @@ pub spec fn Policy.is_due(
   settings: Settings,
 ) -> Bool {
   if placement == :young or band.is_small() { return before.gap(placement) == 0 }
-  is_due(before.gap(:old), before.watch.bytes.left, @watch.is_wary, band, size, settings)
+  is_due(before.gap(:old), before.watch.bytes_left, @watch.is_wary, band, size, settings)
 }
 
 // Whether just this placement's countdowns have changed, and are one object nearer to their sample,
@@ -561,35 +537,9 @@ pub spec fn Policy.has_counted_down(
   is_sample = @is_due(before, band, placement, size, settings)
   (is_sample or @gap(placement) == before.gap(placement) - 1)
     and @gap(placement.opposite()) == before.gap(placement.opposite())
-    and ((is_sample and placement == :old) or @old_countdown.length == before.old_countdown.length)
     and if placement == :young or band.is_small() {
-      identical(@watch.bytes, before.watch.bytes)
+      @watch.bytes_left == before.watch.bytes_left
     } else {
-      is_sample or @watch.bytes.has_skipped(before.watch.bytes, size)
-    }
-}
-
-// Whether one more such object in old memory would make the gap between samples too long.
-pub spec fn Policy.is_gap_full(self, band: Band, size: Int, settings: Settings) -> Bool {
-  @old_countdown.passed() + 1 > 2 * settings.sample_interval - 2
-    or (not band.is_small() and @watch.bytes.passed() + size > settings.gap_bytes)
-}
-
-// Whether a lasting object has lengthened the gap between old-bound samples, or else has ended it
-// without putting off an unmarked object's turn.
-pub spec fn Policy.has_stretched(
-  self,
-  before: Policy,
-  band: Band,
-  size: Int,
-  settings: Settings,
-) -> Bool {
-  identical(@young_countdown, before.young_countdown)
-    and if before.is_gap_full(band, size, settings) {
-      @gap(:old) == 0
-    } else {
-      @old_countdown.has_stretched(before.old_countdown, 1, 2 * settings.sample_interval - 2)
-        and (band.is_small()
-          or @watch.bytes.has_stretched(before.watch.bytes, size, settings.gap_bytes))
+      is_sample or @watch.bytes_left == before.watch.bytes_left - size
     }
 }

@@ -12,7 +12,7 @@ pub type Watch {
   latest: Tally = Tally.new(),
   pub readonly is_wary: Bool = false,
   // How much more may be placed in old memory before the next sample.
-  pub readonly bytes: Countdown = Countdown.new(),
+  pub readonly bytes_left: Size = 0,
 }
 
 pub fn Watch.new() -> Watch { Watch {} }
@@ -22,7 +22,7 @@ pub fn Watch.count(edit self, survived: Bool) { @latest.count(survived) }
 // One sample can make a band wary, but it takes a whole batch to calm it. Otherwise a few survivors
 // would all be sampled, and would then hide the deaths that came after them.
 pub fn Watch.judge(edit self, settings: Settings) {
-  claim identical(@bytes, old @bytes)
+  claim @bytes_left == old @bytes_left
 
   enough = if @is_wary { settings.min_samples } else { 1 }
   if @latest.samples < enough { return }
@@ -39,12 +39,12 @@ pub fn Watch.tick(
   settings: Settings,
   edit rng: Rng,
 ) -> Bool {
-  claim result == is_due(old countdown.left, old @bytes.left, @is_wary, band, size, settings)
+  claim result == is_due(old countdown.left, old @bytes_left, @is_wary, band, size, settings)
   claim if result {
-    @bytes.length <= settings.gap_bytes
-      and countdown.length <= max(old countdown.left, 2 * settings.sample_interval - 2)
+    @bytes_left <= settings.gap_bytes
+      and countdown.left <= max(old countdown.left, 2 * settings.sample_interval - 2)
   } else {
-    @bytes.has_skipped(old @bytes, size) and countdown.has_skipped(old countdown, 1)
+    @bytes_left == old @bytes_left - size and countdown.left == old countdown.left - 1
   }
 
   claim @is_wary == old @is_wary
@@ -53,28 +53,15 @@ pub fn Watch.tick(
 
   // A gap that was chosen before the band became wary may be too long now.
   if countdown.left > 2 * interval - 2 { countdown = Countdown.new() }
-  if countdown.tick(interval, edit rng) or not @bytes.skip(size) {
+  if countdown.tick(interval, edit rng) or size > @bytes_left {
     // Any narrower range would give some size of object a fixed gap, which could fall in step with
     // callers that take turns.
-    @bytes = Countdown.new(rng.below(settings.gap_bytes + 1))
-
-    // Whichever limit ended this gap, no object has gone by in the next.
-    countdown = Countdown.new(countdown.left)
+    @bytes_left = rng.below(settings.gap_bytes + 1)
     return true
   }
 
+  @bytes_left -= size
   false
-}
-
-// Lets a lasting object go by and returns true, unless it would exceed `gap_bytes`.
-pub fn Watch.stretch(edit self, size: Size, settings: Settings) -> Bool {
-  if @bytes.passed() + size > settings.gap_bytes { return false }
-  @bytes.stretch(size, settings.gap_bytes)
-  true
-}
-
-pub fn Watch.restart_after_lasting(edit self, settings: Settings, edit rng: Rng) {
-  @bytes = Countdown.after_lasting(settings.gap_bytes, edit rng)
 }
 
 // Whether an object is a sample, given how many objects and bytes were left of the gap.

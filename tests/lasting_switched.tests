@@ -37,32 +37,6 @@ test "leaving out the marks where the placement is old changes no placement and 
   twin.finish()
 }
 
-test "a lasting object is only a sample once the longest gap is full" {
-  (sample_interval, longest) = each((1, 0), (2, 2), (64, 126))
-  bytes = each(40, 1000)
-  var shop = switched_shop(Settings { sample_interval }, bytes)
-  expect shop.make(shop.a, 200, bytes, lives: true, lasting: true).find(false) == longest
-  shop.finish()
-}
-
-test "or if it would exceed gap_bytes, in a larger band" {
-  (bytes, gap_bytes, longest) =
-    each((1000, 1007, 0), (1000, 3023, 2), (1000, 3024, 3), (40, 1, 126))
-  var shop = switched_shop(Settings { gap_bytes }, bytes)
-  expect shop.make(shop.a, 200, bytes, lives: true, lasting: true).find(false) == longest
-  shop.finish()
-}
-
-test "each unmarked sample begins a new gap, even one that gap_bytes called for" (seed: Int) {
-  var shop = switched_shop(Settings { sample_interval: 2, gap_bytes: 2016, seed }, 1000)
-  for _ in 0..100 {
-    if shop.make(shop.a, 2, 1000, lives: true)[1] { continue }
-    expect shop.make(shop.a, 2, 1000, lives: true, lasting: true) == [true, true]
-  }
-
-  shop.finish()
-}
-
 test "a switched band switches back when its objects die, though they're all marked" {
   bytes = each(40, 1000)
   var shop = switched_shop(Settings {}, bytes)
@@ -71,27 +45,6 @@ test "a switched band switches back when its objects die, though they're all mar
   expect shop.placement(shop.a, bytes) == :young
   expect not shop.make(shop.a, 1000, bytes, lives: false, lasting: true).has(false)
   shop.finish()
-}
-
-test "an unmarked object keeps its turn, however many lasting ones come first" {
-  bytes = each(40, 1000)
-  var shop = switched_shop(Settings {}, bytes)
-  shop.make(shop.a, each(0, 1, 126, 127, 1000), bytes, lives: true, lasting: true)
-  expect shop.make(shop.a, 1, bytes, lives: true) == [false]
-  shop.finish()
-}
-
-test "its turn only comes sooner if the gap would otherwise be too long" (seed: Int) {
-  var turns = List<Int>()
-  for marked in [0, 50] {
-    var shop = switched_shop(Settings { seed }, 40)
-    expect shop.make(shop.a, 1, 40, lives: true) == [false]
-    expect not shop.make(shop.a, marked, 40, lives: true, lasting: true).has(false)
-    turns.push(shop.make(shop.a, 127, 40, lives: true).find(false) else panic("no sample"))
-    shop.finish()
-  }
-
-  expect turns[1] == min(turns[0], 126 - 50)
 }
 
 test "a young caller's lasting objects are never samples, though its band is old" {

@@ -29,8 +29,6 @@ pub type PlainBand {
   // The bytes placed in old memory since the last such sample, and the most that there may be.
   placed_bytes: Int = 0,
   byte_limit: Int = 0,
-  // The objects placed there since then, marked or not.
-  placed_objects: Int = 0,
 }
 
 pub fn PlainBand.new(number: Size = 0) -> PlainBand { PlainBand { number } }
@@ -51,9 +49,7 @@ pub fn PlainBand.route(
 ) -> Route {
   if not settings.learns { return :young }
   placement = @placement(caller)
-  if lasting {
-    return if placement == :young { :old } else { @route_lasting(size, settings, edit rng) }
-  }
+  if lasting and placement == :young { return :old }
 
   close_interval = settings.sample_interval.ceil_div(8.pow(@number))
   interval = if placement == :young or @is_wary { close_interval } else { settings.sample_interval }
@@ -70,32 +66,7 @@ pub fn PlainBand.route(
     }
   }
 
-  if placement == :old {
-    @placed_objects = if is_sample { 0 } else { @placed_objects + 1 }
-  }
-
   if is_sample { :sample } else if placement == :old { :old } else { :young }
-}
-
-// An old caller's lasting object goes to old memory too, unless that would break a limit on the
-// gap.
-fn PlainBand.route_lasting(edit self, size: Int, settings: Settings, edit rng: Rng) -> Route {
-  longest = 2 * settings.sample_interval - 2
-  edit gap = @gaps[Int(Placement.old)]
-  @placed_objects += 1
-  if @number > 0 { @placed_bytes += size }
-  if @placed_objects <= longest and @placed_bytes <= settings.gap_bytes {
-    if @placed_objects + gap > longest { gap -= 1 }
-    @byte_limit = min(@byte_limit + size, settings.gap_bytes)
-    return :old
-  }
-
-  // The next gap begins partway through, and any unmarked object ends it.
-  gap = 0
-  @placed_objects = rng.below(longest + 1)
-  if @number > 0 { @placed_bytes = rng.below(settings.gap_bytes + 1) }
-  @byte_limit = @placed_bytes
-  :sample
 }
 
 pub fn PlainBand.count(edit self, caller: Int, survived: Bool, bound: Placement) {
