@@ -125,6 +125,34 @@ test "a caller that one group moves isn't moved back by the other in the same co
   _ = office.finish()
 }
 
+test "callers with no verdict pool their samples, and those who had one die leave an old site" {
+  var office = Office.new()
+  office.round(living: "aaaa")
+  office.round(living: "a".repeat(40) + "d", dying: "b c")
+  expect office.old_ones() == "site a b c d e"
+  office.round(living: "a".repeat(40), dying: "b")
+  expect office.old_ones() == "site a d e"
+  tally = office.finish()
+  expect tally.samples == 88 and tally.survivors == 85
+}
+
+test "those who had one survive leave a young site" {
+  var office = Office.new()
+  office.round(dying: "aaaa")
+  office.round(living: "bb cc", dying: "a".repeat(40))
+  expect office.old_ones() == "b c"
+  _ = office.finish()
+}
+
+test "they get no verdict if the site has that placement as the collection ends" {
+  var office = Office.new()
+  office.round(living: "a b c d")
+  expect office.old_ones() == "site a b c d e"
+  office.round(dying: "eeee")
+  expect office.old_ones() == ""
+  _ = office.finish()
+}
+
 type CrowdSize = Int where 1 <= it <= 100
 
 // Callers that are picked at random make about `share` objects each. Returns how many were made
