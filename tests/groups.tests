@@ -186,6 +186,31 @@ test "a change of job costs each caller a few samples, and not a batch of its ow
   _ = job.finish()
 }
 
+// The crowd may be new, or have worked for long enough that some or all of it has a verdict.
+test "it costs no more when a busy caller holds the site, whatever verdicts the others have" (
+  crowd: CrowdSize,
+  busy_lives: Bool,
+  past: u8,
+  seed: Int,
+) {
+  (interval, min_samples) = (2, 50)
+  batch = interval * min_samples
+  young_bytes = batch * object_size
+  var job = Job.new(Settings { young_bytes, sample_interval: interval, min_samples, seed })
+  callers = List.filled_by(crowd, n => job.heap.add_caller("caller {n}"))
+  _ = job.make(job.load, 3 * batch, busy_lives)
+  _ = work(edit job, callers, past, busy_lives, seed)
+
+  var rng = random.new(~seed), misplaced = 0
+  for _ in 0..batch * crowd {
+    _ = job.make(job.load, 4, busy_lives)
+    misplaced += work(edit job, [callers[rng.below(crowd)]], 1, not busy_lives, seed)
+  }
+
+  expect misplaced <= 8 * batch + 5 * interval * crowd
+  _ = job.finish()
+}
+
 // Each caller's objects live or die for a while, with exceptions, so that callers keep changing
 // groups while their samples wait.
 test "after every collection, each caller is placed as the plain band says" (
