@@ -30,8 +30,10 @@ Each band of a site's sizes learns by itself, so what's said here of a site hold
 - If `allocate` has to collect first, it's the placement after that collection that decides where the
   object goes, and whether its mark counts.
 - An object is moved to old memory by the first collection that it survives.
-- Bands start young. A caller follows its band until its own samples cross a threshold, and then
-  keeps its verdict, even while it's idle, until its own samples or its group's change it.
+- Bands start young. A caller follows its band until its own samples or its group's give it a
+  verdict, and then keeps that, even while it's idle, until they change it.
+- A caller that its group has moved may be moved back by its own waiting samples, if enough of those
+  are from its previous job.
 - A sample stays in its group's batch until that's spent. So it can move a caller that has since
   gone idle, or that left the group and came back.
 - Samples are judged at the end of a collection, all together, so a batch may exceed `min_samples`.

@@ -60,20 +60,24 @@ A site that has enough new samples is then judged on them, and so is each of its
 whose verdict is the opposite of the site's is separated from it.
 
 With many callers, each has few samples, so they also pool them. At each site, the callers whose own
-verdict is old form one group, and those whose own verdict is young form another. A caller with no
-verdict is in neither.
+verdict is old form one group, those whose own verdict is young form another, and those with no
+verdict of their own form a third.
 - A sample also joins the batch of the group that its caller was in as that collection began.
 - When a collection ends with at least `min_samples` in a batch, it's judged by the same thresholds,
   and is then spent whatever it showed.
 - If the old group's batch calls for young, each caller that had a sample die in it gets the verdict
   young. If the young group's calls for old, each that had a sample survive in it gets old.
+- If the third group's batch calls for the opposite of the site's placement as that collection ends,
+  each caller that had a sample go that way in it gets that verdict. Otherwise it moves nobody.
 - That leaves out a caller that wasn't in the group as the collection began, and one that has enough
   samples of its own to be judged then. A caller that's moved keeps its own waiting samples.
 
 So a caller with no sample in a batch keeps its verdict, and a loader stays old through other
 callers' letters. When 1,000 callers turn from addresses to letters together, 10 MB is wasted before
-they've all switched. If too few of a group change job for its batch to cross, each of those has to
-notice by its own samples.
+they've all switched. When 1,000 new callers make letters beside a busy loader, it's about 33 MB.
+
+If too few of a group change job for its batch to cross, each of those has to notice by its own
+samples. So a few of a group changing job can waste more than all of them doing so.
 
 Pass a `Settings` to `Heap.new` to change any of these:
 
@@ -133,6 +137,10 @@ collection, with enough survivors between them to fill a batch. The band is then
 survivors and not for the dead, so it can stay old though most objects die. With objects of 8,000
 bytes, rounds of 120 that die and 100 that live do that. The rule also has a price, since one stray
 dead sample can have a whole batch of survivors copied.
+
+A band counts each sample alike, and a young caller's are closer together than an old one's. So in a
+larger band they can outvote the old callers', and switch the band to and fro. Callers that have no
+verdict of their own switch with it.
 
 In a report, a site's own fields describe its small band. `larger_bands` lists each other one that
 has had a sample counted, with its `least_size` and `greatest_size`. Such a site is printed like

@@ -7,7 +7,7 @@ part rules
 
 import ./band { Band, scale_for }
 import ./learning/evidence
-import ./learning/learner { Learner, following_is_safe }
+import ./learning/learner { Learner, following_is_safe, same_evidence_follows }
 import ./learning/tally
 import ./memory/layout
 import ./memory/objects { Object, with_link }
@@ -192,7 +192,10 @@ fn Heap.place_lasting(edit self, site: Site, caller: Caller, shape: Shape) -> Si
   claim if (old self).is_sound() { @has_made_at(old self, shape, result) }
 
   if not @space.has_room(shape) { @collect_young() }
-  @place_lasting_now(site, caller, shape)
+  spec judged = @learner
+  object = @place_lasting_now(site, caller, shape)
+  proof same_evidence_follows(old @learner, judged, @learner)
+  object
 }
 
 // The collection has been run, if one was needed.
@@ -229,6 +232,7 @@ pub fn Heap.collect_young(edit self) {
   claim never uses Learner.learn except [Heap.empty_young]
 
   @empty_young()
+  proof following_is_safe(old @learner, @learner)
   if @space.is_old_due(@roots) { @space.collect_old(edit @roots) }
 }
 
@@ -239,6 +243,7 @@ pub fn Heap.collect_all(edit self) {
   claim if (old self).is_sound() { @space.has_no_garbage(@roots) }
 
   @empty_young()
+  proof following_is_safe(old @learner, @learner)
   @space.collect_old(edit @roots)
 }
 

@@ -54,6 +54,18 @@ pub fn Evidence.has_enough(self, settings: Settings) -> Bool {
   @recent.samples >= settings.min_samples
 }
 
+// The placement that `judge` would give now, if any.
+pub fn Evidence.called_for(self, settings: Settings) -> Placement? {
+  claim every placement: Placement {
+    (result == some(placement)) == @calls_for(placement, settings)
+  }
+
+  if not @has_enough(settings) { return none }
+  percent = 100 * @recent.survivors / @recent.samples
+  if percent >= settings.old_percent { return :old }
+  if percent < settings.young_percent { :young } else { none }
+}
+
 // If there are enough recent samples, judges them and starts a new batch. Returns the placement
 // whose threshold they crossed, if any.
 pub fn Evidence.judge(edit self, settings: Settings) -> ignorable Placement? {
@@ -83,11 +95,10 @@ pub fn Evidence.judge(edit self, settings: Settings) -> ignorable Placement? {
   claim if is_enough and batch.survivors == batch.samples { @verdict == some(Placement.old) }
 
   if not @has_enough(settings) { return none }
-  percent = 100 * @recent.survivors / @recent.samples
+  called_for = @called_for(settings)
   @recent = Tally.new()
-  if settings.young_percent <= percent < settings.old_percent { return none }
-  @verdict = if percent >= settings.old_percent { Placement.old } else { :young }
-  @verdict
+  @verdict = called_for else @verdict
+  called_for
 }
 
 // Takes a verdict that a group's samples called for. Its own samples go on waiting.

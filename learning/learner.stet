@@ -424,6 +424,11 @@ pub proof fn following_is_safe(before: Learner, after: Learner) {
   claim after.has_kept_loaders_old(before) and after.switched_only_on_evidence(before)
 }
 
+pub proof fn same_evidence_follows(first: Learner, judged: Learner, after: Learner) {
+  require judged.follows_from(first), after.has_evidence_of(judged)
+  claim after.follows_from(first)
+}
+
 pub spec fn Learner.gap(self, band: Band, placement: Placement) -> Int {
   @policies.of(band).gap(placement)
 }

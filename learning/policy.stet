@@ -20,6 +20,7 @@ pub type Policy {
   pub readonly callers: Map<Caller, Evidence> = Map(),
   pub readonly old_group: Group = Group.new(:old),
   pub readonly young_group: Group = Group.new(:young),
+  pub readonly undecided_group: Group = Group.new(none),
   // The band's verdict, or young if it has none.
   pub readonly placement: Placement = :young,
   // The callers whose verdict is the opposite, and those whose verdict is the same. The two change
@@ -39,9 +40,11 @@ pub type Policy {
     @separated.contains(caller) == (@own_verdict(caller) == some(@placement.opposite()))
       and @agreeing.contains(caller) == (@own_verdict(caller) == some(@placement))
   }
-  claim @old_group.placement == :old and @young_group.placement == :young
+  claim @old_group.verdict == some(Placement.old)
+    and @young_group.verdict == some(Placement.young)
+    and @undecided_group.verdict is none
   claim every caller: Caller {
-    if @old_group.dissenters.has(caller) { @evidence_of(caller).votes_for(:young) > 0 }
+    if @old_group.has_vote(caller, :young) { @evidence_of(caller).votes_for(:young) > 0 }
   }
 
 pub fn Policy.new() -> Policy {
@@ -64,31 +67,42 @@ pub spec fn Policy.evidence_of(self, caller: Caller) -> Evidence {
   @callers.get(caller) else Evidence.new()
 }
 
-pub spec fn Policy.group(self, verdict: Placement) -> Group {
-  if verdict == :old { @old_group } else { @young_group }
+pub spec fn Policy.group(self, verdict: Placement?) -> Group {
+  match verdict {
+    some(:old) => @old_group
+    some(:young) => @young_group
+    none => @undecided_group
+  }
 }
 
-// Whether a sample of this caller's went against a group's verdict, and was either waiting in that
-// group's batch or has joined it since.
-spec fn Policy.has_dissented(self, before: Policy, caller: Caller, verdict: Placement) -> Bool {
-  other = verdict.opposite()
-  before.group(verdict).dissenters.has(caller)
-    or (before.own_verdict(caller) == some(verdict)
-      and @evidence_of(caller).votes_for(other) > before.evidence_of(caller).votes_for(other))
+// Whether a sample of this caller's voted for a change from a group's verdict, and was either
+// waiting in that group's batch or has joined it since.
+spec fn Policy.has_voted(
+  self,
+  before: Policy,
+  caller: Caller,
+  verdict: Placement?,
+  change: Placement,
+) -> Bool {
+  before.group(verdict).has_vote(caller, change)
+    or (before.own_verdict(caller) == verdict
+      and verdict != some(change)
+      and @evidence_of(caller).votes_for(change) > before.evidence_of(caller).votes_for(change))
 }
 
-// The other verdict, if the group that this caller was in has had enough samples cross its
-// threshold, and one of those that did so was the caller's.
+// The opposite of the placement that this caller would have otherwise, if the group that it was in
+// has had enough samples cross that threshold, and one of those that did so was the caller's.
 pub spec fn Policy.group_offer(
   self,
   before: Policy,
   caller: Caller,
   settings: Settings,
 ) -> Placement? {
-  verdict = try before.own_verdict(caller)
-  has_crossed = @group(verdict).evidence
-    .has_crossed(before.group(verdict).evidence, verdict.opposite(), settings)
-  if has_crossed and @has_dissented(before, caller, verdict) { verdict.opposite() } else { none }
+  verdict = before.own_verdict(caller)
+  change = (verdict else @placement).opposite()
+  has_crossed =
+    @group(verdict).evidence.has_crossed(before.group(verdict).evidence, change, settings)
+  if has_crossed and @has_voted(before, caller, verdict, change) { change } else { none }
 }
 
 // Whether the evidence of the band, and of each caller and group, follows from what it was.
@@ -96,6 +110,7 @@ pub spec fn Policy.follows_from(self, before: Policy, settings: Settings) -> Boo
   @evidence.follows_from(before.evidence, settings, none)
     and @group_follows_from(before, :old, settings)
     and @group_follows_from(before, :young, settings)
+    and @group_follows_from(before, none, settings)
     and every caller: Caller {
       (own, earlier) = (@evidence_of(caller), before.evidence_of(caller))
       own.keeps_votes_of(earlier)
@@ -103,20 +118,22 @@ pub spec fn Policy.follows_from(self, before: Policy, settings: Settings) -> Boo
     }
 }
 
-// A group gains no more samples than its band, and forgets its dissenters when its batch is spent.
+// A group gains no more samples than its band, and forgets its votes when its batch is spent.
 spec fn Policy.group_follows_from(
   self,
   before: Policy,
-  verdict: Placement,
+  verdict: Placement?,
   settings: Settings,
 ) -> Bool {
   (pooled, earlier) = (@group(verdict).evidence, before.group(verdict).evidence)
   pooled.follows_from(earlier, settings, none)
     and pooled.samples_since(earlier) <= @evidence.samples_since(before.evidence)
     and every caller: Caller {
-      @group(verdict).dissenters.has(caller)
-        == (@has_dissented(before, caller, verdict)
-          and not pooled.has_filled_batch(earlier, settings))
+      every change: Placement {
+        @group(verdict).has_vote(caller, change)
+          == (@has_voted(before, caller, verdict, change)
+            and not pooled.has_filled_batch(earlier, settings))
+      }
     }
 }
 
@@ -124,15 +141,18 @@ pub spec fn Policy.adds_to(self, before: Policy) -> Bool {
   @evidence.adds_to(before.evidence)
     and @group_adds_to(before, :old)
     and @group_adds_to(before, :young)
+    and @group_adds_to(before, none)
     and every caller: Caller { @evidence_of(caller).adds_to(before.evidence_of(caller)) }
 }
 
-spec fn Policy.group_adds_to(self, before: Policy, verdict: Placement) -> Bool {
+spec fn Policy.group_adds_to(self, before: Policy, verdict: Placement?) -> Bool {
   (pooled, earlier) = (@group(verdict).evidence, before.group(verdict).evidence)
   pooled.adds_to(earlier)
     and pooled.samples_since(earlier) <= @evidence.samples_since(before.evidence)
     and every caller: Caller {
-      @group(verdict).dissenters.has(caller) == @has_dissented(before, caller, verdict)
+      every change: Placement {
+        @group(verdict).has_vote(caller, change) == @has_voted(before, caller, verdict, change)
+      }
     }
 }
 
@@ -141,6 +161,7 @@ pub spec fn Policy.is_judged(self, settings: Settings) -> Bool {
   @evidence.recent.samples < settings.min_samples
     and @old_group.evidence.recent.samples < settings.min_samples
     and @young_group.evidence.recent.samples < settings.min_samples
+    and @undecided_group.evidence.recent.samples < settings.min_samples
     and every caller: Caller { @evidence_of(caller).recent.samples < settings.min_samples }
 }
 
@@ -218,43 +239,53 @@ pub fn Policy.count(edit self, caller: Caller, survived: Bool) {
   match own.verdict {
     some(:old) => @old_group.count(caller, survived)
     some(:young) => @young_group.count(caller, survived)
-    none => {}
+    none => @undecided_group.count(caller, survived)
   }
 }
 
-// Judges both groups. This comes before `judge`, while the callers have the verdicts that they had
+// Judges the groups. This comes before `judge`, while the callers have the verdicts that they had
 // as the collection began, and their own samples are still waiting.
 pub fn Policy.judge_groups(edit self, settings: Settings) {
   claim @is_group_judgment_of(old self, settings)
 
-  if not (@old_group.evidence.has_enough(settings) or @young_group.evidence.has_enough(settings)) {
+  if not (@old_group.evidence.has_enough(settings)
+      or @young_group.evidence.has_enough(settings)
+      or @undecided_group.evidence.has_enough(settings)) {
     return
   }
 
-  // Both are chosen before anyone moves, so that one group can't send back whom the other has sent.
-  to_young = @movable(@old_group.judge(settings), :old, settings)
-  to_old = @movable(@young_group.judge(settings), :young, settings)
+  // All are chosen before anyone moves, so that one group can't send back whom another has sent.
+  apart = @next_placement(settings).opposite()
+  to_young = @movable(@old_group.judge(:young, settings), :old, settings)
+  to_old = @movable(@young_group.judge(:old, settings), :young, settings)
+  to_separate = @movable(@undecided_group.judge(apart, settings), none, settings)
   @move(to_young, :young)
   @move(to_old, :old)
+  @move(to_separate, apart)
+}
+
+// The placement that the band will have once it's judged.
+fn Policy.next_placement(self, settings: Settings) -> Placement {
+  @evidence.called_for(settings) else @placement
 }
 
 // Those of these callers that are still in that group, and aren't about to go by their own samples.
 fn Policy.movable(
   self,
-  dissenters: Set<Caller>,
-  group: Placement,
+  voters: Set<Caller>,
+  group: Placement?,
   settings: Settings,
 ) -> List<Caller> {
   claim every caller: Caller {
     result.has(caller)
-      == (dissenters.has(caller)
-        and @own_verdict(caller) == some(group)
+      == (voters.has(caller)
+        and @own_verdict(caller) == group
         and @evidence_of(caller).recent.samples < settings.min_samples)
   }
 
-  dissenters.keys().filter(caller => {
+  voters.keys().filter(caller => {
     own = @callers[caller]
-    own.verdict == some(group) and not own.has_enough(settings)
+    own.verdict == group and not own.has_enough(settings)
   })
 }
 
@@ -317,11 +348,12 @@ spec fn Policy.has_moved(self, before: Policy, callers: [Caller], verdict: Place
   }
 }
 
-// Whether both groups have been judged, and no more has changed than the verdicts that they move.
+// Whether the groups have been judged, and no more has changed than the verdicts that they move.
 pub spec fn Policy.is_group_judgment_of(self, before: Policy, settings: Settings) -> Bool {
   identical(@evidence, before.evidence)
     and @old_group.is_judgment_of(before.old_group, settings)
     and @young_group.is_judgment_of(before.young_group, settings)
+    and @undecided_group.is_judgment_of(before.undecided_group, settings)
     and @has_countdowns_of(before)
     and every caller: Caller {
       @evidence_of(caller).has_samples_of(before.evidence_of(caller))
@@ -330,10 +362,11 @@ pub spec fn Policy.is_group_judgment_of(self, before: Policy, settings: Settings
 }
 
 spec fn Policy.verdict_by_group(self, caller: Caller, settings: Settings) -> Placement? {
-  verdict = try @own_verdict(caller)
-  is_moved = @group(verdict).calls_to_move(caller, settings)
+  verdict = @own_verdict(caller)
+  change = (verdict else @next_placement(settings)).opposite()
+  is_moved = @group(verdict).calls_to_move(caller, change, settings)
     and @evidence_of(caller).recent.samples < settings.min_samples
-  if is_moved { verdict.opposite() } else { verdict }
+  if is_moved { change } else { verdict }
 }
 
 // Whether the groups have been judged if the band has a share of these, and otherwise nothing has.
@@ -349,7 +382,9 @@ pub spec fn Policy.has_judged_groups(
 }
 
 spec fn Policy.has_groups_of(self, before: Policy) -> Bool {
-  identical(@old_group, before.old_group) and identical(@young_group, before.young_group)
+  identical(@old_group, before.old_group)
+    and identical(@young_group, before.young_group)
+    and identical(@undecided_group, before.undecided_group)
 }
 
 // Whether the band, this caller and its group have just one sample more, and no other has changed.
@@ -360,8 +395,8 @@ pub spec fn Policy.is_one_more_than(self, before: Policy, caller: Caller, surviv
     and (every other: Caller {
       other == caller or identical(@callers.get(other), before.callers.get(other))
     })
-    and (every verdict: Placement {
-      if before.own_verdict(caller) == some(verdict) {
+    and (every verdict: Placement? {
+      if before.own_verdict(caller) == verdict {
         @group(verdict).is_one_more_than(before.group(verdict), caller, survived)
       } else {
         identical(@group(verdict), before.group(verdict))
@@ -377,6 +412,7 @@ pub spec fn Policy.has_counted(self, before: Policy, band: Band, fates: [Fate]) 
   @evidence.has_gained(before.evidence, own)
     and @has_pooled(before, :old, own)
     and @has_pooled(before, :young, own)
+    and @has_pooled(before, none, own)
     and every caller: Caller {
       @evidence_of(caller)
         .has_gained(before.evidence_of(caller), own.filter(fate => fate.origin.caller == caller))
@@ -384,10 +420,10 @@ pub spec fn Policy.has_counted(self, before: Policy, band: Band, fates: [Fate]) 
 }
 
 // A group's share is that of the callers who were in it before.
-spec fn Policy.has_pooled(self, before: Policy, verdict: Placement, fates: [Fate]) -> Bool {
+spec fn Policy.has_pooled(self, before: Policy, verdict: Placement?, fates: [Fate]) -> Bool {
   opaque
 
-  share = fates.filter(fate => before.own_verdict(fate.origin.caller) == some(verdict))
+  share = fates.filter(fate => before.own_verdict(fate.origin.caller) == verdict)
   @group(verdict).evidence.has_gained(before.group(verdict).evidence, share)
 }
 
@@ -451,18 +487,19 @@ pub proof fn one_more_is_counted(
   prove (fates + [fate]).filter(each => each.origin.band == band) == own + [fate]
   one_more_is_pooled(first, before, after, :old, own, fate)
   one_more_is_pooled(first, before, after, :young, own, fate)
+  one_more_is_pooled(first, before, after, none, own, fate)
 }
 
 proof fn one_more_is_pooled(
   first: Policy,
   before: Policy,
   after: Policy,
-  verdict: Placement,
+  verdict: Placement?,
   fates: [Fate],
   fate: Fate,
 ) {
   require before.has_pooled(first, verdict, fates)
-  require if first.own_verdict(fate.origin.caller) == some(verdict) {
+  require if first.own_verdict(fate.origin.caller) == verdict {
     after.group(verdict).evidence.is_one_more_than(before.group(verdict).evidence, fate.survived)
   } else {
     identical(after.group(verdict), before.group(verdict))

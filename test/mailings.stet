@@ -1,5 +1,5 @@
-// Runs the first four mailings of the day at full size. The figures are those that the heap gave
-// before it was tuned.
+// Runs the first four mailings of the day at full size. Tuning mustn't change these figures, though
+// a new rule for learning may move all but the checksum.
 import pretenure { Heap, Totals }
 
 import ../bench/day as mail_house { Plan }
@@ -9,11 +9,11 @@ const expected_checksum: u64 = 10202006468792735707
 const expected_totals = Totals {
   young_collections: 4687,
   full_collections: 15,
-  copied_bytes: 44_298_528,
-  pretenured_bytes: 1_791_271_632,
-  saved_bytes: 1_728_281_000,
-  wasted_bytes: 62_149_624,
-  compacted_bytes: 927_293_656,
+  copied_bytes: 43_636_800,
+  pretenured_bytes: 1_792_498_048,
+  saved_bytes: 1_728_942_728,
+  wasted_bytes: 62_716_520,
+  compacted_bytes: 929_462_496,
 }
 
 fn main() -> u8 {

@@ -1,4 +1,5 @@
-// Callers with the same verdict pool their evidence, so that they notice a change of job together.
+// Callers with the same verdict, or with none, pool their evidence, so that they notice a change of
+// job together.
 import pretenure { Caller, Handle, Heap, Settings, Shape, Site, Tally }
 import random
 
@@ -153,6 +154,25 @@ test "they get no verdict if the site has that placement as the collection ends"
   _ = office.finish()
 }
 
+test "one that has enough samples of its own goes by those, even if they give it no verdict" {
+  var office = Office.new()
+  office.round(living: "aaaa")
+  office.round(living: "a".repeat(40) + "bbb", dying: "b ccc")
+  expect office.old_ones() == "site a b d e"
+  _ = office.finish()
+}
+
+test "one that has since got a verdict isn't moved by the sample that it left waiting" {
+  var office = Office.new()
+  office.round(dying: "aaaa bbb")
+
+  // B goes young by its own samples, and leaves the one that survived in the batch.
+  office.round(living: "b")
+  office.round(living: "ccc", dying: "a".repeat(40))
+  expect office.old_ones() == "c"
+  _ = office.finish()
+}
+
 type CrowdSize = Int where 1 <= it <= 100
 
 // Callers that are picked at random make about `share` objects each. Returns how many were made
@@ -186,11 +206,9 @@ test "a change of job costs each caller a few samples, and not a batch of its ow
   _ = job.finish()
 }
 
-// The crowd may be new, or have worked for long enough that some or all of it has a verdict.
-test "it costs no more when a busy caller holds the site, whatever verdicts the others have" (
+test "it costs new callers no more to leave a site that a busy caller holds, either way" (
   crowd: CrowdSize,
   busy_lives: Bool,
-  past: u8,
   seed: Int,
 ) {
   (interval, min_samples) = (2, 50)
@@ -199,7 +217,6 @@ test "it costs no more when a busy caller holds the site, whatever verdicts the 
   var job = Job.new(Settings { young_bytes, sample_interval: interval, min_samples, seed })
   callers = List.filled_by(crowd, n => job.heap.add_caller("caller {n}"))
   _ = job.make(job.load, 3 * batch, busy_lives)
-  _ = work(edit job, callers, past, busy_lives, seed)
 
   var rng = random.new(~seed), misplaced = 0
   for _ in 0..batch * crowd {

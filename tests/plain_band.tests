@@ -20,6 +20,8 @@ pub type PlainBand {
   pub readonly callers: Map<Int, Batch> = Map(),
   // For each verdict, the callers and fates of the samples that wait in its group's batch.
   groups: [List<(Int, Bool)>; 2] = [[], []],
+  // The same, for the callers with no verdict.
+  undecided: List<(Int, Bool)> = [],
   // How many objects with each placement go by before the next sample.
   gaps: [Int; 2] = [0, 0],
   // The fates of the samples that were bound for old memory: this collection's, and while the band
@@ -73,7 +75,10 @@ pub fn PlainBand.count(edit self, caller: Int, survived: Bool, bound: Placement)
   if bound == :old { @old_bound.push(survived) }
   @batch.count(survived)
   @callers.get_or_insert(caller, Batch {}).count(survived)
-  if @callers[caller].verdict is some(group) { @groups[Int(group)].push((caller, survived)) }
+  match @callers[caller].verdict {
+    some(group) => @groups[Int(group)].push((caller, survived))
+    none => @undecided.push((caller, survived))
+  }
 }
 
 fn Batch.count(edit self, survived: Bool) {
@@ -96,6 +101,8 @@ pub fn PlainBand.judge(edit self, settings: Settings) {
   young_group = @groups[Int(Placement.young)]
   turns_young = called_for(old_group.map(sample => sample.1), settings) == some(Placement.young)
   turns_old = called_for(young_group.map(sample => sample.1), settings) == some(Placement.old)
+  offer = called_for(@undecided.map(sample => sample.1), settings)
+  separates = offer is not none and offer != some(@usual_placement())
   for caller, edit own in @callers {
     if own.fates.size >= settings.min_samples {
       own.judge(settings)
@@ -103,12 +110,16 @@ pub fn PlainBand.judge(edit self, settings: Settings) {
       if turns_young and old_group.has((caller, false)) { own.verdict = :young }
     } else if own.verdict == some(Placement.young) {
       if turns_old and young_group.has((caller, true)) { own.verdict = :old }
+    } else if separates and @undecided.has((caller, offer == some(Placement.old))) {
+      own.verdict = offer
     }
   }
 
   for edit group in @groups {
     if group.size >= settings.min_samples { group.clear() }
   }
+
+  if @undecided.size >= settings.min_samples { @undecided.clear() }
 }
 
 fn Batch.judge(edit self, settings: Settings) {
