@@ -32,6 +32,23 @@ fn few_deaths(seed: Int) -> Totals {
   shop.finish().totals
 }
 
+// The 21st, the 41st and so on die, so every other collection is followed by one that does.
+fn shifted_deaths(seed: Int) -> Totals {
+  var shop = Shop.new(Settings { seed })
+  for n in 1..=50_000 { shop.make(shop.a, 8000, lives: n == 1 or n % 20 != 1) }
+  shop.finish().totals
+}
+
+fn first_deaths(seed: Int) -> Totals {
+  var shop = Shop.new(Settings { seed })
+  for _ in 0..500 {
+    shop.make(shop.a, 8000, lives: false)
+    shop.round(99, 8000, lives: true)
+  }
+
+  shop.finish().totals
+}
+
 // Also returns whether the callers ended up separated.
 fn taking_turns(seed: Int) -> (Totals, Bool) {
   var shop = Shop.new(Settings { seed })
@@ -87,6 +104,12 @@ fn check_large_objects(seed: Int) {
 
   few = few_deaths(seed)
   check("few deaths, seed {seed}", few, few.saved_bytes > 300 * million)
+
+  shifted = shifted_deaths(seed)
+  check("shifted deaths, seed {seed}", shifted, shifted.saved_bytes > 300 * million)
+
+  first = first_deaths(seed)
+  check("first deaths, seed {seed}", first, first.saved_bytes > 300 * million)
 
   images = change_of_job(seed, 200_000, 2000, 2000)
   is_learned = images.saved_bytes > 320 * million and images.wasted_bytes < 6 * million
