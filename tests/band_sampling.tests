@@ -125,6 +125,43 @@ test "a band soon goes young when most objects die, however the survivors are bu
   shop.finish()
 }
 
+// Makes objects up to the next sample, and then collects. Returns how many came before it.
+fn Shop.gap(edit self, bytes: Size, lives: Bool) -> Size {
+  var gap = 0
+  while @make(@a, 1, bytes, lives) == [true] { gap += 1 }
+  @heap.collect_young()
+  gap
+}
+
+type Interval = Int where 9 <= it <= 80
+
+test "no object is singled out for a sample when a band becomes wary, or stops being so" (
+  seed: Int,
+  sample_interval: Interval,
+) {
+  (bytes, scale) = each((8, 8), (100, 64))
+  settings = Settings { ..narrow, sample_interval, min_samples: 2, young_percent: 1, seed }
+  var shop = Shop.new(settings), wary_gaps = List<Size>(), calm_gaps = List<Size>()
+  while shop.placement(shop.a, bytes) == :young { shop.round(1, lives: true, bytes) }
+
+  // One sample dies, which makes the band wary, and a batch of two survive, which calms it.
+  for _ in 0..200 {
+    calm_gaps.push(shop.gap(bytes, lives: false))
+    wary_gaps.push(shop.gap(bytes, lives: true))
+    _ = shop.gap(bytes, lives: true)
+  }
+
+  close_interval = sample_interval.ceil_div(scale)
+  for (gaps, interval) in [(calm_gaps, sample_interval), (wary_gaps, close_interval)] {
+    expect gaps.all(gap => gap <= 2 * interval - 2)
+    for length in 0..2 * interval {
+      expect gaps.count(gap => gap == length) <= 300 / interval + 20
+    }
+  }
+
+  shop.finish()
+}
+
 test "an object that would exceed gap_bytes is a sample" {
   gap_bytes = each(16_016, 8007)
   var shop = Shop.new(Settings { gap_bytes })
