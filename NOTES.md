@@ -39,6 +39,8 @@ Each band of a site's sizes learns by itself, so what's said here of a site hold
 - Samples are judged at the end of a collection, all together, so a batch may exceed `min_samples`.
 - The bounds on the gap between samples are for all of a band's old-bound objects together. Among
   its callers, the samples fall at random.
+- A band's very first object that's bound for young memory is a sample, and so is its first that's
+  bound for old.
 - A sample was bound for old memory if that was its caller's placement when it was made. So a band
   that's young can be wary, for the sake of a caller that's old.
 - A switch doesn't end wariness, so a band that comes back to old memory may still owe a batch.

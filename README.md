@@ -128,6 +128,7 @@ are the defaults:
   next one sooner.
 - It stays wary until at least `old_percent` survive of a whole batch of later such samples. As with
   any batch, that's judged and spent once a collection ends with at least `min_samples` in it.
+- The gaps stay random as it becomes wary or stops, so neither singles out the object that's next.
 - It also places at most `gap_bytes` in old memory between samples of the objects bound there. Each
   sample draws the next limit at random from 0 to `gap_bytes`, so that it can't fall in step with
   callers that take turns. So objects that are nearly that large are nearly all samples.

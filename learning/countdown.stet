@@ -28,3 +28,21 @@ pub fn Countdown.tick(edit self, interval: Positive, edit rng: Rng) -> Bool {
   @left = rng.below(2 * interval - 1)
   true
 }
+
+// The same, at a `close` interval. The gap is still drawn for the `usual` one, and only its
+// remainder counts. So it's random for both, and a change between them singles out no object.
+pub fn Countdown.tick_closely(edit self, close: Positive, usual: Positive, edit rng: Rng) -> Bool {
+  require close <= usual
+  claim result == (old @left % (2 * close - 1) == 0)
+  claim if result { @left <= 2 * usual - 2 } else { @left == old @left - 1 }
+
+  period = 2 * close - 1
+  if @left % period != 0 {
+    @left -= 1
+    return false
+  }
+
+  // With a whole number of periods to draw from, each remainder is as likely as any other.
+  @left = rng.below((2 * usual - 1) / period * period)
+  true
+}

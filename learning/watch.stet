@@ -49,11 +49,13 @@ pub fn Watch.tick(
 
   claim @is_wary == old @is_wary
 
-  interval = if @is_wary { band.close_interval(settings) } else { settings.sample_interval }
+  is_turn = if @is_wary {
+    countdown.tick_closely(band.close_interval(settings), settings.sample_interval, edit rng)
+  } else {
+    countdown.tick(settings.sample_interval, edit rng)
+  }
 
-  // A gap that was chosen before the band became wary may be too long now.
-  if countdown.left > 2 * interval - 2 { countdown = Countdown.new() }
-  if countdown.tick(interval, edit rng) or size > @bytes_left {
+  if is_turn or size > @bytes_left {
     // Any narrower range would give some size of object a fixed gap, which could fall in step with
     // callers that take turns.
     @bytes_left = rng.below(settings.gap_bytes + 1)
@@ -73,6 +75,6 @@ pub spec fn is_due(
   size: Int,
   settings: Settings,
 ) -> Bool {
-  interval = if is_wary { band.close_interval(settings) } else { settings.sample_interval }
-  left == 0 or left > 2 * interval - 2 or size > bytes_left
+  is_turn = if is_wary { left % (2 * band.close_interval(settings) - 1) == 0 } else { left == 0 }
+  is_turn or size > bytes_left
 }

@@ -56,8 +56,12 @@ pub fn PlainBand.route(
   close_interval = settings.sample_interval.ceil_div(8.pow(@number))
   interval = if placement == :young or @is_wary { close_interval } else { settings.sample_interval }
   edit gap = @gaps[Int(placement)]
-  var is_sample = gap == 0 or gap >= 2 * interval - 1
-  gap = if is_sample { rng.below(2 * interval - 1) } else { gap - 1 }
+
+  // A wary band draws from the usual gaps, but for any that would favor some remainders.
+  period = 2 * interval - 1
+  choices = if placement == :young { period } else { 2 * settings.sample_interval - 1 }
+  var is_sample = gap % period == 0
+  gap = if is_sample { rng.below(choices - choices % period) } else { gap - 1 }
 
   if placement == :old and @number > 0 {
     @placed_bytes += size
