@@ -64,6 +64,30 @@ fn expect_within(limit: Duration, program: concurrent fn()) {
   expect tasks.isolated(limits: tasks.Limits { cpu: :total(limit) }, program) succeeds
 }
 
+// The memory that a program's full collections ask for. Old memory has already grown by then.
+fn memory_for_full_collections(steps: [Step], young_bytes: Positive) -> Int {
+  var run = Run.new(Settings { young_bytes }), bytes = 0
+  for some_steps in steps.chunks(20) {
+    for step in some_steps { run.step(step) }
+    run.step(:collect_young)
+    bytes += sim.bytes_allocated(() => run.step(:collect_all))
+  }
+
+  _ = run.finish()
+  bytes
+}
+
+test "young memory that a program doesn't use costs its collections no memory or time" (
+  seed: Int,
+  spare: u16,
+) {
+  steps = random_steps(seed, 400)
+  expect_within(20ms, () => {
+    roomy = memory_for_full_collections(steps, (16 << 20) + spare)
+    expect roomy == memory_for_full_collections(steps, 4096)
+  })
+}
+
 test "callers that have gone idle don't slow a site's collections" {
   expect_within(200ms, () => {
     var job = Job.new(Settings { young_bytes: 1024, sample_interval: 1 })
