@@ -10,7 +10,7 @@ import ./objects {
   Object, distance_to, id_at, is_graph, is_in_object, is_laid_out, is_link, is_reachable,
 }
 import ./roots { Roots }
-import ./word_set { WordSet, has_word }
+import ./word_set { WordSet }
 import ./words { load, word }
 
 // `far_links` has the links of live objects that may have dead ones between them and their targets.
@@ -61,13 +61,19 @@ pub spec fn Marks.is_followed(self, at: Int, target: Int) -> Bool {
     and (@far_links.contains(at) or @live.contains_all(min(at, target), max(at, target)))
 }
 
-// Every object is below `end`.
-pub fn Marks.of(memory: [u8], end: Size, roots: Roots, objects: ProofOnly<List<Object>>) -> Marks {
+// Every object lies between `start` and `end`.
+pub fn Marks.of(
+  memory: [u8],
+  start: Size,
+  end: Size,
+  roots: Roots,
+  objects: ProofOnly<List<Object>>,
+) -> Marks {
   spec graph = Graph { objects, memory, roots }
 
   claim if graph.is_sound() { result.is_right(graph) }
 
-  var marks = Marks { live: WordSet.new(end), far_links: WordSet.new(end) }
+  var marks = Marks { live: WordSet.new(start, end), far_links: WordSet.new(start, end) }
   var pending = List<Link>()
   for slot in 0..roots.slot_count() {
     invariant if graph.is_sound() {

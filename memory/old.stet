@@ -22,7 +22,7 @@ pub fn Space.collect_old(edit self, edit roots: Roots) {
     @has_collected(roots, before, old roots) and @has_no_garbage(roots)
   }
 
-  marks = Marks.of(@memory, @old_window.top, roots, @objects)
+  marks = Marks.of(@memory, @young_end, @old_window.top, roots, @objects)
   map = LiveMap.new(@young_end, marks.live)
   spec slide = Slide { before, roots, marks }
   proof if is_valid { marks_are_in_old_memory(slide) }
@@ -49,7 +49,7 @@ fn Space.compact(edit self, marks: Marks, map: LiveMap, slide: ProofOnly<Slide>)
   claim @fresh_start == @old_window.top == @old_window.limit
   claim if is_valid { slide.is_finished(@memory, @old_window.top) }
 
-  var to = @young_end, end = @young_end, far_link = marks.far_links.next(0)
+  var to = @young_end, end = @young_end, far_link = marks.far_links.next(@young_end)
   proof if is_valid { nothing_has_slid(slide) }
   while marks.live.next(end) is some(start) {
     invariant if is_valid { slide.has_reached(@memory, end, to, far_link) }

@@ -6,39 +6,45 @@ pub const block_span = 64 * word_size
 
 const full_block = u64.max_value()
 
-pub type WordSet { pub readonly blocks: List<u64> }
+// Memory before `first_block` has no bits, so young memory costs a full collection nothing.
+pub type WordSet { pub readonly first_block: Size, pub readonly blocks: List<u64> }
+  claim @first_block * block_span <= 1 << 56
 
-pub spec fn WordSet.contains(self, address: Int) -> Bool { has_word(@blocks, address) }
+pub spec fn WordSet.contains(self, address: Int) -> Bool {
+  opaque
+
+  claim if result {
+    @start_of(0) <= address < @start_of(@blocks.size) and address % word_size == 0
+  }
+
+  @start_of(0) <= address < @start_of(@blocks.size)
+    and address % word_size == 0
+    and has_bit(@blocks[address / block_span - @first_block], address / word_size % 64)
+}
 
 pub spec fn WordSet.contains_all(self, start: Int, end: Int) -> Bool {
   every address in start..end { address % word_size != 0 or @contains(address) }
 }
 
-pub spec fn has_word(blocks: [u64], address: Int) -> Bool {
-  opaque
+// The first address that one of `blocks` is for.
+pub spec fn WordSet.start_of(self, block: Int) -> Int { (@first_block + block) * block_span }
 
-  claim if result {
-    0 <= address < blocks.size * block_span and address % word_size == 0
-  }
-
-  0 <= address < blocks.size * block_span
-    and address % word_size == 0
-    and has_bit(blocks[address / block_span], address / word_size % 64)
-}
-
-// It can hold the addresses below `end`.
-pub fn WordSet.new(end: Size) -> WordSet {
+// It can hold the addresses from `start` up to `end`.
+pub fn WordSet.new(start: Size, end: Size) -> WordSet {
   claim every address: Int { not result.contains(address) }
 
-  WordSet { blocks: List.filled(end / block_span + 1, 0) }
+  first_block = start / block_span
+  WordSet { first_block, blocks: List.filled(end / block_span - first_block + 1, 0) }
 }
+
+pub inline fn WordSet.block_of(self, address: Size) -> Int { address / block_span - @first_block }
 
 pub fn bit_of(address: Size) -> Int { address / word_size % 64 }
 
 pub inline fn WordSet.has(self, address: Size) -> Bool {
   claim address % word_size != 0 or result == @contains(address)
 
-  ((@blocks[address / block_span] >> bit_of(address)) & 1) != 0
+  ((@blocks[@block_of(address)] >> bit_of(address)) & 1) != 0
 }
 
 pub inline fn WordSet.add(edit self, address: Size) {
@@ -48,7 +54,7 @@ pub inline fn WordSet.add(edit self, address: Size) {
     }
   }
 
-  @blocks[address / block_span] |= u64(1) << bit_of(address)
+  @blocks[@block_of(address)] |= u64(1) << bit_of(address)
 }
 
 pub inline fn WordSet.add_range(edit self, start: Size, end: Size) {
@@ -59,8 +65,8 @@ pub inline fn WordSet.add_range(edit self, start: Size, end: Size) {
     }
   }
 
-  first = start / block_span
-  last = end / block_span
+  first = @block_of(start)
+  last = @block_of(end)
   from_start = full_block <<% bit_of(start)
   below_end = ~(full_block <<% bit_of(end))
   if first == last {
@@ -109,7 +115,7 @@ inline fn WordSet.next_unlike(self, skipped: u64, address: Size) -> Size? {
 
   require skipped == 0 or skipped == full_block
   claim if address % word_size == 0 {
-    end = result else @blocks.size * block_span
+    end = result else @start_of(@blocks.size)
     end >= address
       and end % word_size == 0
       and (result is none or @contains(end) != skips_members)
@@ -118,16 +124,17 @@ inline fn WordSet.next_unlike(self, skipped: u64, address: Size) -> Size? {
       }
   }
 
-  var block = address / block_span
+  var block = @block_of(address)
   var bits = (@blocks[block] ^ skipped) & (full_block <<% bit_of(address))
   while bits == 0 {
-    invariant address / block_span <= block < @blocks.size
+    invariant @block_of(address) <= block < @blocks.size
     invariant every at in 0..64 {
       has_bit(bits, at)
-        == (has_bit(@blocks[block], at) != skips_members and block * 64 + at >= address / word_size)
+        == (has_bit(@blocks[block], at) != skips_members
+          and (@first_block + block) * 64 + at >= address / word_size)
     }
 
-    invariant every other in address..block * block_span {
+    invariant every other in address..@start_of(block) {
       other % word_size != 0 or @contains(other) == skips_members
     }
 
@@ -135,5 +142,5 @@ inline fn WordSet.next_unlike(self, skipped: u64, address: Size) -> Size? {
     bits = (try @blocks.get(block)) ^ skipped
   }
 
-  block * block_span + bits.trailing_zeros() * word_size
+  (@first_block + block) * block_span + bits.trailing_zeros() * word_size
 }

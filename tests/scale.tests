@@ -82,9 +82,11 @@ test "young memory that a program doesn't use costs its collections no memory or
   spare: u16,
 ) {
   steps = random_steps(seed, 400)
-  expect_within(20ms, () => {
+  expect_within(10ms, () => {
+    // A test's first measurement has a few bytes more, whatever the settings.
+    _ = memory_for_full_collections(steps, 4096)
     roomy = memory_for_full_collections(steps, (16 << 20) + spare)
-    expect roomy == memory_for_full_collections(steps, 4096)
+    expect roomy == memory_for_full_collections(steps, 4096 + spare)
   })
 }
 

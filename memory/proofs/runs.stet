@@ -5,8 +5,8 @@ part of marking
 // is unfinished if it's pending, in hand or among the unscanned ones.
 spec data Marking {
   graph: Graph,
-  live: List<u64>,
-  far_links: List<u64>,
+  live: WordSet,
+  far_links: WordSet,
   start: Int,
   end: Int,
   pending: List<Link>,
@@ -16,7 +16,7 @@ spec data Marking {
 }
 
 spec fn Marks.marking(self, graph: Graph, start: Int, end: Int, pending: [Link]) -> Marking {
-  Marking { graph, live: @live.blocks, far_links: @far_links.blocks, start, end, pending }
+  Marking { graph, live: @live, far_links: @far_links, start, end, pending }
 }
 
 spec fn Marks.is_whole(self, graph: Graph) -> Bool { @marking(graph, 0, 0, []).is_valid() }
@@ -36,7 +36,7 @@ spec fn Graph.is_needed(self, address: Int) -> Bool {
 }
 
 spec fn Marking.has(self, address: Int) -> Bool {
-  has_word(@live, address) or (@start <= address < @end and address % 8 == 0)
+  @live.contains(address) or (@start <= address < @end and address % 8 == 0)
 }
 
 spec fn Marking.is_valid(self) -> Bool {
@@ -59,7 +59,7 @@ spec fn Marking.has_objects(self) -> Bool {
             or (@start <= object.address and object.end() <= @end))
           and (not @has(object.address) or is_reachable(@graph.objects, @graph.roots, id))
           and every address in object.address..object.end() {
-            address % 8 != 0 or has_word(@live, address) == has_word(@live, object.address)
+            address % 8 != 0 or @live.contains(address) == @live.contains(object.address)
           }
       }
     })
@@ -84,14 +84,14 @@ spec fn Marking.has_links(self) -> Bool {
         and link.target != link.at
     })
     and every at: Int {
-      if has_word(@far_links, at) { @graph.has_link(at) and @has(at) }
+      if @far_links.contains(at) { @graph.has_link(at) and @has(at) }
     }
 }
 
 spec fn Marking.is_finished(self, at: Int) -> Bool {
   target = @graph.target(at)
   @has(target)
-    and (has_word(@far_links, at)
+    and (@far_links.contains(at)
       or every address in min(at, target)..max(at, target) { address % 8 != 0 or @has(address) })
 }
 
@@ -155,10 +155,10 @@ proof fn target_is_needed(marking: Marking, at: Int) {
 }
 
 // Whether `after` has the words of `before`, and those from `low` to `high` too.
-spec fn has_added(after: [u64], before: [u64], low: Int, high: Int) -> Bool {
+spec fn has_added(after: WordSet, before: WordSet, low: Int, high: Int) -> Bool {
   every address: Int {
-    has_word(after, address)
-      == ((low <= address < high and address % 8 == 0) or has_word(before, address))
+    after.contains(address)
+      == ((low <= address < high and address % 8 == 0) or before.contains(address))
   }
 }
 
@@ -175,11 +175,11 @@ proof fn adding_is_valid(before: Marking, after: Marking, address: Int) {
       address
     ),
   )
-  require (after.live == before.live
+  require (identical(after.live, before.live)
       and address == before.end
       and after.start == before.start
       and after.end == end)
-    or (after.live == before.live
+    or (identical(after.live, before.live)
       and end == before.start
       and after.start == address
       and after.end == before.end)
@@ -223,7 +223,7 @@ proof fn finishing_a_link_is_valid(before: Marking, after: Marking, at: Int, tar
   require before.graph.target(at) == target, before.has(target)
   require identical(after, Marking { ..before, far_links: after.far_links, in_hand: -1 })
   require if before.start <= at < before.end and before.start <= target < before.end {
-    after.far_links == before.far_links
+    identical(after.far_links, before.far_links)
   } else {
     has_added(after.far_links, before.far_links, at, at + 8)
   }

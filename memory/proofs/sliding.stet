@@ -13,7 +13,7 @@ spec fn Slide.is_live(self, address: Int) -> Bool { @marks.live.contains(address
 spec fn Slide.is_far(self, at: Int) -> Bool { @marks.far_links.contains(at) }
 
 spec fn Slide.new_address(self, address: Int) -> Int {
-  @before.young_end + words_below(@marks.live.blocks, address) * word_size
+  @before.young_end + words_below(@marks.live, address) * word_size
 }
 
 spec fn Slide.target(self, at: Int) -> Int { at + number_in(word(@before.memory, at)) }
@@ -268,7 +268,7 @@ proof fn cutting_finishes(slide: Slide, before: [u8], after: [u8], end: Int) {
 // If every word is live, each is at its new address already.
 proof fn full_memory_stays(slide: Slide) {
   spec (low, high) = (slide.before.young_end, slide.before.old_window.top)
-  spec capacity = slide.marks.live.blocks.size * 512
+  spec capacity = slide.marks.live.start_of(slide.marks.live.blocks.size)
 
   require slide.is_ready(),
     is_zero(slide.before.memory, high, Int.max_value()),
