@@ -47,7 +47,6 @@ pub fn LiveMap.new(start: Size, live: WordSet) -> LiveMap {
   claim result.live_bytes == words_below(live, live.start_of(live.blocks.size)) * word_size
 
   var before_group = List<Size>(), before_block = List.filled(live.blocks.size, u16(0)), total = 0
-  proof counts_a_stretch(live, 0, live.start_of(0))
   for group in 0..live.blocks.size.ceil_div(group_blocks) {
     spec done = min(group * group_blocks, live.blocks.size)
 

@@ -144,7 +144,6 @@ proof fn target_is_needed(marking: Marking, at: Int) {
   claim graph.is_needed(graph.target(at))
 
   unfold marking.is_valid()
-  unfold graph.has_link(at)
   prove every id, object in graph.objects {
     every index, _ in object.links {
       if object.is_kept and object.link_at(index) == at { graph.is_needed(graph.target(at)) }
@@ -215,7 +214,6 @@ proof fn taking_is_valid(before: Marking, after: Marking, at: Int, target: Int) 
   claim after.graph.has_link(at) and after.has(at) and after.graph.target(at) == target
 
   target_is_needed(before, at)
-  unfold after.is_valid()
 }
 
 proof fn finishing_a_link_is_valid(before: Marking, after: Marking, at: Int, target: Int) {
@@ -231,7 +229,6 @@ proof fn finishing_a_link_is_valid(before: Marking, after: Marking, at: Int, tar
   claim after.is_valid()
 
   unfold before.is_valid()
-  prove after.has_objects()
   prove after.has_links()
 }
 
@@ -242,7 +239,6 @@ proof fn finishing_a_run_is_valid(before: Marking, after: Marking) {
 
   prove every address: Int { after.has(address) == before.has(address) }
   prove after.has_objects()
-  prove after.has_links()
 }
 
 proof fn next_link_is_valid(marking: Marking, object: Int, index: Int) {
