@@ -27,8 +27,8 @@ Each band of a site's sizes learns by itself, so what's said here of a site hold
   neither a saving nor a waste. It's the one exception to rules 3 and 9.
 - Rules 3 and 9 are about the objects whose caller's placement is old, marked or not. Where it's
   young, even in a band that's old, any number of lasting objects go to old memory unsampled.
-- If `allocate` has to collect first, it's the placement after that collection that decides where the
-  object goes, and whether its mark counts.
+- If `allocate` has to collect first, it's the placement after that collection that decides where
+  the object goes, and whether its mark counts.
 - An object is moved to old memory by the first collection that it survives.
 - Bands start young. A caller follows its band until its own samples or its group's give it a
   verdict, and then keeps that, even while it's idle, until they change it.

@@ -69,8 +69,8 @@ verdict of their own form a third.
   young. If the young group's calls for old, each that had a sample survive in it gets old.
 - If the third group's batch calls for the opposite of the site's placement as that collection ends,
   each caller that had a sample go that way in it gets that verdict. Otherwise it moves nobody.
-- That leaves out a caller that wasn't in the group as the collection began, and one that has enough
-  samples of its own to be judged then. A caller that's moved keeps its own waiting samples.
+- No group moves a caller that wasn't in it as the collection began, or one that has enough samples
+  of its own to be judged then. A caller that's moved keeps its own waiting samples.
 
 So a caller with no sample in a batch keeps its verdict, and a loader stays old through other
 callers' letters. When 1,000 callers turn from addresses to letters together, 10 MB is wasted before
@@ -133,11 +133,12 @@ are the defaults:
   sample draws the next limit at random from 0 to `gap_bytes`, so that it can't fall in step with
   callers that take turns. So objects that are nearly that large are nearly all samples.
 
-One kind of job still misleads that rule: bursts of deaths that are over within about one
+One kind of job still misleads the rule for wariness: bursts of deaths that last for about one
 collection, with enough survivors between them to fill a batch. The band is then wary for the
 survivors and not for the dead, so it can stay old though most objects die. With objects of 8,000
 bytes, rounds of 120 that die and 100 that live do that. The rule also has a price, since one stray
-dead sample can have a whole batch of survivors copied.
+dead sample can have a whole batch of survivors copied. That matters most for very large objects:
+if one in twenty of 2,000 objects of 200,000 bytes dies, about 220 MB of the 380 MB is saved.
 
 A band counts each sample alike, and a young caller's are closer together than an old one's. So in a
 larger band they can outvote the old callers', and switch the band to and fro. Callers that have no
@@ -157,8 +158,9 @@ If you know that an object will last, mark it as you allocate it:
 
     address = heap.allocate(record, load, Shape { links: 1, bytes: 8 }, lasting: true)
 
-That one object goes straight to old memory, without waiting for a verdict. When 300 sites share two
-million addresses, marking them saves all 96 MB of copying, where learning alone saves 5 MB.
+If its caller's `placement` is young, that one object goes straight to old memory, without waiting
+for a verdict. When 300 sites share two million addresses, marking them saves all 96 MB of copying,
+where learning alone saves 5 MB.
 - An object that the mark sends there isn't a sample, and doesn't take another's turn to be one. The
   mark gives no verdict, so `placement` still says what the heap has learned.
 - The report counts it as placed straight in old memory, and then as saved or wasted like any other.
@@ -166,11 +168,10 @@ million addresses, marking them saves all 96 MB of copying, where learning alone
 - A heap that doesn't learn ignores the mark. Nor does it affect an object that's too large for
   young memory.
 
-All of that is where the caller's `placement` is young. Where it's already old, a lasting object is
-treated exactly like an unmarked one, and marking it changes no placement and no figure. It may be a
-sample, so a switched band keeps sampling even if you mark everything. That also means that an old
-caller's lasting survivors can hold it there while its unmarked objects die. To avoid that, make the
-two kinds at different sites.
+Where its caller's `placement` is already old, a lasting object is treated exactly like an unmarked
+one, and marking it changes no placement and no figure. It may be a sample, so a switched band keeps
+sampling even if you mark everything. That also means that an old caller's lasting survivors can
+hold it there while its unmarked objects die. To avoid that, make the two kinds at different sites.
 
 ## The demo
 demo/ is a mail merge. It loads a million addresses and then writes a letter to each, through the
@@ -191,7 +192,8 @@ make 210 million objects. bench/unusual.stet times programs of other kinds.
 The day takes about 10 s, and over half of that is the program's own work on its texts. Making and
 releasing a short-lived object takes about 4 ns, and in a larger band, finding the band and sampling
 it add about 15 ns. Collections are quickest when objects that link to each other were made
-together, since those are marked and moved as one block.
+together, since those are marked and moved as one block. A full one takes time for old memory and
+the table of handles, however large young memory is.
 
 The day's peak is 470 MB. All but 20 MB of that is old memory, which grows to twice what's alive
 before it's collected. A handle takes 8 bytes, and 16 more in the heap.
@@ -213,8 +215,7 @@ claims are in pretenure.stet and proved.stet, and rules.stet defines their terms
   judged on a sample twice.
 - **A loader that has its own verdict of old keeps it.** While its samples in a band have all
   survived, other callers' dying objects can't take that verdict away. Once one has died, its
-  group's batch can. A loader with too few samples for a verdict of its own follows its band, even
-  back to young.
+  group's batch can. A loader with no verdict of its own follows its band, even back to young.
 - **A switched band keeps sampling.** It sends at most `2 * sample_interval - 2` objects to old
   memory between samples of those bound there, and a larger band at most `gap_bytes`. The limits are
   for all of its callers together, so no one caller is promised a sample. They don't count objects
@@ -224,7 +225,7 @@ claims are in pretenure.stet and proved.stet, and rules.stet defines their terms
   sampled and counted toward the gap by the same rule as an unmarked object. The mark is also
   ignored on a heap that doesn't learn, and on an object that's too large for young memory.
 - **Each sample counts once, and only in the band that its size is in.** It counts for that band of
-  its site, its caller there and any group that the caller was in there, and as a survivor exactly
+  its site, its caller there and the group that the caller was in there, and as a survivor exactly
   when its first young collection keeps it. `collect_all` begins with one of those, and may then
   free a sample that it has just counted as a survivor. Nothing else is counted.
 
@@ -238,7 +239,8 @@ The proofs stop short of the following, which are only tested:
 - A young collection keeps only what a handle or an older object leads to. That object may be dead.
 - Unused sites, bands and callers cost the others no memory, and the time that `allocate` spends
   collecting stays in proportion to what's allocated, whatever the heap has been through
-  (tests/scale.tests).
+  (tests/scale.tests). Young memory that isn't used costs a collection nothing (the same, and
+  test/empty.stet with 1 GiB).
 - The report. Copying saved and old space wasted match, to the byte, the same program on a heap that
   doesn't learn. On random programs, all of the report matches a plain collector's, and so does
   which objects are old. That covers when collections run, and what's too large for young memory.
@@ -246,10 +248,12 @@ The proofs stop short of the following, which are only tested:
   first four mailings at full size, and test/lasting.stet those for two million lasting objects.
 - About one object in `sample_interval` is sampled, a change of job is noticed, and a mixed site's
   callers are separated. Many callers notice a change together, at the cost of a few samples each
-  (tests/groups.tests, and test/crowd.stet at full size).
+  (tests/groups.tests, and test/crowd.stet and test/newcomers.sh at full size).
 - When a band is wary, how often a larger band is sampled, and that `gap_bytes` doesn't fall in step
   with callers (tests/band_sampling.tests). test/sizes.stet checks what's saved and wasted on large
   objects at full size, and test/programs.sh checks the demo's report and the day's checksum.
+- A larger band goes young though bunches of survivors, too few to fill a batch, come between its
+  deaths. Becoming wary or calm singles out no object (both in tests/band_sampling.tests).
 - Where the placement is old, a program gets the same random gaps and the same report with marks as
   without them (tests/lasting_switched.tests, and test/lasting.stet at full size).
 - The example above runs in another project, where a forgotten or released handle doesn't compile

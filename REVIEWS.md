@@ -1,4 +1,6 @@
 # Reviews
+Both bugs below have since been fixed, and so have the points on callers with no verdict and on
+`collect_all`. The owner has accepted the others.
 
 ## 2027-01-08, at 7a52481
 I found one bug. It costs space and copying, and loses no data.
