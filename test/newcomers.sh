@@ -5,5 +5,5 @@ set -eu
 work=$(mktemp -d)
 trap 'rm -rf "$work"' EXIT
 
-stet build test/newcomers/main.stet -o "$work/newcomers"
+stet build bench/newcomers.stet -o "$work/newcomers"
 "$work/newcomers"

@@ -1,7 +1,7 @@
 // 1,000 callers with no verdict start to make letters at a site that a busy loader keeps old.
 import pretenure { Settings }
 
-import ../shop { Shop, check, million }
+import ../test/shop { Shop, check, million }
 
 fn check_newcomers(seed: Int) {
   var shop = Shop.new(Settings { seed })
