@@ -1,8 +1,5 @@
 # Notes
 
-## Open questions
-None.
-
 ## Rules that must always hold
 Each band of a site's sizes learns by itself, so what's said here of a site holds for each band.
 
@@ -11,34 +8,30 @@ Each band of a site's sizes learns by itself, so what's said here of a site hold
 2. A site switches only after enough of its samples cross the threshold, and a caller only after
    enough of the site's, its own or its group's do.
 3. A switched site always keeps sending some objects through young memory, so that it switches back
-   when my job changes.
-4. Each sampled object counts once, however many collections it survives.
+   when my job changes, and a larger band never places more than `gap_bytes` in old memory between
+   those samples. This is about the objects whose caller's placement is old, marked or not. The one
+   exception is an object that's too large for young memory.
+4. Each sampled object counts once, however many collections it survives, and only in the band that
+   its size is in.
 5. The report is honest. Copying saved is what a heap that doesn't learn would have copied besides,
    and old space wasted is what such a heap would never have put in old memory.
 6. A full collection gives back the space of every object that I can't reach.
 7. A caller whose samples have all survived never loses its own verdict of old because other
    callers' objects die.
-8. A band is judged only on samples of its own sizes.
-9. A larger band never places more than `gap_bytes` in old memory between samples of the objects
-   that are bound there.
 
 ## Other rules
-- An object that's larger than young memory always starts in old memory. It's never sampled, and is
-  neither a saving nor a waste. It's the one exception to rules 3 and 9.
-- Rules 3 and 9 are about the objects whose caller's placement is old, marked or not. Where it's
-  young, even in a band that's old, any number of lasting objects go to old memory unsampled.
+- An object that's too large for young memory is neither a saving nor a waste.
 - If `allocate` has to collect first, it's the placement after that collection that decides where
   the object goes, and whether its mark counts.
 - An object is moved to old memory by the first collection that it survives.
-- Bands start young. A caller follows its band until its own samples or its group's give it a
-  verdict, and then keeps that, even while it's idle, until they change it.
+- A caller follows its band until its own samples or its group's give it a verdict, and then keeps
+  that, even while it's idle, until they change it.
 - A caller that its group has moved may be moved back by its own waiting samples, if enough of those
   are from its previous job.
 - A sample stays in its group's batch until that's spent. So it can move a caller that has since
   gone idle, or that left the group and came back.
 - Samples are judged at the end of a collection, all together, so a batch may exceed `min_samples`.
-- The bounds on the gap between samples are for all of a band's old-bound objects together. Among
-  its callers, the samples fall at random.
+- Among a band's callers, the samples fall at random.
 - A band's very first object that's bound for young memory is a sample, and so is its first that's
   bound for old.
 - A sample was bound for old memory if that was its caller's placement when it was made. So a band
@@ -47,6 +40,4 @@ Each band of a site's sizes learns by itself, so what's said here of a site hold
 - A band's greatest size is reported in full, even if young memory is too small for such an object.
 - An object placed in old memory is reported as saved or wasted once it has met a collection. It's
   wasted only if it was dead by then. Sizes include an 8-byte header and padding to 8 bytes.
-- Old memory is collected when it has doubled since the last time, is more than eight times the size
-  of young memory, and has more than 16 bytes for each of the most handles ever held at once. The
-  heap has no size limit, and keeps freed memory for its own reuse.
+- The heap has no size limit, and keeps freed memory for its own reuse.
