@@ -1,5 +1,6 @@
 #!/bin/sh
-# Runs the demo and the whole day. Their figures are those that the heap gave before it had bands.
+# Runs the demo and the whole day. Only a new rule for learning may change their figures, and
+# nothing may change the checksum.
 set -eu
 
 work=$(mktemp -d)
@@ -30,4 +31,16 @@ REPORT
 
 stet build bench/main.stet -o "$work/day"
 "$work/day" > "$work/output"
-grep -x 'The checksum is 477797746255204160\.' "$work/output"
+head -n 10 "$work/output" > "$work/report"
+diff - "$work/report" <<'REPORT'
+The checksum is 477797746255204160.
+
+young collections                   23,367
+full collections                        60
+bytes copied to old memory     241,594,144
+bytes placed straight there  8,745,718,160
+  copying saved              8,532,879,040
+  old space wasted             211,828,000
+bytes compacted              4,807,264,272
+old bytes in use               348,038,000
+REPORT

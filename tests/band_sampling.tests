@@ -1,5 +1,5 @@
 // How often the larger bands are sampled.
-import pretenure { Settings, Tally }
+import pretenure { Placement, Settings, Tally }
 import random
 
 import ./model { Few }
@@ -83,6 +83,45 @@ test "the deaths of samples that were bound for young memory don't make a band w
     expect shop.round(100, lives: true).count(is_old => is_old) > 80
   }
 
+  shop.finish()
+}
+
+test "a switch doesn't end a band's wariness" {
+  var shop = Shop.new(Settings {})
+  for (count, lives, placement) in [
+    (100, true, Placement.old),
+    (1, false, Placement.old),
+    (99, false, Placement.young),
+    (100, true, Placement.old),
+    (1, true, Placement.old),
+    (100, true, Placement.old),
+  ] {
+    expect not shop.round(count, lives).has(true)
+    expect shop.placement(shop.a, 8000) == placement
+    expect shop.heap.report().sites[0].larger_bands[0].placement == placement
+  }
+
+  expect shop.round(100, lives: true).count(is_old => is_old) > 80
+  shop.finish()
+}
+
+test "a young band can be wary for a caller that's old" {
+  var shop = Shop.new(Settings {})
+  shop.make(shop.b, 100, 8000, lives: false)
+  shop.heap.collect_young()
+  for _ in 0..2 {
+    shop.make(shop.a, 60, 8000, lives: true)
+    shop.make(shop.b, 60, 8000, lives: false)
+    shop.heap.collect_young()
+  }
+
+  expect shop.heap.report().sites[0].larger_bands[0].placement == :young
+  expect shop.placement(shop.a, 8000) == :old and shop.placement(shop.b, 8000) == :young
+
+  lives = each(false, true)
+  shop.round(1, lives)
+  placed_old = shop.round(50, lives: true).count(is_old => is_old)
+  expect if lives { placed_old > 40 } else { placed_old == 0 }
   shop.finish()
 }
 

@@ -126,6 +126,13 @@ test "bands are printed smallest first, and each mixed one is followed by its ca
     """
 }
 
+test "a band's greatest size is reported in full, though young memory is smaller" {
+  var shop = Shop.new(Settings { young_bytes: 1024 })
+  shop.make(shop.a, 1, 600, lives: true)
+  shop.heap.collect_young()
+  expect larger_bands(shop.finish()) == [(513, 4096, :young, 1, 1)]
+}
+
 test "a band isn't listed until one of its samples has been counted" {
   learns = each(true, false)
   var shop = Shop.new(Settings { ..eager, learns })

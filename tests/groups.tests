@@ -12,8 +12,8 @@ type Name = a | b | c | d | e
 // One site and five callers, where every object is a sample and four samples are enough.
 unique type Office { heap: Heap, site: Site, callers: List<Caller>, held: List<Handle> }
 
-fn Office.new() -> Office {
-  var heap = Heap.new(Settings { sample_interval: 1, min_samples: 4 })
+fn Office.new(min_samples: Size = 4) -> Office {
+  var heap = Heap.new(Settings { sample_interval: 1, min_samples })
   site = heap.add_site("site")
   callers = Name.all.map(name => heap.add_caller(name.name))
   Office { heap, site, callers, held: [] }
@@ -110,6 +110,17 @@ test "a caller's own samples go on waiting when its group moves it" {
   expect office.old_ones() == "c d"
   office.round(living: "aaaa")
   expect office.old_ones() == "site c d e"
+  _ = office.finish()
+}
+
+test "a caller's own waiting samples can move it back after its group has moved it" {
+  var office = Office.new(min_samples: 20)
+  office.round(living: "ab".repeat(20))
+  office.round(living: "a".repeat(18) + "bb")
+  office.round(dying: "a" + "b".repeat(19))
+  expect office.old_ones() == ""
+  office.round(dying: "a")
+  expect office.old_ones() == "a"
   _ = office.finish()
 }
 

@@ -1,5 +1,5 @@
 // Lasting objects in a band that has switched, and so has to keep sampling.
-import pretenure { Settings }
+import pretenure { Placement, Settings }
 import random
 
 import ./model { Few, Tuning }
@@ -55,6 +55,34 @@ test "a young caller's lasting objects are never samples, though its band is old
   expect shop.placement(shop.b, 40) == :young
   expect not shop.make(shop.b, 100, 40, lives: true, lasting: true).has(false)
   expect shop.finish().sites[0].placement == :old
+}
+
+test "when allocate collects first, the placement after that decides whether the mark counts" {
+  var shop = Shop.new(Settings { young_bytes: 64, sample_interval: 1, min_samples: 4 })
+  expect not shop.make(shop.a, 4, 8, lives: true).has(true)
+  expect not shop.make(shop.a, 4, 8, lives: false, lasting: true).has(true)
+  expect shop.make(shop.a, 1, 8, lives: true, lasting: true) == [true]
+
+  site = shop.heap.report().sites[0]
+  expect site.placement == :young and site.switches == 2
+  expect site.tally.samples == 8 and site.tally.survivors == 4
+  shop.finish()
+}
+
+test "an old caller's lasting survivors can hold it there while its unmarked objects die" {
+  (marked, placement, samples, survivors) =
+    each((6, Placement.old, 14, 10), (5, Placement.young, 13, 9))
+  var shop = Shop.new(Settings { sample_interval: 1, min_samples: 4 })
+  shop.make(shop.a, 4, 8, lives: true)
+  shop.heap.collect_young()
+  shop.make(shop.a, marked, 8, lives: true, lasting: true)
+  shop.make(shop.a, 4, 8, lives: false)
+  shop.heap.collect_young()
+
+  site = shop.heap.report().sites[0]
+  expect shop.placement(shop.a, 8) == placement and site.placement == placement
+  expect site.tally.samples == samples and site.tally.survivors == survivors
+  shop.finish()
 }
 
 test "lasting samples don't fall in step with callers that take turns" {
