@@ -8,6 +8,7 @@ part rules
 import ./band { Band, scale_for }
 import ./learning/evidence
 import ./learning/learner { Learner, following_is_safe, same_evidence_follows }
+import ./learning/reporting { site_reports }
 import ./learning/tally
 import ./memory/layout
 import ./memory/objects { Object, with_link }
@@ -264,7 +265,7 @@ pub fn Heap.report(self) -> Report {
   Report {
     totals: @space.current_totals(),
     old_bytes: @space.old_bytes(),
-    sites: @learner.report(),
+    sites: site_reports(@learner),
   }
 }
 

@@ -6,7 +6,6 @@ import ./policies { Policies }
 import ./policy { Policy, Route, judging_follows, one_more_is_added, one_more_is_counted }
 import ../band { Band }
 import ../origin { Caller, Fate, Origin, Site }
-import ../report { BandReport, CallerReport, SiteReport }
 import ../settings { Settings }
 
 pub type Learner {
@@ -16,8 +15,8 @@ pub type Learner {
   pub readonly shortcut_bytes: Int,
   rng: Rng,
   pub readonly policies: Policies = Policies.new(),
-  site_names: List<Text> = [],
-  caller_names: List<Text> = [],
+  pub readonly site_names: List<Text> = [],
+  pub readonly caller_names: List<Text> = [],
 }
   claim @settings.learns or every band: Band { @gap(band, :old) == 0 and @gap(band, :young) == 0 }
   claim not @settings.learns or @shortcut_bytes == @settings.small_bytes
@@ -310,54 +309,6 @@ pub spec fn Learner.follows_from(self, before: Learner) -> Bool {
     and every band: Band {
       @policies.of(band).follows_from(before.policies.of(band), @settings)
     }
-}
-
-pub fn Learner.report(self) -> List<SiteReport> {
-  var sites = List.filled_by(@site_names.size, site => {
-    @site_report(@site_names[site], @policies.small[site])
-  })
-
-  for band in @policies.larger.keys().sorted_by(each => each.scale) {
-    policy = @policies.larger[band]
-    if policy.evidence.total.samples > 0 {
-      sites[Int(band.site)].larger_bands.push(@band_report(band, policy))
-    }
-  }
-
-  sites
-}
-
-fn Learner.site_report(self, name: Str, policy: Policy) -> SiteReport {
-  SiteReport {
-    name,
-    small_bytes: @settings.small_bytes,
-    placement: policy.placement,
-    is_mixed: policy.is_mixed(),
-    switches: policy.switches,
-    tally: policy.evidence.total,
-    callers: @caller_reports(policy),
-    larger_bands: [],
-  }
-}
-
-fn Learner.band_report(self, band: Band, policy: Policy) -> BandReport {
-  BandReport {
-    least_size: band.least_size(@settings),
-    greatest_size: band.greatest_size(@settings),
-    placement: policy.placement,
-    is_mixed: policy.is_mixed(),
-    switches: policy.switches,
-    tally: policy.evidence.total,
-    callers: @caller_reports(policy),
-  }
-}
-
-fn Learner.caller_reports(self, policy: Policy) -> List<CallerReport> {
-  policy.callers.map((caller, own) => CallerReport {
-    name: @caller_names[Int(caller)],
-    placement: policy.placement_for(caller),
-    tally: own.total,
-  })
 }
 
 pub spec fn Learner.has_evidence_of(self, before: Learner) -> Bool {
