@@ -1,4 +1,6 @@
 // What the samples of a band, or of a caller or a group there, say about where its objects belong.
+part rules/evidence
+
 import ./tally { Tally }
 import ../origin { Fate }
 import ../settings { Settings }
@@ -26,28 +28,11 @@ pub fn Evidence.new() -> Evidence {
   Evidence {}
 }
 
-// Whether this has just one sample more, with that fate, and the same verdict.
-pub spec fn Evidence.is_one_more_than(self, before: Evidence, survived: Bool) -> Bool {
-  @total.samples == before.total.samples + 1
-    and @total.survivors == before.total.survivors + Int(survived)
-    and @recent.samples == before.recent.samples + 1
-    and @recent.survivors == before.recent.survivors + Int(survived)
-    and @verdict == before.verdict
-}
-
 pub fn Evidence.count(edit self, survived: Bool) {
   claim @is_one_more_than(old self, survived)
 
   @total.count(survived)
   @recent.count(survived)
-}
-
-// Whether there are enough recent samples, and they cross this placement's threshold.
-pub spec fn Evidence.calls_for(self, placement: Placement, settings: Settings) -> Bool {
-  @recent.samples >= settings.min_samples and match placement {
-    :old => 100 * @recent.survivors >= settings.old_percent * @recent.samples
-    :young => 100 * @recent.survivors < settings.young_percent * @recent.samples
-  }
 }
 
 pub fn Evidence.has_enough(self, settings: Settings) -> Bool {
@@ -106,92 +91,4 @@ pub fn Evidence.adopt(edit self, verdict: Placement) {
   claim @verdict == some(verdict) and @has_samples_of(old self)
 
   @verdict = verdict
-}
-
-pub spec fn Evidence.has_samples_of(self, before: Evidence) -> Bool {
-  @total == before.total and @recent == before.recent
-}
-
-// How many of its samples spoke for this placement, by living or by dying.
-pub spec fn Evidence.votes_for(self, placement: Placement) -> Int {
-  if placement == :old { @total.survivors } else { @total.samples - @total.survivors }
-}
-
-pub spec fn Evidence.keeps_votes_of(self, before: Evidence) -> Bool {
-  @votes_for(:old) >= before.votes_for(:old) and @votes_for(:young) >= before.votes_for(:young)
-}
-
-// Whether this is what `before` should become, given the samples that its total has gained. They
-// join those that were waiting, and if that makes enough, they're all judged together. If it
-// doesn't, a caller takes any verdict that its group has `offered`.
-pub spec fn Evidence.follows_from(
-  self,
-  before: Evidence,
-  settings: Settings,
-  offered: Placement?,
-) -> Bool {
-  (samples, survivors) = @batch_since(before)
-  if samples < settings.min_samples {
-    @recent.samples == samples
-      and @recent.survivors == survivors
-      and @verdict == (offered else before.verdict)
-  } else if @has_crossed(before, :old, settings) {
-    @recent.samples == 0 and @verdict == some(Placement.old)
-  } else if @has_crossed(before, :young, settings) {
-    @recent.samples == 0 and @verdict == some(Placement.young)
-  } else {
-    @recent.samples == 0 and @verdict == before.verdict
-  }
-}
-
-// Whether those samples are enough, and cross this placement's threshold.
-pub spec fn Evidence.has_crossed(
-  self,
-  before: Evidence,
-  placement: Placement,
-  settings: Settings,
-) -> Bool {
-  (samples, survivors) = @batch_since(before)
-  samples >= settings.min_samples and match placement {
-    :old => 100 * survivors >= settings.old_percent * samples
-    :young => 100 * survivors < settings.young_percent * samples
-  }
-}
-
-pub spec fn Evidence.samples_since(self, before: Evidence) -> Int {
-  @total.samples - before.total.samples
-}
-
-pub spec fn Evidence.has_filled_batch(self, before: Evidence, settings: Settings) -> Bool {
-  @batch_since(before).0 >= settings.min_samples
-}
-
-spec fn Evidence.batch_since(self, before: Evidence) -> (Int, Int) {
-  (
-    before.recent.samples + @total.samples - before.total.samples,
-    before.recent.survivors + @total.survivors - before.total.survivors,
-  )
-}
-
-// Whether this is `before` with some more samples, which are all waiting to be judged.
-pub spec fn Evidence.adds_to(self, before: Evidence) -> Bool {
-  @recent.samples - before.recent.samples == @total.samples - before.total.samples
-    and @recent.survivors - before.recent.survivors == @total.survivors - before.total.survivors
-    and @keeps_votes_of(before)
-    and @verdict == before.verdict
-}
-
-// Whether the total has gained just these samples.
-pub spec fn Evidence.has_gained(self, before: Evidence, fates: [Fate]) -> Bool {
-  @total.samples == before.total.samples + fates.size
-    and @total.survivors == before.total.survivors + fates.count(fate => fate.survived)
-}
-
-pub spec fn Evidence.is_judgment_of(self, before: Evidence, settings: Settings) -> Bool {
-  @total == before.total and @follows_from(before, settings, none)
-}
-
-// Whether this is `before` once it has been judged, or if it had no new samples, left alone.
-pub spec fn Evidence.has_judged(self, before: Evidence, fates: [Fate], settings: Settings) -> Bool {
-  if fates.is_empty() { identical(self, before) } else { @is_judgment_of(before, settings) }
 }

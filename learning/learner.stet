@@ -1,4 +1,6 @@
 // Keeps a policy for each band of each site, and hands it the fates of its samples.
+part rules/learner, proofs/learner
+
 import random { Rng }
 
 import ./evidence { Placement }
@@ -218,182 +220,4 @@ fn judge_origins(edit policies: Policies, fates: [Fate], settings: Settings) {
       )
     }
   }
-}
-
-spec fn has_added(policy: Policy, before: Policy, band: Band, fates: [Fate]) -> Bool {
-  policy.has_counted(before, band, fates)
-    and policy.adds_to(before)
-    and policy.has_countdowns_of(before)
-}
-
-proof fn one_more_fate(
-  first: Policy,
-  before: Policy,
-  after: Policy,
-  band: Band,
-  fates: [Fate],
-  fate: Fate,
-) {
-  require has_added(before, first, band, fates)
-  require if fate.origin.band == band {
-    after.is_one_more_than(before, fate.origin.caller, fate.survived)
-  } else {
-    identical(after, before)
-  }
-
-  claim has_added(after, first, band, fates + [fate])
-
-  if fate.origin.band == band {
-    one_more_is_added(first, before, after, fate)
-    one_more_is_counted(first, before, after, band, fates, fate)
-  }
-}
-
-proof fn shares_are_counts(before: Policies, after: Policies, fates: [Fate]) {
-  require every band: Band { after.of(band).has_counted(before.of(band), band, fates) }
-  claim every band: Band {
-    after.of(band).evidence.samples_since(before.of(band).evidence)
-      == fates.count(fate => fate.origin.band == band)
-  }
-
-  claim every origin: Origin {
-    after.of(origin.band)
-        .evidence_of(origin.caller)
-        .samples_since(before.of(origin.band).evidence_of(origin.caller))
-      == fates.count(fate => fate.origin == origin)
-  }
-}
-
-proof fn one_more_group_judgment(
-  first: Policy,
-  before: Policy,
-  after: Policy,
-  band: Band,
-  fates: [Fate],
-  fate: Fate,
-  settings: Settings,
-) {
-  require before.has_judged_groups(first, band, fates, settings)
-  require if fate.origin.band == band {
-    after.is_group_judgment_of(before, settings)
-  } else {
-    identical(after, before)
-  }
-
-  claim after.has_judged_groups(first, band, fates + [fate], settings)
-}
-
-proof fn one_more_judgment(
-  first: Policy,
-  before: Policy,
-  after: Policy,
-  band: Band,
-  fates: [Fate],
-  fate: Fate,
-  settings: Settings,
-) {
-  require before.has_judged(first, band, fates, settings)
-  require if fate.origin.band == band {
-    after.is_judgment_of(before, fate.origin.caller, settings)
-  } else {
-    identical(after, before)
-  }
-
-  claim after.has_judged(first, band, fates + [fate], settings)
-}
-
-// Whether each band's evidence follows from what it was, by the same settings.
-pub spec fn Learner.follows_from(self, before: Learner) -> Bool {
-  @settings == before.settings
-    and @policies.small.size >= before.policies.small.size
-    and every band: Band {
-      @policies.of(band).follows_from(before.policies.of(band), @settings)
-    }
-}
-
-pub spec fn Learner.has_evidence_of(self, before: Learner) -> Bool {
-  @settings == before.settings
-    and @policies.small.size == before.policies.small.size
-    and every band: Band { @policies.of(band).has_evidence_of(before.policies.of(band)) }
-}
-
-pub spec fn Learner.has_countdowns_of(self, before: Learner) -> Bool {
-  every band: Band {
-    @policies.of(band).has_countdowns_of(before.policies.of(band))
-  }
-}
-
-// Whether no band or caller has a verdict.
-pub spec fn Learner.is_blank(self) -> Bool {
-  every band: Band {
-    policy = @policies.of(band)
-    policy.evidence.verdict is none
-      and every caller: Caller { policy.evidence_of(caller).verdict is none }
-  }
-}
-
-// How many samples have been counted for a caller in a band.
-pub spec fn Learner.samples(self, origin: Origin) -> Int {
-  @policies.of(origin.band).evidence_of(origin.caller).total.samples
-}
-
-pub spec fn Learner.band_samples(self, band: Band) -> Int {
-  @policies.of(band).evidence.total.samples
-}
-
-// Whether nobody's placement has changed in any band, unless that band's samples, or the caller's
-// own or its group's there, call for it.
-pub spec fn Learner.switched_only_on_evidence(self, before: Learner) -> Bool {
-  every band: Band {
-    (policy, earlier) = (@policies.of(band), before.policies.of(band))
-    every caller: Caller {
-      placement = policy.placement_for(caller)
-      placement == earlier.placement_for(caller)
-        or policy.evidence.has_crossed(earlier.evidence, placement, @settings)
-        or policy.evidence_of(caller).has_crossed(earlier.evidence_of(caller), placement, @settings)
-        or policy.group_offer(earlier, caller, @settings) == some(placement)
-    }
-  }
-}
-
-// Whether each caller that had the verdict old in a band still has it, if all of its samples there
-// have survived.
-pub spec fn Learner.has_kept_loaders_old(self, before: Learner) -> Bool {
-  every band: Band {
-    every caller: Caller {
-      own = @policies.of(band).evidence_of(caller)
-      if before.policies.of(band).own_verdict(caller) == some(Placement.old)
-          and own.total.survivors == own.total.samples {
-        own.verdict == some(Placement.old)
-      }
-    }
-  }
-}
-
-pub proof fn following_is_safe(before: Learner, after: Learner) {
-  require after.follows_from(before)
-  claim after.has_kept_loaders_old(before) and after.switched_only_on_evidence(before)
-}
-
-pub proof fn same_evidence_follows(first: Learner, judged: Learner, after: Learner) {
-  require judged.follows_from(first), after.has_evidence_of(judged)
-  claim after.follows_from(first)
-}
-
-pub spec fn Learner.gap(self, band: Band, placement: Placement) -> Int {
-  @policies.of(band).gap(placement)
-}
-
-// Whether an object of this band has been counted down there, and in no other.
-pub spec fn Learner.has_counted_down(
-  self,
-  before: Learner,
-  band: Band,
-  placement: Placement,
-  size: Int,
-) -> Bool {
-  @policies.of(band).has_counted_down(before.policies.of(band), band, placement, size, @settings)
-    and every other: Band {
-      other == band or @policies.of(other).has_countdowns_of(before.policies.of(other))
-    }
 }

@@ -1,0 +1,61 @@
+// The lemmas that a policy's claims are proved by.
+part of policy
+
+pub proof fn one_more_is_added(first: Policy, before: Policy, after: Policy, fate: Fate) {
+  require before.adds_to(first), after.is_one_more_than(before, fate.origin.caller, fate.survived)
+  claim after.adds_to(first)
+}
+
+pub proof fn one_more_is_counted(
+  first: Policy,
+  before: Policy,
+  after: Policy,
+  band: Band,
+  fates: [Fate],
+  fate: Fate,
+) {
+  require before.has_counted(first, band, fates), fate.origin.band == band
+  require before.own_verdict(fate.origin.caller) == first.own_verdict(fate.origin.caller)
+  require after.is_one_more_than(before, fate.origin.caller, fate.survived)
+  claim after.has_counted(first, band, fates + [fate])
+
+  own = fates.filter(each => each.origin.band == band)
+  prove (fates + [fate]).filter(each => each.origin.band == band) == own + [fate]
+  one_more_is_pooled(first, before, after, :old, own, fate)
+  one_more_is_pooled(first, before, after, :young, own, fate)
+  one_more_is_pooled(first, before, after, none, own, fate)
+}
+
+proof fn one_more_is_pooled(
+  first: Policy,
+  before: Policy,
+  after: Policy,
+  verdict: Placement?,
+  fates: [Fate],
+  fate: Fate,
+) {
+  require before.has_pooled(first, verdict, fates)
+  require if first.own_verdict(fate.origin.caller) == verdict {
+    after.group(verdict).evidence.is_one_more_than(before.group(verdict).evidence, fate.survived)
+  } else {
+    identical(after.group(verdict), before.group(verdict))
+  }
+
+  claim after.has_pooled(first, verdict, fates + [fate])
+}
+
+pub proof fn judging_follows(
+  first: Policy,
+  counted: Policy,
+  pooled: Policy,
+  judged: Policy,
+  band: Band,
+  fates: [Fate],
+  settings: Settings,
+) {
+  require first.is_judged(settings), counted.adds_to(first), counted.has_counted(first, band, fates)
+  require pooled.has_judged_groups(counted, band, fates, settings)
+  require judged.has_judged(pooled, band, fates, settings)
+  claim judged.follows_from(first, settings) and judged.has_counted(first, band, fates)
+  claim judged.is_judged(settings)
+}
