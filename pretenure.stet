@@ -217,8 +217,8 @@ pub fn Heap.placement(self, site: Site, caller: Caller, shape: Shape? = none) ->
   claim if shape is some(given) and @space.is_large(given) {
     result == :old
   } else {
-    policy = @learner.policies.of(@band_of(site, shape))
-    result == (policy.own_verdict(caller) else policy.evidence.verdict else :young)
+    verdicts = @learner.verdicts(@band_of(site, shape))
+    result == (verdicts.own_verdict(caller) else verdicts.evidence.verdict else :young)
   }
 
   given = shape else return @learner.placement(Origin { band: Band.small(site), caller })

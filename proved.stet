@@ -16,7 +16,7 @@ pub fn old_run(
   calls: [Call],
 ) -> (Int, Int) {
   spec settings = (old heap).learner.settings
-  spec first = (old heap).learner.policies.of(watched)
+  spec first = (old heap).learner.sampler(watched)
 
   claim result.0 <= 2 * settings.sample_interval - 2
   claim watched.is_small() or result.1 <= settings.gap_bytes
@@ -25,7 +25,7 @@ pub fn old_run(
   for call in calls {
     invariant objects + heap.learner.gap(watched, :old) == first.gap(:old)
     invariant watched.is_small()
-      or bytes + heap.learner.policies.of(watched).watch.bytes_left == first.watch.bytes_left
+      or bytes + heap.learner.sampler(watched).old_bytes_left == first.old_bytes_left
 
     match call {
       :allocate(site, caller, shape, lasting) => {

@@ -104,7 +104,7 @@ spec fn Heap.has_counted_survivors(self, before: Heap) -> Bool {
   })
 
   every band: Band {
-    @learner.policies.of(band).has_counted(before.learner.policies.of(band), band, fates)
+    @learner.verdicts(band).has_counted(before.learner.verdicts(band), band, fates)
   }
 }
 
@@ -126,9 +126,9 @@ spec fn Heap.has_placed(
   origin = Origin { band: @band_of(site, shape), caller }
   placement = @learner.placement(origin)
   is_routed = @learner.settings.learns and not @space.is_large(shape)
-  (policy, earlier) = (@learner.policies.of(origin.band), before.learner.policies.of(origin.band))
+  (sampler, earlier) = (@learner.sampler(origin.band), before.learner.sampler(origin.band))
   is_sample =
-    is_routed and policy.is_due(earlier, origin.band, placement, shape.size(), @learner.settings)
+    is_routed and sampler.is_due(earlier, origin.band, placement, shape.size(), @learner.settings)
   @space.is_young(object) == (not @space.is_large(shape) and (is_sample or placement == :young))
     and (not is_sample or @space.tags.has(Tag { object, origin }))
     and @has_sampled(before, if is_sample { origin } else { none })

@@ -19,13 +19,20 @@ pub inline fn Countdown.skip(edit self) -> Bool {
   true
 }
 
+// Draws the gap that follows a sample.
+pub fn Countdown.restart(edit self, interval: Positive, edit rng: Rng) {
+  claim @left <= 2 * interval - 2
+
+  @left = rng.below(2 * interval - 1)
+}
+
 // Whether to sample the next object. On average, it's true once in each `interval` calls.
 pub fn Countdown.tick(edit self, interval: Positive, edit rng: Rng) -> Bool {
   claim result == (old @left == 0)
   claim if result { @left <= 2 * interval - 2 } else { @left == old @left - 1 }
 
   if @skip() { return false }
-  @left = rng.below(2 * interval - 1)
+  @restart(interval, edit rng)
   true
 }
 

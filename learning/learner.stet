@@ -5,7 +5,9 @@ import random { Rng }
 
 import ./evidence { Placement }
 import ./policies { Policies }
-import ./policy { Policy, Route, judging_follows, one_more_is_added, one_more_is_counted }
+import ./policy { Policy, Route }
+import ./sampler { Sampler }
+import ./verdicts { Verdicts, judging_follows, one_more_is_added, one_more_is_counted }
 import ../band { Band }
 import ../origin { Caller, Fate, Origin, Site }
 import ../settings { Settings }
@@ -23,8 +25,8 @@ pub type Learner {
   claim @settings.learns or every band: Band { @gap(band, :old) == 0 and @gap(band, :young) == 0 }
   claim not @settings.learns or @shortcut_bytes == @settings.small_bytes
   claim @site_names.size == @policies.small.size
-  claim every band: Band { @policies.of(band).is_judged(@settings) }
-  claim every band: Band { @policies.of(band).has_short_gaps(@settings) }
+  claim every band: Band { @verdicts(band).is_judged(@settings) }
+  claim every band: Band { @sampler(band).has_short_gaps(@settings) }
 
 pub fn Learner.new(settings: Settings) -> Learner {
   shortcut_bytes = if settings.learns { settings.small_bytes } else { Int.max_value() }
@@ -67,7 +69,7 @@ pub inline fn Learner.skip(edit self, site: Site, placement: Placement) -> Bool 
     identical(self, old self)
   }
 
-  @policies.open(Band.small(site)).skip(placement) or not @settings.learns
+  @policies.open(Band.small(site)).sampler.skip(placement) or not @settings.learns
 }
 
 pub fn Learner.route(edit self, origin: Origin, size: Size) -> Route {
@@ -103,8 +105,8 @@ pub fn Learner.learn(edit self, fates: [Fate]) {
   }
 
   claim every band: Band {
-    @policies.of(band).has_counted((old @policies).of(band), band, fates)
-      and @policies.of(band).has_countdowns_of((old @policies).of(band))
+    @verdicts(band).has_counted((old self).verdicts(band), band, fates)
+      and @sampler(band).has_countdowns_of((old self).sampler(band))
   }
 
   count_fates(edit @policies, fates)
@@ -113,15 +115,15 @@ pub fn Learner.learn(edit self, fates: [Fate]) {
   spec pooled = @policies
   judge_origins(edit @policies, fates, @settings)
   prove every band: Band {
-    @policies.of(band).follows_from((old @policies).of(band), @settings)
-      and @policies.of(band).has_counted((old @policies).of(band), band, fates)
-      and @policies.of(band).is_judged(@settings)
+    @verdicts(band).follows_from((old self).verdicts(band), @settings)
+      and @verdicts(band).has_counted((old self).verdicts(band), band, fates)
+      and @verdicts(band).is_judged(@settings)
   } by {
     judging_follows(
-      (old @policies).of(band),
-      counted.of(band),
-      pooled.of(band),
-      @policies.of(band),
+      (old self).verdicts(band),
+      counted.of(band).verdicts,
+      pooled.of(band).verdicts,
+      @verdicts(band),
       band,
       fates,
       @settings,
@@ -134,23 +136,32 @@ pub fn Learner.learn(edit self, fates: [Fate]) {
 fn count_fates(edit policies: Policies, fates: [Fate]) {
   claim policies.small.size == old policies.small.size
   claim every band: Band {
-    has_added(policies.of(band), (old policies).of(band), band, fates)
+    policies.of(band).sampler.has_countdowns_of((old policies).of(band).sampler)
   }
 
-  for done, Fate { origin, survived } in fates {
+  claim every band: Band {
+    has_added(policies.of(band).verdicts, (old policies).of(band).verdicts, band, fates)
+  }
+
+  for done, fate in fates {
     invariant every band: Band {
-      has_added(policies.of(band), (old policies).of(band), band, fates[..done])
+      has_added(policies.of(band).verdicts, (old policies).of(band).verdicts, band, fates[..done])
     }
 
     spec before = policies
-    policies.open(origin.band).count(origin.caller, survived)
+    policies.open(fate.origin.band).count(fate)
     prove every band: Band {
-      has_added(policies.of(band), (old policies).of(band), band, fates[..done + 1])
+      has_added(
+        policies.of(band).verdicts,
+        (old policies).of(band).verdicts,
+        band,
+        fates[..done + 1],
+      )
     } by {
       one_more_fate(
-        (old policies).of(band),
-        before.of(band),
-        policies.of(band),
+        (old policies).of(band).verdicts,
+        before.of(band).verdicts,
+        policies.of(band).verdicts,
         band,
         fates[..done],
         fates[done],
@@ -163,24 +174,30 @@ fn count_fates(edit policies: Policies, fates: [Fate]) {
 fn judge_groups(edit policies: Policies, fates: [Fate], settings: Settings) {
   claim policies.small.size == old policies.small.size
   claim every band: Band {
-    policies.of(band).has_judged_groups((old policies).of(band), band, fates, settings)
+    policies.of(band).sampler.has_countdowns_of((old policies).of(band).sampler)
+  }
+
+  claim every band: Band {
+    policies.of(band).verdicts
+      .has_judged_groups((old policies).of(band).verdicts, band, fates, settings)
   }
 
   for done, Fate { origin, .. } in fates {
     invariant every band: Band {
-      policies.of(band).has_judged_groups((old policies).of(band), band, fates[..done], settings)
+      policies.of(band).verdicts
+        .has_judged_groups((old policies).of(band).verdicts, band, fates[..done], settings)
     }
 
     spec before = policies
-    policies.open(origin.band).judge_groups(settings)
+    policies.open(origin.band).verdicts.judge_groups(settings)
     prove every band: Band {
-      policies.of(band)
-        .has_judged_groups((old policies).of(band), band, fates[..done + 1], settings)
+      policies.of(band).verdicts
+        .has_judged_groups((old policies).of(band).verdicts, band, fates[..done + 1], settings)
     } by {
       one_more_group_judgment(
-        (old policies).of(band),
-        before.of(band),
-        policies.of(band),
+        (old policies).of(band).verdicts,
+        before.of(band).verdicts,
+        policies.of(band).verdicts,
         band,
         fates[..done],
         fates[done],
@@ -195,24 +212,30 @@ fn judge_groups(edit policies: Policies, fates: [Fate], settings: Settings) {
 fn judge_origins(edit policies: Policies, fates: [Fate], settings: Settings) {
   claim policies.small.size == old policies.small.size
   claim every band: Band {
-    policies.of(band).has_judged((old policies).of(band), band, fates, settings)
+    policies.of(band).sampler.has_countdowns_of((old policies).of(band).sampler)
+  }
+
+  claim every band: Band {
+    policies.of(band).verdicts.has_judged((old policies).of(band).verdicts, band, fates, settings)
   }
 
   for done, Fate { origin, .. } in fates {
     // Just the bands and callers of the samples so far have been judged.
     invariant every band: Band {
-      policies.of(band).has_judged((old policies).of(band), band, fates[..done], settings)
+      policies.of(band).verdicts
+        .has_judged((old policies).of(band).verdicts, band, fates[..done], settings)
     }
 
     spec before = policies
-    policies.open(origin.band).judge(origin.caller, settings)
+    policies.open(origin.band).judge(origin, settings)
     prove every band: Band {
-      policies.of(band).has_judged((old policies).of(band), band, fates[..done + 1], settings)
+      policies.of(band).verdicts
+        .has_judged((old policies).of(band).verdicts, band, fates[..done + 1], settings)
     } by {
       one_more_judgment(
-        (old policies).of(band),
-        before.of(band),
-        policies.of(band),
+        (old policies).of(band).verdicts,
+        before.of(band).verdicts,
+        policies.of(band).verdicts,
         band,
         fates[..done],
         fates[done],

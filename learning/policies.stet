@@ -27,12 +27,12 @@ pub inline fn Policies.open(edit self, band: Band) -> edit Policy {
 }
 
 pub inline fn Policies.placement(self, origin: Origin) -> Placement {
-  claim result == @of(origin.band).placement_for(origin.caller)
+  claim result == @of(origin.band).verdicts.placement_for(origin.caller)
 
   if origin.band.is_small() {
-    return @small[Int(origin.band.site)].placement_for(origin.caller)
+    return @small[Int(origin.band.site)].verdicts.placement_for(origin.caller)
   }
 
   policy = @larger.get(origin.band) else return :young
-  policy.placement_for(origin.caller)
+  policy.verdicts.placement_for(origin.caller)
 }

@@ -2,9 +2,9 @@
 part of learner
 
 proof fn one_more_fate(
-  first: Policy,
-  before: Policy,
-  after: Policy,
+  first: Verdicts,
+  before: Verdicts,
+  after: Verdicts,
   band: Band,
   fates: [Fate],
   fate: Fate,
@@ -25,24 +25,27 @@ proof fn one_more_fate(
 }
 
 proof fn shares_are_counts(before: Policies, after: Policies, fates: [Fate]) {
-  require every band: Band { after.of(band).has_counted(before.of(band), band, fates) }
+  require every band: Band {
+    after.of(band).verdicts.has_counted(before.of(band).verdicts, band, fates)
+  }
+
   claim every band: Band {
-    after.of(band).evidence.samples_since(before.of(band).evidence)
+    after.of(band).verdicts.evidence.samples_since(before.of(band).verdicts.evidence)
       == fates.count(fate => fate.origin.band == band)
   }
 
   claim every origin: Origin {
-    after.of(origin.band)
+    after.of(origin.band).verdicts
         .evidence_of(origin.caller)
-        .samples_since(before.of(origin.band).evidence_of(origin.caller))
+        .samples_since(before.of(origin.band).verdicts.evidence_of(origin.caller))
       == fates.count(fate => fate.origin == origin)
   }
 }
 
 proof fn one_more_group_judgment(
-  first: Policy,
-  before: Policy,
-  after: Policy,
+  first: Verdicts,
+  before: Verdicts,
+  after: Verdicts,
   band: Band,
   fates: [Fate],
   fate: Fate,
@@ -59,9 +62,9 @@ proof fn one_more_group_judgment(
 }
 
 proof fn one_more_judgment(
-  first: Policy,
-  before: Policy,
-  after: Policy,
+  first: Verdicts,
+  before: Verdicts,
+  after: Verdicts,
   band: Band,
   fates: [Fate],
   fate: Fate,

@@ -1,10 +1,12 @@
 // The terms that the learner's claims are written in.
 part of learner
 
-spec fn has_added(policy: Policy, before: Policy, band: Band, fates: [Fate]) -> Bool {
-  policy.has_counted(before, band, fates)
-    and policy.adds_to(before)
-    and policy.has_countdowns_of(before)
+pub spec fn Learner.verdicts(self, band: Band) -> Verdicts { @policies.of(band).verdicts }
+
+pub spec fn Learner.sampler(self, band: Band) -> Sampler { @policies.of(band).sampler }
+
+spec fn has_added(verdicts: Verdicts, before: Verdicts, band: Band, fates: [Fate]) -> Bool {
+  verdicts.has_counted(before, band, fates) and verdicts.adds_to(before)
 }
 
 // Whether each band's evidence follows from what it was, by the same settings.
@@ -12,51 +14,48 @@ pub spec fn Learner.follows_from(self, before: Learner) -> Bool {
   @settings == before.settings
     and @policies.small.size >= before.policies.small.size
     and every band: Band {
-      @policies.of(band).follows_from(before.policies.of(band), @settings)
+      @verdicts(band).follows_from(before.verdicts(band), @settings)
     }
 }
 
 pub spec fn Learner.has_evidence_of(self, before: Learner) -> Bool {
   @settings == before.settings
     and @policies.small.size == before.policies.small.size
-    and every band: Band { @policies.of(band).has_evidence_of(before.policies.of(band)) }
+    and every band: Band { identical(@verdicts(band), before.verdicts(band)) }
 }
 
 pub spec fn Learner.has_countdowns_of(self, before: Learner) -> Bool {
-  every band: Band {
-    @policies.of(band).has_countdowns_of(before.policies.of(band))
-  }
+  every band: Band { @sampler(band).has_countdowns_of(before.sampler(band)) }
 }
 
 // Whether no band or caller has a verdict.
 pub spec fn Learner.is_blank(self) -> Bool {
   every band: Band {
-    policy = @policies.of(band)
-    policy.evidence.verdict is none
-      and every caller: Caller { policy.evidence_of(caller).verdict is none }
+    verdicts = @verdicts(band)
+    verdicts.evidence.verdict is none
+      and every caller: Caller { verdicts.evidence_of(caller).verdict is none }
   }
 }
 
 // How many samples have been counted for a caller in a band.
 pub spec fn Learner.samples(self, origin: Origin) -> Int {
-  @policies.of(origin.band).evidence_of(origin.caller).total.samples
+  @verdicts(origin.band).evidence_of(origin.caller).total.samples
 }
 
-pub spec fn Learner.band_samples(self, band: Band) -> Int {
-  @policies.of(band).evidence.total.samples
-}
+pub spec fn Learner.band_samples(self, band: Band) -> Int { @verdicts(band).evidence.total.samples }
 
 // Whether nobody's placement has changed in any band, unless that band's samples, or the caller's
 // own or its group's there, call for it.
 pub spec fn Learner.switched_only_on_evidence(self, before: Learner) -> Bool {
   every band: Band {
-    (policy, earlier) = (@policies.of(band), before.policies.of(band))
+    (verdicts, earlier) = (@verdicts(band), before.verdicts(band))
     every caller: Caller {
-      placement = policy.placement_for(caller)
+      placement = verdicts.placement_for(caller)
       placement == earlier.placement_for(caller)
-        or policy.evidence.has_crossed(earlier.evidence, placement, @settings)
-        or policy.evidence_of(caller).has_crossed(earlier.evidence_of(caller), placement, @settings)
-        or policy.group_offer(earlier, caller, @settings) == some(placement)
+        or verdicts.evidence.has_crossed(earlier.evidence, placement, @settings)
+        or verdicts.evidence_of(caller)
+          .has_crossed(earlier.evidence_of(caller), placement, @settings)
+        or verdicts.group_offer(earlier, caller, @settings) == some(placement)
     }
   }
 }
@@ -66,8 +65,8 @@ pub spec fn Learner.switched_only_on_evidence(self, before: Learner) -> Bool {
 pub spec fn Learner.has_kept_loaders_old(self, before: Learner) -> Bool {
   every band: Band {
     every caller: Caller {
-      own = @policies.of(band).evidence_of(caller)
-      if before.policies.of(band).own_verdict(caller) == some(Placement.old)
+      own = @verdicts(band).evidence_of(caller)
+      if before.verdicts(band).own_verdict(caller) == some(Placement.old)
           and own.total.survivors == own.total.samples {
         own.verdict == some(Placement.old)
       }
@@ -76,7 +75,7 @@ pub spec fn Learner.has_kept_loaders_old(self, before: Learner) -> Bool {
 }
 
 pub spec fn Learner.gap(self, band: Band, placement: Placement) -> Int {
-  @policies.of(band).gap(placement)
+  @sampler(band).gap(placement)
 }
 
 // Whether an object of this band has been counted down there, and in no other.
@@ -87,8 +86,8 @@ pub spec fn Learner.has_counted_down(
   placement: Placement,
   size: Int,
 ) -> Bool {
-  @policies.of(band).has_counted_down(before.policies.of(band), band, placement, size, @settings)
+  @sampler(band).has_counted_down(before.sampler(band), band, placement, size, @settings)
     and every other: Band {
-      other == band or @policies.of(other).has_countdowns_of(before.policies.of(other))
+      other == band or @sampler(other).has_countdowns_of(before.sampler(other))
     }
 }

@@ -1,15 +1,15 @@
-// The lemmas that a policy's claims are proved by.
-part of policy
+// The lemmas that claims about verdicts are proved by.
+part of verdicts
 
-pub proof fn one_more_is_added(first: Policy, before: Policy, after: Policy, fate: Fate) {
+pub proof fn one_more_is_added(first: Verdicts, before: Verdicts, after: Verdicts, fate: Fate) {
   require before.adds_to(first), after.is_one_more_than(before, fate.origin.caller, fate.survived)
   claim after.adds_to(first)
 }
 
 pub proof fn one_more_is_counted(
-  first: Policy,
-  before: Policy,
-  after: Policy,
+  first: Verdicts,
+  before: Verdicts,
+  after: Verdicts,
   band: Band,
   fates: [Fate],
   fate: Fate,
@@ -27,9 +27,9 @@ pub proof fn one_more_is_counted(
 }
 
 proof fn one_more_is_pooled(
-  first: Policy,
-  before: Policy,
-  after: Policy,
+  first: Verdicts,
+  before: Verdicts,
+  after: Verdicts,
   verdict: Placement?,
   fates: [Fate],
   fate: Fate,
@@ -45,10 +45,10 @@ proof fn one_more_is_pooled(
 }
 
 pub proof fn judging_follows(
-  first: Policy,
-  counted: Policy,
-  pooled: Policy,
-  judged: Policy,
+  first: Verdicts,
+  counted: Verdicts,
+  pooled: Verdicts,
+  judged: Verdicts,
   band: Band,
   fates: [Fate],
   settings: Settings,

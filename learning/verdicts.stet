@@ -1,0 +1,161 @@
+// Where the objects of one band of a site go. The band is judged on all of its samples, and each
+// caller on its own and its group's. A caller follows the band unless its own verdict is the
+// opposite, and then the band is mixed.
+part rules/verdicts, proofs/verdicts
+
+import ./caller_set { CallerSet }
+import ./evidence { Evidence, Placement }
+import ./group { Group }
+import ../band { Band }
+import ../origin { Caller, Fate }
+import ../settings { Settings }
+
+pub type Verdicts {
+  pub readonly evidence: Evidence = Evidence.new(),
+  pub readonly callers: Map<Caller, Evidence> = Map(),
+  pub readonly old_group: Group = Group.new(:old),
+  pub readonly young_group: Group = Group.new(:young),
+  pub readonly undecided_group: Group = Group.new(none),
+  // The band's verdict, or young if it has none.
+  pub readonly placement: Placement = :young,
+  // The callers whose verdict is the opposite, and those whose verdict is the same. The two change
+  // places when the band switches, so that needn't visit every caller.
+  separated: CallerSet = CallerSet.new(),
+  agreeing: CallerSet = CallerSet.new(),
+  pub readonly switches: Int = 0,
+}
+  claim @placement == (@evidence.verdict else :young)
+  claim every caller: Caller {
+    @separated.contains(caller) == (@own_verdict(caller) == some(@placement.opposite()))
+      and @agreeing.contains(caller) == (@own_verdict(caller) == some(@placement))
+  }
+  claim @old_group.verdict == some(Placement.old)
+    and @young_group.verdict == some(Placement.young)
+    and @undecided_group.verdict is none
+  claim every caller: Caller {
+    if @old_group.has_vote(caller, :young) { @evidence_of(caller).votes_for(:young) > 0 }
+  }
+
+pub fn Verdicts.new() -> Verdicts {
+  claim every caller: Caller { result.placement_for(caller) == :young }
+
+  Verdicts {}
+}
+
+pub inline fn Verdicts.placement_for(self, caller: Caller) -> Placement {
+  claim result == (@own_verdict(caller) else @placement)
+
+  if @separated.has(caller) { @placement.opposite() } else { @placement }
+}
+
+pub fn Verdicts.is_mixed(self) -> Bool { @callers.any((caller, _) => @separated.has(caller)) }
+
+// Counts one sample, for the band, for its caller and for that caller's group.
+pub fn Verdicts.count(edit self, caller: Caller, survived: Bool) {
+  claim @is_one_more_than(old self, caller, survived)
+  claim every other: Caller { @placement_for(other) == (old self).placement_for(other) }
+
+  @evidence.count(survived)
+  edit own = @callers.get_or_insert(caller, Evidence.new())
+  own.count(survived)
+  match own.verdict {
+    some(:old) => @old_group.count(caller, survived)
+    some(:young) => @young_group.count(caller, survived)
+    none => @undecided_group.count(caller, survived)
+  }
+}
+
+// Judges the groups. This comes before `judge`, while the callers have the verdicts that they had
+// as the collection began, and their own samples are still waiting.
+pub fn Verdicts.judge_groups(edit self, settings: Settings) {
+  claim @is_group_judgment_of(old self, settings)
+
+  if not (@old_group.evidence.has_enough(settings)
+      or @young_group.evidence.has_enough(settings)
+      or @undecided_group.evidence.has_enough(settings)) {
+    return
+  }
+
+  // All are chosen before anyone moves, so that one group can't send back whom another has sent.
+  apart = @next_placement(settings).opposite()
+  to_young = @movable(@old_group.judge(:young, settings), :old, settings)
+  to_old = @movable(@young_group.judge(:old, settings), :young, settings)
+  to_separate = @movable(@undecided_group.judge(apart, settings), none, settings)
+  @move(to_young, :young)
+  @move(to_old, :old)
+  @move(to_separate, apart)
+}
+
+// The placement that the band will have once it's judged.
+fn Verdicts.next_placement(self, settings: Settings) -> Placement {
+  @evidence.called_for(settings) else @placement
+}
+
+// Those of these callers that are still in that group, and aren't about to go by their own samples.
+fn Verdicts.movable(
+  self,
+  voters: Set<Caller>,
+  group: Placement?,
+  settings: Settings,
+) -> List<Caller> {
+  claim every caller: Caller {
+    result.has(caller)
+      == (voters.has(caller)
+        and @own_verdict(caller) == group
+        and @evidence_of(caller).recent.samples < settings.min_samples)
+  }
+
+  voters.keys().filter(caller => {
+    own = @callers[caller]
+    own.verdict == group and not own.has_enough(settings)
+  })
+}
+
+fn Verdicts.move(edit self, callers: [Caller], verdict: Placement) {
+  claim @has_moved(old self, callers, verdict)
+
+  for done, caller in callers {
+    invariant @has_moved(old self, callers[..done], verdict)
+
+    @callers[caller].adopt(verdict)
+    @separated.set(caller, verdict != @placement)
+    @agreeing.set(caller, verdict == @placement)
+  }
+}
+
+// Judges the band, and this one of its callers.
+pub fn Verdicts.judge(edit self, caller: Caller, settings: Settings) {
+  require @callers.has(caller)
+
+  // Nobody's objects switch unless the band's samples, or their caller's own, call for it.
+  claim every other: Caller {
+    @placement_for(other) == (old self).placement_for(other)
+      or (old @evidence).calls_for(@placement_for(other), settings)
+      or (old self).evidence_of(other).calls_for(@placement_for(other), settings)
+  }
+
+  // The caller gets what its own samples call for, whatever the band's other callers do.
+  claim every placement: Placement {
+    if (old self).evidence_of(caller).calls_for(placement, settings) {
+      @placement_for(caller) == placement
+    }
+  }
+
+  claim every placement: Placement {
+    if (old @evidence).calls_for(placement, settings) { @placement == placement }
+  }
+
+  claim @is_judgment_of(old self, caller, settings)
+
+  @evidence.judge(settings)
+  if @evidence.verdict == some(@placement.opposite()) {
+    @placement = @placement.opposite()
+    @switches += 1
+    swap(edit @separated, edit @agreeing)
+  }
+
+  edit own = @callers[caller]
+  own.judge(settings)
+  @separated.set(caller, own.verdict == some(@placement.opposite()))
+  @agreeing.set(caller, own.verdict == some(@placement))
+}
