@@ -40,7 +40,7 @@ pub fn Evidence.has_enough(self, settings: Settings) -> Bool {
 }
 
 // The placement that `judge` would give now, if any.
-pub fn Evidence.called_for(self, settings: Settings) -> Placement? {
+fn Evidence.called_for(self, settings: Settings) -> Placement? {
   claim every placement: Placement {
     (result == some(placement)) == @calls_for(placement, settings)
   }

@@ -25,7 +25,7 @@ pub type Learner {
   claim @settings.learns or every band: Band { @gap(band, :old) == 0 and @gap(band, :young) == 0 }
   claim not @settings.learns or @shortcut_bytes == @settings.small_bytes
   claim @site_names.size == @policies.small.size
-  claim every band: Band { @verdicts(band).is_judged(@settings) }
+  claim has_nothing_to_judge(@policies, @settings)
   claim every band: Band { @sampler(band).has_short_gaps(@settings) }
 
 pub fn Learner.new(settings: Settings) -> Learner {
@@ -69,7 +69,7 @@ pub inline fn Learner.skip(edit self, site: Site, placement: Placement) -> Bool 
     identical(self, old self)
   }
 
-  @policies.open(Band.small(site)).sampler.skip(placement) or not @settings.learns
+  @policies.open(Band.small(site)).skip(placement) or not @settings.learns
 }
 
 pub fn Learner.route(edit self, origin: Origin, size: Size) -> Route {
@@ -109,138 +109,50 @@ pub fn Learner.learn(edit self, fates: [Fate]) {
       and @sampler(band).has_countdowns_of((old self).sampler(band))
   }
 
-  count_fates(edit @policies, fates)
+  bands = count_fates(edit @policies, fates, @settings)
   spec counted = @policies
-  judge_groups(edit @policies, fates, @settings)
-  spec pooled = @policies
-  judge_origins(edit @policies, fates, @settings)
-  prove every band: Band {
-    @verdicts(band).follows_from((old self).verdicts(band), @settings)
-      and @verdicts(band).has_counted((old self).verdicts(band), band, fates)
-      and @verdicts(band).is_judged(@settings)
-  } by {
-    judging_follows(
-      (old self).verdicts(band),
-      counted.of(band).verdicts,
-      pooled.of(band).verdicts,
-      @verdicts(band),
-      band,
-      fates,
-      @settings,
-    )
-  }
-
+  judge_bands(edit @policies, bands, @settings)
+  proof learning_follows(old @policies, counted, @policies, fates, bands, @settings)
   proof shares_are_counts(old @policies, @policies, fates)
 }
 
-fn count_fates(edit policies: Policies, fates: [Fate]) {
+// Returns each band that had a sample, once, so that idle ones cost a collection nothing. This and
+// `judge_bands` aren't methods, since the learner's claims don't hold between them.
+fn count_fates(edit policies: Policies, fates: [Fate], settings: Settings) -> List<Band> {
   claim policies.small.size == old policies.small.size
-  claim every band: Band {
-    policies.of(band).sampler.has_countdowns_of((old policies).of(band).sampler)
-  }
+  claim has_counted_fates(policies, old policies, fates, result, settings)
 
-  claim every band: Band {
-    has_added(policies.of(band).verdicts, (old policies).of(band).verdicts, band, fates)
-  }
-
+  var bands = List<Band>()
   for done, fate in fates {
-    invariant every band: Band {
-      has_added(policies.of(band).verdicts, (old policies).of(band).verdicts, band, fates[..done])
-    }
+    invariant has_counted_fates(policies, old policies, fates[..done], bands, settings)
 
     spec before = policies
-    policies.open(fate.origin.band).count(fate)
-    prove every band: Band {
-      has_added(
-        policies.of(band).verdicts,
-        (old policies).of(band).verdicts,
-        band,
-        fates[..done + 1],
-      )
-    } by {
-      one_more_fate(
-        (old policies).of(band).verdicts,
-        before.of(band).verdicts,
-        policies.of(band).verdicts,
-        band,
-        fates[..done],
-        fates[done],
-      )
-    }
+    spec listed = bands
+    edit policy = policies.open(fate.origin.band)
+    if not policy.has_new_samples { bands.push(fate.origin.band) }
+    policy.count(fate, settings)
+    proof one_more_fate(
+      old policies,
+      before,
+      policies,
+      fates[..done],
+      fate,
+      listed,
+      bands,
+      settings,
+    )
   }
+
+  bands
 }
 
-// Only a band that has had a sample can have a group with enough waiting.
-fn judge_groups(edit policies: Policies, fates: [Fate], settings: Settings) {
+fn judge_bands(edit policies: Policies, bands: [Band], settings: Settings) {
   claim policies.small.size == old policies.small.size
-  claim every band: Band {
-    policies.of(band).sampler.has_countdowns_of((old policies).of(band).sampler)
-  }
+  claim has_judged_bands(policies, old policies, bands, settings)
 
-  claim every band: Band {
-    policies.of(band).verdicts
-      .has_judged_groups((old policies).of(band).verdicts, band, fates, settings)
-  }
+  for done, band in bands {
+    invariant has_judged_bands(policies, old policies, bands[..done], settings)
 
-  for done, Fate { origin, .. } in fates {
-    invariant every band: Band {
-      policies.of(band).verdicts
-        .has_judged_groups((old policies).of(band).verdicts, band, fates[..done], settings)
-    }
-
-    spec before = policies
-    policies.open(origin.band).verdicts.judge_groups(settings)
-    prove every band: Band {
-      policies.of(band).verdicts
-        .has_judged_groups((old policies).of(band).verdicts, band, fates[..done + 1], settings)
-    } by {
-      one_more_group_judgment(
-        (old policies).of(band).verdicts,
-        before.of(band).verdicts,
-        policies.of(band).verdicts,
-        band,
-        fates[..done],
-        fates[done],
-        settings,
-      )
-    }
-  }
-}
-
-// Judges each sample's band and caller, so that idle ones cost a collection nothing. Judging one
-// again changes nothing, since too few of its samples are then waiting.
-fn judge_origins(edit policies: Policies, fates: [Fate], settings: Settings) {
-  claim policies.small.size == old policies.small.size
-  claim every band: Band {
-    policies.of(band).sampler.has_countdowns_of((old policies).of(band).sampler)
-  }
-
-  claim every band: Band {
-    policies.of(band).verdicts.has_judged((old policies).of(band).verdicts, band, fates, settings)
-  }
-
-  for done, Fate { origin, .. } in fates {
-    // Just the bands and callers of the samples so far have been judged.
-    invariant every band: Band {
-      policies.of(band).verdicts
-        .has_judged((old policies).of(band).verdicts, band, fates[..done], settings)
-    }
-
-    spec before = policies
-    policies.open(origin.band).judge(origin, settings)
-    prove every band: Band {
-      policies.of(band).verdicts
-        .has_judged((old policies).of(band).verdicts, band, fates[..done + 1], settings)
-    } by {
-      one_more_judgment(
-        (old policies).of(band).verdicts,
-        before.of(band).verdicts,
-        policies.of(band).verdicts,
-        band,
-        fates[..done],
-        fates[done],
-        settings,
-      )
-    }
+    policies.open(band).judge(band, settings)
   }
 }

@@ -1,18 +1,30 @@
 // One band of a site. Its verdicts say where its objects are bound, and its sampler chooses those
 // that the verdicts are reached on. Neither knows of the other, and they only meet here.
+part rules/policy
+
 import random { Rng }
 
+import ./evidence { Placement }
 import ./sampler { Sampler }
 import ./verdicts { Verdicts }
+import ../band { Band }
 import ../origin { Fate, Origin }
 import ../settings { Settings }
+import ./evidence
 
 // A sample goes to young memory, with a tag.
 pub type Route = young | sample | old
 
-pub data Policy { verdicts: Verdicts, sampler: Sampler }
+pub type Policy {
+  pub readonly verdicts: Verdicts = Verdicts.new(),
+  pub readonly sampler: Sampler = Sampler.new(),
+  // Whether a sample has been counted since the band was last judged.
+  pub readonly has_new_samples: Bool = false,
+}
 
-pub fn Policy.new() -> Policy { Policy { verdicts: Verdicts.new(), sampler: Sampler.new() } }
+pub fn Policy.new() -> Policy { Policy {} }
+
+pub inline fn Policy.skip(edit self, placement: Placement) -> Bool { @sampler.skip(placement) }
 
 pub fn Policy.route(
   edit self,
@@ -41,12 +53,12 @@ pub fn Policy.route(
   if placement == :old { :old } else { :young }
 }
 
-pub fn Policy.count(edit self, fate: Fate) {
-  claim @verdicts.is_one_more_than(old @verdicts, fate.origin.caller, fate.survived)
-  claim @sampler.has_countdowns_of(old @sampler)
+pub fn Policy.count(edit self, fate: Fate, settings: Settings) {
+  claim @is_one_more_than(old self, fate, settings)
 
   Origin { band, caller } = fate.origin
-  @verdicts.count(caller, fate.survived)
+  @has_new_samples = true
+  @verdicts.count(caller, fate.survived, settings)
 
   // Placements only change as a collection ends, so this is where the sample was bound.
   if not band.is_small() and @verdicts.placement_for(caller) == :old {
@@ -54,10 +66,10 @@ pub fn Policy.count(edit self, fate: Fate) {
   }
 }
 
-pub fn Policy.judge(edit self, origin: Origin, settings: Settings) {
-  claim @verdicts.is_judgment_of(old @verdicts, origin.caller, settings)
-  claim @sampler.has_countdowns_of(old @sampler)
+pub fn Policy.judge(edit self, band: Band, settings: Settings) {
+  claim @is_judgment_of(old self, settings)
 
-  @verdicts.judge(origin.caller, settings)
-  if not origin.band.is_small() { @sampler.judge_wariness(settings) }
+  @has_new_samples = false
+  @verdicts.judge(settings)
+  if not band.is_small() { @sampler.judge_wariness(settings) }
 }

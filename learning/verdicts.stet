@@ -23,6 +23,8 @@ pub type Verdicts {
   separated: CallerSet = CallerSet.new(),
   agreeing: CallerSet = CallerSet.new(),
   pub readonly switches: Int = 0,
+  // The callers that have filled a batch of their own, so that judging needn't visit the others.
+  ready: List<Caller> = [],
 }
   claim @placement == (@evidence.verdict else :young)
   claim every caller: Caller {
@@ -51,13 +53,15 @@ pub inline fn Verdicts.placement_for(self, caller: Caller) -> Placement {
 pub fn Verdicts.is_mixed(self) -> Bool { @callers.any((caller, _) => @separated.has(caller)) }
 
 // Counts one sample, for the band, for its caller and for that caller's group.
-pub fn Verdicts.count(edit self, caller: Caller, survived: Bool) {
+pub fn Verdicts.count(edit self, caller: Caller, survived: Bool, settings: Settings) {
   claim @is_one_more_than(old self, caller, survived)
   claim every other: Caller { @placement_for(other) == (old self).placement_for(other) }
+  claim if (old self).lists_ready_callers(settings) { @lists_ready_callers(settings) }
 
   @evidence.count(survived)
   edit own = @callers.get_or_insert(caller, Evidence.new())
   own.count(survived)
+  if own.recent.samples == settings.min_samples { @ready.push(caller) }
   match own.verdict {
     some(:old) => @old_group.count(caller, survived)
     some(:young) => @young_group.count(caller, survived)
@@ -65,10 +69,54 @@ pub fn Verdicts.count(edit self, caller: Caller, survived: Bool) {
   }
 }
 
-// Judges the groups. This comes before `judge`, while the callers have the verdicts that they had
-// as the collection began, and their own samples are still waiting.
-pub fn Verdicts.judge_groups(edit self, settings: Settings) {
-  claim @is_group_judgment_of(old self, settings)
+// Judges every batch that's full, once a collection's samples have all been counted.
+pub fn Verdicts.judge(edit self, settings: Settings) {
+  spec before = old self
+
+  claim if before.lists_ready_callers(settings) {
+    @is_judgment_of(before, settings) and @switched_only_on_evidence(before, settings)
+  }
+
+  // A caller gets what its own samples call for, whatever the band's other callers do.
+  claim every caller: Caller {
+    every placement: Placement {
+      if before.lists_ready_callers(settings)
+          and before.evidence_of(caller).calls_for(placement, settings) {
+        @placement_for(caller) == placement
+      }
+    }
+  }
+
+  claim every placement: Placement {
+    if before.evidence.calls_for(placement, settings) { @placement == placement }
+  }
+
+  // The order matters. The groups need the band's new placement, and the callers' old verdicts.
+  @judge_band(settings)
+  @judge_groups(settings)
+  @judge_callers(settings)
+}
+
+fn Verdicts.judge_band(edit self, settings: Settings) {
+  claim @evidence.is_judgment_of(old @evidence, settings)
+
+  @evidence.judge(settings)
+  if @evidence.verdict == some(@placement.opposite()) {
+    @placement = @placement.opposite()
+    @switches += 1
+    swap(edit @separated, edit @agreeing)
+  }
+}
+
+fn Verdicts.judge_groups(edit self, settings: Settings) {
+  claim every verdict: Placement? {
+    @group(verdict).is_judgment_of((old self).group(verdict), settings)
+  }
+
+  claim every caller: Caller {
+    @evidence_of(caller).has_samples_of((old self).evidence_of(caller))
+      and @own_verdict(caller) == (old self).verdict_by_group(caller, settings)
+  }
 
   if not (@old_group.evidence.has_enough(settings)
       or @young_group.evidence.has_enough(settings)
@@ -77,18 +125,13 @@ pub fn Verdicts.judge_groups(edit self, settings: Settings) {
   }
 
   // All are chosen before anyone moves, so that one group can't send back whom another has sent.
-  apart = @next_placement(settings).opposite()
+  apart = @placement.opposite()
   to_young = @movable(@old_group.judge(:young, settings), :old, settings)
   to_old = @movable(@young_group.judge(:old, settings), :young, settings)
   to_separate = @movable(@undecided_group.judge(apart, settings), none, settings)
   @move(to_young, :young)
   @move(to_old, :old)
   @move(to_separate, apart)
-}
-
-// The placement that the band will have once it's judged.
-fn Verdicts.next_placement(self, settings: Settings) -> Placement {
-  @evidence.called_for(settings) else @placement
 }
 
 // Those of these callers that are still in that group, and aren't about to go by their own samples.
@@ -123,39 +166,22 @@ fn Verdicts.move(edit self, callers: [Caller], verdict: Placement) {
   }
 }
 
-// Judges the band, and this one of its callers.
-pub fn Verdicts.judge(edit self, caller: Caller, settings: Settings) {
-  require @callers.has(caller)
+fn Verdicts.judge_callers(edit self, settings: Settings) {
+  spec before = old self
 
-  // Nobody's objects switch unless the band's samples, or their caller's own, call for it.
-  claim every other: Caller {
-    @placement_for(other) == (old self).placement_for(other)
-      or (old @evidence).calls_for(@placement_for(other), settings)
-      or (old self).evidence_of(other).calls_for(@placement_for(other), settings)
-  }
-
-  // The caller gets what its own samples call for, whatever the band's other callers do.
-  claim every placement: Placement {
-    if (old self).evidence_of(caller).calls_for(placement, settings) {
-      @placement_for(caller) == placement
+  claim if before.lists_ready_callers(settings) {
+    every caller: Caller {
+      @evidence_of(caller).is_judgment_of(before.evidence_of(caller), settings)
     }
   }
 
-  claim every placement: Placement {
-    if (old @evidence).calls_for(placement, settings) { @placement == placement }
+  while @ready.pop() is some(caller) {
+    invariant if before.lists_ready_callers(settings) { @lists_ready_callers(settings) }
+    invariant @changes_callers_only_by_judging(before, settings)
+
+    edit own = @callers[caller]
+    own.judge(settings)
+    @separated.set(caller, own.verdict == some(@placement.opposite()))
+    @agreeing.set(caller, own.verdict == some(@placement))
   }
-
-  claim @is_judgment_of(old self, caller, settings)
-
-  @evidence.judge(settings)
-  if @evidence.verdict == some(@placement.opposite()) {
-    @placement = @placement.opposite()
-    @switches += 1
-    swap(edit @separated, edit @agreeing)
-  }
-
-  edit own = @callers[caller]
-  own.judge(settings)
-  @separated.set(caller, own.verdict == some(@placement.opposite()))
-  @agreeing.set(caller, own.verdict == some(@placement))
 }

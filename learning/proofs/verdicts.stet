@@ -47,15 +47,13 @@ proof fn one_more_is_pooled(
 pub proof fn judging_follows(
   first: Verdicts,
   counted: Verdicts,
-  pooled: Verdicts,
   judged: Verdicts,
   band: Band,
   fates: [Fate],
   settings: Settings,
 ) {
-  require first.is_judged(settings), counted.adds_to(first), counted.has_counted(first, band, fates)
-  require pooled.has_judged_groups(counted, band, fates, settings)
-  require judged.has_judged(pooled, band, fates, settings)
+  require counted.adds_to(first), counted.has_counted(first, band, fates)
+  require judged.is_judgment_of(counted, settings)
   claim judged.follows_from(first, settings) and judged.has_counted(first, band, fates)
-  claim judged.is_judged(settings)
+  claim judged.has_no_full_batch(settings)
 }

@@ -100,8 +100,3 @@ pub spec fn Evidence.has_gained(self, before: Evidence, fates: [Fate]) -> Bool {
 pub spec fn Evidence.is_judgment_of(self, before: Evidence, settings: Settings) -> Bool {
   @total == before.total and @follows_from(before, settings, none)
 }
-
-// Whether this is `before` once it has been judged, or if it had no new samples, left alone.
-pub spec fn Evidence.has_judged(self, before: Evidence, fates: [Fate], settings: Settings) -> Bool {
-  if fates.is_empty() { identical(self, before) } else { @is_judgment_of(before, settings) }
-}

@@ -5,10 +5,6 @@ pub spec fn Learner.verdicts(self, band: Band) -> Verdicts { @policies.of(band).
 
 pub spec fn Learner.sampler(self, band: Band) -> Sampler { @policies.of(band).sampler }
 
-spec fn has_added(verdicts: Verdicts, before: Verdicts, band: Band, fates: [Fate]) -> Bool {
-  verdicts.has_counted(before, band, fates) and verdicts.adds_to(before)
-}
-
 // Whether each band's evidence follows from what it was, by the same settings.
 pub spec fn Learner.follows_from(self, before: Learner) -> Bool {
   @settings == before.settings
@@ -44,19 +40,9 @@ pub spec fn Learner.samples(self, origin: Origin) -> Int {
 
 pub spec fn Learner.band_samples(self, band: Band) -> Int { @verdicts(band).evidence.total.samples }
 
-// Whether nobody's placement has changed in any band, unless that band's samples, or the caller's
-// own or its group's there, call for it.
 pub spec fn Learner.switched_only_on_evidence(self, before: Learner) -> Bool {
   every band: Band {
-    (verdicts, earlier) = (@verdicts(band), before.verdicts(band))
-    every caller: Caller {
-      placement = verdicts.placement_for(caller)
-      placement == earlier.placement_for(caller)
-        or verdicts.evidence.has_crossed(earlier.evidence, placement, @settings)
-        or verdicts.evidence_of(caller)
-          .has_crossed(earlier.evidence_of(caller), placement, @settings)
-        or verdicts.group_offer(earlier, caller, @settings) == some(placement)
-    }
+    @verdicts(band).switched_only_on_evidence(before.verdicts(band), @settings)
   }
 }
 

@@ -99,7 +99,7 @@ spec fn Verdicts.group_adds_to(self, before: Verdicts, verdict: Placement?) -> B
 }
 
 // Whether too few samples are waiting for the band, or any caller or group, to be judged.
-pub spec fn Verdicts.is_judged(self, settings: Settings) -> Bool {
+pub spec fn Verdicts.has_no_full_batch(self, settings: Settings) -> Bool {
   @evidence.recent.samples < settings.min_samples
     and @old_group.evidence.recent.samples < settings.min_samples
     and @young_group.evidence.recent.samples < settings.min_samples
@@ -116,42 +116,12 @@ spec fn Verdicts.has_moved(self, before: Verdicts, callers: [Caller], verdict: P
   }
 }
 
-// Whether the groups have been judged, and no more has changed than the verdicts that they move.
-pub spec fn Verdicts.is_group_judgment_of(self, before: Verdicts, settings: Settings) -> Bool {
-  identical(@evidence, before.evidence)
-    and @old_group.is_judgment_of(before.old_group, settings)
-    and @young_group.is_judgment_of(before.young_group, settings)
-    and @undecided_group.is_judgment_of(before.undecided_group, settings)
-    and every caller: Caller {
-      @evidence_of(caller).has_samples_of(before.evidence_of(caller))
-        and @own_verdict(caller) == before.verdict_by_group(caller, settings)
-    }
-}
-
 spec fn Verdicts.verdict_by_group(self, caller: Caller, settings: Settings) -> Placement? {
   verdict = @own_verdict(caller)
-  change = (verdict else @next_placement(settings)).opposite()
+  change = (verdict else @placement).opposite()
   is_moved = @group(verdict).calls_to_move(caller, change, settings)
     and @evidence_of(caller).recent.samples < settings.min_samples
   if is_moved { change } else { verdict }
-}
-
-// Whether the groups have been judged if the band has a share of these, and otherwise nothing has.
-pub spec fn Verdicts.has_judged_groups(
-  self,
-  before: Verdicts,
-  band: Band,
-  fates: [Fate],
-  settings: Settings,
-) -> Bool {
-  own = fates.filter(fate => fate.origin.band == band)
-  if own.is_empty() { identical(self, before) } else { @is_group_judgment_of(before, settings) }
-}
-
-spec fn Verdicts.has_groups_of(self, before: Verdicts) -> Bool {
-  identical(@old_group, before.old_group)
-    and identical(@young_group, before.young_group)
-    and identical(@undecided_group, before.undecided_group)
 }
 
 // Whether the band, this caller and its group have just one sample more, and no other has changed.
@@ -198,38 +168,43 @@ spec fn Verdicts.has_pooled(self, before: Verdicts, verdict: Placement?, fates: 
   @group(verdict).evidence.has_gained(before.group(verdict).evidence, share)
 }
 
-// Whether the band and this caller have been judged, and no other caller has changed.
-pub spec fn Verdicts.is_judgment_of(
-  self,
-  before: Verdicts,
-  caller: Caller,
-  settings: Settings,
-) -> Bool {
-  @evidence.is_judgment_of(before.evidence, settings)
-    and @evidence_of(caller).is_judgment_of(before.evidence_of(caller), settings)
-    and (every other: Caller {
-      other == caller or identical(@evidence_of(other), before.evidence_of(other))
+// Whether this is `before` once its full batches have been judged. It has no new samples.
+pub spec fn Verdicts.is_judgment_of(self, before: Verdicts, settings: Settings) -> Bool {
+  @follows_from(before, settings)
+    and @evidence.total == before.evidence.total
+    and (every verdict: Placement? {
+      @group(verdict).evidence.total == before.group(verdict).evidence.total
     })
-    and @has_groups_of(before)
+    and every caller: Caller {
+      @evidence_of(caller).total == before.evidence_of(caller).total
+    }
 }
 
-// Whether the band, and each caller there, has been judged if it has a share of these, and is
-// otherwise unchanged.
-pub spec fn Verdicts.has_judged(
+pub spec fn Verdicts.lists_ready_callers(self, settings: Settings) -> Bool {
+  every caller: Caller {
+    @evidence_of(caller).recent.samples < settings.min_samples or @ready.has(caller)
+  }
+}
+
+spec fn Verdicts.changes_callers_only_by_judging(
   self,
   before: Verdicts,
-  band: Band,
-  fates: [Fate],
   settings: Settings,
 ) -> Bool {
-  own = fates.filter(fate => fate.origin.band == band)
-  @evidence.has_judged(before.evidence, own, settings)
-    and @has_groups_of(before)
-    and every caller: Caller {
-      @evidence_of(caller).has_judged(
-        before.evidence_of(caller),
-        own.filter(fate => fate.origin.caller == caller),
-        settings,
-      )
-    }
+  every caller: Caller {
+    (own, earlier) = (@evidence_of(caller), before.evidence_of(caller))
+    identical(own, earlier) or own.is_judgment_of(earlier, settings)
+  }
+}
+
+// Whether nobody's placement has changed, unless the band's samples, or the caller's own or its
+// group's, call for it.
+pub spec fn Verdicts.switched_only_on_evidence(self, before: Verdicts, settings: Settings) -> Bool {
+  every caller: Caller {
+    placement = @placement_for(caller)
+    placement == before.placement_for(caller)
+      or @evidence.has_crossed(before.evidence, placement, settings)
+      or @evidence_of(caller).has_crossed(before.evidence_of(caller), placement, settings)
+      or @group_offer(before, caller, settings) == some(placement)
+  }
 }
