@@ -218,7 +218,7 @@ pub fn Heap.placement(self, site: Site, caller: Caller, shape: Shape? = none) ->
     result == :old
   } else {
     verdicts = @learner.verdicts(@band_of(site, shape))
-    result == (verdicts.own_verdict(caller) else verdicts.evidence.verdict else :young)
+    result == (verdicts.own_verdict(caller) else verdicts.overall.verdict else :young)
   }
 
   given = shape else return @learner.placement(Origin { band: Band.small(site), caller })

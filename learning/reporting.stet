@@ -11,7 +11,7 @@ pub fn site_reports(learner: Learner) -> List<SiteReport> {
 
   for band in learner.policies.larger.keys().sorted_by(each => each.scale) {
     verdicts = learner.policies.larger[band].verdicts
-    if verdicts.evidence.total.samples > 0 {
+    if verdicts.overall.evidence.total.samples > 0 {
       sites[Int(band.site)].larger_bands.push(band_report(learner, band, verdicts))
     }
   }
@@ -26,7 +26,7 @@ fn site_report(learner: Learner, name: Str, verdicts: Verdicts) -> SiteReport {
     placement: verdicts.placement,
     is_mixed: verdicts.is_mixed(),
     switches: verdicts.switches,
-    tally: verdicts.evidence.total,
+    tally: verdicts.overall.evidence.total,
     callers: caller_reports(learner, verdicts),
     larger_bands: [],
   }
@@ -39,7 +39,7 @@ fn band_report(learner: Learner, band: Band, verdicts: Verdicts) -> BandReport {
     placement: verdicts.placement,
     is_mixed: verdicts.is_mixed(),
     switches: verdicts.switches,
-    tally: verdicts.evidence.total,
+    tally: verdicts.overall.evidence.total,
     callers: caller_reports(learner, verdicts),
   }
 }
@@ -48,6 +48,6 @@ fn caller_reports(learner: Learner, verdicts: Verdicts) -> List<CallerReport> {
   verdicts.callers.map((caller, own) => CallerReport {
     name: learner.caller_names[Int(caller)],
     placement: verdicts.placement_for(caller),
-    tally: own.total,
+    tally: own.evidence.total,
   })
 }

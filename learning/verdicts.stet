@@ -6,13 +6,15 @@ part rules/verdicts, proofs/verdicts
 import ./caller_set { CallerSet }
 import ./evidence { Evidence, Placement }
 import ./group { Group }
+import ./standing { Standing }
 import ../band { Band }
 import ../origin { Caller, Fate }
 import ../settings { Settings }
 
 pub type Verdicts {
-  pub readonly evidence: Evidence = Evidence.new(),
-  pub readonly callers: Map<Caller, Evidence> = Map(),
+  // That of the band as a whole.
+  pub readonly overall: Standing = Standing.new(),
+  pub readonly callers: Map<Caller, Standing> = Map(),
   pub readonly old_group: Group = Group.new(:old),
   pub readonly young_group: Group = Group.new(:young),
   pub readonly undecided_group: Group = Group.new(none),
@@ -26,7 +28,7 @@ pub type Verdicts {
   // The callers that have filled a batch of their own, so that judging needn't visit the others.
   ready: List<Caller> = [],
 }
-  claim @placement == (@evidence.verdict else :young)
+  claim @placement == (@overall.verdict else :young)
   claim every caller: Caller {
     @separated.contains(caller) == (@own_verdict(caller) == some(@placement.opposite()))
       and @agreeing.contains(caller) == (@own_verdict(caller) == some(@placement))
@@ -58,10 +60,10 @@ pub fn Verdicts.count(edit self, caller: Caller, survived: Bool, settings: Setti
   claim every other: Caller { @placement_for(other) == (old self).placement_for(other) }
   claim if (old self).lists_ready_callers(settings) { @lists_ready_callers(settings) }
 
-  @evidence.count(survived)
-  edit own = @callers.get_or_insert(caller, Evidence.new())
+  @overall.count(survived)
+  edit own = @callers.get_or_insert(caller, Standing.new())
   own.count(survived)
-  if own.recent.samples == settings.min_samples { @ready.push(caller) }
+  if own.evidence.recent.samples == settings.min_samples { @ready.push(caller) }
   match own.verdict {
     some(:old) => @old_group.count(caller, survived)
     some(:young) => @young_group.count(caller, survived)
@@ -88,7 +90,7 @@ pub fn Verdicts.judge(edit self, settings: Settings) {
   }
 
   claim every placement: Placement {
-    if before.evidence.calls_for(placement, settings) { @placement == placement }
+    if before.overall.evidence.calls_for(placement, settings) { @placement == placement }
   }
 
   // The order matters. The groups need the band's new placement, and the callers' old verdicts.
@@ -98,10 +100,10 @@ pub fn Verdicts.judge(edit self, settings: Settings) {
 }
 
 fn Verdicts.judge_band(edit self, settings: Settings) {
-  claim @evidence.is_judgment_of(old @evidence, settings)
+  claim @overall.is_judgment_of(old @overall, settings)
 
-  @evidence.judge(settings)
-  if @evidence.verdict == some(@placement.opposite()) {
+  @overall.judge(settings)
+  if @overall.verdict == some(@placement.opposite()) {
     @placement = @placement.opposite()
     @switches += 1
     swap(edit @separated, edit @agreeing)
@@ -114,7 +116,7 @@ fn Verdicts.judge_groups(edit self, settings: Settings) {
   }
 
   claim every caller: Caller {
-    @evidence_of(caller).has_samples_of((old self).evidence_of(caller))
+    identical(@evidence_of(caller), (old self).evidence_of(caller))
       and @own_verdict(caller) == (old self).verdict_by_group(caller, settings)
   }
 
@@ -150,7 +152,7 @@ fn Verdicts.movable(
 
   voters.keys().filter(caller => {
     own = @callers[caller]
-    own.verdict == group and not own.has_enough(settings)
+    own.verdict == group and not own.evidence.has_enough(settings)
   })
 }
 
@@ -171,7 +173,7 @@ fn Verdicts.judge_callers(edit self, settings: Settings) {
 
   claim if before.lists_ready_callers(settings) {
     every caller: Caller {
-      @evidence_of(caller).is_judgment_of(before.evidence_of(caller), settings)
+      @standing_of(caller).is_judgment_of(before.standing_of(caller), settings)
     }
   }
 

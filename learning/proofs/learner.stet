@@ -175,7 +175,8 @@ proof fn shares_are_counts(before: Policies, after: Policies, fates: [Fate]) {
   }
 
   claim every band: Band {
-    after.of(band).verdicts.evidence.samples_since(before.of(band).verdicts.evidence)
+    after.of(band).verdicts.overall.evidence
+        .samples_since(before.of(band).verdicts.overall.evidence)
       == fates.count(fate => fate.origin.band == band)
   }
 

@@ -1,13 +1,12 @@
 // The terms that claims about evidence are written in.
 part of evidence
 
-// Whether this has just one sample more, with that fate, and the same verdict.
+// Whether this has just one sample more, with that fate.
 pub spec fn Evidence.is_one_more_than(self, before: Evidence, survived: Bool) -> Bool {
   @total.samples == before.total.samples + 1
     and @total.survivors == before.total.survivors + Int(survived)
     and @recent.samples == before.recent.samples + 1
     and @recent.survivors == before.recent.survivors + Int(survived)
-    and @verdict == before.verdict
 }
 
 // Whether there are enough recent samples, and they cross this placement's threshold.
@@ -16,10 +15,6 @@ pub spec fn Evidence.calls_for(self, placement: Placement, settings: Settings) -
     :old => 100 * @recent.survivors >= settings.old_percent * @recent.samples
     :young => 100 * @recent.survivors < settings.young_percent * @recent.samples
   }
-}
-
-pub spec fn Evidence.has_samples_of(self, before: Evidence) -> Bool {
-  @total == before.total and @recent == before.recent
 }
 
 // How many of its samples spoke for this placement, by living or by dying.
@@ -32,25 +27,13 @@ pub spec fn Evidence.keeps_votes_of(self, before: Evidence) -> Bool {
 }
 
 // Whether this is what `before` should become, given the samples that its total has gained. They
-// join those that were waiting, and if that makes enough, they're all judged together. If it
-// doesn't, a caller takes any verdict that its group has `offered`.
-pub spec fn Evidence.follows_from(
-  self,
-  before: Evidence,
-  settings: Settings,
-  offered: Placement?,
-) -> Bool {
+// join those that were waiting, and if that makes enough, they're all spent together.
+pub spec fn Evidence.follows_from(self, before: Evidence, settings: Settings) -> Bool {
   (samples, survivors) = @batch_since(before)
   if samples < settings.min_samples {
-    @recent.samples == samples
-      and @recent.survivors == survivors
-      and @verdict == (offered else before.verdict)
-  } else if @has_crossed(before, :old, settings) {
-    @recent.samples == 0 and @verdict == some(Placement.old)
-  } else if @has_crossed(before, :young, settings) {
-    @recent.samples == 0 and @verdict == some(Placement.young)
+    @recent.samples == samples and @recent.survivors == survivors
   } else {
-    @recent.samples == 0 and @verdict == before.verdict
+    @recent.samples == 0
   }
 }
 
@@ -88,7 +71,6 @@ pub spec fn Evidence.adds_to(self, before: Evidence) -> Bool {
   @recent.samples - before.recent.samples == @total.samples - before.total.samples
     and @recent.survivors - before.recent.survivors == @total.survivors - before.total.survivors
     and @keeps_votes_of(before)
-    and @verdict == before.verdict
 }
 
 // Whether the total has gained just these samples.
@@ -98,5 +80,5 @@ pub spec fn Evidence.has_gained(self, before: Evidence, fates: [Fate]) -> Bool {
 }
 
 pub spec fn Evidence.is_judgment_of(self, before: Evidence, settings: Settings) -> Bool {
-  @total == before.total and @follows_from(before, settings, none)
+  @total == before.total and @follows_from(before, settings)
 }

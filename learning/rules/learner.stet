@@ -28,8 +28,8 @@ pub spec fn Learner.has_countdowns_of(self, before: Learner) -> Bool {
 pub spec fn Learner.is_blank(self) -> Bool {
   every band: Band {
     verdicts = @verdicts(band)
-    verdicts.evidence.verdict is none
-      and every caller: Caller { verdicts.evidence_of(caller).verdict is none }
+    verdicts.overall.verdict is none
+      and every caller: Caller { verdicts.standing_of(caller).verdict is none }
   }
 }
 
@@ -38,7 +38,9 @@ pub spec fn Learner.samples(self, origin: Origin) -> Int {
   @verdicts(origin.band).evidence_of(origin.caller).total.samples
 }
 
-pub spec fn Learner.band_samples(self, band: Band) -> Int { @verdicts(band).evidence.total.samples }
+pub spec fn Learner.band_samples(self, band: Band) -> Int {
+  @verdicts(band).overall.evidence.total.samples
+}
 
 pub spec fn Learner.switched_only_on_evidence(self, before: Learner) -> Bool {
   every band: Band {
@@ -51,9 +53,9 @@ pub spec fn Learner.switched_only_on_evidence(self, before: Learner) -> Bool {
 pub spec fn Learner.has_kept_loaders_old(self, before: Learner) -> Bool {
   every band: Band {
     every caller: Caller {
-      own = @verdicts(band).evidence_of(caller)
+      own = @verdicts(band).standing_of(caller)
       if before.verdicts(band).own_verdict(caller) == some(Placement.old)
-          and own.total.survivors == own.total.samples {
+          and own.evidence.total.survivors == own.evidence.total.samples {
         own.verdict == some(Placement.old)
       }
     }

@@ -2,12 +2,14 @@
 part of verdicts
 
 pub spec fn Verdicts.own_verdict(self, caller: Caller) -> Placement? {
-  if @callers.get(caller) is some(evidence) { evidence.verdict } else { none }
+  if @callers.get(caller) is some(own) { own.verdict } else { none }
 }
 
-pub spec fn Verdicts.evidence_of(self, caller: Caller) -> Evidence {
-  @callers.get(caller) else Evidence.new()
+pub spec fn Verdicts.standing_of(self, caller: Caller) -> Standing {
+  @callers.get(caller) else Standing.new()
 }
+
+pub spec fn Verdicts.evidence_of(self, caller: Caller) -> Evidence { @standing_of(caller).evidence }
 
 pub spec fn Verdicts.group(self, verdict: Placement?) -> Group {
   match verdict {
@@ -49,13 +51,13 @@ pub spec fn Verdicts.group_offer(
 
 // Whether the evidence of the band, and of each caller and group, follows from what it was.
 pub spec fn Verdicts.follows_from(self, before: Verdicts, settings: Settings) -> Bool {
-  @evidence.follows_from(before.evidence, settings, none)
+  @overall.follows_from(before.overall, settings, none)
     and @group_follows_from(before, :old, settings)
     and @group_follows_from(before, :young, settings)
     and @group_follows_from(before, none, settings)
     and every caller: Caller {
-      (own, earlier) = (@evidence_of(caller), before.evidence_of(caller))
-      own.keeps_votes_of(earlier)
+      (own, earlier) = (@standing_of(caller), before.standing_of(caller))
+      own.evidence.keeps_votes_of(earlier.evidence)
         and own.follows_from(earlier, settings, @group_offer(before, caller, settings))
     }
 }
@@ -68,8 +70,8 @@ spec fn Verdicts.group_follows_from(
   settings: Settings,
 ) -> Bool {
   (pooled, earlier) = (@group(verdict).evidence, before.group(verdict).evidence)
-  pooled.follows_from(earlier, settings, none)
-    and pooled.samples_since(earlier) <= @evidence.samples_since(before.evidence)
+  pooled.follows_from(earlier, settings)
+    and pooled.samples_since(earlier) <= @overall.evidence.samples_since(before.overall.evidence)
     and every caller: Caller {
       every change: Placement {
         @group(verdict).has_vote(caller, change)
@@ -80,17 +82,17 @@ spec fn Verdicts.group_follows_from(
 }
 
 pub spec fn Verdicts.adds_to(self, before: Verdicts) -> Bool {
-  @evidence.adds_to(before.evidence)
+  @overall.adds_to(before.overall)
     and @group_adds_to(before, :old)
     and @group_adds_to(before, :young)
     and @group_adds_to(before, none)
-    and every caller: Caller { @evidence_of(caller).adds_to(before.evidence_of(caller)) }
+    and every caller: Caller { @standing_of(caller).adds_to(before.standing_of(caller)) }
 }
 
 spec fn Verdicts.group_adds_to(self, before: Verdicts, verdict: Placement?) -> Bool {
   (pooled, earlier) = (@group(verdict).evidence, before.group(verdict).evidence)
   pooled.adds_to(earlier)
-    and pooled.samples_since(earlier) <= @evidence.samples_since(before.evidence)
+    and pooled.samples_since(earlier) <= @overall.evidence.samples_since(before.overall.evidence)
     and every caller: Caller {
       every change: Placement {
         @group(verdict).has_vote(caller, change) == @has_voted(before, caller, verdict, change)
@@ -100,7 +102,7 @@ spec fn Verdicts.group_adds_to(self, before: Verdicts, verdict: Placement?) -> B
 
 // Whether too few samples are waiting for the band, or any caller or group, to be judged.
 pub spec fn Verdicts.has_no_full_batch(self, settings: Settings) -> Bool {
-  @evidence.recent.samples < settings.min_samples
+  @overall.evidence.recent.samples < settings.min_samples
     and @old_group.evidence.recent.samples < settings.min_samples
     and @young_group.evidence.recent.samples < settings.min_samples
     and @undecided_group.evidence.recent.samples < settings.min_samples
@@ -110,7 +112,7 @@ pub spec fn Verdicts.has_no_full_batch(self, settings: Settings) -> Bool {
 // Whether these callers have that verdict, and every other caller has the one that it had.
 spec fn Verdicts.has_moved(self, before: Verdicts, callers: [Caller], verdict: Placement) -> Bool {
   every caller: Caller {
-    @evidence_of(caller).has_samples_of(before.evidence_of(caller))
+    identical(@evidence_of(caller), before.evidence_of(caller))
       and @own_verdict(caller)
         == if callers.has(caller) { some(verdict) } else { before.own_verdict(caller) }
   }
@@ -131,9 +133,9 @@ pub spec fn Verdicts.is_one_more_than(
   caller: Caller,
   survived: Bool,
 ) -> Bool {
-  @evidence.is_one_more_than(before.evidence, survived)
+  @overall.is_one_more_than(before.overall, survived)
     and @callers.has(caller)
-    and @evidence_of(caller).is_one_more_than(before.evidence_of(caller), survived)
+    and @standing_of(caller).is_one_more_than(before.standing_of(caller), survived)
     and (every other: Caller {
       other == caller or identical(@callers.get(other), before.callers.get(other))
     })
@@ -150,7 +152,7 @@ pub spec fn Verdicts.is_one_more_than(
 // of these.
 pub spec fn Verdicts.has_counted(self, before: Verdicts, band: Band, fates: [Fate]) -> Bool {
   own = fates.filter(fate => fate.origin.band == band)
-  @evidence.has_gained(before.evidence, own)
+  @overall.evidence.has_gained(before.overall.evidence, own)
     and @has_pooled(before, :old, own)
     and @has_pooled(before, :young, own)
     and @has_pooled(before, none, own)
@@ -171,7 +173,7 @@ spec fn Verdicts.has_pooled(self, before: Verdicts, verdict: Placement?, fates: 
 // Whether this is `before` once its full batches have been judged. It has no new samples.
 pub spec fn Verdicts.is_judgment_of(self, before: Verdicts, settings: Settings) -> Bool {
   @follows_from(before, settings)
-    and @evidence.total == before.evidence.total
+    and @overall.evidence.total == before.overall.evidence.total
     and (every verdict: Placement? {
       @group(verdict).evidence.total == before.group(verdict).evidence.total
     })
@@ -192,7 +194,7 @@ spec fn Verdicts.changes_callers_only_by_judging(
   settings: Settings,
 ) -> Bool {
   every caller: Caller {
-    (own, earlier) = (@evidence_of(caller), before.evidence_of(caller))
+    (own, earlier) = (@standing_of(caller), before.standing_of(caller))
     identical(own, earlier) or own.is_judgment_of(earlier, settings)
   }
 }
@@ -203,7 +205,7 @@ pub spec fn Verdicts.switched_only_on_evidence(self, before: Verdicts, settings:
   every caller: Caller {
     placement = @placement_for(caller)
     placement == before.placement_for(caller)
-      or @evidence.has_crossed(before.evidence, placement, settings)
+      or @overall.evidence.has_crossed(before.overall.evidence, placement, settings)
       or @evidence_of(caller).has_crossed(before.evidence_of(caller), placement, settings)
       or @group_offer(before, caller, settings) == some(placement)
   }
