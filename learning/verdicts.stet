@@ -5,7 +5,7 @@ part rules/verdicts, proofs/verdicts
 
 import ./caller_set { CallerSet }
 import ./evidence { Evidence, Placement }
-import ./group { Group }
+import ./groups { Group, Groups, Offer }
 import ./standing { Standing }
 import ../band { Band }
 import ../origin { Caller, Fate }
@@ -15,9 +15,7 @@ pub type Verdicts {
   // That of the band as a whole.
   pub readonly overall: Standing = Standing.new(),
   pub readonly callers: Map<Caller, Standing> = Map(),
-  pub readonly old_group: Group = Group.new(:old),
-  pub readonly young_group: Group = Group.new(:young),
-  pub readonly undecided_group: Group = Group.new(none),
+  groups: Groups = Groups.new(),
   // The band's verdict, or young if it has none.
   pub readonly placement: Placement = :young,
   // The callers whose verdict is the opposite, and those whose verdict is the same. The two change
@@ -33,11 +31,8 @@ pub type Verdicts {
     @separated.contains(caller) == (@own_verdict(caller) == some(@placement.opposite()))
       and @agreeing.contains(caller) == (@own_verdict(caller) == some(@placement))
   }
-  claim @old_group.verdict == some(Placement.old)
-    and @young_group.verdict == some(Placement.young)
-    and @undecided_group.verdict is none
   claim every caller: Caller {
-    if @old_group.has_vote(caller, :young) { @evidence_of(caller).votes_for(:young) > 0 }
+    if @group(:old).has_vote(caller, :young) { @evidence_of(caller).votes_for(:young) > 0 }
   }
 
 pub fn Verdicts.new() -> Verdicts {
@@ -64,11 +59,7 @@ pub fn Verdicts.count(edit self, caller: Caller, survived: Bool, settings: Setti
   edit own = @callers.get_or_insert(caller, Standing.new())
   own.count(survived)
   if own.evidence.recent.samples == settings.min_samples { @ready.push(caller) }
-  match own.verdict {
-    some(:old) => @old_group.count(caller, survived)
-    some(:young) => @young_group.count(caller, survived)
-    none => @undecided_group.count(caller, survived)
-  }
+  @groups.count(caller, own.verdict, survived)
 }
 
 // Judges every batch that's full, once a collection's samples have all been counted.
@@ -120,51 +111,35 @@ fn Verdicts.judge_groups(edit self, settings: Settings) {
       and @own_verdict(caller) == (old self).verdict_by_group(caller, settings)
   }
 
-  if not (@old_group.evidence.has_enough(settings)
-      or @young_group.evidence.has_enough(settings)
-      or @undecided_group.evidence.has_enough(settings)) {
-    return
-  }
-
   // All are chosen before anyone moves, so that one group can't send back whom another has sent.
-  apart = @placement.opposite()
-  to_young = @movable(@old_group.judge(:young, settings), :old, settings)
-  to_old = @movable(@young_group.judge(:old, settings), :young, settings)
-  to_separate = @movable(@undecided_group.judge(apart, settings), none, settings)
-  @move(to_young, :young)
-  @move(to_old, :old)
-  @move(to_separate, apart)
+  offers = @groups.judge(@placement, settings)
+  @move(@accepted(offers, settings))
 }
 
-// Those of these callers that are still in that group, and aren't about to go by their own samples.
-fn Verdicts.movable(
-  self,
-  voters: Set<Caller>,
-  group: Placement?,
-  settings: Settings,
-) -> List<Caller> {
-  claim every caller: Caller {
-    result.has(caller)
-      == (voters.has(caller)
-        and @own_verdict(caller) == group
-        and @evidence_of(caller).recent.samples < settings.min_samples)
+// The offers to callers that are still in that group, and aren't about to go by their own samples.
+fn Verdicts.accepted(self, offers: [Offer], settings: Settings) -> List<Offer> {
+  claim every offer: Offer {
+    result.has(offer)
+      == (offers.has(offer)
+        and @own_verdict(offer.caller) == offer.from
+        and @evidence_of(offer.caller).recent.samples < settings.min_samples)
   }
 
-  voters.keys().filter(caller => {
-    own = @callers[caller]
-    own.verdict == group and not own.evidence.has_enough(settings)
+  offers.filter(offer => {
+    own = @callers[offer.caller]
+    own.verdict == offer.from and not own.evidence.has_enough(settings)
   })
 }
 
-fn Verdicts.move(edit self, callers: [Caller], verdict: Placement) {
-  claim @has_moved(old self, callers, verdict)
+fn Verdicts.move(edit self, offers: [Offer]) {
+  claim @has_moved(old self, offers)
 
-  for done, caller in callers {
-    invariant @has_moved(old self, callers[..done], verdict)
+  for done, Offer { caller, to, .. } in offers {
+    invariant @has_moved(old self, offers[..done])
 
-    @callers[caller].adopt(verdict)
-    @separated.set(caller, verdict != @placement)
-    @agreeing.set(caller, verdict == @placement)
+    @callers[caller].adopt(to)
+    @separated.set(caller, to != @placement)
+    @agreeing.set(caller, to == @placement)
   }
 }
 

@@ -21,9 +21,9 @@ pub proof fn one_more_is_counted(
 
   own = fates.filter(each => each.origin.band == band)
   prove (fates + [fate]).filter(each => each.origin.band == band) == own + [fate]
-  one_more_is_pooled(first, before, after, :old, own, fate)
-  one_more_is_pooled(first, before, after, :young, own, fate)
-  one_more_is_pooled(first, before, after, none, own, fate)
+  prove every verdict: Placement? { after.has_pooled(first, verdict, own + [fate]) } by {
+    one_more_is_pooled(first, before, after, verdict, own, fate)
+  }
 }
 
 proof fn one_more_is_pooled(

@@ -11,13 +11,7 @@ pub spec fn Verdicts.standing_of(self, caller: Caller) -> Standing {
 
 pub spec fn Verdicts.evidence_of(self, caller: Caller) -> Evidence { @standing_of(caller).evidence }
 
-pub spec fn Verdicts.group(self, verdict: Placement?) -> Group {
-  match verdict {
-    some(:old) => @old_group
-    some(:young) => @young_group
-    none => @undecided_group
-  }
-}
+spec fn Verdicts.group(self, verdict: Placement?) -> Group { @groups.of(verdict) }
 
 // Whether a sample of this caller's voted for a change from a group's verdict, and was either
 // waiting in that group's batch or has joined it since.
@@ -52,9 +46,7 @@ pub spec fn Verdicts.group_offer(
 // Whether the evidence of the band, and of each caller and group, follows from what it was.
 pub spec fn Verdicts.follows_from(self, before: Verdicts, settings: Settings) -> Bool {
   @overall.follows_from(before.overall, settings, none)
-    and @group_follows_from(before, :old, settings)
-    and @group_follows_from(before, :young, settings)
-    and @group_follows_from(before, none, settings)
+    and (every verdict: Placement? { @group_follows_from(before, verdict, settings) })
     and every caller: Caller {
       (own, earlier) = (@standing_of(caller), before.standing_of(caller))
       own.evidence.keeps_votes_of(earlier.evidence)
@@ -83,9 +75,7 @@ spec fn Verdicts.group_follows_from(
 
 pub spec fn Verdicts.adds_to(self, before: Verdicts) -> Bool {
   @overall.adds_to(before.overall)
-    and @group_adds_to(before, :old)
-    and @group_adds_to(before, :young)
-    and @group_adds_to(before, none)
+    and (every verdict: Placement? { @group_adds_to(before, verdict) })
     and every caller: Caller { @standing_of(caller).adds_to(before.standing_of(caller)) }
 }
 
@@ -103,25 +93,29 @@ spec fn Verdicts.group_adds_to(self, before: Verdicts, verdict: Placement?) -> B
 // Whether too few samples are waiting for the band, or any caller or group, to be judged.
 pub spec fn Verdicts.has_no_full_batch(self, settings: Settings) -> Bool {
   @overall.evidence.recent.samples < settings.min_samples
-    and @old_group.evidence.recent.samples < settings.min_samples
-    and @young_group.evidence.recent.samples < settings.min_samples
-    and @undecided_group.evidence.recent.samples < settings.min_samples
+    and (every verdict: Placement? {
+      @group(verdict).evidence.recent.samples < settings.min_samples
+    })
     and every caller: Caller { @evidence_of(caller).recent.samples < settings.min_samples }
 }
 
-// Whether these callers have that verdict, and every other caller has the one that it had.
-spec fn Verdicts.has_moved(self, before: Verdicts, callers: [Caller], verdict: Placement) -> Bool {
+// Whether each caller that had an offer has taken one, and every other has the verdict that it had.
+spec fn Verdicts.has_moved(self, before: Verdicts, offers: [Offer]) -> Bool {
   every caller: Caller {
     identical(@evidence_of(caller), before.evidence_of(caller))
-      and @own_verdict(caller)
-        == if callers.has(caller) { some(verdict) } else { before.own_verdict(caller) }
+      and if offers.any(offer => offer.caller == caller) {
+        offers.any(offer => offer.caller == caller and @own_verdict(caller) == some(offer.to))
+      } else {
+        @own_verdict(caller) == before.own_verdict(caller)
+      }
   }
 }
 
 spec fn Verdicts.verdict_by_group(self, caller: Caller, settings: Settings) -> Placement? {
   verdict = @own_verdict(caller)
   change = (verdict else @placement).opposite()
-  is_moved = @group(verdict).calls_to_move(caller, change, settings)
+  is_moved = @group(verdict)
+      .calls_for(Offer { caller, from: verdict, to: change }, @placement, settings)
     and @evidence_of(caller).recent.samples < settings.min_samples
   if is_moved { change } else { verdict }
 }
@@ -153,9 +147,7 @@ pub spec fn Verdicts.is_one_more_than(
 pub spec fn Verdicts.has_counted(self, before: Verdicts, band: Band, fates: [Fate]) -> Bool {
   own = fates.filter(fate => fate.origin.band == band)
   @overall.evidence.has_gained(before.overall.evidence, own)
-    and @has_pooled(before, :old, own)
-    and @has_pooled(before, :young, own)
-    and @has_pooled(before, none, own)
+    and (every verdict: Placement? { @has_pooled(before, verdict, own) })
     and every caller: Caller {
       @evidence_of(caller)
         .has_gained(before.evidence_of(caller), own.filter(fate => fate.origin.caller == caller))
