@@ -115,99 +115,75 @@ pub inline fn Heap.allocate(
   require @learner.knows(site, caller)
   claim never uses Learner.learn except [Heap.empty_young]
   claim @roots.object(result.slot) is some(object)
-    and if lasting {
-      @has_placed_lasting(old self, site, caller, shape, object)
-    } else {
-      @has_placed(old self, site, caller, shape, object)
-    }
+    and @has_placed(old self, site, caller, shape, lasting, object)
 
   claim if (old self).is_sound() {
     @has_made(old self, shape) and @has_given(old self, result, (old self).space.objects.size)
   }
 
   spec before = @learner
-  placed = if lasting and @learner.settings.learns {
-    @place_lasting(site, caller, shape)
-  } else {
-    @place(site, caller, shape)
-  }
-
+  placed =
+    @place_by_shortcut(site, caller, shape, lasting) else @place(site, caller, shape, lasting)
   proof following_is_safe(before, @learner)
   Handle { slot: @roots.add(placed, shape) }
 }
 
-// Most objects are small, fit and aren't samples, and only their case is compiled into the caller.
-inline fn Heap.place(edit self, site: Site, caller: Caller, shape: Shape) -> Size {
+// Most objects are small, fit their window and aren't samples. This does for those what `place`
+// would, and it's all that's compiled into the caller. For any other, it does nothing.
+inline fn Heap.place_by_shortcut(
+  edit self,
+  site: Site,
+  caller: Caller,
+  shape: Shape,
+  lasting: Bool,
+) -> Size? {
   require @learner.knows(site, caller)
-  claim @has_placed(old self, site, caller, shape, result)
+  claim result is not none or identical(self, old self)
+  claim if result is some(object) { @has_placed(old self, site, caller, shape, lasting, object) }
   claim @learner.follows_from(old @learner)
-  claim if (old self).is_sound() { @has_made_at(old self, shape, result) }
+  claim if result is some(object) and (old self).is_sound() {
+    @has_made_at(old self, shape, object)
+  }
 
-  match @learner.placement(Origin { band: Band.small(site), caller }) {
+  is_small = shape.size() <= @learner.settings.small_bytes
+  placement = @learner.placement(Origin { band: Band.small(site), caller })
+  if lasting and @learner.heeds_mark(placement) {
+    return if is_small and @space.fits_old(shape) { @space.bump_old(shape) } else { none }
+  }
+
+  match placement {
+    // A heap that doesn't learn has no samples to skip. That's asked last, so that one that does
+    // learn pays nothing for it.
     :young => if @space.fits_young(shape)
-        and shape.size() <= @learner.shortcut_bytes
-        and @learner.skip(site, :young) {
+        and ((is_small and @learner.skip(site, :young)) or not @learner.settings.learns) {
       return @space.bump_young(shape)
     }
-    :old => if @space.fits_old(shape)
-        and shape.size() <= @learner.shortcut_bytes
-        and @learner.skip(site, :old) {
+    :old => if @space.fits_old(shape) and is_small and @learner.skip(site, :old) {
       return @space.bump_old(shape)
     }
   }
 
-  @place_any(site, caller, shape)
+  none
 }
 
-fn Heap.place_any(edit self, site: Site, caller: Caller, shape: Shape) -> Size {
+// Places any object. If it has to collect, it does so first, since that may change the placement.
+fn Heap.place(edit self, site: Site, caller: Caller, shape: Shape, lasting: Bool) -> Size {
   require @learner.knows(site, caller)
-  claim @has_placed(old self, site, caller, shape, result)
+  claim @has_placed(old self, site, caller, shape, lasting, result)
   claim @learner.follows_from(old @learner)
   claim if (old self).is_sound() { @has_made_at(old self, shape, result) }
 
   if not @space.has_room(shape) { @collect_young() }
-  @place_now(site, caller, shape)
-}
-
-// The collection has been run, if one was needed.
-fn Heap.place_now(edit self, site: Site, caller: Caller, shape: Shape) -> Size {
-  require @learner.knows(site, caller)
-  claim @has_placed(old self, site, caller, shape, result)
-  claim @learner.has_evidence_of(old @learner)
-  claim if (old self).is_sound() { @has_made_at(old self, shape, result) }
-
   if @space.is_large(shape) { return @space.allocate_old(shape) }
   origin = Origin { band: Band.of(site, shape.size(), @learner.settings), caller }
-  match @learner.route(origin, shape.size()) {
+  spec judged = @learner
+  route = @learner.route(origin, shape.size(), lasting)
+  proof same_evidence_follows(old @learner, judged, @learner)
+  match route {
     :young => @space.allocate_young(shape)
     :sample => @space.allocate_sample(shape, origin)
     :old => @space.allocate_old(shape)
   }
-}
-
-// This is apart from `place`, so that unmarked objects pay nothing for it.
-fn Heap.place_lasting(edit self, site: Site, caller: Caller, shape: Shape) -> Size {
-  require @learner.knows(site, caller), @learner.settings.learns
-  claim @has_placed_lasting(old self, site, caller, shape, result)
-  claim @learner.follows_from(old @learner)
-  claim if (old self).is_sound() { @has_made_at(old self, shape, result) }
-
-  if not @space.has_room(shape) { @collect_young() }
-  spec judged = @learner
-  object = @place_lasting_now(site, caller, shape)
-  proof same_evidence_follows(old @learner, judged, @learner)
-  object
-}
-
-// The collection has been run, if one was needed.
-fn Heap.place_lasting_now(edit self, site: Site, caller: Caller, shape: Shape) -> Size {
-  require @learner.knows(site, caller), @learner.settings.learns
-  claim @has_placed_lasting(old self, site, caller, shape, result)
-  claim @learner.has_evidence_of(old @learner)
-  claim if (old self).is_sound() { @has_made_at(old self, shape, result) }
-
-  if @placement(site, caller, shape) == :old { return @place_now(site, caller, shape) }
-  @space.allocate_old(shape)
 }
 
 // Where this site now puts this caller's objects of this shape, apart from samples. Without a

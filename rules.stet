@@ -113,9 +113,9 @@ internal spec fn Heap.band_of(self, site: Site, shape: Shape?) -> Band {
   Band { site, scale: scale_for(shape?.size() else 0, @learner.settings.small_bytes) }
 }
 
-// Whether a new object went where it should have. It's a sample when its band is due for one, and
-// a sample is young and tagged. Any other goes where its band puts its caller's.
-spec fn Heap.has_placed(
+// Whether an unmarked object went where it should have. It's a sample when its band is due for one,
+// and a sample is young and tagged. Any other goes where its band puts its caller's.
+spec fn Heap.has_placed_unmarked(
   self,
   before: Heap,
   site: Site,
@@ -146,18 +146,19 @@ spec fn Heap.heeds_mark(self, site: Site, caller: Caller, shape: Shape) -> Bool 
     and @learner.placement(Origin { band: @band_of(site, shape), caller }) == :young
 }
 
-// Whether a lasting object went to old memory, without being a sample or taking another's turn.
-// Where the mark isn't heeded, it has to have been placed like any other.
-spec fn Heap.has_placed_lasting(
+// Whether a new object went where it should have. One whose mark is heeded goes to old memory,
+// without being a sample or taking another's turn. Any other is placed as if it had no mark.
+spec fn Heap.has_placed(
   self,
   before: Heap,
   site: Site,
   caller: Caller,
   shape: Shape,
+  lasting: Bool,
   object: Size,
 ) -> Bool {
-  if not @heeds_mark(site, caller, shape) {
-    return @has_placed(before, site, caller, shape, object)
+  if not (lasting and @heeds_mark(site, caller, shape)) {
+    return @has_placed_unmarked(before, site, caller, shape, object)
   }
 
   not @space.is_young(object)

@@ -14,23 +14,18 @@ import ../settings { Settings }
 
 pub type Learner {
   pub readonly settings: Settings,
-  // Objects up to this size can go by their site's small band, and use `skip`. Without learning,
-  // every band is alike.
-  pub readonly shortcut_bytes: Int,
   rng: Rng,
   pub readonly policies: Policies = Policies.new(),
   pub readonly site_names: List<Text> = [],
   pub readonly caller_names: List<Text> = [],
 }
   claim @settings.learns or every band: Band { @gap(band, :old) == 0 and @gap(band, :young) == 0 }
-  claim not @settings.learns or @shortcut_bytes == @settings.small_bytes
   claim @site_names.size == @policies.small.size
   claim has_nothing_to_judge(@policies, @settings)
   claim every band: Band { @sampler(band).has_short_gaps(@settings) }
 
 pub fn Learner.new(settings: Settings) -> Learner {
-  shortcut_bytes = if settings.learns { settings.small_bytes } else { Int.max_value() }
-  Learner { settings, shortcut_bytes, rng: random.new(settings.seed) }
+  Learner { settings, rng: random.new(settings.seed) }
 }
 
 pub fn Learner.add_site(edit self, name: Str) -> Site {
@@ -57,32 +52,39 @@ pub fn Learner.knows(self, site: Site, caller: Caller) -> Bool {
   Int(site) < @policies.small.size and Int(caller) < @caller_names.size
 }
 
+// Whether marking an object as lasting sends it to old memory, when its caller has this placement.
+// Where that's old already it may still be a sample, since a switched band has to keep sampling.
+pub inline fn Learner.heeds_mark(self, placement: Placement) -> Bool {
+  @settings.learns and placement == :young
+}
+
 // A shortcut for `route`, in a small band. If it returns true, the object keeps its placement and
 // isn't a sample.
 pub inline fn Learner.skip(edit self, site: Site, placement: Placement) -> Bool {
   spec has_gap = (old self).gap(Band.small(site), placement) > 0
 
-  claim result == (has_gap or not @settings.learns)
+  claim result == has_gap
   claim if has_gap {
     @has_counted_down(old self, Band.small(site), placement, 0)
   } else {
     identical(self, old self)
   }
 
-  @policies.open(Band.small(site)).skip(placement) or not @settings.learns
+  @policies.open(Band.small(site)).skip(placement)
 }
 
-pub fn Learner.route(edit self, origin: Origin, size: Size) -> Route {
+// Says where a new object goes. It mustn't be too large for young memory.
+pub fn Learner.route(edit self, origin: Origin, size: Size, lasting: Bool) -> Route {
   claim @has_evidence_of(old self)
-  claim if @settings.learns {
+  claim if @settings.learns and (not lasting or @placement(origin) == :old) {
     @has_counted_down(old self, origin.band, @placement(origin), size)
+  } else {
+    identical(self, old self)
   }
 
-  if @settings.learns {
-    @policies.open(origin.band).route(origin, size, @settings, edit @rng)
-  } else {
-    :young
-  }
+  if not @settings.learns { return :young }
+  if lasting and @heeds_mark(@placement(origin)) { return :old }
+  @policies.open(origin.band).route(origin, size, @settings, edit @rng)
 }
 
 pub inline fn Learner.placement(self, origin: Origin) -> Placement {
