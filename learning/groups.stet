@@ -46,7 +46,8 @@ pub fn Groups.judge(edit self, usual: Placement, settings: Settings) -> List<Off
   for at in 0..@all.size {
     invariant @have_offered(old self, at, offers, usual, settings)
 
-    offers.append(@all[at].judge(usual, settings))
+    edit group = @all[at]
+    if group.evidence.has_enough(settings) { offers.append(group.judge(usual, settings)) }
   }
 
   offers
@@ -70,15 +71,14 @@ fn Group.count(edit self, caller: Caller, survived: Bool) {
   if not survived and @verdict != some(Placement.young) { @for_young.add(caller) }
 }
 
-// If enough samples are waiting, spends them. If they call for the opposite of its callers'
-// placement, offers that to each caller that voted for it.
+// Spends a full batch. If that calls for the opposite of its callers' placement, offers it to each
+// caller that voted for it.
 fn Group.judge(edit self, usual: Placement, settings: Settings) -> List<Offer> {
+  require @evidence.has_enough(settings)
   claim @is_judgment_of(old self, settings)
   claim every offer: Offer {
     result.has(offer) == (old self).calls_for(offer, usual, settings)
   }
-
-  if not @evidence.has_enough(settings) { return [] }
 
   // A set is replaced, since clearing it would take as long as the largest batch there has been.
   for_old = replace(edit @for_old, Set())

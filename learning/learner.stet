@@ -16,6 +16,8 @@ pub type Learner {
   pub readonly settings: Settings,
   rng: Rng,
   pub readonly policies: Policies = Policies.new(),
+  // The bands that had a sample in the last collection. It's a field only to spare an allocation.
+  sampled_bands: List<Band> = [],
   pub readonly site_names: List<Text> = [],
   pub readonly caller_names: List<Text> = [],
 }
@@ -111,20 +113,20 @@ pub fn Learner.learn(edit self, fates: [Fate]) {
       and @sampler(band).has_countdowns_of((old self).sampler(band))
   }
 
-  bands = count_fates(edit @policies, fates, @settings)
+  count_fates(edit @policies, edit @sampled_bands, fates, @settings)
   spec counted = @policies
-  judge_bands(edit @policies, bands, @settings)
-  proof learning_follows(old @policies, counted, @policies, fates, bands, @settings)
+  judge_bands(edit @policies, @sampled_bands, @settings)
+  proof learning_follows(old @policies, counted, @policies, fates, @sampled_bands, @settings)
   proof shares_are_counts(old @policies, @policies, fates)
 }
 
-// Returns each band that had a sample, once, so that idle ones cost a collection nothing. This and
-// `judge_bands` aren't methods, since the learner's claims don't hold between them.
-fn count_fates(edit policies: Policies, fates: [Fate], settings: Settings) -> List<Band> {
+// Also lists each band that had a sample, once, so that idle ones cost a collection nothing. This
+// and `judge_bands` aren't methods, since the learner's claims don't hold between them.
+fn count_fates(edit policies: Policies, edit bands: List<Band>, fates: [Fate], settings: Settings) {
   claim policies.small.size == old policies.small.size
-  claim has_counted_fates(policies, old policies, fates, result, settings)
+  claim has_counted_fates(policies, old policies, fates, bands, settings)
 
-  var bands = List<Band>()
+  bands.clear()
   for done, fate in fates {
     invariant has_counted_fates(policies, old policies, fates[..done], bands, settings)
 
@@ -144,8 +146,6 @@ fn count_fates(edit policies: Policies, fates: [Fate], settings: Settings) -> Li
       settings,
     )
   }
-
-  bands
 }
 
 fn judge_bands(edit policies: Policies, bands: [Band], settings: Settings) {
