@@ -5,6 +5,10 @@
 
 pub const word_size = 8
 
+// An address is a `Size`, and this is the greatest of those. The proofs' numbers have no limit, so
+// they have to say that an address is within it.
+pub const max_address = 1 << 56
+
 // Each half of a header has a count in its upper 31 bits. The header's lowest bit is the
 // collector's.
 const count_bits = 31
@@ -35,11 +39,6 @@ pub fn shape_of(header: u64) -> Shape {
   Shape { links: Int(u32.wrap(header) >> 1), bytes: Int(header >> (64 - count_bits)) }
 }
 
-pub proof fn header_keeps_the_shape(shape: Shape) {
-  claim shape_of(shape.header()) == shape by bits
-  claim shape_of(shape.header() | flag_bit) == shape by bits
-}
-
 // Where an object's link is stored. Its bytes start where the link after its last would be.
 pub fn link_at(object: Size, index: Count) -> Int { object + word_size + index * word_size }
 
@@ -48,7 +47,7 @@ pub fn link_at(object: Size, index: Count) -> Int { object + word_size + index *
 // - A fresh object's has it once a young collection has reached the object. It means nothing on a
 //   settled one, so it's never cleared.
 // - A link has it while it's on the list for the next young collection, so that it's listed once.
-pub const flag_bit: u64 = 1
+const flag_bit: u64 = 1
 
 pub inline fn has_flag(word: u64) -> Bool {
   claim result == is_flagged(word)

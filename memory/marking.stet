@@ -5,7 +5,7 @@
 // whole, so the links inside it stay right, and compaction only has to mend the others.
 part proofs/runs
 
-import ./layout { distance_of, link_at, number_in, read_ahead, shape_in, shape_of }
+import ./layout { distance_of, link_at, max_address, number_in, read_ahead, shape_in, shape_of }
 import ./objects {
   Object, distance_to, id_at, is_graph, is_in_object, is_laid_out, is_link, is_reachable,
 }

@@ -2,7 +2,7 @@
 //
 // Objects are numbered in the order that they were made, and a link is the number of its target.
 // A collection may change where an object is, and whether it's kept, and nothing else.
-import ./layout { Shape, number_in, shape_in }
+import ./layout { Shape, max_address, number_in, shape_in }
 import ./roots { Roots }
 import ./words { span, word }
 
@@ -25,7 +25,7 @@ pub spec fn is_graph(objects: [Object]) -> Bool {
   (every object in objects {
     if object.is_kept {
       0 <= object.address
-        and object.end() <= 1 << 56
+        and object.end() <= max_address
         and object.address % 8 == 0
         and object.links.size == object.shape.links
         and every link in object.links {

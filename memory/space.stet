@@ -11,9 +11,9 @@
 part young, old, sound, proofs/changes, proofs/tracing, proofs/sliding
 
 import ./layout {
-  Count, Shape, distance_of, flag_bit, forwarded_to, forwarding_header, has_flag, is_flagged,
-  link_at, link_over, number_in, read_ahead, shape_in, shape_of, unlisted_distance_of, with_flag,
-  word_size,
+  Count, Shape, distance_of, forwarded_to, forwarding_header, has_flag, is_flagged, link_at,
+  link_over, max_address, number_in, read_ahead, shape_in, shape_of, unlisted_distance_of,
+  with_flag, word_size,
 }
 import ../origin { Fate, Origin }
 import ./live_map { LiveMap, counts_a_stretch, words_below }

@@ -1,5 +1,5 @@
 // A set of the words in memory, named by their addresses, with a bit for each.
-import ./layout { word_size }
+import ./layout { max_address, word_size }
 
 // A block is the 64 bits for this much memory.
 pub const block_span = 64 * word_size
@@ -8,7 +8,7 @@ const full_block = u64.max_value()
 
 // Memory before `first_block` has no bits, so young memory costs a full collection nothing.
 pub type WordSet { pub readonly first_block: Size, pub readonly blocks: List<u64> }
-  claim @first_block * block_span <= 1 << 56
+  claim @first_block * block_span <= max_address
 
 pub spec fn WordSet.contains(self, address: Int) -> Bool {
   opaque

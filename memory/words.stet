@@ -1,5 +1,6 @@
 // Every change to memory goes through here, apart from a caller's own to its object's bytes. Each
 // says what it leaves alone, in the terms that the collector's proofs use.
+import ./layout { max_address }
 
 // Memory is taken to go on with zeros, so that growing it changes nothing.
 pub spec fn span(memory: [u8], start: Int, size: Int) -> [u8] {
@@ -107,7 +108,7 @@ pub fn cut(edit memory: List<u8>, size: Int) {
 }
 
 pub proof fn zeros_join(memory: [u8], low: Int, middle: Int, high: Int) {
-  require 0 <= low <= middle <= high <= 1 << 56,
+  require 0 <= low <= middle <= high <= max_address,
     is_zero(memory, low, middle),
     is_zero(memory, middle, high)
   claim is_zero(memory, low, high)

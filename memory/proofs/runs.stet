@@ -49,7 +49,7 @@ spec fn Marking.is_valid(self) -> Bool {
 
 // Only whole objects are marked, and only those that can be reached.
 spec fn Marking.has_objects(self) -> Bool {
-  0 <= @start <= @end <= 1 << 56
+  0 <= @start <= @end <= max_address
     and @start % 8 == 0
     and @end % 8 == 0
     and (every id, object in @graph.objects {

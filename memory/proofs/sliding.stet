@@ -21,7 +21,7 @@ spec fn Slide.target(self, at: Int) -> Int { at + number_in(word(@before.memory,
 // What compaction needs to know of the marks.
 spec fn Slide.is_ready(self) -> Bool {
   (low, high) = (@before.young_end, @before.old_window.top)
-  0 <= low <= high <= 1 << 56
+  0 <= low <= high <= max_address
     and low % 8 == 0
     and high % 8 == 0
     and (every address: Int {
@@ -182,7 +182,7 @@ proof fn moving_a_stretch(slide: Slide, before: [u8], after: [u8], from: Int, si
   require slide.is_ready(),
     slide.before.young_end <= from,
     0 <= size,
-    from + size <= 1 << 56,
+    from + size <= max_address,
     from % 8 == 0,
     size % 8 == 0
   require slide.marks.live.contains_all(from, from + size), slide.has_slid(before, from, from)

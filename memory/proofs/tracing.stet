@@ -73,7 +73,7 @@ spec fn Trace.is_valid(self) -> Bool {
 // Each object's shape and bytes are at its home, and no two homes overlap.
 spec fn Trace.has_homes(self) -> Bool {
   is_graph(@objects)
-    and 0 <= @young_end <= @fresh_start <= @top <= 1 << 56
+    and 0 <= @young_end <= @fresh_start <= @top <= max_address
     and @top % 8 == 0
     and is_zero(@memory, @top, Int.max_value())
     and (every object in @objects {
@@ -251,7 +251,7 @@ proof fn promoting_is_valid(before: Trace, after: Trace, address: Int, copy_made
     copied: after.copied,
   })
 
-  require after.top <= 1 << 56
+  require after.top <= max_address
   require if object.shape.links == 0 {
     after.copied == before.copied
   } else {
