@@ -154,22 +154,14 @@ pub inline fn Space.bump_young(edit self, shape: Shape) -> Size {
   require @fits_young(shape)
   claim @has_allocated(old self, result, shape)
 
-  spec before = self
-  object = @young_window.allocate(edit @memory, shape)
-  @objects = proof_only(@objects + [Object.new(object, shape)])
-  proof if before.is_sound() { allocating_is_sound(before, self, object, shape) }
-  object
+  @allocate(shape, is_young: true)
 }
 
 pub inline fn Space.bump_old(edit self, shape: Shape) -> Size {
   require @fits_old(shape)
   claim @has_allocated(old self, result, shape)
 
-  spec before = self
-  object = @old_window.allocate(edit @memory, shape)
-  @objects = proof_only(@objects + [Object.new(object, shape)])
-  proof if before.is_sound() { allocating_is_sound(before, self, object, shape) }
-  object
+  @allocate(shape, is_young: false)
 }
 
 pub fn Space.allocate_young(edit self, shape: Shape) -> Size {
@@ -177,21 +169,7 @@ pub fn Space.allocate_young(edit self, shape: Shape) -> Size {
   claim result == old @young_window.top and result < @young_window.top
   claim @is_young(result) and @has_allocated(old self, result, shape)
 
-  spec before = self
-  if not @fits_young(shape) {
-    zeroed = @young_window.limit
-    allowance = @allowance()
-    @young_window.widen(shape.size(), edit @old_window, allowance)
-    words.zero(edit @memory, zeroed, @young_window.limit)
-    proof if before.is_sound() {
-      words.zeros_join(@memory, @young_window.top, zeroed, @young_window.limit)
-    }
-  }
-
-  object = @young_window.allocate(edit @memory, shape)
-  @objects = proof_only(@objects + [Object.new(object, shape)])
-  proof if before.is_sound() { allocating_is_sound(before, self, object, shape) }
-  object
+  @allocate(shape, is_young: true)
 }
 
 // Makes a young object whose fate the next young collection will report.
@@ -206,14 +184,33 @@ pub fn Space.allocate_sample(edit self, shape: Shape, origin: Origin) -> Size {
 pub fn Space.allocate_old(edit self, shape: Shape) -> Size {
   claim not @is_young(result) and @has_allocated(old self, result, shape)
 
+  @allocate(shape, is_young: false)
+}
+
+// Every object is made here. It's inlined, so each caller only gets the code for its own case.
+// Widening can't be a method of its own, since a window for a large object breaks Space's claims
+// until the object is in it.
+inline fn Space.allocate(edit self, shape: Shape, is_young: Bool) -> Size {
+  require not is_young or @fits_young(shape) or @has_room(shape)
+  claim @has_allocated(old self, result, shape)
+
   spec before = self
-  if not @fits_old(shape) {
+  if is_young and not @fits_young(shape) {
+    zeroed = @young_window.limit
+    allowance = @allowance()
+    @young_window.widen(shape.size(), edit @old_window, allowance)
+    words.zero(edit @memory, zeroed, @young_window.limit)
+    proof if before.is_sound() {
+      words.zeros_join(@memory, @young_window.top, zeroed, @young_window.limit)
+    }
+  } else if not is_young and not @fits_old(shape) {
     allowance = max(@allowance(), shape.size())
     @old_window.widen(shape.size(), edit @young_window, allowance)
     words.grow(edit @memory, @old_window.limit)
   }
 
-  object = @old_window.allocate(edit @memory, shape)
+  edit window = if is_young { @young_window } else { @old_window }
+  object = window.allocate(edit @memory, shape)
   @objects = proof_only(@objects + [Object.new(object, shape)])
   proof if before.is_sound() { allocating_is_sound(before, self, object, shape) }
   object
