@@ -122,8 +122,8 @@ pub inline fn Heap.allocate(
   }
 
   spec before = @learner
-  placed =
-    @place_by_shortcut(site, caller, shape, lasting) else @place(site, caller, shape, lasting)
+  placed = @place_by_shortcut(site, caller, shape, lasting)
+    else @make_room_and_place(site, caller, shape, lasting)
   proof following_is_safe(before, @learner)
   Handle { slot: @roots.add(placed, shape) }
 }
@@ -166,20 +166,37 @@ inline fn Heap.place_by_shortcut(
   none
 }
 
-// Places any object. If it has to collect, it does so first, since that may change the placement.
-fn Heap.place(edit self, site: Site, caller: Caller, shape: Shape, lasting: Bool) -> Size {
+// Any collection comes first, since it may change the placement. This is apart from `place` for the
+// sake of the proof, which is too long a search with both in one function.
+fn Heap.make_room_and_place(
+  edit self,
+  site: Site,
+  caller: Caller,
+  shape: Shape,
+  lasting: Bool,
+) -> Size {
   require @learner.knows(site, caller)
   claim @has_placed(old self, site, caller, shape, lasting, result)
   claim @learner.follows_from(old @learner)
   claim if (old self).is_sound() { @has_made_at(old self, shape, result) }
 
   if not @space.has_room(shape) { @collect_young() }
+  spec judged = @learner
+  object = @place(site, caller, shape, lasting)
+  proof same_evidence_follows(old @learner, judged, @learner)
+  object
+}
+
+// Puts any object where it belongs, without collecting.
+inline fn Heap.place(edit self, site: Site, caller: Caller, shape: Shape, lasting: Bool) -> Size {
+  require @learner.knows(site, caller)
+  claim @has_placed(old self, site, caller, shape, lasting, result)
+  claim @learner.has_evidence_of(old @learner)
+  claim if (old self).is_sound() { @has_made_at(old self, shape, result) }
+
   if @space.is_large(shape) { return @space.allocate_old(shape) }
   origin = Origin { band: Band.of(site, shape.size(), @learner.settings), caller }
-  spec judged = @learner
-  route = @learner.route(origin, shape.size(), lasting)
-  proof same_evidence_follows(old @learner, judged, @learner)
-  match route {
+  match @learner.route(origin, shape.size(), lasting) {
     :young => @space.allocate_young(shape)
     :sample => @space.allocate_sample(shape, origin)
     :old => @space.allocate_old(shape)

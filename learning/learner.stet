@@ -7,7 +7,9 @@ import ./evidence { Placement }
 import ./policies { Policies }
 import ./policy { Policy, Route }
 import ./sampler { Sampler }
-import ./verdicts { Verdicts, judging_follows, one_more_is_added, one_more_is_counted }
+import ./verdicts {
+  Verdicts, following_keeps_loaders_old, judging_follows, one_more_is_added, one_more_is_counted,
+}
 import ../band { Band }
 import ../origin { Caller, Fate, Origin, Site }
 import ../settings { Settings }
@@ -77,11 +79,18 @@ pub inline fn Learner.skip(edit self, site: Site, placement: Placement) -> Bool 
 
 // Says where a new object goes. It mustn't be too large for young memory.
 pub fn Learner.route(edit self, origin: Origin, size: Size, lasting: Bool) -> Route {
-  claim @has_evidence_of(old self)
-  claim if @settings.learns and (not lasting or @placement(origin) == :old) {
-    @has_counted_down(old self, origin.band, @placement(origin), size)
+  spec bound = (old self).verdicts(origin.band).placement_for(origin.caller)
+
+  claim @has_evidence_of(old self) and @caller_names.size == old @caller_names.size
+  claim if not @settings.learns {
+    result == :young and identical(self, old self)
+  } else if lasting and bound == :young {
+    result == :old and identical(self, old self)
   } else {
-    identical(self, old self)
+    @has_counted_down(old self, origin.band, bound, size)
+      and (result == :sample) == @sampler(origin.band)
+        .is_due((old self).sampler(origin.band), origin.band, bound, size, @settings)
+      and (result == :sample or (result == :old) == (bound == :old))
   }
 
   if not @settings.learns { return :young }

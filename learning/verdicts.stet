@@ -86,8 +86,13 @@ pub fn Verdicts.judge(edit self, settings: Settings) {
 
   // The order matters. The groups need the band's new placement, and the callers' old verdicts.
   @judge_band(settings)
+  spec banded = self
   @judge_groups(settings)
+  spec grouped = self
   @judge_callers(settings)
+  proof if before.lists_ready_callers(settings) {
+    three_stages_are_a_judgment(before, banded, grouped, self, settings)
+  }
 }
 
 fn Verdicts.judge_band(edit self, settings: Settings) {
@@ -102,14 +107,7 @@ fn Verdicts.judge_band(edit self, settings: Settings) {
 }
 
 fn Verdicts.judge_groups(edit self, settings: Settings) {
-  claim every verdict: Placement? {
-    @group(verdict).is_judgment_of((old self).group(verdict), settings)
-  }
-
-  claim every caller: Caller {
-    identical(@evidence_of(caller), (old self).evidence_of(caller))
-      and @own_verdict(caller) == (old self).verdict_by_group(caller, settings)
-  }
+  claim @has_heeded_groups(old self, settings)
 
   // All are chosen before anyone moves, so that one group can't send back whom another has sent.
   offers = @groups.judge(@placement, settings)

@@ -191,6 +191,12 @@ proof fn shares_are_counts(before: Policies, after: Policies, fates: [Fate]) {
 pub proof fn following_is_safe(before: Learner, after: Learner) {
   require after.follows_from(before)
   claim after.has_kept_loaders_old(before) and after.switched_only_on_evidence(before)
+
+  prove every band: Band {
+    after.verdicts(band).has_kept_loaders_old(before.verdicts(band))
+  } by {
+    following_keeps_loaders_old(before.verdicts(band), after.verdicts(band), after.settings)
+  }
 }
 
 pub proof fn same_evidence_follows(first: Learner, judged: Learner, after: Learner) {

@@ -57,3 +57,40 @@ pub proof fn judging_follows(
   claim judged.follows_from(first, settings) and judged.has_counted(first, band, fates)
   claim judged.has_no_full_batch(settings)
 }
+
+pub proof fn following_keeps_loaders_old(before: Verdicts, after: Verdicts, settings: Settings) {
+  require after.follows_from(before, settings)
+  claim after.has_kept_loaders_old(before)
+}
+
+proof fn three_stages_are_a_judgment(
+  before: Verdicts,
+  banded: Verdicts,
+  grouped: Verdicts,
+  after: Verdicts,
+  settings: Settings,
+) {
+  require banded.overall.is_judgment_of(before.overall, settings),
+    identical(after.overall, banded.overall)
+  require identical(banded.callers, before.callers), identical(banded.groups, before.groups)
+  require grouped.has_heeded_groups(banded, settings), identical(after.groups, grouped.groups)
+  require every caller: Caller {
+    after.standing_of(caller).is_judgment_of(grouped.standing_of(caller), settings)
+  }
+
+  claim after.is_judgment_of(before, settings)
+
+  prove after.placement == banded.placement
+  prove every caller: Caller {
+    after.evidence_of(caller).total == before.evidence_of(caller).total
+  }
+
+  prove every verdict: Placement? { after.group_follows_from(before, verdict, settings) }
+  prove every caller: Caller {
+    after.standing_of(caller).follows_from(
+      before.standing_of(caller),
+      settings,
+      after.group_offer(before, caller, settings),
+    )
+  }
+}

@@ -48,18 +48,8 @@ pub spec fn Learner.switched_only_on_evidence(self, before: Learner) -> Bool {
   }
 }
 
-// Whether each caller that had the verdict old in a band still has it, if all of its samples there
-// have survived.
 pub spec fn Learner.has_kept_loaders_old(self, before: Learner) -> Bool {
-  every band: Band {
-    every caller: Caller {
-      own = @verdicts(band).standing_of(caller)
-      if before.verdicts(band).own_verdict(caller) == some(Placement.old)
-          and own.evidence.total.survivors == own.evidence.total.samples {
-        own.verdict == some(Placement.old)
-      }
-    }
-  }
+  every band: Band { @verdicts(band).has_kept_loaders_old(before.verdicts(band)) }
 }
 
 pub spec fn Learner.gap(self, band: Band, placement: Placement) -> Int {

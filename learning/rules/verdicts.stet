@@ -111,6 +111,17 @@ spec fn Verdicts.has_moved(self, before: Verdicts, offers: [Offer]) -> Bool {
   }
 }
 
+// Whether the groups have been judged, and have moved just the callers that they should.
+spec fn Verdicts.has_heeded_groups(self, before: Verdicts, settings: Settings) -> Bool {
+  (every verdict: Placement? {
+    @group(verdict).is_judgment_of(before.group(verdict), settings)
+  })
+    and every caller: Caller {
+      identical(@evidence_of(caller), before.evidence_of(caller))
+        and @own_verdict(caller) == before.verdict_by_group(caller, settings)
+    }
+}
+
 spec fn Verdicts.verdict_by_group(self, caller: Caller, settings: Settings) -> Placement? {
   verdict = @own_verdict(caller)
   change = (verdict else @placement).opposite()
@@ -200,5 +211,15 @@ pub spec fn Verdicts.switched_only_on_evidence(self, before: Verdicts, settings:
       or @overall.evidence.has_crossed(before.overall.evidence, placement, settings)
       or @evidence_of(caller).has_crossed(before.evidence_of(caller), placement, settings)
       or @group_offer(before, caller, settings) == some(placement)
+  }
+}
+
+// Whether each caller that had the verdict old still has it, if all of its samples have survived.
+pub spec fn Verdicts.has_kept_loaders_old(self, before: Verdicts) -> Bool {
+  every caller: Caller {
+    total = @evidence_of(caller).total
+    if before.own_verdict(caller) == some(Placement.old) and total.survivors == total.samples {
+      @own_verdict(caller) == some(Placement.old)
+    }
   }
 }
