@@ -1,32 +1,26 @@
 // Many callers take turns at one site and change job together, with the default settings.
-import pretenure { Heap, Shape, Totals }
+import pretenure { Settings, Shape, Totals }
 
-const million = 1_000_000
+import ./shop { Shop, million }
 
-// Addresses live, chained by their links, and letters die at once.
+// Addresses live, and letters die at once.
 type Work = addresses(Size) | letters(Size)
 
 fn totals_of(caller_count: Size, jobs: [Work]) -> Totals {
-  var heap = Heap.new()
-  site = heap.add_site("record")
-  callers = List.filled_by(caller_count, n => heap.add_caller("caller {n}"))
-  var list = heap.allocate(site, callers[0], Shape {})
+  var shop = Shop.new(Settings {})
+  callers = shop.add_callers(caller_count)
   for job in jobs {
-    match job {
-      :addresses(count) => for n in 0..count {
-        address = heap.allocate(site, callers[n % caller_count], Shape { links: 1, bytes: 8 })
-        heap.set_link(address, 0, list)
-        heap.release(replace(edit list, address))
-      }
-      :letters(count) => for n in 0..count {
-        heap.release(heap.allocate(site, callers[n % caller_count], Shape { links: 1, bytes: 100 }))
-      }
+    (count, bytes, lives) = match job {
+      :addresses(count) => (count, 8, true)
+      :letters(count) => (count, 100, false)
+    }
+
+    for n in 0..count {
+      shop.make_one(callers[n % caller_count], Shape { links: 1, bytes }, lives)
     }
   }
 
-  heap.collect_young()
-  heap.release(list)
-  heap.report().totals
+  shop.finish().totals
 }
 
 fn main() -> u8 {

@@ -1,25 +1,19 @@
 // Jobs that mark objects as lasting, at full size and with the default settings.
-import pretenure { Heap, Report, Settings, Shape }
+import pretenure { Report, Settings, Shape }
 
 import ./shop { Shop, check, million }
 
 const address = Shape { links: 1, bytes: 32 }
+const letter = Shape { links: 1, bytes: 400 }
 
-// The addresses all live, chained by their links.
 fn load(site_count: Size, count: Size) -> Report {
-  var heap = Heap.new()
-  sites = List.filled_by(site_count, n => heap.add_site("site {n}"))
-  caller = heap.add_caller("load")
-  var list = heap.allocate(sites[0], caller, address, lasting: true)
-  for n in 1..count {
-    next = heap.allocate(sites[n % site_count], caller, address, lasting: true)
-    heap.set_link(next, 0, list)
-    heap.release(replace(edit list, next))
+  var shop = Shop.new(Settings {})
+  sites = List.filled_by(site_count, n => shop.heap.add_site("site {n}"))
+  for n in 0..count {
+    shop.keep(shop.heap.allocate(sites[n % site_count], shop.a, address, lasting: true))
   }
 
-  heap.collect_young()
-  heap.release(list)
-  heap.report()
+  shop.finish()
 }
 
 fn check_many_sites() {
@@ -32,16 +26,16 @@ fn check_many_sites() {
 }
 
 fn make_lasting_run(edit shop: Shop, is_marked: Bool = true) -> ignorable List<Bool> {
-  List.filled_by(130, _ => shop.make(shop.a, 32, lives: true, lasting: is_marked))
+  List.filled_by(130, _ => shop.make_one(shop.a, address, lives: true, lasting: is_marked))
 }
 
 fn check_letters_after_runs(seed: Int) {
   var shop = Shop.new(Settings { seed })
-  shop.round(30_000, 32, lives: true)
+  shop.round(30_000, address, lives: true)
   for _ in 0..20_000 {
     make_lasting_run(edit shop)
-    shop.make(shop.a, 32, lives: true)
-    for _ in 0..100 { shop.make(shop.a, 400, lives: false) }
+    shop.make_one(shop.a, address, lives: true)
+    shop.make(shop.a, 100, letter, lives: false)
   }
 
   Report { totals, sites, .. } = shop.finish()
@@ -55,7 +49,7 @@ fn check_one_death_after_runs(seed: Int) {
   var shop = Shop.new(Settings { seed })
   for _ in 0..20_000 {
     make_lasting_run(edit shop)
-    for n in 0..=20 { shop.make(shop.a, 32, lives: n > 0) }
+    for n in 0..=20 { shop.make_one(shop.a, address, lives: n > 0) }
   }
 
   Report { totals, sites, .. } = shop.finish()
@@ -70,11 +64,11 @@ data Outcome { were_old: [List<Bool>; 3], report: Report }
 fn callers_after_runs(seed: Int, is_marked: Bool) -> Outcome {
   var shop = Shop.new(Settings { seed }), were_old: [List<Bool>; 3] = [[], [], []]
   c = shop.heap.add_caller("C")
-  shop.round(30_000, 32, lives: true)
+  shop.round(30_000, address, lives: true)
   for _ in 0..20_000 {
     were_old[0].append(make_lasting_run(edit shop, is_marked))
-    were_old[1].push(shop.make(shop.b, 32, lives: true))
-    were_old[2].push(shop.make(c, 32, lives: true))
+    were_old[1].push(shop.make_one(shop.b, address, lives: true))
+    were_old[2].push(shop.make_one(c, address, lives: true))
   }
 
   Outcome { were_old, report: shop.finish() }

@@ -1,59 +1,90 @@
-// A program with one site, for the scripts here to steer. Each object has one link, by which those
-// that live are chained, and the others die at once.
-import pretenure { Caller, Handle, Heap, Report, Settings, Shape, Site, Totals }
+// A program with one site, for the tests in tests/ and the scripts here to steer. It isn't a .tests
+// file, since a script couldn't import that.
+import pretenure { Caller, Handle, Heap, Placement, Report, Settings, Shape, Site, Totals }
 
 pub const million = 1_000_000
 
 pub unique type Shop {
   pub heap: Heap,
-  pub site: Site,
-  pub a: Caller,
-  pub b: Caller,
-  kept: List<Handle> = [],
+  pub readonly site: Site,
+  pub readonly a: Caller,
+  pub readonly b: Caller,
+  // Those two, and any that `add_callers` has added.
+  pub readonly callers: List<Caller>,
+  held: List<Handle> = [],
 }
 
 pub fn Shop.new(settings: Settings) -> Shop {
   var heap = Heap.new(settings)
   site = heap.add_site("helper")
   (a, b) = (heap.add_caller("A"), heap.add_caller("B"))
-  Shop { heap, site, a, b }
+  Shop { heap, site, a, b, callers: [a, b] }
 }
 
-// Returns whether the object started in old memory.
-pub fn Shop.make(
-  edit self,
-  caller: Caller,
-  bytes: Size,
-  lives: Bool,
-  lasting: Bool = false,
-) -> ignorable Bool {
-  object = @heap.allocate(@site, caller, Shape { links: 1, bytes }, lasting)
-  is_old = @heap.is_old(object)
-  if not lives {
-    @heap.release(object)
-    return is_old
-  }
+// Returns just the new ones.
+pub fn Shop.add_callers(edit self, count: Size) -> ignorable List<Caller> {
+  added = List.filled_by(count, n => @heap.add_caller("caller {n}"))
+  @callers.extend(added)
+  added
+}
 
-  while @kept.pop() is some(previous) {
+// Keeps an object alive. If it has links, it's chained to the one before by the first of them, so
+// that millions need only one handle. Otherwise it stays held.
+pub fn Shop.keep(edit self, take object: Handle) {
+  if @heap.shape(object).links > 0 and @held.pop() is some(previous) {
     @heap.set_link(object, 0, previous)
     @heap.release(previous)
   }
 
-  @kept.push(object)
+  @held.push(object)
+}
+
+// Makes an object that's either kept or released at once. Returns whether it started in old memory.
+pub fn Shop.make_one(
+  edit self,
+  caller: Caller,
+  shape: Shape,
+  lives: Bool,
+  lasting: Bool = false,
+) -> ignorable Bool {
+  object = @heap.allocate(@site, caller, shape, lasting)
+  is_old = @heap.is_old(object)
+  if lives { @keep(object) } else { @heap.release(object) }
   is_old
 }
 
-// The first caller makes some objects, and then there's a young collection.
-pub fn Shop.round(edit self, count: Size, bytes: Size, lives: Bool) {
-  for _ in 0..count { @make(@a, bytes, lives) }
-  @heap.collect_young()
+// Makes several such objects. Returns how many started in old memory.
+pub fn Shop.make(
+  edit self,
+  caller: Caller,
+  count: Size,
+  shape: Shape,
+  lives: Bool,
+  lasting: Bool = false,
+) -> ignorable Int {
+  var placed_old = 0
+  for _ in 0..count { placed_old += Int(@make_one(caller, shape, lives, lasting)) }
+  placed_old
 }
 
-pub fn Shop.finish(take self) -> Report {
-  Shop { heap, kept, .. } = take self
+// The same for A, followed by a young collection.
+pub fn Shop.round(edit self, count: Size, shape: Shape, lives: Bool) -> ignorable Int {
+  placed_old = @make(@a, count, shape, lives)
+  @heap.collect_young()
+  placed_old
+}
+
+// Without a shape, it answers for the small band.
+pub fn Shop.placement(self, caller: Caller, shape: Shape? = none) -> Placement {
+  @heap.placement(@site, caller, shape)
+}
+
+// Collects once more, so that the report has every object's fate.
+pub fn Shop.finish(take self) -> ignorable Report {
+  Shop { heap, held, .. } = take self
   var finished = heap
   finished.collect_young()
-  for object in take kept { finished.release(object) }
+  for object in take held { finished.release(object) }
   finished.report()
 }
 

@@ -3,10 +3,17 @@ import pretenure { Report, Settings, Shape, Totals }
 
 import ./shop { Shop, check, million }
 
+const address = Shape { links: 1, bytes: 32 }
+const buffer = Shape { links: 1, bytes: 4096 }
+const page = Shape { links: 1, bytes: 8000 }
+const letter = Shape { links: 1, bytes: 20_000 }
+const image = Shape { links: 1, bytes: 200_000 }
+const poster = Shape { links: 1, bytes: 300_000 }
+
 fn addresses_then_letters(settings: Settings) -> Totals {
   var shop = Shop.new(settings)
-  for _ in 0..million { shop.make(shop.a, 32, lives: true) }
-  for _ in 0..100_000 { shop.make(shop.b, 20_000, lives: false) }
+  shop.make(shop.a, million, address, lives: true)
+  shop.make(shop.b, 100_000, letter, lives: false)
   shop.finish().totals
 }
 
@@ -14,36 +21,36 @@ fn addresses_among_buffers(settings: Settings) -> Totals {
   var shop = Shop.new(settings)
   for n in 1..=million {
     is_buffer = n % 20 == 0
-    shop.make(shop.a, if is_buffer { 4096 } else { 32 }, lives: not is_buffer)
+    shop.make_one(shop.a, if is_buffer { buffer } else { address }, lives: not is_buffer)
   }
 
   shop.finish().totals
 }
 
-fn change_of_job(seed: Int, bytes: Size, living: Size, dying: Size) -> Totals {
+fn change_of_job(seed: Int, shape: Shape, living: Size, dying: Size) -> Totals {
   var shop = Shop.new(Settings { seed })
-  for n in 0..living + dying { shop.make(shop.a, bytes, lives: n < living) }
+  for n in 0..living + dying { shop.make_one(shop.a, shape, lives: n < living) }
   shop.finish().totals
 }
 
 fn few_deaths(seed: Int) -> Totals {
   var shop = Shop.new(Settings { seed })
-  for n in 1..=50_000 { shop.make(shop.a, 8000, lives: n % 20 != 0) }
+  for n in 1..=50_000 { shop.make_one(shop.a, page, lives: n % 20 != 0) }
   shop.finish().totals
 }
 
 // The 21st, the 41st and so on die, so every other collection is followed by one that does.
 fn shifted_deaths(seed: Int) -> Totals {
   var shop = Shop.new(Settings { seed })
-  for n in 1..=50_000 { shop.make(shop.a, 8000, lives: n == 1 or n % 20 != 1) }
+  for n in 1..=50_000 { shop.make_one(shop.a, page, lives: n == 1 or n % 20 != 1) }
   shop.finish().totals
 }
 
 fn first_deaths(seed: Int) -> Totals {
   var shop = Shop.new(Settings { seed })
   for _ in 0..500 {
-    shop.make(shop.a, 8000, lives: false)
-    shop.round(99, 8000, lives: true)
+    shop.make_one(shop.a, page, lives: false)
+    shop.round(99, page, lives: true)
   }
 
   shop.finish().totals
@@ -53,22 +60,21 @@ fn first_deaths(seed: Int) -> Totals {
 fn taking_turns(seed: Int) -> (Totals, Bool) {
   var shop = Shop.new(Settings { seed })
   for n in 0..1500 {
-    shop.make(shop.a, 300_000, lives: true)
-    shop.make(shop.b, 300_000, lives: n < 500)
+    shop.make_one(shop.a, poster, lives: true)
+    shop.make_one(shop.b, poster, lives: n < 500)
   }
 
-  shape = Shape { links: 1, bytes: 300_000 }
-  are_separated = shop.heap.placement(shop.site, shop.a, shape) == :old
-    and shop.heap.placement(shop.site, shop.b, shape) == :young
+  are_separated =
+    shop.placement(shop.a, poster) == :old and shop.placement(shop.b, poster) == :young
   (shop.finish().totals, are_separated)
 }
 
 fn rounds_in_turn(seed: Int, living_rounds: Size, living: Size) -> Report {
   var shop = Shop.new(Settings { seed })
-  shop.round(200, 8000, lives: true)
+  shop.round(200, page, lives: true)
   for _ in 0..1000 {
-    shop.round(120, 8000, lives: false)
-    for _ in 0..living_rounds { shop.round(living, 8000, lives: true) }
+    shop.round(120, page, lives: false)
+    for _ in 0..living_rounds { shop.round(living, page, lives: true) }
   }
 
   shop.finish()
@@ -77,8 +83,8 @@ fn rounds_in_turn(seed: Int, living_rounds: Size, living: Size) -> Report {
 // Five of these fill young memory, so the heap's own collections make the rounds.
 fn images_in_turn(seed: Int) -> Report {
   var shop = Shop.new(Settings { seed })
-  shop.round(100, 200_000, lives: true)
-  for n in 0..10_000 { shop.make(shop.a, 200_000, lives: n % 10 >= 5) }
+  shop.round(100, image, lives: true)
+  for n in 0..10_000 { shop.make_one(shop.a, image, lives: n % 10 >= 5) }
   shop.finish()
 }
 
@@ -98,7 +104,7 @@ fn check_one_band() {
 }
 
 fn check_large_objects(seed: Int) {
-  pages = change_of_job(seed, 8000, 20_000, 80_000)
+  pages = change_of_job(seed, page, 20_000, 80_000)
   is_quick = pages.copied_bytes < 6 * million and pages.wasted_bytes < 3 * million
   check("pages, seed {seed}", pages, is_quick)
 
@@ -111,7 +117,7 @@ fn check_large_objects(seed: Int) {
   first = first_deaths(seed)
   check("first deaths, seed {seed}", first, first.saved_bytes > 300 * million)
 
-  images = change_of_job(seed, 200_000, 2000, 2000)
+  images = change_of_job(seed, image, 2000, 2000)
   is_learned = images.saved_bytes > 320 * million and images.wasted_bytes < 6 * million
   check("images, seed {seed}", images, is_learned)
 
