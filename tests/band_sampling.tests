@@ -1,30 +1,24 @@
 // How often the larger bands are sampled.
-import pretenure { Placement, Settings, Tally }
+import pretenure { Placement, Settings, Shape, Tally }
 import random
 
 import ./model { Few }
-import ./shop { Shop }
+import ../test/shop { Shop }
 
-// Makes objects and then collects. Returns whether each started in old memory. By default, the
-// close interval for 8,000 bytes is 1.
-fn Shop.round(edit self, count: Size, lives: Bool, bytes: Size = 8000) -> ignorable List<Bool> {
-  were_old = @make(@a, count, bytes, lives)
-  @heap.collect_young()
-  were_old
-}
+// By default, the close interval for this is 1.
+const page = Shape { bytes: 8000 }
 
 // That of the site's first larger band.
 fn Shop.tally(self) -> Tally { @heap.report().sites[0].larger_bands[0].tally }
 
 fn Shop.lose_a_sample(edit self) {
-  while @tally().survivors == @tally().samples { @round(10, lives: false) }
+  while @tally().survivors == @tally().samples { @round(10, page, lives: false) }
 }
 
 test "objects that are bound for young memory are sampled at their band's close interval" {
   (bytes, interval) = each((504, 65), (505, 9), (4089, 2), (32_761, 1))
   var shop = Shop.new(Settings { sample_interval: 65 })
-  shop.make(shop.a, 1000 * interval, bytes, lives: false)
-  shop.heap.collect_young()
+  shop.make(shop.a, 1000 * interval, Shape { bytes }, lives: false)
   site = shop.finish().sites[0]
   samples = site.tally.samples + site.larger_bands.sum(band => band.tally.samples)
   expect if interval == 1 { samples == 1000 } else { 940 <= samples <= 1060 }
@@ -32,55 +26,54 @@ test "objects that are bound for young memory are sampled at their band's close 
 
 test "those that are bound for old memory are sampled at the usual interval" {
   var shop = Shop.new(Settings { sample_interval: 16, min_samples: 1, seed: each(0..3) })
-  shop.make(shop.a, 1, 600, lives: true)
-  shop.heap.collect_young()
-  expect 940 <= shop.make(shop.a, 16_000, 600, lives: true).count(is_old => not is_old) <= 1060
+  shop.round(1, Shape { bytes: 600 }, lives: true)
+  expect 940 <= 16_000 - shop.make(shop.a, 16_000, Shape { bytes: 600 }, lives: true) <= 1060
   shop.finish()
 }
 
 test "a dead sample makes a band wary, until a whole batch of samples has lived" {
   var shop = Shop.new(Settings {})
-  shop.round(99, lives: true)
-  expect shop.tally().samples == 99 and shop.placement(shop.a, 8000) == :young
-  shop.round(1, lives: true)
-  expect shop.placement(shop.a, 8000) == :old
+  shop.round(99, page, lives: true)
+  expect shop.tally().samples == 99 and shop.placement(shop.a, page) == :young
+  shop.round(1, page, lives: true)
+  expect shop.placement(shop.a, page) == :old
 
   shop.lose_a_sample()
-  expect shop.placement(shop.a, 8000) == :old
-  for count in [10, 89, 1] { expect not shop.round(count, lives: true).has(true) }
-  expect shop.round(100, lives: true).count(is_old => is_old) > 80
+  expect shop.placement(shop.a, page) == :old
+  for count in [10, 89, 1] { expect shop.round(count, page, lives: true) == 0 }
+  expect shop.round(100, page, lives: true) > 80
   shop.finish()
 }
 
 test "a band stays wary while fewer than old_percent of a batch's samples survive" {
   survivors = each(89, 90)
   var shop = Shop.new(Settings {})
-  shop.round(400, lives: true)
+  shop.round(400, page, lives: true)
   shop.lose_a_sample()
-  shop.make(shop.a, 100 - survivors, 8000, lives: false)
+  shop.make(shop.a, 100 - survivors, page, lives: false)
   if each(false, true) { shop.heap.collect_young() }
-  shop.round(survivors, lives: true)
-  expect shop.round(100, lives: true).has(true) == (survivors == 90)
+  shop.round(survivors, page, lives: true)
+  expect (shop.round(100, page, lives: true) > 0) == (survivors == 90)
   shop.finish()
 }
 
 test "a collection that counts none of a band's samples leaves it wary" {
   var shop = Shop.new(Settings {})
-  shop.round(100, lives: true)
+  shop.round(100, page, lives: true)
   shop.lose_a_sample()
-  shop.make(shop.a, 1000, 8, lives: true)
+  shop.make(shop.a, 1000, Shape { bytes: 8 }, lives: true)
   shop.heap.collect_all()
-  expect not shop.round(10, lives: true).has(true)
+  expect shop.round(10, page, lives: true) == 0
   shop.finish()
 }
 
 test "the deaths of samples that were bound for young memory don't make a band wary" {
   var shop = Shop.new(Settings { young_bytes: 1 << 22 })
-  shop.make(shop.b, 100, 8000, lives: false)
-  shop.round(100, lives: true)
+  shop.make(shop.b, 100, page, lives: false)
+  shop.round(100, page, lives: true)
   for _ in 0..3 {
-    shop.make(shop.b, 50, 8000, lives: false)
-    expect shop.round(100, lives: true).count(is_old => is_old) > 80
+    shop.make(shop.b, 50, page, lives: false)
+    expect shop.round(100, page, lives: true) > 80
   }
 
   shop.finish()
@@ -96,31 +89,31 @@ test "a switch doesn't end a band's wariness" {
     (1, true, Placement.old),
     (100, true, Placement.old),
   ] {
-    expect not shop.round(count, lives).has(true)
-    expect shop.placement(shop.a, 8000) == placement
+    expect shop.round(count, page, lives) == 0
+    expect shop.placement(shop.a, page) == placement
     expect shop.heap.report().sites[0].larger_bands[0].placement == placement
   }
 
-  expect shop.round(100, lives: true).count(is_old => is_old) > 80
+  expect shop.round(100, page, lives: true) > 80
   shop.finish()
 }
 
 test "a young band can be wary for a caller that's old" {
   var shop = Shop.new(Settings {})
-  shop.make(shop.b, 100, 8000, lives: false)
+  shop.make(shop.b, 100, page, lives: false)
   shop.heap.collect_young()
   for _ in 0..2 {
-    shop.make(shop.a, 60, 8000, lives: true)
-    shop.make(shop.b, 60, 8000, lives: false)
+    shop.make(shop.a, 60, page, lives: true)
+    shop.make(shop.b, 60, page, lives: false)
     shop.heap.collect_young()
   }
 
   expect shop.heap.report().sites[0].larger_bands[0].placement == :young
-  expect shop.placement(shop.a, 8000) == :old and shop.placement(shop.b, 8000) == :young
+  expect shop.placement(shop.a, page) == :old and shop.placement(shop.b, page) == :young
 
   lives = each(false, true)
-  shop.round(1, lives)
-  placed_old = shop.round(50, lives: true).count(is_old => is_old)
+  shop.round(1, page, lives)
+  placed_old = shop.round(50, page, lives: true)
   expect if lives { placed_old > 40 } else { placed_old == 0 }
   shop.finish()
 }
@@ -128,11 +121,9 @@ test "a young band can be wary for a caller that's old" {
 test "a wary band is sampled at its close interval, and the small band is never wary" {
   (bytes, interval) = each((8, 32), (600, 4))
   var shop = Shop.new(Settings { young_bytes: 1 << 23, sample_interval: 32, min_samples: 50 })
-  shop.make(shop.a, 4000, bytes, lives: true)
-  shop.heap.collect_young()
-  shop.make(shop.a, 100, bytes, lives: false)
-  shop.heap.collect_young()
-  samples = shop.make(shop.a, 1000 * interval, bytes, lives: true).count(is_old => not is_old)
+  shop.round(4000, Shape { bytes }, lives: true)
+  shop.round(100, Shape { bytes }, lives: false)
+  samples = 1000 * interval - shop.make(shop.a, 1000 * interval, Shape { bytes }, lives: true)
   expect 940 <= samples <= 1060
   shop.finish()
 }
@@ -152,22 +143,25 @@ test "a band soon goes young when most objects die, however the survivors are bu
   (bytes, close_interval) = each((8, 8), (100, 1))
   batch = narrow.min_samples * close_interval
   var shop = Shop.new(Settings { ..narrow, seed }), made = 0
-  while shop.placement(shop.a, bytes) == :young { shop.round(batch, lives: true, bytes) }
+  while shop.placement(shop.a, Shape { bytes }) == :young {
+    shop.round(batch, Shape { bytes }, lives: true)
+  }
 
   dying = 2 * living_rounds * living + more_dying
   while made < 4 * batch + 20 * narrow.sample_interval {
-    made += shop.round(dying, lives: false, bytes).size
-    for _ in 0..living_rounds { made += shop.round(living, lives: true, bytes).size }
+    shop.round(dying, Shape { bytes }, lives: false)
+    for _ in 0..living_rounds { shop.round(living, Shape { bytes }, lives: true) }
+    made += dying + living_rounds * living
   }
 
-  expect shop.placement(shop.a, bytes) == :young
+  expect shop.placement(shop.a, Shape { bytes }) == :young
   shop.finish()
 }
 
 // Makes objects up to the next sample, and then collects. Returns how many came before it.
 fn Shop.gap(edit self, bytes: Size, lives: Bool) -> Size {
   var gap = 0
-  while @make(@a, 1, bytes, lives) == [true] { gap += 1 }
+  while @make_one(@a, Shape { bytes }, lives) { gap += 1 }
   @heap.collect_young()
   gap
 }
@@ -181,7 +175,9 @@ test "no object is singled out for a sample when a band becomes wary, or stops b
   (bytes, scale) = each((8, 8), (100, 64))
   settings = Settings { ..narrow, sample_interval, min_samples: 2, young_percent: 1, seed }
   var shop = Shop.new(settings), wary_gaps = List<Size>(), calm_gaps = List<Size>()
-  while shop.placement(shop.a, bytes) == :young { shop.round(1, lives: true, bytes) }
+  while shop.placement(shop.a, Shape { bytes }) == :young {
+    shop.round(1, Shape { bytes }, lives: true)
+  }
 
   // One sample dies, which makes the band wary, and a batch of two survive, which calms it.
   for _ in 0..200 {
@@ -204,9 +200,10 @@ test "no object is singled out for a sample when a band becomes wary, or stops b
 test "an object that would exceed gap_bytes is a sample" {
   gap_bytes = each(16_016, 8007)
   var shop = Shop.new(Settings { gap_bytes })
-  shop.round(100, lives: true)
-  were_old = shop.round(300, lives: true)
-  expect shop.placement(shop.a, 8000) == :old
+  shop.round(100, page, lives: true)
+  were_old = List.filled_by(300, _ => shop.make_one(shop.a, page, lives: true))
+  shop.heap.collect_young()
+  expect shop.placement(shop.a, page) == :old
   if gap_bytes == 8007 {
     expect not were_old.has(true)
   } else {
@@ -219,9 +216,8 @@ test "an object that would exceed gap_bytes is a sample" {
 
 test "the small band pays no heed to gap_bytes" {
   var shop = Shop.new(Settings { min_samples: 1, gap_bytes: 1 })
-  shop.make(shop.a, 1, 504, lives: true)
-  shop.heap.collect_young()
-  expect shop.make(shop.a, 1000, 504, lives: true).count(is_old => is_old) > 950
+  shop.round(1, Shape { bytes: 504 }, lives: true)
+  expect shop.make(shop.a, 1000, Shape { bytes: 504 }, lives: true) > 950
   shop.finish()
 }
 
@@ -229,14 +225,13 @@ test "gap_bytes doesn't fall in step with callers that take turns" {
   turns = each(2, 3, 4)
   gap_bytes = 1008 * each(1, 2, 3, 4) + each(0, 500)
   var shop = Shop.new(Settings { sample_interval: 1 << 48, min_samples: 1, gap_bytes })
-  callers = List.filled_by(turns, n => shop.heap.add_caller("caller {n}"))
-  shop.make(shop.a, 1, 1000, lives: true)
-  shop.heap.collect_young()
+  callers = shop.add_callers(turns)
+  shop.round(1, Shape { bytes: 1000 }, lives: true)
 
   var samples = List.filled(turns, 0)
   for _ in 0..1000 {
     for at, caller in callers {
-      samples[at] += Int(shop.make(caller, 1, 1000, lives: true) == [false])
+      samples[at] += Int(not shop.make_one(caller, Shape { bytes: 1000 }, lives: true))
     }
   }
 
@@ -254,10 +249,14 @@ test "whatever their sizes and fates, no more than gap_bytes go to old memory be
   for _ in 0..1000 {
     caller = if rng.below(2) == 0 { shop.a } else { shop.b }
     size = 520 + 8 * rng.below(448)
-    if shop.make(caller, 1, size - 8, lives: caller == shop.a or rng.below(4) > 0) == [true] {
+    if shop.make_one(
+      caller,
+      Shape { bytes: size - 8 },
+      lives: caller == shop.a or rng.below(4) > 0,
+    ) {
       placed += size
       expect placed <= gap_bytes
-    } else if shop.placement(caller, size - 8) == :old {
+    } else if shop.placement(caller, Shape { bytes: size - 8 }) == :old {
       placed = 0
     }
   }
@@ -269,9 +268,8 @@ test "the settings work at each end of their range" {
   most = 1 << 48
   (small_bytes, gap_bytes, sample_interval) = (each(1, most), each(1, most), each(1, most))
   var shop = Shop.new(Settings { small_bytes, gap_bytes, sample_interval, min_samples: 1 })
-  shop.make(shop.a, 3, (1 << 20) - 8, lives: true)
-  shop.heap.collect_young()
-  expect shop.placement(shop.a, (1 << 20) - 8) == :old
+  shop.round(3, Shape { bytes: (1 << 20) - 8 }, lives: true)
+  expect shop.placement(shop.a, Shape { bytes: (1 << 20) - 8 }) == :old
   bands = shop.finish().sites[0].larger_bands.map(band => (band.least_size, band.greatest_size))
   expect bands == if small_bytes == 1 { [(262_145, 2_097_152)] } else { [] }
 }

@@ -1,11 +1,12 @@
 // Objects that are marked as lasting, where the heap has yet to learn that.
 import pretenure { Placement, Settings, Shape }
 
-import ./shop { Shop }
+import ../test/shop { Shop }
 
 const eager = Settings { sample_interval: 1, min_samples: 4 }
 
-// With its header, this takes 48 bytes. So does one of the shop's objects of 40.
+// With its header, each of these takes 48 bytes.
+const record = Shape { bytes: 40 }
 const address = Shape { links: 1, bytes: 32 }
 
 data Figures { copied: Int = 0, placed: Int = 0, saved: Int = 0, wasted: Int = 0 }
@@ -28,22 +29,23 @@ fn Shop.learned(self) -> (Placement, Int, Int) {
 
 test "lasting objects start in old memory, and are then reported as saved or wasted" {
   var shop = Shop.new(Settings {})
-  expect not shop.make(shop.a, 7, 40, lives: true, lasting: true).has(false)
-  expect not shop.make(shop.a, 3, 40, lives: false, lasting: true).has(false)
+  expect shop.make(shop.a, 7, record, lives: true, lasting: true) == 7
+  expect shop.make(shop.a, 3, record, lives: false, lasting: true) == 3
   expect shop.figures() == Figures { placed: 480 }
 
   shop.heap.collect_young()
   expect shop.figures() == Figures { placed: 480, saved: 336, wasted: 144 }
-  expect shop.learned() == (:young, 0, 0) and shop.placement(shop.a, 40) == :young
+  expect shop.learned() == (:young, 0, 0) and shop.placement(shop.a, record) == :young
 
   shop.heap.collect_all()
-  expect shop.finish().old_bytes == 336
+  expect shop.heap.report().old_bytes == 336
+  shop.finish()
 }
 
 test "a heap that doesn't learn ignores the mark" {
   var shop = Shop.new(Settings { learns: false })
-  expect not shop.make(shop.a, 7, 40, lives: true, lasting: true).has(true)
-  expect not shop.make(shop.a, 3, 40, lives: false, lasting: true).has(true)
+  expect shop.make(shop.a, 7, record, lives: true, lasting: true) == 0
+  expect shop.make(shop.a, 3, record, lives: false, lasting: true) == 0
   shop.heap.collect_young()
   expect shop.figures() == Figures { copied: 336 }
   shop.finish()
@@ -51,13 +53,12 @@ test "a heap that doesn't learn ignores the mark" {
 
 test "lasting objects bring a verdict no nearer" {
   var shop = Shop.new(eager)
-  shop.make(shop.a, 3, 40, lives: true)
-  shop.make(shop.a, 50, 40, lives: true, lasting: true)
+  shop.make(shop.a, 3, record, lives: true)
+  shop.make(shop.a, 50, record, lives: true, lasting: true)
   shop.heap.collect_young()
   expect shop.learned() == (:young, 3, 3)
 
-  shop.make(shop.a, 1, 40, lives: true)
-  shop.heap.collect_young()
+  shop.round(1, record, lives: true)
   expect shop.learned() == (:old, 4, 4)
   expect shop.figures() == Figures { copied: 192, placed: 2400, saved: 2400 }
   shop.finish()
@@ -65,8 +66,7 @@ test "lasting objects bring a verdict no nearer" {
 
 test "a lasting object keeps alive the young one that it links to" {
   var shop = Shop.new(eager)
-  shop.make(shop.a, 4, 40, lives: false)
-  shop.heap.collect_young()
+  shop.round(4, record, lives: false)
 
   marked = shop.heap.allocate(shop.site, shop.a, address, lasting: true)
   unmarked = shop.heap.allocate(shop.site, shop.a, address)
@@ -89,7 +89,7 @@ test "a lasting object keeps alive the young one that it links to" {
 test "the mark lists no larger band, and makes no saving of what's too large for young memory" {
   var shop = Shop.new(Settings {})
   for bytes in [8000, 2_000_000] {
-    expect shop.make(shop.a, 1, bytes, lives: true, lasting: true) == [true]
+    expect shop.make_one(shop.a, Shape { bytes }, lives: true, lasting: true)
   }
 
   shop.heap.collect_young()
@@ -101,9 +101,9 @@ test "lasting objects don't change which of the others are samples" {
   (settings, bytes) = (Settings { seed: each(0..3) }, each(40, 1000))
   var mixed = Shop.new(settings), alone = Shop.new(settings)
   for _ in 0..500 {
-    expect not mixed.make(mixed.a, 3, bytes, lives: true, lasting: true).has(false)
-    mixed.make(mixed.a, 1, bytes, lives: false)
-    alone.make(alone.a, 1, bytes, lives: false)
+    expect mixed.make(mixed.a, 3, Shape { bytes }, lives: true, lasting: true) == 3
+    mixed.make(mixed.a, 1, Shape { bytes }, lives: false)
+    alone.make(alone.a, 1, Shape { bytes }, lives: false)
     mixed.heap.collect_young()
     alone.heap.collect_young()
     expect mixed.heap.report().sites == alone.heap.report().sites

@@ -1,16 +1,17 @@
 // Lasting objects in a band that has switched, and so has to keep sampling.
-import pretenure { Placement, Settings }
+import pretenure { Placement, Settings, Shape }
 import random
 
 import ./model { Few, Tuning }
-import ./shop { Shop }
+import ../test/shop { Shop }
+
+const record = Shape { bytes: 40 }
 
 // A shop whose first caller's objects of this size go to old memory.
 fn switched_shop(settings: Settings, bytes: Size) -> Shop {
   var shop = Shop.new(Settings { ..settings, min_samples: 1 })
-  shop.make(shop.a, 1, bytes, lives: true)
-  shop.heap.collect_young()
-  expect shop.placement(shop.a, bytes) == :old
+  shop.round(1, Shape { bytes }, lives: true)
+  expect shop.placement(shop.a, Shape { bytes }) == :old
   shop
 }
 
@@ -25,9 +26,9 @@ test "leaving out the marks where the placement is old changes no placement and 
     caller = if rng.below(2) == 0 { marked.a } else { marked.b }
     (bytes, lives, lasting) = (rng.below(100), rng.below(3) > 0, rng.below(2) == 0)
     for _ in 0..rng.below(20) {
-      were_old = marked.make(caller, 1, bytes, lives, lasting)
-      is_young = marked.placement(caller, bytes) == :young
-      expect twin.make(caller, 1, bytes, lives, lasting: lasting and is_young) == were_old
+      is_old = marked.make_one(caller, Shape { bytes }, lives, lasting)
+      is_young = marked.placement(caller, Shape { bytes }) == :young
+      expect twin.make_one(caller, Shape { bytes }, lives, lasting: lasting and is_young) == is_old
     }
 
     expect marked.heap.report() == twin.heap.report()
@@ -40,28 +41,28 @@ test "leaving out the marks where the placement is old changes no placement and 
 test "a switched band switches back when its objects die, though they're all marked" {
   bytes = each(40, 1000)
   var shop = switched_shop(Settings {}, bytes)
-  shop.make(shop.a, 200, bytes, lives: false, lasting: true)
+  shop.make(shop.a, 200, Shape { bytes }, lives: false, lasting: true)
   shop.heap.collect_young()
-  expect shop.placement(shop.a, bytes) == :young
-  expect not shop.make(shop.a, 1000, bytes, lives: false, lasting: true).has(false)
+  expect shop.placement(shop.a, Shape { bytes }) == :young
+  expect shop.make(shop.a, 1000, Shape { bytes }, lives: false, lasting: true) == 1000
   shop.finish()
 }
 
 test "a young caller's lasting objects are never samples, though its band is old" {
   var shop = switched_shop(Settings { sample_interval: 1 }, 40)
-  shop.make(shop.a, 20, 40, lives: true)
-  shop.make(shop.b, 1, 40, lives: false)
+  shop.make(shop.a, 20, record, lives: true)
+  shop.make(shop.b, 1, record, lives: false)
   shop.heap.collect_young()
-  expect shop.placement(shop.b, 40) == :young
-  expect not shop.make(shop.b, 100, 40, lives: true, lasting: true).has(false)
+  expect shop.placement(shop.b, record) == :young
+  expect shop.make(shop.b, 100, record, lives: true, lasting: true) == 100
   expect shop.finish().sites[0].placement == :old
 }
 
 test "when allocate collects first, the placement after that decides whether the mark counts" {
   var shop = Shop.new(Settings { young_bytes: 64, sample_interval: 1, min_samples: 4 })
-  expect not shop.make(shop.a, 4, 8, lives: true).has(true)
-  expect not shop.make(shop.a, 4, 8, lives: false, lasting: true).has(true)
-  expect shop.make(shop.a, 1, 8, lives: true, lasting: true) == [true]
+  expect shop.make(shop.a, 4, Shape { bytes: 8 }, lives: true) == 0
+  expect shop.make(shop.a, 4, Shape { bytes: 8 }, lives: false, lasting: true) == 0
+  expect shop.make_one(shop.a, Shape { bytes: 8 }, lives: true, lasting: true)
 
   site = shop.heap.report().sites[0]
   expect site.placement == :young and site.switches == 2
@@ -73,14 +74,12 @@ test "an old caller's lasting survivors can hold it there while its unmarked obj
   (marked, placement, samples, survivors) =
     each((6, Placement.old, 14, 10), (5, Placement.young, 13, 9))
   var shop = Shop.new(Settings { sample_interval: 1, min_samples: 4 })
-  shop.make(shop.a, 4, 8, lives: true)
-  shop.heap.collect_young()
-  shop.make(shop.a, marked, 8, lives: true, lasting: true)
-  shop.make(shop.a, 4, 8, lives: false)
-  shop.heap.collect_young()
+  shop.round(4, Shape { bytes: 8 }, lives: true)
+  shop.make(shop.a, marked, Shape { bytes: 8 }, lives: true, lasting: true)
+  shop.round(4, Shape { bytes: 8 }, lives: false)
 
   site = shop.heap.report().sites[0]
-  expect shop.placement(shop.a, 8) == placement and site.placement == placement
+  expect shop.placement(shop.a, Shape { bytes: 8 }) == placement and site.placement == placement
   expect site.tally.samples == samples and site.tally.survivors == survivors
   shop.finish()
 }
@@ -93,7 +92,9 @@ test "lasting samples don't fall in step with callers that take turns" {
   callers = [shop.a, shop.b, shop.heap.add_caller("C")]
   for _ in 0..1000 {
     for at, caller in callers {
-      samples[at] += Int(shop.make(caller, 1, 1000, lives: true, lasting: true) == [false])
+      samples[at] += Int(
+        not shop.make_one(caller, Shape { bytes: 1000 }, lives: true, lasting: true)
+      )
     }
   }
 
@@ -111,7 +112,8 @@ test "marked and unmarked objects together keep to the limits on a gap" (
   var rng = random.new(seed), objects = 0, placed = 0
   for _ in 0..500 {
     size = 520 + 8 * rng.below(448)
-    is_old = shop.make(shop.a, 1, size - 8, lives: true, lasting: rng.below(4) > 0) == [true]
+    is_old =
+      shop.make_one(shop.a, Shape { bytes: size - 8 }, lives: true, lasting: rng.below(4) > 0)
     (objects, placed) = if is_old { (objects + 1, placed + size) } else { (0, 0) }
     expect objects <= 2 * sample_interval - 2 and placed <= gap_bytes
   }

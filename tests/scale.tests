@@ -5,7 +5,7 @@ import tasks
 
 import ./jobs { Job }
 import ./model { Run, Step, Tuning, random_steps }
-import ./shop { Shop }
+import ../test/shop { Shop }
 
 test "separating a caller takes little memory, however many callers came before it" {
   var job = Job.new(Settings { sample_interval: 1, min_samples: 1 })
@@ -46,10 +46,7 @@ test "a program needs no more memory for the sites and callers that it doesn't u
 // The memory that a site's first object asks for, with the collection that counts it.
 fn memory_for_band(small_bytes: Positive) -> Int {
   var shop = Shop.new(Settings { small_bytes })
-  bytes = sim.bytes_allocated(() => {
-    shop.make(shop.a, 1, 500_000, lives: false)
-    shop.heap.collect_young()
-  })
+  bytes = sim.bytes_allocated(() => { shop.round(1, Shape { bytes: 500_000 }, lives: false) })
 
   shop.finish()
   bytes
