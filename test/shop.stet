@@ -4,6 +4,9 @@ import pretenure { Caller, Handle, Heap, Placement, Report, Settings, Shape, Sit
 
 pub const million = 1_000_000
 
+// For a test in which the size of an object doesn't matter. It takes 32 bytes.
+pub const card = Shape { links: 1, bytes: 16 }
+
 pub unique type Shop {
   pub heap: Heap,
   pub readonly site: Site,

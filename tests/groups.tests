@@ -3,9 +3,9 @@
 import pretenure { Caller, Handle, Heap, Settings, Shape, Site, Tally }
 import random
 
-import ./jobs { Job, object_size }
 import ./model { Few }
 import ./plain_band { PlainBand }
+import ../test/shop { Shop, card }
 
 type Name = a | b | c | d | e
 
@@ -188,12 +188,12 @@ type CrowdSize = Int where 1 <= it <= 100
 
 // Callers that are picked at random make about `share` objects each. Returns how many were made
 // while their caller had the wrong placement.
-fn work(edit job: Job, callers: [Caller], share: Size, lives: Bool, seed: Int) -> Int {
+fn work(edit shop: Shop, callers: [Caller], share: Size, lives: Bool, seed: Int) -> Int {
   var rng = random.new(seed), misplaced = 0
   for _ in 0..share * callers.size {
     caller = callers[rng.below(callers.size)]
-    _ = job.make(caller, 1, lives)
-    misplaced += Int((job.heap.placement(job.site, caller) == :old) != lives)
+    shop.make(caller, 1, card, lives)
+    misplaced += Int((shop.placement(caller) == :old) != lives)
   }
 
   misplaced
@@ -207,14 +207,14 @@ test "a change of job costs each caller a few samples, and not a batch of its ow
 ) {
   (interval, min_samples) = (2, 50)
   batch = interval * min_samples
-  young_bytes = batch * object_size
-  var job = Job.new(Settings { young_bytes, sample_interval: interval, min_samples, seed })
-  callers = List.filled_by(crowd, n => job.heap.add_caller("caller {n}"))
-  _ = work(edit job, callers, 2 * batch + Int(extra) % batch, first_lives, seed)
+  young_bytes = batch * card.size()
+  var shop = Shop.new(Settings { young_bytes, sample_interval: interval, min_samples, seed })
+  callers = shop.add_callers(crowd)
+  _ = work(edit shop, callers, 2 * batch + Int(extra) % batch, first_lives, seed)
 
-  misplaced = work(edit job, callers, 5 * batch, not first_lives, seed)
+  misplaced = work(edit shop, callers, 5 * batch, not first_lives, seed)
   expect misplaced <= 8 * batch + 5 * interval * crowd
-  _ = job.finish()
+  shop.finish()
 }
 
 test "it costs new callers no more to leave a site that a busy caller holds, either way" (
@@ -224,19 +224,19 @@ test "it costs new callers no more to leave a site that a busy caller holds, eit
 ) {
   (interval, min_samples) = (2, 50)
   batch = interval * min_samples
-  young_bytes = batch * object_size
-  var job = Job.new(Settings { young_bytes, sample_interval: interval, min_samples, seed })
-  callers = List.filled_by(crowd, n => job.heap.add_caller("caller {n}"))
-  _ = job.make(job.load, 3 * batch, busy_lives)
+  young_bytes = batch * card.size()
+  var shop = Shop.new(Settings { young_bytes, sample_interval: interval, min_samples, seed })
+  callers = shop.add_callers(crowd)
+  shop.make(shop.a, 3 * batch, card, busy_lives)
 
   var rng = random.new(~seed), misplaced = 0
   for _ in 0..batch * crowd {
-    _ = job.make(job.load, 4, busy_lives)
-    misplaced += work(edit job, [callers[rng.below(crowd)]], 1, not busy_lives, seed)
+    shop.make(shop.a, 4, card, busy_lives)
+    misplaced += work(edit shop, [callers[rng.below(crowd)]], 1, not busy_lives, seed)
   }
 
   expect misplaced <= 8 * batch + 5 * interval * crowd
-  _ = job.finish()
+  shop.finish()
 }
 
 // Each caller's objects live or die for a while, with exceptions, so that callers keep changing
@@ -253,24 +253,22 @@ test "after every collection, each caller is placed as the plain band says" (
     strict
   }
 
-  var job = Job.new(settings), plain = PlainBand.new(), rng = random.new(seed)
-  callers = List.filled_by(6, n => job.heap.add_caller("caller {n}"))
+  var shop = Shop.new(settings), plain = PlainBand.new(), rng = random.new(seed)
+  callers = shop.add_callers(6)
   var is_loading = List.filled(callers.size, true)
   for _ in 0..300 {
     if rng.below(4) == 0 { is_loading[rng.below(callers.size)] = rng.below(2) == 0 }
     for _ in 0..rng.below(8) {
       number = rng.below(callers.size)
       lives = is_loading[number] != (rng.below(10) == 0)
-      _ = job.make(callers[number], 1, lives)
+      shop.make(callers[number], 1, card, lives)
       plain.count(number, lives, plain.placement(number))
     }
 
-    job.heap.collect_young()
+    shop.heap.collect_young()
     plain.judge(settings)
-    for number, caller in callers {
-      expect job.heap.placement(job.site, caller) == plain.placement(number)
-    }
+    for number, caller in callers { expect shop.placement(caller) == plain.placement(number) }
   }
 
-  _ = job.finish()
+  shop.finish()
 }

@@ -1,12 +1,21 @@
-import pretenure { Report, Settings, Totals }
+import pretenure { Report, Settings, Shape, Totals }
 
-import ./jobs { Job }
+import ../test/shop { Shop, card }
+
+// The second has had one object, which survived.
+fn shop_with_two_sites() -> Shop {
+  var shop = Shop.new(Settings { sample_interval: 1, min_samples: 10 })
+  setup = shop.heap.add_site("setup")
+  shop.keep(shop.heap.allocate(setup, shop.a, Shape {}))
+  shop.heap.collect_young()
+  shop
+}
 
 test "a report prints its totals, its sites and a mixed site's callers" {
-  var job = Job.new(Settings { sample_interval: 1, min_samples: 10 })
-  _ = job.make(job.load, 1000, lives: true)
-  _ = job.make(job.letters, 3000, lives: false)
-  expect "{job.finish()}" == """
+  var shop = shop_with_two_sites()
+  shop.make(shop.a, 1000, card, lives: true)
+  shop.make(shop.b, 3000, card, lives: false)
+  expect "{shop.finish()}" == """
     young collections                 2
     full collections                  0
     bytes copied to old memory   32,008
@@ -16,19 +25,19 @@ test "a report prints its totals, its sites and a mixed site's callers" {
     bytes compacted                   0
     old bytes in use             32,008
 
-    site           placed  samples  survivors
-    text           young     4,000      1,000
-      for load     old       1,000      1,000
-      for letters  young     3,000          0
-    setup          young         1          1
+    site     placed  samples  survivors
+    helper   young     4,000      1,000
+      for A  old       1,000      1,000
+      for B  young     3,000          0
+    setup    young         1          1
 
     """
 }
 
 test "each total is printed on its own line, and the callers of a site that isn't mixed aren't" {
-  var job = Job.new(Settings { sample_interval: 1, min_samples: 10 })
-  _ = job.make(job.load, 20, lives: true)
-  _ = job.make(job.letters, 30, lives: true)
+  var shop = shop_with_two_sites()
+  shop.make(shop.a, 20, card, lives: true)
+  shop.make(shop.b, 30, card, lives: true)
   totals = Totals {
     young_collections: 1,
     full_collections: 2,
@@ -39,7 +48,7 @@ test "each total is printed on its own line, and the callers of a site that isn'
     compacted_bytes: 7,
   }
 
-  report = Report { totals, old_bytes: 8, sites: job.finish().sites }
+  report = Report { totals, old_bytes: 8, sites: shop.finish().sites }
   expect "{report}" == """
     young collections            1
     full collections             2
@@ -50,9 +59,9 @@ test "each total is printed on its own line, and the callers of a site that isn'
     bytes compacted              7
     old bytes in use             8
 
-    site   placed  samples  survivors
-    text   old          50         50
-    setup  young         1          1
+    site    placed  samples  survivors
+    helper  old          50         50
+    setup   young         1          1
 
     """
 }

@@ -3,18 +3,23 @@ import pretenure { Caller, Handle, Heap, Positive, Settings, Shape, Site }
 import sim
 import tasks
 
-import ./jobs { Job }
 import ./model { Run, Step, Tuning, random_steps }
-import ../test/shop { Shop }
+import ../test/shop { Shop, card }
 
 test "separating a caller takes little memory, however many callers came before it" {
-  var job = Job.new(Settings { sample_interval: 1, min_samples: 1 })
-  for _ in 0..100_000 { _ = job.heap.add_caller("elsewhere") }
-  last = job.heap.add_caller("last")
-  _ = job.make(job.letters, 10, lives: false)
-  _ = job.make(last, 1, lives: true)
-  expect sim.bytes_allocated(() => job.heap.collect_young()) < 4096
-  expect job.finish().sites[0].is_mixed
+  var shop = Shop.new(Settings { sample_interval: 1, min_samples: 1 })
+
+  // A heap's first survivor makes old memory grow, which isn't what's being measured.
+  setup = shop.heap.add_site("setup")
+  shop.keep(shop.heap.allocate(setup, shop.a, Shape {}))
+  shop.heap.collect_young()
+
+  shop.add_callers(100_000)
+  last = shop.heap.add_caller("last")
+  shop.make(shop.b, 10, card, lives: false)
+  shop.make(last, 1, card, lives: true)
+  expect sim.bytes_allocated(() => shop.heap.collect_young()) < 4096
+  expect shop.finish().sites[0].is_mixed
 }
 
 // The memory that a program asks for, on a heap that already has some other sites and callers.
@@ -89,30 +94,33 @@ test "young memory that a program doesn't use costs its collections no memory or
 
 test "callers that have gone idle don't slow a site's collections" {
   expect_within(200ms, () => {
-    var job = Job.new(Settings { young_bytes: 1024, sample_interval: 1 })
-    for _ in 0..20_000 { _ = job.make(job.heap.add_caller("early"), 1, lives: false) }
-    _ = job.make(job.letters, 50_000, lives: false)
-    _ = job.finish()
+    var shop = Shop.new(Settings { young_bytes: 1024, sample_interval: 1 })
+    for _ in 0..20_000 {
+      shop.make(shop.heap.add_caller("early"), 1, card, lives: false)
+    }
+
+    shop.make(shop.b, 50_000, card, lives: false)
+    shop.finish()
   })
 }
 
 test "nor do the idle members of a group, though they once changed job all at once" {
   expect_within(200ms, () => {
-    var job = Job.new(Settings { sample_interval: 1, min_samples: 2 })
-    callers = List.filled_by(10_000, _ => job.heap.add_caller("early"))
-    for caller in callers { _ = job.make(caller, 2, lives: true) }
-    job.heap.collect_young()
-    for caller in callers { _ = job.make(caller, 1, lives: false) }
-    job.heap.collect_young()
-    expect callers.all(caller => job.heap.placement(job.site, caller) == :young)
+    var shop = Shop.new(Settings { sample_interval: 1, min_samples: 2 })
+    callers = shop.add_callers(10_000)
+    for caller in callers { shop.make(caller, 2, card, lives: true) }
+    shop.heap.collect_young()
+    for caller in callers { shop.make(caller, 1, card, lives: false) }
+    shop.heap.collect_young()
+    expect callers.all(caller => shop.placement(caller) == :young)
 
     // Each group in turn has a batch that crosses.
     for round in 0..10_000 {
-      _ = job.make(job.letters, 2, lives: round % 2 == 0)
-      job.heap.collect_young()
+      shop.make(shop.b, 2, card, lives: round % 2 == 0)
+      shop.heap.collect_young()
     }
 
-    _ = job.finish()
+    shop.finish()
   })
 }
 

@@ -1,34 +1,34 @@
-import pretenure { Settings, Shape }
+import pretenure { Settings }
 
-import ./jobs { Job, object_size }
+import ../test/shop { Shop, card }
 
 // Every object is a sample, and only the test collects.
 const exact = Settings { sample_interval: 1, min_samples: 20 }
 
 // A collection comes every 1,000 objects, and has about 125 samples.
-const paced = Settings { young_bytes: 1000 * object_size, sample_interval: 8, min_samples: 100 }
+const paced = Settings { young_bytes: 1000 * card.size(), sample_interval: 8, min_samples: 100 }
 
-fn run_batch(edit job: Job, living: Size, dying: Size) {
-  _ = job.make(job.load, living, lives: true)
-  _ = job.make(job.load, dying, lives: false)
-  job.heap.collect_young()
+fn run_batch(edit shop: Shop, living: Size, dying: Size) {
+  shop.make(shop.a, living, card, lives: true)
+  shop.make(shop.a, dying, card, lives: false)
+  shop.heap.collect_young()
 }
 
 test "a site switches on the sample that makes enough, and not before" {
-  var job = Job.new(exact)
-  for _ in 0..19 { run_batch(edit job, 1, 0) }
-  expect job.heap.placement(job.site, job.load) == :young
-  run_batch(edit job, 1, 0)
-  expect job.heap.placement(job.site, job.load) == :old
-  for _ in 0..19 { run_batch(edit job, 0, 1) }
-  expect job.heap.placement(job.site, job.load) == :old
-  run_batch(edit job, 0, 1)
-  expect job.heap.placement(job.site, job.load) == :young
-  expect job.finish().sites[0].switches == 2
+  var shop = Shop.new(exact)
+  for _ in 0..19 { run_batch(edit shop, 1, 0) }
+  expect shop.placement(shop.a) == :young
+  run_batch(edit shop, 1, 0)
+  expect shop.placement(shop.a) == :old
+  for _ in 0..19 { run_batch(edit shop, 0, 1) }
+  expect shop.placement(shop.a) == :old
+  run_batch(edit shop, 0, 1)
+  expect shop.placement(shop.a) == :young
+  expect shop.finish().sites[0].switches == 2
 }
 
 test "between the thresholds, a site stays where it is" {
-  var job = Job.new(exact)
+  var shop = Shop.new(exact)
   for (living, expected) in [
     (89, false),
     (90, true),
@@ -37,61 +37,60 @@ test "between the thresholds, a site stays where it is" {
     (59, false),
     (89, false),
   ] {
-    run_batch(edit job, living, 100 - living)
-    expect (job.heap.placement(job.site, job.load) == :old) == expected
+    run_batch(edit shop, living, 100 - living)
+    expect (shop.placement(shop.a) == :old) == expected
   }
 
-  _ = job.finish()
+  shop.finish()
 }
 
 test "a switched site places most objects in old memory, and never a long run of them" (seed: Int) {
-  var job = Job.new(Settings { ..paced, seed })
-  _ = job.make(job.load, 2001, lives: true)
+  var shop = Shop.new(Settings { ..paced, seed })
+  shop.make(shop.a, 2001, card, lives: true)
   var placed_old = 0, run = 0
   for _ in 0..4000 {
-    is_old = job.make(job.load, 1, lives: true) == 1
+    is_old = shop.make_one(shop.a, card, lives: true)
     placed_old += Int(is_old)
     run = if is_old { run + 1 } else { 0 }
     expect run <= 14
   }
 
   expect placed_old >= 3400
-  totals = job.finish().totals
-  expect totals.saved_bytes >= placed_old * object_size and totals.wasted_bytes == 0
+  totals = shop.finish().totals
+  expect totals.saved_bytes >= placed_old * card.size() and totals.wasted_bytes == 0
 }
 
 test "a change of job is noticed within two collections, however long the old one ran" {
-  var job = Job.new(paced)
-  _ = job.make(job.load, each(3000, 3500, 100_900), lives: true)
-  misplaced = job.make(job.load, 2000, lives: false)
-  expect misplaced > 0 and job.make(job.load, 5000, lives: false) == 0
-  expect job.finish().totals.wasted_bytes == misplaced * object_size
+  var shop = Shop.new(paced)
+  shop.make(shop.a, each(3000, 3500, 100_900), card, lives: true)
+  misplaced = shop.make(shop.a, 2000, card, lives: false)
+  expect misplaced > 0 and shop.make(shop.a, 5000, card, lives: false) == 0
+  expect shop.finish().totals.wasted_bytes == misplaced * card.size()
 }
 
 test "dead objects in old memory don't keep a site's samples looking alive" {
-  var job = Job.new(paced)
-  _ = job.make(job.load, 3000, lives: true)
-  expect job.heap.placement(job.site, job.load) == :old
+  var shop = Shop.new(paced)
+  shop.make(shop.a, 3000, card, lives: true)
+  expect shop.placement(shop.a) == :old
   for _ in 0..200 {
-    var letter = job.heap.allocate(job.site, job.load, Shape { links: 1, bytes: 16 })
+    var letter = shop.heap.allocate(shop.site, shop.a, card)
     for _ in 0..10 {
-      page = job.heap.allocate(job.site, job.load, Shape { links: 1, bytes: 16 })
-      job.heap.set_link(page, 0, letter)
-      job.heap.release(replace(edit letter, page))
+      page = shop.heap.allocate(shop.site, shop.a, card)
+      shop.heap.set_link(page, 0, letter)
+      shop.heap.release(replace(edit letter, page))
     }
 
-    job.heap.release(letter)
+    shop.heap.release(letter)
   }
 
-  expect job.heap.placement(job.site, job.load) == :young
-  _ = job.finish()
+  expect shop.placement(shop.a) == :young
+  shop.finish()
 }
 
 test "a heap that doesn't learn takes no samples, and copies every survivor" {
-  var job = Job.new(Settings { ..paced, learns: false })
-  before = job.heap.report().totals.copied_bytes
-  expect job.make(job.load, 5000, lives: true) == 0
-  report = job.finish()
+  var shop = Shop.new(Settings { ..paced, learns: false })
+  expect shop.make(shop.a, 5000, card, lives: true) == 0
+  report = shop.finish()
   expect report.sites[0].tally.samples == 0
-  expect report.totals.copied_bytes - before == 5000 * object_size
+  expect report.totals.copied_bytes == 5000 * card.size()
 }
