@@ -9,179 +9,166 @@ import ../test/shop { Shop, card }
 
 type Name = a | b | c | d | e
 
-// One site and five callers, where every object is a sample and four samples are enough.
-unique type Office { heap: Heap, site: Site, callers: List<Caller>, held: List<Handle> }
-
-fn Office.new(min_samples: Size = 4) -> Office {
-  var heap = Heap.new(Settings { sample_interval: 1, min_samples })
-  site = heap.add_site("site")
-  callers = Name.all.map(name => heap.add_caller(name.name))
-  Office { heap, site, callers, held: [] }
+// A shop with a caller for each name, where every object is a sample.
+fn five_callers(min_samples: Size = 4) -> Shop {
+  var shop = Shop.new(Settings { sample_interval: 1, min_samples })
+  shop.add_callers(3)
+  shop
 }
 
 // The site and all but E have the verdict old.
-fn Office.loaded() -> Office {
-  var office = Office.new()
-  office.round(living: "aaaa bbbb cccc dddd")
-  expect office.old_ones() == "site a b c d e"
-  office
+fn loaded_shop() -> Shop {
+  var shop = five_callers()
+  shop.spelled_round(living: "aaaa bbbb cccc dddd")
+  expect shop.old_ones() == "site a b c d e"
+  shop
 }
 
-// Each letter is one object that's made by that caller.
-fn Office.round(edit self, living: Str = "", dying: Str = "") {
+// A round in which each letter is one object that's made by that caller.
+fn Shop.spelled_round(edit self, living: Str = "", dying: Str = "") {
   for name in Name.all {
     caller = @callers[Int(name)]
-    for _ in 0..living.count(name.name) {
-      @held.push(@heap.allocate(@site, caller, Shape { bytes: 8 }))
-    }
-
-    for _ in 0..dying.count(name.name) {
-      @heap.release(@heap.allocate(@site, caller, Shape { bytes: 8 }))
-    }
+    @make(caller, living.count(name.name), Shape { bytes: 8 }, lives: true)
+    @make(caller, dying.count(name.name), Shape { bytes: 8 }, lives: false)
   }
 
   @heap.collect_young()
 }
 
 // Those whose placement is old. A caller with no verdict follows the site.
-fn Office.old_ones(self) -> Text {
+fn Shop.old_ones(self) -> Text {
   var names = List<Text>()
   if @heap.report().sites[0].placement == :old { names.push("site") }
   for name in Name.all {
-    if @heap.placement(@site, @callers[Int(name)]) == :old { names.push(name.name) }
+    if @placement(@callers[Int(name)]) == :old { names.push(name.name) }
   }
 
   names.join(" ")
 }
 
-fn Office.finish(take self) -> Tally {
-  Office { heap, held, .. } = take self
-  var finished = heap
-  for object in take held { finished.release(object) }
-  finished.report().sites[0].tally
-}
-
 test "a group's samples wait until there are enough, and then move those who had one die" {
-  var office = Office.loaded()
-  office.round(dying: "a b c")
-  expect office.old_ones() == "site a b c d e"
-  office.round(dying: "a")
-  expect office.old_ones() == "d"
-  tally = office.finish()
+  var shop = loaded_shop()
+  shop.spelled_round(dying: "a b c")
+  expect shop.old_ones() == "site a b c d e"
+  shop.spelled_round(dying: "a")
+  expect shop.old_ones() == "d"
+  tally = shop.heap.report().sites[0].tally
   expect tally.samples == 20 and tally.survivors == 16
+  shop.finish()
 }
 
 test "a batch that doesn't cross is spent, and one that does spares those whose samples lived" {
-  var office = Office.loaded()
-  office.round(living: "ccc", dying: "a b")
-  expect office.old_ones() == "site a b c d e"
-  office.round(living: "cc", dying: "a b")
-  expect office.old_ones() == "c d"
-  _ = office.finish()
+  var shop = loaded_shop()
+  shop.spelled_round(living: "ccc", dying: "a b")
+  expect shop.old_ones() == "site a b c d e"
+  shop.spelled_round(living: "cc", dying: "a b")
+  expect shop.old_ones() == "c d"
+  shop.finish()
 }
 
 test "a caller that has enough samples of its own goes by those alone" {
-  var office = Office.loaded()
-  office.round(living: "aaa", dying: "a bb cc")
-  expect office.old_ones() == "a d"
-  _ = office.finish()
+  var shop = loaded_shop()
+  shop.spelled_round(living: "aaa", dying: "a bb cc")
+  expect shop.old_ones() == "a d"
+  shop.finish()
 }
 
 test "a sample joins only the group that its caller was in as the collection began" {
-  var office = Office.loaded()
-  office.round(dying: "a eee")
-  expect office.old_ones() == "a b c d"
-  office.round(living: "e".repeat(96), dying: "bb c")
-  expect office.old_ones() == "site d e"
-  _ = office.finish()
+  var shop = loaded_shop()
+  shop.spelled_round(dying: "a eee")
+  expect shop.old_ones() == "a b c d"
+  shop.spelled_round(living: "e".repeat(96), dying: "bb c")
+  expect shop.old_ones() == "site d e"
+  shop.finish()
 }
 
 test "the young group's batch moves those who had a sample survive" {
-  var office = Office.new()
-  office.round(dying: "aaaa bbbb cccc dddd")
-  office.round(living: "aaa bbb ccc", dying: "d")
-  expect office.old_ones() == "site a b c e"
-  _ = office.finish()
+  var shop = five_callers()
+  shop.spelled_round(dying: "aaaa bbbb cccc dddd")
+  shop.spelled_round(living: "aaa bbb ccc", dying: "d")
+  expect shop.old_ones() == "site a b c e"
+  shop.finish()
 }
 
 test "a caller's own samples go on waiting when its group moves it" {
-  var office = Office.loaded()
-  office.round(dying: "aa bb")
-  expect office.old_ones() == "c d"
-  office.round(living: "aaaa")
-  expect office.old_ones() == "site c d e"
-  _ = office.finish()
+  var shop = loaded_shop()
+  shop.spelled_round(dying: "aa bb")
+  expect shop.old_ones() == "c d"
+  shop.spelled_round(living: "aaaa")
+  expect shop.old_ones() == "site c d e"
+  shop.finish()
 }
 
 test "a caller's own waiting samples can move it back after its group has moved it" {
-  var office = Office.new(min_samples: 20)
-  office.round(living: "ab".repeat(20))
-  office.round(living: "a".repeat(18) + "bb")
-  office.round(dying: "a" + "b".repeat(19))
-  expect office.old_ones() == ""
-  office.round(dying: "a")
-  expect office.old_ones() == "a"
-  _ = office.finish()
+  var shop = five_callers(min_samples: 20)
+  shop.spelled_round(living: "ab".repeat(20))
+  shop.spelled_round(living: "a".repeat(18) + "bb")
+  shop.spelled_round(dying: "a" + "b".repeat(19))
+  expect shop.old_ones() == ""
+  shop.spelled_round(dying: "a")
+  expect shop.old_ones() == "a"
+  shop.finish()
 }
 
 test "a caller that one group moves isn't moved back by the other in the same collection" {
-  var office = Office.new()
-  office.round(living: "cccc", dying: "aaaa bbbb dddd")
-  office.round(living: "aaa", dying: "b")
+  var shop = five_callers()
+  shop.spelled_round(living: "cccc", dying: "aaaa bbbb dddd")
+  shop.spelled_round(living: "aaa", dying: "b")
 
   // A goes old by its own samples, and leaves the last of them waiting in the young group's batch.
-  office.round(living: "a")
-  expect office.old_ones() == "a c"
-  office.round(living: "ddd", dying: "a ccc")
-  expect office.old_ones() == "d"
-  _ = office.finish()
+  shop.spelled_round(living: "a")
+  expect shop.old_ones() == "a c"
+  shop.spelled_round(living: "ddd", dying: "a ccc")
+  expect shop.old_ones() == "d"
+  shop.finish()
 }
 
 test "callers with no verdict pool their samples, and those who had one die leave an old site" {
-  var office = Office.new()
-  office.round(living: "aaaa")
-  office.round(living: "a".repeat(40) + "d", dying: "b c")
-  expect office.old_ones() == "site a b c d e"
-  office.round(living: "a".repeat(40), dying: "b")
-  expect office.old_ones() == "site a d e"
-  tally = office.finish()
+  var shop = five_callers()
+  shop.spelled_round(living: "aaaa")
+  shop.spelled_round(living: "a".repeat(40) + "d", dying: "b c")
+  expect shop.old_ones() == "site a b c d e"
+  shop.spelled_round(living: "a".repeat(40), dying: "b")
+  expect shop.old_ones() == "site a d e"
+  tally = shop.heap.report().sites[0].tally
   expect tally.samples == 88 and tally.survivors == 85
+  shop.finish()
 }
 
 test "those who had one survive leave a young site" {
-  var office = Office.new()
-  office.round(dying: "aaaa")
-  office.round(living: "bb cc", dying: "a".repeat(40))
-  expect office.old_ones() == "b c"
-  _ = office.finish()
+  var shop = five_callers()
+  shop.spelled_round(dying: "aaaa")
+  shop.spelled_round(living: "bb cc", dying: "a".repeat(40))
+  expect shop.old_ones() == "b c"
+  shop.finish()
 }
 
 test "they get no verdict if the site has that placement as the collection ends" {
-  var office = Office.new()
-  office.round(living: "a b c d")
-  expect office.old_ones() == "site a b c d e"
-  office.round(dying: "eeee")
-  expect office.old_ones() == ""
-  _ = office.finish()
+  var shop = five_callers()
+  shop.spelled_round(living: "a b c d")
+  expect shop.old_ones() == "site a b c d e"
+  shop.spelled_round(dying: "eeee")
+  expect shop.old_ones() == ""
+  shop.finish()
 }
 
 test "one that has enough samples of its own goes by those, even if they give it no verdict" {
-  var office = Office.new()
-  office.round(living: "aaaa")
-  office.round(living: "a".repeat(40) + "bbb", dying: "b ccc")
-  expect office.old_ones() == "site a b d e"
-  _ = office.finish()
+  var shop = five_callers()
+  shop.spelled_round(living: "aaaa")
+  shop.spelled_round(living: "a".repeat(40) + "bbb", dying: "b ccc")
+  expect shop.old_ones() == "site a b d e"
+  shop.finish()
 }
 
 test "one that has since got a verdict isn't moved by the sample that it left waiting" {
-  var office = Office.new()
-  office.round(dying: "aaaa bbb")
+  var shop = five_callers()
+  shop.spelled_round(dying: "aaaa bbb")
 
   // B goes young by its own samples, and leaves the one that survived in the batch.
-  office.round(living: "b")
-  office.round(living: "ccc", dying: "a".repeat(40))
-  expect office.old_ones() == "c"
-  _ = office.finish()
+  shop.spelled_round(living: "b")
+  shop.spelled_round(living: "ccc", dying: "a".repeat(40))
+  expect shop.old_ones() == "c"
+  shop.finish()
 }
 
 type CrowdSize = Int where 1 <= it <= 100
