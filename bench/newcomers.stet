@@ -1,7 +1,8 @@
 // 1,000 callers with no verdict start to make letters at a site that a busy loader keeps old.
 import pretenure { Settings, Shape }
 
-import ../test/shop { Shop, check, million }
+import ../test/checks { check }
+import ../test/shop { Shop, million }
 
 const address = Shape { links: 1, bytes: 8 }
 const letter = Shape { links: 1, bytes: 400 }
@@ -19,7 +20,7 @@ fn check_newcomers(seed: Int) {
     shop.placement(shop.a) == :old and writers.all(writer => shop.placement(writer) == :young)
   totals = shop.finish().totals
   is_quick = totals.wasted_bytes < 50 * million and totals.saved_bytes > 750 * million
-  check("newcomers, seed {seed}", totals, are_separated and is_quick)
+  check("newcomers, seed {seed}", are_separated and is_quick, "{totals}")
 }
 
 fn main() {

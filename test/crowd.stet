@@ -1,6 +1,7 @@
 // Many callers take turns at one site and change job together, with the default settings.
 import pretenure { Settings, Shape, Totals }
 
+import ./checks { check }
 import ./shop { Shop, million }
 
 // Addresses live, and letters die at once.
@@ -23,17 +24,14 @@ fn totals_of(caller_count: Size, jobs: [Work]) -> Totals {
   shop.finish().totals
 }
 
-fn main() -> u8 {
+fn main() {
   thousand = totals_of(1000, [:addresses(10 * million), :letters(20 * million)])
-  hundred = totals_of(100, [:addresses(million), :letters(20 * million)])
-  reversed = totals_of(1000, [:letters(10 * million), :addresses(2 * million)])
-  Console.print("1,000 callers turn to letters: {thousand}")
-  Console.print("100 callers turn to letters: {hundred}")
-  Console.print("1,000 callers turn to addresses: {reversed}")
+  is_noticed = thousand.wasted_bytes < 15 * million and thousand.saved_bytes > 230 * million
+  check("1,000 callers turn to letters", is_noticed, "{thousand}")
 
-  is_noticed = thousand.wasted_bytes < 15 * million
-    and thousand.saved_bytes > 230 * million
-    and hundred.wasted_bytes < 4 * million
-    and reversed.saved_bytes > 40 * million
-  if is_noticed { 0 } else { 1 }
+  hundred = totals_of(100, [:addresses(million), :letters(20 * million)])
+  check("100 callers turn to letters", hundred.wasted_bytes < 4 * million, "{hundred}")
+
+  reversed = totals_of(1000, [:letters(10 * million), :addresses(2 * million)])
+  check("1,000 callers turn to addresses", reversed.saved_bytes > 40 * million, "{reversed}")
 }

@@ -1,7 +1,8 @@
 // Jobs that mark objects as lasting, at full size and with the default settings.
 import pretenure { Report, Settings, Shape }
 
-import ./shop { Shop, check, million }
+import ./checks { check }
+import ./shop { Shop, million }
 
 const address = Shape { links: 1, bytes: 32 }
 const letter = Shape { links: 1, bytes: 400 }
@@ -22,7 +23,7 @@ fn check_many_sites() {
     and totals.wasted_bytes == 0
     and totals.saved_bytes == 96_000_000
     and sites.all(site => site.placement == :young and site.tally.samples == 0)
-  check("300 sites make 2,000,000 lasting objects", totals, is_right)
+  check("300 sites make 2,000,000 lasting objects", is_right, "{totals}")
 }
 
 fn make_lasting_run(edit shop: Shop, is_marked: Bool = true) -> ignorable List<Bool> {
@@ -42,7 +43,7 @@ fn check_letters_after_runs(seed: Int) {
   is_noticed = sites[0].placement == :young
     and totals.wasted_bytes < 4 * million
     and totals.saved_bytes > 120 * million
-  check("letters after runs, seed {seed}", totals, is_noticed)
+  check("letters after runs, seed {seed}", is_noticed, "{totals}")
 }
 
 fn check_one_death_after_runs(seed: Int) {
@@ -55,7 +56,7 @@ fn check_one_death_after_runs(seed: Int) {
   Report { totals, sites, .. } = shop.finish()
   is_steady =
     sites[0].placement == :old and sites[0].switches == 1 and totals.copied_bytes < 4 * million
-  check("one death after runs, seed {seed}", totals, is_steady)
+  check("one death after runs, seed {seed}", is_steady, "{totals}")
 }
 
 // Whether each of A's, B's and C's objects started in old memory, and the report.
@@ -78,7 +79,7 @@ fn check_callers_after_runs(seed: Int) {
   marked = callers_after_runs(seed, is_marked: true)
   is_fair = marked == callers_after_runs(seed, is_marked: false)
     and marked.were_old[1..].all(own => 200 <= own.count(is_old => not is_old) <= 450)
-  check("callers after runs, seed {seed}", marked.report.totals, is_fair)
+  check("callers after runs, seed {seed}", is_fair, "{marked.report.totals}")
 }
 
 fn main() {

@@ -2,6 +2,7 @@
 // a new rule for learning may move all but the checksum.
 import pretenure { Heap, Totals }
 
+import ./checks { check }
 import ../bench/day as mail_house { Plan }
 
 const expected_checksum: u64 = 10202006468792735707
@@ -16,11 +17,10 @@ const expected_totals = Totals {
   compacted_bytes: 929_462_496,
 }
 
-fn main() -> u8 {
+fn main() {
   var heap = Heap.new()
   checksum = mail_house.run(edit heap, Plan { mailings: 4 })
   report = heap.report()
-  if checksum == expected_checksum and report.totals == expected_totals { return 0 }
-  Console.print("The day's figures have changed. Its checksum is {checksum}.\n\n{report}")
-  1
+  check("the mailings' checksum is as before", checksum == expected_checksum, "{checksum}")
+  check("the mailings' totals are as before", report.totals == expected_totals, "{report.totals}")
 }

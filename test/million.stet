@@ -2,16 +2,11 @@
 import pretenure { Handle, Heap, Settings, Shape, Totals }
 
 import crc
+import ./checks { check }
+import ./shop { million }
 import ../demo/merge { Merge }
 
-const million = 1_000_000
 const most_bytes = (1 << 31) - 1
-
-data Wrong { what: Text }
-
-fn confirm(holds: Bool, what: Str) {
-  if not holds { fail Wrong { what } }
-}
 
 // Returns the letters' checksum, and the heap's totals.
 fn merged(settings: Settings) -> (u32, Totals) {
@@ -27,12 +22,21 @@ fn merged(settings: Settings) -> (u32, Totals) {
 fn check_merge() {
   (plain_checksum, plain) = merged(Settings { learns: false })
   (checksum, learning) = merged(Settings {})
-  confirm(checksum == plain_checksum, "the letters are the same")
-  confirm(learning.saved_bytes == plain.copied_bytes - learning.copied_bytes, "the saving is exact")
-  confirm(100 * learning.saved_bytes >= 95 * plain.copied_bytes, "95% of the copying is saved")
-  confirm(
-    learning.wasted_bytes <= 2 * Settings {}.young_bytes,
+  check("the letters are the same", checksum == plain_checksum, "{checksum} and {plain_checksum}")
+  check(
+    "the saving is exact",
+    learning.saved_bytes == plain.copied_bytes - learning.copied_bytes,
+    "{learning} and {plain}",
+  )
+  check(
+    "95% of the copying is saved",
+    100 * learning.saved_bytes >= 95 * plain.copied_bytes,
+    "{learning}",
+  )
+  check(
     "two collections' worth is wasted at most",
+    learning.wasted_bytes <= 2 * Settings {}.young_bytes,
+    "{learning}",
   )
 }
 
@@ -64,8 +68,13 @@ fn check_wide_roots() {
   }
 
   heap.release(numbers)
-  confirm(misread == 0, "every number reads back")
-  confirm(heap.report().old_bytes == 8 + 8 * million + 16 * million / 2, "the dead half is freed")
+  check("every number reads back", misread == 0, "{misread} misread")
+  old_bytes = heap.report().old_bytes
+  check(
+    "the dead half is freed",
+    old_bytes == 8 + 8 * million + 16 * million / 2,
+    "{old_bytes} bytes left",
+  )
 }
 
 // The proofs are about calls that return, so this shows that they still do with as many bytes as an
@@ -87,8 +96,13 @@ fn check_largest_object() {
   is_linked = heap.follow(edit cursor, 0) and heap.follow(edit cursor, 0)
   is_intact = heap.bytes(cursor).size == most_bytes and heap.bytes(cursor).last() == 7
   heap.release(cursor)
-  confirm(is_linked and is_intact, "the largest object reads back")
-  confirm(heap.report().totals.compacted_bytes > most_bytes, "it has moved")
+  check(
+    "the largest object reads back",
+    is_linked and is_intact,
+    "linked {is_linked}, intact {is_intact}",
+  )
+  totals = heap.report().totals
+  check("the largest object has moved", totals.compacted_bytes > most_bytes, "{totals}")
 }
 
 fn main() {

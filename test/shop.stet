@@ -1,6 +1,6 @@
 // A program with one site, for the tests in tests/ and the scripts here to steer. It isn't a .tests
 // file, since a script couldn't import that.
-import pretenure { Caller, Handle, Heap, Placement, Report, Settings, Shape, Site, Totals }
+import pretenure { Caller, Handle, Heap, Placement, Report, Settings, Shape, Site }
 
 pub const million = 1_000_000
 
@@ -89,9 +89,4 @@ pub fn Shop.finish(take self) -> ignorable Report {
   finished.collect_young()
   for object in take held { finished.release(object) }
   finished.report()
-}
-
-pub fn check(title: Str, totals: Totals, is_right: Bool) {
-  Console.print("{title}: {totals}")
-  if not is_right { panic("these figures are wrong") }
 }

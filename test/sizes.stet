@@ -1,7 +1,8 @@
 // One site makes objects of many sizes, at full size.
 import pretenure { Report, Settings, Shape, Totals }
 
-import ./shop { Shop, check, million }
+import ./checks { check }
+import ./shop { Shop, million }
 
 const address = Shape { links: 1, bytes: 32 }
 const buffer = Shape { links: 1, bytes: 4096 }
@@ -90,39 +91,39 @@ fn images_in_turn(seed: Int) -> Report {
 
 fn check_mixed_sizes() {
   letters = addresses_then_letters(Settings {})
-  check("letters", letters, letters.wasted_bytes == 0 and letters.saved_bytes > 46 * million)
+  check("letters", letters.wasted_bytes == 0 and letters.saved_bytes > 46 * million, "{letters}")
   buffers = addresses_among_buffers(Settings {})
-  check("buffers", buffers, buffers.wasted_bytes == 0 and buffers.saved_bytes > 44 * million)
+  check("buffers", buffers.wasted_bytes == 0 and buffers.saved_bytes > 44 * million, "{buffers}")
 }
 
 // The figures are those that the heap gave before it had bands.
 fn check_one_band() {
   letters = addresses_then_letters(Settings { small_bytes: 1 << 20 })
-  check("letters in one band", letters, letters.wasted_bytes == 122_077_584)
+  check("letters in one band", letters.wasted_bytes == 122_077_584, "{letters}")
   buffers = addresses_among_buffers(Settings { small_bytes: 1 << 20 })
-  check("buffers in one band", buffers, buffers.wasted_bytes == 200_566_912)
+  check("buffers in one band", buffers.wasted_bytes == 200_566_912, "{buffers}")
 }
 
 fn check_large_objects(seed: Int) {
   pages = change_of_job(seed, page, 20_000, 80_000)
   is_quick = pages.copied_bytes < 6 * million and pages.wasted_bytes < 3 * million
-  check("pages, seed {seed}", pages, is_quick)
+  check("pages, seed {seed}", is_quick, "{pages}")
 
   few = few_deaths(seed)
-  check("few deaths, seed {seed}", few, few.saved_bytes > 300 * million)
+  check("few deaths, seed {seed}", few.saved_bytes > 300 * million, "{few}")
 
   shifted = shifted_deaths(seed)
-  check("shifted deaths, seed {seed}", shifted, shifted.saved_bytes > 300 * million)
+  check("shifted deaths, seed {seed}", shifted.saved_bytes > 300 * million, "{shifted}")
 
   first = first_deaths(seed)
-  check("first deaths, seed {seed}", first, first.saved_bytes > 300 * million)
+  check("first deaths, seed {seed}", first.saved_bytes > 300 * million, "{first}")
 
   images = change_of_job(seed, image, 2000, 2000)
   is_learned = images.saved_bytes > 320 * million and images.wasted_bytes < 6 * million
-  check("images, seed {seed}", images, is_learned)
+  check("images, seed {seed}", is_learned, "{images}")
 
   (turns, are_separated) = taking_turns(seed)
-  check("turns, seed {seed}", turns, turns.wasted_bytes < 30 * million and are_separated)
+  check("turns, seed {seed}", turns.wasted_bytes < 30 * million and are_separated, "{turns}")
 }
 
 fn check_switching_back(seed: Int) {
@@ -134,7 +135,7 @@ fn check_switching_back(seed: Int) {
   ] {
     is_noticed = report.sites[0].larger_bands[0].placement == :young
       and report.totals.wasted_bytes < 30 * million
-    check("{title}, seed {seed}", report.totals, is_noticed)
+    check("{title}, seed {seed}", is_noticed, "{report.totals}")
   }
 }
 
