@@ -1,4 +1,7 @@
 // 1,000 callers with no verdict start to make letters at a site that a busy loader keeps old.
+//
+// This is a test and times nothing. It's too slow to run as a script, so test/newcomers.sh makes an
+// optimized build of it. It can't be in test/, where stet takes each program for a script.
 import pretenure { Settings, Shape }
 
 import ../test/checks { check }

@@ -24,7 +24,7 @@ test "objects that are bound for young memory are sampled at their band's close 
   expect if interval == 1 { samples == 1000 } else { 940 <= samples <= 1060 }
 }
 
-test "those that are bound for old memory are sampled at the usual interval" {
+test "a larger band's objects that are bound for old memory are sampled at the usual interval" {
   var shop = Shop.new(Settings { sample_interval: 16, min_samples: 1, seed: each(0..3) })
   shop.round(1, Shape { bytes: 600 }, lives: true)
   expect 940 <= 16_000 - shop.make(shop.a, 16_000, Shape { bytes: 600 }, lives: true) <= 1060
@@ -264,7 +264,7 @@ test "whatever their sizes and fates, no more than gap_bytes go to old memory be
   shop.finish()
 }
 
-test "the settings work at each end of their range" {
+test "the settings for bands and sampling work at each end of their range" {
   most = 1 << 48
   (small_bytes, gap_bytes, sample_interval) = (each(1, most), each(1, most), each(1, most))
   var shop = Shop.new(Settings { small_bytes, gap_bytes, sample_interval, min_samples: 1 })

@@ -89,7 +89,7 @@ test "callers pool their samples only within a band" {
   expect larger_bands(report) == [(513, 4096, :old, 10, 8)]
 }
 
-test "without a shape the answer is the small band's, even if no object is that small" {
+test "placement without a shape answers for the small band, even if no object is that small" {
   var shop = Shop.new(Settings { ..eager, small_bytes: each(1, 7) })
   shop.round(4, Shape { bytes: 0 }, lives: true)
   expect shop.placement(shop.a) == :young and shop.placement(shop.a, Shape { bytes: 0 }) == :old

@@ -113,15 +113,19 @@ test "a program gets the plain collector's figures" (steps: List<Step>, tuning: 
   expect_same_figures(steps, tuning.settings())
 }
 
-test "so does a long program" (seed: Int, tuning: Tuning) {
+test "a long program gets the plain collector's figures" (seed: Int, tuning: Tuning) {
   expect_same_figures(random_steps(seed, 2000), tuning.settings())
 }
 
-test "so does one that marks objects as lasting" (seed: Int, tuning: Tuning, percent: Percent) {
+test "a program that marks objects as lasting gets the plain collector's figures" (
+  seed: Int,
+  tuning: Tuning,
+  percent: Percent,
+) {
   expect_same_figures(marked_steps(seed, 2000, percent), tuning.settings())
 }
 
-test "so does one that builds long lists" (
+test "a program that builds long lists gets the plain collector's figures" (
   seed: Int,
   young_bytes: u16,
   small_bytes: u16,
@@ -142,7 +146,11 @@ test "so does one that builds long lists" (
   expect_same_figures(list_steps(seed, 300), settings)
 }
 
-test "and one whose objects are spread over many bands" (seed: Int, interval: u8, gap_bytes: u16) {
+test "a program whose objects are spread over many bands gets the plain collector's figures" (
+  seed: Int,
+  interval: u8,
+  gap_bytes: u16,
+) {
   settings = Settings {
     young_bytes: 2048,
     sample_interval: 1 + Int(interval),

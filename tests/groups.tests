@@ -57,7 +57,7 @@ test "a group's samples wait until there are enough, and then move those who had
   shop.finish()
 }
 
-test "a batch that doesn't cross is spent, and one that does spares those whose samples lived" {
+test "the old group's batch is spent even if it doesn't cross, and spares those whose samples lived" {
   var shop = loaded_shop()
   shop.spelled_round(living: "ccc", dying: "a b")
   expect shop.old_ones() == "site a b c d e"
@@ -135,7 +135,7 @@ test "callers with no verdict pool their samples, and those who had one die leav
   shop.finish()
 }
 
-test "those who had one survive leave a young site" {
+test "callers with no verdict leave a young site if they had a sample survive" {
   var shop = five_callers()
   shop.spelled_round(dying: "aaaa")
   shop.spelled_round(living: "bb cc", dying: "a".repeat(40))
@@ -143,7 +143,7 @@ test "those who had one survive leave a young site" {
   shop.finish()
 }
 
-test "they get no verdict if the site has that placement as the collection ends" {
+test "callers with no verdict get none from a batch that agrees with the site's new placement" {
   var shop = five_callers()
   shop.spelled_round(living: "a b c d")
   expect shop.old_ones() == "site a b c d e"
@@ -152,7 +152,7 @@ test "they get no verdict if the site has that placement as the collection ends"
   shop.finish()
 }
 
-test "one that has enough samples of its own goes by those, even if they give it no verdict" {
+test "a caller that has enough samples of its own goes by those, even if they give no verdict" {
   var shop = five_callers()
   shop.spelled_round(living: "aaaa")
   shop.spelled_round(living: "a".repeat(40) + "bbb", dying: "b ccc")
@@ -160,7 +160,7 @@ test "one that has enough samples of its own goes by those, even if they give it
   shop.finish()
 }
 
-test "one that has since got a verdict isn't moved by the sample that it left waiting" {
+test "a caller that has got a verdict isn't moved by a sample that it left in its first group" {
   var shop = five_callers()
   shop.spelled_round(dying: "aaaa bbb")
 
@@ -204,7 +204,7 @@ test "a change of job costs each caller a few samples, and not a batch of its ow
   shop.finish()
 }
 
-test "it costs new callers no more to leave a site that a busy caller holds, either way" (
+test "it costs new callers a few samples each to leave a site that a busy caller holds" (
   crowd: CrowdSize,
   busy_lives: Bool,
   seed: Int,

@@ -42,7 +42,7 @@ test "lasting objects start in old memory, and are then reported as saved or was
   shop.finish()
 }
 
-test "a heap that doesn't learn ignores the mark" {
+test "a heap that doesn't learn ignores the mark on a lasting object" {
   var shop = Shop.new(Settings { learns: false })
   expect shop.make(shop.a, 7, record, lives: true, lasting: true) == 0
   expect shop.make(shop.a, 3, record, lives: false, lasting: true) == 0
@@ -86,7 +86,7 @@ test "a lasting object keeps alive the young one that it links to" {
   shop.finish()
 }
 
-test "the mark lists no larger band, and makes no saving of what's too large for young memory" {
+test "a lasting object lists no larger band, and is no saving if too large for young memory" {
   var shop = Shop.new(Settings {})
   for bytes in [8000, 2_000_000] {
     expect shop.make_one(shop.a, Shape { bytes }, lives: true, lasting: true)

@@ -111,14 +111,14 @@ test "another heap's handle can't write past the object that it's taken for" {
   expect bytes == List.filled(8, u8(0xff)) + List.filled(8, u8(0))
 }
 
-test "it can only reach the links that that object has" {
+test "another heap's handle can only reach the links of the object that it's taken for" {
   call = each(HandleCall.link, :set_link, :clear_link)
   own = Shape { links: 1, bytes: 8 }
   foreign = Shape { links: each(1, 2, 4) }
   expect panics(() => use_other_heaps_handle(call, own, foreign, false)) == (foreign.links > 1)
 }
 
-test "it's refused if it's taken for a handle that has been released" {
+test "another heap's handle is refused if it's taken for one that has been released" {
   call = each(HandleCall.all)
   shape = Shape { links: 1, bytes: 8 }
   expect panics(() => use_other_heaps_handle(call, shape, shape, is_released: true))

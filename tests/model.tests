@@ -258,11 +258,15 @@ fn expect_same_reads(steps: [Step], tuning: Tuning) {
   _ = run.finish()
 }
 
-test "so does a long program" (seed: Int, tuning: Tuning) {
+test "a long program reads the same as from objects that never move" (seed: Int, tuning: Tuning) {
   expect_same_reads(random_steps(seed, 2000), tuning)
 }
 
-test "and one that marks objects as lasting" (seed: Int, tuning: Tuning, percent: Percent) {
+test "a program that marks objects as lasting reads the same as from objects that never move" (
+  seed: Int,
+  tuning: Tuning,
+  percent: Percent,
+) {
   expect_same_reads(marked_steps(seed, 2000, percent), tuning)
 }
 
@@ -286,7 +290,7 @@ test "the report agrees with a heap that doesn't learn" (seed: Int, tuning: Tuni
   expect_honest_report(random_steps(seed, 2000), tuning)
 }
 
-test "it still does when objects are marked as lasting" (
+test "the report agrees with a heap that doesn't learn, when objects are marked as lasting" (
   seed: Int,
   tuning: Tuning,
   percent: Percent,
@@ -294,7 +298,7 @@ test "it still does when objects are marked as lasting" (
   expect_honest_report(marked_steps(seed, 2000, percent), tuning)
 }
 
-test "the long programs do place objects in old memory, both rightly and wrongly" {
+test "the long random programs place objects in old memory, both rightly and wrongly" {
   tuning = Tuning { young_bytes: 300, sample_interval: 3, min_samples: 1, percent: 50, seed: 0 }
   totals = totals_of(random_steps(0, 2000), tuning.settings())
   expect totals.saved_bytes > 1000 and totals.wasted_bytes > 1000 and totals.compacted_bytes > 1000

@@ -104,7 +104,7 @@ test "callers that have gone idle don't slow a site's collections" {
   })
 }
 
-test "nor do the idle members of a group, though they once changed job all at once" {
+test "a group's idle members don't slow collections, though they once changed job all at once" {
   expect_within(200ms, () => {
     var shop = Shop.new(Settings { sample_interval: 1, min_samples: 2 })
     callers = shop.add_callers(10_000)
