@@ -12,16 +12,16 @@ pub data Batch {
   verdict: Placement? = none,
 }
 
+data Sample { caller: Int, survived: Bool }
+
 pub type PlainBand {
   // The small band is number 0.
   number: Size,
   pub readonly switches: Int = 0,
   pub readonly batch: Batch = Batch {},
   pub readonly callers: Map<Int, Batch> = Map(),
-  // For each verdict, the callers and fates of the samples that wait in its group's batch.
-  groups: [List<(Int, Bool)>; 2] = [[], []],
-  // The same, for the callers with no verdict.
-  undecided: List<(Int, Bool)> = [],
+  // The samples that wait in each group's batch, by the verdict that its callers have.
+  groups: Map<Placement?, List<Sample>> = Map(),
   // How many objects with each placement go by before the next sample.
   gaps: [Int; 2] = [0, 0],
   // The fates of the samples that were bound for old memory: this collection's, and while the band
@@ -79,10 +79,7 @@ pub fn PlainBand.count(edit self, caller: Int, survived: Bool, bound: Placement)
   if bound == :old { @old_bound.push(survived) }
   @batch.count(survived)
   @callers.get_or_insert(caller, Batch {}).count(survived)
-  match @callers[caller].verdict {
-    some(group) => @groups[Int(group)].push((caller, survived))
-    none => @undecided.push((caller, survived))
-  }
+  @groups.get_or_insert(@callers[caller].verdict, []).push(Sample { caller, survived })
 }
 
 fn Batch.count(edit self, survived: Bool) {
@@ -92,38 +89,35 @@ fn Batch.count(edit self, survived: Bool) {
 }
 
 pub fn PlainBand.judge(edit self, settings: Settings) {
+  @judge_wariness(settings)
+
+  before = @usual_placement()
+  @batch.judge(settings)
+  usual = @usual_placement()
+  @switches += Int(usual != before)
+
+  // A caller with enough samples goes by its own. Any other takes the opposite of its placement if
+  // its group's batch calls for that, and it had a sample go that way there.
+  for caller, edit own in @callers {
+    change = if (own.verdict else usual) == :old { Placement.young } else { Placement.old }
+    if own.fates.size >= settings.min_samples {
+      own.judge(settings)
+    } else if @groups.get(own.verdict) is some(group)
+        and called_for(group.map(sample => sample.survived), settings) == some(change)
+        and group.has(Sample { caller, survived: change == :old }) {
+      own.verdict = change
+    }
+  }
+
+  // A group's full batch is spent, whatever it showed.
+  @groups.retain((_, group) => group.size < settings.min_samples)
+}
+
+fn PlainBand.judge_wariness(edit self, settings: Settings) {
   if @old_bound.size >= settings.min_samples or not (@is_wary or @old_bound.is_empty()) {
     @is_wary = 100 * @old_bound.count(survived => survived) < settings.old_percent * @old_bound.size
     @old_bound.clear()
   }
-
-  before = @usual_placement()
-  @batch.judge(settings)
-  @switches += Int(@usual_placement() != before)
-
-  old_group = @groups[Int(Placement.old)]
-  young_group = @groups[Int(Placement.young)]
-  turns_young = called_for(old_group.map(sample => sample.1), settings) == some(Placement.young)
-  turns_old = called_for(young_group.map(sample => sample.1), settings) == some(Placement.old)
-  offer = called_for(@undecided.map(sample => sample.1), settings)
-  separates = offer is not none and offer != some(@usual_placement())
-  for caller, edit own in @callers {
-    if own.fates.size >= settings.min_samples {
-      own.judge(settings)
-    } else if own.verdict == some(Placement.old) {
-      if turns_young and old_group.has((caller, false)) { own.verdict = :young }
-    } else if own.verdict == some(Placement.young) {
-      if turns_old and young_group.has((caller, true)) { own.verdict = :old }
-    } else if separates and @undecided.has((caller, offer == some(Placement.old))) {
-      own.verdict = offer
-    }
-  }
-
-  for edit group in @groups {
-    if group.size >= settings.min_samples { group.clear() }
-  }
-
-  if @undecided.size >= settings.min_samples { @undecided.clear() }
 }
 
 fn Batch.judge(edit self, settings: Settings) {
