@@ -23,9 +23,7 @@ Each band of a site's sizes learns by itself, so what's said here of a site hold
 - An object that's too large for young memory is neither a saving nor a waste.
 - If `allocate` has to collect first, it's the placement after that collection that decides where
   the object goes, and whether its mark counts.
-- An object is moved to old memory by the first collection that it survives.
-- A caller follows its band until its own samples or its group's give it a verdict, and then keeps
-  that, even while it's idle, until they change it.
+- A caller keeps its verdict, even while it's idle, until its own samples or its group's change it.
 - A caller that its group has moved may be moved back by its own waiting samples, if enough of those
   are from its previous job.
 - A sample stays in its group's batch until that's spent. So it can move a caller that has since

@@ -17,12 +17,16 @@ wrong() {
 cp "$package/package.stet" .
 stet add "$package" local/pretenure > output 2>&1 || wrong "The package couldn't be added."
 
-sed -n '/^```stet$/,/^```$/p' "$package/README.md" | grep -v '^```' > example
+# Prints the README's block in this language.
+readme_block() {
+  sed -n '/^```'"$1"'$/,/^```$/p' "$package/README.md" | grep -v '^```'
+}
+
+readme_block stet > example
 cp example main.stet
-stet build main.stet -o tmp/example > output 2>&1 || wrong "The README's example doesn't build."
-tmp/example > output 2>&1 || wrong "The README's example failed."
-[ "$(head -n 1 output)" = old ] || wrong "The example's site didn't switch to old memory."
-grep -q '^ *old space wasted  *0$' output || wrong "The example's report is wrong."
+stet run main.stet > printed 2> output || wrong "The README's example failed."
+cat printed >> output
+[ "$(cat printed)" = "$(readme_block text)" ] || wrong "The example prints something else."
 
 # A `proved require` in the package would have each user's release prove the collector again.
 stet prove > output 2>&1 || wrong "The README's example doesn't pass stet prove."
