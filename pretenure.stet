@@ -7,7 +7,7 @@ part rules
 
 import ./band { Band, scale_for }
 import ./learning/evidence
-import ./learning/learner { Learner, following_is_safe, same_evidence_follows }
+import ./learning/learner { Learner, following_is_safe }
 import ./learning/reporting { site_reports }
 import ./learning/tally
 import ./memory/layout
@@ -181,10 +181,7 @@ fn Heap.make_room_and_place(
   claim if (old self).is_sound() { @has_made_at(old self, shape, result) }
 
   if not @space.has_room(shape) { @collect_young() }
-  spec judged = @learner
-  object = @place(site, caller, shape, lasting)
-  proof same_evidence_follows(old @learner, judged, @learner)
-  object
+  @place(site, caller, shape, lasting)
 }
 
 // Puts any object where it belongs, without collecting.

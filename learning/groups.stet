@@ -3,6 +3,7 @@
 part rules/groups
 
 import arrays
+
 import ./evidence { Evidence, Placement }
 import ../origin { Caller }
 import ../settings { Settings }
@@ -46,15 +47,11 @@ pub fn Groups.judge(edit self, usual: Placement, settings: Settings) -> List<Off
   for at in 0..@all.size {
     invariant @have_offered(old self, at, offers, usual, settings)
 
-    spec earlier = offers
     spec first = @all[at]
     prove identical(first, (old self).of(group_verdicts[at]))
       and first.verdict == group_verdicts[at]
     edit group = @all[at]
     if group.evidence.has_enough(settings) { offers.append(group.judge(usual, settings)) }
-    prove every offer: Offer {
-      offers.has(offer) == (earlier.has(offer) or first.calls_for(offer, usual, settings))
-    }
   }
 
   offers

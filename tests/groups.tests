@@ -57,7 +57,7 @@ test "a group's samples wait until there are enough, and then move those who had
   shop.finish()
 }
 
-test "the old group's batch is spent even if it doesn't cross, and spares those whose samples lived" {
+test "a group's batch is spent even if it doesn't cross, and spares those whose samples lived" {
   var shop = loaded_shop()
   shop.spelled_round(living: "ccc", dying: "a b")
   expect shop.old_ones() == "site a b c d e"

@@ -198,8 +198,3 @@ pub proof fn following_is_safe(before: Learner, after: Learner) {
     following_keeps_loaders_old(before.verdicts(band), after.verdicts(band), after.settings)
   }
 }
-
-pub proof fn same_evidence_follows(first: Learner, judged: Learner, after: Learner) {
-  require judged.follows_from(first), after.has_evidence_of(judged)
-  claim after.follows_from(first)
-}

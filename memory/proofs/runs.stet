@@ -228,7 +228,6 @@ proof fn finishing_a_link_is_valid(before: Marking, after: Marking, at: Int, tar
 
   claim after.is_valid()
 
-  unfold before.is_valid()
   prove after.has_links()
 }
 
