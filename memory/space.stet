@@ -154,14 +154,14 @@ pub inline fn Space.bump_young(edit self, shape: Shape) -> Size {
   require @fits_young(shape)
   claim @has_allocated(old self, result, shape)
 
-  @allocate(shape, is_young: true)
+  @allocate(shape, is_young: true, must_widen: false)
 }
 
 pub inline fn Space.bump_old(edit self, shape: Shape) -> Size {
   require @fits_old(shape)
   claim @has_allocated(old self, result, shape)
 
-  @allocate(shape, is_young: false)
+  @allocate(shape, is_young: false, must_widen: false)
 }
 
 pub fn Space.allocate_young(edit self, shape: Shape) -> Size {
@@ -169,7 +169,7 @@ pub fn Space.allocate_young(edit self, shape: Shape) -> Size {
   claim result == old @young_window.top and result < @young_window.top
   claim @is_young(result) and @has_allocated(old self, result, shape)
 
-  @allocate(shape, is_young: true)
+  @allocate(shape, is_young: true, must_widen: not @fits_young(shape))
 }
 
 // Makes a young object whose fate the next young collection will report.
@@ -184,18 +184,19 @@ pub fn Space.allocate_sample(edit self, shape: Shape, origin: Origin) -> Size {
 pub fn Space.allocate_old(edit self, shape: Shape) -> Size {
   claim not @is_young(result) and @has_allocated(old self, result, shape)
 
-  @allocate(shape, is_young: false)
+  @allocate(shape, is_young: false, must_widen: not @fits_old(shape))
 }
 
-// Every object is made here. It's inlined, so each caller only gets the code for its own case.
-// Widening can't be a method of its own, since a window for a large object breaks Space's claims
-// until the object is in it.
-inline fn Space.allocate(edit self, shape: Shape, is_young: Bool) -> Size {
-  require not is_young or @fits_young(shape) or @has_room(shape)
+// Every object is made here. It's inlined, and is told whether to widen the window, so that the two
+// bumps bring no code for that into a user's loop. Widening can't be a method of its own, since a
+// window for a large object breaks Space's claims until the object is in it.
+inline fn Space.allocate(edit self, shape: Shape, is_young: Bool, must_widen: Bool) -> Size {
+  require must_widen != if is_young { @fits_young(shape) } else { @fits_old(shape) }
+  require not (is_young and must_widen) or @has_room(shape)
   claim @has_allocated(old self, result, shape)
 
   spec before = self
-  if is_young and not @fits_young(shape) {
+  if must_widen and is_young {
     zeroed = @young_window.limit
     allowance = @allowance()
     @young_window.widen(shape.size(), edit @old_window, allowance)
@@ -203,7 +204,7 @@ inline fn Space.allocate(edit self, shape: Shape, is_young: Bool) -> Size {
     proof if before.is_sound() {
       words.zeros_join(@memory, @young_window.top, zeroed, @young_window.limit)
     }
-  } else if not is_young and not @fits_old(shape) {
+  } else if must_widen {
     allowance = max(@allowance(), shape.size())
     @old_window.widen(shape.size(), edit @young_window, allowance)
     words.grow(edit @memory, @old_window.limit)
