@@ -145,20 +145,21 @@ inline fn Heap.place_by_shortcut(
     @has_made_at(old self, shape, object)
   }
 
-  is_small = shape.size() <= @learner.settings.small_bytes
+  // A heap that doesn't learn treats every band alike.
+  if shape.size() > @learner.settings.small_bytes and @learner.settings.learns { return none }
   placement = @learner.placement(Origin { band: Band.small(site), caller })
   if lasting and @learner.heeds_mark(placement) {
-    return if is_small and @space.fits_old(shape) { @space.bump_old(shape) } else { none }
+    return if @space.fits_old(shape) { @space.bump_old(shape) } else { none }
   }
 
   match placement {
     // A heap that doesn't learn has no samples to skip. That's asked last, so that one that does
     // learn pays nothing for it.
     :young => if @space.fits_young(shape)
-        and ((is_small and @learner.skip(site, :young)) or not @learner.settings.learns) {
+        and (@learner.skip(site, :young) or not @learner.settings.learns) {
       return @space.bump_young(shape)
     }
-    :old => if @space.fits_old(shape) and is_small and @learner.skip(site, :old) {
+    :old => if @space.fits_old(shape) and @learner.skip(site, :old) {
       return @space.bump_old(shape)
     }
   }
