@@ -2,8 +2,6 @@
 // callers, each has few samples of its own, and would be slow to notice a change of job alone.
 part rules/groups
 
-import arrays
-
 import ./evidence { Evidence, Placement }
 import ../origin { Caller }
 import ../settings { Settings }
@@ -11,9 +9,7 @@ import ../settings { Settings }
 // A verdict for a caller, from a batch of the group whose callers have the verdict `from`.
 pub data Offer { caller: Caller, from: Placement?, to: Placement }
 
-const group_verdicts: [Placement?; 3] = [some(Placement.young), some(Placement.old), none]
-
-// Where a verdict is in `group_verdicts`.
+// Where the group of the callers with this verdict is kept.
 fn position_of(verdict: Placement?) -> Size {
   match verdict {
     some(:young) => 0
@@ -23,10 +19,10 @@ fn position_of(verdict: Placement?) -> Size {
 }
 
 pub type Groups { all: [Group; 3] }
-  claim every verdict: Placement? { @all[position_of(verdict)].verdict == verdict }
+  claim every at, group in @all { position_of(group.verdict) == at }
 
 pub fn Groups.new() -> Groups {
-  Groups { all: arrays.map(group_verdicts, verdict => Group { verdict }) }
+  Groups { all: [Group { verdict: :young }, Group { verdict: :old }, Group { verdict: none }] }
 }
 
 // Counts a sample for the group of a caller that has this verdict.
@@ -48,8 +44,7 @@ pub fn Groups.judge(edit self, usual: Placement, settings: Settings) -> List<Off
     invariant @have_offered(old self, at, offers, usual, settings)
 
     spec first = @all[at]
-    prove identical(first, (old self).of(group_verdicts[at]))
-      and first.verdict == group_verdicts[at]
+    prove position_of(first.verdict) == at and identical(first, (old self).of(first.verdict))
     edit group = @all[at]
     if group.evidence.has_enough(settings) { offers.append(group.judge(usual, settings)) }
   }
