@@ -43,8 +43,6 @@ pub fn Groups.judge(edit self, usual: Placement, settings: Settings) -> List<Off
   for at in 0..@all.size {
     invariant @have_offered(old self, at, offers, usual, settings)
 
-    spec first = @all[at]
-    prove position_of(first.verdict) == at and identical(first, (old self).of(first.verdict))
     edit group = @all[at]
     if group.evidence.has_enough(settings) { offers.append(group.judge(usual, settings)) }
   }
